@@ -1,0 +1,34 @@
+// Tiles worked out a dot at a time, with no masks, for tests to compare the real code with.
+
+// Reads a dot of the endless fill that the tile makes.
+pub fn dot(tile: u64, x: Int, y: Int) -> Bool {
+  (tile >> (63 - 8 * y.floor_mod(8) - x.floor_mod(8))) & 1 == 1
+}
+
+pub fn tile_of(is_dark: fn(Int, Int) -> Bool) -> u64 {
+  var tile: u64 = 0
+  for y in 0..8 {
+    for x in 0..8 {
+      tile = 2 * tile + if is_dark(x, y) { 1 } else { 0 }
+    }
+  }
+
+  tile
+}
+
+pub fn count_dots(counts: fn(Int, Int) -> Bool) -> Int {
+  var count = 0
+  for y in 0..8 {
+    for x in 0..8 {
+      if counts(x, y) { count += 1 }
+    }
+  }
+
+  count
+}
+
+pub fn darkness(tile: u64) -> Int { count_dots((x, y) => dot(tile, x, y)) }
+
+pub fn shifts(tile: u64) -> List<u64> {
+  List.filled_by(64, i => tile_of((x, y) => dot(tile, x - i % 8, y - i / 8)))
+}
