@@ -32,3 +32,20 @@ pub fn darkness(tile: u64) -> Int { count_dots((x, y) => dot(tile, x, y)) }
 pub fn shifts(tile: u64) -> List<u64> {
   List.filled_by(64, i => tile_of((x, y) => dot(tile, x - i % 8, y - i / 8)))
 }
+
+fn edge_shares(tile: u64) -> List<Int> {
+  edges = [(1, 0), (0, 1), (1, 1), (-1, 1)].map(((right, down)) => {
+    count_dots((x, y) => dot(tile, x, y) != dot(tile, x + right, y + down))
+  })
+
+  edges.map(count => if count == 0 { 0 } else { 64 * count / edges.sum() })
+}
+
+// The difference between two tiles, as README.md words it.
+pub fn score(first: u64, second: u64) -> Int {
+  (first_shares, second_shares) = (edge_shares(first), edge_shares(second))
+  direction = [0, 1, 2, 3].sum(i => (first_shares[i] - second_shares[i]).abs())
+  disagreements =
+    shifts(first).map(moved => count_dots((x, y) => dot(moved, x, y) != dot(second, x, y)))
+  (darkness(first) - darkness(second)).abs() + direction + disagreements.sorted()[0]
+}
