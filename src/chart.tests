@@ -1,0 +1,60 @@
+test "labels are numbered as they first appear, and an empty cell or a period is background" {
+  chart = Chart.parse("sea, sea , .\nland,,sea\n")
+  expect chart.labels == ["sea", "land"]
+  expect chart.rows == [[some(0), some(0), none], [some(1), none, some(0)]]
+}
+
+test "it reads what a spreadsheet exports" {
+  chart = Chart.parse("\u{feff}a,\"b, c\"\r\n\r\nA,a\r\n")
+  expect chart.labels == ["a", "b, c", "A"]
+  expect chart.rows.size == 2
+}
+
+test "an accent is the same however it's typed" {
+  chart = Chart.parse("caf\u{e9},cafe\u{301},cafe")
+  expect chart.labels == ["caf\u{e9}", "cafe"]
+  expect chart.find(" cafe\u{301}") == 0 and chart.find("tea") is none
+}
+
+test "a bad grid is refused" {
+  expect Chart.parse("a,b\n\nc\n") fails :ragged(3, 1, 2)
+  expect Chart.parse("a,\"b") fails :not_csv(_)
+  expect Chart.parse([0xff]) fails :not_utf8
+  expect Chart.parse("") fails :no_labels
+  expect Chart.parse(".,\n,.") fails :no_labels
+}
+
+test "regions don't touch at a corner, across background or around the grid's edge" {
+  expect Chart.parse("a,.,c\n.,b,.\nd,.,e").neighbors().all(list => list.is_empty())
+}
+
+type Label = a | b | c | d | e
+
+test "neighbors are the labels in cells that are one step apart" (cells: [[Label?; 4]; 3]) {
+  if cells.all(row => row.all(cell => cell is none)) { return }
+  chart = Chart.parse(cells.map(row => row.map(cell => cell?.name else ".").join(",")).join("\n"))
+  var expected = Set<(Text, Text)>(), found = Set<(Text, Text)>()
+  for i in 0..12 {
+    for j in 0..12 {
+      steps = (i / 4 - j / 4).abs() + (i % 4 - j % 4).abs()
+      if steps == 1 and cells[i / 4][i % 4] is some(one) and cells[j / 4][j % 4] is some(other) {
+        if one != other { expected.add((one.name, other.name)) }
+      }
+    }
+  }
+
+  for category, others in chart.neighbors() {
+    for other in others { found.add((chart.labels[category], chart.labels[other])) }
+  }
+
+  expect found == expected
+}
+
+test "any bytes are read or refused" (bytes: List<u8>) {
+  chart = Chart.parse(bytes) catch error {
+    expect not error.message().is_empty()
+    return
+  }
+
+  expect chart.rows.all(row => row.size == chart.width())
+}
