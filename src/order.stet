@@ -1,0 +1,76 @@
+// The orders that the user declares, such as "low,middle,high", from lightest to darkest.
+import csv
+import ./chart { Category, Chart }
+
+// Two categories that are next to each other in an order.
+pub data Step { lighter: Category, darker: Category }
+
+// All of a chart's orders together. They may share categories, but they have no loop.
+pub type Orders {
+  pub readonly steps: List<Step>,
+  // For each category, the number of steps in the longest run that leads darker from it.
+  pub readonly headroom: List<Int>,
+}
+
+pub type OrderError = not_a_list(Text) | unknown_label(Text) | loops_through(Text)
+
+pub fn OrderError.message(self) -> Text {
+  match self {
+    :not_a_list(text) => "--order needs two or more labels with commas between them, not \"{text}\""
+    :unknown_label(label) => "--order names \"{label}\", which isn't in the grid"
+    :loops_through(label) => "--order asks for \"{label}\" to be darker than itself"
+  }
+}
+
+// Each list is a row of CSV, so a label is written just as it is in the grid.
+pub fn Orders.parse(chart: Chart, lists: [Text]) -> Orders {
+  var steps = Set<Step>()
+  for list in lists {
+    rows = csv.rows(list, ',') catch _ { fail OrderError.not_a_list(list) }
+    if rows.size != 1 or rows[0].size < 2 { fail OrderError.not_a_list(list) }
+    categories = rows[0].map(label => chart.find(label) else fail OrderError.unknown_label(label))
+    for i in 1..categories.size {
+      steps.add(Step { lighter: categories[i - 1], darker: categories[i] })
+    }
+  }
+
+  Orders { steps: steps.keys(), headroom: headroom(chart.labels, steps.keys()) }
+}
+
+// Works down from the darkest categories, and settles each once all those above it are settled.
+fn headroom(labels: [Text], steps: [Step]) -> List<Int> {
+  var below = List.filled_by(labels.size, _ => List<Category>())
+  var unsettled_above = List.filled(labels.size, 0), room = List.filled(labels.size, 0)
+  for step in steps {
+    below[step.darker].push(step.lighter)
+    unsettled_above[step.lighter] += 1
+  }
+
+  var ready =
+    List.filled_by(labels.size, i => Category(i)).filter(each => unsettled_above[each] == 0)
+  while ready.pop() is some(darker) {
+    for lighter in below[darker] {
+      room[lighter] = max(room[lighter], room[darker] + 1)
+      unsettled_above[lighter] -= 1
+      if unsettled_above[lighter] == 0 { ready.push(lighter) }
+    }
+  }
+
+  stuck = steps.filter(step => unsettled_above[step.darker] > 0)
+  if not stuck.is_empty() {
+    fail OrderError.loops_through(labels[category_in_loop(stuck)])
+  }
+
+  room
+}
+
+// Each of these steps leads to another, so following them has to come back to some category.
+fn category_in_loop(stuck: [Step]) -> Category {
+  next = Map.of(stuck, step => (step.lighter, step.darker))
+  var seen = Set<Category>(), at = stuck[0].lighter
+  while seen.add(at) {
+    at = next.get(at) else panic("a stuck step leads to another")
+  }
+
+  at
+}
