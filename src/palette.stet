@@ -1,0 +1,46 @@
+// The patterns that a chart's categories were given. The picture and both legends are made from
+// one Palette, and there's no way to make one that breaks a rule.
+import ./catalog { Pattern }
+import ./chart { Category }
+import ./order { Step }
+import ./tile { Tile, darkness, is_shifted_copy }
+
+pub type Palette { pub readonly patterns: List<Pattern>, steps: List<Step> }
+  claim has_no_copies(@patterns)
+  claim gets_darker(@patterns, @steps)
+
+// No two categories have patterns that are shifted copies of each other.
+spec fn has_no_copies(patterns: [Pattern]) -> Bool {
+  every i in 0..patterns.size {
+    every j in 0..i { not is_shifted_copy(patterns[j].tile, patterns[i].tile) }
+  }
+}
+
+// Each step of an order leads to strictly more dark dots.
+spec fn gets_darker(patterns: [Pattern], steps: [Step]) -> Bool {
+  every step in steps {
+    step.lighter < patterns.size
+      and step.darker < patterns.size
+      and patterns[step.lighter].tile.count_ones() < patterns[step.darker].tile.count_ones()
+  }
+}
+
+// Takes a pattern for each category, and returns none if they break a rule.
+pub fn Palette.checked(patterns: [Pattern], steps: [Step]) -> Palette? {
+  claim (result is not none) == (has_no_copies(patterns) and gets_darker(patterns, steps))
+  claim if result is some(palette) { palette.patterns == patterns and palette.steps == steps }
+
+  for i, pattern in patterns {
+    if patterns[..i].any(earlier => is_shifted_copy(earlier.tile, pattern.tile)) { return none }
+  }
+
+  for step in steps {
+    lighter = try patterns.get(step.lighter)
+    darker = try patterns.get(step.darker)
+    if darkness(lighter.tile) >= darkness(darker.tile) { return none }
+  }
+
+  Palette { patterns, steps }
+}
+
+pub fn Palette.tile(self, category: Category) -> Tile { @patterns[category].tile }
