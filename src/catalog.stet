@@ -19,8 +19,7 @@ const wave: Tile = 0xe011_0e00_0000_0000
 
 // A rhythm has a bit for each row in which a line is repeated. These give evenly spaced stripes
 // of each thickness, and then pairs of stripes.
-const even_rhythms: List<u8> = [0x01, 0x03, 0x07, 0x0f, 0x11, 0x33, 0x55]
-const paired_rhythms: List<u8> = [0x05, 0x1b]
+const rhythms: List<u8> = [0x01, 0x03, 0x07, 0x0f, 0x11, 0x33, 0x55, 0x05, 0x1b]
 
 const shapes: List<Tile> = [
   0x8000_0000_0000_0000,  // speck
@@ -98,9 +97,7 @@ fn Catalog.add_variants(edit self, new: Tile, family: Family) {
 
 fn add_stripes(edit catalog: Catalog) {
   for line in [level, diagonal, shallow, zigzag, small_zigzag, wave] {
-    for rhythm in even_rhythms + paired_rhythms {
-      catalog.add_variants(stripes(line, rhythm), :stripes)
-    }
+    for rhythm in rhythms { catalog.add_variants(stripes(line, rhythm), :stripes) }
   }
 }
 
@@ -116,7 +113,7 @@ fn add_dots(edit catalog: Catalog) {
 
 fn add_weaves(edit catalog: Catalog) {
   for line in [level, diagonal] {
-    for rhythm in even_rhythms + paired_rhythms {
+    for rhythm in rhythms {
       warp = stripes(line, rhythm)
       weft = rotated(warp)
       catalog.add_variants(warp | weft, :weave)                             // mesh
