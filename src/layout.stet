@@ -112,6 +112,18 @@ inline fn Layout.own_price(self, category: Category, from: Int, to: Int) -> Int?
   price
 }
 
+// Returns the tile that would lower the cost most if this category had it, if any would.
+pub fn Layout.best_change(self, category: Category) -> Int? {
+  var best: Int? = none, best_price = 0
+  for to in 0..@owners.size {
+    if @price(category, to) is some(price) and price < best_price {
+      (best, best_price) = (to, price)
+    }
+  }
+
+  best
+}
+
 // Gives a tile to a category. If another category had it, the two trade tiles.
 pub fn Layout.give(edit self, category: Category, to: Int) {
   @cost += @price(category, to) else panic("the caller has checked the orders")

@@ -5,7 +5,7 @@ import ./chart { Category }
 import ./order { Step }
 import ./tile { Tile, darkness, is_shifted_copy }
 
-pub type Palette { pub readonly patterns: List<Pattern>, steps: List<Step> }
+pub type Palette { pub readonly patterns: List<Pattern>, pub readonly steps: List<Step> }
   claim has_no_copies(@patterns)
   claim gets_darker(@patterns, @steps)
 

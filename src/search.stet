@@ -1,0 +1,83 @@
+// Chooses each category's pattern, so that those that touch are as different as it can make them.
+import random
+import ./catalog { Pattern }
+import ./chart { Category }
+import ./difference { Scores }
+import ./first_fit
+import ./layout { Layout, Problem }
+import ./order { Orders }
+import ./palette { Palette }
+import ./tile
+
+// The search runs this many rounds, divided by the number of categories, since a round's time grows
+// with that. A limit on time would make the picture depend on the machine.
+const effort = 20_000
+
+// Up to this many categories get a random tile at the start of each round.
+const max_shaken = 4
+
+pub type SearchError = too_many_categories(count: Int, limit: Int) | orders_too_long
+
+pub fn SearchError.message(self) -> Text {
+  match self {
+    :too_many_categories(count, limit) =>
+      "the grid has {count} labels, but there are only {limit} patterns"
+    :orders_too_long =>
+      "can't find enough patterns for these orders, with {catalog.darkest} levels of darkness"
+  }
+}
+
+// The patterns have to run from light to dark, and the scores have to be theirs.
+pub fn choose(
+  patterns: [Pattern],
+  scores: Scores,
+  neighbors: [List<Category>],
+  orders: Orders,
+  seed: Int,
+) -> Palette {
+  claim if succeeds { result.steps == orders.steps }
+
+  if neighbors.size > patterns.size {
+    fail SearchError.too_many_categories(neighbors.size, patterns.size)
+  }
+
+  levels = patterns.map(pattern => tile.darkness(pattern.tile))
+  start = first_fit.assign(levels, orders) else fail SearchError.orders_too_long
+  choices = improve(Problem(levels, scores, neighbors, orders.steps), start, seed)
+  Palette.checked(choices.map(index => patterns[index]), orders.steps)
+    else panic("the search keeps tiles apart and in order")
+}
+
+// Settles into the best layout nearby, and then keeps shaking the best so far to find a better one.
+fn improve(problem: Problem, start: [Int], seed: Int) -> List<Int> {
+  var rng = random.new(seed), best = Layout(problem, start)
+  settle(edit best)
+  for _ in 0..effort / start.size {
+    var trial = copy best  // This takes far less time than settling does.
+    for _ in 0..rng.between(1, max_shaken) {
+      (category, to) = (Category(rng.below(start.size)), rng.below(problem.levels.size))
+      if trial.price(category, to) is not none { trial.give(category, to) }
+    }
+
+    settle(edit trial)
+    if trial.cost < best.cost { best = trial }
+  }
+
+  best.choices
+}
+
+// Gives each category its best tile in turn, until none has a better one.
+fn settle(edit layout: Layout) {
+  count = layout.choices.size
+  var category = 0, unchanged = 0
+  while unchanged < count {
+    if layout.best_change(Category(category)) is some(to) {
+      layout.give(Category(category), to)
+      unchanged = 0
+    } else {
+      unchanged += 1
+    }
+
+    category = (category + 1) % count
+  }
+}

@@ -1,0 +1,68 @@
+import ./chart { Chart }
+import ./plain
+import ./samples { Cells, Sample }
+import ./tile { Tile }
+
+fn tiles_for(grid: Str, lists: [Text], seed: Int = 0) -> List<Tile> {
+  chart = Chart.parse(grid)
+  patterns = catalog.generate()
+  scores = Scores(patterns.map(pattern => pattern.tile))
+  palette = choose(patterns, scores, chart.neighbors(), Orders.parse(chart, lists), seed)
+  palette.patterns.map(pattern => pattern.tile)
+}
+
+fn numbers(count: Int) -> Text { List.filled_by(count, i => "{i}").join(",") }
+
+type Few = Int where 0 <= it <= 4
+
+test "on a small chart it finds the best of all assignments" (cells: Cells, ordered_count: Few) {
+  sample = Sample(cells, ordered_count)
+  count = sample.chart.labels.size
+  all_costs = List.filled_by(11.pow(count), code => code).filter_map(code => {
+    sample.plain_cost(List.filled_by(count, i => code / 11.pow(i) % 11))
+  })
+
+  expect sample.plain_cost(improve(sample.problem(), sample.start(), 0)) == all_costs.min()
+}
+
+test "two regions get the most different pair in the catalog" {
+  scores = Scores(catalog.generate().map(pattern => pattern.tile))
+  greatest = List.filled_by(scores.tile_count, i => scores.row(i).sorted()[scores.tile_count - 1])
+  tiles = tiles_for("a,b", [])
+  expect plain.score(tiles[0], tiles[1]) == greatest.max().map(score => Int(score))
+}
+
+test "in a row of regions, the most alike tiles go to ones that don't touch" {
+  count = each(3, 6, 12)
+  tiles = tiles_for(numbers(count), [])
+  var touching = List<Int>(), apart = List<Int>()
+  for i, first in tiles {
+    for j, second in tiles[..i] {
+      edit scores = if j == i - 1 { touching } else { apart }
+      scores.push(plain.score(first, second))
+    }
+  }
+
+  expect touching.sorted()[0] > apart.sorted()[0]
+  expect touching.sorted()[0] >= 80 and apart.sorted()[0] >= 40
+}
+
+test "a short order darkens in steps that can be seen" {
+  levels = tiles_for("a,b,c,d,e,other", ["e,d,c,b,a"]).map(each => plain.darkness(each))
+  expect [0, 1, 2, 3].all(i => levels[i] >= levels[i + 1] + 8)
+}
+
+test "the longest order uses every darkness" {
+  levels = tiles_for(numbers(63), [numbers(63)]).map(each => plain.darkness(each))
+  expect levels == List.filled_by(63, i => i + 1)
+}
+
+test "a chart that needs more patterns than there are is refused" {
+  expect tiles_for(numbers(608), []) fails SearchError.too_many_categories(608, 607)
+  expect tiles_for(numbers(64), [numbers(64)]) fails SearchError.orders_too_long
+}
+
+test "a seed repeats its answer" {
+  expect tiles_for(numbers(20), [], seed: 1) == tiles_for(numbers(20), [], seed: 1)
+  expect tiles_for(numbers(20), [], seed: 1) != tiles_for(numbers(20), [], seed: 2)
+}
