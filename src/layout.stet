@@ -135,6 +135,20 @@ pub fn Layout.give(edit self, category: Category, to: Int) {
   @owners[to] = category
 }
 
+pub type Snapshot { pub readonly choices: List<Int>, pub readonly cost: Int }
+
+pub fn Layout.snapshot(self) -> Snapshot { Snapshot { choices: @choices, cost: @cost } }
+
+pub fn Layout.restore(edit self, snapshot: Snapshot) {
+  for index in @choices { @owners[index] = none }
+  for category, index in snapshot.choices {
+    if @choices[category] != index { @retile(Category(category), index) }
+    @owners[index] = Category(category)
+  }
+
+  @cost = snapshot.cost
+}
+
 fn Layout.retile(edit self, category: Category, to: Int) {
   before = @problem.penalties[@choices[category]][..]
   after = @problem.penalties[to][..]

@@ -11,6 +11,7 @@ test "each price and running cost agrees with adding up every pair" (
   problem = sample.problem()
   var layout = Layout(problem, sample.start())
   first_cost = sample.plain_cost(layout.choices) else panic("the start obeys the orders")
+  start = layout.snapshot()
   for (who, what) in changes {
     category = Category(Int(who) % layout.choices.size)
     to = Int(what) % sample.tiles.size
@@ -24,4 +25,9 @@ test "each price and running cost agrees with adding up every pair" (
     layout.give(category, to)
     expect layout.choices == expected and cost == first_cost + layout.cost
   }
+
+  layout.restore(start)
+  fresh = Layout(problem, sample.start())
+  expect layout.choices == fresh.choices and layout.cost == 0 and layout.owners == fresh.owners
+  expect layout.crowding == fresh.crowding and layout.pressure == fresh.pressure
 }

@@ -50,17 +50,17 @@ pub fn choose(
 
 // Settles into the best layout nearby, and then keeps shaking the best so far to find a better one.
 fn improve(problem: Problem, start: [Int], seed: Int) -> List<Int> {
-  var rng = random.new(seed), best = Layout(problem, start)
-  settle(edit best)
+  var rng = random.new(seed), layout = Layout(problem, start)
+  settle(edit layout)
+  var best = layout.snapshot()
   for _ in 0..effort / start.size {
-    var trial = copy best  // This takes far less time than settling does.
     for _ in 0..rng.between(1, max_shaken) {
       (category, to) = (Category(rng.below(start.size)), rng.below(problem.levels.size))
-      if trial.price(category, to) is not none { trial.give(category, to) }
+      if layout.price(category, to) is not none { layout.give(category, to) }
     }
 
-    settle(edit trial)
-    if trial.cost < best.cost { best = trial }
+    settle(edit layout)
+    if layout.cost < best.cost { best = layout.snapshot() } else { layout.restore(best) }
   }
 
   best.choices
