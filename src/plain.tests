@@ -49,3 +49,6 @@ pub fn score(first: u64, second: u64) -> Int {
     shifts(first).map(moved => count_dots((x, y) => dot(moved, x, y) != dot(second, x, y)))
   (darkness(first) - darkness(second)).abs() + direction + disagreements.sorted()[0]
 }
+
+// Reads a bit from a row of a picture, whose leftmost is the highest of its first byte.
+pub fn bit(row: [u8], x: Int) -> Bool { (row[x / 8] >> (7 - x % 8)) & 1 == 1 }
