@@ -1,6 +1,7 @@
-// fills GRID [--order LABELS]...
+// fills GRID -o PICTURE [--order LABELS]...
 //
-// Reads a grid of region labels, chooses a fill pattern for each label, and prints the legend.
+// Reads a grid of region labels, chooses a fill pattern for each label, saves the picture and
+// prints the legend.
 import cli
 import io
 import system
@@ -8,20 +9,33 @@ import ./catalog
 import ./chart { Chart }
 import ./difference { Scores }
 import ./order { Orders }
+import ./picture
+import ./png
 import ./report
 import ./search
 
 // Fills a chart's regions with black-and-white patterns that stay distinct where they touch.
 data Options {
   grid: cli.FileOrDash,       // a CSV file with a label in each cell, or - for standard input
+  out: cli.File,              // the PNG file to write
   orders: List<cli.AnyText>,  // labels from lightest to darkest, such as low,middle,high
+  cell: png.Scale?,           // dots on a cell's side (the default suits the grid)
+  zoom: png.Scale = 2,        // pixels on a dot's side
   seed: Int = 0,              // try another search
   stats: Bool,                // say how long the work took
 }
 
-Options is cli.Cli { grid as "GRID", orders as "--order LABELS" }
+Options is cli.Cli {
+  grid as "GRID", out as "-o --out PICTURE", orders as "--order LABELS"
+}
+
+type WouldOverwriteGrid {}
 
 fn run(options: Options) {
+  if options.grid.path() is some(grid) and io.is_same_file(grid, options.out.path()) {
+    fail WouldOverwriteGrid {}
+  }
+
   chart = Chart.parse(io.reader_or_stdin(options.grid.path()).read_all())
   orders = Orders.parse(chart, options.orders.map(list => list.text()))
   neighbors = chart.neighbors()
@@ -33,6 +47,9 @@ fn run(options: Options) {
   palette = search.choose(patterns, scores, neighbors, orders, options.seed)
   searched = Clock.monotonic()
 
+  cell_size = options.cell else picture.default_cell_size(chart)
+  bitmap = picture.draw(chart, palette, cell_size, png.max_side / options.zoom)
+  io.save(options.out.path(), png.encode(bitmap, options.zoom))
   io.with_stdout(add => add(report.legend(chart.labels, neighbors, palette)))
   if options.stats {
     pairs = scores.tile_count.pow(2)
@@ -52,6 +69,9 @@ fn main() -> u8 {
       chart.GridError(error) => report_error(1, error.message())
       order.OrderError(error) => report_error(1, error.message())
       search.SearchError(error) => report_error(1, error.message())
+      picture.TooLarge(_) =>
+        report_error(2, "the picture is too large for a PNG, so lower --cell or --zoom")
+      WouldOverwriteGrid(_) => report_error(2, "the picture would overwrite the grid")
       io.Error(error) => report_error(2, "{error}")
     }
   }

@@ -1,5 +1,7 @@
 // These tests run the real main on a simulated machine.
-import server/scenarios { CommandResult, run_command, start_command }
+import server/scenarios {
+  CommandResult, check_all_or_nothing, read_file, read_file_bytes, run_command, start_command,
+}
 
 const grid = "low,mid,high\n.,.,.\nisland,.,.\n"
 
@@ -21,28 +23,30 @@ test "it prints a legend, for a file or standard input" with scenarios {
 
     """
   with_tool(() => {
-    expect run_command("grid.csv --order low,mid,high") == CommandResult { stdout: legend }
-    expect run_command("- --order low,mid --order mid,high", input: grid).stdout == legend
+    expect run_command("grid.csv -o out.png --order low,mid,high")
+      == CommandResult { stdout: legend }
+    expect run_command("- -o out.png --order low,mid --order mid,high", input: grid).stdout
+      == legend
   })
 }
 
 test "a label can't break the legend's rows or control the terminal" with scenarios {
   with_tool(() => {
-    legend = run_command("-", input: "\"a\nb\",\u{1b}[2J").stdout
+    legend = run_command("- -o out.png", input: "\"a\nb\",\u{1b}[2J").stdout
     expect legend.lines().size == 3 and not legend.contains("\u{1b}")
   })
 }
 
 test "each mistake has its message and exit code" with scenarios {
   with_tool(() => {
-    expect run_command("x") == refusal(2, "\"x\": no such file or folder")
-    expect run_command("-", input: "a,b\nc")
+    expect run_command("x -o out.png") == refusal(2, "\"x\": no such file or folder")
+    expect run_command("- -o out.png", input: "a,b\nc")
       == refusal(1, "line 2 has 1 cell, but the first row has 2")
-    expect run_command("grid.csv --order low,top")
+    expect run_command("grid.csv -o out.png --order low,top")
       == refusal(1, "--order names \"top\", which isn't in the grid")
-    expect run_command("grid.csv --order low,mid --order mid,low")
+    expect run_command("grid.csv -o out.png --order low,mid --order mid,low")
       == refusal(1, "--order asks for \"low\" to be darker than itself")
-    expect run_command("-", input: List.filled_by(700, i => "{i}").join("\n"))
+    expect run_command("- -o out.png", input: List.filled_by(700, i => "{i}").join("\n"))
       == refusal(1, "the grid has 700 labels, but there are only 607 patterns")
     expect run_command("--help").stdout.contains("usage")
   })
@@ -50,8 +54,31 @@ test "each mistake has its message and exit code" with scenarios {
 
 test "a reader that goes away ends the tool with 141" with scenarios {
   with_tool(() => {
-    process = start_command("grid.csv")
+    process = start_command("grid.csv -o out.png")
     process.close_output()
     expect process.wait_for_exit(1m) == 141
+  })
+}
+
+test "a run that's refused leaves the grid and the earlier picture alone" with scenarios {
+  with_tool(() => {
+    expect run_command("grid.csv -o out.png").exit_code == 0
+    earlier = read_file_bytes("out.png")
+    expect earlier is some(file) and file[1..4] == "PNG".bytes
+    expect run_command("grid.csv -o ./grid.csv")
+      == refusal(2, "the picture would overwrite the grid")
+    expect run_command("grid.csv -o out.png --order low,low").exit_code == 1
+    expect run_command("grid.csv -o out.png --cell 0").exit_code == 2
+    expect run_command("grid.csv -o out.png --zoom 2000000000")
+      == refusal(2, "the picture is too large for a PNG, so lower --cell or --zoom")
+    expect read_file("grid.csv") == grid and read_file_bytes("out.png") == earlier
+  })
+}
+
+test "after a kill, a power loss or a disk fault, the picture is the old one or the new"
+    with scenarios {
+  with_tool(() => {
+    expect run_command("grid.csv -o out.png").exit_code == 0
+    check_all_or_nothing("grid.csv -o out.png --cell 20")
   })
 }

@@ -19,10 +19,10 @@ expect_text() {
 }
 
 printf 'low,high\n' > grid.csv
-expect_exit 0 "$PROGRAM" grid.csv --order low,high
+expect_exit 0 "$PROGRAM" grid.csv -o out.png --order low,high
 expect_text out 'most alike neighbor'
 
-expect_exit 2 "$PROGRAM" missing
+expect_exit 2 "$PROGRAM" missing -o out.png
 expect_text err 'no such file or folder'
 
 expect_exit 0 "$PROGRAM" --help

@@ -1,0 +1,75 @@
+// Draws the chart with each region filled and outlined.
+import ./bitmap { Bitmap, Rectangle, black, white }
+import ./chart { Cell, Chart }
+import ./palette { Palette }
+import ./png { Scale }
+
+const margin = 16
+
+// An outline has a white line on each side, so that it shows against any fill.
+const halo = 1
+
+// Outlines take three dots from a cell, so one of this size still shows a whole tile.
+const min_default_cell = 12
+const max_default_cell = 64
+const default_chart_side = 384
+
+pub type TooLarge {}
+
+pub fn default_cell_size(chart: Chart) -> Scale {
+  (default_chart_side / max(chart.width(), chart.rows.size)).clamp(
+    min_default_cell, max_default_cell,
+  )
+}
+
+// Fails if the picture would have more than `max_side` dots on a side.
+pub fn draw(chart: Chart, palette: Palette, cell_size: Scale, max_side: Size) -> Bitmap {
+  if max(chart.width(), chart.rows.size) > max_side / cell_size { fail TooLarge {} }
+  width = chart.width() * cell_size + 2 * margin
+  height = chart.rows.size * cell_size + 2 * margin
+  if max(width, height) > max_side { fail TooLarge {} }
+
+  var bitmap = Bitmap(width, height)
+  fill_regions(edit bitmap, chart, palette, cell_size)
+  each_border(chart, cell_size, line => bitmap.fill(line.grown(halo), white))
+  each_border(chart, cell_size, line => bitmap.fill(line, black))
+  bitmap
+}
+
+fn fill_regions(edit bitmap: Bitmap, chart: Chart, palette: Palette, cell_size: Scale) {
+  for y, row in chart.rows {
+    var left = margin
+    for run in row.chunks_by(cell => cell) {
+      area = Rectangle {
+        x: left,
+        y: margin + y * cell_size,
+        width: run.size * cell_size,
+        height: cell_size,
+      }
+
+      if run[0] is some(category) { bitmap.fill(area, palette.tile(category)) }
+      left += area.width
+    }
+  }
+}
+
+// Calls visit with a line along each side of a cell that has something else beyond it.
+fn each_border(chart: Chart, cell_size: Scale, visit: fn(Rectangle)) {
+  for y in 0..=chart.rows.size {
+    for x in 0..=chart.width() {
+      cell = cell_at(chart, x, y)
+      corner = Rectangle {
+        x: margin + x * cell_size,
+        y: margin + y * cell_size,
+        width: 1,
+        height: 1,
+      }
+
+      if cell != cell_at(chart, x - 1, y) { visit(Rectangle { ..corner, height: cell_size + 1 }) }
+      if cell != cell_at(chart, x, y - 1) { visit(Rectangle { ..corner, width: cell_size + 1 }) }
+    }
+  }
+}
+
+// All that's outside the grid is background.
+inline fn cell_at(chart: Chart, x: Int, y: Int) -> Cell { try (try chart.rows.get(y)).get(x) }

@@ -1,0 +1,51 @@
+import ./catalog { Pattern }
+import ./plain
+
+type Label = a | b | c
+type CellSize = Int where 4 <= it <= 20
+
+fn palette_of(tiles: [u64]) -> Palette? {
+  Palette.checked(tiles.map(tile => Pattern { tile, family: :dots }), [])
+}
+
+// Whether a dot is where two different cells meet. An outline runs along a cell's top and left.
+fn is_on_outline(chart: Chart, cell_size: Int, x: Int, y: Int) -> Bool {
+  cells = [(0, 0), (1, 0), (0, 1), (1, 1)].map(((left, up)) => {
+    cell_at(chart, (x - margin - left).floor_div(cell_size), (y - margin - up).floor_div(cell_size))
+  })
+
+  cells.any(cell => cell != cells[0])
+}
+
+test "each dot is an outline, the white beside one, or its region's fill" (
+  cells: [[Label?; 3]; 2],
+  tiles: [u64; 3],
+  cell_size: CellSize,
+) {
+  grid = cells.map(row => row.map(cell => cell?.name else ".").join(",")).join("\n")
+  chart = Chart.parse(grid) catch :no_labels { return }
+  palette = palette_of(tiles[..chart.labels.size]) else return
+  bitmap = draw(chart, palette, cell_size, 1000)
+  for y in 0..bitmap.height {
+    for x in 0..3 * cell_size + 2 * margin {
+      is_near_outline =
+        [-1, 0, 1].any(i => [-1, 0, 1].any(j => is_on_outline(chart, cell_size, x + i, y + j)))
+      cell = cell_at(chart, (x - margin).floor_div(cell_size), (y - margin).floor_div(cell_size))
+      expect plain.bit(bitmap.row(y), x)
+        == if is_near_outline {
+          is_on_outline(chart, cell_size, x, y)
+        } else {
+          cell is some(category) and plain.dot(tiles[category], x, y)
+        }
+    }
+  }
+}
+
+test "a picture that's too large is refused before it's drawn" {
+  chart = Chart.parse("a,a")
+  palette = palette_of([1]) else panic("one tile breaks no rule")
+  width = draw(chart, palette, 50, 1000).width
+  expect draw(chart, palette, 50, width).width == width
+  expect draw(chart, palette, 50, width - 1) fails TooLarge {}
+  expect draw(chart, palette, png.max_side, png.max_side) fails TooLarge {}
+}
