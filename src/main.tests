@@ -79,6 +79,6 @@ test "after a kill, a power loss or a disk fault, the picture is the old one or 
     with scenarios {
   with_tool(() => {
     expect run_command("grid.csv -o out.png").exit_code == 0
-    check_all_or_nothing("grid.csv -o out.png --cell 20")
+    check_all_or_nothing("- -o out.png", input: "only")
   })
 }

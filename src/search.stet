@@ -9,9 +9,11 @@ import ./order { Orders }
 import ./palette { Palette }
 import ./tile
 
-// The search runs this many rounds, divided by the number of categories, since a round's time grows
-// with that. A limit on time would make the picture depend on the machine.
-const effort = 20_000
+// A small chart needs few rounds, and a large one's rounds are slow. A limit on time in place of
+// this would make the picture depend on the machine.
+fn round_count(category_count: Int) -> Int {
+  min(100 * category_count.pow(2), 20_000 / category_count)
+}
 
 // Up to this many categories get a random tile at the start of each round.
 const max_shaken = 4
@@ -53,7 +55,7 @@ fn improve(problem: Problem, start: [Int], seed: Int) -> List<Int> {
   var rng = random.new(seed), layout = Layout(problem, start)
   settle(edit layout)
   var best = layout.snapshot()
-  for _ in 0..effort / start.size {
+  for _ in 0..round_count(start.size) {
     for _ in 0..rng.between(1, max_shaken) {
       (category, to) = (Category(rng.below(start.size)), rng.below(problem.levels.size))
       if layout.price(category, to) is not none { layout.give(category, to) }
