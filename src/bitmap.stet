@@ -6,6 +6,9 @@ pub const white: Tile = 0
 
 pub data Rectangle { x: Int, y: Int, width: Size, height: Size }
 
+pub fn Rectangle.right(self) -> Int { @x + @width }
+pub fn Rectangle.bottom(self) -> Int { @y + @height }
+
 pub fn Rectangle.grown(self, by: Size) -> Rectangle {
   Rectangle { x: @x - by, y: @y - by, width: @width + 2 * by, height: @height + 2 * by }
 }
@@ -30,8 +33,8 @@ pub fn Bitmap.fill(edit self, area: Rectangle, tile: Tile) {
   if area.width == 0 { return }
   stride = @width.ceil_div(8)
   tile_rows = tile.be_bytes()
-  for y in area.y..area.y + area.height {
-    fill_span(edit @bytes[y * stride..], area.x, area.x + area.width - 1, tile_rows[y % 8])
+  for y in area.y..area.bottom() {
+    fill_span(edit @bytes[y * stride..], area.x, area.right() - 1, tile_rows[y % 8])
   }
 }
 

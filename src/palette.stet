@@ -44,3 +44,11 @@ pub fn Palette.checked(patterns: [Pattern], steps: [Step]) -> Palette? {
 }
 
 pub fn Palette.tile(self, category: Category) -> Tile { @patterns[category].tile }
+
+// The ordered categories come first, as they were declared, and then the rest.
+pub fn Palette.legend_order(self) -> List<Category> {
+  var listed = Set<Category>()
+  for step in @steps { listed.extend([step.lighter, step.darker]) }
+  for category in 0..@patterns.size { listed.add(Category(category)) }
+  listed.keys()
+}

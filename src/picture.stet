@@ -1,8 +1,11 @@
-// Draws the chart with each region filled and outlined.
+// Draws the chart with each region filled and outlined, and its legend on the right.
 import ./bitmap { Bitmap, Rectangle, black, white }
 import ./chart { Cell, Chart }
+import ./font
+import ./legend
 import ./palette { Palette }
 import ./png { Scale }
+import ./tile
 
 const margin = 16
 
@@ -25,15 +28,31 @@ pub fn default_cell_size(chart: Chart) -> Scale {
 // Fails if the picture would have more than `max_side` dots on a side.
 pub fn draw(chart: Chart, palette: Palette, cell_size: Scale, max_side: Size) -> Bitmap {
   if max(chart.width(), chart.rows.size) > max_side / cell_size { fail TooLarge {} }
-  width = chart.width() * cell_size + 2 * margin
-  height = chart.rows.size * cell_size + 2 * margin
+  legend_left = (chart.width() * cell_size + 2 * margin).round_up(tile.side)
+  chart_height = chart.rows.size * cell_size
+  entries = legend.lay_out(chart.labels, palette, legend_left, margin, chart_height)
+  var width = legend_left, height = chart_height + 2 * margin
+  for entry in entries {
+    width = max(width, entry.caption_area.right() + margin)
+    height = max(height, entry.swatch.bottom() + margin)
+  }
+
   if max(width, height) > max_side { fail TooLarge {} }
 
   var bitmap = Bitmap(width, height)
   fill_regions(edit bitmap, chart, palette, cell_size)
   each_border(chart, cell_size, line => bitmap.fill(line.grown(halo), white))
   each_border(chart, cell_size, line => bitmap.fill(line, black))
+  for entry in entries { draw_entry(edit bitmap, entry, palette) }
   bitmap
+}
+
+// A swatch is outlined as a region is, so that the two look the same.
+fn draw_entry(edit bitmap: Bitmap, entry: legend.Entry, palette: Palette) {
+  bitmap.fill(entry.swatch.grown(halo + 1), black)
+  bitmap.fill(entry.swatch.grown(halo), white)
+  bitmap.fill(entry.swatch, palette.tile(entry.category))
+  font.write(edit bitmap, entry.caption_area.x, entry.caption_area.y, entry.caption)
 }
 
 fn fill_regions(edit bitmap: Bitmap, chart: Chart, palette: Palette, cell_size: Scale) {

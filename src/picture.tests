@@ -27,7 +27,7 @@ test "each dot is an outline, the white beside one, or its region's fill" (
   palette = palette_of(tiles[..chart.labels.size]) else return
   bitmap = draw(chart, palette, cell_size, 1000)
   for y in 0..bitmap.height {
-    for x in 0..3 * cell_size + 2 * margin {
+    for x in 0..3 * cell_size + margin + 8 {
       is_near_outline =
         [-1, 0, 1].any(i => [-1, 0, 1].any(j => is_on_outline(chart, cell_size, x + i, y + j)))
       cell = cell_at(chart, (x - margin).floor_div(cell_size), (y - margin).floor_div(cell_size))
@@ -48,4 +48,28 @@ test "a picture that's too large is refused before it's drawn" {
   expect draw(chart, palette, 50, width).width == width
   expect draw(chart, palette, 50, width - 1) fails TooLarge {}
   expect draw(chart, palette, png.max_side, png.max_side) fails TooLarge {}
+}
+
+// Reads the tile whose top left corner is at x and y.
+fn tile_at(bitmap: Bitmap, x: Int, y: Int) -> u64 {
+  plain.tile_of((right, down) => plain.bit(bitmap.row(y + down), x + right))
+}
+
+test "the swatch beside each caption has the very tile of that label's region" (tiles: [u64; 7]) {
+  chart = Chart.parse("a,b,c,d,e,f,g")
+  palette = palette_of(tiles) else return
+  bitmap = draw(chart, palette, 24, 1000)
+  for at, label in chart.labels {
+    var caption = Bitmap(8, 8)
+    font.write(edit caption, 0, 0, label)
+
+    // The legend has five rows, and so two columns.
+    (x, y) = (200 + at / 5 * 72, 16 + at % 5 * 32)
+    expect tile_at(bitmap, x + 48, y + 9) == tile_at(caption, 0, 0)
+    in_region = tile_at(bitmap, margin + 24 * at + 8, margin + 8)
+    expect in_region == tiles[at]
+    for i in 0..15 {
+      expect tile_at(bitmap, x + i % 5 * 8, y + i / 5 * 8) == in_region
+    }
+  }
 }

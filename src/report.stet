@@ -9,11 +9,12 @@ import ./tile
 pub fn legend(labels: [Text], neighbors: [List<Category>], palette: Palette) -> Text {
   scores = Scores(palette.patterns.map(pattern => pattern.tile))
   var rows: List<List<Text>> = [["#", "label", "tile", "dark", "family", "most alike neighbor"]]
-  for category, pattern in palette.patterns {
+  for position, category in palette.legend_order() {
+    pattern = palette.patterns[category]
     row = scores.row(category)
     closest = neighbors[category].min_by(other => row[other])
     rows.push([
-      "{category + 1}",
+      "{position + 1}",
       printable(labels[category]),
       pattern.tile.hex(16),
       "{tile.darkness(pattern.tile)}",
