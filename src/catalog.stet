@@ -61,6 +61,8 @@ const lattices: List<Tile> = [
 // The top left and bottom right quarters of a tile.
 const checkers: Tile = 0xf0f0_f0f0_0f0f_0f0f
 
+const gray: Tile = 0xaa55_aa55_aa55_aa55
+
 const bricks: List<Tile> = [0xff80_8080_ff08_0808, 0xff88_ff22_ff88_ff22, 0x8040_2010_1824_4281]
 
 // Returns the patterns from lightest to darkest. None is a shifted copy of another, and there's at
@@ -84,6 +86,7 @@ fn Catalog.add(edit self, new: Tile, family: Family) {
 
 // Adds a tile in each position that it can be turned or flipped to, and the negative of each.
 fn Catalog.add_variants(edit self, new: Tile, family: Family) {
+  if looks_gray(new) { return }
   var turned = new
   for _ in 0..4 {
     for variant in [turned, tile.mirrored(turned)] {
@@ -93,6 +96,12 @@ fn Catalog.add_variants(edit self, new: Tile, family: Family) {
 
     turned = rotated(turned)
   }
+}
+
+// When most dots differ from the next, the eye sees only gray. Such tiles would score as very
+// different and yet look alike, so the catalog has just one.
+fn looks_gray(fill: Tile) -> Bool {
+  darkness(fill ^ shifted(fill, 1, 0)) + darkness(fill ^ shifted(fill, 0, 1)) > dot_count
 }
 
 fn add_stripes(edit catalog: Catalog) {
@@ -123,6 +132,7 @@ fn add_weaves(edit catalog: Catalog) {
   }
 
   for wall in bricks { catalog.add_variants(wall, :weave) }
+  catalog.add(gray, :weave)
 }
 
 // Grows round spots a dot at a time, which gives every darkness for a long order to step through.

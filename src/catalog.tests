@@ -26,3 +26,8 @@ test "it runs from light to dark through every darkness, with no blank or solid 
   levels.dedup()
   expect levels == List.filled_by(63, i => i + 1)
 }
+
+test "only one pattern is so fine that it looks gray" {
+  expect generate().filter(pattern => looks_gray(pattern.tile))
+    == [Pattern { tile: gray, family: :weave }]
+}

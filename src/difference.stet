@@ -1,7 +1,12 @@
 // Scores how different two tiles look, by counting bits.
+import ./catalog { Family, Pattern }
 import ./tile { Darkness, Tile, darkness, dot_count, shifted, side }
 
-// The sum of three parts, which `score` describes. Only shifted copies score 0.
+// Counting bits alone would fill a chart with nothing but stripes, since only they have strong
+// directions. But the eye tells stripes from dots at least as easily as it tells two slopes apart.
+const family_bonus = 24
+
+// The sum of four parts, which `score` describes. Only shifted copies can score 0.
 pub type Score = u16
 
 // A tile's edges are the places where a step goes from light to dark, or from dark to light. This
@@ -10,9 +15,10 @@ pub type Score = u16
 type Direction = [u8; 4]
 
 // What scoring needs to know about a tile, worked out once for all the pairs that it's in.
-type Profile { tile: Tile, darkness: Darkness, direction: Direction }
+type Profile { tile: Tile, darkness: Darkness, direction: Direction, family: Family }
 
-fn Profile.new(tile: Tile) -> Profile {
+fn Profile.new(pattern: Pattern) -> Profile {
+  Pattern { tile, family } = pattern
   steps = [shifted(tile, 1, 0), shifted(tile, 0, 1), shifted(tile, 1, 1), shifted(tile, 7, 1)]
   edges = steps.map(moved => (tile ^ moved).count_ones())
   total = edges.sum()
@@ -21,15 +27,18 @@ fn Profile.new(tile: Tile) -> Profile {
     for i, count in edges { direction[i] = u8(dot_count * count / total) }
   }
 
-  Profile { tile, darkness: darkness(tile), direction }
+  Profile { tile, darkness: darkness(tile), direction, family }
 }
 
-// The score of every pair of tiles in a list.
+// The score of every pair of patterns in a list.
 pub type Scores { pub readonly tile_count: Size, rows: List<List<Score>> }
 
-pub fn Scores.new(tiles: [Tile]) -> Scores {
-  profiles = tiles.map(each => Profile(each))
-  Scores { tile_count: tiles.size, rows: profiles.map(profile => score_against(profile, profiles)) }
+pub fn Scores.new(patterns: [Pattern]) -> Scores {
+  profiles = patterns.map(each => Profile(each))
+  Scores {
+    tile_count: patterns.size,
+    rows: profiles.map(profile => score_against(profile, profiles)),
+  }
 }
 
 // Returns the scores of one tile against each tile in the list, in order.
@@ -59,5 +68,6 @@ inline fn score(first: Profile, first_shifts: [Tile; dot_count], second: Profile
     overlap_gap = min(overlap_gap, u32((moved ^ second.tile).count_ones()))
   }
 
-  Score(darkness_gap + direction_gap + overlap_gap)
+  family_gap = if first.family == second.family { 0 } else { family_bonus }
+  Score(darkness_gap + direction_gap / 2 + overlap_gap + family_gap)
 }

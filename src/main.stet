@@ -42,7 +42,7 @@ fn run(options: Options) {
   patterns = catalog.generate()
 
   started = Clock.monotonic()
-  scores = Scores(patterns.map(pattern => pattern.tile))
+  scores = Scores(patterns)
   scored = Clock.monotonic()
   palette = search.choose(patterns, scores, neighbors, orders, options.seed)
   searched = Clock.monotonic()

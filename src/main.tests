@@ -16,10 +16,10 @@ fn refusal(exit_code: Int, message: Str) -> CommandResult {
 test "it prints a legend, for a file or standard input" with scenarios {
   legend = """
     #  label   tile              dark  family   most alike neighbor
-    1  low     0101000000000000     2  dots     mid (135)
-    2  mid     aa55aa55aa55aa55    32  stripes  low (135)
-    3  high    fefeffffffffffff    62  dots     mid (135)
-    4  island  ff00ff00ff00ff00    32  stripes  -
+    1  low     c000000000000000     2  dots     mid (122)
+    2  mid     aa55aa55aa55aa55    32  weave    low (122)
+    3  high    3fffffffffffffff    62  dots     mid (122)
+    4  island  5555555555555555    32  stripes  -
 
     """
   with_tool(() => {
@@ -47,7 +47,7 @@ test "each mistake has its message and exit code" with scenarios {
     expect run_command("grid.csv -o out.png --order low,mid --order mid,low")
       == refusal(1, "--order asks for \"low\" to be darker than itself")
     expect run_command("- -o out.png", input: List.filled_by(700, i => "{i}").join("\n"))
-      == refusal(1, "the grid has 700 labels, but there are only 607 patterns")
+      == refusal(1, "the grid has 700 labels, but there are only 590 patterns")
     expect run_command("--help").stdout.contains("usage")
   })
 }

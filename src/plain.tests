@@ -1,4 +1,5 @@
 // Tiles worked out a dot at a time, with no masks, for tests to compare the real code with.
+import ./catalog { Pattern }
 
 // Reads a dot of the endless fill that the tile makes.
 pub fn dot(tile: u64, x: Int, y: Int) -> Bool {
@@ -41,13 +42,15 @@ fn edge_shares(tile: u64) -> List<Int> {
   edges.map(count => if count == 0 { 0 } else { 64 * count / edges.sum() })
 }
 
-// The difference between two tiles, as README.md words it.
-pub fn score(first: u64, second: u64) -> Int {
+// The difference between two patterns, as README.md words it.
+pub fn score(one: Pattern, other: Pattern) -> Int {
+  (first, second) = (one.tile, other.tile)
   (first_shares, second_shares) = (edge_shares(first), edge_shares(second))
   direction = [0, 1, 2, 3].sum(i => (first_shares[i] - second_shares[i]).abs())
   disagreements =
     shifts(first).map(moved => count_dots((x, y) => dot(moved, x, y) != dot(second, x, y)))
-  (darkness(first) - darkness(second)).abs() + direction + disagreements.sorted()[0]
+  family = if one.family == other.family { 0 } else { 24 }
+  (darkness(first) - darkness(second)).abs() + direction / 2 + disagreements.sorted()[0] + family
 }
 
 // Reads a bit from a row of a picture, whose leftmost is the highest of its first byte.

@@ -7,7 +7,7 @@ import ./palette { Palette }
 import ./tile
 
 pub fn legend(labels: [Text], neighbors: [List<Category>], palette: Palette) -> Text {
-  scores = Scores(palette.patterns.map(pattern => pattern.tile))
+  scores = Scores(palette.patterns)
   var rows: List<List<Text>> = [["#", "label", "tile", "dark", "family", "most alike neighbor"]]
   for position, category in palette.legend_order() {
     pattern = palette.patterns[category]

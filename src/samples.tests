@@ -15,12 +15,13 @@ pub data Sample { tiles: List<Tile>, scores: Scores, chart: Chart, orders: Order
 // It has 11 of the catalog's tiles, so that categories often want the same one. The first
 // `ordered_count` labels to appear are an order, from the last of them to the first.
 pub fn Sample.new(cells: Cells, ordered_count: Int) -> Sample {
-  patterns = catalog.generate()
-  tiles = List.filled_by(11, i => patterns[55 * i + 20].tile)
+  all_patterns = catalog.generate()
+  patterns = List.filled_by(11, i => all_patterns[55 * i + 20])
+  tiles = patterns.map(pattern => pattern.tile)
   chart = Chart.parse(cells.map(row => row.map(label => label.name).join(",")).join("\n"))
   ordered = chart.labels.first_items(ordered_count).reversed()
   lists: List<Text> = if ordered.size < 2 { [] } else { [ordered.join(",")] }
-  Sample { tiles, scores: Scores(tiles), orders: Orders.parse(chart, lists), chart }
+  Sample { tiles, scores: Scores(patterns), orders: Orders.parse(chart, lists), chart }
 }
 
 fn Sample.levels(self) -> List<tile.Darkness> { @tiles.map(each => tile.darkness(each)) }

@@ -1,14 +1,12 @@
 import ./chart { Chart }
 import ./plain
 import ./samples { Cells, Sample }
-import ./tile { Tile }
 
-fn tiles_for(grid: Str, lists: [Text], seed: Int = 0) -> List<Tile> {
+fn patterns_for(grid: Str, lists: [Text], seed: Int = 0) -> List<Pattern> {
   chart = Chart.parse(grid)
   patterns = catalog.generate()
-  scores = Scores(patterns.map(pattern => pattern.tile))
-  palette = choose(patterns, scores, chart.neighbors(), Orders.parse(chart, lists), seed)
-  palette.patterns.map(pattern => pattern.tile)
+  scores = Scores(patterns)
+  choose(patterns, scores, chart.neighbors(), Orders.parse(chart, lists), seed).patterns
 }
 
 fn numbers(count: Int) -> Text { List.filled_by(count, i => "{i}").join(",") }
@@ -26,18 +24,18 @@ test "on a small chart it finds the best of all assignments" (cells: Cells, orde
 }
 
 test "two regions get the most different pair in the catalog" {
-  scores = Scores(catalog.generate().map(pattern => pattern.tile))
+  scores = Scores(catalog.generate())
   greatest = List.filled_by(scores.tile_count, i => scores.row(i).sorted()[scores.tile_count - 1])
-  tiles = tiles_for("a,b", [])
-  expect plain.score(tiles[0], tiles[1]) == greatest.max().map(score => Int(score))
+  patterns = patterns_for("a,b", [])
+  expect plain.score(patterns[0], patterns[1]) == greatest.max().map(score => Int(score))
 }
 
 test "in a row of regions, the most alike tiles go to ones that don't touch" {
   count = each(3, 6, 12)
-  tiles = tiles_for(numbers(count), [])
+  patterns = patterns_for(numbers(count), [])
   var touching = List<Int>(), apart = List<Int>()
-  for i, first in tiles {
-    for j, second in tiles[..i] {
+  for i, first in patterns {
+    for j, second in patterns[..i] {
       edit scores = if j == i - 1 { touching } else { apart }
       scores.push(plain.score(first, second))
     }
@@ -48,21 +46,26 @@ test "in a row of regions, the most alike tiles go to ones that don't touch" {
 }
 
 test "a short order darkens in steps that can be seen" {
-  levels = tiles_for("a,b,c,d,e,other", ["e,d,c,b,a"]).map(each => plain.darkness(each))
+  levels = patterns_for("a,b,c,d,e,other", ["e,d,c,b,a"]).map(each => plain.darkness(each.tile))
   expect [0, 1, 2, 3].all(i => levels[i] >= levels[i + 1] + 8)
 }
 
 test "the longest order uses every darkness" {
-  levels = tiles_for(numbers(63), [numbers(63)]).map(each => plain.darkness(each))
+  levels = patterns_for(numbers(63), [numbers(63)]).map(each => plain.darkness(each.tile))
   expect levels == List.filled_by(63, i => i + 1)
 }
 
 test "a chart that needs more patterns than there are is refused" {
-  expect tiles_for(numbers(608), []) fails SearchError.too_many_categories(608, 607)
-  expect tiles_for(numbers(64), [numbers(64)]) fails SearchError.orders_too_long
+  expect patterns_for(numbers(591), []) fails SearchError.too_many_categories(591, 590)
+  expect patterns_for(numbers(64), [numbers(64)]) fails SearchError.orders_too_long
 }
 
 test "a seed repeats its answer" {
-  expect tiles_for(numbers(20), [], seed: 1) == tiles_for(numbers(20), [], seed: 1)
-  expect tiles_for(numbers(20), [], seed: 1) != tiles_for(numbers(20), [], seed: 2)
+  expect patterns_for(numbers(20), [], seed: 1) == patterns_for(numbers(20), [], seed: 1)
+  expect patterns_for(numbers(20), [], seed: 1) != patterns_for(numbers(20), [], seed: 2)
+}
+
+test "a chart gets a mix of stripes, dots and weaves" {
+  families = patterns_for(numbers(each(6, 12)), []).map(pattern => pattern.family)
+  expect Set.of(families).size == 3
 }
