@@ -31,10 +31,15 @@ Options is cli.Cli {
 
 type WouldOverwriteGrid {}
 
+// With no path, the grid is standard input, which may have been redirected from a file.
+fn is_grid_file(grid: Path?, out: Path) -> Bool {
+  if grid is some(path) { return io.is_same_file(path, out) }
+  input = io.open_stdin() else return false
+  io.stat(out) is some(existing) and existing.is_same_file(input.stat())
+}
+
 fn run(options: Options) {
-  if options.grid.path() is some(grid) and io.is_same_file(grid, options.out.path()) {
-    fail WouldOverwriteGrid {}
-  }
+  if is_grid_file(options.grid.path(), options.out.path()) { fail WouldOverwriteGrid {} }
 
   chart = Chart.parse(io.reader_or_stdin(options.grid.path()).read_all())
   orders = Orders.parse(chart, options.orders.map(list => list.text()))

@@ -33,9 +33,11 @@ pub fn encode(bitmap: Bitmap, zoom: Scale) -> List<u8> {
 }
 
 fn scan_lines(bitmap: Bitmap, zoom: Scale, line_size: Size) -> List<u8> {
-  pixels_for = List.filled_by(256, dots => pixels(u8(dots), zoom))
+  // This comes first, so that a zoom too large for memory fails at once.
   var lines = List<u8>(), line = List<u8>()
   lines.reserve(line_size * bitmap.height * zoom)
+
+  pixels_for = List.filled_by(256, dots => pixels(u8(dots), zoom))
   for y in 0..bitmap.height {
     line.clear()
     line.push(0)  // The line isn't filtered.
