@@ -16,3 +16,22 @@
 4. Where two of my regions touch, their fills are as different as the search could make them.
 5. The same grid and options always give me the same picture.
 6. A run that fails never damages my grid or an earlier picture.
+
+## Other rules
+- Labels are compared with their case. Spaces around a label don't count, and nor does the way that
+  an accent was typed. Separate regions with one label are one category.
+- The grid has no header, its rows have to be the same length, and blank lines are skipped.
+- An order is written as a row of CSV. It needs two or more labels, all in the grid. Orders may
+  share labels, but not form a loop.
+- No tile is blank or solid, and some darknesses have few tiles, so several very long orders may not
+  fit. Separate orders are refused only if nothing could fit. Orders that share labels and nearly
+  use up the tiles may be refused although some set would fit.
+- The legend lists ordered labels first, as they were declared, and then the rest as they first
+  appear in the grid.
+- The picture's font has only ASCII. Another label loses its accents, gets a `?` for any other
+  character, and is followed by its number in the printed legend, as in `Zurich (#3)`.
+- An outline is a black line between two white ones, and takes three dots from a cell. With
+  `--cell` below 11, a region that's one cell wide doesn't show a whole tile.
+- The picture replaces an existing file, but never the grid. It's saved before the legend is
+  printed, so `-o /dev/stdout` gives the PNG and then the text.
+- A picture that a PNG can't hold is refused, and one that memory can't hold ends the run with 102.

@@ -22,6 +22,12 @@ printf 'low,high\n' > grid.csv
 expect_exit 0 "$PROGRAM" grid.csv -o out.png --order low,high
 expect_text out 'most alike neighbor'
 
+expect_exit 0 "$PROGRAM" - -o out.png < grid.csv
+expect_text out high
+expect_exit 2 "$PROGRAM" - -o grid.csv < grid.csv
+expect_text err 'would overwrite the grid'
+expect_text grid.csv low,high
+
 expect_exit 2 "$PROGRAM" missing -o out.png
 expect_text err 'no such file or folder'
 
