@@ -31,17 +31,24 @@ Options is cli.Cli {
 
 type WouldOverwriteGrid {}
 
-// With no path, the grid is standard input, which may have been redirected from a file.
-fn is_grid_file(grid: Path?, out: Path) -> Bool {
-  if grid is some(path) { return io.is_same_file(path, out) }
-  input = io.open_stdin() else return false
-  io.stat(out) is some(existing) and existing.is_same_file(input.stat())
+// With no path, the grid is standard input. That may be redirected from a file, which can only be
+// read through the handle once it's been opened.
+fn read_grid(grid: Path?, out: Path) -> List<u8> {
+  if grid is some(path) {
+    if io.is_same_file(path, out) { fail WouldOverwriteGrid {} }
+    return io.reader(path).read_all()
+  }
+
+  file = io.open_stdin() else return io.read_stdin()
+  if io.stat(out) is some(existing) and existing.is_same_file(file.stat()) {
+    fail WouldOverwriteGrid {}
+  }
+
+  file.read_all()
 }
 
 fn run(options: Options) {
-  if is_grid_file(options.grid.path(), options.out.path()) { fail WouldOverwriteGrid {} }
-
-  chart = Chart.parse(io.reader_or_stdin(options.grid.path()).read_all())
+  chart = Chart.parse(read_grid(options.grid.path(), options.out.path()))
   orders = Orders.parse(chart, options.orders.map(list => list.text()))
   neighbors = chart.neighbors()
   patterns = catalog.generate()
