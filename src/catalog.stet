@@ -65,9 +65,11 @@ const gray: Tile = 0xaa55_aa55_aa55_aa55
 
 const bricks: List<Tile> = [0xff80_8080_ff08_0808, 0xff88_ff22_ff88_ff22, 0x8040_2010_1824_4281]
 
-// Returns the patterns from lightest to darkest. None is a shifted copy of another, and there's at
-// least one of every darkness from `lightest` to `darkest`.
-pub fn generate() -> List<Pattern> {
+// The patterns from lightest to darkest. None is a shifted copy of another, and there's at least
+// one of every darkness from `lightest` to `darkest`.
+pub const patterns: List<Pattern> = generate()
+
+fn generate() -> List<Pattern> {
   var catalog = Catalog {}
   add_stripes(edit catalog)
   add_dots(edit catalog)

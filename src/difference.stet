@@ -1,4 +1,5 @@
 // Scores how different two tiles look, by counting bits.
+import parallel
 import ./catalog { Family, Pattern }
 import ./tile { Darkness, Tile, darkness, dot_count, shifted, side }
 
@@ -7,7 +8,17 @@ import ./tile { Darkness, Tile, darkness, dot_count, shifted, side }
 const family_bonus = 24
 
 // The sum of four parts, which `score` describes. Only shifted copies can score 0.
-pub type Score = u16
+pub type Score = u8
+
+// A table with an entry for each pattern is padded to a whole number of blocks, for vector code.
+pub const block_size = 32
+pub const block_count = 19
+pub const padded_count = block_count * block_size
+
+expect catalog.patterns.size.ceil_div(block_size) == block_count
+
+// A pattern's position in a list of them, such as the catalog.
+pub type TileIndex = Int where 0 <= it < padded_count
 
 // A tile's edges are the places where a step goes from light to dark, or from dark to light. This
 // holds the share of them, in 64ths, that are met by a step right, down and along each diagonal.
@@ -30,44 +41,110 @@ fn Profile.new(pattern: Pattern) -> Profile {
   Profile { tile, darkness: darkness(tile), direction, family }
 }
 
-// The score of every pair of patterns in a list.
-pub type Scores { pub readonly tile_count: Size, rows: List<List<Score>> }
-
-pub fn Scores.new(patterns: [Pattern]) -> Scores {
-  profiles = patterns.map(each => Profile(each))
-  Scores {
-    tile_count: patterns.size,
-    rows: profiles.map(profile => score_against(profile, profiles)),
-  }
+// The profiles of a block of patterns, with a column for each field.
+type Block {
+  tiles: [Tile; block_size] = [0; block_size],
+  darkness: [u8; block_size] = [0; block_size],
+  direction: [[u8; block_size]; 4] = [[0; block_size]; 4],
+  family: [u8; block_size] = [0; block_size],
 }
 
+fn Block.new(profiles: [Profile]) -> Block {
+  var block = Block {}
+  for k, profile in profiles {
+    block.tiles[k] = profile.tile
+    block.darkness[k] = u8(profile.darkness)
+    for step in 0..4 { block.direction[step][k] = profile.direction[step] }
+    block.family[k] = u8(Int(profile.family))
+  }
+
+  block
+}
+
+// The score of every pair of patterns in a list. A row's padding means nothing.
+pub type Scores { pub readonly rows: List<[Score; padded_count]> }
+
+pub fn Scores.new(patterns: [Pattern]) -> Scores {
+  require patterns.size <= padded_count
+
+  profiles = patterns.map(each => Profile(each))
+  blocks = profiles.chunks(block_size).map(some_profiles => Block(some_profiles))
+  Scores { rows: parallel.map(profiles, profile => score_against(profile, blocks)) }
+}
+
+pub fn Scores.tile_count(self) -> Size { @rows.size }
+
 // Returns the scores of one tile against each tile in the list, in order.
-pub fn Scores.row(self, index: Int) -> [Score] { @rows[index] }
+pub fn Scores.row(self, index: Int) -> [Score] { @rows[index][..@rows.size] }
 
-simd fn score_against(first: Profile, others: [Profile]) -> List<Score> {
+simd fn score_against(first: Profile, blocks: [Block]) -> [Score; padded_count] {
+  require blocks.size <= block_count
+
   var shifts: [Tile; dot_count] = [0; dot_count]
-  for i in 0..dot_count { shifts[i] = shifted(first.tile, i % side, i / side) }
+  shift_count = list_shifts(first.tile, edit shifts)
 
-  var scores = List.filled(others.size, Score(0))
-  for i, second in others { scores[i] = score(first, shifts, second) }
+  var scores: [Score; padded_count] = [0; padded_count]
+  for b, block in blocks {
+    var sums = overlap_gaps(shifts[..shift_count], block.tiles)
+    var direction_gaps = [u8(0); block_size]
+    for step in 0..4 {
+      share = first.direction[step]
+      for k in 0..block_size { direction_gaps[k] +%= gap(share, block.direction[step][k]) }
+    }
+
+    // No part is over 64, so the sum fits in a byte.
+    (dots, family) = (u8(first.darkness), u8(Int(first.family)))
+    for k in 0..block_size {
+      family_gap: u8 = if family == block.family[k] { 0 } else { family_bonus }
+      sums[k] +%= gap(dots, block.darkness[k]) +% (direction_gaps[k] >> 1) +% family_gap
+    }
+
+    for k in 0..block_size { scores[block_size * b + k] = sums[k] }
+  }
+
   scores
 }
 
-inline fn score(first: Profile, first_shifts: [Tile; dot_count], second: Profile) -> Score {
-  darkness_gap = (first.darkness - second.darkness).abs()
+inline fn gap(one: u8, other: u8) -> u8 { max(one, other) - min(one, other) }
 
-  var direction_gap = 0
-  for i in 0..4 {
-    direction_gap += (Int(first.direction[i]) - second.direction[i]).abs()
+// Lists each different shift of a tile once, and returns how many there are. Most tiles repeat
+// within their eight rows or columns, and so have far fewer than 64.
+inline fn list_shifts(tile: Tile, edit shifts: [Tile; dot_count]) -> Int {
+  var count = 0
+  for right in 0..side {
+    first_in_column = shifted(tile, right, 0)
+    if shifts[..count].has(first_in_column) { break }
+    for down in 0..side {
+      moved = shifted(first_in_column, 0, down)
+      if down > 0 and moved == first_in_column { break }
+      shifts[count] = moved
+      count += 1
+    }
   }
 
-  // The eye doesn't know where a tile starts, so this counts the dots that still disagree when one
-  // tile is slid to where it overlaps the other best.
-  var overlap_gap: u32 = dot_count
-  for moved in first_shifts {
-    overlap_gap = min(overlap_gap, u32((moved ^ second.tile).count_ones()))
+  count
+}
+
+// The eye doesn't know where a tile starts, so this counts the dots that still disagree when one
+// tile is slid to where it overlaps each of the others best.
+inline fn overlap_gaps(shifts: [Tile], others: [Tile; block_size]) -> [u8; block_size] {
+  var least = [[u64(dot_count); 8]; 4], tiles = [[Tile(0); 8]; 4]
+  for r in 0..4 {
+    for k in 0..8 { tiles[r][k] = others[8 * r + k] }
   }
 
-  family_gap = if first.family == second.family { 0 } else { family_bonus }
-  Score(darkness_gap + direction_gap / 2 + overlap_gap + family_gap)
+  for moved in shifts {
+    for r in 0..4 {
+      for k in 0..8 {
+        least[r][k] = min(least[r][k], u64((tiles[r][k] ^ moved).count_ones()))
+      }
+    }
+  }
+
+  var gaps = [u8(0); block_size]
+  for r in 0..4 {
+    for k in 0..8 { gaps[8 * r + k] = u8.wrap(least[r][k]) }
+  }
+
+  gaps
 }

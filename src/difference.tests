@@ -36,7 +36,7 @@ test "shifting a tile doesn't change its scores" (
 }
 
 test "the whole catalog's scores are in the right places" {
-  patterns = catalog.generate()
+  patterns = catalog.patterns
   scores = Scores(patterns)
   for i, first in patterns {
     other = (i * 31 + 7) % patterns.size

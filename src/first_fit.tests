@@ -16,7 +16,7 @@ fn fits(levels: [Darkness], orders: Orders) -> Bool {
   true
 }
 
-fn catalog_levels() -> List<Darkness> { catalog.generate().map(each => tile.darkness(each.tile)) }
+fn catalog_levels() -> List<Darkness> { catalog.patterns.map(each => tile.darkness(each.tile)) }
 
 test "an order starts out spread from light to dark" {
   levels = catalog_levels()

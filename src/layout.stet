@@ -33,7 +33,7 @@ pub fn Problem.new(
   take neighbors: List<List<Category>>,
   steps: [Step],
 ) -> Problem {
-  require scores.tile_count == levels.size
+  require scores.tile_count() == levels.size
 
   var penalties = List.filled_by(levels.size, i => scores.row(i).map(score => penalty(score)))
   for i, edit row in penalties { row[i] = 0 }

@@ -2,7 +2,7 @@ import ./catalog
 import ./order { Step }
 
 fn entries_for(labels: [Text], steps: [Step], chart_height: Size) -> List<Entry> {
-  patterns = catalog.generate()[..labels.size].reversed()
+  patterns = catalog.patterns[..labels.size].reversed()
   palette = Palette.checked(patterns, steps) else panic("the steps lead darker")
   lay_out(labels, palette, 80, 16, chart_height)
 }

@@ -51,20 +51,19 @@ fn run(options: Options) {
   chart = Chart.parse(read_grid(options.grid.path(), options.out.path()))
   orders = Orders.parse(chart, options.orders.map(list => list.text()))
   neighbors = chart.neighbors()
-  patterns = catalog.generate()
 
   started = Clock.monotonic()
-  scores = Scores(patterns)
+  scores = Scores(catalog.patterns)
   scored = Clock.monotonic()
-  palette = search.choose(patterns, scores, neighbors, orders, options.seed)
+  palette = search.choose(catalog.patterns, scores, neighbors, orders, options.seed)
   searched = Clock.monotonic()
 
   cell_size = options.cell else picture.default_cell_size(chart)
   bitmap = picture.draw(chart, palette, cell_size, png.max_side / options.zoom)
   io.save(options.out.path(), png.encode(bitmap, options.zoom))
-  io.with_stdout(add => add(report.legend(chart.labels, neighbors, palette)))
+  io.with_stdout(add => add(report.legend(chart.labels, neighbors, palette, scores)))
   if options.stats {
-    pairs = scores.tile_count.pow(2)
+    pairs = scores.tile_count().pow(2)
     Log.line("compared {pairs} pairs of tiles in {(scored - started).micros()} us")
     Log.line("searched for {(searched - scored).ms()} ms")
   }

@@ -1,25 +1,39 @@
 // The legend as text, with each tile as a word that another program can use.
 import printf
 import unicode
+import ./catalog
 import ./chart { Category }
 import ./difference { Scores }
 import ./palette { Palette }
 import ./tile
 
-pub fn legend(labels: [Text], neighbors: [List<Category>], palette: Palette) -> Text {
-  scores = Scores(palette.patterns)
+// The scores have to be the catalog's.
+pub fn legend(
+  labels: [Text],
+  neighbors: [List<Category>],
+  palette: Palette,
+  scores: Scores,
+) -> Text {
+  indexes = palette.patterns.map(pattern => {
+    catalog.patterns.find(pattern) else panic("each pattern is from the catalog")
+  })
+
   var rows: List<List<Text>> = [["#", "label", "tile", "dark", "family", "most alike neighbor"]]
   for position, category in palette.legend_order() {
     pattern = palette.patterns[category]
-    row = scores.row(category)
-    closest = neighbors[category].min_by(other => row[other])
+    row = scores.row(indexes[category])
+    closest = neighbors[category].min_by(other => row[indexes[other]])
     rows.push([
       "{position + 1}",
       printable(labels[category]),
       pattern.tile.hex(16),
       "{tile.darkness(pattern.tile)}",
       pattern.family.name,
-      if closest is some(other) { "{printable(labels[other])} ({row[other]})" } else { "-" },
+      if closest is some(other) {
+        "{printable(labels[other])} ({row[indexes[other]]})"
+      } else {
+        "-"
+      },
     ])
   }
 

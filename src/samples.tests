@@ -15,7 +15,7 @@ pub data Sample { tiles: List<Tile>, scores: Scores, chart: Chart, orders: Order
 // It has 11 of the catalog's tiles, so that categories often want the same one. The first
 // `ordered_count` labels to appear are an order, from the last of them to the first.
 pub fn Sample.new(cells: Cells, ordered_count: Int) -> Sample {
-  all_patterns = catalog.generate()
+  all_patterns = catalog.patterns
   patterns = List.filled_by(11, i => all_patterns[55 * i + 20])
   tiles = patterns.map(pattern => pattern.tile)
   chart = Chart.parse(cells.map(row => row.map(label => label.name).join(",")).join("\n"))

@@ -4,7 +4,7 @@ import ./samples { Cells, Sample }
 
 fn patterns_for(grid: Str, lists: [Text], seed: Int = 0) -> List<Pattern> {
   chart = Chart.parse(grid)
-  patterns = catalog.generate()
+  patterns = catalog.patterns
   scores = Scores(patterns)
   choose(patterns, scores, chart.neighbors(), Orders.parse(chart, lists), seed).patterns
 }
@@ -24,8 +24,9 @@ test "on a small chart it finds the best of all assignments" (cells: Cells, orde
 }
 
 test "two regions get the most different pair in the catalog" {
-  scores = Scores(catalog.generate())
-  greatest = List.filled_by(scores.tile_count, i => scores.row(i).sorted()[scores.tile_count - 1])
+  scores = Scores(catalog.patterns)
+  greatest =
+    List.filled_by(scores.tile_count(), i => scores.row(i).sorted()[scores.tile_count() - 1])
   patterns = patterns_for("a,b", [])
   expect plain.score(patterns[0], patterns[1]) == greatest.max().map(score => Int(score))
 }

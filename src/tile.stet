@@ -68,10 +68,11 @@ inline fn trade_bits(word: u64, mask: u64, distance: Int) -> u64 {
 
 // Whether the two tiles make the same fill, apart from where it starts.
 pub fn is_shifted_copy(first: Tile, second: Tile) -> Bool {
-  claim result == any right in 0..8 {
+  tested claim result == any right in 0..8 {
     any down in 0..8 { shifted(first, right, down) == second }
   }
 
+  if darkness(first) != darkness(second) { return false }
   for right in 0..side {
     for down in 0..side {
       if shifted(first, right, down) == second { return true }
