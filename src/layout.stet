@@ -1,164 +1,441 @@
 // An assignment of tiles to categories, and what it costs. The search tries to lower that cost.
 //
-// Every pair of categories costs a penalty that rises steeply as their tiles get more alike, so
-// the worst pair matters most. A pair that touches costs many times more, and so does a step of an
-// order that adds few dark dots. Running totals let a change be priced without visiting the pairs.
+// Prices are exact, but few are worked out. Rough totals of 16 bits give a lower bound on the price
+// of every tile at once, and only a tile whose bound could beat the best so far is priced. A bound
+// that's too low costs time, and never changes an answer.
+import masks
 import ./chart { Category }
-import ./difference { Scores }
-import ./order { Step }
-import ./tile { Darkness }
+import ./difference { TileIndex, block_count, block_size, padded_count }
+import ./problem { Problem, Rough, penalties, step_costs, touching_shift }
 
-// At this weight, touching tiles need about twice the score of others to cost as little.
-const touching_weight = 16
+const most = u16.max_value()
 
-// A step of an order is priced like a touching pair that scores this much for each dot it adds.
-const score_per_dot = 5
+// A total of rough penalties wraps around if it's too large, which leaves it a lower bound, but a
+// poor one. Cutting each term off at this makes that rare.
+const sparse_cap: u16 = 0x1fff
+const dense_cap: u16 = 0x3fff
 
-fn penalty(score: Int) -> Int { (1 << 44) / (score + 8).pow(4) }
+const nobody = Category.max_value()
 
-// All that stays the same during a search. Tiles are named by their index in the catalog.
-pub type Problem {
-  pub readonly levels: List<Darkness>,
-  penalties: List<List<Int>>,  // for each pair of tiles, and 0 for a tile with itself
-  step_costs: List<Int>,       // by the number of dots that a step adds
-  neighbors: List<List<Category>>,
-  touches: List<List<Bool>>,
-  just_lighter: List<List<Category>>,
-  just_darker: List<List<Category>>,
-}
-
-pub fn Problem.new(
-  take levels: List<Darkness>,
-  scores: Scores,
-  take neighbors: List<List<Category>>,
-  steps: [Step],
-) -> Problem {
-  require scores.tile_count() == levels.size
-
-  var penalties = List.filled_by(levels.size, i => scores.row(i).map(score => penalty(score)))
-  for i, edit row in penalties { row[i] = 0 }
-
-  var touches = List.filled(neighbors.size, List.filled(neighbors.size, false))
-  for category, others in neighbors {
-    for other in others { touches[category][other] = true }
-  }
-
-  var just_lighter = List.filled(neighbors.size, List<Category>())
-  var just_darker = List.filled(neighbors.size, List<Category>())
-  for step in steps {
-    just_lighter[step.darker].push(step.lighter)
-    just_darker[step.lighter].push(step.darker)
-  }
-
-  step_costs =
-    List.filled_by(tile.dot_count + 1, dots => touching_weight * penalty(score_per_dot * dots))
-  Problem { levels, penalties, step_costs, neighbors, touches, just_lighter, just_darker }
+// All that's exact about a layout. It's enough to restore one.
+pub type Snapshot {
+  pub readonly choices: List<TileIndex>,  // each category's tile
+  pub readonly cost: Int,                 // less what it cost at the start
+  crowding: List<Int>,                    // for each category, its penalties with all of the others
+  local_costs: List<Int>,                 // for each category, what its partners and its steps add
 }
 
 pub type Layout {
-  problem: read Problem,
-  pub readonly choices: List<Int>,  // each category's tile
-  pub readonly cost: Int,  // less what it cost at the start
-  owners: List<Category?>,  // each tile's category
-  crowding: List<Int>,  // for each tile, its penalties with all of the chosen ones
-  pressure: List<List<Int>>,  // for each category and tile, the same with just its neighbors' tiles
+  pub readonly exact: Snapshot,
+  owners: [Category; padded_count],
+  rough_crowding: [u32; padded_count],  // for each tile, its penalties with all of the chosen ones
+  free_crowding: Rough,  // that over the touching weight, or the most for a tile that's taken
+  capped_crowding: Rough,  // the same total of capped terms, kept only if the problem is dense
+  pressure: List<Rough>,  // for each category, the capped total for just its partners' tiles
+  bounds: Rough,  // scratch space for `best_change`
+  free_bounds: Rough,  // and so is this
+
+  // A category is unsettled if it may have a good trade that hasn't been looked at. Two that are
+  // both settled have nothing to gain by trading.
+  unsettled: [u64; padded_count / 64 + 1],
 }
 
 // The choices have to be different tiles, and to obey the orders.
-pub fn Layout.new(problem: Problem, choices: [Int]) -> Layout {
-  zeros = List.filled(problem.levels.size, 0)
-  var owners = List<Category?>.filled(zeros.size, none)
-  var crowding = zeros, pressure = List.filled(choices.size, zeros)
-  for category, index in choices {
-    owners[index] = Category(category)
-    replace_terms(edit crowding, zeros, problem.penalties[index])
-    for other in problem.neighbors[category] {
-      replace_terms(edit pressure[other], zeros, problem.penalties[index])
-    }
+pub fn Layout.new(problem: Problem, choices: [TileIndex]) -> Layout {
+  zeros: Rough = [0; padded_count]
+  var layout = Layout {
+    exact: Snapshot { choices, cost: 0, crowding: [], local_costs: [] },
+    owners: [nobody; padded_count],
+    rough_crowding: [0; padded_count],
+    free_crowding: zeros,
+    capped_crowding: zeros,
+    pressure: List.filled(choices.size, zeros),
+    bounds: zeros,
+    free_bounds: zeros,
+    unsettled: [0; padded_count / 64 + 1],
   }
 
-  Layout { problem, choices, cost: 0, owners, crowding, pressure }
+  layout.owners[problem.scores.tile_count()..].fill(0)  // Padding is never free.
+  layout.add_everyone(problem)
+  layout
+}
+
+simd fn Layout.add_everyone(edit self, problem: Problem) {
+  zeros: Rough = [0; padded_count]
+  for category in 0..@exact.choices.size {
+    index = @exact.choices[category]
+    @owners[index] = Category(category)
+    @move_pressure(problem, Category(category), zeros, problem.rough_pairs[index])
+    @move_crowding(problem, zeros, problem.rough_pairs[index])
+    @exact.crowding.push(@crowding_at(problem, index))
+    local_cost = @local_cost_at(problem, Category(category), index)
+    @exact.local_costs.push(local_cost else panic("the choices obey the orders"))
+    @unsettle(Category(category))
+  }
 }
 
 // Returns what `give` would add to the cost, or none if it would break an order.
-pub inline fn Layout.price(self, category: Category, to: Int) -> Int? {
-  from = @choices[category]
-  between = @problem.penalties[from][to]
-  own = try @own_price(category, from, to)
-  other = @owners[to] else return own + @crowding[to] - between - @crowding[from]
+pub inline fn Layout.price(self, problem: Problem, category: Category, to: TileIndex) -> Int? {
+  from = @exact.choices[category]
+  own = (try @local_cost_at(problem, category, to)) - @exact.local_costs[category]
+  between = problem.penalty(from, to)
+  other = @owners[to]
+  if other == nobody {
+    crowding = @crowding_at(problem, to) - between - @exact.crowding[category]
+    return own + problem.pair_weight() * crowding
+  }
 
-  // A trade leaves the same tiles in use. If the two touch, each one's price counted their border
-  // as gone, but it's still there.
-  border = if @problem.touches[category][other] { touching_weight * between } else { 0 }
-  own + (try @own_price(other, to, from)) + 2 * border
+  // A trade leaves the same tiles in use. If the two are partners, each one's price counted their
+  // pair as gone, but it's still there.
+  theirs = (try @local_cost_at(problem, other, from)) - @exact.local_costs[other]
+  own + theirs + 2 * Int(problem.are_partners[category][other]) * problem.partner_weight() * between
 }
 
-// The change in a category's borders and steps, if it alone moves from one tile to another.
-inline fn Layout.own_price(self, category: Category, from: Int, to: Int) -> Int? {
-  (old_level, new_level) = (@problem.levels[from], @problem.levels[to])
-  var price = touching_weight * (@pressure[category][to] - @pressure[category][from])
-  for lighter in @problem.just_lighter[category] {
-    level = @problem.levels[@choices[lighter]]
-    if new_level <= level { return none }
-    price += @problem.step_costs[new_level - level] - @problem.step_costs[old_level - level]
+inline fn Layout.crowding_at(self, problem: Problem, index: TileIndex) -> Int {
+  scores = problem.scores.rows[index]
+  var total = 0
+  for chosen in @exact.choices { total += penalties[scores[chosen]] }
+  total
+}
+
+// What a category's partners and steps would add if it alone moved to this tile.
+inline fn Layout.local_cost_at(self, problem: Problem, category: Category, to: TileIndex) -> Int? {
+  var cost = 0
+  for lighter in problem.just_lighter[category] {
+    dots = Int(problem.levels[to]) - problem.levels[@exact.choices[lighter]]
+    if dots <= 0 { return none }
+    cost += step_costs[dots]
   }
 
-  for darker in @problem.just_darker[category] {
-    level = @problem.levels[@choices[darker]]
-    if new_level >= level { return none }
-    price += @problem.step_costs[level - new_level] - @problem.step_costs[level - old_level]
+  for darker in problem.just_darker[category] {
+    dots = Int(problem.levels[@exact.choices[darker]]) - problem.levels[to]
+    if dots <= 0 { return none }
+    cost += step_costs[dots]
   }
 
-  price
+  scores = problem.scores.rows[to]
+  var total = 0
+  for partner in problem.partners[category] { total += penalties[scores[@exact.choices[partner]]] }
+  cost + problem.partner_weight() * total
+}
+
+// The best change so far. Of two with one price, the earlier tile is the better.
+pub data Change { to: Int = padded_count, price: Int = -1 }
+
+inline fn Layout.consider(
+  self,
+  problem: Problem,
+  category: Category,
+  to: TileIndex,
+  edit best: Change,
+) {
+  price = @price(problem, category, to) else return
+  if price < best.price or (price == best.price and to < best.to) { best = Change { to, price } }
 }
 
 // Returns the tile that would lower the cost most if this category had it, if any would.
-pub fn Layout.best_change(self, category: Category) -> Int? {
-  var best: Int? = none, best_price = 0
-  for to in 0..@owners.size {
-    if @price(category, to) is some(price) and price < best_price {
-      (best, best_price) = (to, price)
+pub inline fn Layout.best_change(edit self, problem: Problem, category: Category) -> Change? {
+  @bound_borders(problem, category)
+  var best = Change {}
+  @try_free_tiles(problem, category, edit best)
+  @try_trades(problem, category, edit best)
+  if best.to < padded_count { return best }
+  @unsettled[category / 64] &= ~(u64(1) << (category % 64))
+  none
+}
+
+// Sets `bounds` to a category's rough penalties on each tile, for its borders and its steps.
+inline fn Layout.bound_borders(edit self, problem: Problem, category: Category) {
+  pressure = @pressure[category]
+  if problem.is_dense {
+    own = problem.rough_pairs[@exact.choices[category]]
+    each_lane(i => {
+      @bounds[i] = @capped_crowding[i] -% min(own[i], dense_cap) -% pressure[i]
+    })
+  } else {
+    each_lane(i => { @bounds[i] = pressure[i] })
+  }
+
+  for lighter in problem.just_lighter[category] {
+    level = problem.levels[@exact.choices[lighter]]
+    step = problem.rough_steps[level]
+    each_lane(i => {
+      @bounds[i] = if problem.levels[i] > level { @bounds[i].saturating_add(step[i]) } else { most }
+    })
+  }
+
+  for darker in problem.just_darker[category] {
+    level = problem.levels[@exact.choices[darker]]
+    step = problem.rough_steps[level]
+    each_lane(i => {
+      @bounds[i] = if problem.levels[i] < level { @bounds[i].saturating_add(step[i]) } else { most }
+    })
+  }
+}
+
+inline fn each_lane(visit: fn(TileIndex)) {
+  for block in 0..block_count {
+    for k in 0..block_size { visit(block_size * block + k) }
+  }
+}
+
+inline fn Layout.try_free_tiles(
+  edit self,
+  problem: Problem,
+  category: Category,
+  edit best: Change,
+) {
+  own = problem.rough_pairs[@exact.choices[category]]
+  var least_in_lane = [most; block_size]
+  for block in 0..block_count {
+    var bounds = [u16(0); block_size]
+    for k in 0..block_size {
+      i = block_size * block + k
+      bounds[k] =
+        @bounds[i].saturating_add(@free_crowding[i].saturating_sub(own[i] >> touching_shift))
+    }
+
+    for k in 0..block_size { @free_bounds[block_size * block + k] = bounds[k] }
+    for k in 0..block_size { least_in_lane[k] = min(least_in_lane[k], bounds[k]) }
+  }
+
+  var least = most
+  for k in 0..block_size { least = min(least, least_in_lane[k]) }
+
+  // The tiles with the lowest bounds go first, since their prices usually rule out all the rest.
+  held = problem.pair_weight() * @exact.crowding[category] + @exact.local_costs[category]
+  var low = Int(least), width = 2 + (Int(least) >> 6)
+  loop {
+    // The 1 is for rounding `own` down, which took too little off.
+    highest_useful = min(((held + best.price) >> (problem.shift + touching_shift)) + 1, most)
+    if low > highest_useful { return }
+    high = min(low + width, highest_useful)
+    each_within(@free_bounds, u16(low), u16(high), to => {
+      if @owners[to] == nobody { @consider(problem, category, to, edit best) }
+    })
+
+    (low, width) = (high + 1, 4 * width)
+  }
+}
+
+// Visits each tile whose bound is from low to high.
+inline fn each_within(bounds: Rough, low: u16, high: u16, visit: fn(TileIndex)) {
+  var found = [u32(0); 32]
+  width = high - low
+  for block in 0..block_count {
+    found[block] = masks.bitmask_x32(k => bounds[block_size * block + k] -% low <= width)
+  }
+
+  var blocks: u32 = 0
+  for block in 0..block_count { blocks |= u32(found[block] != 0) << block }
+  while blocks != 0 {
+    block = blocks.trailing_zeros()
+    lanes = found[block]
+    found[block] = lanes & (lanes -% 1)
+    blocks &= blocks -% u32(found[block] == 0)
+    visit(block_size * block + lanes.trailing_zeros())
+  }
+}
+
+inline fn Layout.try_trades(self, problem: Problem, category: Category, edit best: Change) {
+  if problem.is_dense {
+    @try_trades_if(true, problem, category, edit best)
+  } else {
+    @try_trades_if(false, problem, category, edit best)
+  }
+}
+
+inline fn Layout.try_trades_if(
+  self,
+  is_dense: Bool,
+  problem: Problem,
+  category: Category,
+  edit best: Change,
+) {
+  from = @exact.choices[category]
+  own = problem.rough_pairs[from]
+  are_partners = problem.are_partners[category][..]
+  held = @border_cost(is_dense, category)
+  shift = problem.shift + touching_shift
+  @each_rival(category, other => {
+    to = @exact.choices[other]
+    var bound = Int(@bounds[to])
+    if is_dense {
+      between = min(own[to], dense_cap)
+      bound += @capped_crowding[from] -% between -% @pressure[other][from]
+      bound += 2 * Int(not are_partners[other]) * between
+    } else {
+      bound += @pressure[other][from]
+    }
+
+    if bound <= (held + @border_cost(is_dense, other) + best.price) >> shift and other != category {
+      @consider(problem, category, to, edit best)
+    }
+  })
+}
+
+// What a category's borders and steps cost now.
+inline fn Layout.border_cost(self, is_dense: Bool, category: Category) -> Int {
+  local_cost = @exact.local_costs[category]
+  if is_dense {
+    local_cost + problem.touching_weight * @exact.crowding[category]
+  } else {
+    local_cost
+  }
+}
+
+// Visits the categories that this one might gain by trading with.
+inline fn Layout.each_rival(self, category: Category, visit: fn(Category)) {
+  count = @exact.choices.size
+  if @is_unsettled(category) or count <= 16 {
+    for other in 0..count { visit(Category(other)) }
+    return
+  }
+
+  for word in 0..count.ceil_div(64) {
+    var others = @unsettled[word]
+    while others != 0 {
+      visit(Category(64 * word + masks.first_set_bit(others)))
+      others = masks.clear_first_set_bit(others)
+    }
+  }
+}
+
+inline fn Layout.is_unsettled(self, category: Category) -> Bool {
+  (@unsettled[category / 64] >> (category % 64)) & 1 == 1
+}
+
+inline fn Layout.unsettle(edit self, category: Category) {
+  @unsettled[category / 64] |= u64(1) << (category % 64)
+}
+
+// Gives a tile to a category, at the price that was found for that. If another category had it, the
+// two trade tiles.
+pub simd fn Layout.give(
+  edit self,
+  problem: Problem,
+  category: Category,
+  to: TileIndex,
+  price: Int,
+) {
+  from = @exact.choices[category]
+  displaced = @owners[to]
+  if displaced == category { return }
+  @exact.cost += price
+  @owners[from] = displaced
+  @owners[to] = category
+  @retile(problem, category, to)
+  if displaced != nobody {
+    @retile(problem, displaced, from)
+    @exact.crowding.swap(category, displaced)
+    @reprice(problem, displaced)
+  } else {
+    @move_crowding(problem, problem.rough_pairs[from], problem.rough_pairs[to])
+    (before, after) = (problem.scores.rows[from][..], problem.scores.rows[to][..])
+    var total = 0
+    for other, chosen in @exact.choices {
+      added = Int(penalties[after[chosen]])
+      @exact.crowding[other] += added - penalties[before[chosen]]
+      total += added
+    }
+
+    @exact.crowding[category] = total
+  }
+
+  @reprice(problem, category)
+}
+
+inline fn Layout.retile(edit self, problem: Problem, category: Category, to: TileIndex) {
+  from = @exact.choices[category]
+  @exact.choices[category] = to
+  @move_pressure(problem, category, problem.rough_pairs[from], problem.rough_pairs[to])
+  for partner in problem.partners[category] {
+    chosen = @exact.choices[partner]
+    added = problem.penalty(to, chosen) - problem.penalty(from, chosen)
+    @exact.local_costs[partner] += problem.partner_weight() * added
+    @unsettle(partner)
+  }
+}
+
+// Works out the local cost afresh for a category that has moved, and for the ends of its steps.
+inline fn Layout.reprice(edit self, problem: Problem, category: Category) {
+  @reprice_one(problem, category)
+  for lighter in problem.just_lighter[category] { @reprice_one(problem, lighter) }
+  for darker in problem.just_darker[category] { @reprice_one(problem, darker) }
+}
+
+inline fn Layout.reprice_one(edit self, problem: Problem, category: Category) {
+  @exact.local_costs[category] = @local_cost_at(problem, category, @exact.choices[category])
+    else panic("the caller has checked the orders")
+  @unsettle(category)
+}
+
+inline fn Layout.move_pressure(
+  edit self,
+  problem: Problem,
+  category: Category,
+  before: Rough,
+  after: Rough,
+) {
+  cap = if problem.is_dense { dense_cap } else { sparse_cap }
+  var added = [[u16(0); block_size]; block_count]
+  for block in 0..block_count {
+    for k in 0..block_size {
+      i = block_size * block + k
+      added[block][k] = min(after[i], cap) -% min(before[i], cap)
     }
   }
 
-  best
+  for partner in problem.partners[category] {
+    edit pressure = @pressure[partner]
+    for block in 0..block_count {
+      for k in 0..block_size { pressure[block_size * block + k] +%= added[block][k] }
+    }
+  }
 }
 
-// Gives a tile to a category. If another category had it, the two trade tiles.
-pub fn Layout.give(edit self, category: Category, to: Int) {
-  @cost += @price(category, to) else panic("the caller has checked the orders")
-  from = @choices[category]
-  displaced = @owners[to]
-  @retile(category, to)
-  if displaced is some(other) { @retile(other, from) }
-  @owners[from] = displaced
-  @owners[to] = category
+// The owners have to be up to date.
+inline fn Layout.move_crowding(edit self, problem: Problem, before: Rough, after: Rough) {
+  each_lane(i => {
+    total = @rough_crowding[i] +% u32(after[i]) -% u32(before[i])
+    @rough_crowding[i] = total
+    shifted = if @owners[i] == nobody { min(total >> touching_shift, most) } else { most }
+    @free_crowding[i] = u16.wrap(shifted)
+  })
+
+  if problem.is_dense {
+    each_lane(i => {
+      @capped_crowding[i] +%= min(after[i], dense_cap) -% min(before[i], dense_cap)
+    })
+  }
 }
 
-pub type Snapshot { pub readonly choices: List<Int>, pub readonly cost: Int }
+pub inline fn Layout.is_at(self, snapshot: Snapshot) -> Bool {
+  @exact.cost == snapshot.cost and @exact.choices == snapshot.choices
+}
 
-pub fn Layout.snapshot(self) -> Snapshot { Snapshot { choices: @choices, cost: @cost } }
-
-pub fn Layout.restore(edit self, snapshot: Snapshot) {
-  for index in @choices { @owners[index] = none }
-  for category, index in snapshot.choices {
-    if @choices[category] != index { @retile(Category(category), index) }
-    @owners[index] = Category(category)
+// The snapshot has to be of a layout in which no category had a better tile.
+pub simd fn Layout.restore(edit self, problem: Problem, snapshot: Snapshot) {
+  // Each category in turn takes its tile back, as a trade if it's in use.
+  for category, to in snapshot.choices {
+    from = @exact.choices[category]
+    if from == to { continue }
+    displaced = @owners[to]
+    @owners[from] = displaced
+    @owners[to] = Category(category)
+    @exact.choices[category] = to
+    (before, after) = (problem.rough_pairs[from], problem.rough_pairs[to])
+    @move_pressure(problem, Category(category), before, after)
+    if displaced == nobody {
+      @move_crowding(problem, before, after)
+    } else {
+      @exact.choices[displaced] = from
+      @move_pressure(problem, displaced, after, before)
+    }
   }
 
-  @cost = snapshot.cost
-}
-
-fn Layout.retile(edit self, category: Category, to: Int) {
-  before = @problem.penalties[@choices[category]][..]
-  after = @problem.penalties[to][..]
-  replace_terms(edit @crowding, before, after)
-  for other in @problem.neighbors[category] { replace_terms(edit @pressure[other], before, after) }
-  @choices[category] = to
-}
-
-simd fn replace_terms(edit totals: [Int], before: [Int], after: [Int]) {
-  require before.size == totals.size, after.size == totals.size
-
-  for i in 0..totals.size { totals[i] += after[i] - before[i] }
+  @exact.cost = snapshot.cost
+  @exact.crowding.copy_from(snapshot.crowding)
+  @exact.local_costs.copy_from(snapshot.local_costs)
+  @unsettled.fill(0)
 }

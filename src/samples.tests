@@ -1,9 +1,11 @@
 // Small generated charts, for the tests of the layout and the search.
+import random
 import ./catalog
-import ./chart { Chart }
-import ./difference { Scores }
+import ./chart { Category, Chart }
+import ./difference { Scores, TileIndex }
 import ./first_fit
-import ./layout { Problem }
+import ./problem { Problem }
+import ./plain_search
 import ./order { Orders }
 import ./tile { Tile }
 
@@ -24,18 +26,45 @@ pub fn Sample.new(cells: Cells, ordered_count: Int) -> Sample {
   Sample { tiles, scores: Scores(patterns), orders: Orders.parse(chart, lists), chart }
 }
 
+// A chart of up to `count` labels, of which about `percent` in 100 pairs touch. It has up to three
+// orders, which may share labels, and every `stride`th tile of the catalog.
+pub fn Sample.scattered(count: Int, percent: Int, stride: Int, seed: Int) -> Sample {
+  var rng = random.new(seed), grid = ""
+  for one in 0..count {
+    grid.add("{one},.\n.,.\n")
+    for other in 0..one {
+      if rng.below(100) < percent { grid.add("{one},{other}\n.,.\n") }
+    }
+  }
+
+  labels = List.filled_by(count, label => label)
+  lists = List.filled_by(if count < 2 { 0 } else { rng.below(4) }, _ => {
+    rng.sample(labels, rng.between(2, 6)).sorted().map(label => "{label}").join(",")
+  })
+
+  chart = Chart.parse(grid)
+  patterns = List.filled_by(catalog.patterns.size / stride, i => catalog.patterns[stride * i])
+  tiles = patterns.map(pattern => pattern.tile)
+  Sample { tiles, scores: Scores(patterns), orders: Orders.parse(chart, lists), chart }
+}
+
 fn Sample.levels(self) -> List<tile.Darkness> { @tiles.map(each => tile.darkness(each)) }
 
 pub fn Sample.problem(self) -> Problem {
   Problem(@levels(), @scores, @chart.neighbors(), @orders.steps)
 }
 
-pub fn Sample.start(self) -> List<Int> {
-  first_fit.assign(@levels(), @orders) else panic("there are plenty of tiles")
+pub fn Sample.plain_problem(self) -> plain_search.Problem {
+  plain_search.Problem(@levels(), @scores, @chart.neighbors(), @orders.steps)
+}
+
+pub fn Sample.start(self) -> List<TileIndex> {
+  choices = first_fit.assign(@levels(), @orders) else panic("there are plenty of tiles")
+  choices.map(index => TileIndex(index))
 }
 
 // Adds up the cost a pair at a time. It's none if the choices share a tile or break an order.
-pub fn Sample.plain_cost(self, choices: [Int]) -> Int? {
+pub fn Sample.plain_cost(self, choices: [TileIndex]) -> Int? {
   if Set.of(choices).size < choices.size { return none }
   neighbors = @chart.neighbors()
   var cost = 0

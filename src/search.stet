@@ -2,9 +2,10 @@
 import random
 import ./catalog { Pattern }
 import ./chart { Category }
-import ./difference { Scores }
+import ./difference { Scores, TileIndex }
 import ./first_fit
-import ./layout { Layout, Problem }
+import ./layout { Layout, Snapshot }
+import ./problem { Problem }
 import ./order { Orders }
 import ./palette { Palette }
 import ./tile
@@ -45,41 +46,46 @@ pub fn choose(
 
   levels = patterns.map(pattern => tile.darkness(pattern.tile))
   start = first_fit.assign(levels, orders) else fail SearchError.orders_too_long
-  choices = improve(Problem(levels, scores, neighbors, orders.steps), start, seed)
+  problem = Problem(levels, scores, neighbors, orders.steps)
+  choices = improve(problem, start.map(index => TileIndex(index)), seed, round_count(start.size))
   Palette.checked(choices.map(index => patterns[index]), orders.steps)
     else panic("the search keeps tiles apart and in order")
 }
 
 // Settles into the best layout nearby, and then keeps shaking the best so far to find a better one.
-fn improve(problem: Problem, start: [Int], seed: Int) -> List<Int> {
+fn improve(problem: Problem, start: [TileIndex], seed: Int, rounds: Int) -> List<TileIndex> {
   var rng = random.new(seed), layout = Layout(problem, start)
-  settle(edit layout)
-  var best = layout.snapshot()
-  for _ in 0..round_count(start.size) {
+  settle(problem, edit layout, none)
+  var best = copy layout.exact
+  for _ in 0..rounds {
     for _ in 0..rng.between(1, max_shaken) {
-      (category, to) = (Category(rng.below(start.size)), rng.below(problem.levels.size))
-      if layout.price(category, to) is not none { layout.give(category, to) }
+      (category, to) = (Category(rng.below(start.size)), rng.below(problem.scores.tile_count()))
+      if layout.price(problem, category, to) is some(price) {
+        layout.give(problem, category, to, price)
+      }
     }
 
-    settle(edit layout)
-    if layout.cost < best.cost { best = layout.snapshot() } else { layout.restore(best) }
+    settle(problem, edit layout, best)
+    if layout.exact.cost < best.cost { best = layout.exact } else { layout.restore(problem, best) }
   }
 
   best.choices
 }
 
-// Gives each category its best tile in turn, until none has a better one.
-fn settle(edit layout: Layout) {
-  count = layout.choices.size
+// Gives each category its best tile in turn, until none has a better one. That's known to be so for
+// the choices in `home`, where a round often ends up.
+simd fn settle(problem: Problem, edit layout: Layout, home: read Snapshot?) {
+  count = layout.exact.choices.size
   var category = 0, unchanged = 0
   while unchanged < count {
-    if layout.best_change(Category(category)) is some(to) {
-      layout.give(Category(category), to)
+    if home is some(settled) and layout.is_at(settled) { return }
+    if layout.best_change(problem, Category(category)) is some(change) {
+      layout.give(problem, Category(category), change.to, change.price)
       unchanged = 0
     } else {
       unchanged += 1
     }
 
-    category = (category + 1) % count
+    category = if category + 1 == count { 0 } else { category + 1 }
   }
 }

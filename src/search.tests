@@ -1,5 +1,6 @@
 import ./chart { Chart }
 import ./plain
+import ./plain_search
 import ./samples { Cells, Sample }
 
 fn patterns_for(grid: Str, lists: [Text], seed: Int = 0) -> List<Pattern> {
@@ -17,10 +18,29 @@ test "on a small chart it finds the best of all assignments" (cells: Cells, orde
   sample = Sample(cells, ordered_count)
   count = sample.chart.labels.size
   all_costs = List.filled_by(11.pow(count), code => code).filter_map(code => {
-    sample.plain_cost(List.filled_by(count, i => code / 11.pow(i) % 11))
+    sample.plain_cost(List.filled_by(count, i => TileIndex(code / 11.pow(i) % 11)))
   })
 
-  expect sample.plain_cost(improve(sample.problem(), sample.start(), 0)) == all_costs.min()
+  choices = improve(sample.problem(), sample.start(), 0, round_count(count))
+  expect sample.plain_cost(choices) == all_costs.min()
+}
+
+fn expect_plain_choices(sample: Sample, seed: Int, rounds: Int) {
+  start = sample.start()
+  expect improve(sample.problem(), start, seed, rounds).map(index => Int(index))
+    == plain_search.improve(sample.plain_problem(), start.map(index => Int(index)), seed, rounds)
+}
+
+type Count = Int where 1 <= it <= 40
+type Percent = Int where 0 <= it <= 100
+
+test "it chooses what the plain search does" (count: Count, percent: Percent, seed: u8) {
+  expect_plain_choices(Sample.scattered(count, percent, 1 + seed % 8, seed), seed, 400 / count)
+}
+
+test "it chooses what the plain search does on a large chart" {
+  (count, percent, stride) = each((150, 4, 1), (80, 85, 1), (147, 3, 4), (73, 100, 8))
+  expect_plain_choices(Sample.scattered(count, percent, stride, 1), 1, 5)
 }
 
 test "two regions get the most different pair in the catalog" {
