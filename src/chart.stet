@@ -1,17 +1,25 @@
 // Reads a grid of region labels, and finds which categories touch.
 import csv
+import parallel
 import unicode
+import ./scanner { Scan }
 
 // A position in a chart's list of labels.
 pub type Category = u32
 
-// A cell that's none is background.
-pub type Cell = Category?
+// One more than the cell's category, or else the background.
+pub type Cell = u32
+pub const background: Cell = 0
+
+// Cells side by side that are all the same. The next run starts at column `end`.
+pub data Run { end: u32, cell: Cell }
 
 pub type Chart {
-  pub readonly labels: List<Text>,      // in the order that they first appear
-  pub readonly rows: List<List<Cell>>,  // all of one size
+  pub readonly labels: List<Text>,     // in the order that they first appear
+  pub readonly rows: List<List<Run>>,  // all of one width, and no run is like the next
 }
+
+pub const byte_order_mark = "\u{feff}"
 
 pub type GridError =
   | not_utf8
@@ -30,12 +38,65 @@ pub fn GridError.message(self) -> Text {
 }
 
 pub fn Chart.parse(bytes: [u8]) -> Chart {
+  lines = bytes.strip_prefix(byte_order_mark) else bytes
+  Chart.of_scans([scanner.scan(lines)]) else Chart.parse_plainly(bytes)
+}
+
+// Joins the scans of a grid's parts. It returns none if the grid has a mistake or a label of
+// several lines, which are left to `parse_plainly`.
+pub fn Chart.of_scans(take scans: List<Scan>) -> Chart? {
+  var categories = Map<Text, Category>(), known = Map<List<u8>, Cell>(), cells = List<List<Cell>>()
+  for scan in scans {
+    var scan_cells = List<Cell>()
+    for spelling in scan.spellings {
+      if not known.has(spelling) {
+        known[spelling] = cell_for(try unquoted(spelling), edit categories)
+      }
+
+      scan_cells.push(try known.get(spelling))
+    }
+
+    cells.push(scan_cells)
+  }
+
+  scans.parallel_each((part, edit scan) => {
+    for edit row in scan.rows { renumber(edit row, cells[part]) }
+  })
+
+  var rows = List<List<Run>>()
+  for scan in take scans { rows.append(take scan.rows) }
+  if categories.is_empty() or rows.any(row => width_of(row) != width_of(rows[0])) { return none }
+  Chart { labels: categories.keys(), rows }
+}
+
+// Returns none unless the spelling is one valid cell of CSV.
+fn unquoted(spelling: [u8]) -> Text? {
+  if spelling.is_empty() { return "" }
+  var reader = csv.reader_with_blank_lines(try spelling.utf8(), ',')
+  has_row = reader.next() catch _ { false }
+  if has_row and reader.row.size == 1 { reader.row[0] } else { none }
+}
+
+// Changes each number of a spelling to its cell, and joins the runs that are then alike.
+fn renumber(edit row: List<Run>, cells: [Cell]) {
+  var count = 0
+  for at in 0..row.size {
+    run = Run { end: row[at].end, cell: cells[row[at].cell] }
+    if count == 0 or row[count - 1].cell != run.cell { count += 1 }
+    row[count - 1] = run
+  }
+
+  row.truncate(count)
+}
+
+// Reads any grid a cell at a time, and says what's wrong with a bad one.
+pub fn Chart.parse_plainly(bytes: [u8]) -> Chart {
   text = bytes.utf8() else fail GridError.not_utf8
   var reader = csv.reader(text, ',')
-  var categories = Map<Text, Category>(), rows = List<List<Cell>>()
+  var categories = Map<Text, Category>(), rows = List<List<Run>>()
   while reader.next() catch error { fail GridError.not_csv(error) } {
-    if rows.first() is some(first) and first.size != reader.row.size {
-      fail GridError.ragged(reader.line, reader.row.size, first.size)
+    if rows.first() is some(first) and width_of(first) != reader.row.size {
+      fail GridError.ragged(reader.line, reader.row.size, width_of(first))
     }
 
     rows.push(parse_row(reader.row, edit categories))
@@ -45,24 +106,22 @@ pub fn Chart.parse(bytes: [u8]) -> Chart {
   Chart { labels: categories.keys(), rows }
 }
 
-fn parse_row(texts: [Text], edit categories: Map<Text, Category>) -> List<Cell> {
-  var row = List<Cell>(), cell: Cell = none
+fn parse_row(texts: [Text], edit categories: Map<Text, Category>) -> List<Run> {
+  var row = List<Run>(), cell = background
   for x, text in texts {
     // Most cells repeat the one before, and then there's nothing to look up.
-    if x == 0 or text != texts[x - 1] {
-      label = label_of(text)
-      unused = Category(categories.size)
-      cell = if label == "" or label == "." {
-        none
-      } else {
-        categories.get_or_insert(label, unused)
-      }
-    }
-
-    row.push(cell)
+    if x == 0 or text != texts[x - 1] { cell = cell_for(text, edit categories) }
+    if row.last()?.cell == cell { row.truncate(row.size - 1) }
+    row.push(Run { end: u32(x + 1), cell })
   }
 
   row
+}
+
+fn cell_for(text: Str, edit categories: Map<Text, Category>) -> Cell {
+  label = label_of(text)
+  unused = Category(categories.size)
+  if label == "" or label == "." { background } else { categories.get_or_insert(label, unused) + 1 }
 }
 
 // Spaces around a label don't count, and nor does the way that its accents were typed.
@@ -72,24 +131,45 @@ pub fn Chart.find(self, text: Str) -> Category? {
   @labels.find(label_of(text)).map(at => Category(at))
 }
 
-pub fn Chart.width(self) -> Size { @rows[0].size }
+pub fn Chart.width(self) -> Size { width_of(@rows[0]) }
 
-// Returns, for each category, the others that share a side of a cell with it, in rising order.
+fn width_of(row: [Run]) -> Size { row[row.size - 1].end }
+
+// Returns, for each category, the others that share a side of a cell with it, in rising order. Its
+// memory grows with the square of the number of labels.
 pub fn Chart.neighbors(self) -> List<List<Category>> {
-  var touching = List.filled_by(@labels.size, _ => Set<Category>())
-  for y, row in @rows {
-    for x, cell in row {
-      if x > 0 { note_border(edit touching, cell, row[x - 1]) }
-      if y > 0 { note_border(edit touching, cell, @rows[y - 1][x]) }
-    }
-  }
+  side = @labels.size + 1
+  part_count = (@rows.sum(row => row.size) >> 15).clamp(1, 8)
+  meets = parallel.fold(
+    @rows.size,
+    part_count,
+    List.filled(side * side, false),
+    (edit meets, y) => {
+      row = @rows[y]
+      for x in 1..row.size { meets[side * row[x - 1].cell + row[x].cell] = true }
+      if y > 0 {
+        each_overlap(@rows[y - 1], row, (_, above, below) => { meets[side * above + below] = true })
+      }
+    },
+    (edit meets, take more) => {
+      for i, does_meet in more { meets[i] = meets[i] | does_meet }
+    },
+  )
 
-  touching.map(set => set.keys().sorted())
+  everyone = List.filled_by(@labels.size, category => Category(category))
+  everyone.map(one => everyone.filter(other => {
+    (meets[side * (one + 1) + other + 1] | meets[side * (other + 1) + one + 1]) and one != other
+  }))
 }
 
-inline fn note_border(edit touching: [Set<Category>], one: Cell, other: Cell) {
-  if one is some(first) and other is some(second) and first != second {
-    touching[first].add(second)
-    touching[second].add(first)
+// Cuts two rows of one width wherever either has a new run. It calls visit with the column where
+// each stretch ends, and its cell in each row.
+pub inline fn each_overlap(upper: [Run], lower: [Run], visit: fn(u32, Cell, Cell)) {
+  var i = 0, j = 0
+  while i < upper.size and j < lower.size {
+    (above, below) = (upper[i], lower[j])
+    visit(min(above.end, below.end), above.cell, below.cell)
+    i += Int(above.end <= below.end)
+    j += Int(below.end <= above.end)
   }
 }

@@ -1,7 +1,10 @@
+import ./samples
+
 test "labels are numbered as they first appear, and an empty cell or a period is background" {
   chart = Chart.parse("sea, sea , .\nland,,sea\n")
   expect chart.labels == ["sea", "land"]
-  expect chart.rows == [[some(0), some(0), none], [some(1), none, some(0)]]
+  expect chart.rows.map(row => row.map(run => (run.end, run.cell)))
+    == [[(2, 1), (3, background)], [(1, 2), (2, background), (3, 1)]]
 }
 
 test "it reads what a spreadsheet exports" {
@@ -56,5 +59,36 @@ test "any bytes are read or refused" (bytes: List<u8>) {
     return
   }
 
-  expect chart.rows.all(row => row.size == chart.width())
+  expect chart.rows.all(row => width_of(row) == chart.width())
+}
+
+fn outcome(parse: fn() -> Chart fails GridError) -> Text {
+  chart = parse() catch error { return error.message() }
+  "{chart.labels} {chart.rows}"
+}
+
+fn expect_plain_outcome(bytes: [u8]) {
+  expect outcome(() => Chart.parse(bytes)) == outcome(() => Chart.parse_plainly(bytes))
+}
+
+test "the scanner reads a grid as the plain reader does, and needs no help" (seed: u16) {
+  grid = samples.any_grid(seed)
+  expect_plain_outcome(grid)
+  lines = grid.strip_prefix(byte_order_mark) else grid
+  expect Chart.of_scans([scanner.scan(lines)]) is not none
+}
+
+test "a damaged grid gets the plain reader's answer" (seed: u16, at: u16, damage: u8) {
+  var grid = samples.any_grid(seed)
+  odd_bytes = [',', '"', '\r', '\n', ' ', 0, u8(0xff)]
+  grid.insert(Int(at) % (grid.size + 1), odd_bytes[damage % odd_bytes.size])
+  expect_plain_outcome(grid)
+}
+
+test "every short text gets the plain reader's answer" {
+  pieces = ["", "a", ",", "\"", "\r", "\n", " ", byte_order_mark]
+  for code in 0..pieces.size.pow(5) {
+    text = List.filled_by(5, i => Text(pieces[(code >> (3 * i)) & 7])).join("")
+    expect_plain_outcome(text)
+  }
 }

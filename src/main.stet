@@ -6,7 +6,8 @@ import cli
 import io
 import system
 import ./catalog
-import ./chart { Chart }
+import ./chart
+import ./grid_file
 import ./difference { Scores }
 import ./order { Orders }
 import ./picture
@@ -29,27 +30,10 @@ Options is cli.Cli {
   grid as "GRID", out as "-o --out PICTURE", orders as "--order LABELS"
 }
 
-type WouldOverwriteGrid {}
-
-// With no path, the grid is standard input. That may be redirected from a file, which can only be
-// read through the handle once it's been opened.
-fn read_grid(grid: Path?, out: Path) -> List<u8> {
-  if grid is some(path) {
-    if io.is_same_file(path, out) { fail WouldOverwriteGrid {} }
-    return io.reader(path).read_all()
-  }
-
-  file = io.open_stdin() else return io.read_stdin()
-  if io.stat(out) is some(existing) and existing.is_same_file(file.stat()) {
-    fail WouldOverwriteGrid {}
-  }
-
-  file.read_all()
-}
-
 fn run(options: Options) {
-  chart = Chart.parse(read_grid(options.grid.path(), options.out.path()))
+  chart = grid_file.read_chart(options.grid.path(), options.out.path())
   orders = Orders.parse(chart, options.orders.map(list => list.text()))
+  search.check_count(chart.labels.size, catalog.patterns.size)
   neighbors = chart.neighbors()
 
   started = Clock.monotonic()
@@ -82,7 +66,7 @@ fn main() -> u8 {
       search.SearchError(error) => report_error(1, error.message())
       picture.TooLarge(_) =>
         report_error(2, "the picture is too large for a PNG, so lower --cell or --zoom")
-      WouldOverwriteGrid(_) => report_error(2, "the picture would overwrite the grid")
+      grid_file.WouldOverwriteGrid(_) => report_error(2, "the picture would overwrite the grid")
       io.Error(error) => report_error(2, "{error}")
     }
   }

@@ -1,6 +1,6 @@
 // Draws the chart with each region filled and outlined, and its legend on the right.
 import ./bitmap { Bitmap, Rectangle, black, white }
-import ./chart { Cell, Chart }
+import ./chart { Cell, Chart, background }
 import ./font
 import ./legend
 import ./palette { Palette }
@@ -58,15 +58,15 @@ fn draw_entry(edit bitmap: Bitmap, entry: legend.Entry, palette: Palette) {
 fn fill_regions(edit bitmap: Bitmap, chart: Chart, palette: Palette, cell_size: Scale) {
   for y, row in chart.rows {
     var left = margin
-    for run in row.chunks_by(cell => cell) {
+    for run in row {
       area = Rectangle {
         x: left,
         y: margin + y * cell_size,
-        width: run.size * cell_size,
+        width: margin + run.end * cell_size - left,
         height: cell_size,
       }
 
-      if run[0] is some(category) { bitmap.fill(area, palette.tile(category)) }
+      if run.cell != background { bitmap.fill(area, palette.tile(run.cell - 1)) }
       left += area.width
     }
   }
@@ -91,4 +91,11 @@ fn each_border(chart: Chart, cell_size: Scale, visit: fn(Rectangle)) {
 }
 
 // All that's outside the grid is background.
-inline fn cell_at(chart: Chart, x: Int, y: Int) -> Cell { try (try chart.rows.get(y)).get(x) }
+fn cell_at(chart: Chart, x: Int, y: Int) -> Cell {
+  row = chart.rows.get(y) else return background
+  if x < 0 {
+    background
+  } else {
+    row.get(row.partition_point(run => run.end <= x))?.cell else background
+  }
+}

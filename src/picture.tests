@@ -35,7 +35,7 @@ test "each dot is an outline, the white beside one, or its region's fill" (
         == if is_near_outline {
           is_on_outline(chart, cell_size, x, y)
         } else {
-          cell is some(category) and plain.dot(tiles[category], x, y)
+          cell != background and plain.dot(tiles[cell - 1], x, y)
         }
     }
   }

@@ -83,3 +83,41 @@ pub fn Sample.plain_cost(self, choices: [TileIndex]) -> Int? {
 
   cost
 }
+
+const spellings: List<Text> = [
+  "a",
+  " a",
+  "\"a\"",
+  "aa",
+  "",
+  ".",
+  "\"\"",
+  "a\u{0}",
+  "caf\u{e9}",
+  "cafe\u{301}",
+  "\"b,\"\"c\"\"\"",
+  "12345678",
+  "123456789",
+  "1234567890123456",
+  "1234567890123457",
+  "12345678901234567",
+  "a label that is longer than 32 bytes",
+  "\u{feff}a",
+]
+
+// A valid grid with runs of any length, blank lines and any line endings.
+pub fn any_grid(seed: Int) -> List<u8> {
+  var rng = random.new(seed), grid = if rng.chance(0.2) { "\u{feff}" } else { "" }
+  (width, run_length) = (1 + rng.below(1 << rng.below(9)), 1 << rng.below(7))
+  var spelling = copy spellings[0]
+  for y in 0..=rng.below(6) {
+    if y > 0 { grid.add(["\n", "\r\n", "\n\r\n\n"][rng.below(3)]) }
+    for x in 0..width {
+      grid.add(if x == 0 { spelling } else { ",{spelling}" })
+      if rng.below(run_length) == 0 { spelling = spellings[rng.below(spellings.size)] }
+    }
+  }
+
+  grid.add(["", "\n", "\r\n"][rng.below(3)])
+  grid.into_bytes()
+}

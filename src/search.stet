@@ -30,6 +30,12 @@ pub fn SearchError.message(self) -> Text {
   }
 }
 
+pub fn check_count(category_count: Int, pattern_count: Int) {
+  if category_count > pattern_count {
+    fail SearchError.too_many_categories(category_count, pattern_count)
+  }
+}
+
 // The patterns have to run from light to dark, and the scores have to be theirs.
 pub fn choose(
   patterns: [Pattern],
@@ -40,10 +46,7 @@ pub fn choose(
 ) -> Palette {
   claim if succeeds { result.steps == orders.steps }
 
-  if neighbors.size > patterns.size {
-    fail SearchError.too_many_categories(neighbors.size, patterns.size)
-  }
-
+  check_count(neighbors.size, patterns.size)
   levels = patterns.map(pattern => tile.darkness(pattern.tile))
   start = first_fit.assign(levels, orders) else fail SearchError.orders_too_long
   problem = Problem(levels, scores, neighbors, orders.steps)

@@ -1,0 +1,136 @@
+// Splits lines of CSV into runs of cells that are spelled alike, without visiting each cell.
+//
+// It checks nothing, and doesn't know about a line break inside quotes. But a mistake, or such a
+// break, always leaves some spelling that isn't a valid cell by itself, so the caller checks those.
+import masks
+import ./chart { Run }
+
+const cache_bits = 9
+const block_size = 64
+
+// A spelling of up to 16 bytes, padded with zeros.
+type Key { head: u64 = 0, tail: u64 = 0, size: Int = -1 }
+type Cached { key: Key = Key {}, number: u32 = 0 }
+
+// A run's cell is the number of its spelling.
+pub data Scan { spellings: List<List<u8>>, rows: List<List<Run>> }
+
+pub type Scanner {
+  numbers: Map<List<u8>, u32> = Map(),
+  cache: [Cached; 1 << cache_bits] = [Cached {}; 1 << cache_bits],
+  rows: List<List<Run>> = [],
+  row: List<Run> = [],
+}
+
+pub fn Scanner.new() -> Scanner { Scanner {} }
+
+pub fn Scanner.finish(take self) -> Scan { Scan { spellings: @numbers.keys(), rows: take @rows } }
+
+pub fn scan(lines: [u8]) -> Scan {
+  var scanner = Scanner()
+  scanner.add(lines)
+  scanner.finish()
+}
+
+// The text has to be whole lines, though the file's last may have no ending.
+pub simd fn Scanner.add(edit self, lines: [u8]) {
+  var at = 0
+  while at < lines.size {
+    ending = at + lines[at..].find_or_end('\n')
+    has_return = at < ending < lines.size and lines[ending - 1] == '\r'
+    line = lines[at..ending - Int(has_return)]
+    if not line.is_empty() { @add_row(line) }
+    at = ending + 1
+  }
+}
+
+inline fn Scanner.add_row(edit self, line: [u8]) {
+  @row.clear()
+  var at = 0, width = 0
+  while at <= line.size {
+    rest = line[at..]
+    size = cell_size(rest)
+    number = @number_of(rest, size)
+
+    // Cells that are spelled alike make text that repeats, with its commas.
+    period = size + 1
+    count = 1 + repeat_length(rest, period) / period
+    width += count
+    @row.push(Run { end: u32(width), cell: number })
+    at += count * period
+  }
+
+  @rows.push(copy @row[..])
+}
+
+// A cell ends at the first comma that isn't inside quotes.
+inline fn cell_size(text: [u8]) -> Size {
+  if text.size >= 32 and text[0] != '"' {
+    commas = masks.bitmask_x32(k => text[k] == ',')
+    if commas != 0 { return commas.trailing_zeros() }
+  }
+
+  var is_quoted = false
+  for at, byte in text {
+    if byte == ',' and not is_quoted { return at }
+    if byte == '"' { is_quoted = not is_quoted }
+  }
+
+  text.size
+}
+
+// Counts the bytes from `period` on that are the same as the one that far before them.
+inline fn repeat_length(text: [u8], period: Size) -> Size {
+  var length: Size = 0
+  while length + period + 2 * block_size <= text.size {
+    near = unequal_bytes(text, length, period)
+    far = unequal_bytes(text, length + block_size, period)
+    if near | far != 0 {
+      return length + near.trailing_zeros() + Int(near == 0) * far.trailing_zeros()
+    }
+
+    length += 2 * block_size
+  }
+
+  while length + period + 8 <= text.size {
+    unequal = text.load_le64(length) ^ text.load_le64(length + period)
+    if unequal != 0 { return length + unequal.trailing_zeros() / 8 }
+    length += 8
+  }
+
+  while length + period < text.size and text[length] == text[length + period] { length += 1 }
+  length
+}
+
+inline fn unequal_bytes(text: [u8], at: Size, period: Size) -> u64 {
+  require at + period + block_size <= text.size
+
+  masks.bitmask_x64(k => text[at + k] != text[at + period + k])
+}
+
+// Numbers the spelling that's the first `size` bytes of the text.
+inline fn Scanner.number_of(edit self, text: [u8], size: Size) -> u32 {
+  if size > 16 or text.size < 16 { return @look_up(text[..size]) }
+  key = Key {
+    head: text.load_le64(0) & low_bytes[min(size, 8)],
+    tail: text.load_le64(8) & low_bytes[max(size - 8, 0)],
+    size,
+  }
+
+  slot = ((key.head ^ key.tail.rotate_left(29)) *% 0x9e37_79b9_7f4a_7c15) >> (64 - cache_bits)
+  if @cache[slot].key != key {
+    @cache[slot] = Cached { key, number: @look_up(text[..size]) }
+  }
+
+  @cache[slot].number
+}
+
+const low_bytes: [u64; 9] = [
+  0, 0xff, 0xffff, 0xff_ffff, 0xffff_ffff, 0xff_ffff_ffff, 0xffff_ffff_ffff, 0xff_ffff_ffff_ffff,
+  0xffff_ffff_ffff_ffff,
+]
+
+fn Scanner.look_up(edit self, spelling: [u8]) -> u32 {
+  unused = u32(@numbers.size)
+  @numbers.get_or_insert(spelling, unused)
+}
