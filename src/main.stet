@@ -10,7 +10,8 @@ import ./chart
 import ./grid_file
 import ./difference { Scores }
 import ./order { Orders }
-import ./picture
+import ./painter
+import ./picture { Picture }
 import ./png
 import ./report
 import ./search
@@ -43,7 +44,7 @@ fn run(options: Options) {
   searched = Clock.monotonic()
 
   cell_size = options.cell else picture.default_cell_size(chart)
-  bitmap = picture.draw(chart, palette, cell_size, png.max_side / options.zoom)
+  bitmap = painter.draw(Picture(chart, palette, cell_size, png.max_side / options.zoom))
   io.save(options.out.path(), png.encode(bitmap, options.zoom))
   io.with_stdout(add => add(report.legend(chart.labels, neighbors, palette, scores)))
   if options.stats {

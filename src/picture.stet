@@ -1,13 +1,14 @@
-// Draws the chart with each region filled and outlined, and its legend on the right.
-import ./bitmap { Bitmap, Rectangle, black, white }
-import ./chart { Cell, Chart, background }
+// The chart with each region filled and outlined, and its legend on the right. The chart may be
+// huge, so only the legend is drawn here, and a Painter makes the picture a row at a time.
+import ./bitmap { Bitmap, black, white }
+import ./chart { Chart }
 import ./font
 import ./legend
 import ./palette { Palette }
 import ./png { Scale }
-import ./tile
+import ./tile { Tile }
 
-const margin = 16
+pub const margin = 16
 
 // An outline has a white line on each side, so that it shows against any fill.
 const halo = 1
@@ -17,7 +18,7 @@ const min_default_cell = 12
 const max_default_cell = 64
 const default_chart_side = 384
 
-pub type TooLarge {}
+pub data TooLarge {}
 
 pub fn default_cell_size(chart: Chart) -> Scale {
   (default_chart_side / max(chart.width(), chart.rows.size)).clamp(
@@ -25,26 +26,38 @@ pub fn default_cell_size(chart: Chart) -> Scale {
   )
 }
 
+pub type Picture {
+  pub readonly chart: read Chart,
+  pub readonly cell_size: Scale,
+  pub readonly tiles: List<Tile>,  // by Cell, so the first is the background's
+  pub readonly width: Size,
+  pub readonly height: Size,
+  pub readonly legend: Bitmap,     // it reaches the right edge, but maybe not the bottom
+  pub readonly legend_left: Size,  // a multiple of 8
+}
+
 // Fails if the picture would have more than `max_side` dots on a side.
-pub fn draw(chart: Chart, palette: Palette, cell_size: Scale, max_side: Size) -> Bitmap {
+pub fn Picture.new(chart: Chart, palette: Palette, cell_size: Scale, max_side: Size) -> Picture {
   if max(chart.width(), chart.rows.size) > max_side / cell_size { fail TooLarge {} }
-  legend_left = (chart.width() * cell_size + 2 * margin).round_up(tile.side)
+
+  // The legend starts one tile before its swatches, to have room for their outlines.
+  legend_left = (chart.width() * cell_size + 2 * margin).round_up(tile.side) - tile.side
   chart_height = chart.rows.size * cell_size
-  entries = legend.lay_out(chart.labels, palette, legend_left, margin, chart_height)
-  var width = legend_left, height = chart_height + 2 * margin
+  entries = legend.lay_out(chart.labels, palette, tile.side, margin, chart_height)
+  var legend_width = tile.side, legend_height = 0
   for entry in entries {
-    width = max(width, entry.caption_area.right() + margin)
-    height = max(height, entry.swatch.bottom() + margin)
+    legend_width = max(legend_width, entry.caption_area.right() + margin)
+    legend_height = max(legend_height, entry.swatch.bottom() + margin)
   }
 
+  (width, height) = (legend_left + legend_width, max(legend_height, chart_height + 2 * margin))
   if max(width, height) > max_side { fail TooLarge {} }
 
-  var bitmap = Bitmap(width, height)
-  fill_regions(edit bitmap, chart, palette, cell_size)
-  each_border(chart, cell_size, line => bitmap.fill(line.grown(halo), white))
-  each_border(chart, cell_size, line => bitmap.fill(line, black))
+  var bitmap = Bitmap(legend_width, legend_height)
   for entry in entries { draw_entry(edit bitmap, entry, palette) }
-  bitmap
+  var tiles: List<Tile> = [white]
+  for pattern in palette.patterns { tiles.push(pattern.tile) }
+  Picture { chart, cell_size, tiles, width, height, legend: bitmap, legend_left }
 }
 
 // A swatch is outlined as a region is, so that the two look the same.
@@ -53,49 +66,4 @@ fn draw_entry(edit bitmap: Bitmap, entry: legend.Entry, palette: Palette) {
   bitmap.fill(entry.swatch.grown(halo), white)
   bitmap.fill(entry.swatch, palette.tile(entry.category))
   font.write(edit bitmap, entry.caption_area.x, entry.caption_area.y, entry.caption)
-}
-
-fn fill_regions(edit bitmap: Bitmap, chart: Chart, palette: Palette, cell_size: Scale) {
-  for y, row in chart.rows {
-    var left = margin
-    for run in row {
-      area = Rectangle {
-        x: left,
-        y: margin + y * cell_size,
-        width: margin + run.end * cell_size - left,
-        height: cell_size,
-      }
-
-      if run.cell != background { bitmap.fill(area, palette.tile(run.cell - 1)) }
-      left += area.width
-    }
-  }
-}
-
-// Calls visit with a line along each side of a cell that has something else beyond it.
-fn each_border(chart: Chart, cell_size: Scale, visit: fn(Rectangle)) {
-  for y in 0..=chart.rows.size {
-    for x in 0..=chart.width() {
-      cell = cell_at(chart, x, y)
-      corner = Rectangle {
-        x: margin + x * cell_size,
-        y: margin + y * cell_size,
-        width: 1,
-        height: 1,
-      }
-
-      if cell != cell_at(chart, x - 1, y) { visit(Rectangle { ..corner, height: cell_size + 1 }) }
-      if cell != cell_at(chart, x, y - 1) { visit(Rectangle { ..corner, width: cell_size + 1 }) }
-    }
-  }
-}
-
-// All that's outside the grid is background.
-fn cell_at(chart: Chart, x: Int, y: Int) -> Cell {
-  row = chart.rows.get(y) else return background
-  if x < 0 {
-    background
-  } else {
-    row.get(row.partition_point(run => run.end <= x))?.cell else background
-  }
 }

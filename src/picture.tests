@@ -1,8 +1,15 @@
 import ./catalog { Pattern }
+import ./chart { background }
+import ./painter
 import ./plain
+import ./plain_picture { cell_at }
 
 type Label = a | b | c
 type CellSize = Int where 4 <= it <= 20
+
+fn draw(chart: Chart, palette: Palette, cell_size: Scale, max_side: Size) -> Bitmap {
+  painter.draw(Picture(chart, palette, cell_size, max_side))
+}
 
 fn palette_of(tiles: [u64]) -> Palette? {
   Palette.checked(tiles.map(tile => Pattern { tile, family: :dots }), [])

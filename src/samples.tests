@@ -4,6 +4,7 @@ import ./catalog
 import ./chart { Category, Chart }
 import ./difference { Scores, TileIndex }
 import ./first_fit
+import ./palette { Palette }
 import ./problem { Problem }
 import ./plain_search
 import ./order { Orders }
@@ -120,4 +121,9 @@ pub fn any_grid(seed: Int) -> List<u8> {
 
   grid.add(["", "\n", "\r\n"][rng.below(3)])
   grid.into_bytes()
+}
+
+pub fn any_palette(chart: Chart, seed: Int) -> Palette {
+  var rng = random.new(seed)
+  Palette.checked(rng.sample(catalog.patterns, chart.labels.size), []) else panic("they all differ")
 }
