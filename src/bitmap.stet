@@ -21,12 +21,6 @@ pub fn Bitmap.new(width: Size, height: Size) -> Bitmap {
   Bitmap { width, height, bytes: List.filled(width.ceil_div(8) * height, u8(0)) }
 }
 
-pub fn Bitmap.of_rows(width: Size, height: Size, take bytes: List<u8>) -> Bitmap {
-  require bytes.size == width.ceil_div(8) * height
-
-  Bitmap { width, height, bytes }
-}
-
 pub fn Bitmap.row(self, y: Int) -> [u8] {
   stride = @width.ceil_div(8)
   @bytes[y * stride..(y + 1) * stride]

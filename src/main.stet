@@ -10,7 +10,6 @@ import ./chart
 import ./grid_file
 import ./difference { Scores }
 import ./order { Orders }
-import ./painter
 import ./picture { Picture }
 import ./png
 import ./report
@@ -44,8 +43,9 @@ fn run(options: Options) {
   searched = Clock.monotonic()
 
   cell_size = options.cell else picture.default_cell_size(chart)
-  bitmap = painter.draw(Picture(chart, palette, cell_size, png.max_side / options.zoom))
-  io.save(options.out.path(), png.encode(bitmap, options.zoom))
+  picture = Picture(chart, palette, cell_size, png.max_side / options.zoom)
+  image = png.Image(picture, options.zoom)
+  io.save(options.out.path(), png.encode(image, image.bands()))
   io.with_stdout(add => add(report.legend(chart.labels, neighbors, palette, scores)))
   if options.stats {
     pairs = scores.tile_count().pow(2)

@@ -3,7 +3,6 @@
 //
 // An outline runs along the top and the left of a cell, wherever there's something else beyond it.
 // A dot is black on an outline, white next to one, and otherwise has its region's fill.
-import ./bitmap { Bitmap }
 import ./chart { Run, background }
 import ./picture { Picture, margin }
 import ./tile { Tile, side }
@@ -181,15 +180,4 @@ inline fn lay_tile(edit rows: [u8], stride: Size, left: Size, right: Size, tile:
 
     at += 32
   }
-}
-
-// Draws the whole picture.
-pub fn draw(picture: Picture) -> Bitmap {
-  var painter = Painter(picture, 0), bytes = List<u8>()
-  for _ in 0..picture.height {
-    painter.advance(picture)
-    bytes.extend(painter.row()[..picture.width.ceil_div(8)])
-  }
-
-  Bitmap.of_rows(picture.width, picture.height, bytes)
 }

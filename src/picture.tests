@@ -1,6 +1,7 @@
 import ./catalog { Pattern }
 import ./chart { background }
-import ./painter
+import ./bitmap { Rectangle }
+import ./painter { Painter }
 import ./plain
 import ./plain_picture { cell_at }
 
@@ -8,7 +9,16 @@ type Label = a | b | c
 type CellSize = Int where 4 <= it <= 20
 
 fn draw(chart: Chart, palette: Palette, cell_size: Scale, max_side: Size) -> Bitmap {
-  painter.draw(Picture(chart, palette, cell_size, max_side))
+  picture = Picture(chart, palette, cell_size, max_side)
+  var painter = Painter(picture, 0), bitmap = Bitmap(picture.width, picture.height)
+  for y in 0..picture.height {
+    painter.advance(picture)
+    for x in 0..picture.width {
+      if plain.bit(painter.row(), x) { bitmap.fill(Rectangle { x, y, width: 1, height: 1 }, black) }
+    }
+  }
+
+  bitmap
 }
 
 fn palette_of(tiles: [u64]) -> Palette? {

@@ -1,7 +1,12 @@
-// Writes a bitmap as a PNG file with one bit for each pixel.
+// Writes a picture as a PNG file with one bit for each pixel. Its rows are painted and compressed
+// in bands, which can be worked on side by side, and a Writer joins those in order.
 import crc
-import ./bitmap { Bitmap }
-import ./deflate
+import parallel
+import ./adler { Sums }
+import ./codes { Bits, Code }
+import ./deflate { Deflater }
+import ./painter { Painter }
+import ./picture { Picture }
 
 // The format allows this many pixels on a side.
 pub const max_side = (1 << 31) - 1
@@ -9,43 +14,37 @@ pub const max_side = (1 << 31) - 1
 pub type Scale = Int where 1 <= it <= max_side
 
 const signature: [u8; 8] = [0x89, 'P', 'N', 'G', '\r', '\n', 0x1a, '\n']
-const chunk_size = 1 << 20
+const default_chunk_size = 1 << 20
 
-// Each dot becomes a square of `zoom` pixels on a side.
-pub fn encode(bitmap: Bitmap, zoom: Scale) -> List<u8> {
-  require 1 <= bitmap.width <= max_side / zoom, 1 <= bitmap.height <= max_side / zoom
+// These are in bytes of pixels. Each band paints a few rows of its neighbors too.
+const min_band_size = 1 << 15
+const max_band_size = 1 << 20
 
-  var header = List<u8>()
-  header.put_be32(u32(bitmap.width * zoom))
-  header.put_be32(u32(bitmap.height * zoom))
-  header.extend([1, 0, 0, 0, 0])  // one bit of gray, and no interlacing
-
-  // The pixels repeat one line up, one tile up and one tile to the left.
-  line_size = 1 + (bitmap.width * zoom).ceil_div(8)
-  stream =
-    deflate.zlib(scan_lines(bitmap, zoom, line_size), [line_size, 8 * zoom * line_size, zoom])
-
-  var file = copy signature[..]
-  add_chunk(edit file, "IHDR", header)
-  for piece in stream.chunks(chunk_size) { add_chunk(edit file, "IDAT", piece) }
-  add_chunk(edit file, "IEND", [])
-  file
+// A picture in which each dot becomes a square of `zoom` pixels on a side.
+pub type Image {
+  picture: read Picture,
+  zoom: Scale,
+  line_size: Size,
+  widened: List<u8>,  // the pixels for each byte of dots, if the zoom is over 2
 }
 
-fn scan_lines(bitmap: Bitmap, zoom: Scale, line_size: Size) -> List<u8> {
-  // This comes first, so that a zoom too large for memory fails at once.
-  var lines = List<u8>(), line = List<u8>()
-  lines.reserve(line_size * bitmap.height * zoom)
+pub fn Image.new(picture: Picture, zoom: Scale) -> Image {
+  require 1 <= picture.width <= max_side / zoom, 1 <= picture.height <= max_side / zoom
 
-  pixels_for = List.filled_by(256, dots => pixels(u8(dots), zoom))
-  for y in 0..bitmap.height {
-    line.clear()
-    line.push(0)  // The line isn't filtered.
-    for dots in bitmap.row(y) { line.extend(pixels_for[dots]) }
-    for _ in 0..zoom { lines.extend(line[..line_size]) }
+  // The pixels are never all in memory. But asking for that much makes an absurd zoom fail at once,
+  // instead of filling the disk.
+  line_size = 1 + (picture.width * zoom).ceil_div(8)
+  var all_lines = List<u8>()
+  if line_size * picture.height * zoom > 1 << 30 {
+    all_lines.reserve(line_size * picture.height * zoom)
   }
 
-  lines
+  var widened = List<u8>()
+  if zoom > 2 {
+    for dots in 0..256 { widened.extend(pixels(u8(dots), zoom)) }
+  }
+
+  Image { picture, zoom, line_size, widened }
 }
 
 // Widens eight dots to `zoom` bytes, and flips them, since a set bit is white in a PNG.
@@ -58,10 +57,171 @@ fn pixels(dots: u8, zoom: Scale) -> List<u8> {
   bytes
 }
 
-fn add_chunk(edit file: List<u8>, kind: Str, contents: [u8]) {
-  file.put_be32(u32(contents.size))
-  start = file.size
-  file.extend(kind)
-  file.extend(contents)
-  file.put_be32(crc.crc32(0, file[start..]))
+// Its size before it's compressed.
+pub fn Image.byte_count(self) -> Int { @line_size * @zoom * @picture.height }
+
+// Some rows of dots.
+pub data Band { top: Int, bottom: Int }
+
+pub fn Image.bands(self) -> List<Band> {
+  size = (@byte_count() / 16).clamp(min_band_size, max_band_size)
+  @bands_of(size.ceil_div(@line_size * @zoom))
+}
+
+fn Image.bands_of(self, rows: Int) -> List<Band> {
+  List.filled_by(@picture.height.ceil_div(rows), i => {
+    Band { top: i * rows, bottom: min((i + 1) * rows, @picture.height) }
+  })
+}
+
+pub type Compressed { bits: Bits, sums: Sums }
+
+pub fn Image.compress(self, band: Band) -> Compressed {
+  // The pixels repeat one line up, one tile up and one tile to the left.
+  row_size = @line_size * @zoom
+  distances = [@line_size, 8 * row_size, @zoom]
+  first = max(band.top - deflate.history_size(distances).ceil_div(row_size), 0)
+  var deflater = Deflater(distances, first * row_size, band.top * row_size, band.bottom * row_size)
+  var rows = Painter(@picture, first), sums = Sums()
+
+  // A line starts with a 0, to say that it isn't filtered.
+  var buffer = List.filled(@line_size + @zoom + 2 * painter.block_size, u8(0))
+  for y in first..@picture.height {
+    if y >= band.bottom and deflater.is_done() { break }
+    rows.advance(@picture)
+    @widen(rows.row(), edit buffer[1..])
+    line = buffer[..@line_size]
+    line_sums = if band.top <= y < band.bottom { Sums.of(line) } else { Sums() }
+    for _ in 0..@zoom {
+      deflater.add(line)
+      sums = sums.then(line_sums)
+    }
+  }
+
+  Compressed { bits: deflater.finish(), sums }
+}
+
+// Both the dots and the pixels have padding, which it may read and write.
+simd fn Image.widen(self, dots: [u8], edit out: [u8]) {
+  size = @picture.width.ceil_div(8)
+  match @zoom {
+    1 => for i in 0..size { out[i] = ~dots[i] }
+    2 => for at in 0..size by 32 {
+      var doubled = [u16(0); 32]
+      block = dots[at..][..32]
+      for k in 0..32 { doubled[k] = double_bits(~block[k]) }
+      edit to = out[2 * at..][..64]
+      for k in 0..32 { to.store_be16(2 * k, doubled[k]) }
+    }
+    else => for i in 0..size {
+      out.chunk(i, @zoom).copy_from(@widened.chunk(dots[i], @zoom))
+    }
+  }
+}
+
+inline fn double_bits(byte: u8) -> u16 {
+  nibbles = (u16(byte) | (u16(byte) <<% 4)) & 0x0f0f
+  pairs = (nibbles | (nibbles <<% 2)) & 0x3333
+  bits = (pairs | (pairs <<% 1)) & 0x5555
+  bits | (bits <<% 1)
+}
+
+// Joins an image's bands into a file. Its caller may take the bytes out as they come.
+pub type Writer {
+  pub bytes: List<u8>,  // what it has written, less any that the caller has removed
+  size: Size,           // all that it has written
+  stream: Bits,         // what's still to go in a chunk
+  sums: Sums,
+  chunk_size: Size,
+  chunk_start: Size,
+  chunk_room: Size,
+  chunk_crc: u32,
+}
+
+pub fn Writer.new(image: Image, chunk_size: Size = default_chunk_size) -> Writer {
+  var header = List<u8>()
+  header.put_be32(u32(image.picture.width * image.zoom))
+  header.put_be32(u32(image.picture.height * image.zoom))
+  header.extend([1, 0, 0, 0, 0])  // one bit of gray, and no interlacing
+
+  var writer = Writer {
+    bytes: copy signature[..],
+    size: signature.size,
+    stream: Bits(),
+    sums: Sums(),
+    chunk_size,
+    chunk_start: 0,
+    chunk_room: 0,
+    chunk_crc: 0,
+  }
+
+  writer.start_chunk("IHDR", header.size)
+  writer.stream.add_bytes(header)
+  writer.empty_stream()
+  writer.stream.add_bytes([0x78, 0x01])              // This starts a zlib stream.
+  writer.stream.add(Code { bits: 0b011, count: 3 })  // It's one block, with the fixed codes.
+  writer
+}
+
+pub fn Writer.add(edit self, band: Compressed) {
+  @sums = @sums.then(band.sums)
+  for piece in band.bits.whole_bytes().chunks(1 << 13) {
+    @stream.add_bytes(piece)
+    @empty_stream()
+  }
+
+  @stream.add(band.bits.partial_byte())
+}
+
+// The last chunk of pixels was started as a full one, so its size has to be written over.
+pub data Correction { at: Size, bytes: [u8; 4] }
+
+pub fn Writer.finish(edit self) -> Correction {
+  @stream.add(codes.end_of_block)
+  @stream.add(Code { count: (8 - @stream.partial_byte().count) % 8 })
+  @stream.add_bytes(@sums.checksum().be_bytes())
+  @empty_stream()
+  correction = Correction { at: @chunk_start, bytes: u32(@chunk_size - @chunk_room).be_bytes() }
+  @end_chunk()
+  @start_chunk("IEND", 0)
+  @end_chunk()
+  correction
+}
+
+fn Writer.empty_stream(edit self) {
+  var at = 0
+  while at < @stream.whole_bytes().size {
+    if @chunk_room == 0 {
+      @end_chunk()
+      @start_chunk("IDAT", @chunk_size)
+    }
+
+    piece = @stream.whole_bytes()[at..].first_items(@chunk_room)
+    @bytes.extend(piece)
+    @chunk_crc = crc.crc32(@chunk_crc, piece)
+    (@size, @chunk_room, at) = (@size + piece.size, @chunk_room - piece.size, at + piece.size)
+  }
+
+  @stream.drop_whole_bytes()
+}
+
+fn Writer.start_chunk(edit self, kind: Str, size: Size) {
+  (@chunk_start, @chunk_room, @chunk_crc) = (@size, size, crc.crc32(0, kind))
+  @bytes.put_be32(u32(size))
+  @bytes.extend(kind)
+  @size += 4 + kind.size
+}
+
+fn Writer.end_chunk(edit self) {
+  @bytes.put_be32(@chunk_crc)
+  @size += 4
+}
+
+// Returns the whole file.
+pub fn encode(image: Image, bands: [Band], chunk_size: Size = default_chunk_size) -> List<u8> {
+  var writer = Writer(image, chunk_size)
+  for band in parallel.map(bands, band => image.compress(band)) { writer.add(band) }
+  correction = writer.finish()
+  writer.bytes[correction.at..][..4].copy_from(correction.bytes)
+  take writer.bytes
 }

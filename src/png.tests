@@ -1,13 +1,29 @@
-import ./bitmap { Rectangle }
+import ./catalog { Pattern }
+import ./chart { Chart }
 import ./inflate
+import ./palette { Palette }
 import ./plain
+import ./plain_picture
+import ./plain_png
+import ./samples
 
 type Few = Int where 1 <= it <= 19
 
-test "each dot reads back as a square of pixels" (width: Few, height: Few, zoom: Few, tile: u64) {
-  var bitmap = Bitmap(width, height)
-  bitmap.fill(Rectangle { x: 0, y: 0, width, height }, tile)
-  file = encode(bitmap, zoom)
+fn palette_of(tile: u64) -> Palette {
+  Palette.checked([Pattern { tile, family: :dots }], []) else panic("one tile breaks no rule")
+}
+
+fn encode_chart(chart: Chart, palette: Palette, cell_size: Scale, zoom: Scale) -> List<u8> {
+  picture = Picture(chart, palette, cell_size, max_side)
+  image = Image(picture, zoom)
+  encode(image, image.bands())
+}
+
+test "each dot reads back as a square of pixels" (cell_size: Few, zoom: Few, tile: u64) {
+  (chart, palette) = (Chart.parse("a"), palette_of(tile))
+  bitmap = plain_picture.draw(chart, palette, cell_size, max_side)
+  (width, height) = (bitmap.width, bitmap.height)
+  file = encode_chart(chart, palette, cell_size, zoom)
   expect file[..16] == concat([[0x89], "PNG\r\n\u{1a}\n", [0, 0, 0, 13], "IHDR"])
   expect file.load_be32(16) == width * zoom and file.load_be32(20) == height * zoom
   expect file[37..41] == "IDAT".bytes
@@ -20,13 +36,27 @@ test "each dot reads back as a square of pixels" (width: Few, height: Few, zoom:
     line = lines[y * line_size..]
     expect line[0] == 0
     for x in 0..width * zoom {
-      expect plain.bit(line[1..], x) != plain.dot(tile, x / zoom, y / zoom)
+      expect plain.bit(line[1..], x) != plain.bit(bitmap.row(y / zoom), x / zoom)
     }
   }
 }
 
 test "a tiled picture is a small part of its size in memory" {
-  var bitmap = Bitmap(800, 800)
-  bitmap.fill(Rectangle { x: 0, y: 0, width: 800, height: 800 }, 0x8040_2010_1824_4281)
-  expect encode(bitmap, 2).size < 1600 * 1600 / 8 / 50
+  file = encode_chart(Chart.parse("a"), palette_of(0x8040_2010_1824_4281), 800, 2)
+  expect file.size < 1600 * 1600 / 8 / 50
+}
+
+test "in bands and chunks of any size, it's the plain version's file" (
+  seed: u16,
+  cell_size: Few,
+  rows: Few,
+  chunk_size: u8,
+) {
+  chart = Chart.parse(samples.any_grid(seed))
+  (palette, zoom) = (samples.any_palette(chart, seed), 1 + Int(seed) % 3)
+  picture = Picture(chart, palette, cell_size, max_side)
+  image = Image(picture, zoom)
+  bitmap = plain_picture.draw(chart, palette, cell_size, max_side)
+  expect encode(image, image.bands_of(rows), 1 + Int(chunk_size))
+    == plain_png.encode(bitmap, zoom, 1 + Int(chunk_size))
 }
