@@ -8,6 +8,7 @@ import ./layout { Layout, Snapshot }
 import ./problem { Problem }
 import ./order { Orders }
 import ./palette { Palette }
+import ./rounds
 import ./tile
 
 // A small chart needs few rounds, and a large one's rounds are slow. A limit on time in place of
@@ -56,23 +57,38 @@ pub fn choose(
 }
 
 // Settles into the best layout nearby, and then keeps shaking the best so far to find a better one.
-fn improve(problem: Problem, start: [TileIndex], seed: Int, rounds: Int) -> List<TileIndex> {
-  var rng = random.new(seed), layout = Layout(problem, start)
-  settle(problem, edit layout, none)
-  var best = copy layout.exact
-  for _ in 0..rounds {
-    for _ in 0..rng.between(1, max_shaken) {
-      (category, to) = (Category(rng.below(start.size)), rng.below(problem.scores.tile_count()))
+fn improve(problem: Problem, start: [TileIndex], seed: Int, count: Int) -> List<TileIndex> {
+  shakes = draw_shakes(start.size, problem.scores.tile_count(), seed, count)
+  var first = Layout(problem, start)
+  settle(problem, edit first, none)
+  best = rounds.best_of(problem, first, count, count.ceil_div(128), (edit layout, home, round) => {
+    shake = shakes[round]
+    for (category, to) in shake.changes[..shake.count] {
       if layout.price(problem, category, to) is some(price) {
         layout.give(problem, category, to, price)
       }
     }
 
-    settle(problem, edit layout, best)
-    if layout.exact.cost < best.cost { best = layout.exact } else { layout.restore(problem, best) }
-  }
+    settle(problem, edit layout, home)
+  })
 
   best.choices
+}
+
+// The categories that a round starts by changing, and the tile for each.
+type Shake { count: u8, changes: [(u16, u16); max_shaken] }
+
+// They don't depend on the layout, so they can all be drawn before the search.
+fn draw_shakes(category_count: Int, tile_count: Int, seed: Int, count: Int) -> List<Shake> {
+  var rng = random.new(seed)
+  List.filled_by(count, _ => {
+    var shake = Shake { count: u8(rng.between(1, max_shaken)), changes: [(0, 0); max_shaken] }
+    for i in 0..shake.count {
+      shake.changes[i] = (u16(rng.below(category_count)), u16(rng.below(tile_count)))
+    }
+
+    shake
+  })
 }
 
 // Gives each category its best tile in turn, until none has a better one. That's known to be so for

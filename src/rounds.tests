@@ -1,0 +1,35 @@
+import ./samples { Sample }
+
+// A made-up round, which finds a better layout by a rule that depends on where it starts.
+fn found_cost(cost: Int, round: Int) -> Int? {
+  if (round * 7 - cost) % 5 == 0 { cost - 1 - round } else { none }
+}
+
+type Few = Int where 1 <= it <= 4
+
+test "however the jobs overlap, the finds are those of running the rounds in turn" (
+  turns: List<u8>,
+  rounds_per_job: Few,
+) {
+  sample = Sample([[:a; 3]; 2], 0)
+  problem = sample.problem()
+  var agenda = Agenda.starting_at(Layout(problem, sample.start())), running = List<Job>(), turn = 0
+  loop {
+    while running.size < max_jobs and agenda.next_job(40, rounds_per_job) is some(job) {
+      running.push(job)
+    }
+
+    if running.is_empty() { break }
+    job = running.remove(Int(turns.get(turn) else 0) % running.size)
+    turn += 1
+    agenda.record(run_job(problem, job, (edit layout, home, round) => {
+      if found_cost(home.cost, round) is some(cost) {
+        layout.give(problem, 0, (home.choices[0] + 1) % 11, cost - home.cost)
+      }
+    }))
+  }
+
+  var expected = 0
+  for round in 0..40 { expected = found_cost(expected, round) else expected }
+  expect agenda.best().cost == expected
+}
