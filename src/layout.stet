@@ -1,441 +1,100 @@
 // An assignment of tiles to categories, and what it costs. The search tries to lower that cost.
+// There's one kind for a few categories and another for many, and they give the same answers.
 //
 // Prices are exact, but few are worked out. Rough totals of 16 bits give a lower bound on the price
 // of every tile at once, and only a tile whose bound could beat the best so far is priced. A bound
 // that's too low costs time, and never changes an answer.
 import masks
 import ./chart { Category }
-import ./difference { TileIndex, block_count, block_size, padded_count }
-import ./problem { Problem, Rough, penalties, step_costs, touching_shift }
+import ./difference { TileIndex, block_size, padded_count }
+import ./problem { Problem, Rough, most }
 
-const most = u16.max_value()
+pub trait Layout {
+  // Enough to restore it.
+  type Snapshot: Owned + Copy
 
-// A total of rough penalties wraps around if it's too large, which leaves it a lower bound, but a
-// poor one. Cutting each term off at this makes that rare.
-const sparse_cap: u16 = 0x1fff
-const dense_cap: u16 = 0x3fff
+  // The choices are each category's tile. They have to be different, and to obey the orders.
+  start(problem: Problem, choices: [TileIndex]) -> Self
+  choices(self) -> List<TileIndex>
 
-const nobody = Category.max_value()
+  // This is less what it cost at the start.
+  cost(self) -> Int
 
-// All that's exact about a layout. It's enough to restore one.
-pub type Snapshot {
-  pub readonly choices: List<TileIndex>,  // each category's tile
-  pub readonly cost: Int,                 // less what it cost at the start
-  crowding: List<Int>,                    // for each category, its penalties with all of the others
-  local_costs: List<Int>,                 // for each category, what its partners and its steps add
+  // Returns what `give` would add to the cost, or none if it would break an order.
+  price(self, problem: Problem, category: Category, to: TileIndex) -> Int?
+
+  // Gives a tile to a category, at the price that was found for that. If another category had it,
+  // the two trade tiles.
+  give(edit self, problem: Problem, category: Category, to: TileIndex, price: Int)
+
+  // Returns the tile that would lower the cost most if this category had it, if any would.
+  best_change(edit self, problem: Problem, category: Category) -> Change?
+
+  snapshot(self) -> Self.Snapshot
+  is_at(self, snapshot: Self.Snapshot) -> Bool
+
+  // The snapshot has to be of a layout in which no category had a better tile.
+  restore(edit self, problem: Problem, snapshot: Self.Snapshot)
 }
 
-pub type Layout {
-  pub readonly exact: Snapshot,
-  owners: [Category; padded_count],
-  rough_crowding: [u32; padded_count],  // for each tile, its penalties with all of the chosen ones
-  free_crowding: Rough,  // that over the touching weight, or the most for a tile that's taken
-  capped_crowding: Rough,  // the same total of capped terms, kept only if the problem is dense
-  pressure: List<Rough>,  // for each category, the capped total for just its partners' tiles
-  bounds: Rough,  // scratch space for `best_change`
-  free_bounds: Rough,  // and so is this
-
-  // A category is unsettled if it may have a good trade that hasn't been looked at. Two that are
-  // both settled have nothing to gain by trading.
-  unsettled: [u64; padded_count / 64 + 1],
-}
-
-// The choices have to be different tiles, and to obey the orders.
-pub fn Layout.new(problem: Problem, choices: [TileIndex]) -> Layout {
-  zeros: Rough = [0; padded_count]
-  var layout = Layout {
-    exact: Snapshot { choices, cost: 0, crowding: [], local_costs: [] },
-    owners: [nobody; padded_count],
-    rough_crowding: [0; padded_count],
-    free_crowding: zeros,
-    capped_crowding: zeros,
-    pressure: List.filled(choices.size, zeros),
-    bounds: zeros,
-    free_bounds: zeros,
-    unsettled: [0; padded_count / 64 + 1],
-  }
-
-  layout.owners[problem.scores.tile_count()..].fill(0)  // Padding is never free.
-  layout.add_everyone(problem)
-  layout
-}
-
-simd fn Layout.add_everyone(edit self, problem: Problem) {
-  zeros: Rough = [0; padded_count]
-  for category in 0..@exact.choices.size {
-    index = @exact.choices[category]
-    @owners[index] = Category(category)
-    @move_pressure(problem, Category(category), zeros, problem.rough_pairs[index])
-    @move_crowding(problem, zeros, problem.rough_pairs[index])
-    @exact.crowding.push(@crowding_at(problem, index))
-    local_cost = @local_cost_at(problem, Category(category), index)
-    @exact.local_costs.push(local_cost else panic("the choices obey the orders"))
-    @unsettle(Category(category))
-  }
-}
-
-// Returns what `give` would add to the cost, or none if it would break an order.
-pub inline fn Layout.price(self, problem: Problem, category: Category, to: TileIndex) -> Int? {
-  from = @exact.choices[category]
-  own = (try @local_cost_at(problem, category, to)) - @exact.local_costs[category]
-  between = problem.penalty(from, to)
-  other = @owners[to]
-  if other == nobody {
-    crowding = @crowding_at(problem, to) - between - @exact.crowding[category]
-    return own + problem.pair_weight() * crowding
-  }
-
-  // A trade leaves the same tiles in use. If the two are partners, each one's price counted their
-  // pair as gone, but it's still there.
-  theirs = (try @local_cost_at(problem, other, from)) - @exact.local_costs[other]
-  own + theirs + 2 * Int(problem.are_partners[category][other]) * problem.partner_weight() * between
-}
-
-inline fn Layout.crowding_at(self, problem: Problem, index: TileIndex) -> Int {
-  scores = problem.scores.rows[index]
-  var total = 0
-  for chosen in @exact.choices { total += penalties[scores[chosen]] }
-  total
-}
-
-// What a category's partners and steps would add if it alone moved to this tile.
-inline fn Layout.local_cost_at(self, problem: Problem, category: Category, to: TileIndex) -> Int? {
-  var cost = 0
-  for lighter in problem.just_lighter[category] {
-    dots = Int(problem.levels[to]) - problem.levels[@exact.choices[lighter]]
-    if dots <= 0 { return none }
-    cost += step_costs[dots]
-  }
-
-  for darker in problem.just_darker[category] {
-    dots = Int(problem.levels[@exact.choices[darker]]) - problem.levels[to]
-    if dots <= 0 { return none }
-    cost += step_costs[dots]
-  }
-
-  scores = problem.scores.rows[to]
-  var total = 0
-  for partner in problem.partners[category] { total += penalties[scores[@exact.choices[partner]]] }
-  cost + problem.partner_weight() * total
-}
-
-// The best change so far. Of two with one price, the earlier tile is the better.
+// The best change so far. The default is beaten by any that lowers the cost.
 pub data Change { to: Int = padded_count, price: Int = -1 }
 
-inline fn Layout.consider(
-  self,
-  problem: Problem,
-  category: Category,
-  to: TileIndex,
+// Of two changes with one price, the earlier tile is the better.
+pub inline fn Change.consider(edit self, to: TileIndex, offer: Int?) {
+  price = offer else return
+  if price < @price or (price == @price and to < @to) { (@to, @price) = (to, price) }
+}
+
+pub inline fn Change.if_any(self) -> Change? {
+  if @to < padded_count { self } else { none }
+}
+
+// Prices the tiles in n blocks whose bounds could beat the best change. The lowest go first, since
+// their prices usually rule out all the rest. `highest_useful` turns a price into a bound.
+pub inline fn try_lowest<n>(
+  bounds: [u16; block_size * n],
+  least: u16,
   edit best: Change,
+  highest_useful: fn(Int) -> Int,
+  try_tile: fn(Int, edit Change),
 ) {
-  price = @price(problem, category, to) else return
-  if price < best.price or (price == best.price and to < best.to) { best = Change { to, price } }
-}
-
-// Returns the tile that would lower the cost most if this category had it, if any would.
-pub inline fn Layout.best_change(edit self, problem: Problem, category: Category) -> Change? {
-  @bound_borders(problem, category)
-  var best = Change {}
-  @try_free_tiles(problem, category, edit best)
-  @try_trades(problem, category, edit best)
-  if best.to < padded_count { return best }
-  @unsettled[category / 64] &= ~(u64(1) << (category % 64))
-  none
-}
-
-// Sets `bounds` to a category's rough penalties on each tile, for its borders and its steps.
-inline fn Layout.bound_borders(edit self, problem: Problem, category: Category) {
-  pressure = @pressure[category]
-  if problem.is_dense {
-    own = problem.rough_pairs[@exact.choices[category]]
-    each_lane(i => {
-      @bounds[i] = @capped_crowding[i] -% min(own[i], dense_cap) -% pressure[i]
-    })
-  } else {
-    each_lane(i => { @bounds[i] = pressure[i] })
-  }
-
-  for lighter in problem.just_lighter[category] {
-    level = problem.levels[@exact.choices[lighter]]
-    step = problem.rough_steps[level]
-    each_lane(i => {
-      @bounds[i] = if problem.levels[i] > level { @bounds[i].saturating_add(step[i]) } else { most }
-    })
-  }
-
-  for darker in problem.just_darker[category] {
-    level = problem.levels[@exact.choices[darker]]
-    step = problem.rough_steps[level]
-    each_lane(i => {
-      @bounds[i] = if problem.levels[i] < level { @bounds[i].saturating_add(step[i]) } else { most }
-    })
-  }
-}
-
-inline fn each_lane(visit: fn(TileIndex)) {
-  for block in 0..block_count {
-    for k in 0..block_size { visit(block_size * block + k) }
-  }
-}
-
-inline fn Layout.try_free_tiles(
-  edit self,
-  problem: Problem,
-  category: Category,
-  edit best: Change,
-) {
-  own = problem.rough_pairs[@exact.choices[category]]
-  var least_in_lane = [most; block_size]
-  for block in 0..block_count {
-    var bounds = [u16(0); block_size]
-    for k in 0..block_size {
-      i = block_size * block + k
-      bounds[k] =
-        @bounds[i].saturating_add(@free_crowding[i].saturating_sub(own[i] >> touching_shift))
-    }
-
-    for k in 0..block_size { @free_bounds[block_size * block + k] = bounds[k] }
-    for k in 0..block_size { least_in_lane[k] = min(least_in_lane[k], bounds[k]) }
-  }
-
-  var least = most
-  for k in 0..block_size { least = min(least, least_in_lane[k]) }
-
-  // The tiles with the lowest bounds go first, since their prices usually rule out all the rest.
-  held = problem.pair_weight() * @exact.crowding[category] + @exact.local_costs[category]
   var low = Int(least), width = 2 + (Int(least) >> 6)
   loop {
-    // The 1 is for rounding `own` down, which took too little off.
-    highest_useful = min(((held + best.price) >> (problem.shift + touching_shift)) + 1, most)
-    if low > highest_useful { return }
-    high = min(low + width, highest_useful)
-    each_within(@free_bounds, u16(low), u16(high), to => {
-      if @owners[to] == nobody { @consider(problem, category, to, edit best) }
-    })
-
+    high = min(min(low + width, highest_useful(best.price)), most)
+    if low > high { return }
+    (first, span) = (u16(low), u16(high - low))
+    each_where<n>(at => bounds[at] -% first <= span, at => try_tile(at, edit best))
     (low, width) = (high + 1, 4 * width)
   }
 }
 
-// Visits each tile whose bound is from low to high.
-inline fn each_within(bounds: Rough, low: u16, high: u16, visit: fn(TileIndex)) {
-  var found = [u32(0); 32]
-  width = high - low
-  for block in 0..block_count {
-    found[block] = masks.bitmask_x32(k => bounds[block_size * block + k] -% low <= width)
+// Tests each lane of n blocks, and then visits those that passed.
+pub inline fn each_where<n>(passes: fn(Int) -> Bool, visit: fn(Int)) {
+  var found = [u32(0); n]
+  for block in 0..n {
+    found[block] = masks.bitmask_x32(k => passes(block_size * block + k))
   }
 
-  var blocks: u32 = 0
-  for block in 0..block_count { blocks |= u32(found[block] != 0) << block }
-  while blocks != 0 {
-    block = blocks.trailing_zeros()
-    lanes = found[block]
-    found[block] = lanes & (lanes -% 1)
-    blocks &= blocks -% u32(found[block] == 0)
-    visit(block_size * block + lanes.trailing_zeros())
-  }
+  each_bit(edit found, visit)
 }
 
-inline fn Layout.try_trades(self, problem: Problem, category: Category, edit best: Change) {
-  if problem.is_dense {
-    @try_trades_if(true, problem, category, edit best)
-  } else {
-    @try_trades_if(false, problem, category, edit best)
+// Visits each set bit and clears it. The only branch that's hard to predict ends the loop.
+pub inline fn each_bit<n>(edit words: [u32; n], visit: fn(Int)) {
+  var left: u32 = 0
+  for word in 0..n { left |= u32(words[word] != 0) << word }
+  while left != 0 {
+    word = left.trailing_zeros()
+    bits = words[word]
+    rest = bits & (bits -% 1)
+    words[word] = rest
+    left &= left -% u32(rest == 0)
+    visit(32 * word + bits.trailing_zeros())
   }
 }
 
-inline fn Layout.try_trades_if(
-  self,
-  is_dense: Bool,
-  problem: Problem,
-  category: Category,
-  edit best: Change,
-) {
-  from = @exact.choices[category]
-  own = problem.rough_pairs[from]
-  are_partners = problem.are_partners[category][..]
-  held = @border_cost(is_dense, category)
-  shift = problem.shift + touching_shift
-  @each_rival(category, other => {
-    to = @exact.choices[other]
-    var bound = Int(@bounds[to])
-    if is_dense {
-      between = min(own[to], dense_cap)
-      bound += @capped_crowding[from] -% between -% @pressure[other][from]
-      bound += 2 * Int(not are_partners[other]) * between
-    } else {
-      bound += @pressure[other][from]
-    }
-
-    if bound <= (held + @border_cost(is_dense, other) + best.price) >> shift and other != category {
-      @consider(problem, category, to, edit best)
-    }
-  })
-}
-
-// What a category's borders and steps cost now.
-inline fn Layout.border_cost(self, is_dense: Bool, category: Category) -> Int {
-  local_cost = @exact.local_costs[category]
-  if is_dense {
-    local_cost + problem.touching_weight * @exact.crowding[category]
-  } else {
-    local_cost
-  }
-}
-
-// Visits the categories that this one might gain by trading with.
-inline fn Layout.each_rival(self, category: Category, visit: fn(Category)) {
-  count = @exact.choices.size
-  if @is_unsettled(category) or count <= 16 {
-    for other in 0..count { visit(Category(other)) }
-    return
-  }
-
-  for word in 0..count.ceil_div(64) {
-    var others = @unsettled[word]
-    while others != 0 {
-      visit(Category(64 * word + masks.first_set_bit(others)))
-      others = masks.clear_first_set_bit(others)
-    }
-  }
-}
-
-inline fn Layout.is_unsettled(self, category: Category) -> Bool {
-  (@unsettled[category / 64] >> (category % 64)) & 1 == 1
-}
-
-inline fn Layout.unsettle(edit self, category: Category) {
-  @unsettled[category / 64] |= u64(1) << (category % 64)
-}
-
-// Gives a tile to a category, at the price that was found for that. If another category had it, the
-// two trade tiles.
-pub simd fn Layout.give(
-  edit self,
-  problem: Problem,
-  category: Category,
-  to: TileIndex,
-  price: Int,
-) {
-  from = @exact.choices[category]
-  displaced = @owners[to]
-  if displaced == category { return }
-  @exact.cost += price
-  @owners[from] = displaced
-  @owners[to] = category
-  @retile(problem, category, to)
-  if displaced != nobody {
-    @retile(problem, displaced, from)
-    @exact.crowding.swap(category, displaced)
-    @reprice(problem, displaced)
-  } else {
-    @move_crowding(problem, problem.rough_pairs[from], problem.rough_pairs[to])
-    (before, after) = (problem.scores.rows[from][..], problem.scores.rows[to][..])
-    var total = 0
-    for other, chosen in @exact.choices {
-      added = Int(penalties[after[chosen]])
-      @exact.crowding[other] += added - penalties[before[chosen]]
-      total += added
-    }
-
-    @exact.crowding[category] = total
-  }
-
-  @reprice(problem, category)
-}
-
-inline fn Layout.retile(edit self, problem: Problem, category: Category, to: TileIndex) {
-  from = @exact.choices[category]
-  @exact.choices[category] = to
-  @move_pressure(problem, category, problem.rough_pairs[from], problem.rough_pairs[to])
-  for partner in problem.partners[category] {
-    chosen = @exact.choices[partner]
-    added = problem.penalty(to, chosen) - problem.penalty(from, chosen)
-    @exact.local_costs[partner] += problem.partner_weight() * added
-    @unsettle(partner)
-  }
-}
-
-// Works out the local cost afresh for a category that has moved, and for the ends of its steps.
-inline fn Layout.reprice(edit self, problem: Problem, category: Category) {
-  @reprice_one(problem, category)
-  for lighter in problem.just_lighter[category] { @reprice_one(problem, lighter) }
-  for darker in problem.just_darker[category] { @reprice_one(problem, darker) }
-}
-
-inline fn Layout.reprice_one(edit self, problem: Problem, category: Category) {
-  @exact.local_costs[category] = @local_cost_at(problem, category, @exact.choices[category])
-    else panic("the caller has checked the orders")
-  @unsettle(category)
-}
-
-inline fn Layout.move_pressure(
-  edit self,
-  problem: Problem,
-  category: Category,
-  before: Rough,
-  after: Rough,
-) {
-  cap = if problem.is_dense { dense_cap } else { sparse_cap }
-  var added = [[u16(0); block_size]; block_count]
-  for block in 0..block_count {
-    for k in 0..block_size {
-      i = block_size * block + k
-      added[block][k] = min(after[i], cap) -% min(before[i], cap)
-    }
-  }
-
-  for partner in problem.partners[category] {
-    edit pressure = @pressure[partner]
-    for block in 0..block_count {
-      for k in 0..block_size { pressure[block_size * block + k] +%= added[block][k] }
-    }
-  }
-}
-
-// The owners have to be up to date.
-inline fn Layout.move_crowding(edit self, problem: Problem, before: Rough, after: Rough) {
-  each_lane(i => {
-    total = @rough_crowding[i] +% u32(after[i]) -% u32(before[i])
-    @rough_crowding[i] = total
-    shifted = if @owners[i] == nobody { min(total >> touching_shift, most) } else { most }
-    @free_crowding[i] = u16.wrap(shifted)
-  })
-
-  if problem.is_dense {
-    each_lane(i => {
-      @capped_crowding[i] +%= min(after[i], dense_cap) -% min(before[i], dense_cap)
-    })
-  }
-}
-
-pub inline fn Layout.is_at(self, snapshot: Snapshot) -> Bool {
-  @exact.cost == snapshot.cost and @exact.choices == snapshot.choices
-}
-
-// The snapshot has to be of a layout in which no category had a better tile.
-pub simd fn Layout.restore(edit self, problem: Problem, snapshot: Snapshot) {
-  // Each category in turn takes its tile back, as a trade if it's in use.
-  for category, to in snapshot.choices {
-    from = @exact.choices[category]
-    if from == to { continue }
-    displaced = @owners[to]
-    @owners[from] = displaced
-    @owners[to] = Category(category)
-    @exact.choices[category] = to
-    (before, after) = (problem.rough_pairs[from], problem.rough_pairs[to])
-    @move_pressure(problem, Category(category), before, after)
-    if displaced == nobody {
-      @move_crowding(problem, before, after)
-    } else {
-      @exact.choices[displaced] = from
-      @move_pressure(problem, displaced, after, before)
-    }
-  }
-
-  @exact.cost = snapshot.cost
-  @exact.crowding.copy_from(snapshot.crowding)
-  @exact.local_costs.copy_from(snapshot.local_costs)
-  @unsettled.fill(0)
+pub inline fn least_of(lanes: [u16; block_size]) -> u16 {
+  var least = most
+  for k in 0..block_size { least = min(least, lanes[k]) }
+  least
 }

@@ -28,7 +28,7 @@ fn penalties_by_score() -> [u32; 256] {
 }
 
 // By the number of dots that a step adds.
-pub const step_costs: List<Int> =
+const step_costs: List<Int> =
   List.filled_by(dot_count + 1, dots => touching_weight * Int(step_penalty(dots)))
 
 fn step_penalty(dots: Int) -> Int { (1 << 44) / (score_per_dot * dots + 8).pow(4) }
@@ -37,11 +37,21 @@ fn step_penalty(dots: Int) -> Int { (1 << 44) / (score_per_dot * dots + 8).pow(4
 // the most that fits, so it's a lower bound.
 pub type Rough = [u16; padded_count]
 
+pub const most = u16.max_value()
+
+// A problem with up to this many categories is for a SmallLayout, and any other for a LargeLayout.
+pub const max_few = 16
+
+// Each tile's darkness.
+type Levels = [u16; padded_count]
+
 type Shift = Int where 0 <= it <= 20
 
 pub type Problem {
   pub readonly scores: read Scores,
-  pub readonly levels: [u16; padded_count],  // each tile's darkness
+  pub readonly is_small: Bool,
+  levels: Levels,
+  level_starts: List<Int>,  // for each darkness, the number of tiles that are lighter
 
   // A category's partners are the ones that it touches. But where most pairs touch, it's quicker to
   // count them all as touching and then take off the rest, so those are the partners instead.
@@ -53,7 +63,7 @@ pub type Problem {
 
   pub readonly shift: Shift,
   pub readonly rough_pairs: List<Rough>,  // for each tile, its penalty with every other
-  pub readonly rough_steps: List<Rough>,  // for each darkness, the penalty of a step from or to it
+  rough_steps: List<Rough>,               // for each darkness, the cost of a step from or to it
 }
 
 pub fn Problem.new(
@@ -61,11 +71,13 @@ pub fn Problem.new(
   scores: Scores,
   neighbors: [List<Category>],
   steps: [Step],
+  may_be_small: Bool = true,
 ) -> Problem {
-  require scores.tile_count() == levels.size
+  require scores.tile_count() == levels.size, levels.is_sorted()
 
   count = neighbors.size
-  is_dense = 2 * neighbors.sum(others => others.size) > count * (count - 1)
+  is_small = may_be_small and count <= max_few
+  is_dense = not is_small and 2 * neighbors.sum(others => others.size) > count * (count - 1)
   var are_partners = List.filled(count, List.filled(count, is_dense))
   for category, others in neighbors {
     are_partners[category][category] = false
@@ -89,13 +101,20 @@ pub fn Problem.new(
   var padded_levels = [u16(0); padded_count]
   for index, level in levels { padded_levels[index] = u16(level) }
 
-  // More categories make for larger totals. Any shift would give the same answers.
-  shift = Shift(count.bit_width() + 6)
+  // Any shift would give the same answers. More categories and longer orders make for larger
+  // totals, and a large layout's are all divided by the touching weight.
+  shift = Shift(count.bit_width() + 6 + if is_small { min(steps.size, count) / 3 } else { 0 })
+  step_shift = Shift(if is_small { shift } else { shift + touching_shift })
   var rough_by_score = [u16(0); 256]
   for score, exact in penalties { rough_by_score[score] = roughly(exact, shift) }
   Problem {
     scores,
+    is_small,
     levels: padded_levels,
+    level_starts: List.filled_by(
+      dot_count + 2,
+      level => levels.partition_point(other => other < level),
+    ),
     is_dense,
     partners,
     are_partners,
@@ -103,11 +122,11 @@ pub fn Problem.new(
     just_darker,
     shift,
     rough_pairs: parallel.map(scores.rows, row => rough_row(row, rough_by_score)),
-    rough_steps: if steps.is_empty() { [] } else { rough_steps(padded_levels, shift) },
+    rough_steps: if steps.is_empty() { [] } else { rough_steps(padded_levels, step_shift) },
   }
 }
 
-fn roughly(exact: Int, shift: Shift) -> u16 { u16(min(exact >> shift, u16.max_value())) }
+fn roughly(exact: Int, shift: Shift) -> u16 { u16(min(exact >> shift, most)) }
 
 fn rough_row(scores: [Score; padded_count], by_score: [u16; 256]) -> Rough {
   var row: Rough = [0; padded_count]
@@ -115,8 +134,8 @@ fn rough_row(scores: [Score; padded_count], by_score: [u16; 256]) -> Rough {
   row
 }
 
-fn rough_steps(levels: [u16; padded_count], shift: Shift) -> List<Rough> {
-  by_dots = step_costs.map(cost => roughly(cost / touching_weight, shift))
+fn rough_steps(levels: Levels, shift: Shift) -> List<Rough> {
+  by_dots = step_costs.map(cost => roughly(cost, shift))
   List.filled_by(dot_count + 1, level => {
     var row: Rough = [0; padded_count]
     for index, other in levels { row[index] = by_dots[(level - other).abs()] }
@@ -135,4 +154,77 @@ pub inline fn Problem.pair_weight(self) -> Int {
 
 pub inline fn Problem.partner_weight(self) -> Int {
   if @is_dense { -touching_weight } else { touching_weight }
+}
+
+pub fn Problem.is_ordered(self, category: Category) -> Bool {
+  not (@just_lighter[category].is_empty() and @just_darker[category].is_empty())
+}
+
+// What a category's steps would cost if it alone moved to this tile, or none if that would break
+// one.
+pub inline fn Problem.steps_cost(
+  self,
+  category: Category,
+  to: TileIndex,
+  tile_of: fn(Category) -> Int,
+) -> Int? {
+  var cost = 0
+  for lighter in @just_lighter[category] {
+    dots = Int(@levels[to]) - @levels[tile_of(lighter)]
+    if dots <= 0 { return none }
+    cost += step_costs[dots]
+  }
+
+  for darker in @just_darker[category] {
+    dots = Int(@levels[tile_of(darker)]) - @levels[to]
+    if dots <= 0 { return none }
+    cost += step_costs[dots]
+  }
+
+  cost
+}
+
+// Returns the start and the end of the tiles that a category could move to.
+pub inline fn Problem.tiles_in_order(
+  self,
+  category: Category,
+  tile_of: fn(Category) -> Int,
+) -> (Int, Int) {
+  var first = 0, end = padded_count
+  for lighter in @just_lighter[category] {
+    first = max(first, @level_starts[Int(@levels[tile_of(lighter)]) + 1])
+  }
+
+  for darker in @just_darker[category] { end = min(end, @level_starts[@levels[tile_of(darker)]]) }
+  (first, end)
+}
+
+// A step with its other end held still. The tiles that obey it have a level from `lowest` to `span`
+// above that.
+pub type RoughStep { levels: read Levels, costs: read Rough, lowest: u16, span: u16 }
+
+pub inline fn RoughStep.add_to(self, bound: u16, index: TileIndex) -> u16 {
+  if @levels[index] -% @lowest <= @span { bound.saturating_add(@costs[index]) } else { most }
+}
+
+pub inline fn Problem.each_step(
+  self,
+  category: Category,
+  tile_of: fn(Category) -> Int,
+  visit: fn(RoughStep),
+) {
+  for lighter in @just_lighter[category] {
+    level = @levels[tile_of(lighter)]
+    visit(RoughStep {
+      levels: @levels,
+      costs: @rough_steps[level],
+      lowest: level + 1,
+      span: dot_count,
+    })
+  }
+
+  for darker in @just_darker[category] {
+    level = @levels[tile_of(darker)]
+    visit(RoughStep { levels: @levels, costs: @rough_steps[level], lowest: 0, span: level - 1 })
+  }
 }

@@ -3,66 +3,80 @@
 // Each round starts from the best layout so far, and few rounds find a better one. So later rounds
 // start at once from the best that's known, and are run again if an earlier one improves on it.
 import parallel
-import ./layout { Layout, Snapshot }
+import ./difference { TileIndex }
+import ./layout { Layout }
 import ./problem { Problem }
 
-// A round's result if it's better than the layout that it started from.
-type Find { round: Int, serial: Int, snapshot: Frozen<Snapshot> }
+// A round's result, if it was better than the layout that it started from.
+type Find<S: Owned> { round: Int, serial: Int, snapshot: Frozen<S> }
 
-type Job { first: Int, end: Int, start: Find, layout: Layout? }
-type Outcome { start_serial: Int, found: Int?, layout: Layout }
+// There's no layout if all that have been made so far are in use.
+type Job<L, S: Owned> { first: Int, end: Int, start: Find<S>, layout: L? }
 
-type Agenda {
-  finds: List<Find>,  // each came from the one before, in a later round
+type Outcome<L> { start_serial: Int, found: Int?, layout: L }
+
+type Agenda<L, S: Owned> {
+  finds: List<Find<S>>,  // each came from the one before, in a later round
   find_count: Int,
   next_round: Int,
-  idle_layouts: List<Layout>,
+  idle_layouts: List<L>,
 }
 
 const max_jobs = 4
 
-// The layout has to be settled. `play` runs one round, on a layout that's at the snapshot.
-// `rounds_per_job` should make a job long enough to be worth handing out.
-pub fn best_of(
+// Returns the best choices. `first` has to be settled. `play` runs a round, on a layout that's at
+// the snapshot.
+pub fn best_of<L: Layout + Owned>(
   problem: Problem,
-  take first: Layout,
+  take first: L,
   round_count: Int,
   rounds_per_job: Int,
-  play: pure fn(edit Layout, Snapshot, Int),
-) -> Snapshot {
-  finished = parallel.work_through(
-    Agenda.starting_at(first),
+  play: pure fn(edit L, L.Snapshot, Int),
+) -> List<TileIndex> {
+  choices = first.choices()
+  var agenda = parallel.work_through(
+    agenda_for(first),
     at_once: max_jobs,
     next: (edit agenda) => agenda.next_job(round_count, rounds_per_job),
-    run: (take job) => run_job(problem, job, play),
-    finish: (edit agenda, take outcome) => agenda.record(outcome),
+    run: (take job) => run_job(problem, choices, job, play),
+    finish: (edit agenda, take outcome) => record(edit agenda, outcome),
   )
 
-  finished.best()
+  edit layout = agenda.idle_layouts[0]
+  layout.restore(problem, agenda.finds[agenda.finds.size - 1].snapshot)
+  layout.choices()
 }
 
-fn Agenda.starting_at(take first: Layout) -> Agenda {
-  start = Find { round: -1, serial: 0, snapshot: Frozen.of(copy first.exact) }
+fn agenda_for<L: Layout + Owned>(take first: L) -> Agenda<L, L.Snapshot> {
+  start = Find { round: -1, serial: 0, snapshot: Frozen.of(first.snapshot()) }
   Agenda { finds: [start], find_count: 1, next_round: 0, idle_layouts: [first] }
 }
 
-fn Agenda.best(self) -> Snapshot { @finds[@finds.size - 1].snapshot }
-
-fn Agenda.next_job(edit self, round_count: Int, rounds_per_job: Int) -> Job? {
+fn Agenda.next_job<L: Owned, S: Owned + Copy>(
+  edit self,
+  round_count: Int,
+  rounds_per_job: Int,
+) -> Job<L, S>? {
   first = @next_round
   if first == round_count { return none }
   @next_round = min(first + rounds_per_job, round_count)
   Job { first, end: @next_round, start: @finds[@finds.size - 1], layout: @idle_layouts.pop() }
 }
 
-// It stops at the first round that finds a better layout, and leaves the layout there.
-fn run_job(problem: Problem, take job: Job, play: pure fn(edit Layout, Snapshot, Int)) -> Outcome {
-  start = job.start.snapshot
-  var layout = take job.layout else Layout(problem, start.choices)
+// It stops at the first round that finds a better layout, and leaves the layout there. A new layout
+// starts with the given choices.
+fn run_job<L: Layout + Owned>(
+  problem: Problem,
+  choices: [TileIndex],
+  take job: Job<L, L.Snapshot>,
+  play: pure fn(edit L, L.Snapshot, Int),
+) -> Outcome<L> {
+  var layout = take job.layout else L.start(problem, choices)
   for round in job.first..job.end {
-    layout.restore(problem, start)
-    play(edit layout, start, round)
-    if layout.exact.cost < start.cost {
+    layout.restore(problem, job.start.snapshot)
+    start_cost = layout.cost()
+    play(edit layout, job.start.snapshot, round)
+    if layout.cost() < start_cost {
       return Outcome { start_serial: job.start.serial, found: round, layout }
     }
   }
@@ -70,22 +84,19 @@ fn run_job(problem: Problem, take job: Job, play: pure fn(edit Layout, Snapshot,
   Outcome { start_serial: job.start.serial, found: none, layout }
 }
 
-fn Agenda.record(edit self, take outcome: Outcome) {
+fn record<L: Layout + Owned>(edit agenda: Agenda<L, L.Snapshot>, take outcome: Outcome<L>) {
   if outcome.found is some(round) {
-    // The find counts only if its round started from the best before it. Then it comes first, and
-    // all the rounds after it started from the wrong layout.
-    earlier = @finds.partition_point(find => find.round < round)
-    if @finds[earlier - 1].serial == outcome.start_serial {
-      @finds.truncate(earlier)
-      @finds.push(Find {
-        round,
-        serial: @find_count,
-        snapshot: Frozen.of(copy outcome.layout.exact),
-      })
-
-      (@find_count, @next_round) = (@find_count + 1, round + 1)
+    // The find counts only if its round started from the best before it. Then all the rounds after
+    // it started from the wrong layout.
+    earlier = agenda.finds.partition_point(find => find.round < round)
+    if agenda.finds[earlier - 1].serial == outcome.start_serial {
+      snapshot = Frozen.of(outcome.layout.snapshot())
+      agenda.finds.truncate(earlier)
+      agenda.finds.push(Find { round, serial: agenda.find_count, snapshot })
+      agenda.find_count += 1
+      agenda.next_round = round + 1
     }
   }
 
-  @idle_layouts.push(take outcome.layout)
+  agenda.idle_layouts.push(take outcome.layout)
 }

@@ -1,4 +1,5 @@
 import ./samples { Sample }
+import ./small_layout { SmallLayout, Snapshot }
 
 // A made-up round, which finds a better layout by a rule that depends on where it starts.
 fn found_cost(cost: Int, round: Int) -> Int? {
@@ -13,7 +14,9 @@ test "however the jobs overlap, the finds are those of running the rounds in tur
 ) {
   sample = Sample([[:a; 3]; 2], 0)
   problem = sample.problem()
-  var agenda = Agenda.starting_at(Layout(problem, sample.start())), running = List<Job>(), turn = 0
+  var agenda = agenda_for(SmallLayout.start(problem, sample.start()))
+  var running = List<Job<SmallLayout, Snapshot>>()
+  var turn = 0
   loop {
     while running.size < max_jobs and agenda.next_job(40, rounds_per_job) is some(job) {
       running.push(job)
@@ -22,14 +25,18 @@ test "however the jobs overlap, the finds are those of running the rounds in tur
     if running.is_empty() { break }
     job = running.remove(Int(turns.get(turn) else 0) % running.size)
     turn += 1
-    agenda.record(run_job(problem, job, (edit layout, home, round) => {
-      if found_cost(home.cost, round) is some(cost) {
-        layout.give(problem, 0, (home.choices[0] + 1) % 11, cost - home.cost)
+    outcome = run_job(problem, sample.start(), job, (edit layout, _, round) => {
+      if found_cost(layout.cost(), round) is some(cost) {
+        layout.give(problem, 0, (layout.choices()[0] + 1) % 11, cost - layout.cost())
       }
-    }))
+    })
+
+    record(edit agenda, outcome)
   }
 
   var expected = 0
   for round in 0..40 { expected = found_cost(expected, round) else expected }
-  expect agenda.best().cost == expected
+  edit layout = agenda.idle_layouts[0]
+  layout.restore(problem, agenda.finds[agenda.finds.size - 1].snapshot)
+  expect layout.cost() == expected
 }

@@ -51,8 +51,8 @@ pub fn Sample.scattered(count: Int, percent: Int, stride: Int, seed: Int) -> Sam
 
 fn Sample.levels(self) -> List<tile.Darkness> { @tiles.map(each => tile.darkness(each)) }
 
-pub fn Sample.problem(self) -> Problem {
-  Problem(@levels(), @scores, @chart.neighbors(), @orders.steps)
+pub fn Sample.problem(self, may_be_small: Bool = true) -> Problem {
+  Problem(@levels(), @scores, @chart.neighbors(), @orders.steps, may_be_small)
 }
 
 pub fn Sample.plain_problem(self) -> plain_search.Problem {

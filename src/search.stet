@@ -4,7 +4,9 @@ import ./catalog { Pattern }
 import ./chart { Category }
 import ./difference { Scores, TileIndex }
 import ./first_fit
-import ./layout { Layout, Snapshot }
+import ./large_layout { LargeLayout }
+import ./layout { Layout }
+import ./small_layout { SmallLayout }
 import ./problem { Problem }
 import ./order { Orders }
 import ./palette { Palette }
@@ -59,20 +61,36 @@ pub fn choose(
 // Settles into the best layout nearby, and then keeps shaking the best so far to find a better one.
 fn improve(problem: Problem, start: [TileIndex], seed: Int, count: Int) -> List<TileIndex> {
   shakes = draw_shakes(start.size, problem.scores.tile_count(), seed, count)
-  var first = Layout(problem, start)
+  if problem.is_small {
+    improve_by<SmallLayout>(problem, start, shakes)
+  } else {
+    improve_by<LargeLayout>(problem, start, shakes)
+  }
+}
+
+fn improve_by<L: Layout + Owned>(
+  problem: Problem,
+  start: [TileIndex],
+  shakes: [Shake],
+) -> List<TileIndex> {
+  var first = L.start(problem, start)
   settle(problem, edit first, none)
-  best = rounds.best_of(problem, first, count, count.ceil_div(128), (edit layout, home, round) => {
-    shake = shakes[round]
-    for (category, to) in shake.changes[..shake.count] {
-      if layout.price(problem, category, to) is some(price) {
-        layout.give(problem, category, to, price)
+  rounds.best_of(
+    problem,
+    first,
+    shakes.size,
+    shakes.size.ceil_div(128),
+    (edit layout, home, round) => {
+      shake = shakes[round]
+      for (category, to) in shake.changes[..shake.count] {
+        if layout.price(problem, category, to) is some(price) {
+          layout.give(problem, category, to, price)
+        }
       }
-    }
 
-    settle(problem, edit layout, home)
-  })
-
-  best.choices
+      settle(problem, edit layout, home)
+    },
+  )
 }
 
 // The categories that a round starts by changing, and the tile for each.
@@ -92,9 +110,9 @@ fn draw_shakes(category_count: Int, tile_count: Int, seed: Int, count: Int) -> L
 }
 
 // Gives each category its best tile in turn, until none has a better one. That's known to be so for
-// the choices in `home`, where a round often ends up.
-simd fn settle(problem: Problem, edit layout: Layout, home: read Snapshot?) {
-  count = layout.exact.choices.size
+// the layout at `home`, where a round often ends up.
+simd fn settle<L: Layout>(problem: Problem, edit layout: L, home: read L.Snapshot?) {
+  count = problem.partners.size
   var category = 0, unchanged = 0
   while unchanged < count {
     if home is some(settled) and layout.is_at(settled) { return }

@@ -1,0 +1,299 @@
+// A layout for a few categories. It adds up their rough penalties afresh for each question, so a
+// change of tile, of which a small chart makes very many, has almost nothing to update.
+import masks
+import ./chart { Category }
+import ./difference { TileIndex, block_count, block_size, padded_count }
+import ./layout { Change, Layout, least_of, try_lowest }
+import ./problem { Problem, Rough, max_few, most, penalties, touching_shift, touching_weight }
+
+// An ordered category can often take only the tiles in this many blocks.
+const few_blocks = 6
+
+// Trades are estimated from penalties that are shifted by this, so that their sums fit 32 bits.
+const trade_shift = 6
+
+// A number for each category.
+type Lanes = [i32; max_few]
+
+pub type Snapshot {
+  choices: [u16; max_few],
+  cost: Int,
+  pairs: [Lanes; max_few],  // the penalty of each two categories' tiles
+}
+
+pub type SmallLayout {
+  count: Int where 1 <= it <= max_few,
+  now: Snapshot,
+  taken: Rough,  // the most for a tile that's in use or is padding, and otherwise 0
+
+  // These stay the same.
+  weights: [Lanes; max_few],         // what each pair's penalty is multiplied by
+  others: [[u8; max_few]; max_few],  // for each category, its neighbors and then all the rest
+  ordered: u16,                      // a bit for each category that's in an order
+
+  // For a trade between c and o, `signs[c][k][o]` is 1 if k touches only c, and -1 if only o.
+  signs: List<[Lanes; max_few]>,
+}
+
+pub SmallLayout is Layout {
+  Snapshot = Snapshot
+
+  fn start(problem: Problem, choices: [TileIndex]) -> SmallLayout { SmallLayout(problem, choices) }
+
+  fn choices(self) -> List<TileIndex> { @now.choices[..@count].map(index => TileIndex(index)) }
+
+  fn cost(self) -> Int { @now.cost }
+
+  fn price(self, problem: Problem, category: Category, to: TileIndex) -> Int? {
+    if @owner(to) is some(other) { return @trade_price(problem, category, other) }
+    (try @cost_at(problem, category, to)) - @held(problem, category)
+  }
+
+  inline fn give(edit self, problem: Problem, category: Category, to: TileIndex, price: Int) {
+    from = @now.choices[category]
+    @now.cost += price
+    if @owner(to) is some(other) {
+      @retile(problem, other, from)
+    } else {
+      (@taken[from], @taken[to]) = (0, most)
+    }
+
+    @retile(problem, category, u16(to))
+  }
+
+  inline fn best_change(edit self, problem: Problem, category: Category) -> Change? {
+    var best = Change {}
+    if @is_ordered(category) {
+      @try_in_order(problem, category, edit best)
+    } else {
+      @try_free_tiles<block_count>(problem, category, 0, edit best)
+      @try_trades(problem, category, @promising_trades(category, best) | @ordered, edit best)
+    }
+
+    best.if_any()
+  }
+
+  fn snapshot(self) -> Snapshot { @now }
+
+  inline fn is_at(self, snapshot: Snapshot) -> Bool {
+    @now.cost == snapshot.cost and @now.choices == snapshot.choices
+  }
+
+  fn restore(edit self, _problem: Problem, snapshot: Snapshot) {
+    for index in @now.choices[..@count] { @taken[index] = 0 }
+    for index in snapshot.choices[..@count] { @taken[index] = most }
+    @now = snapshot
+  }
+}
+
+fn SmallLayout.new(problem: Problem, choices: [TileIndex]) -> SmallLayout {
+  count = choices.size
+  blank = [[i32(0); max_few]; max_few]
+  var layout = SmallLayout {
+    count,
+    now: Snapshot { choices: [0; max_few], cost: 0, pairs: blank },
+    taken: [0; padded_count],
+    weights: blank,
+    others: [[0; max_few]; max_few],
+    ordered: 0,
+    signs: List.filled(count, blank),
+  }
+
+  layout.taken[problem.scores.tile_count()..].fill(most)
+  touches = problem.are_partners
+  for category, index in choices {
+    layout.taken[index] = most
+    layout.retile(problem, Category(category), u16(index))
+    if problem.is_ordered(Category(category)) { layout.ordered |= u16(1) << category }
+
+    others = List.filled_by(count, other => other).filter(other => other != category)
+    for at, other in others.sorted_by(other => not touches[category][other]) {
+      layout.others[category][at] = u8(other)
+      layout.weights[category][other] = if touches[category][other] {
+        1 + touching_weight
+      } else {
+        1
+      }
+
+      for third in others {
+        sign = Int(touches[category][third]) - Int(touches[other][third])
+        if third != other { layout.signs[category][third][other] = i32(sign) }
+      }
+    }
+  }
+
+  layout
+}
+
+inline fn SmallLayout.is_ordered(self, category: Category) -> Bool {
+  (@ordered >> category) & 1 == 1
+}
+
+inline fn SmallLayout.everyone(self) -> u16 { u16((1 << @count) - 1) }
+
+inline fn SmallLayout.owner(self, index: TileIndex) -> Category? {
+  if @taken[index] == 0 { return none }
+  owners = masks.bitmask_x16(k => @now.choices[k] == u16(index))
+  Category(owners.trailing_zeros())
+}
+
+inline fn SmallLayout.retile(edit self, problem: Problem, category: Category, to: u16) {
+  @now.choices[category] = to
+  scores = problem.scores.rows[to]
+  for other in 0..@count {
+    penalty = i32(penalties[scores[@now.choices[other]]])
+    @now.pairs[category][other] = penalty
+    @now.pairs[other][category] = penalty
+  }
+}
+
+inline fn SmallLayout.steps_at(self, problem: Problem, category: Category, to: Int) -> Int? {
+  if not @is_ordered(category) { return 0 }
+  problem.steps_cost(category, to, other => @now.choices[other])
+}
+
+inline fn SmallLayout.own_steps(self, problem: Problem, category: Category) -> Int {
+  @steps_at(problem, category, @now.choices[category]) else panic("the choices obey the orders")
+}
+
+// What a category's pairs and steps cost now.
+inline fn SmallLayout.held(self, problem: Problem, category: Category) -> Int {
+  (weights, pairs) = (@weights[category], @now.pairs[category])
+  var total = 0
+  for k in 0..max_few { total +%= Int(weights[k]) * pairs[k] }
+  total + @own_steps(problem, category)
+}
+
+// What they would cost on a free tile.
+inline fn SmallLayout.cost_at(self, problem: Problem, category: Category, to: TileIndex) -> Int? {
+  var total = try @steps_at(problem, category, to)
+  (weights, scores) = (@weights[category], problem.scores.rows[to])
+  for k in 0..@count {
+    total += Int(weights[k]) * penalties[scores[@now.choices[k]]]
+  }
+
+  total
+}
+
+inline fn SmallLayout.trade_price(self, problem: Problem, one: Category, other: Category) -> Int? {
+  steps = (try @steps_at(problem, one, @now.choices[other]))
+    - @own_steps(problem, one)
+    + (try @steps_at(problem, other, @now.choices[one]))
+    - @own_steps(problem, other)
+  (signs, ones, others) = (@signs[one], @now.pairs[one], @now.pairs[other])
+  var total = 0
+  for k in 0..@count { total += Int(signs[k][other]) * (Int(others[k]) - ones[k]) }
+  steps + touching_weight * total
+}
+
+// Tries the free tiles in n blocks.
+inline fn SmallLayout.try_free_tiles<n>(
+  self,
+  problem: Problem,
+  category: Category,
+  first_block: Int,
+  edit best: Change,
+) {
+  require 0 <= first_block <= block_count - n
+
+  first = block_size * first_block
+  var totals = [[u16(0); block_size]; n]
+  each_lane(edit totals, (_, at) => @taken[first + at])
+  others = @others[category][..@count - 1]
+  neighbor_count = problem.partners[category].size
+  for other in others[..neighbor_count] {
+    row = problem.rough_pairs[@now.choices[other]]
+    each_lane(edit totals, (total, at) => total.saturating_add(row[first + at]))
+  }
+
+  weight = u16(1 + touching_weight)
+  each_lane(edit totals, (total, _) => min(total, most / weight) *% weight)
+  for other in others[neighbor_count..] {
+    row = problem.rough_pairs[@now.choices[other]]
+    each_lane(edit totals, (total, at) => total.saturating_add(row[first + at]))
+  }
+
+  if @is_ordered(category) {
+    problem.each_step(
+      category,
+      other => @now.choices[other],
+      step => {
+        each_lane(edit totals, (total, at) => step.add_to(total, first + at))
+      },
+    )
+  }
+
+  var least = [most; block_size], bounds = [u16(0); block_size * n]
+  for block in 0..n {
+    for k in 0..block_size { least[k] = min(least[k], totals[block][k]) }
+    for k in 0..block_size { bounds[block_size * block + k] = totals[block][k] }
+  }
+
+  held = @held(problem, category)
+  try_lowest<n>(
+    bounds,
+    least_of(least),
+    edit best,
+    price => (held + price) >> problem.shift,
+    (at, edit change) => {
+      to = TileIndex(first + at)
+      if @taken[to] == 0 {
+        change.consider(to, @cost_at(problem, category, to).map(cost => cost - held))
+      }
+    },
+  )
+}
+
+inline fn each_lane<n>(edit totals: [[u16; block_size]; n], update: fn(u16, Int) -> u16) {
+  for block in 0..n {
+    for k in 0..block_size {
+      totals[block][k] = update(totals[block][k], block_size * block + k)
+    }
+  }
+}
+
+// An ordered category can only take a tile that's between the ends of its steps.
+inline fn SmallLayout.try_in_order(self, problem: Problem, category: Category, edit best: Change) {
+  (first, end) = problem.tiles_in_order(category, other => @now.choices[other])
+  first_block = min(first / block_size, block_count - few_blocks)
+  if end <= block_size * (first_block + few_blocks) {
+    @try_free_tiles<few_blocks>(problem, category, first_block, edit best)
+  } else {
+    @try_free_tiles<block_count>(problem, category, 0, edit best)
+  }
+
+  (low, high) = (u16(first), u16(end))
+  between = masks.bitmask_x16(k => (low <= @now.choices[k]) & (@now.choices[k] < high))
+  @try_trades(problem, category, between, edit best)
+}
+
+// Returns a bit for each category that a trade with might beat the best, leaving steps aside.
+inline fn SmallLayout.promising_trades(self, category: Category, best: Change) -> u16 {
+  signs = @signs[category]
+  var estimates: Lanes = [0; max_few]
+  for third in 0..@count {
+    own = @now.pairs[third][category]
+    for k in 0..max_few {
+      estimates[k] +%= signs[third][k] *% ((@now.pairs[third][k] -% own) >> trade_shift)
+    }
+  }
+
+  // Each term is out by less than 1.
+  limit = i32((best.price >> (touching_shift + trade_shift)) + max_few)
+  masks.bitmask_x16(k => estimates[k] <= limit)
+}
+
+inline fn SmallLayout.try_trades(
+  self,
+  problem: Problem,
+  category: Category,
+  candidates: u16,
+  edit best: Change,
+) {
+  var others = candidates & @everyone() & ~(u16(1) << category)
+  while others != 0 {
+    other = Category(others.trailing_zeros())
+    best.consider(@now.choices[other], @trade_price(problem, category, other))
+    others &= others - 1
+  }
+}
