@@ -3,7 +3,7 @@
 import masks
 import ./chart { Category }
 import ./difference { TileIndex, block_count, block_size, padded_count }
-import ./layout { Change, Layout, least_of, try_lowest }
+import ./layout { Change, Layout, each_bit, least_of, try_lowest }
 import ./problem { Problem, Rough, most, penalties, touching_shift, touching_weight }
 
 // A total of rough penalties wraps around if it's too large, which leaves it a lower bound, but a
@@ -13,12 +13,19 @@ const dense_cap: u16 = 0x3fff
 
 const nobody = Category.max_value()
 
-// All that's exact about a layout. It's enough to restore one.
+// A bit for each tile.
+type TileSet = [u32; block_count]
+
+// The part of a layout that's quicker to copy than to work out again.
 pub type Snapshot {
   choices: List<TileIndex>,  // each category's tile
   cost: Int,                 // less what it cost at the start
   crowding: List<Int>,       // for each category, its penalties with all of the others
   local_costs: List<Int>,    // for each category, what its partners and its steps add
+
+  // For each tile that's taken, the most that its owner could gain by a trade, in the units of a
+  // bound. A dense problem doesn't use this.
+  slack: Rough,
 }
 
 pub type LargeLayout {
@@ -29,11 +36,11 @@ pub type LargeLayout {
   capped_crowding: Rough,  // the same total of capped terms, kept only if the problem is dense
   pressure: List<Rough>,  // for each category, the capped total for just its partners' tiles
   bounds: Rough,  // scratch space for `best_change`
-  free_bounds: Rough,  // and so is this
+  taken: TileSet,
 
-  // A category is unsettled if it may have a good trade that hasn't been looked at. Two that are
+  // A tile is unsettled if its owner may have a good trade that hasn't been looked at. Two that are
   // both settled have nothing to gain by trading.
-  unsettled: [u64; padded_count / 64 + 1],
+  unsettled: TileSet,
 }
 
 pub LargeLayout is Layout {
@@ -55,11 +62,22 @@ pub LargeLayout is Layout {
   }
 
   inline fn best_change(edit self, problem: Problem, category: Category) -> Change? {
-    @bound_borders(problem, category)
+    is_just_pressure = not problem.is_dense and not problem.is_ordered(category)
+    if not is_just_pressure { @bound_borders(problem, category) }
+    borders = if is_just_pressure { @pressure[category][..] } else { @bounds[..] }
     var best = Change {}
-    @try_free_tiles(problem, category, edit best)
-    @try_trades(problem, category, edit best)
-    if best.if_any() is none { @unsettled[category / 64] &= ~(u64(1) << (category % 64)) }
+    least_borders = @try_free_tiles(problem, category, borders, edit best)
+    if problem.is_dense {
+      @try_dense_trades(problem, category, borders, edit best)
+    } else {
+      @try_sparse_trades(problem, category, borders, edit best)
+    }
+
+    if best.if_any() is none {
+      remove(edit @unsettled, @exact.choices[category])
+      @set_slack(problem, category, least_borders)
+    }
+
     best.if_any()
   }
 
@@ -74,6 +92,7 @@ pub LargeLayout is Layout {
     @exact.cost = snapshot.cost
     @exact.crowding.copy_from(snapshot.crowding)
     @exact.local_costs.copy_from(snapshot.local_costs)
+    @exact.slack = snapshot.slack
     @unsettled.fill(0)
   }
 }
@@ -81,15 +100,15 @@ pub LargeLayout is Layout {
 fn LargeLayout.new(problem: Problem, choices: [TileIndex]) -> LargeLayout {
   zeros: Rough = [0; padded_count]
   var layout = LargeLayout {
-    exact: Snapshot { choices, cost: 0, crowding: [], local_costs: [] },
+    exact: Snapshot { choices, cost: 0, crowding: [], local_costs: [], slack: zeros },
     owners: [nobody; padded_count],
     rough_crowding: [0; padded_count],
     free_crowding: zeros,
     capped_crowding: zeros,
     pressure: List.filled(choices.size, zeros),
     bounds: zeros,
-    free_bounds: zeros,
-    unsettled: [0; padded_count / 64 + 1],
+    taken: [0; block_count],
+    unsettled: [0; block_count],
   }
 
   layout.owners[problem.scores.tile_count()..].fill(0)  // Padding is never free.
@@ -102,12 +121,13 @@ simd fn LargeLayout.add_everyone(edit self, problem: Problem) {
   for category in 0..@exact.choices.size {
     index = @exact.choices[category]
     @owners[index] = Category(category)
+    add(edit @taken, index)
     @move_pressure(problem, Category(category), zeros, problem.rough_pairs[index])
     @move_crowding(problem, zeros, problem.rough_pairs[index])
     @exact.crowding.push(@crowding_at(problem, index))
     local_cost = @local_cost_at(problem, Category(category), index)
     @exact.local_costs.push(local_cost else panic("the choices obey the orders"))
-    @unsettle(Category(category))
+    @unsettle(problem, Category(category))
   }
 }
 
@@ -165,14 +185,17 @@ inline fn LargeLayout.bound_borders(edit self, problem: Problem, category: Categ
     each_lane(i => { @bounds[i] = pressure[i] })
   }
 
-  problem.each_step(
-    category,
-    other => @exact.choices[other],
-    step => {
-      each_lane(i => { @bounds[i] = step.add_to(@bounds[i], i) })
-    },
-  )
+  if problem.is_ordered(category) {
+    steps = problem.rough_steps(category, unit_shift(problem), other => @exact.choices[other])
+    (extra, least) = (steps.extra, u16(min(steps.least >> unit_shift(problem), most)))
+    each_lane(i => {
+      @bounds[i] = @bounds[i].saturating_add(least).saturating_add(extra[problem.level(i)])
+    })
+  }
 }
+
+// Bounds leave out the touching weight.
+inline fn unit_shift(problem: Problem) -> Int { problem.shift + touching_shift }
 
 inline fn each_lane(visit: fn(TileIndex)) {
   for block in 0..block_count {
@@ -180,113 +203,146 @@ inline fn each_lane(visit: fn(TileIndex)) {
   }
 }
 
+// Returns the least of the borders' bounds, which it finds on the way.
 inline fn LargeLayout.try_free_tiles(
-  edit self,
+  self,
   problem: Problem,
   category: Category,
+  borders: [u16],
   edit best: Change,
-) {
+) -> u16 {
+  require borders.size == padded_count
+
   own = problem.rough_pairs[@exact.choices[category]]
-  var least_in_lane = [most; block_size]
+  var least = [most; block_size], least_borders = [most; block_size]
   for block in 0..block_count {
-    var bounds = [u16(0); block_size]
     for k in 0..block_size {
       i = block_size * block + k
-      bounds[k] =
-        @bounds[i].saturating_add(@free_crowding[i].saturating_sub(own[i] >> touching_shift))
+      least[k] = min(least[k], free_bound(borders[i], @free_crowding[i], own[i]))
+      least_borders[k] = min(least_borders[k], borders[i])
     }
-
-    for k in 0..block_size { @free_bounds[block_size * block + k] = bounds[k] }
-    for k in 0..block_size { least_in_lane[k] = min(least_in_lane[k], bounds[k]) }
   }
 
   // The 1 is for rounding `own` down, which took too little off.
   held = problem.pair_weight() * @exact.crowding[category] + @exact.local_costs[category]
   try_lowest<block_count>(
-    @free_bounds,
-    least_of(least_in_lane),
+    i => free_bound(borders[i], @free_crowding[i], own[i]),
+    least_of(least),
     edit best,
-    price => ((held + price) >> (problem.shift + touching_shift)) + 1,
+    price => ((held + price) >> unit_shift(problem)) + 1,
     (to, edit change) => {
       if @owners[to] == nobody { change.consider(to, @exact_price(problem, category, to)) }
     },
   )
+
+  least_of(least_borders)
 }
 
-inline fn LargeLayout.try_trades(self, problem: Problem, category: Category, edit best: Change) {
-  if problem.is_dense {
-    @try_trades_if(true, problem, category, edit best)
-  } else {
-    @try_trades_if(false, problem, category, edit best)
-  }
+// A category that moves no longer crowds the other tiles from where it was.
+inline fn free_bound(borders: u16, crowding: u16, own: u16) -> u16 {
+  borders.saturating_add(crowding.saturating_sub(own >> touching_shift))
 }
 
-inline fn LargeLayout.try_trades_if(
+inline fn LargeLayout.try_sparse_trades(
   self,
-  is_dense: Bool,
   problem: Problem,
   category: Category,
+  borders: [u16],
   edit best: Change,
 ) {
-  from = @exact.choices[category]
-  own = problem.rough_pairs[from]
-  are_partners = problem.are_partners[category][..]
-  held = @border_cost(is_dense, category)
-  shift = problem.shift + touching_shift
-  @each_rival(category, other => {
-    to = @exact.choices[other]
-    var bound = Int(@bounds[to])
-    if is_dense {
-      between = min(own[to], dense_cap)
-      bound += @capped_crowding[from] -% between -% @pressure[other][from]
-      bound += 2 * Int(not are_partners[other]) * between
-    } else {
-      bound += @pressure[other][from]
-    }
+  require borders.size == padded_count
 
-    if bound <= (held + @border_cost(is_dense, other) + best.price) >> shift and other != category {
+  (from, held) = (@exact.choices[category], @exact.local_costs[category])
+  limit = u16(((held + best.price) >> unit_shift(problem)).clamp(0, most))
+  worth_trying = if has(@unsettled, from) { @taken[..] } else { @unsettled[..] }
+  var rivals: TileSet = [0; block_count]
+  for block in 0..block_count {
+    rivals[block] = worth_trying[block] & masks.bitmask_x32(k => {
+      borders[block_size * block + k].saturating_sub(@exact.slack[block_size * block + k]) <= limit
+    })
+  }
+
+  each_bit(rivals, to => {
+    other = @owners[to]
+    bound = Int(borders[to]) + @pressure[other][from]
+    if bound <= (held + @exact.local_costs[other] + best.price) >> unit_shift(problem)
+        and to != from {
+      best.consider(to, @exact_price(problem, category, to))
+    }
+  })
+}
+
+inline fn LargeLayout.try_dense_trades(
+  self,
+  problem: Problem,
+  category: Category,
+  borders: [u16],
+  edit best: Change,
+) {
+  require borders.size == padded_count
+
+  from = @exact.choices[category]
+  (own, are_partners) = (problem.rough_pairs[from], problem.are_partners[category][..])
+  held = @dense_borders(category)
+  @each_rival(from, (other, to) => {
+    between = min(own[to], dense_cap)
+    theirs = @capped_crowding[from] -% between -% @pressure[other][from]
+    bound = Int(borders[to]) + theirs + 2 * Int(not are_partners[other]) * between
+    if bound <= (held + @dense_borders(other) + best.price) >> unit_shift(problem) and to != from {
       best.consider(to, @exact_price(problem, category, to))
     }
   })
 }
 
 // What a category's borders and steps cost now.
-inline fn LargeLayout.border_cost(self, is_dense: Bool, category: Category) -> Int {
-  local_cost = @exact.local_costs[category]
-  if is_dense { local_cost + touching_weight * @exact.crowding[category] } else { local_cost }
+inline fn LargeLayout.dense_borders(self, category: Category) -> Int {
+  @exact.local_costs[category] + touching_weight * @exact.crowding[category]
 }
 
-// Visits the categories that this one might gain by trading with.
-inline fn LargeLayout.each_rival(self, category: Category, visit: fn(Category)) {
-  count = @exact.choices.size
-  if @is_unsettled(category) {
-    for other in 0..count { visit(Category(other)) }
-    return
-  }
-
-  for word in 0..count.ceil_div(64) {
-    var others = @unsettled[word]
-    while others != 0 {
-      visit(Category(64 * word + masks.first_set_bit(others)))
-      others = masks.clear_first_set_bit(others)
-    }
+// Visits the categories that the owner of this tile might gain by trading with, and their tiles.
+inline fn LargeLayout.each_rival(self, index: TileIndex, visit: fn(Category, TileIndex)) {
+  if has(@unsettled, index) {
+    for other, to in @exact.choices { visit(Category(other), to) }
+  } else {
+    each_bit(@unsettled, to => visit(@owners[to], to))
   }
 }
 
-inline fn LargeLayout.is_unsettled(self, category: Category) -> Bool {
-  (@unsettled[category / 64] >> (category % 64)) & 1 == 1
+inline fn LargeLayout.unsettle(edit self, problem: Problem, category: Category) {
+  add(edit @unsettled, @exact.choices[category])
+  @set_slack(problem, category, 0)
 }
 
-inline fn LargeLayout.unsettle(edit self, category: Category) {
-  @unsettled[category / 64] |= u64(1) << (category % 64)
+// On no tile is the bound for the category's borders less than `least`.
+inline fn LargeLayout.set_slack(edit self, problem: Problem, category: Category, least: u16) {
+  slack = (@exact.local_costs[category] >> unit_shift(problem)) + 1 - least
+  @exact.slack[@exact.choices[category]] = u16(slack.clamp(0, most))
+}
+
+inline fn has(set: TileSet, index: TileIndex) -> Bool { (set[index / 32] >> (index % 32)) & 1 == 1 }
+inline fn add(edit set: TileSet, index: TileIndex) { set[index / 32] |= u32(1) << (index % 32) }
+
+inline fn remove(edit set: TileSet, index: TileIndex) {
+  set[index / 32] &= ~(u32(1) << (index % 32))
+}
+
+// Swaps the owners of a tile that's taken and of any other, and returns who had the other.
+inline fn LargeLayout.exchange(edit self, from: TileIndex, to: TileIndex) -> Category {
+  displaced = @owners[to]
+  @owners.swap(from, to)
+  if displaced == nobody {
+    remove(edit @taken, from)
+    remove(edit @unsettled, from)
+    add(edit @taken, to)
+  }
+
+  displaced
 }
 
 simd fn LargeLayout.move(edit self, problem: Problem, category: Category, to: TileIndex) {
   from = @exact.choices[category]
-  displaced = @owners[to]
-  if displaced == category { return }
-  @owners[from] = displaced
-  @owners[to] = category
+  if from == to { return }
+  displaced = @exchange(from, to)
   @retile(problem, category, to)
   if displaced != nobody {
     @retile(problem, displaced, from)
@@ -316,7 +372,7 @@ inline fn LargeLayout.retile(edit self, problem: Problem, category: Category, to
     chosen = @exact.choices[partner]
     added = problem.penalty(to, chosen) - problem.penalty(from, chosen)
     @exact.local_costs[partner] += problem.partner_weight() * added
-    @unsettle(partner)
+    @unsettle(problem, partner)
   }
 }
 
@@ -330,7 +386,7 @@ inline fn LargeLayout.reprice(edit self, problem: Problem, category: Category) {
 inline fn LargeLayout.reprice_one(edit self, problem: Problem, category: Category) {
   @exact.local_costs[category] = @local_cost_at(problem, category, @exact.choices[category])
     else panic("the caller has checked the orders")
-  @unsettle(category)
+  @unsettle(problem, category)
 }
 
 inline fn LargeLayout.move_pressure(
@@ -379,9 +435,7 @@ simd fn LargeLayout.take_back(edit self, problem: Problem, choices: [TileIndex])
   for category, to in choices {
     from = @exact.choices[category]
     if from == to { continue }
-    displaced = @owners[to]
-    @owners[from] = displaced
-    @owners[to] = Category(category)
+    displaced = @exchange(from, to)
     @exact.choices[category] = to
     (before, after) = (problem.rough_pairs[from], problem.rough_pairs[to])
     @move_pressure(problem, Category(category), before, after)

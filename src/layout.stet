@@ -53,18 +53,18 @@ pub inline fn Change.if_any(self) -> Change? {
 // Prices the tiles in n blocks whose bounds could beat the best change. The lowest go first, since
 // their prices usually rule out all the rest. `highest_useful` turns a price into a bound.
 pub inline fn try_lowest<n>(
-  bounds: [u16; block_size * n],
+  bound_at: fn(Int) -> u16,
   least: u16,
   edit best: Change,
   highest_useful: fn(Int) -> Int,
   try_tile: fn(Int, edit Change),
 ) {
-  var low = Int(least), width = 2 + (Int(least) >> 6)
+  var low = Int(least), width = 4 + (Int(least) >> 7)
   loop {
     high = min(min(low + width, highest_useful(best.price)), most)
     if low > high { return }
     (first, span) = (u16(low), u16(high - low))
-    each_where<n>(at => bounds[at] -% first <= span, at => try_tile(at, edit best))
+    each_where<n>(at => bound_at(at) -% first <= span, at => try_tile(at, edit best))
     (low, width) = (high + 1, 4 * width)
   }
 }
@@ -76,12 +76,12 @@ pub inline fn each_where<n>(passes: fn(Int) -> Bool, visit: fn(Int)) {
     found[block] = masks.bitmask_x32(k => passes(block_size * block + k))
   }
 
-  each_bit(edit found, visit)
+  each_bit(found, visit)
 }
 
-// Visits each set bit and clears it. The only branch that's hard to predict ends the loop.
-pub inline fn each_bit<n>(edit words: [u32; n], visit: fn(Int)) {
-  var left: u32 = 0
+// Visits each set bit. The only branch that's hard to predict ends the loop.
+pub inline fn each_bit<n>(set: [u32; n], visit: fn(Int)) {
+  var words = set, left: u32 = 0
   for word in 0..n { left |= u32(words[word] != 0) << word }
   while left != 0 {
     word = left.trailing_zeros()

@@ -3,6 +3,7 @@
 // Every pair of categories costs a penalty that rises steeply as their tiles get more alike, so
 // the worst pair matters most. A pair that touches costs many times more, and so does a step of an
 // order that adds few dark dots.
+import masks
 import parallel
 import ./chart { Category }
 import ./difference { Score, Scores, TileIndex, padded_count }
@@ -32,6 +33,23 @@ const step_costs: List<Int> =
   List.filled_by(dot_count + 1, dots => touching_weight * Int(step_penalty(dots)))
 
 fn step_penalty(dots: Int) -> Int { (1 << 44) / (score_per_dot * dots + 8).pow(4) }
+
+// No tile is solid, so there are this many darknesses.
+const level_count = dot_count
+
+// More than any step's penalty, and little enough that two can be added.
+const broken: u32 = 0x7fff_ffff
+
+// A step's penalty as its darker or its lighter end moves, with the other held at the middle.
+const rising_penalties: List<u32> =
+  List.filled_by(2 * level_count, at => bound_for(at - level_count))
+
+const falling_penalties: List<u32> =
+  List.filled_by(2 * level_count, at => bound_for(level_count - at))
+
+fn bound_for(dots: Int) -> u32 {
+  if dots > 0 { u32(step_penalty(dots)) } else { broken }
+}
 
 // A penalty for each tile, in units of `1 << Problem.shift`. Each is rounded down, and cut off at
 // the most that fits, so it's a lower bound.
@@ -63,7 +81,6 @@ pub type Problem {
 
   pub readonly shift: Shift,
   pub readonly rough_pairs: List<Rough>,  // for each tile, its penalty with every other
-  rough_steps: List<Rough>,               // for each darkness, the cost of a step from or to it
 }
 
 pub fn Problem.new(
@@ -73,11 +90,14 @@ pub fn Problem.new(
   steps: [Step],
   may_be_small: Bool = true,
 ) -> Problem {
-  require scores.tile_count() == levels.size, levels.is_sorted()
+  require scores.tile_count() == levels.size,
+    levels.is_sorted(),
+    levels.all(level => level < level_count)
 
   count = neighbors.size
+  touch_count = neighbors.sum(others => others.size)
   is_small = may_be_small and count <= max_few
-  is_dense = not is_small and 2 * neighbors.sum(others => others.size) > count * (count - 1)
+  is_dense = not is_small and 2 * touch_count > count * (count - 1)
   var are_partners = List.filled(count, List.filled(count, is_dense))
   for category, others in neighbors {
     are_partners[category][category] = false
@@ -101,10 +121,7 @@ pub fn Problem.new(
   var padded_levels = [u16(0); padded_count]
   for index, level in levels { padded_levels[index] = u16(level) }
 
-  // Any shift would give the same answers. More categories and longer orders make for larger
-  // totals, and a large layout's are all divided by the touching weight.
-  shift = Shift(count.bit_width() + 6 + if is_small { min(steps.size, count) / 3 } else { 0 })
-  step_shift = Shift(if is_small { shift } else { shift + touching_shift })
+  shift = choose_shift(is_small, count, touch_count, steps.size)
   var rough_by_score = [u16(0); 256]
   for score, exact in penalties { rough_by_score[score] = roughly(exact, shift) }
   Problem {
@@ -122,8 +139,19 @@ pub fn Problem.new(
     just_darker,
     shift,
     rough_pairs: parallel.map(scores.rows, row => rough_row(row, rough_by_score)),
-    rough_steps: if steps.is_empty() { [] } else { rough_steps(padded_levels, step_shift) },
   }
+}
+
+// Any shift gives the same answers. But one that's too high makes the bounds loose, and one that's
+// too low cuts them off. These numbers come from timing charts of each kind.
+fn choose_shift(is_small: Bool, count: Int, touch_count: Int, step_count: Int) -> Shift {
+  // An order forces alike tiles together.
+  if is_small {
+    return Shift(count.bit_width() + if step_count > 0 { 9 } else { 6 })
+  }
+
+  usual_total = 100_000 * count + 600_000 * touch_count / count
+  Shift(usual_total.bit_width() - 13)
 }
 
 fn roughly(exact: Int, shift: Shift) -> u16 { u16(min(exact >> shift, most)) }
@@ -132,15 +160,6 @@ fn rough_row(scores: [Score; padded_count], by_score: [u16; 256]) -> Rough {
   var row: Rough = [0; padded_count]
   for index, score in scores { row[index] = by_score[score] }
   row
-}
-
-fn rough_steps(levels: Levels, shift: Shift) -> List<Rough> {
-  by_dots = step_costs.map(cost => roughly(cost, shift))
-  List.filled_by(dot_count + 1, level => {
-    var row: Rough = [0; padded_count]
-    for index, other in levels { row[index] = by_dots[(level - other).abs()] }
-    row
-  })
 }
 
 pub inline fn Problem.penalty(self, one: TileIndex, other: TileIndex) -> Int {
@@ -199,32 +218,43 @@ pub inline fn Problem.tiles_in_order(
   (first, end)
 }
 
-// A step with its other end held still. The tiles that obey it have a level from `lowest` to `span`
-// above that.
-pub type RoughStep { levels: read Levels, costs: read Rough, lowest: u16, span: u16 }
+// A category's steps at each darkness. The least that they can cost is exact, and the rest is
+// rough.
+pub data RoughSteps { least: Int, extra: [u16; level_count] }
 
-pub inline fn RoughStep.add_to(self, bound: u16, index: TileIndex) -> u16 {
-  if @levels[index] -% @lowest <= @span { bound.saturating_add(@costs[index]) } else { most }
-}
-
-pub inline fn Problem.each_step(
+// The unit is `1 << shift`. A darkness that would break a step only looks very costly.
+pub inline fn Problem.rough_steps(
   self,
   category: Category,
+  shift: Int,
   tile_of: fn(Category) -> Int,
-  visit: fn(RoughStep),
-) {
+) -> RoughSteps {
+  require touching_shift <= shift < 32
+
+  var totals = [u32(0); level_count]
   for lighter in @just_lighter[category] {
-    level = @levels[tile_of(lighter)]
-    visit(RoughStep {
-      levels: @levels,
-      costs: @rough_steps[level],
-      lowest: level + 1,
-      span: dot_count,
-    })
+    step = rising_penalties[level_count - @levels[tile_of(lighter)]..][..level_count]
+    for level in 0..level_count { totals[level] = min(totals[level] +% step[level], broken) }
   }
 
   for darker in @just_darker[category] {
-    level = @levels[tile_of(darker)]
-    visit(RoughStep { levels: @levels, costs: @rough_steps[level], lowest: 0, span: level - 1 })
+    step = falling_penalties[level_count - @levels[tile_of(darker)]..][..level_count]
+    for level in 0..level_count { totals[level] = min(totals[level] +% step[level], broken) }
   }
+
+  var least = broken, extra = [u16(0); level_count]
+  for level in 0..level_count { least = min(least, totals[level]) }
+  for level in 0..level_count {
+    extra[level] = u16.wrap(min((totals[level] -% least) >> (shift - touching_shift), most))
+  }
+
+  RoughSteps { least: touching_weight * Int(least), extra }
+}
+
+pub inline fn Problem.level(self, index: TileIndex) -> u16 { @levels[index] & (level_count - 1) }
+
+// Returns the start and the end of the tiles whose rough steps are at most the limit.
+pub inline fn Problem.tiles_within(self, steps: RoughSteps, limit: u16) -> (Int, Int) {
+  within = masks.bitmask_x64(level => steps.extra[level] <= limit)
+  (@level_starts[within.trailing_zeros()], @level_starts[level_count - within.leading_zeros()])
 }

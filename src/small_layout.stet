@@ -4,10 +4,12 @@ import masks
 import ./chart { Category }
 import ./difference { TileIndex, block_count, block_size, padded_count }
 import ./layout { Change, Layout, least_of, try_lowest }
-import ./problem { Problem, Rough, max_few, most, penalties, touching_shift, touching_weight }
+import ./problem {
+  Problem, Rough, RoughSteps, max_few, most, penalties, touching_shift, touching_weight,
+}
 
 // An ordered category can often take only the tiles in this many blocks.
-const few_blocks = 6
+const few_blocks = 4
 
 // Trades are estimated from penalties that are shifted by this, so that their sums fit 32 bits.
 const trade_shift = 6
@@ -66,7 +68,7 @@ pub SmallLayout is Layout {
     if @is_ordered(category) {
       @try_in_order(problem, category, edit best)
     } else {
-      @try_free_tiles<block_count>(problem, category, 0, edit best)
+      @try_free_tiles<block_count>(problem, category, 0, @held(problem, category), none, edit best)
       @try_trades(problem, category, @promising_trades(category, best) | @ordered, edit best)
     }
 
@@ -192,6 +194,8 @@ inline fn SmallLayout.try_free_tiles<n>(
   problem: Problem,
   category: Category,
   first_block: Int,
+  held: Int,
+  steps: read RoughSteps?,
   edit best: Change,
 ) {
   require 0 <= first_block <= block_count - n
@@ -213,14 +217,9 @@ inline fn SmallLayout.try_free_tiles<n>(
     each_lane(edit totals, (total, at) => total.saturating_add(row[first + at]))
   }
 
-  if @is_ordered(category) {
-    problem.each_step(
-      category,
-      other => @now.choices[other],
-      step => {
-        each_lane(edit totals, (total, at) => step.add_to(total, first + at))
-      },
-    )
+  if steps is some(rough) {
+    extra = rough.extra
+    each_lane(edit totals, (total, at) => total.saturating_add(extra[problem.level(first + at)]))
   }
 
   var least = [most; block_size], bounds = [u16(0); block_size * n]
@@ -229,12 +228,12 @@ inline fn SmallLayout.try_free_tiles<n>(
     for k in 0..block_size { bounds[block_size * block + k] = totals[block][k] }
   }
 
-  held = @held(problem, category)
+  room = held - (steps?.least else 0)
   try_lowest<n>(
-    bounds,
+    at => bounds[at],
     least_of(least),
     edit best,
-    price => (held + price) >> problem.shift,
+    price => (room + price) >> problem.shift,
     (at, edit change) => {
       to = TileIndex(first + at)
       if @taken[to] == 0 {
@@ -252,16 +251,19 @@ inline fn each_lane<n>(edit totals: [[u16; block_size]; n], update: fn(u16, Int)
   }
 }
 
-// An ordered category can only take a tile that's between the ends of its steps.
+// Steps cost so much that an ordered category usually has just a few darknesses to choose from.
 inline fn SmallLayout.try_in_order(self, problem: Problem, category: Category, edit best: Change) {
-  (first, end) = problem.tiles_in_order(category, other => @now.choices[other])
-  first_block = min(first / block_size, block_count - few_blocks)
-  if end <= block_size * (first_block + few_blocks) {
-    @try_free_tiles<few_blocks>(problem, category, first_block, edit best)
+  held = @held(problem, category)
+  steps = problem.rough_steps(category, problem.shift, other => @now.choices[other])
+  (from, to) = problem.tiles_within(steps, u16(min((held - steps.least) >> problem.shift, most)))
+  first_block = min(from / block_size, block_count - few_blocks)
+  if to <= block_size * (first_block + few_blocks) {
+    @try_free_tiles<few_blocks>(problem, category, first_block, held, steps, edit best)
   } else {
-    @try_free_tiles<block_count>(problem, category, 0, edit best)
+    @try_free_tiles<block_count>(problem, category, 0, held, steps, edit best)
   }
 
+  (first, end) = problem.tiles_in_order(category, other => @now.choices[other])
   (low, high) = (u16(first), u16(end))
   between = masks.bitmask_x16(k => (low <= @now.choices[k]) & (@now.choices[k] < high))
   @try_trades(problem, category, between, edit best)
