@@ -1,11 +1,12 @@
 // The fixed codes of RFC 1951, and a writer for them. Bits fill each byte from its low end.
+import cpu/simd512
 
 pub const min_repeat = 3
 pub const max_repeat = 258
 pub const max_distance = 32_768
 
 // Some bits, of which the lowest is sent first.
-pub data Code { bits: u32 = 0, count: u8 = 0 }
+pub data Code { bits: u32 = 0, count: u32 = 0 }
 
 pub const literal_codes: [Code; 256] = codes_by(symbol_code)
 pub const end_of_block: Code = symbol_code(256)
@@ -20,7 +21,7 @@ fn codes_by(code_for: fn(Int) -> Code) -> [Code; 256] {
 }
 
 // Unlike a number, a code is sent with its highest bit first.
-fn highest_first(code: Int, count: u8) -> Code {
+fn highest_first(code: Int, count: u32) -> Code {
   Code { bits: u16(code).reverse_bits() >> (16 - count), count }
 }
 
@@ -51,7 +52,7 @@ pub fn distance_code(distance: Int) -> Code {
 // Returns a number's top bits, and the rest of them.
 fn split_bits(number: Int, top_count: Int) -> (Int, Code) {
   count = max(u64(number).bit_width() - top_count, 0)
-  (number >> count, Code { bits: u32(number & ((1 << count) - 1)), count: u8(count) })
+  (number >> count, Code { bits: u32(number & ((1 << count) - 1)), count: u32(count) })
 }
 
 pub fn Code.then(self, next: Code) -> Code {
@@ -59,7 +60,7 @@ pub fn Code.then(self, next: Code) -> Code {
 }
 
 // Where the next bit goes. The bytes are kept apart, so that a loop can hold this in registers.
-pub type Cursor { pub readonly size: Size = 0, pending: u64 = 0, pending_count: u8 = 0 }
+pub type Cursor { pub readonly size: Size = 0, pending: u64 = 0, pending_count: u32 = 0 }
 
 // The most bits that can be put at once.
 pub const max_put = 56
@@ -67,7 +68,7 @@ pub const max_put = 56
 pub fn Cursor.new() -> Cursor { Cursor {} }
 
 // It needs room for eight bytes after `size`. The last partial byte is stored there too.
-pub inline fn Cursor.put(edit self, edit bytes: [u8], bits: u64, count: u8) {
+pub inline fn Cursor.put(edit self, edit bytes: [u8], bits: u64, count: u32) {
   all_bits = @pending | (bits <<% (@pending_count & 7))
   all_count = @pending_count +% count
   bytes.store_le64(@size, all_bits)
@@ -98,9 +99,10 @@ pub fn Bits.drop_whole_bytes(edit self) { @cursor.size = 0 }
 
 // Adds the bits of whole bytes, wherever in a byte the last ones ended.
 pub simd fn Bits.add_bytes(edit self, more: [u8]) {
+  simd512.enable()
   last = more.last() else return
   @reserve(more.size)
-  shift = @cursor.pending_count & 7
+  shift = Int(@cursor.pending_count & 7)
   edit out = @bytes[@cursor.size..][..more.size]
   out[0] = u8.wrap(@cursor.pending) | (more[0] <<% shift)
   for i in 1..more.size {

@@ -7,8 +7,8 @@
 // A byte that differs from the one at every distance is a seam: no repeat can cover it, so what's
 // sent from there on doesn't depend on what was sent before. A stream can therefore be cut at seams
 // into parts that are compressed apart, and they join up as just the bits of one pass.
-import arrays
 import masks
+import cpu/simd512
 import ./codes {
   Bits, Code, Cursor, length_codes, literal_codes, max_distance, max_repeat, min_repeat,
 }
@@ -16,8 +16,8 @@ import ./codes {
 const block_size = 64
 
 // The fast loop sends up to this many literals and then a repeat, and reads whole blocks.
-const max_literals = 5
-const lookahead = max_literals + max_repeat + block_size
+const max_literals = 6
+const lookahead = 5 * block_size
 
 // The bytes that are gathered before they're compressed. More would leave the fastest cache.
 const default_batch = 24 * 1024
@@ -30,6 +30,7 @@ type Stage = seeking | sending | done
 // or after `to`. The stream's two ends count as seams.
 pub type Deflater {
   distances: List<Distance>,
+  distance_codes: List<Code>,
   history: Size,  // the longest distance
 
   // These are places in the window, which slides along the stream.
@@ -54,12 +55,14 @@ pub fn Deflater.new(
 ) -> Deflater {
   require distances.size <= 3, start == 0 or start <= from - history_size(distances), from <= to
 
+  usable = distances.filter_map(distance => Distance.of(distance))
   history = history_size(distances)
   var window = List<u8>()
   capacity = history + lookahead + max(batch, 1)
   window.reserve(capacity)
   Deflater {
-    distances: distances.filter_map(distance => Distance.of(distance)),
+    distances: usable,
+    distance_codes: usable.map(distance => codes.distance_code(distance)),
     history,
     at: from - start,
     searched: to - start,
@@ -178,81 +181,128 @@ fn Deflater.send_plainly(edit self, stop: Int, end: Size) {
 fn Deflater.send_quickly<n>(edit self, distances: [Distance; n], end: Size) {
   while @history <= @at <= end - lookahead {
     @out.reserve(2048)
-    @at = send_some(@window[..end], @at, distances, edit @out.bytes, edit @out.cursor)
+    data = @window[..end]
+    @at = send_some(data, @at, distances, @distance_codes, edit @out.bytes, edit @out.cursor)
   }
 }
 
-// Goes on until the data or the room runs short, and returns where it got to.
+// Goes on until the data or the room runs short, and returns where it got to. How many literals
+// come next, and how long a repeat is, can't be predicted, so it only branches on their rare
+// values.
 simd fn send_some<n>(
   data: [u8],
   from: Size,
   distances: [Distance; n],
+  distance_codes: [Code],
   edit out: [u8],
   edit saved_cursor: Cursor,
 ) -> Size {
-  require distances.all(distance => distance <= from)
+  require distances.all(distance => distance <= from), distance_codes.size == n
 
-  distance_codes = arrays.map(distances, distance => codes.distance_code(distance))
+  simd512.enable()
   var at = from, cursor = saved_cursor
   while at + lookahead <= data.size and cursor.size + 16 <= out.size {
-    var equal = [u64(0); n], starts: u64 = 0
+    var near = [u64(0); n], far = [u64(0); n], starts: u64 = 0
     for d in 0..n {
-      equal[d] = equal_bytes(data, at, distances[d])
-      starts |= equal[d] & (equal[d] >> 1) & (equal[d] >> 2)
+      near[d] = equal_bytes(data, at, distances[d])
+      far[d] = equal_bytes(data, at + block_size, distances[d])
+      starts |= near[d] & (near[d] >> 1) & (near[d] >> 2)
     }
 
     literal_count = (starts | (1 << max_literals)).trailing_zeros()
-    if literal_count > 0 {
-      put_literals(data.load_le64(at), literal_count, edit out, edit cursor)
-      if (starts >> literal_count) & 1 == 0 {
-        at += literal_count
-        continue
-      }
+    put_literals(data[at..][..8], literal_count, edit out, edit cursor)
+    if starts & ((2 << max_literals) - 1) == 0 {
+      at += max_literals
+      continue
     }
 
-    // The best repeat has the highest rank, which is its length and then how early its distance is.
+    // The best repeat has the highest rank, which is where it ends and then how early its distance
+    // is.
     var rank = 0
     for d in 0..n {
-      var length = (~(equal[d] >> literal_count)).trailing_zeros()
-      if length + literal_count == block_size {
-        length = min(length + equal_run(data, at + block_size, distances[d]), max_repeat)
-      }
-
-      rank = max(rank, 4 * length + 3 - d)
-      if length == max_repeat { break }
+      near_end = (~near[d] & (u64.max_value() <<% literal_count)).trailing_zeros()
+      end = near_end + ((~far[d]).trailing_zeros() & -(near_end / block_size))
+      rank = max(rank, 4 * end + 3 - d)
     }
 
-    (length_code, distance_code) =
-      (length_codes[rank / 4 - min_repeat], distance_codes[3 - rank % 4])
-    bits = u64(length_code.bits) | (u64(distance_code.bits) <<% (length_code.count & 63))
-    cursor.put(edit out, bits, length_code.count +% distance_code.count)
-    at += literal_count + rank / 4
+    if rank >= 4 * 2 * block_size {
+      rank = long_rank(data, at, literal_count, distances, near, far)
+    }
+
+    length = (rank >> 2) - literal_count
+    put_repeat(length, distance_codes[~rank & 3], edit out, edit cursor)
+    at += (rank >> 2)
+
+    // A line that's like the one above is a row of the longest repeats.
+    if length == max_repeat {
+      while at + lookahead <= data.size
+          and cursor.size + 16 <= out.size
+          and is_longest_repeat(data, at, distances[0]) {
+        put_repeat(max_repeat, distance_codes[0], edit out, edit cursor)
+        at += max_repeat
+      }
+    }
   }
 
   saved_cursor = cursor
   at
 }
 
-// Counts the equal bytes in up to four blocks, which is enough to finish the longest repeat.
-inline fn equal_run(data: [u8], at: Size, distance: Distance) -> Int {
-  for block in 0..4 {
-    unequal = ~equal_bytes(data, at + block_size * block, distance)
-    if unequal != 0 { return block_size * block + unequal.trailing_zeros() }
+// Ranks the repeats that fill the first two blocks.
+inline fn long_rank<n>(
+  data: [u8],
+  at: Size,
+  literal_count: Int,
+  distances: [Distance; n],
+  near: [u64; n],
+  far: [u64; n],
+) -> Int {
+  var rank = 0
+  for d in 0..n {
+    if (~near[d] >> literal_count) | ~far[d] != 0 { continue }
+    var rest = 0
+    for block in reverse 2..5 {
+      equal_count = (~equal_bytes(data, at + block_size * block, distances[d])).trailing_zeros()
+      rest = equal_count + (rest & -(equal_count / block_size))
+    }
+
+    rank = max(rank, 4 * min(2 * block_size + rest, literal_count + max_repeat) + 3 - d)
   }
 
-  4 * block_size
+  rank
 }
 
-// Sends the first few bytes of a word, with no branch on how many.
-inline fn put_literals(word: u64, count: Int, edit out: [u8], edit cursor: Cursor) {
-  var bits: u64 = 0, sizes: u64 = 0, size: u8 = 0
-  for i in 0..max_literals {
-    code = literal_codes[u8.wrap(word >> (8 * i))]
-    bits |= u64(code.bits) <<% (size & 63)
-    size +%= code.count
-    sizes |= u64(size) << (8 * i + 8)
+inline fn is_longest_repeat(data: [u8], at: Size, distance: Distance) -> Bool {
+  (ahead, behind) = (data[at..][..max_repeat], data[at - distance..][..max_repeat])
+  var unequal = [u8(0); block_size]
+  for block in 0..4 {
+    for k in 0..block_size {
+      unequal[k] |= ahead[block_size * block + k] ^ behind[block_size * block + k]
+    }
   }
 
-  wanted = u8.wrap(sizes >> (8 * count))
-  cursor.put(edit out, bits & ((u64(1) <<% (wanted & 63)) -% 1), wanted)
+  (masks.bitmask_x64(k => unequal[k] != 0) == 0) & (ahead.load_le16(256) == behind.load_le16(256))
+}
+
+inline fn put_repeat(length: Int, distance_code: Code, edit out: [u8], edit cursor: Cursor) {
+  length_code = length_codes[length - min_repeat]
+  bits = u64(length_code.bits) | (u64(distance_code.bits) <<% (length_code.count & 63))
+  cursor.put(edit out, bits, length_code.count +% distance_code.count)
+}
+
+// Sends the first few of eight bytes, with no branch on how many.
+inline fn put_literals(bytes: [u8], count: Int, edit out: [u8], edit cursor: Cursor) {
+  require bytes.size == 8, 0 <= count <= max_literals
+
+  var bits: u64 = 0
+  for i in reverse 0..max_literals {
+    code = literal_codes[bytes[i]]
+    bits = (bits <<% (code.count & 63)) | code.bits
+  }
+
+  // A byte of 0x90 or more takes nine bits, and any other takes eight.
+  word = bytes.load_le64(0) & ~(u64.max_value() <<% (8 * count))
+  long_bytes = word & ((word & 0x7f7f_7f7f_7f7f) +% 0x7070_7070_7070) & 0x8080_8080_8080
+  size = (8 * count + long_bytes.count_ones()) & 63
+  cursor.put(edit out, bits & ~(u64.max_value() <<% size), u32(size))
 }

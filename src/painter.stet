@@ -3,6 +3,7 @@
 //
 // An outline runs along the top and the left of a cell, wherever there's something else beyond it.
 // A dot is black on an outline, white next to one, and otherwise has its region's fill.
+import cpu/simd512
 import ./chart { Run, background }
 import ./picture { Picture, margin }
 import ./tile { Tile, side }
@@ -16,6 +17,8 @@ pub type Painter {
 
   // The outlines on the rows above, at and below y. Each row is at its number modulo 3.
   outlines: List<List<u8>>,
+  plain_count: Int,    // how many rows of outlines in a row have been just the uprights
+  showing: List<u8>,   // the dots that aren't on or next to an outline, so that their fill shows
   uprights: List<u8>,  // the outlines between cells, in the lowest row of cells that's been reached
   fills: List<u8>,     // eight rows of dots, for the row of cells that's numbered `filled`
   filled: Int?,
@@ -29,6 +32,8 @@ pub fn Painter.new(picture: Picture, y: Int) -> Painter {
     y,
     stride,
     outlines: List.filled(3, blank),
+    plain_count: 0,
+    showing: blank,
     uprights: blank,
     fills: List.filled(side * stride, u8(0)),
     filled: none,
@@ -46,6 +51,7 @@ pub fn Painter.row(self) -> [u8] { @dots }
 
 // Makes the next row.
 pub simd fn Painter.advance(edit self, picture: Picture) {
+  simd512.enable()
   y = @y
   @y += 1
   @draw_outlines(picture, y + 1)
@@ -54,47 +60,51 @@ pub simd fn Painter.advance(edit self, picture: Picture) {
 
   chart_size = picture.legend_left / 8
   fill = @fills[y % side * @stride..][..@stride]
-  (above, below) = (@outlines[(y + 2) % 3][..], @outlines[(y + 1) % 3][..])
-  combine(edit @dots, chart_size, fill, above, @outlines[y % 3], below)
+  outline = @outlines[y % 3][..]
+  if @plain_count <= 3 {
+    find_showing(edit @showing, chart_size, @outlines[(y + 2) % 3], outline, @outlines[(y + 1) % 3])
+  }
+
+  combine(edit @dots, chart_size, fill, @showing, outline)
 
   edit rest = @dots[chart_size..picture.width.ceil_div(8)]
   if y < picture.legend.height { rest.copy_from(picture.legend.row(y)) } else { rest.fill(0) }
 }
 
-// The first byte is in the margin, so it stays blank.
-inline fn combine(
-  edit dots: [u8],
-  size: Size,
-  fill: [u8],
-  above: [u8],
-  outline: [u8],
-  below: [u8],
-) {
-  require fill.size == dots.size, outline.size == dots.size
-  require above.size == dots.size, below.size == dots.size
+inline fn combine(edit dots: [u8], size: Size, fill: [u8], showing: [u8], outline: [u8]) {
+  require fill.size == dots.size, showing.size == dots.size, outline.size == dots.size
+  require size + block_size < dots.size
 
-  var at: Size = 1
-  while at < size and at + block_size < dots.size {
-    var block = [u8(0); block_size]
+  for at in 0..size by block_size {
+    for k in 0..block_size {
+      dots[at + k] = (fill[at + k] & showing[at + k]) | outline[at + k]
+    }
+  }
+}
+
+// The first byte is in the margin, so it's skipped.
+inline fn find_showing(edit showing: [u8], size: Size, above: [u8], outline: [u8], below: [u8]) {
+  require above.size == showing.size, outline.size == showing.size, below.size == showing.size
+  require size + block_size < showing.size
+
+  for at in 1..size by block_size {
     for k in 0..block_size {
       i = at + k
       left = above[i - 1] | outline[i - 1] | below[i - 1]
       near = above[i] | outline[i] | below[i]
       right = above[i + 1] | outline[i + 1] | below[i + 1]
-      halo = (left <<% 7) | (near >> 1) | near | (near <<% 1) | (right >> 7)
-      block[k] = (fill[i] & ~halo) | outline[i]
+      showing[i] = ~((left <<% 7) | (near >> 1) | near | (near <<% 1) | (right >> 7))
     }
-
-    for k in 0..block_size { dots[at + k] = block[k] }
-    at += block_size
   }
 }
 
 // The rows have to be drawn in turn.
 fn Painter.draw_outlines(edit self, picture: Picture, y: Int) {
   slot = y.floor_mod(3)
-  @outlines[slot].copy_from(@uprights)
-  if (y - margin).floor_mod(picture.cell_size) != 0 { return }
+  is_plain = (y - margin).floor_mod(picture.cell_size) != 0
+  @plain_count = if is_plain { @plain_count + 1 } else { 0 }
+  if @plain_count <= 3 { @outlines[slot].copy_from(@uprights) }
+  if is_plain { return }
 
   // Two rows of cells meet here, and the uprights of both reach the line between them.
   cell_row = (y - margin).floor_div(picture.cell_size)
@@ -142,7 +152,7 @@ fn Painter.draw_uprights(edit self, picture: Picture, cell_row: Int) {
 
 inline fn darken_dot(edit row: [u8], x: Size) { row[x / 8] |= u8(0x80) >> (x % 8) }
 
-simd fn Painter.draw_fills(edit self, picture: Picture, cell_row: Int) {
+inline fn Painter.draw_fills(edit self, picture: Picture, cell_row: Int) {
   @filled = cell_row
   row = picture.chart.rows.get(cell_row) else {
     @fills.fill(0)

@@ -109,9 +109,12 @@ simd fn Image.widen(self, dots: [u8], edit out: [u8]) {
     2 => for at in 0..size by 32 {
       var doubled = [u16(0); 32]
       block = dots[at..][..32]
-      for k in 0..32 { doubled[k] = double_bits(~block[k]) }
+      for k in 0..32 {
+        doubled[k] = doubled_nibbles[block[k] >> 4] | (doubled_nibbles[block[k] & 15] <<% 8)
+      }
+
       edit to = out[2 * at..][..64]
-      for k in 0..32 { to.store_be16(2 * k, doubled[k]) }
+      for k in 0..32 { to.store_le16(2 * k, doubled[k]) }
     }
     else => for i in 0..size {
       out.chunk(i, @zoom).copy_from(@widened.chunk(dots[i], @zoom))
@@ -119,12 +122,10 @@ simd fn Image.widen(self, dots: [u8], edit out: [u8]) {
   }
 }
 
-inline fn double_bits(byte: u8) -> u16 {
-  nibbles = (u16(byte) | (u16(byte) <<% 4)) & 0x0f0f
-  pairs = (nibbles | (nibbles <<% 2)) & 0x3333
-  bits = (pairs | (pairs <<% 1)) & 0x5555
-  bits | (bits <<% 1)
-}
+// The pixels for four dots, at a zoom of 2.
+const doubled_nibbles: [u16; 16] = [
+  0xff, 0xfc, 0xf3, 0xf0, 0xcf, 0xcc, 0xc3, 0xc0, 0x3f, 0x3c, 0x33, 0x30, 0x0f, 0x0c, 0x03, 0x00,
+]
 
 // Joins an image's bands into a file. Its caller may take the bytes out as they come.
 pub type Writer {
