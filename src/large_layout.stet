@@ -11,6 +11,10 @@ import ./problem { Problem, Rough, most, penalties, touching_shift, touching_wei
 const sparse_cap: u16 = 0x1fff
 const dense_cap: u16 = 0x3fff
 
+// A zone is this many blocks of tiles. Its tiles are alike in darkness, and so in what they cost.
+const zone_blocks = 4
+const zone_count = 5
+
 const nobody = Category.max_value()
 
 // A bit for each tile.
@@ -23,9 +27,10 @@ pub type Snapshot {
   crowding: List<Int>,       // for each category, its penalties with all of the others
   local_costs: List<Int>,    // for each category, what its partners and its steps add
 
-  // For each tile that's taken, the most that its owner could gain by a trade, in the units of a
-  // bound. A dense problem doesn't use this.
-  slack: Rough,
+  // These are for the owner of each tile that's taken, in the units of a bound: at least its local
+  // cost, and its least pressure in each zone. A dense problem doesn't use them.
+  ceilings: Rough,
+  floors: [Rough; zone_count],
 }
 
 pub type LargeLayout {
@@ -66,18 +71,14 @@ pub LargeLayout is Layout {
     if not is_just_pressure { @bound_borders(problem, category) }
     borders = if is_just_pressure { @pressure[category][..] } else { @bounds[..] }
     var best = Change {}
-    least_borders = @try_free_tiles(problem, category, borders, edit best)
+    @try_free_tiles(problem, category, borders, edit best)
     if problem.is_dense {
       @try_dense_trades(problem, category, borders, edit best)
     } else {
       @try_sparse_trades(problem, category, borders, edit best)
     }
 
-    if best.if_any() is none {
-      remove(edit @unsettled, @exact.choices[category])
-      @set_slack(problem, category, least_borders)
-    }
-
+    if best.if_any() is none { remove(edit @unsettled, @exact.choices[category]) }
     best.if_any()
   }
 
@@ -92,7 +93,8 @@ pub LargeLayout is Layout {
     @exact.cost = snapshot.cost
     @exact.crowding.copy_from(snapshot.crowding)
     @exact.local_costs.copy_from(snapshot.local_costs)
-    @exact.slack = snapshot.slack
+    @exact.ceilings = snapshot.ceilings
+    @exact.floors = snapshot.floors
     @unsettled.fill(0)
   }
 }
@@ -100,7 +102,14 @@ pub LargeLayout is Layout {
 fn LargeLayout.new(problem: Problem, choices: [TileIndex]) -> LargeLayout {
   zeros: Rough = [0; padded_count]
   var layout = LargeLayout {
-    exact: Snapshot { choices, cost: 0, crowding: [], local_costs: [], slack: zeros },
+    exact: Snapshot {
+      choices,
+      cost: 0,
+      crowding: [],
+      local_costs: [],
+      ceilings: zeros,
+      floors: [zeros; zone_count],
+    },
     owners: [nobody; padded_count],
     rough_crowding: [0; padded_count],
     free_crowding: zeros,
@@ -129,6 +138,8 @@ simd fn LargeLayout.add_everyone(edit self, problem: Problem) {
     @exact.local_costs.push(local_cost else panic("the choices obey the orders"))
     @unsettle(problem, Category(category))
   }
+
+  for category in 0..@exact.choices.size { @find_floors(Category(category)) }
 }
 
 inline fn LargeLayout.exact_price(
@@ -203,23 +214,21 @@ inline fn each_lane(visit: fn(TileIndex)) {
   }
 }
 
-// Returns the least of the borders' bounds, which it finds on the way.
 inline fn LargeLayout.try_free_tiles(
   self,
   problem: Problem,
   category: Category,
   borders: [u16],
   edit best: Change,
-) -> u16 {
+) {
   require borders.size == padded_count
 
   own = problem.rough_pairs[@exact.choices[category]]
-  var least = [most; block_size], least_borders = [most; block_size]
+  var least = [most; block_size]
   for block in 0..block_count {
     for k in 0..block_size {
       i = block_size * block + k
       least[k] = min(least[k], free_bound(borders[i], @free_crowding[i], own[i]))
-      least_borders[k] = min(least_borders[k], borders[i])
     }
   }
 
@@ -234,8 +243,6 @@ inline fn LargeLayout.try_free_tiles(
       if @owners[to] == nobody { change.consider(to, @exact_price(problem, category, to)) }
     },
   )
-
-  least_of(least_borders)
 }
 
 // A category that moves no longer crowds the other tiles from where it was.
@@ -255,10 +262,12 @@ inline fn LargeLayout.try_sparse_trades(
   (from, held) = (@exact.choices[category], @exact.local_costs[category])
   limit = u16(((held + best.price) >> unit_shift(problem)).clamp(0, most))
   worth_trying = if has(@unsettled, from) { @taken[..] } else { @unsettled[..] }
+  floors = @exact.floors[from / (zone_blocks * block_size)]
   var rivals: TileSet = [0; block_count]
   for block in 0..block_count {
     rivals[block] = worth_trying[block] & masks.bitmask_x32(k => {
-      borders[block_size * block + k].saturating_sub(@exact.slack[block_size * block + k]) <= limit
+      i = block_size * block + k
+      borders[i].saturating_add(floors[i]).saturating_sub(@exact.ceilings[i]) <= limit
     })
   }
 
@@ -309,14 +318,22 @@ inline fn LargeLayout.each_rival(self, index: TileIndex, visit: fn(Category, Til
 }
 
 inline fn LargeLayout.unsettle(edit self, problem: Problem, category: Category) {
-  add(edit @unsettled, @exact.choices[category])
-  @set_slack(problem, category, 0)
+  index = @exact.choices[category]
+  add(edit @unsettled, index)
+  ceiling = (@exact.local_costs[category] >> unit_shift(problem)) + 1
+  @exact.ceilings[index] = u16(ceiling.clamp(0, most))
 }
 
-// On no tile is the bound for the category's borders less than `least`.
-inline fn LargeLayout.set_slack(edit self, problem: Problem, category: Category, least: u16) {
-  slack = (@exact.local_costs[category] >> unit_shift(problem)) + 1 - least
-  @exact.slack[@exact.choices[category]] = u16(slack.clamp(0, most))
+inline fn LargeLayout.find_floors(edit self, category: Category) {
+  (pressure, index) = (@pressure[category], @exact.choices[category])
+  for zone in 0..zone_count {
+    var least = [most; block_size]
+    for block in zone_blocks * zone..min(zone_blocks * (zone + 1), block_count) {
+      for k in 0..block_size { least[k] = min(least[k], pressure[block_size * block + k]) }
+    }
+
+    @exact.floors[zone][index] = least_of(least)
+  }
 }
 
 inline fn has(set: TileSet, index: TileIndex) -> Bool { (set[index / 32] >> (index % 32)) & 1 == 1 }
@@ -329,11 +346,14 @@ inline fn remove(edit set: TileSet, index: TileIndex) {
 // Swaps the owners of a tile that's taken and of any other, and returns who had the other.
 inline fn LargeLayout.exchange(edit self, from: TileIndex, to: TileIndex) -> Category {
   displaced = @owners[to]
+  @exact.choices[@owners[from]] = to
   @owners.swap(from, to)
   if displaced == nobody {
     remove(edit @taken, from)
     remove(edit @unsettled, from)
     add(edit @taken, to)
+  } else {
+    @exact.choices[displaced] = from
   }
 
   displaced
@@ -343,9 +363,10 @@ simd fn LargeLayout.move(edit self, problem: Problem, category: Category, to: Ti
   from = @exact.choices[category]
   if from == to { return }
   displaced = @exchange(from, to)
-  @retile(problem, category, to)
+  for edit floors in @exact.floors { floors.swap(from, to) }
+  @tell_partners(problem, category, from, to)
   if displaced != nobody {
-    @retile(problem, displaced, from)
+    @tell_partners(problem, displaced, to, from)
     @exact.crowding.swap(category, displaced)
     @reprice(problem, displaced)
   } else {
@@ -364,15 +385,20 @@ simd fn LargeLayout.move(edit self, problem: Problem, category: Category, to: Ti
   @reprice(problem, category)
 }
 
-inline fn LargeLayout.retile(edit self, problem: Problem, category: Category, to: TileIndex) {
-  from = @exact.choices[category]
-  @exact.choices[category] = to
+inline fn LargeLayout.tell_partners(
+  edit self,
+  problem: Problem,
+  category: Category,
+  from: TileIndex,
+  to: TileIndex,
+) {
   @move_pressure(problem, category, problem.rough_pairs[from], problem.rough_pairs[to])
   for partner in problem.partners[category] {
     chosen = @exact.choices[partner]
     added = problem.penalty(to, chosen) - problem.penalty(from, chosen)
     @exact.local_costs[partner] += problem.partner_weight() * added
     @unsettle(problem, partner)
+    if not problem.is_dense { @find_floors(partner) }
   }
 }
 
@@ -436,13 +462,11 @@ simd fn LargeLayout.take_back(edit self, problem: Problem, choices: [TileIndex])
     from = @exact.choices[category]
     if from == to { continue }
     displaced = @exchange(from, to)
-    @exact.choices[category] = to
     (before, after) = (problem.rough_pairs[from], problem.rough_pairs[to])
     @move_pressure(problem, Category(category), before, after)
     if displaced == nobody {
       @move_crowding(problem, before, after)
     } else {
-      @exact.choices[displaced] = from
       @move_pressure(problem, displaced, after, before)
     }
   }
