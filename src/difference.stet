@@ -61,29 +61,40 @@ fn Block.new(profiles: [Profile]) -> Block {
   block
 }
 
-// The score of every pair of patterns in a list. A row's padding means nothing.
-pub type Scores { pub readonly rows: List<[Score; padded_count]> }
+pub type ScoreRow = [Score; padded_count]
+
+// The score of every pair of patterns in a list. Touching new memory takes as long as scoring does,
+// so each row is allocated by the core that fills it.
+pub type Scores { rows: List<Box<ScoreRow>> }
 
 pub fn Scores.new(patterns: [Pattern]) -> Scores {
   require patterns.size <= padded_count
 
   profiles = patterns.map(each => Profile(each))
   blocks = profiles.chunks(block_size).map(some_profiles => Block(some_profiles))
-  Scores { rows: parallel.map(profiles, profile => score_against(profile, blocks)) }
+  rows = parallel.map(profiles, profile => {
+    var row = Box.of([Score(0); padded_count])
+    score_against(profile, blocks, edit row.value)
+    row
+  })
+
+  Scores { rows }
 }
+
+// A tile's scores, with padding that means nothing.
+pub inline fn Scores.padded_row(self, index: Int) -> read ScoreRow { @rows[index].value }
 
 pub fn Scores.tile_count(self) -> Size { @rows.size }
 
 // Returns the scores of one tile against each tile in the list, in order.
-pub fn Scores.row(self, index: Int) -> [Score] { @rows[index][..@rows.size] }
+pub fn Scores.row(self, index: Int) -> [Score] { @rows[index].value[..@rows.size] }
 
-simd fn score_against(first: Profile, blocks: [Block]) -> [Score; padded_count] {
+simd fn score_against(first: Profile, blocks: [Block], edit scores: ScoreRow) {
   require blocks.size <= block_count
 
   var shifts: [Tile; dot_count] = [0; dot_count]
   shift_count = list_shifts(first.tile, edit shifts)
 
-  var scores: [Score; padded_count] = [0; padded_count]
   for b, block in blocks {
     var sums = overlap_gaps(shifts[..shift_count], block.tiles)
     var direction_gaps = [u8(0); block_size]
@@ -101,8 +112,6 @@ simd fn score_against(first: Profile, blocks: [Block]) -> [Score; padded_count] 
 
     for k in 0..block_size { scores[block_size * b + k] = sums[k] }
   }
-
-  scores
 }
 
 inline fn gap(one: u8, other: u8) -> u8 { max(one, other) - min(one, other) }

@@ -131,8 +131,8 @@ simd fn LargeLayout.add_everyone(edit self, problem: Problem) {
     index = @exact.choices[category]
     @owners[index] = Category(category)
     add(edit @taken, index)
-    @move_pressure(problem, Category(category), zeros, problem.rough_pairs[index])
-    @move_crowding(problem, zeros, problem.rough_pairs[index])
+    @move_pressure(problem, Category(category), zeros, problem.rough_row(index))
+    @move_crowding(problem, zeros, problem.rough_row(index))
     @exact.crowding.push(@crowding_at(problem, index))
     local_cost = @local_cost_at(problem, Category(category), index)
     @exact.local_costs.push(local_cost else panic("the choices obey the orders"))
@@ -164,7 +164,7 @@ inline fn LargeLayout.exact_price(
 }
 
 inline fn LargeLayout.crowding_at(self, problem: Problem, index: TileIndex) -> Int {
-  scores = problem.scores.rows[index]
+  scores = problem.scores.padded_row(index)
   var total = 0
   for chosen in @exact.choices { total += penalties[scores[chosen]] }
   total
@@ -178,7 +178,7 @@ inline fn LargeLayout.local_cost_at(
   to: TileIndex,
 ) -> Int? {
   cost = try problem.steps_cost(category, to, other => @exact.choices[other])
-  scores = problem.scores.rows[to]
+  scores = problem.scores.padded_row(to)
   var total = 0
   for partner in problem.partners[category] { total += penalties[scores[@exact.choices[partner]]] }
   cost + problem.partner_weight() * total
@@ -188,7 +188,7 @@ inline fn LargeLayout.local_cost_at(
 inline fn LargeLayout.bound_borders(edit self, problem: Problem, category: Category) {
   pressure = @pressure[category]
   if problem.is_dense {
-    own = problem.rough_pairs[@exact.choices[category]]
+    own = problem.rough_row(@exact.choices[category])
     each_lane(i => {
       @bounds[i] = @capped_crowding[i] -% min(own[i], dense_cap) -% pressure[i]
     })
@@ -223,7 +223,7 @@ inline fn LargeLayout.try_free_tiles(
 ) {
   require borders.size == padded_count
 
-  own = problem.rough_pairs[@exact.choices[category]]
+  own = problem.rough_row(@exact.choices[category])
   var least = [most; block_size]
   for block in 0..block_count {
     for k in 0..block_size {
@@ -291,7 +291,7 @@ inline fn LargeLayout.try_dense_trades(
   require borders.size == padded_count
 
   from = @exact.choices[category]
-  (own, are_partners) = (problem.rough_pairs[from], problem.are_partners[category][..])
+  (own, are_partners) = (problem.rough_row(from), problem.are_partners[category][..])
   held = @dense_borders(category)
   @each_rival(from, (other, to) => {
     between = min(own[to], dense_cap)
@@ -370,8 +370,8 @@ simd fn LargeLayout.move(edit self, problem: Problem, category: Category, to: Ti
     @exact.crowding.swap(category, displaced)
     @reprice(problem, displaced)
   } else {
-    @move_crowding(problem, problem.rough_pairs[from], problem.rough_pairs[to])
-    (before, after) = (problem.scores.rows[from][..], problem.scores.rows[to][..])
+    @move_crowding(problem, problem.rough_row(from), problem.rough_row(to))
+    (before, after) = (problem.scores.padded_row(from)[..], problem.scores.padded_row(to)[..])
     var total = 0
     for other, chosen in @exact.choices {
       added = Int(penalties[after[chosen]])
@@ -392,7 +392,7 @@ inline fn LargeLayout.tell_partners(
   from: TileIndex,
   to: TileIndex,
 ) {
-  @move_pressure(problem, category, problem.rough_pairs[from], problem.rough_pairs[to])
+  @move_pressure(problem, category, problem.rough_row(from), problem.rough_row(to))
   for partner in problem.partners[category] {
     chosen = @exact.choices[partner]
     added = problem.penalty(to, chosen) - problem.penalty(from, chosen)
@@ -462,7 +462,7 @@ simd fn LargeLayout.take_back(edit self, problem: Problem, choices: [TileIndex])
     from = @exact.choices[category]
     if from == to { continue }
     displaced = @exchange(from, to)
-    (before, after) = (problem.rough_pairs[from], problem.rough_pairs[to])
+    (before, after) = (problem.rough_row(from), problem.rough_row(to))
     @move_pressure(problem, Category(category), before, after)
     if displaced == nobody {
       @move_crowding(problem, before, after)

@@ -5,8 +5,9 @@
 // order that adds few dark dots.
 import masks
 import parallel
+import cpu/simd512
 import ./chart { Category }
-import ./difference { Score, Scores, TileIndex, padded_count }
+import ./difference { ScoreRow, Scores, TileIndex, block_count, block_size, padded_count }
 import ./order { Step }
 import ./tile { Darkness, dot_count }
 
@@ -80,7 +81,7 @@ pub type Problem {
   pub readonly just_darker: List<List<Category>>,
 
   pub readonly shift: Shift,
-  pub readonly rough_pairs: List<Rough>,  // for each tile, its penalty with every other
+  rough_pairs: List<Box<Rough>>,  // for each tile, its penalty with every other
 }
 
 pub fn Problem.new(
@@ -124,6 +125,12 @@ pub fn Problem.new(
   shift = choose_shift(is_small, count, touch_count, steps.size)
   var rough_by_score = [u16(0); 256]
   for score, exact in penalties { rough_by_score[score] = roughly(exact, shift) }
+  rough_pairs = parallel.filled_by(levels.size, index => {
+    var row = Box.of([u16(0); padded_count])
+    look_up(scores.padded_row(index), rough_by_score, edit row.value)
+    row
+  })
+
   Problem {
     scores,
     is_small,
@@ -138,7 +145,7 @@ pub fn Problem.new(
     just_lighter,
     just_darker,
     shift,
-    rough_pairs: parallel.map(scores.rows, row => rough_row(row, rough_by_score)),
+    rough_pairs,
   }
 }
 
@@ -156,14 +163,29 @@ fn choose_shift(is_small: Bool, count: Int, touch_count: Int, step_count: Int) -
 
 fn roughly(exact: Int, shift: Shift) -> u16 { u16(min(exact >> shift, most)) }
 
-fn rough_row(scores: [Score; padded_count], by_score: [u16; 256]) -> Rough {
-  var row: Rough = [0; padded_count]
-  for index, score in scores { row[index] = by_score[score] }
-  row
+// A vector can look up 64 entries at once, so this tries each quarter of the table.
+simd fn look_up(scores: ScoreRow, by_score: [u16; 256], edit row: Rough) {
+  simd512.enable()
+  var quarters = [[u16(0); 64]; 4]
+  for q in 0..4 {
+    for k in 0..64 { quarters[q][k] = by_score[64 * q + k] }
+  }
+
+  for block in 0..block_count {
+    for k in 0..block_size {
+      score = u16(scores[block_size * block + k])
+      at = score & 63
+      low = if score < 64 { quarters[0][at] } else { quarters[1][at] }
+      high = if score < 192 { quarters[2][at] } else { quarters[3][at] }
+      row[block_size * block + k] = if score < 128 { low } else { high }
+    }
+  }
 }
 
+pub inline fn Problem.rough_row(self, index: Int) -> read Rough { @rough_pairs[index].value }
+
 pub inline fn Problem.penalty(self, one: TileIndex, other: TileIndex) -> Int {
-  penalties[@scores.rows[one][other]]
+  penalties[@scores.padded_row(one)[other]]
 }
 
 // What any pair's penalty is multiplied by, and what's added to that for partners.

@@ -141,7 +141,7 @@ inline fn SmallLayout.owner(self, index: TileIndex) -> Category? {
 
 inline fn SmallLayout.retile(edit self, problem: Problem, category: Category, to: u16) {
   @now.choices[category] = to
-  scores = problem.scores.rows[to]
+  scores = problem.scores.padded_row(to)
   for other in 0..@count {
     penalty = i32(penalties[scores[@now.choices[other]]])
     @now.pairs[category][other] = penalty
@@ -169,7 +169,7 @@ inline fn SmallLayout.held(self, problem: Problem, category: Category) -> Int {
 // What they would cost on a free tile.
 inline fn SmallLayout.cost_at(self, problem: Problem, category: Category, to: TileIndex) -> Int? {
   var total = try @steps_at(problem, category, to)
-  (weights, scores) = (@weights[category], problem.scores.rows[to])
+  (weights, scores) = (@weights[category], problem.scores.padded_row(to))
   for k in 0..@count {
     total += Int(weights[k]) * penalties[scores[@now.choices[k]]]
   }
@@ -206,14 +206,14 @@ inline fn SmallLayout.try_free_tiles<n>(
   others = @others[category][..@count - 1]
   neighbor_count = problem.partners[category].size
   for other in others[..neighbor_count] {
-    row = problem.rough_pairs[@now.choices[other]]
+    row = problem.rough_row(@now.choices[other])
     each_lane(edit totals, (total, at) => total.saturating_add(row[first + at]))
   }
 
   weight = u16(1 + touching_weight)
   each_lane(edit totals, (total, _) => min(total, most / weight) *% weight)
   for other in others[neighbor_count..] {
-    row = problem.rough_pairs[@now.choices[other]]
+    row = problem.rough_row(@now.choices[other])
     each_lane(edit totals, (total, at) => total.saturating_add(row[first + at]))
   }
 
