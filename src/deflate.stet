@@ -19,8 +19,8 @@ const block_size = 64
 const max_literals = 6
 const lookahead = 5 * block_size
 
-// The bytes that are gathered before they're compressed. More would leave the fastest cache.
-const default_batch = 24 * 1024
+// This many bytes are gathered before they're compressed.
+const default_batch = 48 * 1024
 
 type Distance = Int where 1 <= it <= max_distance
 

@@ -11,6 +11,7 @@ import ./grid_file
 import ./difference { Scores }
 import ./order { Orders }
 import ./picture { Picture }
+import ./picture_file
 import ./png
 import ./report
 import ./search
@@ -45,7 +46,7 @@ fn run(options: Options) {
   cell_size = options.cell else picture.default_cell_size(chart)
   picture = Picture(chart, palette, cell_size, png.max_side / options.zoom)
   image = png.Image(picture, options.zoom)
-  io.save(options.out.path(), png.encode(image, image.bands()))
+  picture_file.save(options.out.path(), image)
   io.with_stdout(add => add(report.legend(chart.labels, neighbors, palette, scores)))
   if options.stats {
     pairs = scores.tile_count().pow(2)

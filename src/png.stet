@@ -18,7 +18,7 @@ const default_chunk_size = 1 << 20
 
 // These are in bytes of pixels. Each band paints a few rows of its neighbors too.
 const min_band_size = 1 << 15
-const max_band_size = 1 << 20
+const max_band_size = 1 << 21
 
 // A picture in which each dot becomes a square of `zoom` pixels on a side.
 pub type Image {
@@ -221,7 +221,9 @@ fn Writer.end_chunk(edit self) {
 // Returns the whole file.
 pub fn encode(image: Image, bands: [Band], chunk_size: Size = default_chunk_size) -> List<u8> {
   var writer = Writer(image, chunk_size)
-  for band in parallel.map(bands, band => image.compress(band)) { writer.add(band) }
+  compressed = parallel.map(bands, band => image.compress(band))
+  writer.bytes.reserve(compressed.sum(band => band.bits.whole_bytes().size + 1) + 1024)
+  for band in take compressed { writer.add(band) }
   correction = writer.finish()
   writer.bytes[correction.at..][..4].copy_from(correction.bytes)
   take writer.bytes

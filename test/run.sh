@@ -33,3 +33,15 @@ expect_text err 'no such file or folder'
 
 expect_exit 0 "$PROGRAM" --help
 expect_text out usage
+
+# A picture this large is written as it's compressed, unless it goes to a pipe.
+expect_exit 0 "$PROGRAM" grid.csv -o large.png --cell 8000
+cat large.png out > expected
+"$PROGRAM" grid.csv -o /dev/stdout --cell 8000 | cmp - expected
+expect_exit 0 "$PROGRAM" grid.csv -o /dev/null --cell 8000
+expect_exit 2 "$PROGRAM" grid.csv -o missing/large.png --cell 8000
+expect_text err 'no such file or folder'
+
+cp large.png earlier.png
+expect_exit 102 "$PROGRAM" grid.csv -o large.png --zoom 1000000
+cmp large.png earlier.png
