@@ -6,10 +6,11 @@ import cli
 import io
 import system
 import ./catalog
-import ./chart
-import ./grid_file
+import ./chart { Chart }
 import ./difference { Scores }
+import ./grid_file
 import ./order { Orders }
+import ./palette { Palette }
 import ./picture { Picture }
 import ./picture_file
 import ./png
@@ -31,8 +32,10 @@ Options is cli.Cli {
   grid as "GRID", out as "-o --out PICTURE", orders as "--order LABELS"
 }
 
-fn run(options: Options) {
-  chart = grid_file.read_chart(options.grid.path(), options.out.path())
+type Plan { palette: Palette, legend: Text, scoring_time: Duration, search_time: Duration }
+
+// The tables that this needs are freed before the picture is drawn.
+fn plan_fills(chart: Chart, options: Options) -> Plan {
   orders = Orders.parse(chart, options.orders.map(list => list.text()))
   search.check_count(chart.labels.size, catalog.patterns.size)
   neighbors = chart.neighbors()
@@ -43,15 +46,21 @@ fn run(options: Options) {
   palette = search.choose(catalog.patterns, scores, neighbors, orders, options.seed)
   searched = Clock.monotonic()
 
+  legend = report.legend(chart.labels, neighbors, palette, scores)
+  Plan { palette, legend, scoring_time: scored - started, search_time: searched - scored }
+}
+
+fn run(options: Options) {
+  chart = grid_file.read_chart(options.grid.path(), options.out.path())
+  plan = plan_fills(chart, options)
   cell_size = options.cell else picture.default_cell_size(chart)
-  picture = Picture(chart, palette, cell_size, png.max_side / options.zoom)
-  image = png.Image(picture, options.zoom)
-  picture_file.save(options.out.path(), image)
-  io.with_stdout(add => add(report.legend(chart.labels, neighbors, palette, scores)))
+  picture = Picture(chart, plan.palette, cell_size, png.max_side / options.zoom)
+  picture_file.save(options.out.path(), png.Image(picture, options.zoom))
+  io.with_stdout(add => add(plan.legend))
   if options.stats {
-    pairs = scores.tile_count().pow(2)
-    Log.line("compared {pairs} pairs of tiles in {(scored - started).micros()} us")
-    Log.line("searched for {(searched - scored).ms()} ms")
+    pairs = catalog.patterns.size.pow(2)
+    Log.line("compared {pairs} pairs of tiles in {plan.scoring_time.micros()} us")
+    Log.line("searched for {plan.search_time.ms()} ms")
   }
 }
 
