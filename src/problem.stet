@@ -157,8 +157,10 @@ fn choose_shift(is_small: Bool, count: Int, touch_count: Int, step_count: Int) -
     return Shift(count.bit_width() + if step_count > 0 { 9 } else { 6 })
   }
 
-  usual_total = 100_000 * count + 600_000 * touch_count / count
-  Shift(usual_total.bit_width() - 13)
+  // As the catalog is used up, neighbors have to settle for tiles that are more alike.
+  usual_border = 600_000 + count.pow(3) / 100
+  usual_total = 100_000 * count + usual_border * touch_count / count
+  Shift(min(usual_total.bit_width() - 13, 17))
 }
 
 fn roughly(exact: Int, shift: Shift) -> u16 { u16(min(exact >> shift, most)) }

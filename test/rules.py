@@ -103,5 +103,7 @@ speeds = [
     check(scattered(labels[:100], 20), [labels[:40], labels[40:90]], cell=16, zoom=2),
     # Every pattern is used, nearly every two labels touch, and the order is as long as can be.
     check(scattered(labels, 700), [labels[:63]], cell=12, zoom=1),
+    # Half of the pairs touch, which is the most work for the search.
+    check(scattered(labels, 245), [], cell=12, zoom=1),
 ]
 assert max(speeds) > 2, "it compares millions of pairs a second"
