@@ -60,6 +60,10 @@ pub fn Deflater.new(
   var window = List<u8>()
   capacity = history + lookahead + max(batch, 1)
   window.reserve(capacity)
+
+  // This is usually enough. Memory that isn't touched costs nothing, but an outgrown buffer does.
+  var out = Bits()
+  out.bytes.reserve(min((to - from) / 16, 1 << 20) + 4096)
   Deflater {
     distances: usable,
     distance_codes: usable.map(distance => codes.distance_code(distance)),
@@ -70,7 +74,7 @@ pub fn Deflater.new(
     stage: if from == to { :done } else if from == 0 { :sending } else { :seeking },
     window,
     capacity,
-    out: Bits(),
+    out,
   }
 }
 
