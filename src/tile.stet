@@ -30,6 +30,7 @@ pub inline fn shifted(tile: Tile, right: Offset, down: Offset) -> Tile {
       is_dark(result, (x + right) % 8, (y + down) % 8) == is_dark(tile, x, y)
     }
   } by bits
+  claim result.count_ones() == tile.count_ones() by bits
 
   staying = every_row * (u64(0xff) >> right)
   moved = ((tile >> right) & staying) | ((tile <<% (side - right)) & ~staying)
@@ -68,7 +69,7 @@ inline fn trade_bits(word: u64, mask: u64, distance: Int) -> u64 {
 
 // Whether the two tiles make the same fill, apart from where it starts.
 pub fn is_shifted_copy(first: Tile, second: Tile) -> Bool {
-  tested claim result == any right in 0..8 {
+  claim result == any right in 0..8 {
     any down in 0..8 { shifted(first, right, down) == second }
   }
 
