@@ -30,6 +30,7 @@ pub inline fn shifted(tile: Tile, right: Offset, down: Offset) -> Tile {
       is_dark(result, (x + right) % 8, (y + down) % 8) == is_dark(tile, x, y)
     }
   } by bits
+
   claim result.count_ones() == tile.count_ones() by bits
 
   staying = every_row * (u64(0xff) >> right)

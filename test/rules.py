@@ -56,9 +56,10 @@ def shifts(tile):
             yield int("".join(moved[down:] + moved[:down]), 2)
 
 
-def run(arguments):
+def run(arguments, **settings):
     command = [os.environ["PROGRAM"], "grid.csv", "-o", "out.png", "--stats", *arguments]
-    done = subprocess.run(command, capture_output=True, text=True, check=True)
+    env = os.environ | settings
+    done = subprocess.run(command, capture_output=True, text=True, check=True, env=env)
     pairs, micros = re.match(r"compared (\d+) pairs of tiles in (\d+) us", done.stderr).groups()
     with open("out.png", "rb") as file:
         return done.stdout, file.read(), int(pairs) / int(micros)
@@ -71,6 +72,7 @@ def check(grid, orders, cell, zoom):
     arguments = [f"--cell={cell}", f"--zoom={zoom}"] + ["--order=" + ",".join(o) for o in orders]
     printed, file, speed = run(arguments)
     assert run(arguments)[:2] == (printed, file), "a second run gives the same picture"
+    assert run(arguments, STET_CORES="1")[:2] == (printed, file), "and so does one core alone"
 
     tiles = {row[1]: int(row[2], 16) for row in map(str.split, printed.splitlines()[1:])}
     assert set(tiles) == {label for row in grid for label in row} - {"."}
@@ -95,6 +97,16 @@ def scattered(labels, side):
     return [cells[at : at + side] for at in range(0, len(cells), side)]
 
 
+# Patches about 30 cells across, with ragged sides.
+def patches(labels, side):
+    grid = []
+    for y in range(side):
+        if y % 30 == 0:
+            band = random.choices(labels, k=side // 20 + 1)
+        grid.append([label for label in band for _ in range(random.randint(28, 32))][:side])
+    return grid
+
+
 random.seed(1)
 labels = [f"c{i}" for i in range(PATTERN_COUNT)]
 speeds = [
@@ -105,5 +117,7 @@ speeds = [
     check(scattered(labels, 700), [labels[:63]], cell=12, zoom=1),
     # Half of the pairs touch, which is the most work for the search.
     check(scattered(labels, 245), [], cell=12, zoom=1),
+    # This is read in parts, and written as it's compressed.
+    check(patches(labels[:120], 2000), [labels[:7]], cell=12, zoom=2),
 ]
 assert max(speeds) > 2, "it compares millions of pairs a second"
