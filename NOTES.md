@@ -8,6 +8,9 @@
   to tell apart. A shift wraps around the tile's edges, as the repeated fill does.
 - **Does "the most different tiles" ask for the best set there is?** Taken to be no. That can't be
   found in a reasonable time, so the search returns the best set that it meets.
+- **May the scores be worked out when the program is built?** Taken to be no, since the spec has the
+  command compare the pairs, though that takes a millisecond of each run. The list of patterns is
+  generated when it's built.
 
 ## Rules that must always hold
 1. No two of my categories get patterns that are merely shifted copies of each other.
@@ -34,4 +37,5 @@
   `--cell` below 11, a region that's one cell wide doesn't show a whole tile.
 - The picture replaces an existing file, but never the grid. It's saved before the legend is
   printed, so `-o /dev/stdout` gives the PNG and then the text.
-- A picture that a PNG can't hold is refused, and one that memory can't hold ends the run with 102.
+- A picture that a PNG can't hold is refused, and one whose pixels memory couldn't hold all at once
+  ends the run with 102, although they're made a band at a time.

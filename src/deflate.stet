@@ -190,9 +190,8 @@ fn Deflater.send_quickly<n>(edit self, distances: [Distance; n], end: Size) {
   }
 }
 
-// Goes on until the data or the room runs short, and returns where it got to. How many literals
-// come next, and how long a repeat is, can't be predicted, so it only branches on their rare
-// values.
+// Goes on until the data or the room runs short, and returns where it got to. The number of
+// literals and the length of a repeat can't be predicted, so it only branches on their rare values.
 simd fn send_some<n>(
   data: [u8],
   from: Size,
@@ -220,10 +219,10 @@ simd fn send_some<n>(
       continue
     }
 
-    // The best repeat has the highest rank, which is where it ends and then how early its distance
-    // is.
+    // The best repeat has the highest rank: where it ends, and then how early its distance comes.
     var rank = 0
     for d in 0..n {
+      // The far block counts only if the repeat reaches it.
       near_end = (~near[d] & (u64.max_value() <<% literal_count)).trailing_zeros()
       end = near_end + ((~far[d]).trailing_zeros() & -(near_end / block_size))
       rank = max(rank, 4 * end + 3 - d)
@@ -235,7 +234,7 @@ simd fn send_some<n>(
 
     length = (rank >> 2) - literal_count
     put_repeat(length, distance_codes[~rank & 3], edit out, edit cursor)
-    at += (rank >> 2)
+    at += rank >> 2
 
     // A line that's like the one above is a row of the longest repeats.
     if length == max_repeat {

@@ -1,5 +1,7 @@
 // A layout for many categories. It keeps running totals of their rough penalties, so that asking
 // for a category's best tile doesn't visit the others.
+//
+// A category's borders are its penalties with the ones that it touches, and with its steps.
 import masks
 import ./chart { Category }
 import ./difference { TileIndex, block_count, block_size, padded_count }
@@ -34,14 +36,16 @@ pub type Snapshot {
 }
 
 pub type LargeLayout {
-  exact: Snapshot,
+  now: Snapshot,
   owners: [Category; padded_count],
-  rough_crowding: [u32; padded_count],  // for each tile, its penalties with all of the chosen ones
-  free_crowding: Rough,  // that over the touching weight, or the most for a tile that's taken
-  capped_crowding: Rough,  // the same total of capped terms, kept only if the problem is dense
-  pressure: List<Rough>,  // for each category, the capped total for just its partners' tiles
-  bounds: Rough,  // scratch space for `best_change`
   taken: TileSet,
+
+  // For each tile, its rough penalties with all of the chosen ones.
+  rough_crowding: [u32; padded_count],
+  free_crowding: Rough,    // that over the touching weight, or the most for a tile that's taken
+  capped_crowding: Rough,  // the same total of capped terms, kept only if the problem is dense
+  pressure: List<Rough>,   // for each category, the capped total for just its partners' tiles
+  bounds: Rough,           // scratch space for `best_change`
 
   // A tile is unsettled if its owner may have a good trade that hasn't been looked at. Two that are
   // both settled have nothing to gain by trading.
@@ -53,16 +57,16 @@ pub LargeLayout is Layout {
 
   fn start(problem: Problem, choices: [TileIndex]) -> LargeLayout { LargeLayout(problem, choices) }
 
-  fn choices(self) -> List<TileIndex> { @exact.choices }
+  fn choices(self) -> List<TileIndex> { @now.choices }
 
-  fn cost(self) -> Int { @exact.cost }
+  fn cost(self) -> Int { @now.cost }
 
   fn price(self, problem: Problem, category: Category, to: TileIndex) -> Int? {
     @exact_price(problem, category, to)
   }
 
   inline fn give(edit self, problem: Problem, category: Category, to: TileIndex, price: Int) {
-    @exact.cost += price
+    @now.cost += price
     @move(problem, category, to)
   }
 
@@ -78,23 +82,23 @@ pub LargeLayout is Layout {
       @try_sparse_trades(problem, category, borders, edit best)
     }
 
-    if best.if_any() is none { remove(edit @unsettled, @exact.choices[category]) }
+    if best.if_any() is none { remove(edit @unsettled, @now.choices[category]) }
     best.if_any()
   }
 
-  fn snapshot(self) -> Snapshot { @exact }
+  fn snapshot(self) -> Snapshot { @now }
 
   inline fn is_at(self, snapshot: Snapshot) -> Bool {
-    @exact.cost == snapshot.cost and @exact.choices == snapshot.choices
+    @now.cost == snapshot.cost and @now.choices == snapshot.choices
   }
 
   fn restore(edit self, problem: Problem, snapshot: Snapshot) {
     @take_back(problem, snapshot.choices)
-    @exact.cost = snapshot.cost
-    @exact.crowding.copy_from(snapshot.crowding)
-    @exact.local_costs.copy_from(snapshot.local_costs)
-    @exact.ceilings = snapshot.ceilings
-    @exact.floors = snapshot.floors
+    @now.cost = snapshot.cost
+    @now.crowding.copy_from(snapshot.crowding)
+    @now.local_costs.copy_from(snapshot.local_costs)
+    @now.ceilings = snapshot.ceilings
+    @now.floors = snapshot.floors
     @unsettled.fill(0)
   }
 }
@@ -102,7 +106,7 @@ pub LargeLayout is Layout {
 fn LargeLayout.new(problem: Problem, choices: [TileIndex]) -> LargeLayout {
   zeros: Rough = [0; padded_count]
   var layout = LargeLayout {
-    exact: Snapshot {
+    now: Snapshot {
       choices,
       cost: 0,
       crowding: [],
@@ -127,19 +131,19 @@ fn LargeLayout.new(problem: Problem, choices: [TileIndex]) -> LargeLayout {
 
 simd fn LargeLayout.add_everyone(edit self, problem: Problem) {
   zeros: Rough = [0; padded_count]
-  for category in 0..@exact.choices.size {
-    index = @exact.choices[category]
+  for category in 0..@now.choices.size {
+    index = @now.choices[category]
     @owners[index] = Category(category)
     add(edit @taken, index)
     @move_pressure(problem, Category(category), zeros, problem.rough_row(index))
     @move_crowding(problem, zeros, problem.rough_row(index))
-    @exact.crowding.push(@crowding_at(problem, index))
+    @now.crowding.push(@crowding_at(problem, index))
     local_cost = @local_cost_at(problem, Category(category), index)
-    @exact.local_costs.push(local_cost else panic("the choices obey the orders"))
+    @now.local_costs.push(local_cost else panic("the choices obey the orders"))
     @unsettle(problem, Category(category))
   }
 
-  for category in 0..@exact.choices.size { @find_floors(Category(category)) }
+  for category in 0..@now.choices.size { @find_floors(Category(category)) }
 }
 
 inline fn LargeLayout.exact_price(
@@ -148,25 +152,25 @@ inline fn LargeLayout.exact_price(
   category: Category,
   to: TileIndex,
 ) -> Int? {
-  from = @exact.choices[category]
-  own = (try @local_cost_at(problem, category, to)) - @exact.local_costs[category]
+  from = @now.choices[category]
+  own = (try @local_cost_at(problem, category, to)) - @now.local_costs[category]
   between = problem.penalty(from, to)
   other = @owners[to]
   if other == nobody {
-    crowding = @crowding_at(problem, to) - between - @exact.crowding[category]
+    crowding = @crowding_at(problem, to) - between - @now.crowding[category]
     return own + problem.pair_weight() * crowding
   }
 
   // A trade leaves the same tiles in use. If the two are partners, each one's price counted their
   // pair as gone, but it's still there.
-  theirs = (try @local_cost_at(problem, other, from)) - @exact.local_costs[other]
+  theirs = (try @local_cost_at(problem, other, from)) - @now.local_costs[other]
   own + theirs + 2 * Int(problem.are_partners[category][other]) * problem.partner_weight() * between
 }
 
 inline fn LargeLayout.crowding_at(self, problem: Problem, index: TileIndex) -> Int {
   scores = problem.scores.padded_row(index)
   var total = 0
-  for chosen in @exact.choices { total += penalties[scores[chosen]] }
+  for chosen in @now.choices { total += penalties[scores[chosen]] }
   total
 }
 
@@ -177,10 +181,10 @@ inline fn LargeLayout.local_cost_at(
   category: Category,
   to: TileIndex,
 ) -> Int? {
-  cost = try problem.steps_cost(category, to, other => @exact.choices[other])
+  cost = try problem.steps_cost(category, to, other => @now.choices[other])
   scores = problem.scores.padded_row(to)
   var total = 0
-  for partner in problem.partners[category] { total += penalties[scores[@exact.choices[partner]]] }
+  for partner in problem.partners[category] { total += penalties[scores[@now.choices[partner]]] }
   cost + problem.partner_weight() * total
 }
 
@@ -188,7 +192,7 @@ inline fn LargeLayout.local_cost_at(
 inline fn LargeLayout.bound_borders(edit self, problem: Problem, category: Category) {
   pressure = @pressure[category]
   if problem.is_dense {
-    own = problem.rough_row(@exact.choices[category])
+    own = problem.rough_row(@now.choices[category])
     each_lane(i => {
       @bounds[i] = @capped_crowding[i] -% min(own[i], dense_cap) -% pressure[i]
     })
@@ -197,7 +201,7 @@ inline fn LargeLayout.bound_borders(edit self, problem: Problem, category: Categ
   }
 
   if problem.is_ordered(category) {
-    steps = problem.rough_steps(category, unit_shift(problem), other => @exact.choices[other])
+    steps = problem.rough_steps(category, unit_shift(problem), other => @now.choices[other])
     (extra, least) = (steps.extra, u16(min(steps.least >> unit_shift(problem), most)))
     each_lane(i => {
       @bounds[i] = @bounds[i].saturating_add(least).saturating_add(extra[problem.level(i)])
@@ -223,7 +227,7 @@ inline fn LargeLayout.try_free_tiles(
 ) {
   require borders.size == padded_count
 
-  own = problem.rough_row(@exact.choices[category])
+  own = problem.rough_row(@now.choices[category])
   var least = [most; block_size]
   for block in 0..block_count {
     for k in 0..block_size {
@@ -233,7 +237,7 @@ inline fn LargeLayout.try_free_tiles(
   }
 
   // The 1 is for rounding `own` down, which took too little off.
-  held = problem.pair_weight() * @exact.crowding[category] + @exact.local_costs[category]
+  held = problem.pair_weight() * @now.crowding[category] + @now.local_costs[category]
   try_lowest<block_count>(
     i => free_bound(borders[i], @free_crowding[i], own[i]),
     least_of(least),
@@ -259,22 +263,22 @@ inline fn LargeLayout.try_sparse_trades(
 ) {
   require borders.size == padded_count
 
-  (from, held) = (@exact.choices[category], @exact.local_costs[category])
+  (from, held) = (@now.choices[category], @now.local_costs[category])
   limit = u16(((held + best.price) >> unit_shift(problem)).clamp(0, most))
   worth_trying = if has(@unsettled, from) { @taken[..] } else { @unsettled[..] }
-  floors = @exact.floors[from / (zone_blocks * block_size)]
+  floors = @now.floors[from / (zone_blocks * block_size)]
   var rivals: TileSet = [0; block_count]
   for block in 0..block_count {
     rivals[block] = worth_trying[block] & masks.bitmask_x32(k => {
       i = block_size * block + k
-      borders[i].saturating_add(floors[i]).saturating_sub(@exact.ceilings[i]) <= limit
+      borders[i].saturating_add(floors[i]).saturating_sub(@now.ceilings[i]) <= limit
     })
   }
 
   each_bit(rivals, to => {
     other = @owners[to]
     bound = Int(borders[to]) + @pressure[other][from]
-    if bound <= (held + @exact.local_costs[other] + best.price) >> unit_shift(problem)
+    if bound <= (held + @now.local_costs[other] + best.price) >> unit_shift(problem)
         and to != from {
       best.consider(to, @exact_price(problem, category, to))
     }
@@ -290,7 +294,7 @@ inline fn LargeLayout.try_dense_trades(
 ) {
   require borders.size == padded_count
 
-  from = @exact.choices[category]
+  from = @now.choices[category]
   (own, are_partners) = (problem.rough_row(from), problem.are_partners[category][..])
   held = @dense_borders(category)
   @each_rival(from, (other, to) => {
@@ -305,34 +309,34 @@ inline fn LargeLayout.try_dense_trades(
 
 // What a category's borders and steps cost now.
 inline fn LargeLayout.dense_borders(self, category: Category) -> Int {
-  @exact.local_costs[category] + touching_weight * @exact.crowding[category]
+  @now.local_costs[category] + touching_weight * @now.crowding[category]
 }
 
 // Visits the categories that the owner of this tile might gain by trading with, and their tiles.
 inline fn LargeLayout.each_rival(self, index: TileIndex, visit: fn(Category, TileIndex)) {
   if has(@unsettled, index) {
-    for other, to in @exact.choices { visit(Category(other), to) }
+    for other, to in @now.choices { visit(Category(other), to) }
   } else {
     each_bit(@unsettled, to => visit(@owners[to], to))
   }
 }
 
 inline fn LargeLayout.unsettle(edit self, problem: Problem, category: Category) {
-  index = @exact.choices[category]
+  index = @now.choices[category]
   add(edit @unsettled, index)
-  ceiling = (@exact.local_costs[category] >> unit_shift(problem)) + 1
-  @exact.ceilings[index] = u16(ceiling.clamp(0, most))
+  ceiling = (@now.local_costs[category] >> unit_shift(problem)) + 1
+  @now.ceilings[index] = u16(ceiling.clamp(0, most))
 }
 
 inline fn LargeLayout.find_floors(edit self, category: Category) {
-  (pressure, index) = (@pressure[category], @exact.choices[category])
+  (pressure, index) = (@pressure[category], @now.choices[category])
   for zone in 0..zone_count {
     var least = [most; block_size]
     for block in zone_blocks * zone..min(zone_blocks * (zone + 1), block_count) {
       for k in 0..block_size { least[k] = min(least[k], pressure[block_size * block + k]) }
     }
 
-    @exact.floors[zone][index] = least_of(least)
+    @now.floors[zone][index] = least_of(least)
   }
 }
 
@@ -346,40 +350,40 @@ inline fn remove(edit set: TileSet, index: TileIndex) {
 // Swaps the owners of a tile that's taken and of any other, and returns who had the other.
 inline fn LargeLayout.exchange(edit self, from: TileIndex, to: TileIndex) -> Category {
   displaced = @owners[to]
-  @exact.choices[@owners[from]] = to
+  @now.choices[@owners[from]] = to
   @owners.swap(from, to)
   if displaced == nobody {
     remove(edit @taken, from)
     remove(edit @unsettled, from)
     add(edit @taken, to)
   } else {
-    @exact.choices[displaced] = from
+    @now.choices[displaced] = from
   }
 
   displaced
 }
 
 simd fn LargeLayout.move(edit self, problem: Problem, category: Category, to: TileIndex) {
-  from = @exact.choices[category]
+  from = @now.choices[category]
   if from == to { return }
   displaced = @exchange(from, to)
-  for edit floors in @exact.floors { floors.swap(from, to) }
+  for edit floors in @now.floors { floors.swap(from, to) }
   @tell_partners(problem, category, from, to)
   if displaced != nobody {
     @tell_partners(problem, displaced, to, from)
-    @exact.crowding.swap(category, displaced)
+    @now.crowding.swap(category, displaced)
     @reprice(problem, displaced)
   } else {
     @move_crowding(problem, problem.rough_row(from), problem.rough_row(to))
     (before, after) = (problem.scores.padded_row(from)[..], problem.scores.padded_row(to)[..])
     var total = 0
-    for other, chosen in @exact.choices {
+    for other, chosen in @now.choices {
       added = Int(penalties[after[chosen]])
-      @exact.crowding[other] += added - penalties[before[chosen]]
+      @now.crowding[other] += added - penalties[before[chosen]]
       total += added
     }
 
-    @exact.crowding[category] = total
+    @now.crowding[category] = total
   }
 
   @reprice(problem, category)
@@ -394,9 +398,9 @@ inline fn LargeLayout.tell_partners(
 ) {
   @move_pressure(problem, category, problem.rough_row(from), problem.rough_row(to))
   for partner in problem.partners[category] {
-    chosen = @exact.choices[partner]
+    chosen = @now.choices[partner]
     added = problem.penalty(to, chosen) - problem.penalty(from, chosen)
-    @exact.local_costs[partner] += problem.partner_weight() * added
+    @now.local_costs[partner] += problem.partner_weight() * added
     @unsettle(problem, partner)
     if not problem.is_dense { @find_floors(partner) }
   }
@@ -410,7 +414,7 @@ inline fn LargeLayout.reprice(edit self, problem: Problem, category: Category) {
 }
 
 inline fn LargeLayout.reprice_one(edit self, problem: Problem, category: Category) {
-  @exact.local_costs[category] = @local_cost_at(problem, category, @exact.choices[category])
+  @now.local_costs[category] = @local_cost_at(problem, category, @now.choices[category])
     else panic("the caller has checked the orders")
   @unsettle(problem, category)
 }
@@ -459,7 +463,7 @@ inline fn LargeLayout.move_crowding(edit self, problem: Problem, before: Rough, 
 // alone.
 simd fn LargeLayout.take_back(edit self, problem: Problem, choices: [TileIndex]) {
   for category, to in choices {
-    from = @exact.choices[category]
+    from = @now.choices[category]
     if from == to { continue }
     displaced = @exchange(from, to)
     (before, after) = (problem.rough_row(from), problem.rough_row(to))

@@ -22,6 +22,7 @@ type Agenda<L, S: Owned> {
   idle_layouts: List<L>,
 }
 
+// Each better layout wastes the jobs that are running, so more cores than this would gain little.
 const max_jobs = 4
 
 // Returns the best choices. `first` has to be settled. `play` runs a round, on a layout that's at

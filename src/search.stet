@@ -6,11 +6,11 @@ import ./difference { Scores, TileIndex }
 import ./first_fit
 import ./large_layout { LargeLayout }
 import ./layout { Layout }
-import ./small_layout { SmallLayout }
-import ./problem { Problem }
 import ./order { Orders }
 import ./palette { Palette }
+import ./problem { Problem }
 import ./rounds
+import ./small_layout { SmallLayout }
 import ./tile
 
 // A small chart needs few rounds, and a large one's rounds are slow. A limit on time in place of
@@ -21,6 +21,9 @@ fn round_count(category_count: Int) -> Int {
 
 // Up to this many categories get a random tile at the start of each round.
 const max_shaken = 4
+
+// The rounds are handed to the cores in about this many jobs.
+const job_count = 128
 
 pub type SearchError = too_many_categories(count: Int, limit: Int) | orders_too_long
 
@@ -79,7 +82,7 @@ fn improve_by<L: Layout + Owned>(
     problem,
     first,
     shakes.size,
-    shakes.size.ceil_div(128),
+    shakes.size.ceil_div(job_count),
     (edit layout, home, round) => {
       shake = shakes[round]
       for (category, to) in shake.changes[..shake.count] {
