@@ -18,6 +18,8 @@ pub type Chart {
   pub readonly labels: List<Text>,     // in the order that they first appear
   pub readonly rows: List<List<Run>>,  // all of one width, and no run is like the next
 }
+  // A label is one category, so it gets one pattern.
+  claim @labels.all_distinct(label => label)
 
 pub const byte_order_mark = "\u{feff}"
 
@@ -128,6 +130,9 @@ fn cell_for(text: Str, edit categories: Map<Text, Category>) -> Cell {
 fn label_of(text: Str) -> Text { unicode.nfc(unicode.trim(text)) }
 
 pub fn Chart.find(self, text: Str) -> Category? {
+  claim (result is not none) == @labels.has(label_of(text))
+  claim if result is some(category) { @labels.get(category) == label_of(text) }
+
   @labels.find(label_of(text)).map(at => Category(at))
 }
 
@@ -138,6 +143,8 @@ fn width_of(row: [Run]) -> Size { row[row.size - 1].end }
 // Returns, for each category, the others that share a side of a cell with it, in rising order. Its
 // memory grows with the square of the number of labels.
 pub fn Chart.neighbors(self) -> List<List<Category>> {
+  claim result.size == @labels.size
+
   side = @labels.size + 1
   part_count = (@rows.sum(row => row.size) >> 15).clamp(1, 8)
   meets = parallel.fold(

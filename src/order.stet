@@ -22,19 +22,79 @@ pub fn OrderError.message(self) -> Text {
   }
 }
 
+// Whether the step leads from one of these labels to the next.
+spec fn joins(step: Step, chart: Chart, lighter: Str, darker: Str) -> Bool {
+  chart.find(lighter) == step.lighter and chart.find(darker) == step.darker
+}
+
+// Whether the list is one row of labels, with a step from each to the next.
+pub spec fn has_order(steps: [Step], chart: Chart, list: Str) -> Bool {
+  opaque
+  csv.rows(list, ',') returns rows and rows.size == 1 and every i in 1..rows[0].size {
+    any step in steps { joins(step, chart, rows[0][i - 1], rows[0][i]) }
+  }
+}
+
+spec fn is_in_order(step: Step, chart: Chart, list: Str) -> Bool {
+  opaque
+  csv.rows(list, ',') returns rows
+    and rows.size == 1
+    and any i in 1..rows[0].size { joins(step, chart, rows[0][i - 1], rows[0][i]) }
+}
+
 // Each list is a row of CSV, so a label is written just as it is in the grid.
 pub fn Orders.parse(chart: Chart, lists: [Text]) -> Orders {
-  var steps = Set<Step>()
-  for list in lists {
-    rows = csv.rows(list, ',') catch _ { fail OrderError.not_a_list(list) }
-    if rows.size != 1 or rows[0].size < 2 { fail OrderError.not_a_list(list) }
-    categories = rows[0].map(label => chart.find(label) else fail OrderError.unknown_label(label))
-    for i in 1..categories.size {
-      steps.add(Step { lighter: categories[i - 1], darker: categories[i] })
+  // No step is lost, and none is made up.
+  claim if succeeds {
+    every list in lists { has_order(result.steps, chart, list) }
+  }
+
+  claim if succeeds {
+    every step in result.steps {
+      any list in lists { is_in_order(step, chart, list) }
     }
   }
 
+  claim if succeeds { result.headroom.size == chart.labels.size }
+
+  var steps = Set<Step>()
+  for at, list in lists {
+    invariant every i in 0..at { has_order(steps.keys(), chart, lists[i]) }
+    invariant every step in steps.keys() {
+      any i in 0..at { is_in_order(step, chart, lists[i]) }
+    }
+
+    spec before = steps.keys()
+    more = steps_of(chart, list)
+    steps.extend(more)
+    prove every i in 0..at { has_order(steps.keys(), chart, lists[i]) } by {
+      more_steps_keep_order(before, steps.keys(), chart, lists[i])
+    }
+
+    proof more_steps_keep_order(more, steps.keys(), chart, list)
+  }
+
   Orders { steps: steps.keys(), headroom: headroom(chart.labels, steps.keys()) }
+}
+
+fn steps_of(chart: Chart, list: Str) -> List<Step> {
+  claim if succeeds { has_order(result, chart, list) }
+  claim if succeeds {
+    every step in result { is_in_order(step, chart, list) }
+  }
+
+  rows = csv.rows(list, ',') catch _ { fail OrderError.not_a_list(list) }
+  if rows.size != 1 or rows[0].size < 2 { fail OrderError.not_a_list(list) }
+  categories = rows[0].map(label => chart.find(label) else fail OrderError.unknown_label(label))
+  List.filled_by(categories.size - 1, i => Step {
+    lighter: categories[i],
+    darker: categories[i + 1],
+  })
+}
+
+proof fn more_steps_keep_order(few: [Step], many: [Step], chart: Chart, list: Str) {
+  require has_order(few, chart, list), every step in few { many.has(step) }
+  claim has_order(many, chart, list)
 }
 
 // Works down from the darkest categories, and settles each once all those above it are settled.
