@@ -42,9 +42,43 @@ pub fn spelling(text: Str) -> Text {
   spelled
 }
 
+// Whether a dot is dark, this far right and down from the corner of some text.
+pub spec fn is_inked(text: Str, x: Int, y: Int) -> Bool {
+  0 <= x < text.size * advance
+    and glyphs.get(text[x / advance] - ' ') is some(glyph)
+    and tile.is_dark(glyph, x % advance, y)
+}
+
+// Whether `count` characters have been drawn, and nothing else has changed.
+pub spec fn has_text(
+  bitmap: Bitmap,
+  before: Bitmap,
+  left: Int,
+  top: Int,
+  text: Str,
+  count: Int,
+) -> Bool {
+  every y in 0..bitmap.height {
+    every x in 0..bitmap.width {
+      bitmap.is_dark(x, y)
+        == if left <= x < left + count * advance and top <= y < top + height {
+          is_inked(text, x - left, y - top)
+        } else {
+          before.is_dark(x, y)
+        }
+    }
+  }
+}
+
 // The text has to come from `spelling`. It's drawn on white, with its top left corner at x and y.
 pub fn write(edit bitmap: Bitmap, x: Size, y: Size, text: Str) {
+  claim bitmap.width == old bitmap.width and bitmap.height == old bitmap.height
+  claim has_text(bitmap, old bitmap, x, y, text, text.size)
+
   for i, byte in text.bytes {
+    invariant bitmap.width == old bitmap.width and bitmap.height == old bitmap.height
+    invariant has_text(bitmap, old bitmap, x, y, text, i)
+
     left = x + i * advance
 
     // A fill is laid from the bitmap's corner, so the glyph is shifted to where this box will cut

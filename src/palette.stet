@@ -47,8 +47,32 @@ pub fn Palette.tile(self, category: Category) -> Tile { @patterns[category].tile
 
 // The ordered categories come first, as they were declared, and then the rest.
 pub fn Palette.legend_order(self) -> List<Category> {
+  // Each category is listed just once.
+  claim result.size == @patterns.size and result.all_distinct(category => category)
+  claim every category in result { category < @patterns.size }
+  claim every category in 0..@patterns.size {
+    any listed in result { listed == category }
+  }
+
   var listed = Set<Category>()
-  for step in @steps { listed.extend([step.lighter, step.darker]) }
-  for category in 0..@patterns.size { listed.add(Category(category)) }
+  for step in @steps {
+    invariant every category in listed { category < @patterns.size }
+
+    listed.extend([step.lighter, step.darker])
+  }
+
+  for category in 0..@patterns.size {
+    invariant every each in listed { each < @patterns.size }
+    invariant every earlier in 0..category { listed.has(Category(earlier)) }
+
+    listed.add(Category(category))
+  }
+
+  proof pigeonhole_in_range(listed.keys(), category => category, 0, @patterns.size)
+  proof pigeonhole(
+    range_list(0, @patterns.size),
+    n => n,
+    listed.keys().map(category => Int(category)),
+  )
   listed.keys()
 }

@@ -3,7 +3,7 @@
 import ./bitmap { Bitmap, black, white }
 import ./chart { Chart }
 import ./font
-import ./legend
+import ./legend { Entry }
 import ./palette { Palette }
 import ./png { Scale }
 import ./tile { Tile }
@@ -28,16 +28,46 @@ pub fn default_cell_size(chart: Chart) -> Scale {
 
 pub type Picture {
   pub readonly chart: read Chart,
+  pub readonly palette: read Palette,
   pub readonly cell_size: Scale,
   pub readonly tiles: List<Tile>,  // by Cell, so the first is the background's
   pub readonly width: Size,
   pub readonly height: Size,
   pub readonly legend: Bitmap,     // it reaches the right edge, but maybe not the bottom
   pub readonly legend_left: Size,  // a multiple of 8
+  pub readonly entries: ProofOnly<List<Entry>>,
+}
+  // The regions are filled from the palette, which has a pattern for each label.
+  claim @palette.patterns.size == @chart.labels.size
+  claim @tiles == [white] + @palette.patterns.map(pattern => pattern.tile)
+
+  // Each label's caption is beside a swatch of its tile in the same palette.
+  claim legend.lists_labels(@entries, @chart.labels, @palette)
+  claim every entry in @entries { shows_entry(@legend, entry, @palette) }
+  claim @legend_left % 8 == 0
+    and @legend_left + @legend.width == @width
+    and @legend.height <= @height
+
+pub spec fn shows_entry(bitmap: Bitmap, entry: Entry, palette: Palette) -> Bool {
+  area = entry.caption_area
+  entry.is_in_line()
+    and palette.patterns.get(entry.category) is some(pattern)
+    and bitmap.shows(entry.swatch, pattern.tile)
+    and area.x + area.width <= bitmap.width
+    and every y in area.y..area.y + area.height {
+      every x in area.x..area.x + area.width {
+        bitmap.is_dark(x, y) == font.is_inked(entry.caption, x - area.x, y - area.y)
+      }
+    }
 }
 
 // Fails if the picture would have more than `max_side` dots on a side.
 pub fn Picture.new(chart: Chart, palette: Palette, cell_size: Scale, max_side: Size) -> Picture {
+  require palette.patterns.size == chart.labels.size
+  claim if succeeds {
+    result.chart == chart and result.palette == palette and result.cell_size == cell_size
+  }
+
   if max(chart.width(), chart.rows.size) > max_side / cell_size { fail TooLarge {} }
 
   // The legend starts one tile before its swatches, to have room for their outlines.
@@ -54,16 +84,62 @@ pub fn Picture.new(chart: Chart, palette: Palette, cell_size: Scale, max_side: S
   if max(width, height) > max_side { fail TooLarge {} }
 
   var bitmap = Bitmap(legend_width, legend_height)
-  for entry in entries { draw_entry(edit bitmap, entry, palette) }
+  for at, entry in entries {
+    invariant bitmap.width == legend_width and bitmap.height == legend_height
+    invariant every i in 0..at { shows_entry(bitmap, entries[i], palette) }
+
+    spec before = bitmap
+    draw_entry(edit bitmap, entry, palette)
+    prove every i in 0..at { shows_entry(bitmap, entries[i], palette) } by {
+      earlier_entry_stays(before, bitmap, entries[i], entry, palette)
+    }
+  }
+
   var tiles: List<Tile> = [white]
   for pattern in palette.patterns { tiles.push(pattern.tile) }
-  Picture { chart, cell_size, tiles, width, height, legend: bitmap, legend_left }
+  Picture {
+    chart,
+    palette,
+    cell_size,
+    tiles,
+    width,
+    height,
+    legend: bitmap,
+    legend_left,
+    entries: proof_only(entries),
+  }
 }
 
 // A swatch is outlined as a region is, so that the two look the same.
-fn draw_entry(edit bitmap: Bitmap, entry: legend.Entry, palette: Palette) {
+fn draw_entry(edit bitmap: Bitmap, entry: Entry, palette: Palette) {
+  proved require entry.is_in_line()
+    and entry.caption_area.x + entry.caption_area.width <= bitmap.width
+  claim shows_entry(bitmap, entry, palette)
+  claim differs_only_in(bitmap, old bitmap, entry)
+
   bitmap.fill(entry.swatch.grown(halo + 1), black)
   bitmap.fill(entry.swatch.grown(halo), white)
   bitmap.fill(entry.swatch, palette.tile(entry.category))
   font.write(edit bitmap, entry.caption_area.x, entry.caption_area.y, entry.caption)
+}
+
+spec fn differs_only_in(after: Bitmap, before: Bitmap, entry: Entry) -> Bool {
+  after.width == before.width and after.height == before.height and every y in 0..after.height {
+    every x in 0..after.width {
+      entry.covers(x, y) or after.is_dark(x, y) == before.is_dark(x, y)
+    }
+  }
+}
+
+proof fn earlier_entry_stays(
+  before: Bitmap,
+  after: Bitmap,
+  earlier: Entry,
+  later: Entry,
+  palette: Palette,
+) {
+  require shows_entry(before, earlier, palette),
+    earlier.is_before(later),
+    differs_only_in(after, before, later)
+  claim shows_entry(after, earlier, palette)
 }

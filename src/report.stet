@@ -1,7 +1,7 @@
 // The legend as text, with each tile as a word that another program can use.
 import printf
 import unicode
-import ./catalog
+import ./catalog { Pattern }
 import ./chart { Category }
 import ./difference { Scores }
 import ./palette { Palette }
@@ -14,6 +14,32 @@ pub fn legend(
   palette: Palette,
   scores: Scores,
 ) -> Text {
+  rows = legend_rows(labels, neighbors, palette, scores)
+  unicode.format_table(rows, [:right, :left, :left, :right, :left, :left])
+}
+
+spec fn describes(row: [Text], number: Int, label: Str, pattern: Pattern) -> Bool {
+  row.size == 6
+    and row[0] == "{number}"
+    and row[1] == printable(label)
+    and row[2] == pattern.tile.hex(16)
+    and row[3] == "{pattern.tile.count_ones()}"
+}
+
+fn legend_rows(
+  labels: [Text],
+  neighbors: [List<Category>],
+  palette: Palette,
+  scores: Scores,
+) -> List<List<Text>> {
+  require labels.size == palette.patterns.size
+
+  // After the heading, each label has one row, with its own tile.
+  claim result.size == 1 + labels.size
+  claim every at, category in palette.legend_order() {
+    describes(result[at + 1], at + 1, labels[category], palette.patterns[category])
+  }
+
   indexes = palette.patterns.map(pattern => {
     catalog.patterns.find(pattern) else panic("each pattern is from the catalog")
   })
@@ -37,7 +63,7 @@ pub fn legend(
     ])
   }
 
-  unicode.format_table(rows, [:right, :left, :left, :right, :left, :left])
+  rows
 }
 
 // A quoted label can hold anything, but it mustn't break its row or control the terminal.

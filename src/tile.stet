@@ -21,6 +21,9 @@ pub spec fn is_dark(tile: Tile, x: Int, y: Int) -> Bool {
   0 <= x < 8 and 0 <= y < 8 and (tile >> (63 - 8 * y - x)) & 1 == 1
 }
 
+// A dot of the endless fill that the tile makes, when it's laid from the picture's corner.
+pub spec fn fill_is_dark(tile: Tile, x: Int, y: Int) -> Bool { is_dark(tile, x % 8, y % 8) }
+
 pub inline fn darkness(tile: Tile) -> Darkness { tile.count_ones() }
 
 // Moves the pattern right and down. What leaves by one edge comes back by the opposite one.
