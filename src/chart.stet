@@ -15,11 +15,28 @@ pub const background: Cell = 0
 pub data Run { end: u32, cell: Cell }
 
 pub type Chart {
-  pub readonly labels: List<Text>,     // in the order that they first appear
-  pub readonly rows: List<List<Run>>,  // all of one width, and no run is like the next
+  pub readonly labels: List<Text>,  // in the order that they first appear
+  pub readonly rows: List<List<Run>>,
 }
   // A label is one category, so it gets one pattern.
   claim @labels.all_distinct(label => label)
+  claim @rows.size > 0 and every row in @rows { is_row(row) and end_of(row) == end_of(@rows[0]) }
+
+// There's at least one run, and each has at least one cell.
+pub spec fn is_rising(row: [Run]) -> Bool {
+  row.size > 0 and row[0].end > 0 and every j in 0..row.size {
+    every i in 0..j { row[i].end < row[j].end }
+  }
+}
+
+// The same, and no run is like the next.
+pub spec fn is_row(row: [Run]) -> Bool {
+  is_rising(row) and every i in 1..row.size { row[i - 1].cell != row[i].cell }
+}
+
+pub spec fn end_of(row: [Run]) -> Int {
+  if row.size == 0 { 0 } else { row[row.size - 1].end }
+}
 
 pub const byte_order_mark = "\u{feff}"
 
@@ -47,6 +64,8 @@ pub fn Chart.parse(bytes: [u8]) -> Chart {
 // Joins the scans of a grid's parts. It returns none if the grid has a mistake or a label of
 // several lines, which are left to `parse_plainly`.
 pub fn Chart.of_scans(take scans: List<Scan>) -> Chart? {
+  proved require every scan in scans { scan.has_rising_rows() }
+
   var categories = Map<Text, Category>(), known = Map<List<u8>, Cell>(), cells = List<List<Cell>>()
   for scan in scans {
     var scan_cells = List<Cell>()
@@ -62,12 +81,28 @@ pub fn Chart.of_scans(take scans: List<Scan>) -> Chart? {
   }
 
   scans.parallel_each((part, edit scan) => {
-    for edit row in scan.rows { renumber(edit row, cells[part]) }
+    invariant every i in 0..part {
+      every row in scans[i].rows { is_row(row) }
+    }
+
+    invariant every i in part..scans.size { scans[i].has_rising_rows() }
+
+    renumber_rows(edit scan.rows, cells[part])
   })
 
   var rows = List<List<Run>>()
-  for scan in take scans { rows.append(take scan.rows) }
-  if categories.is_empty() or rows.any(row => width_of(row) != width_of(rows[0])) { return none }
+  for scan in take scans {
+    invariant every row in rows { is_row(row) }
+
+    rows.append(take scan.rows)
+  }
+
+  if categories.is_empty()
+      or rows.is_empty()
+      or rows.any(row => width_of(row) != width_of(rows[0])) {
+    return none
+  }
+
   Chart { labels: categories.keys(), rows }
 }
 
@@ -79,10 +114,29 @@ fn unquoted(spelling: [u8]) -> Text? {
   if has_row and reader.row.size == 1 { reader.row[0] } else { none }
 }
 
+fn renumber_rows(edit rows: [List<Run>], cells: [Cell]) {
+  proved require every row in rows { is_rising(row) }
+  claim every row in rows { is_row(row) }
+
+  for y in 0..rows.size {
+    invariant every i in 0..y { is_row(rows[i]) }
+    invariant every i in y..rows.size { is_rising(rows[i]) }
+
+    renumber(edit rows[y], cells)
+  }
+}
+
 // Changes each number of a spelling to its cell, and joins the runs that are then alike.
 fn renumber(edit row: List<Run>, cells: [Cell]) {
+  proved require is_rising(row)
+  claim is_row(row)
+
   var count = 0
   for at in 0..row.size {
+    invariant 0 <= count <= at and row.size == old row.size
+    invariant every i in at..row.size { row[i] == (old row)[i] }
+    invariant at == 0 or (is_row(row[..count]) and row[count - 1].end == (old row)[at - 1].end)
+
     run = Run { end: row[at].end, cell: cells[row[at].cell] }
     if count == 0 or row[count - 1].cell != run.cell { count += 1 }
     row[count - 1] = run
@@ -97,6 +151,9 @@ pub fn Chart.parse_plainly(bytes: [u8]) -> Chart {
   var reader = csv.reader(text, ',')
   var categories = Map<Text, Category>(), rows = List<List<Run>>()
   while reader.next() catch error { fail GridError.not_csv(error) } {
+    invariant every row in rows { is_row(row) and end_of(row) == end_of(rows[0]) }
+    invariant categories.is_empty() or rows.size > 0
+
     if rows.first() is some(first) and width_of(first) != reader.row.size {
       fail GridError.ragged(reader.line, reader.row.size, width_of(first))
     }
@@ -109,8 +166,13 @@ pub fn Chart.parse_plainly(bytes: [u8]) -> Chart {
 }
 
 fn parse_row(texts: [Text], edit categories: Map<Text, Category>) -> List<Run> {
+  claim texts.is_empty() or is_row(result)
+  claim end_of(result) == texts.size
+
   var row = List<Run>(), cell = background
   for x, text in texts {
+    invariant end_of(row) == x and if x == 0 { row.is_empty() } else { is_row(row) }
+
     // Most cells repeat the one before, and then there's nothing to look up.
     if x == 0 or text != texts[x - 1] { cell = cell_for(text, edit categories) }
     if row.last()?.cell == cell { row.truncate(row.size - 1) }

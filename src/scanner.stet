@@ -3,7 +3,7 @@
 // It checks nothing, and doesn't know about a line break inside quotes. But a mistake, or such a
 // break, always leaves some spelling that isn't a valid cell by itself, so the caller checks those.
 import masks
-import ./chart { Run }
+import ./chart { Run, is_rising }
 
 const cache_bits = 9
 const block_size = 64
@@ -15,16 +15,25 @@ type Cached { key: Key = Key {}, number: u32 = 0 }
 // A run's cell is the number of its spelling.
 pub data Scan { spellings: List<List<u8>>, rows: List<List<Run>> }
 
+pub spec fn Scan.has_rising_rows(self) -> Bool {
+  every row in @rows { is_rising(row) }
+}
+
 pub type Scanner {
   numbers: Map<List<u8>, u32> = Map(),
   cache: [Cached; 1 << cache_bits] = [Cached {}; 1 << cache_bits],
   rows: List<List<Run>> = [],
   row: List<Run> = [],
 }
+  claim every row in @rows { is_rising(row) }
 
 pub fn Scanner.new() -> Scanner { Scanner {} }
 
-pub fn Scanner.finish(take self) -> Scan { Scan { spellings: @numbers.keys(), rows: take @rows } }
+pub fn Scanner.finish(take self) -> Scan {
+  claim result.has_rising_rows()
+
+  Scan { spellings: @numbers.keys(), rows: take @rows }
+}
 
 pub fn scan(lines: [u8]) -> Scan {
   var scanner = Scanner()
@@ -48,6 +57,9 @@ inline fn Scanner.add_row(edit self, line: [u8]) {
   @row.clear()
   var at = 0, width = 0
   while at <= line.size {
+    invariant chart.end_of(@row) == width
+      and if at == 0 { @row.is_empty() } else { is_rising(@row) }
+
     rest = line[at..]
     size = cell_size(rest)
     number = @number_of(rest, size)
