@@ -198,7 +198,11 @@ pub fn Chart.find(self, text: Str) -> Category? {
   @labels.find(label_of(text)).map(at => Category(at))
 }
 
-pub fn Chart.width(self) -> Size { width_of(@rows[0]) }
+pub fn Chart.width(self) -> Size {
+  claim result == end_of(@rows[0])
+
+  width_of(@rows[0])
+}
 
 fn width_of(row: [Run]) -> Size { row[row.size - 1].end }
 
@@ -217,7 +221,8 @@ pub fn Chart.neighbors(self) -> List<List<Category>> {
       row = @rows[y]
       for x in 1..row.size { meets[side * row[x - 1].cell + row[x].cell] = true }
       if y > 0 {
-        each_overlap(@rows[y - 1], row, (_, above, below) => { meets[side * above + below] = true })
+        var stretches = Stretches(@rows[y - 1], row)
+        while stretches.next() is some(each) { meets[side * each.above + each.below] = true }
       }
     },
     (edit meets, take more) => {
@@ -231,14 +236,77 @@ pub fn Chart.neighbors(self) -> List<List<Category>> {
   }))
 }
 
-// Cuts two rows of one width wherever either has a new run. It calls visit with the column where
-// each stretch ends, and its cell in each row.
-pub inline fn each_overlap(upper: [Run], lower: [Run], visit: fn(u32, Cell, Cell)) {
-  var i = 0, j = 0
-  while i < upper.size and j < lower.size {
-    (above, below) = (upper[i], lower[j])
-    visit(min(above.end, below.end), above.cell, below.cell)
-    i += Int(above.end <= below.end)
-    j += Int(below.end <= above.end)
+// The cell in a column of a row. All that's outside the grid is background.
+pub spec fn cell_in(row: [Run], column: Int) -> Cell {
+  opaque
+
+  if column >= 0 and row.find_where(run => column < run.end) is some(at) {
+    row[at].cell
+  } else {
+    background
   }
+}
+
+pub spec fn start_of(row: [Run], at: Int) -> Int {
+  require 0 <= at <= row.size
+
+  if at == 0 { 0 } else { row[at - 1].end }
+}
+
+pub proof fn run_has_its_cell(row: [Run], at: Int) {
+  require is_rising(row), 0 <= at < row.size
+  claim every column in start_of(row, at)..row[at].end { cell_in(row, column) == row[at].cell }
+}
+
+pub proof fn outside_is_background(row: [Run], column: Int) {
+  require is_rising(row), column < 0 or column >= end_of(row)
+  claim cell_in(row, column) == background
+}
+
+// Some columns in which neither of two rows changes.
+pub data Stretch { start: u32, end: u32, above: Cell, below: Cell }
+
+// Cuts two rows of one width wherever either has a new run.
+pub type Stretches {
+  pub readonly upper: [Run],
+  pub readonly lower: [Run],
+  pub readonly column: u32,
+  i: Size,
+  j: Size,
+}
+  claim is_rising(@upper) and is_rising(@lower) and end_of(@upper) == end_of(@lower)
+  claim is_in_run(@upper, @i, @column) and is_in_run(@lower, @j, @column)
+
+spec fn is_in_run(row: [Run], at: Int, column: Int) -> Bool {
+  if 0 <= at < row.size { start_of(row, at) <= column < row[at].end } else { column == end_of(row) }
+}
+
+pub inline fn Stretches.new(upper: [Run], lower: [Run]) -> Stretches {
+  proved require is_rising(upper) and is_rising(lower) and end_of(upper) == end_of(lower)
+
+  Stretches { upper, lower, column: 0, i: 0, j: 0 }
+}
+
+pub inline fn Stretches.next(edit self) -> Stretch? {
+  claim @upper == old @upper and @lower == old @lower
+  claim if result is some(stretch) {
+    old @column == stretch.start < stretch.end == @column
+      and every column in stretch.start..stretch.end {
+        cell_in(@upper, column) == stretch.above and cell_in(@lower, column) == stretch.below
+      }
+  } else {
+    @column == old @column == end_of(@upper)
+  }
+
+  if @i >= @upper.size or @j >= @lower.size { return none }
+  (above, below, start) = (@upper[@i], @lower[@j], @column)
+  proof {
+    run_has_its_cell(@upper, @i)
+    run_has_its_cell(@lower, @j)
+  }
+
+  @column = min(above.end, below.end)
+  @i += Int(above.end <= below.end)
+  @j += Int(below.end <= above.end)
+  Stretch { start, end: @column, above: above.cell, below: below.cell }
 }

@@ -1,18 +1,19 @@
 // Makes a picture's rows of dots in turn, from any row down. As in a Bitmap, a byte's highest bit
 // is its leftmost dot.
-//
-// An outline runs along the top and the left of a cell, wherever there's something else beyond it.
-// A dot is black on an outline, white next to one, and otherwise has its region's fill.
+part proofs/painter
+
 import cpu/simd512
-import ./chart { Run, background }
-import ./picture { Picture, margin }
-import ./tile { Tile, side }
+import ./bitmap { has_bit, has_dot, rows_of }
+import ./chart { Run, Stretches, background, cell_in, end_of, is_rising, start_of }
+import ./picture { Picture, cell_number, edge, margin }
+import ./png { Scale }
+import ./tile { Tile, fill_is_dark, side }
 
 // Rows are worked on in blocks of this many bytes, so each has room for a block past its end.
 pub const block_size = 64
 
 pub type Painter {
-  y: Int,
+  pub readonly y: Int,
   stride: Size,
 
   // The outlines on the rows above, at and below y. Each row is at its number modulo 3.
@@ -26,6 +27,8 @@ pub type Painter {
 }
 
 pub fn Painter.new(picture: Picture, y: Int) -> Painter {
+  claim result.is_ready(picture) and result.y == y
+
   stride = picture.width.ceil_div(8).round_up(block_size) + 2 * block_size
   blank = List.filled(stride, u8(0))
   var painter = Painter {
@@ -40,7 +43,7 @@ pub fn Painter.new(picture: Picture, y: Int) -> Painter {
     dots: blank,
   }
 
-  painter.draw_uprights(picture, (y - 2 - margin).floor_div(picture.cell_size))
+  draw_uprights(edit painter.uprights, picture, row_of_cells(picture, y - 2))
   painter.draw_outlines(picture, y - 1)
   painter.draw_outlines(picture, y)
   painter
@@ -49,14 +52,33 @@ pub fn Painter.new(picture: Picture, y: Int) -> Painter {
 // The row that `advance` made, and then at least a block of padding.
 pub fn Painter.row(self) -> [u8] { @dots }
 
+inline fn row_of_cells(picture: Picture, y: Int) -> Int {
+  claim result == cell_number(picture.cell_size, y)
+
+  (y - margin).floor_div(picture.cell_size)
+}
+
+inline fn left_of(picture: Picture, column: u32) -> Size {
+  claim result == edge(picture.cell_size, column)
+
+  margin + column * picture.cell_size
+}
+
 // Makes the next row.
 pub simd fn Painter.advance(edit self, picture: Picture) {
+  proved require @is_ready(picture) and @y >= 0
+  claim @is_ready(picture) and @y == old @y + 1
+  claim every x in 0..picture.width { has_dot(@row(), x) == picture.is_dark(x, old @y) }
+
   simd512.enable()
   y = @y
   @y += 1
   @draw_outlines(picture, y + 1)
-  cell_row = (y - margin).floor_div(picture.cell_size)
-  if @filled != cell_row { @draw_fills(picture, cell_row) }
+  cell_row = row_of_cells(picture, y)
+  if @filled != cell_row {
+    draw_fills(edit @fills, @stride, picture, cell_row)
+    @filled = cell_row
+  }
 
   chart_size = picture.legend_left / 8
   fill = @fills[y % side * @stride..][..@stride]
@@ -66,6 +88,23 @@ pub simd fn Painter.advance(edit self, picture: Picture) {
   }
 
   combine(edit @dots, chart_size, fill, @showing, outline)
+  prove is_showing(@showing, chart_size, @outline(y - 1), @outline(y), @outline(y + 1))
+  prove every x in 0..picture.legend_left {
+    has_dot(fill, x) == fill_is_dark(picture.tile_for(picture.cell_at(x, y)), x, y)
+  } by {
+    prove has_dot(fill, x) == has_fill_dot(@fills, @stride, x, y % side)
+  }
+
+  proof combined_row(
+    picture,
+    y,
+    @dots,
+    fill,
+    @showing,
+    @outline(y - 1),
+    @outline(y),
+    @outline(y + 1),
+  )
 
   edit rest = @dots[chart_size..picture.width.ceil_div(8)]
   if y < picture.legend.height { rest.copy_from(picture.legend.row(y)) } else { rest.fill(0) }
@@ -74,9 +113,14 @@ pub simd fn Painter.advance(edit self, picture: Picture) {
 inline fn combine(edit dots: [u8], size: Size, fill: [u8], showing: [u8], outline: [u8]) {
   require fill.size == dots.size, showing.size == dots.size, outline.size == dots.size
   require size + block_size < dots.size
+  claim every i in 0..size { dots[i] == (fill[i] & showing[i]) | outline[i] }
 
   for at in 0..size by block_size {
+    invariant every i in 0..min(at, size) { dots[i] == (fill[i] & showing[i]) | outline[i] }
+
     for k in 0..block_size {
+      invariant every i in 0..at + k { dots[i] == (fill[i] & showing[i]) | outline[i] }
+
       dots[at + k] = (fill[at + k] & showing[at + k]) | outline[at + k]
     }
   }
@@ -86,9 +130,14 @@ inline fn combine(edit dots: [u8], size: Size, fill: [u8], showing: [u8], outlin
 inline fn find_showing(edit showing: [u8], size: Size, above: [u8], outline: [u8], below: [u8]) {
   require above.size == showing.size, outline.size == showing.size, below.size == showing.size
   require size + block_size < showing.size
+  claim is_showing(showing, size, above, outline, below)
 
   for at in 1..size by block_size {
+    invariant every i in 1..min(at, size) { showing[i] == clear_dots(above, outline, below, i) }
+
     for k in 0..block_size {
+      invariant every i in 1..at + k { showing[i] == clear_dots(above, outline, below, i) }
+
       i = at + k
       left = above[i - 1] | outline[i - 1] | below[i - 1]
       near = above[i] | outline[i] | below[i]
@@ -100,6 +149,19 @@ inline fn find_showing(edit showing: [u8], size: Size, above: [u8], outline: [u8
 
 // The rows have to be drawn in turn.
 fn Painter.draw_outlines(edit self, picture: Picture, y: Int) {
+  proved require @fits(picture)
+    and has_uprights(@uprights, picture, cell_number(picture.cell_size, y - 1))
+  proved require @has_plain_rows(y - 1)
+  claim @fits(picture) and has_uprights(@uprights, picture, cell_number(picture.cell_size, y))
+  claim @has_plain_rows(y)
+  claim has_outlines(@outline(y), picture, y)
+  claim @outline(y - 1) == (old self).outline(y - 1)
+    and @outline(y - 2) == (old self).outline(y - 2)
+  claim @plain_count == 0 or (@plain_count == old @plain_count + 1 and @uprights == old @uprights)
+  claim self
+    == Painter { ..old self, outlines: @outlines, plain_count: @plain_count, uprights: @uprights }
+
+  proof next_dot(picture.cell_size, y)
   slot = y.floor_mod(3)
   is_plain = (y - margin).floor_mod(picture.cell_size) != 0
   @plain_count = if is_plain { @plain_count + 1 } else { 0 }
@@ -107,82 +169,222 @@ fn Painter.draw_outlines(edit self, picture: Picture, y: Int) {
   if is_plain { return }
 
   // Two rows of cells meet here, and the uprights of both reach the line between them.
-  cell_row = (y - margin).floor_div(picture.cell_size)
-  @draw_uprights(picture, cell_row)
+  cell_row = row_of_cells(picture, y)
+  draw_uprights(edit @uprights, picture, cell_row)
   edit outline = @outlines[slot]
   add_dots(edit outline, @uprights)
+
+  draw_level_outlines(edit outline, picture, cell_row)
+}
+
+// Adds the outlines along the top of a row of cells.
+inline fn draw_level_outlines(edit outline: [u8], picture: Picture, cell_row: Int) {
+  claim every x in 0..8 * outline.size {
+    has_dot(outline, x)
+      == (has_dot(old outline, x)
+        or differs_from_above(picture, cell_row, x)
+        or differs_from_above(picture, cell_row, x - 1))
+  }
 
   outside = [Run { end: u32(picture.chart.width()), cell: background }]
   upper = if picture.chart.rows.get(cell_row - 1) is some(row) { row[..] } else { outside[..] }
   lower = if picture.chart.rows.get(cell_row) is some(row) { row[..] } else { outside[..] }
-  var left = margin
-  chart.each_overlap(upper, lower, (end, above, below) => {
-    right = margin + end * picture.cell_size
-    if above != below { darken(edit outline, left, right) }
-    left = right
-  })
+  proof {
+    is_along(picture, cell_row - 1, upper)
+    is_along(picture, cell_row, lower)
+    clear_of_margins(picture, cell_row - 1)
+    clear_of_margins(picture, cell_row)
+  }
+
+  var stretches = Stretches(upper, lower)
+  while stretches.next() is some(stretch) {
+    invariant stretches.upper == upper and stretches.lower == lower
+
+    spec done = edge(picture.cell_size, stretches.column)
+
+    invariant every x in 0..8 * outline.size {
+      has_dot(outline, x)
+        == (has_dot(old outline, x)
+          or (x < done and differs_from_above(picture, cell_row, x))
+          or (x - 1 < done and differs_from_above(picture, cell_row, x - 1)))
+    }
+
+    (left, right) = (left_of(picture, stretch.start), left_of(picture, stretch.end))
+    proof between_edges(picture.cell_size, stretch.start, stretch.end)
+    prove every x in left..right {
+      differs_from_above(picture, cell_row, x) == (stretch.above != stretch.below)
+    }
+
+    if stretch.above != stretch.below { darken(edit outline, left, right) }
+  }
 }
 
 simd fn add_dots(edit row: [u8], more: [u8]) {
   require more.size == row.size
+  claim every x in 0..8 * row.size { has_dot(row, x) == (has_dot(old row, x) or has_dot(more, x)) }
 
   for i in 0..row.size { row[i] |= more[i] }
 }
 
 // Darkens the dots from first to last.
 inline fn darken(edit row: [u8], first: Size, last: Size) {
+  proved require first <= last
+  claim every x in 0..8 * row.size {
+    has_dot(row, x) == (has_dot(old row, x) or first <= x <= last)
+  }
+
   var at = first / 8, from_first = u64.max_value() >> (first % 8)
   while last >= 8 * at + 64 {
-    row.store_be64(at, row.load_be64(at) | from_first)
+    invariant first / 8 <= at and 8 * at <= last
+    invariant every k in 0..64 { word_has_dot(from_first, k) == (first <= 8 * at + k) }
+    invariant every x in 0..8 * row.size {
+      has_dot(row, x) == (has_dot(old row, x) or first <= x < 8 * at)
+    }
+
+    darken_word(edit row, at, from_first)
     (at, from_first) = (at + 8, u64.max_value())
   }
 
   up_to_last = u64.max_value() <<% (63 - (last - 8 * at))
-  row.store_be64(at, row.load_be64(at) | (from_first & up_to_last))
+  prove every k in 0..64 {
+    word_has_dot(from_first & up_to_last, k) == (word_has_dot(from_first, k) and k <= last - 8 * at)
+  }
+
+  darken_word(edit row, at, from_first & up_to_last)
 }
 
-fn Painter.draw_uprights(edit self, picture: Picture, cell_row: Int) {
-  @uprights.fill(0)
-  row = picture.chart.rows.get(cell_row) else return
-  if row[0].cell != background { darken_dot(edit @uprights, margin) }
-  for run in row[..row.size - Int(row[row.size - 1].cell == background)] {
-    darken_dot(edit @uprights, margin + run.end * picture.cell_size)
+inline fn darken_word(edit row: [u8], at: Size, dots: u64) {
+  claim every x in 0..8 * row.size {
+    has_dot(row, x) == (has_dot(old row, x) or word_has_dot(dots, x - 8 * at))
+  }
+
+  row.store_be64(at, row.load_be64(at) | dots)
+  prove every k in 0..8 { row[at + k] == (old row)[at + k] | rows_of(dots)[k] } by { cases k }
+  prove every i in 0..row.size { at <= i < at + 8 or row[i] == (old row)[i] }
+  prove every x in 8 * at..8 * at + 64 {
+    has_dot(row, x) == (has_dot(old row, x) or word_has_dot(dots, x - 8 * at))
+  } by {
+    k = x / 8 - at
+    prove has_bit(rows_of(dots)[k], x % 8) == word_has_dot(dots, x - 8 * at)
+    prove row[x / 8] == (old row)[x / 8] | rows_of(dots)[k]
   }
 }
 
-inline fn darken_dot(edit row: [u8], x: Size) { row[x / 8] |= u8(0x80) >> (x % 8) }
+fn draw_uprights(edit uprights: [u8], picture: Picture, cell_row: Int) {
+  claim has_uprights(uprights, picture, cell_row)
 
-inline fn Painter.draw_fills(edit self, picture: Picture, cell_row: Int) {
-  @filled = cell_row
+  uprights.fill(0)
+  row = picture.chart.rows.get(cell_row) else return
+  proof {
+    clear_of_margins(picture, cell_row)
+    run_is_along(picture, cell_row, 0)
+  }
+
+  if row[0].cell != background { darken_dot(edit uprights, margin) }
+  count = row.size - Int(row[row.size - 1].cell == background)
+  for at in 0..count {
+    invariant every x in 0..8 * uprights.size {
+      has_dot(uprights, x)
+        == (x <= edge(picture.cell_size, start_of(row, at)) and is_upright(picture, cell_row, x))
+    }
+
+    proof {
+      run_is_along(picture, cell_row, at)
+      if at + 1 < row.size { run_is_along(picture, cell_row, at + 1) }
+    }
+
+    darken_dot(edit uprights, left_of(picture, row[at].end))
+  }
+
+  proof run_is_along(picture, cell_row, row.size - 1)
+}
+
+inline fn darken_dot(edit row: [u8], dot: Size) {
+  claim every x in 0..8 * row.size { has_dot(row, x) == (has_dot(old row, x) or x == dot) }
+
+  row[dot / 8] |= u8(0x80) >> (dot % 8)
+}
+
+inline fn draw_fills(edit fills: [u8], stride: Size, picture: Picture, cell_row: Int) {
+  proved require has_room(picture, stride) and fills.size == side * stride
+  proved require has_margin(fills, stride)
+  claim has_margin(fills, stride)
+    and has_fills(fills, stride, picture, cell_row, picture.legend_left)
+
   row = picture.chart.rows.get(cell_row) else {
-    @fills.fill(0)
+    fills.fill(0)
     return
   }
 
   // Each run may spill over to its right, where the next one covers it.
   var left = margin
-  for run in row {
-    right = margin + run.end * picture.cell_size
-    lay_tile(edit @fills, @stride, left, right, picture.tiles[run.cell])
+  proof clear_of_margins(picture, cell_row)
+  for at, run in row {
+    invariant left == edge(picture.cell_size, start_of(row, at))
+    invariant has_margin(fills, stride) and has_fills(fills, stride, picture, cell_row, left)
+
+    right = left_of(picture, run.end)
+    proof run_is_along(picture, cell_row, at)
+    prove if run.cell < picture.tiles.size { picture.tiles[run.cell] == picture.tile_for(run.cell) }
+    lay_tile(edit fills, stride, left, right, picture.tiles[run.cell])
     left = right
   }
 
-  lay_tile(edit @fills, @stride, left, left + 8 * block_size, picture.tiles[background])
+  lay_tile(edit fills, stride, left, left + 8 * block_size, picture.tiles[background])
 }
 
 // Fills each of eight rows from `left` to `right`, and up to a block beyond.
 inline fn lay_tile(edit rows: [u8], stride: Size, left: Size, right: Size, tile: Tile) {
+  proved require rows.size == side * stride and left < right <= 8 * (stride - 32)
+  claim every y in 0..side {
+    every x in 0..right {
+      has_fill_dot(rows, stride, x, y)
+        == if x < left { has_fill_dot(old rows, stride, x, y) } else { fill_is_dark(tile, x, y) }
+    }
+  }
+
   first = left / 8
   from_left = u8(0xff) >> (left % 8)
-  tile_rows = tile.be_bytes()
+  tile_rows = rows_of(tile)
   for y in 0..side {
+    invariant every r in 0..side {
+      every i in 0..stride {
+        byte_at(rows, stride, i, r)
+          == if i == first and r < y {
+            blended(byte_at(old rows, stride, i, r), tile_rows[r], from_left)
+          } else {
+            byte_at(old rows, stride, i, r)
+          }
+      }
+    }
+
     edit byte = rows[y * stride + first]
     byte = (byte & ~from_left) | (tile_rows[y] & from_left)
   }
 
+  spec started = rows
   var at = first + 1
   while 8 * at < right {
+    invariant first < at <= stride
+    invariant every r in 0..side {
+      every i in 0..stride {
+        byte_at(rows, stride, i, r)
+          == if first < i < at { tile_rows[r] } else { byte_at(started, stride, i, r) }
+      }
+    }
+
     for y in 0..side {
+      invariant every r in 0..side {
+        every i in 0..stride {
+          byte_at(rows, stride, i, r)
+            == if first < i < (if r < y { at + 32 } else { at }) {
+              tile_rows[r]
+            } else {
+              byte_at(started, stride, i, r)
+            }
+        }
+      }
+
       edit block = rows[y * stride + at..][..32]
       dots = tile_rows[y]
       for k in 0..32 { block[k] = dots }

@@ -1,12 +1,12 @@
 // The chart with each region filled and outlined, and its legend on the right. The chart may be
 // huge, so only the legend is drawn here, and a Painter makes the picture a row at a time.
 import ./bitmap { Bitmap, black, white }
-import ./chart { Chart }
+import ./chart { Cell, Chart, background, cell_in, end_of }
 import ./font
 import ./legend { Entry }
 import ./palette { Palette }
 import ./png { Scale }
-import ./tile { Tile }
+import ./tile { Tile, fill_is_dark }
 
 pub const margin = 16
 
@@ -44,9 +44,67 @@ pub type Picture {
   // Each label's caption is beside a swatch of its tile in the same palette.
   claim legend.lists_labels(@entries, @chart.labels, @palette)
   claim every entry in @entries { shows_entry(@legend, entry, @palette) }
+
+  // The chart is clear of the legend, and their tiles are laid from the same corner.
+  claim edge(@cell_size, end_of(@chart.rows[0])) + 8
+    <= @legend_left
+    < edge(@cell_size, end_of(@chart.rows[0])) + 24
   claim @legend_left % 8 == 0
     and @legend_left + @legend.width == @width
     and @legend.height <= @height
+
+// The meaning of a picture, a dot at a time. A dot of the chart is black on an outline, white next
+// to one, and otherwise has the fill of its cell's label.
+pub spec fn Picture.is_dark(self, x: Int, y: Int) -> Bool {
+  if x >= @legend_left {
+    @legend.is_dark(x - @legend_left, y)
+  } else {
+    @is_outline(x, y)
+      or (not @is_near_outline(x, y) and fill_is_dark(@tile_for(@cell_at(x, y)), x, y))
+  }
+}
+
+pub spec fn Picture.tile_for(self, cell: Cell) -> Tile {
+  if cell == background { white } else { @palette.patterns.get(cell - 1)?.tile else white }
+}
+
+// An outline runs along the top and the left of a cell, wherever there's something else beyond it.
+pub spec fn Picture.is_outline(self, x: Int, y: Int) -> Bool {
+  cell = @cell_at(x, y)
+  @cell_at(x - 1, y) != cell or @cell_at(x, y - 1) != cell or @cell_at(x - 1, y - 1) != cell
+}
+
+pub spec fn Picture.is_near_outline(self, x: Int, y: Int) -> Bool {
+  @is_beside_outline(x, y - 1) or @is_beside_outline(x, y) or @is_beside_outline(x, y + 1)
+}
+
+spec fn Picture.is_beside_outline(self, x: Int, y: Int) -> Bool {
+  @is_outline(x - 1, y) or @is_outline(x, y) or @is_outline(x + 1, y)
+}
+
+pub spec fn Picture.cell_at(self, x: Int, y: Int) -> Cell {
+  @cell_along(cell_number(@cell_size, y), x)
+}
+
+// The cell that's under a column of dots, in a row of the grid.
+pub spec fn Picture.cell_along(self, cell_row: Int, x: Int) -> Cell {
+  if 0 <= cell_row < @chart.rows.size {
+    cell_in(@chart.rows[cell_row], cell_number(@cell_size, x))
+  } else {
+    background
+  }
+}
+
+// The column or row of cells that a dot is in, and the dot at which one starts.
+pub spec fn cell_number(cell_size: Scale, dot: Int) -> Int {
+  opaque
+  (dot - margin).floor_div(cell_size)
+}
+
+pub spec fn edge(cell_size: Scale, number: Int) -> Int {
+  opaque
+  margin + number * cell_size
+}
 
 pub spec fn shows_entry(bitmap: Bitmap, entry: Entry, palette: Palette) -> Bool {
   area = entry.caption_area
