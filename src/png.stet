@@ -1,8 +1,11 @@
 // Writes a picture as a PNG file with one bit for each pixel. Its rows are painted and compressed
 // in bands, which can be worked on side by side, and a Writer joins those in order.
+part proofs/png
+
 import crc
 import parallel
 import ./adler { Sums }
+import ./bitmap { has_bit, has_dot }
 import ./codes { Bits, Code }
 import ./deflate { Deflater }
 import ./painter { Painter }
@@ -22,14 +25,38 @@ const max_band_size = 1 << 21
 
 // A picture in which each dot becomes a square of `zoom` pixels on a side.
 pub type Image {
-  picture: read Picture,
+  pub readonly picture: read Picture,
   zoom: Scale,
   line_size: Size,
   widened: List<u8>,  // the pixels for each byte of dots, if the zoom is over 2
 }
+  claim @line_size == 1 + (@picture.width * @zoom).ceil_div(8)
+  claim @zoom <= 2 or has_widened(@widened, @zoom, 256)
+
+// Whether some pixels are eight dots, widened and flipped.
+spec fn are_pixels(bytes: [u8], at: Int, dots: u8, zoom: Scale) -> Bool {
+  0 <= at <= bytes.size - zoom
+    and every x in 0..8 * zoom { has_dot(bytes, 8 * at + x) != has_bit(dots, x / zoom) }
+}
+
+spec fn has_widened(widened: [u8], zoom: Scale, count: Int) -> Bool {
+  require count <= 256
+
+  widened.size == count * zoom
+    and every dots in 0..count { are_pixels(widened, dots * zoom, u8(dots), zoom) }
+}
+
+// Whether this is how a PNG holds a line of pixels from row y of the picture. It starts with a 0,
+// to say that it isn't filtered, and a set bit is white.
+spec fn Image.is_line(self, line: [u8], y: Int) -> Bool {
+  line.size == @line_size and line.get(0) == 0 and every x in 0..@picture.width * @zoom {
+    has_dot(line, 8 + x) != @picture.is_dark(x / @zoom, y)
+  }
+}
 
 pub fn Image.new(picture: Picture, zoom: Scale) -> Image {
   require 1 <= picture.width <= max_side / zoom, 1 <= picture.height <= max_side / zoom
+  claim result.picture == picture
 
   // The pixels are never all in memory. But asking for that much makes an absurd zoom fail at once,
   // instead of filling the disk.
@@ -41,7 +68,17 @@ pub fn Image.new(picture: Picture, zoom: Scale) -> Image {
 
   var widened = List<u8>()
   if zoom > 2 {
-    for dots in 0..256 { widened.extend(pixels(u8(dots), zoom)) }
+    for dots in 0..256 {
+      invariant has_widened(widened, zoom, dots)
+
+      spec before = widened
+      widened.extend(pixels(u8(dots), zoom))
+      prove every earlier in 0..dots { are_pixels(widened, earlier * zoom, u8(earlier), zoom) } by {
+        copied_pixels(before, earlier * zoom, widened, earlier * zoom, u8(earlier), zoom)
+      }
+
+      proof copied_pixels(pixels(u8(dots), zoom), 0, widened, dots * zoom, u8(dots), zoom)
+    }
   }
 
   Image { picture, zoom, line_size, widened }
@@ -49,8 +86,15 @@ pub fn Image.new(picture: Picture, zoom: Scale) -> Image {
 
 // Widens eight dots to `zoom` bytes, and flips them, since a set bit is white in a PNG.
 fn pixels(dots: u8, zoom: Scale) -> List<u8> {
+  claim result.size == zoom and are_pixels(result, 0, dots, zoom)
+
   var bytes = List.filled(zoom, u8(0))
   for x in 0..8 * zoom {
+    invariant bytes.size == zoom
+    invariant every k in 0..8 * zoom {
+      has_dot(bytes, k) == (k < x and not has_bit(dots, k / zoom))
+    }
+
     if dots & (u8(0x80) >> (x / zoom)) == 0 { bytes[x / 8] |= u8(0x80) >> (x % 8) }
   }
 
@@ -77,6 +121,8 @@ fn Image.bands_of(self, rows: Int) -> List<Band> {
 pub type Compressed { bits: Bits, sums: Sums }
 
 pub fn Image.compress(self, band: Band) -> Compressed {
+  claim never uses Deflater.add except [Image.send_row]
+
   // The pixels repeat one line up, one tile up and one tile to the left.
   row_size = @line_size * @zoom
   distances = [@line_size, 8 * row_size, @zoom]
@@ -84,41 +130,88 @@ pub fn Image.compress(self, band: Band) -> Compressed {
   var deflater = Deflater(distances, first * row_size, band.top * row_size, band.bottom * row_size)
   var rows = Painter(@picture, first), sums = Sums()
 
-  // A line starts with a 0, to say that it isn't filtered.
   var buffer = List.filled(@line_size + @zoom + 2 * painter.block_size, u8(0))
   for y in first..@picture.height {
+    invariant rows.is_ready(@picture) and rows.y == y and buffer.get(0) == 0
+
     if y >= band.bottom and deflater.is_done() { break }
     rows.advance(@picture)
     @widen(rows.row(), edit buffer[1..])
     line = buffer[..@line_size]
-    line_sums = if band.top <= y < band.bottom { Sums.of(line) } else { Sums() }
-    for _ in 0..@zoom {
-      deflater.add(line)
-      sums = sums.then(line_sums)
+    proof dots_make_line(self, y, rows.row(), buffer)
+    @send_row(line, proof_only(y), edit deflater)
+    if band.top <= y < band.bottom {
+      line_sums = Sums.of(line)
+      for _ in 0..@zoom { sums = sums.then(line_sums) }
     }
   }
 
   Compressed { bits: deflater.finish(), sums }
 }
 
+// Every line that's compressed comes through here, so each has just the pixels of its row.
+inline fn Image.send_row(self, line: [u8], y: ProofOnly<Int>, edit deflater: Deflater) {
+  proved require @is_line(line, y)
+
+  for _ in 0..@zoom { deflater.add(line) }
+}
+
 // Both the dots and the pixels have padding, which it may read and write.
 simd fn Image.widen(self, dots: [u8], edit out: [u8]) {
+  claim @picture.width.ceil_div(8) <= dots.size
+  claim every i in 0..@picture.width.ceil_div(8) { are_pixels(out, i * @zoom, dots[i], @zoom) }
+
   size = @picture.width.ceil_div(8)
   match @zoom {
-    1 => for i in 0..size { out[i] = ~dots[i] }
-    2 => for at in 0..size by 32 {
-      var doubled = [u16(0); 32]
-      block = dots[at..][..32]
-      for k in 0..32 {
-        doubled[k] = doubled_nibbles[block[k] >> 4] | (doubled_nibbles[block[k] & 15] <<% 8)
-      }
+    1 => for i in 0..size {
+      invariant i <= dots.size and i <= out.size and every j in 0..i { out[j] == ~dots[j] }
 
-      edit to = out[2 * at..][..64]
-      for k in 0..32 { to.store_le16(2 * k, doubled[k]) }
+      out[i] = ~dots[i]
+    }
+    2 => for at in 0..size by 32 {
+      invariant min(at, size) <= dots.size
+        and every i in 0..min(at, size) { are_doubled(out, i, dots[i]) }
+
+      double_block(dots[at..][..32], edit out[2 * at..][..64])
     }
     else => for i in 0..size {
+      invariant i <= dots.size and every j in 0..i { are_pixels(out, j * @zoom, dots[j], @zoom) }
+
+      spec before = out
       out.chunk(i, @zoom).copy_from(@widened.chunk(dots[i], @zoom))
+      prove every j in 0..i { are_pixels(out, j * @zoom, dots[j], @zoom) } by {
+        copied_pixels(before, j * @zoom, out, j * @zoom, dots[j], @zoom)
+      }
+
+      proof copied_pixels(@widened, dots[i] * @zoom, out, i * @zoom, dots[i], @zoom)
     }
+  }
+
+  prove every i in 0..size {
+    if @zoom == 2 { are_pixels(out, 2 * i, dots[i], 2) }
+  } by {
+    doubled_pixels(out, i, dots[i])
+  }
+}
+
+inline fn double_block(block: [u8], edit out: [u8]) {
+  require block.size == 32, out.size == 64
+  claim every k in 0..32 { are_doubled(out, k, block[k]) }
+
+  var doubled = [u16(0); 32]
+  for k in 0..32 {
+    invariant every j in 0..k {
+      doubled[j] & 0xff == doubled_nibbles[block[j] >> 4]
+        and doubled[j] >> 8 == doubled_nibbles[block[j] & 15]
+    }
+
+    doubled[k] = doubled_nibbles[block[k] >> 4] | (doubled_nibbles[block[k] & 15] <<% 8)
+  }
+
+  for k in 0..32 {
+    invariant every j in 0..k { are_doubled(out, j, block[j]) }
+
+    out.store_le16(2 * k, doubled[k])
   }
 }
 
