@@ -13,6 +13,9 @@ pub type WouldOverwriteGrid {}
 // With no path, the grid is standard input. That may be redirected from a file, which can only be
 // read through the handle once it's been opened.
 pub fn read_chart(grid: Path?, out: Path) -> Chart {
+  // This leaves out standard input, whose check is only tested.
+  claim if succeeds and grid is some(path) { io.is_same_file(path, out) returned false }
+
   if grid is some(path) {
     if io.is_same_file(path, out) { fail WouldOverwriteGrid {} }
     reader = io.reader(path)

@@ -17,6 +17,10 @@ import ./png
 import ./report
 import ./search
 
+// Only `run` changes a file, so its claims cover all that's saved.
+claim never uses picture_file.save except [run]
+claim never uses files except [files.read, picture_file.save]
+
 // Fills a chart's regions with black-and-white patterns that stay distinct where they touch.
 data Options {
   grid: cli.FileOrDash,       // a CSV file with a label in each cell, or - for standard input
@@ -51,6 +55,33 @@ fn plan_fills(chart: Chart, options: Options) -> Plan {
 }
 
 fn run(options: Options) {
+  // The picture is of the chart that was read, and goes where that was checked not to be the grid.
+  claim before picture_file.save(path, image) {
+    path == options.out.path() and any grid_file.read_chart(grid, out) returned chart {
+      grid == options.grid.path() and out == path and chart == image.picture.chart
+    }
+  }
+
+  // Its palette, which can't break a step, has each step of each order.
+  claim before picture_file.save(_, image) {
+    every list in options.orders {
+      order.has_order(image.picture.palette.steps, image.picture.chart, list.text())
+    }
+  }
+
+  // One picture is saved, and what's printed is the legend of its labels and its palette.
+  claim picture_file.save.calls.size <= 1 and report.legend.calls.size <= 1
+  claim before picture_file.save(_, image) {
+    any report.legend(labels, _, palette, _) returned _ {
+      labels == image.picture.chart.labels and palette == image.picture.palette
+    }
+  }
+
+  claim if succeeds {
+    picture_file.save returned _
+      and any report.legend(_, _, _, _) returned text { io.printed() == text.bytes }
+  }
+
   chart = grid_file.read_chart(options.grid.path(), options.out.path())
   plan = plan_fills(chart, options)
   cell_size = options.cell else picture.default_cell_size(chart)

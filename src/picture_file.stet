@@ -17,6 +17,11 @@ pub fn save(
   max_whole: Size = max_whole_size,
   sync_every: Size = sync_size,
 ) {
+  // Both of these replace a file whole or not at all.
+  claim never uses files except [io.save, file_changes.save_by_writer, write_bands]
+  claim before io.save(to, _, durable) { to == path and durable }
+  claim before file_changes.save_by_writer(to, durable, _) { to == path and durable }
+
   if image.byte_count() > max_whole {
     var has_started = false
     file_changes.save_by_writer(path, (edit out) => {

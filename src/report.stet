@@ -7,6 +7,8 @@ import ./difference { Scores }
 import ./palette { Palette }
 import ./tile
 
+const alignments: List<unicode.Align> = [:right, :left, :left, :right, :left, :left]
+
 // The scores have to be the catalog's.
 pub fn legend(
   labels: [Text],
@@ -14,8 +16,10 @@ pub fn legend(
   palette: Palette,
   scores: Scores,
 ) -> Text {
-  rows = legend_rows(labels, neighbors, palette, scores)
-  unicode.format_table(rows, [:right, :left, :left, :right, :left, :left])
+  // This ties the text to the rows, which have claims of their own.
+  claim result == unicode.format_table(legend_rows(labels, neighbors, palette, scores), alignments)
+
+  unicode.format_table(legend_rows(labels, neighbors, palette, scores), alignments)
 }
 
 spec fn describes(row: [Text], number: Int, label: Str, pattern: Pattern) -> Bool {
