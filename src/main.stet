@@ -10,7 +10,7 @@ import ./chart { Chart }
 import ./difference { Scores }
 import ./grid_file
 import ./order { Orders }
-import ./palette { Palette }
+import ./palette { Palette, catalog_has_no_copies }
 import ./picture { Picture }
 import ./picture_file
 import ./png
@@ -47,6 +47,7 @@ fn plan_fills(chart: Chart, options: Options) -> Plan {
   started = Clock.monotonic()
   scores = Scores(catalog.patterns)
   scored = Clock.monotonic()
+  proof catalog_has_no_copies()
   palette = search.choose(catalog.patterns, scores, neighbors, orders, options.seed)
   searched = Clock.monotonic()
 

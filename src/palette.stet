@@ -10,7 +10,7 @@ pub type Palette { pub readonly patterns: List<Pattern>, pub readonly steps: Lis
   claim gets_darker(@patterns, @steps)
 
 // No two categories have patterns that are shifted copies of each other.
-spec fn has_no_copies(patterns: [Pattern]) -> Bool {
+pub spec fn has_no_copies(patterns: [Pattern]) -> Bool {
   every i in 0..patterns.size {
     every j in 0..i { not is_shifted_copy(patterns[j].tile, patterns[i].tile) }
   }
@@ -75,4 +75,14 @@ pub fn Palette.legend_order(self) -> List<Category> {
     listed.keys().map(category => Int(category)),
   )
   listed.keys()
+}
+
+// The catalog is checked when the program is built.
+const whole_catalog: Palette =
+  Palette.checked(catalog.patterns, []) else panic("the catalog has no copies")
+
+pub proof fn catalog_has_no_copies() {
+  claim has_no_copies(catalog.patterns)
+
+  prove whole_catalog.patterns == catalog.patterns
 }

@@ -1,12 +1,13 @@
 // Chooses each category's pattern, so that those that touch are as different as it can make them.
 import random
+import ./assignment { is_valid }
 import ./catalog { Pattern }
 import ./chart { Category }
 import ./difference { Scores, TileIndex }
 import ./first_fit
 import ./large_layout { LargeLayout }
 import ./layout { Layout }
-import ./order { Orders }
+import ./order { Orders, Step }
 import ./palette { Palette }
 import ./problem { Problem }
 import ./rounds
@@ -50,6 +51,7 @@ pub fn choose(
   orders: Orders,
   seed: Int,
 ) -> Palette {
+  proved require palette.has_no_copies(patterns)
   claim if succeeds { result.steps == orders.steps }
 
   check_count(neighbors.size, patterns.size)
@@ -57,8 +59,26 @@ pub fn choose(
   start = first_fit.assign(levels, orders) else fail SearchError.orders_too_long
   problem = Problem(levels, scores, neighbors, orders.steps)
   choices = improve(problem, start.map(index => TileIndex(index)), seed, round_count(start.size))
-  Palette.checked(choices.map(index => patterns[index]), orders.steps)
-    else panic("the search keeps tiles apart and in order")
+  palette_for(choices, patterns, orders.steps) else panic("the cores are handed only valid layouts")
+}
+
+fn palette_for(choices: [TileIndex], patterns: [Pattern], steps: [Step]) -> Palette? {
+  proved require palette.has_no_copies(patterns)
+  claim if is_valid(choices, patterns.map(pattern => tile.darkness(pattern.tile)), steps) {
+    result is not none
+  }
+
+  claim if result is some(made) { made.steps == steps and made.patterns.size == choices.size }
+
+  prove every j in 0..patterns.size {
+    every i in 0..j { not tile.is_shifted_copy(patterns[j].tile, patterns[i].tile) }
+  } by {
+    if tile.is_shifted_copy(patterns[j].tile, patterns[i].tile) {
+      tile.being_a_copy_is_mutual(patterns[j].tile, patterns[i].tile)
+    }
+  }
+
+  Palette.checked(choices.map(index => patterns[index]), steps)
 }
 
 // Settles into the best layout nearby, and then keeps shaking the best so far to find a better one.

@@ -87,6 +87,17 @@ pub fn is_shifted_copy(first: Tile, second: Tile) -> Bool {
   false
 }
 
+pub proof fn being_a_copy_is_mutual(first: Tile, second: Tile) {
+  require is_shifted_copy(first, second)
+  claim is_shifted_copy(second, first)
+
+  prove every right in 0..8 {
+    every down in 0..8 {
+      shifted(shifted(first, right, down), (8 - right) % 8, (8 - down) % 8) == first
+    }
+  } by bits
+}
+
 // Returns the one shift of this tile that stands for all of them, which is the greatest.
 pub fn canonical(tile: Tile) -> Tile {
   var greatest = tile

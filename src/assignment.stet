@@ -1,0 +1,18 @@
+// What makes an assignment of tiles valid. Its choices are each category's tile, as an index into a
+// list of darknesses.
+import ./order { Step }
+
+// Each category has a tile of its own, and each step leads to a darker one.
+pub spec fn is_valid(choices: [Int], levels: [Int], steps: [Step]) -> Bool {
+  are_apart(choices, levels.size) and every step in steps {
+    step.lighter < choices.size
+      and step.darker < choices.size
+      and levels[choices[step.lighter]] < levels[choices[step.darker]]
+  }
+}
+
+pub spec fn are_apart(choices: [Int], tile_count: Int) -> Bool {
+  (every choice in choices { 0 <= choice < tile_count }) and every j in 0..choices.size {
+    every i in 0..j { choices[i] != choices[j] }
+  }
+}
