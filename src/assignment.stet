@@ -16,3 +16,17 @@ pub spec fn are_apart(choices: [Int], tile_count: Int) -> Bool {
     every i in 0..j { choices[i] != choices[j] }
   }
 }
+
+// The choices after a category takes a tile. If another had it, the two trade.
+pub spec fn is_after_giving(after: [Int], before: [Int], category: Int, to: Int) -> Bool {
+  0 <= category < before.size and after.size == before.size and every each in 0..before.size {
+    after[each]
+      == if each == category {
+        to
+      } else if before[each] == to {
+        before[category]
+      } else {
+        before[each]
+      }
+  }
+}

@@ -82,7 +82,11 @@ pub fn Scores.new(patterns: [Pattern]) -> Scores {
 }
 
 // A tile's scores, with padding that means nothing.
-pub inline fn Scores.padded_row(self, index: Int) -> read ScoreRow { @rows[index].value }
+pub inline fn Scores.padded_row(self, index: Int) -> read ScoreRow {
+  claim 0 <= index < @tile_count()
+
+  @rows[index].value
+}
 
 pub fn Scores.tile_count(self) -> Size { @rows.size }
 

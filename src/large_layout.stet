@@ -3,10 +3,13 @@
 //
 // A category's borders are its penalties with the ones that it touches, and with its steps.
 import masks
+import ./assignment { are_apart, is_after_giving }
 import ./chart { Category }
 import ./difference { TileIndex, block_count, block_size, padded_count }
 import ./layout { Change, Layout, each_bit, least_of, try_lowest }
-import ./problem { Problem, Rough, most, penalties, touching_shift, touching_weight }
+import ./problem {
+  Problem, Rough, most, giving_keeps_it_valid, penalties, touching_shift, touching_weight,
+}
 
 // A total of rough penalties wraps around if it's too large, which leaves it a lower bound, but a
 // poor one. Cutting each term off at this makes that rare.
@@ -52,8 +55,29 @@ pub type LargeLayout {
   unsettled: TileSet,
 }
 
+// Whether each real tile's owner is the category that has it, if any does.
+spec fn are_owners(owners: [Category], choices: [Int], tile_count: Int) -> Bool {
+  tile_count <= owners.size
+    and choices.size < nobody
+    and (every category, index in choices { 0 <= index < tile_count and owners[index] == category })
+    and every index in 0..tile_count {
+      owners[index] == nobody or choices.get(owners[index]) == index
+    }
+}
+
+spec fn LargeLayout.is_valid(self, problem: Problem) -> Bool {
+  problem.allows(@now.choices) and are_owners(@owners, @now.choices, problem.darknesses.size)
+}
+
 pub LargeLayout is Layout {
   Snapshot = Snapshot
+
+  spec fn tiles(self) -> [Int] { @now.choices }
+  spec fn is_sound(self, problem: Problem) -> Bool { @is_valid(problem) }
+
+  spec fn is_sound_snapshot(snapshot: Snapshot, problem: Problem) -> Bool {
+    problem.allows(snapshot.choices)
+  }
 
   fn start(problem: Problem, choices: [TileIndex]) -> LargeLayout { LargeLayout(problem, choices) }
 
@@ -68,6 +92,7 @@ pub LargeLayout is Layout {
   inline fn give(edit self, problem: Problem, category: Category, to: TileIndex, price: Int) {
     @now.cost += price
     @move(problem, category, to)
+    proof giving_keeps_it_valid(problem, old @now.choices, @now.choices, category, to)
   }
 
   inline fn best_change(edit self, problem: Problem, category: Category) -> Change? {
@@ -104,6 +129,12 @@ pub LargeLayout is Layout {
 }
 
 fn LargeLayout.new(problem: Problem, choices: [TileIndex]) -> LargeLayout {
+  claim if problem.allows(choices) { result.is_valid(problem) }
+
+  proof if problem.allows(choices) {
+    pigeonhole_in_range(choices, index => index, 0, padded_count)
+  }
+
   zeros: Rough = [0; padded_count]
   var layout = LargeLayout {
     now: Snapshot {
@@ -130,8 +161,19 @@ fn LargeLayout.new(problem: Problem, choices: [TileIndex]) -> LargeLayout {
 }
 
 simd fn LargeLayout.add_everyone(edit self, problem: Problem) {
+  proved require every index in 0..problem.darknesses.size { @owners[index] == nobody }
+  claim @now.choices == old @now.choices
+  claim if are_apart(@now.choices, problem.darknesses.size) and @now.choices.size < nobody {
+    are_owners(@owners, @now.choices, problem.darknesses.size)
+  }
+
   zeros: Rough = [0; padded_count]
   for category in 0..@now.choices.size {
+    invariant @now.choices == old @now.choices
+    invariant if are_apart(@now.choices, problem.darknesses.size) and @now.choices.size < nobody {
+      are_owners(@owners, @now.choices[..category], problem.darknesses.size)
+    }
+
     index = @now.choices[category]
     @owners[index] = Category(category)
     add(edit @taken, index)
@@ -152,6 +194,10 @@ inline fn LargeLayout.exact_price(
   category: Category,
   to: TileIndex,
 ) -> Int? {
+  claim if @is_valid(problem) and result is not none {
+    problem.can_give(@now.choices, category, to)
+  }
+
   from = @now.choices[category]
   own = (try @local_cost_at(problem, category, to)) - @now.local_costs[category]
   between = problem.penalty(from, to)
@@ -181,6 +227,10 @@ inline fn LargeLayout.local_cost_at(
   category: Category,
   to: TileIndex,
 ) -> Int? {
+  claim if result is not none {
+    to < problem.darknesses.size and problem.keeps_steps(@now.choices, category, to)
+  }
+
   cost = try problem.steps_cost(category, to, other => @now.choices[other])
   scores = problem.scores.padded_row(to)
   var total = 0
@@ -218,6 +268,18 @@ inline fn each_lane(visit: fn(TileIndex)) {
   }
 }
 
+spec fn LargeLayout.stays_allowed(
+  self,
+  problem: Problem,
+  category: Category,
+  before: Change,
+  after: Change,
+) -> Bool {
+  if @is_valid(problem) and before.is_allowed(problem, @now.choices, category) {
+    after.is_allowed(problem, @now.choices, category)
+  }
+}
+
 inline fn LargeLayout.try_free_tiles(
   self,
   problem: Problem,
@@ -226,6 +288,7 @@ inline fn LargeLayout.try_free_tiles(
   edit best: Change,
 ) {
   require borders.size == padded_count
+  claim @stays_allowed(problem, category, old best, best)
 
   own = problem.rough_row(@now.choices[category])
   var least = [most; block_size]
@@ -239,13 +302,12 @@ inline fn LargeLayout.try_free_tiles(
   // The 1 is for rounding `own` down, which took too little off.
   held = problem.pair_weight() * @now.crowding[category] + @now.local_costs[category]
   try_lowest<block_count>(
+    0,
     i => free_bound(borders[i], @free_crowding[i], own[i]),
     least_of(least),
     edit best,
     price => ((held + price) >> unit_shift(problem)) + 1,
-    (to, edit change) => {
-      if @owners[to] == nobody { change.consider(to, @exact_price(problem, category, to)) }
-    },
+    to => if @owners[to] == nobody { @exact_price(problem, category, to) } else { none },
   )
 }
 
@@ -262,6 +324,7 @@ inline fn LargeLayout.try_sparse_trades(
   edit best: Change,
 ) {
   require borders.size == padded_count
+  claim @stays_allowed(problem, category, old best, best)
 
   (from, held) = (@now.choices[category], @now.local_costs[category])
   limit = u16(((held + best.price) >> unit_shift(problem)).clamp(0, most))
@@ -276,6 +339,8 @@ inline fn LargeLayout.try_sparse_trades(
   }
 
   each_bit(rivals, to => {
+    invariant @stays_allowed(problem, category, old best, best)
+
     other = @owners[to]
     bound = Int(borders[to]) + @pressure[other][from]
     if bound <= (held + @now.local_costs[other] + best.price) >> unit_shift(problem)
@@ -293,11 +358,14 @@ inline fn LargeLayout.try_dense_trades(
   edit best: Change,
 ) {
   require borders.size == padded_count
+  claim @stays_allowed(problem, category, old best, best)
 
   from = @now.choices[category]
   (own, are_partners) = (problem.rough_row(from), problem.are_partners[category][..])
   held = @dense_borders(category)
   @each_rival(from, (other, to) => {
+    invariant @stays_allowed(problem, category, old best, best)
+
     between = min(own[to], dense_cap)
     theirs = @capped_crowding[from] -% between -% @pressure[other][from]
     bound = Int(borders[to]) + theirs + 2 * Int(not are_partners[other]) * between
@@ -349,6 +417,13 @@ inline fn remove(edit set: TileSet, index: TileIndex) {
 
 // Swaps the owners of a tile that's taken and of any other, and returns who had the other.
 inline fn LargeLayout.exchange(edit self, from: TileIndex, to: TileIndex) -> Category {
+  claim every tile_count in to + 1..=padded_count {
+    if are_owners(old @owners, old @now.choices, tile_count) and from < tile_count {
+      are_owners(@owners, @now.choices, tile_count)
+        and is_after_giving(@now.choices, old @now.choices, (old @owners)[from], to)
+    }
+  }
+
   displaced = @owners[to]
   @now.choices[@owners[from]] = to
   @owners.swap(from, to)
@@ -364,6 +439,11 @@ inline fn LargeLayout.exchange(edit self, from: TileIndex, to: TileIndex) -> Cat
 }
 
 simd fn LargeLayout.move(edit self, problem: Problem, category: Category, to: TileIndex) {
+  claim if (old self).is_valid(problem) and to < problem.darknesses.size {
+    are_owners(@owners, @now.choices, problem.darknesses.size)
+      and is_after_giving(@now.choices, old @now.choices, category, to)
+  }
+
   from = @now.choices[category]
   if from == to { return }
   displaced = @exchange(from, to)
@@ -462,7 +542,18 @@ inline fn LargeLayout.move_crowding(edit self, problem: Problem, before: Rough, 
 // Each category in turn takes its tile back, as a trade if it's in use. This leaves the costs
 // alone.
 simd fn LargeLayout.take_back(edit self, problem: Problem, choices: [TileIndex]) {
+  spec are_valid = (old self).is_valid(problem) and problem.allows(choices)
+  claim if are_valid {
+    @now.choices == choices and are_owners(@owners, choices, problem.darknesses.size)
+  }
+
   for category, to in choices {
+    invariant if are_valid {
+      are_owners(@owners, @now.choices, problem.darknesses.size)
+        and @now.choices.size == choices.size
+        and every i in 0..category { @now.choices[i] == choices[i] }
+    }
+
     from = @now.choices[category]
     if from == to { continue }
     displaced = @exchange(from, to)

@@ -6,6 +6,7 @@
 import masks
 import parallel
 import cpu/simd512
+import ./assignment { is_after_giving, is_valid }
 import ./chart { Category }
 import ./difference { ScoreRow, Scores, TileIndex, block_count, block_size, padded_count }
 import ./order { Step }
@@ -82,6 +83,65 @@ pub type Problem {
 
   pub readonly shift: Shift,
   rough_pairs: List<Box<Rough>>,  // for each tile, its penalty with every other
+
+  // What it was made from.
+  pub readonly darknesses: ProofOnly<List<Darkness>>,
+  pub readonly steps: ProofOnly<List<Step>>,
+}
+  claim @darknesses.size == @scores.tile_count() <= padded_count
+  claim every index, darkness in @darknesses { @levels[index] == darkness }
+  claim @just_lighter.size == @just_darker.size == @partners.size
+  claim every step in @steps { is_listed(step, @just_lighter, @just_darker) }
+
+spec fn is_listed(
+  step: Step,
+  just_lighter: [List<Category>],
+  just_darker: [List<Category>],
+) -> Bool {
+  step.darker < just_lighter.size
+    and just_lighter[step.darker].has(step.lighter)
+    and step.lighter < just_darker.size
+    and just_darker[step.lighter].has(step.darker)
+}
+
+pub spec fn Problem.allows(self, choices: [Int]) -> Bool {
+  choices.size == @partners.size and is_valid(choices, @darknesses, @steps)
+}
+
+pub spec fn Problem.is_lighter(self, one: Int, other: Int) -> Bool {
+  0 <= one < padded_count and 0 <= other < padded_count and @levels[one] < @levels[other]
+}
+
+// Whether a category's steps would hold if it alone moved to this tile.
+pub spec fn Problem.keeps_steps(self, choices: [Int], category: Int, to: Int) -> Bool {
+  every step in @steps {
+    (step.darker != category or @is_lighter(choices.get(step.lighter) else -1, to))
+      and (step.lighter != category or @is_lighter(to, choices.get(step.darker) else -1))
+  }
+}
+
+// The same, and so would those of a category that it traded with.
+pub spec fn Problem.can_give(self, choices: [Int], category: Int, to: Int) -> Bool {
+  0 <= category < choices.size
+    and 0 <= to < @darknesses.size
+    and @keeps_steps(choices, category, to)
+    and every other in 0..choices.size {
+      choices[other] != to or @keeps_steps(choices, other, choices[category])
+    }
+}
+
+pub proof fn giving_keeps_it_valid(
+  problem: Problem,
+  before: [Int],
+  after: [Int],
+  category: Int,
+  to: Int,
+) {
+  claim if problem.allows(before)
+      and problem.can_give(before, category, to)
+      and is_after_giving(after, before, category, to) {
+    problem.allows(after)
+  }
 }
 
 pub fn Problem.new(
@@ -94,6 +154,9 @@ pub fn Problem.new(
   require scores.tile_count() == levels.size,
     levels.is_sorted(),
     levels.all(level => level < level_count)
+  claim result.darknesses == levels
+    and result.steps == steps
+    and result.partners.size == neighbors.size
 
   count = neighbors.size
   touch_count = neighbors.sum(others => others.size)
@@ -114,7 +177,10 @@ pub fn Problem.new(
 
   var just_lighter = List.filled(count, List<Category>())
   var just_darker = List.filled(count, List<Category>())
-  for step in steps {
+  for done, step in steps {
+    invariant just_lighter.size == just_darker.size == count
+    invariant every i in 0..done { is_listed(steps[i], just_lighter, just_darker) }
+
     just_lighter[step.darker].push(step.lighter)
     just_darker[step.lighter].push(step.darker)
   }
@@ -146,6 +212,8 @@ pub fn Problem.new(
     just_darker,
     shift,
     rough_pairs,
+    darknesses: proof_only(levels),
+    steps: proof_only(steps),
   }
 }
 
@@ -200,6 +268,8 @@ pub inline fn Problem.partner_weight(self) -> Int {
 }
 
 pub fn Problem.is_ordered(self, category: Category) -> Bool {
+  claim result or every step in @steps { step.lighter != category and step.darker != category }
+
   not (@just_lighter[category].is_empty() and @just_darker[category].is_empty())
 }
 
@@ -211,6 +281,13 @@ pub inline fn Problem.steps_cost(
   to: TileIndex,
   tile_of: fn(Category) -> Int,
 ) -> Int? {
+  claim if result is not none {
+    every step in @steps {
+      (step.darker != category or @is_lighter(tile_of(step.lighter), to))
+        and (step.lighter != category or @is_lighter(to, tile_of(step.darker)))
+    }
+  }
+
   var cost = 0
   for lighter in @just_lighter[category] {
     dots = Int(@levels[to]) - @levels[tile_of(lighter)]

@@ -1,11 +1,13 @@
 // A layout for a few categories. It adds up their rough penalties afresh for each question, so a
 // change of tile, of which a small chart makes very many, has almost nothing to update.
 import masks
+import ./assignment { is_after_giving }
 import ./chart { Category }
 import ./difference { TileIndex, block_count, block_size, padded_count }
 import ./layout { Change, Layout, least_of, try_lowest }
 import ./problem {
-  Problem, Rough, RoughSteps, max_few, most, penalties, touching_shift, touching_weight,
+  Problem, Rough, RoughSteps, giving_keeps_it_valid, max_few, most, penalties, touching_shift,
+  touching_weight,
 }
 
 // An ordered category can often take only the tiles in this many blocks.
@@ -37,8 +39,50 @@ pub type SmallLayout {
   signs: List<[Lanes; max_few]>,
 }
 
+spec fn SmallLayout.chosen(self) -> [Int] { @now.choices[..@count] }
+
+// Whether it has marked just these tiles as taken, and the padding.
+spec fn are_taken(taken: Rough, choices: [Int], tile_count: Int) -> Bool {
+  every index in 0..padded_count {
+    (taken[index] != 0) == (index >= tile_count or choices.has(index))
+  }
+}
+
+// Whether each of the first few categories has its bit if it's in a step.
+spec fn are_ordered(ordered: u16, count: Int, problem: Problem) -> Bool {
+  count <= max_few and every category in 0..count {
+    (ordered >> category) & 1 == 1
+      or every step in problem.steps { step.lighter != category and step.darker != category }
+  }
+}
+
+spec fn SmallLayout.is_valid(self, problem: Problem) -> Bool {
+  problem.allows(@chosen())
+    and are_taken(@taken, @chosen(), problem.darknesses.size)
+    and are_ordered(@ordered, @count, problem)
+}
+
+spec fn SmallLayout.stays_allowed(
+  self,
+  problem: Problem,
+  category: Category,
+  before: Change,
+  after: Change,
+) -> Bool {
+  if @is_valid(problem) and category < @count and before.is_allowed(problem, @chosen(), category) {
+    after.is_allowed(problem, @chosen(), category)
+  }
+}
+
 pub SmallLayout is Layout {
   Snapshot = Snapshot
+
+  spec fn tiles(self) -> [Int] { @chosen() }
+  spec fn is_sound(self, problem: Problem) -> Bool { @is_valid(problem) }
+
+  spec fn is_sound_snapshot(snapshot: Snapshot, problem: Problem) -> Bool {
+    problem.partners.size <= max_few and problem.allows(snapshot.choices[..problem.partners.size])
+  }
 
   fn start(problem: Problem, choices: [TileIndex]) -> SmallLayout { SmallLayout(problem, choices) }
 
@@ -61,6 +105,11 @@ pub SmallLayout is Layout {
     }
 
     @retile(problem, category, u16(to))
+    prove if (old self).is_valid(problem) and problem.can_give((old self).chosen(), category, to) {
+      is_after_giving(@chosen(), (old self).chosen(), category, to)
+    }
+
+    proof giving_keeps_it_valid(problem, (old self).chosen(), @chosen(), category, to)
   }
 
   inline fn best_change(edit self, problem: Problem, category: Category) -> Change? {
@@ -82,13 +131,29 @@ pub SmallLayout is Layout {
   }
 
   fn restore(edit self, _problem: Problem, snapshot: Snapshot) {
-    for index in @now.choices[..@count] { @taken[index] = 0 }
-    for index in snapshot.choices[..@count] { @taken[index] = most }
+    mark(edit @taken, @now.choices[..@count], 0)
+    mark(edit @taken, snapshot.choices[..@count], most)
     @now = snapshot
   }
 }
 
+inline fn mark(edit taken: Rough, tiles: [u16], value: u16) {
+  claim every index in 0..padded_count {
+    taken[index] == if tiles.has(u16(index)) { value } else { (old taken)[index] }
+  }
+
+  for done, each in tiles {
+    invariant every index in 0..padded_count {
+      taken[index] == if tiles[..done].has(u16(index)) { value } else { (old taken)[index] }
+    }
+
+    taken[each] = value
+  }
+}
+
 fn SmallLayout.new(problem: Problem, choices: [TileIndex]) -> SmallLayout {
+  claim if problem.allows(choices) { result.is_valid(problem) }
+
   count = choices.size
   blank = [[i32(0); max_few]; max_few]
   var layout = SmallLayout {
@@ -104,6 +169,11 @@ fn SmallLayout.new(problem: Problem, choices: [TileIndex]) -> SmallLayout {
   layout.taken[problem.scores.tile_count()..].fill(most)
   touches = problem.are_partners
   for category, index in choices {
+    invariant layout.count == count
+      and every i in 0..category { layout.now.choices[i] == choices[i] }
+    invariant are_taken(layout.taken, choices[..category], problem.darknesses.size)
+    invariant are_ordered(layout.ordered, category, problem)
+
     layout.taken[index] = most
     layout.retile(problem, Category(category), u16(index))
     if problem.is_ordered(Category(category)) { layout.ordered |= u16(1) << category }
@@ -134,12 +204,20 @@ inline fn SmallLayout.is_ordered(self, category: Category) -> Bool {
 inline fn SmallLayout.everyone(self) -> u16 { u16((1 << @count) - 1) }
 
 inline fn SmallLayout.owner(self, index: TileIndex) -> Category? {
+  claim (result is none) == (@taken[index] == 0)
+  claim if result is some(found) {
+    (found == max_few or (found < max_few and @now.choices[found] == index))
+      and every k in 0..found { @now.choices[k] != index }
+  }
+
   if @taken[index] == 0 { return none }
   owners = masks.bitmask_x16(k => @now.choices[k] == u16(index))
   Category(owners.trailing_zeros())
 }
 
 inline fn SmallLayout.retile(edit self, problem: Problem, category: Category, to: u16) {
+  claim category < max_few and @now.choices == (old @now.choices).with_item_at(category, to)
+
   @now.choices[category] = to
   scores = problem.scores.padded_row(to)
   for other in 0..@count {
@@ -150,6 +228,10 @@ inline fn SmallLayout.retile(edit self, problem: Problem, category: Category, to
 }
 
 inline fn SmallLayout.steps_at(self, problem: Problem, category: Category, to: Int) -> Int? {
+  claim if @is_valid(problem) and category < @count and result is not none {
+    problem.keeps_steps(@chosen(), category, to)
+  }
+
   if not @is_ordered(category) { return 0 }
   problem.steps_cost(category, to, other => @now.choices[other])
 }
@@ -168,6 +250,10 @@ inline fn SmallLayout.held(self, problem: Problem, category: Category) -> Int {
 
 // What they would cost on a free tile.
 inline fn SmallLayout.cost_at(self, problem: Problem, category: Category, to: TileIndex) -> Int? {
+  claim if @is_valid(problem) and category < @count and @taken[to] == 0 and result is not none {
+    problem.can_give(@chosen(), category, to)
+  }
+
   var total = try @steps_at(problem, category, to)
   (weights, scores) = (@weights[category], problem.scores.padded_row(to))
   for k in 0..@count {
@@ -178,6 +264,11 @@ inline fn SmallLayout.cost_at(self, problem: Problem, category: Category, to: Ti
 }
 
 inline fn SmallLayout.trade_price(self, problem: Problem, one: Category, other: Category) -> Int? {
+  claim other < max_few
+  claim if @is_valid(problem) and one < @count and other < @count and result is not none {
+    problem.can_give(@chosen(), one, @now.choices[other])
+  }
+
   steps = (try @steps_at(problem, one, @now.choices[other]))
     - @own_steps(problem, one)
     + (try @steps_at(problem, other, @now.choices[one]))
@@ -199,6 +290,7 @@ inline fn SmallLayout.try_free_tiles<n>(
   edit best: Change,
 ) {
   require 0 <= first_block <= block_count - n
+  claim @stays_allowed(problem, category, old best, best)
 
   first = block_size * first_block
   var totals = [[u16(0); block_size]; n]
@@ -230,16 +322,12 @@ inline fn SmallLayout.try_free_tiles<n>(
 
   room = held - (steps?.least else 0)
   try_lowest<n>(
+    first,
     at => bounds[at],
     least_of(least),
     edit best,
     price => (room + price) >> problem.shift,
-    (at, edit change) => {
-      to = TileIndex(first + at)
-      if @taken[to] == 0 {
-        change.consider(to, @cost_at(problem, category, to).map(cost => cost - held))
-      }
-    },
+    to => if @taken[to] == 0 { (try @cost_at(problem, category, to)) - held } else { none },
   )
 }
 
@@ -253,6 +341,8 @@ inline fn each_lane<n>(edit totals: [[u16; block_size]; n], update: fn(u16, Int)
 
 // Steps cost so much that an ordered category usually has just a few darknesses to choose from.
 inline fn SmallLayout.try_in_order(self, problem: Problem, category: Category, edit best: Change) {
+  claim @stays_allowed(problem, category, old best, best)
+
   held = @held(problem, category)
   steps = problem.rough_steps(category, problem.shift, other => @now.choices[other])
   (from, to) = problem.tiles_within(steps, u16(min((held - steps.least) >> problem.shift, most)))
@@ -292,8 +382,12 @@ inline fn SmallLayout.try_trades(
   candidates: u16,
   edit best: Change,
 ) {
+  claim @stays_allowed(problem, category, old best, best)
+
   var others = candidates & @everyone() & ~(u16(1) << category)
   while others != 0 {
+    invariant @stays_allowed(problem, category, old best, best) and u32(others) >> @count == 0
+
     other = Category(others.trailing_zeros())
     best.consider(@now.choices[other], @trade_price(problem, category, other))
     others &= others - 1
