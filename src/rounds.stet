@@ -22,6 +22,21 @@ type Agenda<L, S: Owned> {
   idle_layouts: List<L>,
 }
 
+// A proof can't follow `work_through`. So each function that it calls, and those on either side of
+// it, claim that what's sound going in is sound coming out.
+spec fn is_sound_agenda<L: Layout + Owned>(
+  agenda: Agenda<L, L.Snapshot>,
+  problem: Problem,
+) -> Bool {
+  (every find in agenda.finds { L.is_sound_snapshot(find.snapshot, problem) })
+    and every layout in agenda.idle_layouts { layout.is_sound(problem) }
+}
+
+spec fn is_sound_job<L: Layout + Owned>(job: Job<L, L.Snapshot>, problem: Problem) -> Bool {
+  L.is_sound_snapshot(job.start.snapshot, problem)
+    and if job.layout is some(layout) { layout.is_sound(problem) }
+}
+
 // Each better layout wastes the jobs that are running, so more cores than this would gain little.
 const max_jobs = 4
 
@@ -32,36 +47,59 @@ pub fn best_of<L: Layout + Owned>(
   take first: L,
   round_count: Int,
   rounds_per_job: Int,
-  play: pure fn(edit L, L.Snapshot, Int),
+  play: pure fn(Problem, edit L, L.Snapshot, Int),
 ) -> List<TileIndex> {
+  proved require first.is_sound(problem)
+
   choices = first.choices()
-  var agenda = parallel.work_through(
+  prove problem.allows(choices)
+  agenda = parallel.work_through(
     agenda_for(first),
     at_once: max_jobs,
-    next: (edit agenda) => agenda.next_job(round_count, rounds_per_job),
+    next: (edit agenda) => next_job(edit agenda, round_count, rounds_per_job),
     run: (take job) => run_job(problem, choices, job, play),
     finish: (edit agenda, take outcome) => record(edit agenda, outcome),
   )
 
-  edit layout = agenda.idle_layouts[0]
+  best_choices(problem, agenda)
+}
+
+fn best_choices<L: Layout + Owned>(
+  problem: Problem,
+  take agenda: Agenda<L, L.Snapshot>,
+) -> List<TileIndex> {
+  claim if is_sound_agenda(agenda, problem) { problem.allows(result) }
+
+  var layout = agenda.idle_layouts.swap_remove(0)
   layout.restore(problem, agenda.finds[agenda.finds.size - 1].snapshot)
   layout.choices()
 }
 
 fn agenda_for<L: Layout + Owned>(take first: L) -> Agenda<L, L.Snapshot> {
+  claim every problem: Problem {
+    if first.is_sound(problem) { is_sound_agenda(result, problem) }
+  }
+
   start = Find { round: -1, serial: 0, snapshot: Frozen.of(first.snapshot()) }
   Agenda { finds: [start], find_count: 1, next_round: 0, idle_layouts: [first] }
 }
 
-fn Agenda.next_job<L: Owned, S: Owned + Copy>(
-  edit self,
+fn next_job<L: Layout + Owned>(
+  edit agenda: Agenda<L, L.Snapshot>,
   round_count: Int,
   rounds_per_job: Int,
-) -> Job<L, S>? {
-  first = @next_round
+) -> Job<L, L.Snapshot>? {
+  claim every problem: Problem {
+    if is_sound_agenda(old agenda, problem) {
+      is_sound_agenda(agenda, problem) and if result is some(job) { is_sound_job(job, problem) }
+    }
+  }
+
+  first = agenda.next_round
   if first == round_count { return none }
-  @next_round = min(first + rounds_per_job, round_count)
-  Job { first, end: @next_round, start: @finds[@finds.size - 1], layout: @idle_layouts.pop() }
+  agenda.next_round = min(first + rounds_per_job, round_count)
+  start = agenda.finds[agenda.finds.size - 1]
+  Job { first, end: agenda.next_round, start, layout: agenda.idle_layouts.pop() }
 }
 
 // It stops at the first round that finds a better layout, and leaves the layout there. A new layout
@@ -70,13 +108,18 @@ fn run_job<L: Layout + Owned>(
   problem: Problem,
   choices: [TileIndex],
   take job: Job<L, L.Snapshot>,
-  play: pure fn(edit L, L.Snapshot, Int),
+  play: pure fn(Problem, edit L, L.Snapshot, Int),
 ) -> Outcome<L> {
+  spec is_sound = problem.allows(choices) and is_sound_job(old job, problem)
+  claim if is_sound { result.layout.is_sound(problem) }
+
   var layout = take job.layout else L.start(problem, choices)
   for round in job.first..job.end {
+    invariant if is_sound { layout.is_sound(problem) }
+
     layout.restore(problem, job.start.snapshot)
     start_cost = layout.cost()
-    play(edit layout, job.start.snapshot, round)
+    play(problem, edit layout, job.start.snapshot, round)
     if layout.cost() < start_cost {
       return Outcome { start_serial: job.start.serial, found: round, layout }
     }
@@ -86,6 +129,12 @@ fn run_job<L: Layout + Owned>(
 }
 
 fn record<L: Layout + Owned>(edit agenda: Agenda<L, L.Snapshot>, take outcome: Outcome<L>) {
+  claim every problem: Problem {
+    if is_sound_agenda(old agenda, problem) and outcome.layout.is_sound(problem) {
+      is_sound_agenda(agenda, problem)
+    }
+  }
+
   if outcome.found is some(round) {
     // The find counts only if its round started from the best before it. Then all the rounds after
     // it started from the wrong layout.

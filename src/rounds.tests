@@ -18,14 +18,14 @@ test "however the jobs overlap, the finds are those of running the rounds in tur
   var running = List<Job<SmallLayout, Snapshot>>()
   var turn = 0
   loop {
-    while running.size < max_jobs and agenda.next_job(40, rounds_per_job) is some(job) {
+    while running.size < max_jobs and next_job(edit agenda, 40, rounds_per_job) is some(job) {
       running.push(job)
     }
 
     if running.is_empty() { break }
     job = running.remove(Int(turns.get(turn) else 0) % running.size)
     turn += 1
-    outcome = run_job(problem, sample.start(), job, (edit layout, _, round) => {
+    outcome = run_job(problem, sample.start(), job, (_, edit layout, _, round) => {
       if found_cost(layout.cost(), round) is some(cost) {
         layout.give(problem, 0, (layout.choices()[0] + 1) % 11, cost - layout.cost())
       }

@@ -51,7 +51,7 @@ pub fn choose(
   orders: Orders,
   seed: Int,
 ) -> Palette {
-  proved require palette.has_no_copies(patterns)
+  proved require palette.has_no_copies(patterns) and orders.headroom.size == neighbors.size
   claim if succeeds { result.steps == orders.steps }
 
   check_count(neighbors.size, patterns.size)
@@ -59,7 +59,10 @@ pub fn choose(
   start = first_fit.assign(levels, orders) else fail SearchError.orders_too_long
   problem = Problem(levels, scores, neighbors, orders.steps)
   choices = improve(problem, start.map(index => TileIndex(index)), seed, round_count(start.size))
-  palette_for(choices, patterns, orders.steps) else panic("the cores are handed only valid layouts")
+
+  // Each part of the search is proved to keep its choices valid, but see `rounds.is_sound_agenda`.
+  palette_for(choices, patterns, orders.steps)
+    else panic("the search keeps tiles apart and in order")
 }
 
 fn palette_for(choices: [TileIndex], patterns: [Pattern], steps: [Step]) -> Palette? {
@@ -83,6 +86,8 @@ fn palette_for(choices: [TileIndex], patterns: [Pattern], steps: [Step]) -> Pale
 
 // Settles into the best layout nearby, and then keeps shaking the best so far to find a better one.
 fn improve(problem: Problem, start: [TileIndex], seed: Int, count: Int) -> List<TileIndex> {
+  proved require problem.allows(start)
+
   shakes = draw_shakes(start.size, problem.scores.tile_count(), seed, count)
   if problem.is_small {
     improve_by<SmallLayout>(problem, start, shakes)
@@ -96,6 +101,8 @@ fn improve_by<L: Layout + Owned>(
   start: [TileIndex],
   shakes: [Shake],
 ) -> List<TileIndex> {
+  proved require problem.allows(start)
+
   var first = L.start(problem, start)
   settle(problem, edit first, none)
   rounds.best_of(
@@ -103,17 +110,25 @@ fn improve_by<L: Layout + Owned>(
     first,
     shakes.size,
     shakes.size.ceil_div(job_count),
-    (edit layout, home, round) => {
-      shake = shakes[round]
-      for (category, to) in shake.changes[..shake.count] {
-        if layout.price(problem, category, to) is some(price) {
-          layout.give(problem, category, to, price)
-        }
-      }
-
-      settle(problem, edit layout, home)
-    },
+    (given, edit layout, home, round) => play(given, edit layout, home, shakes[round]),
   )
+}
+
+fn play<L: Layout>(problem: Problem, edit layout: L, home: L.Snapshot, shake: Shake) {
+  require shake.changes.all(
+    change => change.0 < problem.partners.size and change.1 < problem.scores.tile_count()
+  )
+  claim if (old layout).is_sound(problem) { layout.is_sound(problem) }
+
+  for (category, to) in shake.changes[..shake.count] {
+    invariant if (old layout).is_sound(problem) { layout.is_sound(problem) }
+
+    if layout.price(problem, category, to) is some(price) {
+      layout.give(problem, category, to, price)
+    }
+  }
+
+  settle(problem, edit layout, home)
 }
 
 // The categories that a round starts by changing, and the tile for each.
@@ -135,9 +150,13 @@ fn draw_shakes(category_count: Int, tile_count: Int, seed: Int, count: Int) -> L
 // Gives each category its best tile in turn, until none has a better one. That's known to be so for
 // the layout at `home`, where a round often ends up.
 simd fn settle<L: Layout>(problem: Problem, edit layout: L, home: read L.Snapshot?) {
+  claim if (old layout).is_sound(problem) { layout.is_sound(problem) }
+
   count = problem.partners.size
   var category = 0, unchanged = 0
   while unchanged < count {
+    invariant if (old layout).is_sound(problem) { layout.is_sound(problem) }
+
     if home is some(settled) and layout.is_at(settled) { return }
     if layout.best_change(problem, Category(category)) is some(change) {
       layout.give(problem, Category(category), change.to, change.price)
