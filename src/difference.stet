@@ -1,7 +1,12 @@
 // Scores how different two tiles look, by counting bits.
+part proofs/difference
+
+import arrays
 import parallel
 import ./catalog { Family, Pattern }
-import ./tile { Darkness, Tile, darkness, dot_count, shifted, side }
+import ./tile {
+  Darkness, Offset, Tile, count_dots, darkness, dot_count, fill_is_dark, is_dark, shifted, side,
+}
 
 // Counting bits alone would fill a chart with nothing but stripes, since only they have strong
 // directions. But the eye tells stripes from dots at least as easily as it tells two slopes apart.
@@ -9,6 +14,55 @@ const family_bonus = 24
 
 // The sum of four parts, which `score` describes. Only shifted copies can score 0.
 pub type Score = u8
+
+// The meaning of a score, a dot at a time, as README.md words it.
+pub spec fn score(one: Pattern, other: Pattern) -> Int {
+  opaque
+
+  (first, second) = (one.tile, other.tile)
+  (dark_count(first) - dark_count(second)).abs()
+    + direction_gap(first, second) / 2
+    + least_disagreement(first, second, dot_count)
+    + if one.family == other.family { 0 } else { 24 }
+}
+
+spec fn dark_count(tile: Tile) -> Int {
+  opaque
+  count_dots((x, y) => is_dark(tile, x, y))
+}
+
+spec fn direction_gap(first: Tile, second: Tile) -> Int {
+  (share(first, 1, 0) - share(second, 1, 0)).abs()
+    + (share(first, 0, 1) - share(second, 0, 1)).abs()
+    + (share(first, 1, 1) - share(second, 1, 1)).abs()
+    + (share(first, 7, 1) - share(second, 7, 1)).abs()
+}
+
+// The share of a tile's edges that one step meets, in 64ths. Seven to the right is one to the left.
+spec fn share(tile: Tile, right: Offset, down: Offset) -> Int {
+  opaque
+  total = disagreement(tile, 1, 0, tile)
+    + disagreement(tile, 0, 1, tile)
+    + disagreement(tile, 1, 1, tile)
+    + disagreement(tile, 7, 1, tile)
+  if total == 0 { 0 } else { 64 * disagreement(tile, right, down, tile) / total }
+}
+
+// The dots of the second tile that differ from the first's, once that has been moved.
+spec fn disagreement(first: Tile, right: Offset, down: Offset, second: Tile) -> Int {
+  opaque
+  count_dots((x, y) => fill_is_dark(first, x + 8 - right, y + 8 - down) != is_dark(second, x, y))
+}
+
+// The least of those, for the first `count` of the 64 moves.
+spec fn least_disagreement(first: Tile, second: Tile, count: Int) -> Int {
+  require 1 <= count <= dot_count
+  claim every move in 0..count { result <= disagreement(first, move / 8, move % 8, second) }
+  claim any move in 0..count { result == disagreement(first, move / 8, move % 8, second) }
+
+  last = disagreement(first, (count - 1) / 8, (count - 1) % 8, second)
+  if count == 1 { last } else { min(last, least_disagreement(first, second, count - 1)) }
+}
 
 // A table with an entry for each pattern is padded to a whole number of blocks, for vector code.
 pub const block_size = 32
@@ -29,10 +83,21 @@ type Direction = [u8; 4]
 type Profile { tile: Tile, darkness: Darkness, direction: Direction, family: Family }
 
 fn Profile.new(pattern: Pattern) -> Profile {
+  claim result.describes(pattern)
+
   Pattern { tile, family } = pattern
   steps = [shifted(tile, 1, 0), shifted(tile, 0, 1), shifted(tile, 1, 1), shifted(tile, 7, 1)]
-  edges = steps.map(moved => (tile ^ moved).count_ones())
-  total = edges.sum()
+  edges = arrays.map(steps, moved => (tile ^ moved).count_ones())
+  total = edges[0] + edges[1] + edges[2] + edges[3]
+  proof {
+    bits_are_dark_count(tile)
+    bits_are_disagreement(tile, 1, 0, tile)
+    bits_are_disagreement(tile, 0, 1, tile)
+    bits_are_disagreement(tile, 1, 1, tile)
+    bits_are_disagreement(tile, 7, 1, tile)
+    if total > 0 { shares_fit(edges[0], edges[1], edges[2], edges[3]) }
+  }
+
   var direction: Direction = [0; 4]
   if total > 0 {  // A blank or solid tile has no edges.
     for i, count in edges { direction[i] = u8(dot_count * count / total) }
@@ -50,8 +115,12 @@ type Block {
 }
 
 fn Block.new(profiles: [Profile]) -> Block {
+  claim every k, profile in profiles { result.holds(k, profile) }
+
   var block = Block {}
   for k, profile in profiles {
+    invariant every j in 0..k { block.holds(j, profiles[j]) }
+
     block.tiles[k] = profile.tile
     block.darkness[k] = u8(profile.darkness)
     for step in 0..4 { block.direction[step][k] = profile.direction[step] }
@@ -69,16 +138,40 @@ pub type Scores { rows: List<Box<ScoreRow>> }
 
 pub fn Scores.new(patterns: [Pattern]) -> Scores {
   require patterns.size <= padded_count
+  claim result.tile_count() == patterns.size
+  claim every i, one in patterns {
+    every j, other in patterns { result.row(i)[j] == score(one, other) }
+  }
 
   profiles = patterns.map(each => Profile(each))
-  blocks = profiles.chunks(block_size).map(some_profiles => Block(some_profiles))
-  rows = parallel.map(profiles, profile => {
-    var row = Box.of([Score(0); padded_count])
-    score_against(profile, blocks, edit row.value)
-    row
-  })
+  blocks = List.filled_by(
+    profiles.size.ceil_div(block_size),
+    b => Block(profiles[block_size * b..].first_items(block_size)),
+  )
+  rows = parallel.map(profiles, profile => row_of_scores(profile, blocks))
+  prove every i in 0..patterns.size {
+    every j in 0..patterns.size { rows[i].value[j] == score(patterns[i], patterns[j]) }
+  } by {
+    prove blocks[j / block_size].holds(j % block_size, profiles[j])
+    lane_has_score(
+      profiles[i],
+      patterns[i],
+      profiles[j],
+      patterns[j],
+      blocks[j / block_size],
+      j % block_size,
+    )
+  }
 
   Scores { rows }
+}
+
+inline fn row_of_scores(first: Profile, blocks: [Block]) -> Box<ScoreRow> {
+  claim has_scores(result.value, first, blocks, block_size * blocks.size)
+
+  var row = Box.of([Score(0); padded_count])
+  score_against(first, blocks, edit row.value)
+  row
 }
 
 // A tile's scores, with padding that means nothing.
@@ -95,27 +188,65 @@ pub fn Scores.row(self, index: Int) -> [Score] { @rows[index].value[..@rows.size
 
 simd fn score_against(first: Profile, blocks: [Block], edit scores: ScoreRow) {
   require blocks.size <= block_count
+  claim has_scores(scores, first, blocks, block_size * blocks.size)
 
   var shifts: [Tile; dot_count] = [0; dot_count]
   shift_count = list_shifts(first.tile, edit shifts)
 
   for b, block in blocks {
-    var sums = overlap_gaps(shifts[..shift_count], block.tiles)
-    var direction_gaps = [u8(0); block_size]
-    for step in 0..4 {
-      share = first.direction[step]
-      for k in 0..block_size { direction_gaps[k] +%= gap(share, block.direction[step][k]) }
-    }
+    invariant has_scores(scores, first, blocks, block_size * b)
 
-    // No part is over 64, so the sum fits in a byte.
-    (dots, family) = (u8(first.darkness), u8(Int(first.family)))
+    sums = score_block(first, shifts[..shift_count], block)
     for k in 0..block_size {
-      family_gap: u8 = if family == block.family[k] { 0 } else { family_bonus }
-      sums[k] +%= gap(dots, block.darkness[k]) +% (direction_gaps[k] >> 1) +% family_gap
+      invariant has_scores(scores, first, blocks, block_size * b + k)
+
+      scores[block_size * b + k] = sums[k]
+    }
+  }
+}
+
+inline fn score_block(first: Profile, shifts: [Tile], block: Block) -> [Score; block_size] {
+  proved require are_shifts(shifts, first.tile)
+  claim every k in 0..block_size { result[k] == lane_score(first, block, k) }
+
+  var sums = overlap_gaps(shifts, block.tiles)
+  prove every k in 0..block_size {
+    sums[k] == least_disagreement(first.tile, block.tiles[k], dot_count)
+  } by {
+    least_is_of_all_moves(shifts, first.tile, block.tiles[k], sums[k])
+  }
+
+  var direction_gaps = [u8(0); block_size]
+  for step in 0..4 {
+    invariant every j in 0..block_size { direction_gaps[j] == lane_gaps(first, block, j, step) }
+
+    own = first.direction[step]
+    for k in 0..block_size {
+      invariant every j in 0..block_size {
+        direction_gaps[j] == lane_gaps(first, block, j, if j < k { step + 1 } else { step })
+      }
+
+      direction_gaps[k] +%= gap(own, block.direction[step][k])
+    }
+  }
+
+  // No part is over 64, so the sum fits in a byte.
+  (dots, family) = (u8(first.darkness), u8(Int(first.family)))
+  for k in 0..block_size {
+    invariant every j in 0..block_size {
+      sums[j]
+        == if j < k {
+          Int(lane_score(first, block, j))
+        } else {
+          least_disagreement(first.tile, block.tiles[j], dot_count)
+        }
     }
 
-    for k in 0..block_size { scores[block_size * b + k] = sums[k] }
+    family_gap: u8 = if family == block.family[k] { 0 } else { family_bonus }
+    sums[k] +%= gap(dots, block.darkness[k]) +% (direction_gaps[k] >> 1) +% family_gap
   }
+
+  sums
 }
 
 inline fn gap(one: u8, other: u8) -> u8 { max(one, other) - min(one, other) }
@@ -123,32 +254,100 @@ inline fn gap(one: u8, other: u8) -> u8 { max(one, other) - min(one, other) }
 // Lists each different shift of a tile once, and returns how many there are. Most tiles repeat
 // within their eight rows or columns, and so have far fewer than 64.
 inline fn list_shifts(tile: Tile, edit shifts: [Tile; dot_count]) -> Int {
+  claim 0 <= result <= dot_count and are_shifts(shifts[..result], tile)
+
   var count = 0
   for right in 0..side {
+    invariant 0 <= count <= side * right and are_some_shifts(shifts[..count], tile, side * right)
+
     first_in_column = shifted(tile, right, 0)
-    if shifts[..count].has(first_in_column) { break }
-    for down in 0..side {
-      moved = shifted(first_in_column, 0, down)
-      if down > 0 and moved == first_in_column { break }
-      shifts[count] = moved
-      count += 1
+    prove first_in_column == moved_by(tile, side * right)
+    if shifts[..count].has(first_in_column) {
+      proof columns_repeat(shifts[..count], tile, right)
+      return count
     }
+
+    count = list_column(proof_only(tile), proof_only(right), first_in_column, count, edit shifts)
   }
 
   count
 }
 
+// Adds each different shift down of a tile that has been shifted right.
+inline fn list_column(
+  tile: ProofOnly<Tile>,
+  right: ProofOnly<Offset>,
+  first: Tile,
+  start: Size,
+  edit shifts: [Tile; dot_count],
+) -> Size {
+  proved require start <= side * right
+    and first == moved_by(tile, side * right)
+    and are_some_shifts(shifts[..start], tile, side * right)
+  claim result <= start + side and are_some_shifts(shifts[..result], tile, side * right + side)
+
+  for down in 0..side {
+    invariant are_some_shifts(shifts[..start + down], tile, side * right + down)
+
+    moved = shifted(first, 0, down)
+    proof moving_down(tile, right, down)
+    if down > 0 and moved == first {
+      proof rows_repeat(shifts[..start + down], tile, right, down)
+      return start + down
+    }
+
+    spec before = shifts[..start + down]
+    shifts[start + down] = moved
+    prove shifts[..start + down + 1] == before + [moved]
+  }
+
+  start + side
+}
+
 // The eye doesn't know where a tile starts, so this counts the dots that still disagree when one
 // tile is slid to where it overlaps each of the others best.
 inline fn overlap_gaps(shifts: [Tile], others: [Tile; block_size]) -> [u8; block_size] {
+  claim every k in 0..block_size { result[k] == least_unequal(shifts, others[k]) }
+
   var least = [[u64(dot_count); 8]; 4], tiles = [[Tile(0); 8]; 4]
   for r in 0..4 {
     for k in 0..8 { tiles[r][k] = others[8 * r + k] }
   }
 
-  for moved in shifts {
+  prove every i in 0..4 {
+    every j in 0..8 { tiles[i][j] == others[8 * i + j] }
+  }
+
+  for done, moved in shifts {
+    invariant every i in 0..4 {
+      every j in 0..8 { least[i][j] == least_unequal(shifts[..done], tiles[i][j]) }
+    }
+
+    spec before = least
     for r in 0..4 {
+      invariant every i in 0..4 {
+        every j in 0..8 {
+          least[i][j]
+            == if i < r {
+              min(before[i][j], u64((tiles[i][j] ^ moved).count_ones()))
+            } else {
+              before[i][j]
+            }
+        }
+      }
+
       for k in 0..8 {
+        invariant every i in 0..4 {
+          every j in 0..8 {
+            least[i][j]
+              == if i < r or (i == r and j < k) {
+                min(before[i][j], u64((tiles[i][j] ^ moved).count_ones()))
+              } else {
+                before[i][j]
+              }
+          }
+        }
+
         least[r][k] = min(least[r][k], u64((tiles[r][k] ^ moved).count_ones()))
       }
     }
@@ -156,7 +355,13 @@ inline fn overlap_gaps(shifts: [Tile], others: [Tile; block_size]) -> [u8; block
 
   var gaps = [u8(0); block_size]
   for r in 0..4 {
-    for k in 0..8 { gaps[8 * r + k] = u8.wrap(least[r][k]) }
+    invariant every j in 0..8 * r { gaps[j] == least[j / 8][j % 8] }
+
+    for k in 0..8 {
+      invariant every j in 0..8 * r + k { gaps[j] == least[j / 8][j % 8] }
+
+      gaps[8 * r + k] = u8.wrap(least[r][k])
+    }
   }
 
   gaps

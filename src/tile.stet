@@ -26,6 +26,28 @@ pub spec fn fill_is_dark(tile: Tile, x: Int, y: Int) -> Bool { is_dark(tile, x %
 
 pub inline fn darkness(tile: Tile) -> Darkness { tile.count_ones() }
 
+// Counts the places in a tile where something is true.
+pub spec fn count_dots(counts: fn(Int, Int) -> Bool) -> Int {
+  range_list(0, dot_count).count(at => counts(at % 8, at / 8))
+}
+
+pub proof fn bits_are_dots(tile: Tile) {
+  claim tile.count_ones() == count_dots((x, y) => is_dark(tile, x, y))
+
+  prove every n in 1..=64 {
+    (tile >> (64 - n)).count_ones() == range_list(0, n).count(at => is_dark(tile, at % 8, at / 8))
+  } by {
+    if n > 1 {
+      one_more_bit(tile >> (64 - n))
+      prove tile >> (64 - n) >> 1 == tile >> (65 - n)
+    }
+  }
+}
+
+proof fn one_more_bit(word: u64) {
+  claim word.count_ones() == (word >> 1).count_ones() + Int(word & 1) by bits
+}
+
 // Moves the pattern right and down. What leaves by one edge comes back by the opposite one.
 pub inline fn shifted(tile: Tile, right: Offset, down: Offset) -> Tile {
   claim every x in 0..8 {
