@@ -5,12 +5,12 @@
 import cli
 import io
 import system
-import ./catalog
+import ./catalog { Pattern }
 import ./chart { Chart }
 import ./difference { Scores }
 import ./grid_file
 import ./order { Orders }
-import ./palette { Palette, catalog_has_no_copies }
+import ./palette { Palette, catalog_has_no_copies, has_no_copies }
 import ./picture { Picture }
 import ./picture_file
 import ./png
@@ -39,23 +39,26 @@ Options is cli.Cli {
 type Plan { palette: Palette, legend: Text, scoring_time: Duration, search_time: Duration }
 
 // The tables that this needs are freed before the picture is drawn.
-fn plan_fills(chart: Chart, options: Options) -> Plan {
+fn plan_fills(chart: Chart, options: Options, patterns: [Pattern]) -> Plan {
+  proved require has_no_copies(patterns)
+
   orders = Orders.parse(chart, options.orders.map(list => list.text()))
-  search.check_count(chart.labels.size, catalog.patterns.size)
+  search.check_count(chart.labels.size, patterns.size)
   neighbors = chart.neighbors()
 
   started = Clock.monotonic()
-  scores = Scores(catalog.patterns)
+  scores = Scores(patterns)
   scored = Clock.monotonic()
-  proof catalog_has_no_copies()
-  palette = search.choose(catalog.patterns, scores, neighbors, orders, options.seed)
+  palette = search.choose(patterns, scores, neighbors, orders, options.seed)
   searched = Clock.monotonic()
 
   legend = report.legend(chart.labels, neighbors, palette, scores)
   Plan { palette, legend, scoring_time: scored - started, search_time: searched - scored }
 }
 
-fn run(options: Options) {
+fn run(options: Options, patterns: [Pattern]) {
+  proved require has_no_copies(patterns)
+
   // The picture is of the chart that was read, and goes where that was checked not to be the grid.
   claim before picture_file.save(path, image) {
     path == options.out.path() and any grid_file.read_chart(grid, out) returned chart {
@@ -84,13 +87,13 @@ fn run(options: Options) {
   }
 
   chart = grid_file.read_chart(options.grid.path(), options.out.path())
-  plan = plan_fills(chart, options)
+  plan = plan_fills(chart, options, patterns)
   cell_size = options.cell else picture.default_cell_size(chart)
   picture = Picture(chart, plan.palette, cell_size, png.max_side / options.zoom)
   picture_file.save(options.out.path(), png.Image(picture, options.zoom))
   io.with_stdout(add => add(plan.legend))
   if options.stats {
-    pairs = catalog.patterns.size.pow(2)
+    pairs = patterns.size.pow(2)
     Log.line("compared {pairs} pairs of tiles in {plan.scoring_time.micros()} us")
     Log.line("searched for {plan.search_time.ms()} ms")
   }
@@ -101,8 +104,16 @@ fn report_error(exit_code: u8, message: Str) -> u8 {
 }
 
 fn main() -> u8 {
+  proof catalog_has_no_copies()
+  main_with(catalog.patterns)
+}
+
+// The patterns are the catalog, or just its start in a test that has to run very many times.
+fn main_with(patterns: [Pattern]) -> u8 {
+  proved require has_no_copies(patterns)
+
   options = cli.read<Options>("fills") catch error { return cli.report(error) }
-  run(options) catch failure {
+  run(options, patterns) catch failure {
     return match failure {
       chart.GridError(error) => report_error(1, error.message())
       order.OrderError(error) => report_error(1, error.message())

@@ -1,6 +1,7 @@
 // These tests run the real main on a simulated machine.
 import server/scenarios {
-  CommandResult, check_all_or_nothing, read_file, read_file_bytes, run_command, start_command,
+  CommandResult, check_all_or_nothing, check_concurrent, read_file, read_file_bytes, run_command,
+  start_command,
 }
 
 const grid = "low,mid,high\n.,.,.\nisland,.,.\n"
@@ -75,10 +76,25 @@ test "a run that's refused leaves the grid and the earlier picture alone" with s
   })
 }
 
+// A simulation gets only so many steps, and scoring the whole catalog would use them up before it
+// had tried each fault.
+fn quick_main() -> u8 { main_with(catalog.patterns[..4]) }
+
 test "after a kill, a power loss or a disk fault, the picture is the old one or the new"
     with scenarios {
-  with_tool(() => {
+  scenarios.run(quick_main, autostart: false, files: [("grid.csv", grid)], () => {
     expect run_command("grid.csv -o out.png").exit_code == 0
     check_all_or_nothing("- -o out.png", input: "only")
   })
+}
+
+test "two runs that save to one file at once leave one of their pictures" with scenarios {
+  scenarios.run(
+    quick_main,
+    autostart: false,
+    files: [("one.csv", grid), ("other.csv", "only")],
+    () => {
+      check_concurrent("one.csv -o out.png", "other.csv -o out.png")
+    },
+  )
 }

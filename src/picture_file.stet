@@ -2,7 +2,7 @@
 import cores
 import file_changes
 import io
-import ./png { Compressed, Image }
+import ./png { Band, Compressed, Image }
 
 // An image with more bytes of pixels than this is written as it's compressed.
 const max_whole_size = 1 << 25
@@ -16,17 +16,19 @@ pub fn save(
   image: Image,
   max_whole: Size = max_whole_size,
   sync_every: Size = sync_size,
+  min_band: Size = png.min_band_size,
 ) {
   // Both of these replace a file whole or not at all.
   claim never uses files except [io.save, file_changes.save_by_writer, write_bands]
   claim before io.save(to, _, durable) { to == path and durable }
   claim before file_changes.save_by_writer(to, durable, _) { to == path and durable }
 
+  bands = image.bands(min_band)
   if image.byte_count() > max_whole {
     var has_started = false
     file_changes.save_by_writer(path, (edit out) => {
       has_started = true
-      out = write_bands(out.take(), image, sync_every)
+      out = write_bands(out.take(), image, bands, sync_every)
     }) catch error {
       // A path such as /dev/stdout can only be saved whole.
       if has_started { fail error }
@@ -35,7 +37,7 @@ pub fn save(
     if has_started { return }
   }
 
-  io.save(path, png.encode(image, image.bands()))
+  io.save(path, png.encode(image, bands))
 }
 
 type Output { png: png.Writer, file: file_changes.Writer, synced: Size }
@@ -43,10 +45,11 @@ type Output { png: png.Writer, file: file_changes.Writer, synced: Size }
 fn write_bands(
   take file: file_changes.Writer,
   image: Image,
+  bands: [Band],
   sync_every: Size,
 ) -> file_changes.Writer {
   var output = cores.fold(
-    image.bands(),
+    bands,
     :in_order,
     Output { png: png.Writer(image), file, synced: 0 },
     band => image.compress(band),

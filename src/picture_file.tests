@@ -1,12 +1,12 @@
 import sim
 import system { FakeDisk }
+import server/scenarios
 import ./chart { Chart }
 import ./picture { Picture }
 import ./samples
 
-with Fs, Disk, FileInfo, FileControl = FakeDisk.new()
-
-test "a picture that's written as it's compressed is the same file" (seed: u16) {
+test "a picture that's written as it's compressed is the same file" (seed: u16)
+    with Fs, Disk, FileInfo, FileControl = FakeDisk.new() {
   chart = Chart.parse(samples.any_grid(seed))
   picture = Picture(chart, samples.any_palette(chart, seed), 12, png.max_side)
   image = Image(picture, 2)
@@ -14,19 +14,44 @@ test "a picture that's written as it's compressed is the same file" (seed: u16) 
   expect io.read("out.png") == png.encode(image, image.bands())
 }
 
-test "whatever fails as it's written, the picture is the old one or the new" {
+// A simulation gets only so many steps, so this is a small picture that's cut into small bands.
+fn with_small_image<E>(use: fn(Image) fails E) {
   chart = Chart.parse("a,b")
-  picture = Picture(chart, samples.any_palette(chart, 0), 200, png.max_side)
-  image = Image(picture, 2)
-  new = png.encode(image, image.bands())
-  io.save("out.png", "old")
-  simulate(() => sim.with_crashes(() => {
-    save("out.png", image, max_whole: 0, sync_every: 500) catch _ { return }
-    Disk.restart(Sim.below(9))
-    expect Fs.files.get("out.png") == new
-  }))
+  picture = Picture(chart, samples.any_palette(chart, 0), 8, png.max_side)
+  use(Image(picture, 1))
+}
 
-  Disk.restart(Sim.below(9))
-  found = io.read("out.png")
-  expect found == new or found == "old".bytes
+const small_band = 600
+
+fn save_in_bands(image: Image) {
+  save("out.png", image, max_whole: 0, sync_every: 50, min_band: small_band)
+}
+
+test "whatever fails as it's written, the picture is the old one or the new"
+    with Fs, Disk, FileInfo, FileControl = FakeDisk.new() {
+  with_small_image(image => {
+    expect image.bands(small_band).size == 3
+    new = png.encode(image, image.bands())
+    io.save("out.png", "old")
+    simulate(() => sim.with_crashes(() => {
+      save_in_bands(image) catch _ { return }
+      Disk.restart(Sim.below(9))
+      expect Fs.files.get("out.png") == new
+    }))
+
+    Disk.restart(Sim.below(9))
+    found = io.read("out.png")
+    expect found == new or found == "old".bytes
+  })
+}
+
+fn saving_main() -> u8 {
+  with_small_image(save_in_bands) catch _ { return 2 }
+  0
+}
+
+test "so it is if the power fails between two bands" with scenarios {
+  scenarios.run(saving_main, autostart: false, files: [("out.png", "old")], () => {
+    scenarios.check_all_or_nothing("")
+  })
 }

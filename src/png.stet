@@ -20,7 +20,7 @@ const signature: [u8; 8] = [0x89, 'P', 'N', 'G', '\r', '\n', 0x1a, '\n']
 const default_chunk_size = 1 << 20
 
 // These are in bytes of pixels. Each band paints a few rows of its neighbors too.
-const min_band_size = 1 << 15
+pub const min_band_size = 1 << 15
 const max_band_size = 1 << 21
 
 // A picture in which each dot becomes a square of `zoom` pixels on a side.
@@ -107,8 +107,8 @@ pub fn Image.byte_count(self) -> Int { @line_size * @zoom * @picture.height }
 // Some rows of dots.
 pub data Band { top: Int, bottom: Int }
 
-pub fn Image.bands(self) -> List<Band> {
-  size = (@byte_count() / 16).clamp(min_band_size, max_band_size)
+pub fn Image.bands(self, min_size: Size = min_band_size) -> List<Band> {
+  size = (@byte_count() / 16).clamp(min_size, max_band_size)
   @bands_of(size.ceil_div(@line_size * @zoom))
 }
 
