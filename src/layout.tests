@@ -81,3 +81,20 @@ test "a large layout's best change is the one that pricing every tile finds" (
   sample = Sample.scattered(count, percent, 1 + seed % 8, seed)
   expect_plain_changes<LargeLayout>(sample, sample.problem(may_be_small: false), seed)
 }
+
+test "a tile is priced if its bound is just low enough, however far that is above the least" {
+  least = each(0, 1, 300, Int(most) - 700)
+  for bound in least..=least + 700 {
+    var best = Change {}
+    try_lowest<1>(
+      block_size,
+      at => u16(if at == 7 { bound } else { least }),
+      u16(least),
+      edit best,
+      _ => bound,
+      to => if to == block_size + 7 { -5 } else { none },
+    )
+
+    expect best == Change { to: block_size + 7, price: -5 }
+  }
+}

@@ -64,6 +64,23 @@ pub fn Sample.start(self) -> List<TileIndex> {
   choices.map(index => TileIndex(index))
 }
 
+// Returns choices that have been shuffled by some random changes, and so obey the orders.
+pub fn Sample.shuffled(self, seed: Int) -> List<TileIndex> {
+  (levels, steps) = (@levels(), @orders.steps)
+  var rng = random.new(seed), choices = @start()
+  for _ in 0..3 * choices.size {
+    var changed = copy choices
+    (category, to) = (rng.below(choices.size), rng.below(levels.size))
+    if choices.find(to) is some(other) { changed[other] = choices[category] }
+    changed[category] = to
+    if steps.all(step => levels[changed[step.lighter]] < levels[changed[step.darker]]) {
+      choices = changed
+    }
+  }
+
+  choices
+}
+
 // Adds up the cost a pair at a time. It's none if the choices share a tile or break an order.
 pub fn Sample.plain_cost(self, choices: [TileIndex]) -> Int? {
   if Set.of(choices).size < choices.size { return none }

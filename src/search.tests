@@ -43,6 +43,12 @@ test "it chooses what the plain search does on a large chart" {
   expect_plain_choices(Sample.scattered(count, percent, stride, 1), 1, 5)
 }
 
+test "it chooses what the plain search does when the catalog is used up, or nearly" {
+  set_time_limit(120s)
+  (count, percent) = each((590, 1), (560, 2), (590, 45), (560, 55), (590, 97))
+  expect_plain_choices(Sample.scattered(count, percent, 1, 1), 1, 5)
+}
+
 test "two regions get the most different pair in the catalog" {
   scores = Scores(catalog.patterns)
   greatest =
