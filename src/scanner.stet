@@ -2,6 +2,8 @@
 //
 // It checks nothing, and doesn't know about a line break inside quotes. But a mistake, or such a
 // break, always leaves some spelling that isn't a valid cell by itself, so the caller checks those.
+part proofs/scanner
+
 import masks
 import ./chart { Run, is_rising }
 
@@ -26,6 +28,24 @@ pub type Scanner {
   row: List<Run> = [],
 }
   claim every row in @rows { is_rising(row) }
+  claim are_numbered(@numbers)
+  claim every cached in @cache { cached.is_right(@numbers.keys()) }
+
+// Writes a row's cells out again, with a comma after each.
+spec fn written(row: [Run], spellings: [List<u8>]) -> [u8] {
+  last = row.last() else return []
+  earlier = row[..row.size - 1]
+  written(earlier, spellings)
+    + repeated(spelling_at(spellings, last.cell) + [','], last.end - chart.end_of(earlier))
+}
+
+spec fn spelling_at(spellings: [List<u8>], number: Int) -> [u8] {
+  if 0 <= number < spellings.size { spellings[number] } else { [] }
+}
+
+spec fn repeated(bytes: [u8], count: Int) -> [u8] {
+  if count <= 0 { [] } else { repeated(bytes, count - 1) + bytes }
+}
 
 pub fn Scanner.new() -> Scanner { Scanner {} }
 
@@ -54,21 +74,38 @@ pub simd fn Scanner.add(edit self, lines: [u8]) {
 }
 
 inline fn Scanner.add_row(edit self, line: [u8]) {
+  // The new row's cells spell just this line, and earlier rows keep their spellings.
+  claim @rows.size == old @rows.size + 1 and (old @rows).is_prefix_of(@rows)
+  claim written(@rows[@rows.size - 1], @numbers.keys()) == line + [',']
+  claim (old @numbers).keys().is_prefix_of(@numbers.keys())
+
   @row.clear()
   var at = 0, width = 0
   while at <= line.size {
     invariant chart.end_of(@row) == width
       and if at == 0 { @row.is_empty() } else { is_rising(@row) }
+    invariant (old @numbers).keys().is_prefix_of(@numbers.keys()) and @rows == old @rows
+    invariant every run in @row { run.cell < @numbers.size }
+    invariant 0 <= at <= line.size + 1 and written(@row, @numbers.keys()) == (line + [','])[..at]
 
     rest = line[at..]
     size = cell_size(rest)
+    spec before = @numbers.keys()
     number = @number_of(rest, size)
+    proof more_spellings_write_the_same(@row, before, @numbers.keys())
 
     // Cells that are spelled alike make text that repeats, with its commas.
     period = size + 1
     count = 1 + repeat_length(rest, period) / period
+    proof whole_periods_repeat(rest, size, repeat_length(rest, period), count)
+    spec earlier = @row
     width += count
     @row.push(Run { end: u32(width), cell: number })
+    prove written(@row, @numbers.keys())
+        == written(earlier, @numbers.keys()) + repeated(rest[..size] + [','], count) by {
+      prove @row[..@row.size - 1] == earlier
+    }
+
     at += count * period
   }
 
@@ -77,6 +114,8 @@ inline fn Scanner.add_row(edit self, line: [u8]) {
 
 // A cell ends at the first comma that isn't inside quotes.
 inline fn cell_size(text: [u8]) -> Size {
+  claim result == text.size or text.get(result) == ','
+
   if text.size >= 32 and text[0] != '"' {
     commas = masks.bitmask_x32(k => text[k] == ',')
     if commas != 0 { return commas.trailing_zeros() }
@@ -93,8 +132,12 @@ inline fn cell_size(text: [u8]) -> Size {
 
 // Counts the bytes from `period` on that are the same as the one that far before them.
 inline fn repeat_length(text: [u8], period: Size) -> Size {
+  claim repeats(text, period, result)
+
   var length: Size = 0
   while length + period + 2 * block_size <= text.size {
+    invariant repeats(text, period, length)
+
     near = unequal_bytes(text, length, period)
     far = unequal_bytes(text, length + block_size, period)
     if near | far != 0 {
@@ -105,23 +148,35 @@ inline fn repeat_length(text: [u8], period: Size) -> Size {
   }
 
   while length + period + 8 <= text.size {
+    invariant repeats(text, period, length)
+
     unequal = text.load_le64(length) ^ text.load_le64(length + period)
+    proof low_zeros_are_equal_bytes(text, length, length + period)
     if unequal != 0 { return length + unequal.trailing_zeros() / 8 }
     length += 8
   }
 
-  while length + period < text.size and text[length] == text[length + period] { length += 1 }
+  while length + period < text.size and text[length] == text[length + period] {
+    invariant repeats(text, period, length)
+
+    length += 1
+  }
+
   length
 }
 
 inline fn unequal_bytes(text: [u8], at: Size, period: Size) -> u64 {
   require at + period + block_size <= text.size
+  claim every k in at..at + result.trailing_zeros() { text[k] == text[k + period] }
 
   masks.bitmask_x64(k => text[at + k] != text[at + period + k])
 }
 
 // Numbers the spelling that's the first `size` bytes of the text.
 inline fn Scanner.number_of(edit self, text: [u8], size: Size) -> u32 {
+  claim result < @numbers.size and @numbers.keys()[result] == text[..size]
+  claim (old @numbers).keys().is_prefix_of(@numbers.keys())
+
   if size > 16 or text.size < 16 { return @look_up(text[..size]) }
   key = Key {
     head: text.load_le64(0) & low_bytes[min(size, 8)],
@@ -129,6 +184,7 @@ inline fn Scanner.number_of(edit self, text: [u8], size: Size) -> u32 {
     size,
   }
 
+  proof key_has_bytes(text, size, key)
   slot = ((key.head ^ key.tail.rotate_left(29)) *% 0x9e37_79b9_7f4a_7c15) >> (64 - cache_bits)
   if @cache[slot].key != key {
     @cache[slot] = Cached { key, number: @look_up(text[..size]) }
@@ -143,6 +199,9 @@ const low_bytes: [u64; 9] = [
 ]
 
 fn Scanner.look_up(edit self, spelling: [u8]) -> u32 {
+  claim result < @numbers.size and @numbers.keys()[result] == spelling
+  claim (old @numbers).keys().is_prefix_of(@numbers.keys())
+
   unused = u32(@numbers.size)
   @numbers.get_or_insert(spelling, unused)
 }
