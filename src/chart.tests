@@ -1,3 +1,4 @@
+import random
 import ./samples
 
 test "labels are numbered as they first appear, and an empty cell or a period is background" {
@@ -48,6 +49,29 @@ test "neighbors are the labels in cells that are one step apart" (cells: [[Label
 
   for category, others in chart.neighbors() {
     for other in others { found.add((chart.labels[category], chart.labels[other])) }
+  }
+
+  expect found == expected
+}
+
+test "so they are in a grid with so many runs that it's searched in parts" {
+  var rng = random.new(1)
+  cells = List.filled_by(400, _ => List.filled_by(260, _ => rng.below(590)))
+  chart = Chart.parse(cells.map(row => row.map(cell => "{cell}").join(",")).join("\n"))
+  expect chart.rows.sum(row => row.size) >> 15 == 3
+
+  var expected = Set<(Int, Int)>(), found = Set<(Int, Int)>()
+  for y, row in cells {
+    for x, one in row {
+      for other in [row.get(x + 1) else one, cells.get(y + 1)?.get(x) else one] {
+        if one != other { expected.extend([(one, other), (other, one)]) }
+      }
+    }
+  }
+
+  numbers = chart.labels.map(label => label.to_int() else panic("each label is a number"))
+  for category, others in chart.neighbors() {
+    for other in others { found.add((numbers[category], numbers[other])) }
   }
 
   expect found == expected

@@ -49,6 +49,11 @@ test "each mistake has its message and exit code" with scenarios {
       == refusal(1, "--order asks for \"low\" to be darker than itself")
     expect run_command("- -o out.png", input: List.filled_by(700, i => "{i}").join("\n"))
       == refusal(1, "the grid has 700 labels, but there are only 590 patterns")
+    expect run_command("grid.csv -o out.png --order low")
+      == refusal(1, "--order needs two or more labels with commas between them, not \"low\"")
+    long_order = List.filled_by(64, i => "{i}").join(",")
+    expect run_command("- -o out.png --order {long_order}", input: long_order)
+      == refusal(1, "can't find enough patterns for these orders, with 63 levels of darkness")
     expect run_command("--help").stdout.contains("usage")
   })
 }

@@ -60,3 +60,14 @@ test "in bands and chunks of any size, it's the plain version's file" (
   expect encode(image, image.bands_of(rows), 1 + Int(chunk_size))
     == plain_png.encode(bitmap, zoom, 1 + Int(chunk_size))
 }
+
+// A repeat can reach back 32,768 bytes. These put a tile's height, and then a line, on either side.
+test "it's the plain version's file when lines are long enough to lose a distance" {
+  (cell_count, zoom) = each((2650, 1), (2750, 1), (650, 2), (700, 2), (21_800, 1), (21_900, 1))
+  chart = Chart.parse(List.filled_by(cell_count, x => "{x * x / 50 % 3}").join(","))
+  palette = samples.any_palette(chart, 1)
+  picture = Picture(chart, palette, 12, max_side)
+  image = Image(picture, zoom)
+  expect encode(image, image.bands())
+    == plain_png.encode(plain_picture.draw(chart, palette, 12, max_side), zoom, default_chunk_size)
+}

@@ -54,6 +54,10 @@ pub fn choose(
   proved require palette.has_no_copies(patterns) and orders.headroom.size == neighbors.size
   claim if succeeds { result.steps == orders.steps }
 
+  // A limit on time, or a fresh seed, would give another picture each time.
+  claim never uses Clock
+  claim never uses Random
+
   check_count(neighbors.size, patterns.size)
   levels = patterns.map(pattern => tile.darkness(pattern.tile))
   start = first_fit.assign(levels, orders) else fail SearchError.orders_too_long

@@ -28,6 +28,39 @@ expect_exit 2 "$PROGRAM" - -o grid.csv < grid.csv
 expect_text err 'would overwrite the grid'
 expect_text grid.csv low,high
 
+# The grid is safe under any of its names.
+ln grid.csv hard.csv
+ln -s grid.csv soft.csv
+for name in hard.csv soft.csv; do
+  expect_exit 2 "$PROGRAM" grid.csv -o $name
+  expect_text err 'would overwrite the grid'
+  expect_exit 2 "$PROGRAM" - -o $name < grid.csv
+  expect_text err 'would overwrite the grid'
+done
+expect_text grid.csv low,high
+
+# A large file is read in parts, whether it's named or redirected, and a pipe is read whole.
+expect_same_each_way() {
+  cat long.csv | expect_exit "$1" "$PROGRAM" - -o piped.png --cell 4
+  cat out err > piped
+  expect_exit "$1" "$PROGRAM" long.csv -o named.png --cell 4
+  cat out err | cmp - piped
+  expect_exit "$1" "$PROGRAM" - -o redirected.png --cell 4 < long.csv
+  cat out err | cmp - piped
+  cmp piped.png named.png
+  cmp piped.png redirected.png
+}
+
+awk 'BEGIN { for (y = 0; y < 99000; y++) print "the first column,c" y % 7 ",d" int(y / 9000) }' \
+  > long.csv
+expect_same_each_way 0
+printf 'a,"two\nlines",b\n' >> long.csv
+expect_same_each_way 0
+expect_text out 'two lines'
+printf 'a,b\n' >> long.csv
+expect_same_each_way 1
+expect_text err 'line 99003 has 2 cells'
+
 expect_exit 2 "$PROGRAM" missing -o out.png
 expect_text err 'no such file or folder'
 
