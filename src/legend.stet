@@ -63,6 +63,10 @@ pub fn lay_out(
   chart_height: Size,
 ) -> List<Entry> {
   claim lists_labels(result, labels, palette)
+  claim every category in 0..palette.patterns.size {
+    any entry in result { entry.category == category }
+  }
+
   claim every entry in result { entry.is_in_line() }
   claim every j in 0..result.size {
     every i in 0..j { result[i].is_before(result[j]) }

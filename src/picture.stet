@@ -43,6 +43,9 @@ pub type Picture {
 
   // Each label's caption is beside a swatch of its tile in the same palette.
   claim legend.lists_labels(@entries, @chart.labels, @palette)
+  claim every category in 0..@chart.labels.size {
+    any entry in @entries { entry.category == category }
+  }
   claim every entry in @entries { shows_entry(@legend, entry, @palette) }
 
   // The chart is clear of the legend, and their tiles are laid from the same corner.
@@ -64,7 +67,7 @@ pub spec fn Picture.is_dark(self, x: Int, y: Int) -> Bool {
   }
 }
 
-pub spec fn Picture.tile_for(self, cell: Cell) -> Tile {
+pub spec fn Picture.tile_for(self, cell: Int) -> Tile {
   if cell == background { white } else { @palette.patterns.get(cell - 1)?.tile else white }
 }
 
@@ -104,6 +107,20 @@ pub spec fn cell_number(cell_size: Scale, dot: Int) -> Int {
 pub spec fn edge(cell_size: Scale, number: Int) -> Int {
   opaque
   margin + number * cell_size
+}
+
+// In the finished picture, a swatch has the very dots that its label's regions would have there.
+pub proof fn legend_matches_regions(picture: Picture) {
+  claim every entry in picture.entries {
+    every y in entry.swatch.y..entry.swatch.y + entry.swatch.height {
+      every x in picture.legend_left + entry.swatch.x
+          ..picture.legend_left + entry.swatch.x + entry.swatch.width {
+        0 <= x < picture.width
+          and 0 <= y < picture.height
+          and picture.is_dark(x, y) == fill_is_dark(picture.tile_for(entry.category + 1), x, y)
+      }
+    }
+  }
 }
 
 pub spec fn shows_entry(bitmap: Bitmap, entry: Entry, palette: Palette) -> Bool {

@@ -52,7 +52,7 @@ pub fn best_of<L: Layout + Owned>(
   proved require first.is_sound(problem)
 
   choices = first.choices()
-  prove problem.allows(choices)
+  prove problem.allows(choices)  // `run_job` may start a new layout from these.
   agenda = parallel.work_through(
     agenda_for(first),
     at_once: max_jobs,
