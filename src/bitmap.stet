@@ -73,7 +73,6 @@ pub fn Bitmap.fill(edit self, area: Rectangle, tile: Tile) {
   stride = @width.ceil_div(8)
   tile_rows = rows_of(tile)
   for y in area.y..area.bottom() {
-    invariant @width == old @width and @height == old @height and @bytes.size == stride * @height
     invariant every row in 0..@height {
       every x in 0..@width {
         @is_dark(x, row)
@@ -85,9 +84,7 @@ pub fn Bitmap.fill(edit self, area: Rectangle, tile: Tile) {
       }
     }
 
-    spec before = self
     fill_span(edit @bytes[y * stride..(y + 1) * stride], area.x, area.right() - 1, tile_rows[y % 8])
-    prove every row in 0..@height { row == y or @dots(row) == before.dots(row) }
   }
 }
 

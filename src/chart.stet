@@ -85,8 +85,6 @@ pub fn Chart.of_scans(take scans: List<Scan>) -> Chart? {
       every row in scans[i].rows { is_row(row) }
     }
 
-    invariant every i in part..scans.size { scans[i].has_rising_rows() }
-
     renumber_rows(edit scan.rows, cells[part])
   })
 
@@ -118,12 +116,7 @@ fn renumber_rows(edit rows: [List<Run>], cells: [Cell]) {
   proved require every row in rows { is_rising(row) }
   claim every row in rows { is_row(row) }
 
-  for y in 0..rows.size {
-    invariant every i in 0..y { is_row(rows[i]) }
-    invariant every i in y..rows.size { is_rising(rows[i]) }
-
-    renumber(edit rows[y], cells)
-  }
+  for edit row in rows { renumber(edit row, cells) }
 }
 
 // Changes each number of a spelling to its cell, and joins the runs that are then alike.
@@ -133,8 +126,6 @@ fn renumber(edit row: List<Run>, cells: [Cell]) {
 
   var count = 0
   for at in 0..row.size {
-    invariant 0 <= count <= at and row.size == old row.size
-    invariant every i in at..row.size { row[i] == (old row)[i] }
     invariant at == 0 or (is_row(row[..count]) and row[count - 1].end == (old row)[at - 1].end)
 
     run = Run { end: row[at].end, cell: cells[row[at].cell] }
@@ -151,7 +142,6 @@ pub fn Chart.parse_plainly(bytes: [u8]) -> Chart {
   var reader = csv.reader(text, ',')
   var categories = Map<Text, Category>(), rows = List<List<Run>>()
   while reader.next() catch error { fail GridError.not_csv(error) } {
-    invariant every row in rows { is_row(row) and end_of(row) == end_of(rows[0]) }
     invariant categories.is_empty() or rows.size > 0
 
     if rows.first() is some(first) and width_of(first) != reader.row.size {
@@ -171,8 +161,6 @@ fn parse_row(texts: [Text], edit categories: Map<Text, Category>) -> List<Run> {
 
   var row = List<Run>(), cell = background
   for x, text in texts {
-    invariant end_of(row) == x and if x == 0 { row.is_empty() } else { is_row(row) }
-
     // Most cells repeat the one before, and then there's nothing to look up.
     if x == 0 or text != texts[x - 1] { cell = cell_for(text, edit categories) }
     if row.last()?.cell == cell { row.truncate(row.size - 1) }
@@ -253,16 +241,6 @@ pub spec fn start_of(row: [Run], at: Int) -> Int {
   if at == 0 { 0 } else { row[at - 1].end }
 }
 
-pub proof fn run_has_its_cell(row: [Run], at: Int) {
-  require is_rising(row), 0 <= at < row.size
-  claim every column in start_of(row, at)..row[at].end { cell_in(row, column) == row[at].cell }
-}
-
-pub proof fn outside_is_background(row: [Run], column: Int) {
-  require is_rising(row), column < 0 or column >= end_of(row)
-  claim cell_in(row, column) == background
-}
-
 // Some columns in which neither of two rows changes.
 pub data Stretch { start: u32, end: u32, above: Cell, below: Cell }
 
@@ -300,11 +278,6 @@ pub inline fn Stretches.next(edit self) -> Stretch? {
 
   if @i >= @upper.size or @j >= @lower.size { return none }
   (above, below, start) = (@upper[@i], @lower[@j], @column)
-  proof {
-    run_has_its_cell(@upper, @i)
-    run_has_its_cell(@lower, @j)
-  }
-
   @column = min(above.end, below.end)
   @i += Int(above.end <= below.end)
   @j += Int(below.end <= above.end)

@@ -119,8 +119,6 @@ fn Block.new(profiles: [Profile]) -> Block {
 
   var block = Block {}
   for k, profile in profiles {
-    invariant every j in 0..k { block.holds(j, profiles[j]) }
-
     block.tiles[k] = profile.tile
     block.darkness[k] = u8(profile.darkness)
     for step in 0..4 { block.direction[step][k] = profile.direction[step] }
@@ -152,7 +150,6 @@ pub fn Scores.new(patterns: [Pattern]) -> Scores {
   prove every i in 0..patterns.size {
     every j in 0..patterns.size { rows[i].value[j] == score(patterns[i], patterns[j]) }
   } by {
-    prove blocks[j / block_size].holds(j % block_size, profiles[j])
     lane_has_score(
       profiles[i],
       patterns[i],
@@ -194,14 +191,8 @@ simd fn score_against(first: Profile, blocks: [Block], edit scores: ScoreRow) {
   shift_count = list_shifts(first.tile, edit shifts)
 
   for b, block in blocks {
-    invariant has_scores(scores, first, blocks, block_size * b)
-
     sums = score_block(first, shifts[..shift_count], block)
-    for k in 0..block_size {
-      invariant has_scores(scores, first, blocks, block_size * b + k)
-
-      scores[block_size * b + k] = sums[k]
-    }
+    for k in 0..block_size { scores[block_size * b + k] = sums[k] }
   }
 }
 
@@ -221,27 +212,12 @@ inline fn score_block(first: Profile, shifts: [Tile], block: Block) -> [Score; b
     invariant every j in 0..block_size { direction_gaps[j] == lane_gaps(first, block, j, step) }
 
     own = first.direction[step]
-    for k in 0..block_size {
-      invariant every j in 0..block_size {
-        direction_gaps[j] == lane_gaps(first, block, j, if j < k { step + 1 } else { step })
-      }
-
-      direction_gaps[k] +%= gap(own, block.direction[step][k])
-    }
+    for k in 0..block_size { direction_gaps[k] +%= gap(own, block.direction[step][k]) }
   }
 
   // No part is over 64, so the sum fits in a byte.
   (dots, family) = (u8(first.darkness), u8(Int(first.family)))
   for k in 0..block_size {
-    invariant every j in 0..block_size {
-      sums[j]
-        == if j < k {
-          Int(lane_score(first, block, j))
-        } else {
-          least_disagreement(first.tile, block.tiles[j], dot_count)
-        }
-    }
-
     family_gap: u8 = if family == block.family[k] { 0 } else { family_bonus }
     sums[k] +%= gap(dots, block.darkness[k]) +% (direction_gaps[k] >> 1) +% family_gap
   }
@@ -256,52 +232,35 @@ inline fn gap(one: u8, other: u8) -> u8 { max(one, other) - min(one, other) }
 inline fn list_shifts(tile: Tile, edit shifts: [Tile; dot_count]) -> Int {
   claim 0 <= result <= dot_count and are_shifts(shifts[..result], tile)
 
+  // The list has what the moves so far make of the tile, and each break skips only repeats.
   var count = 0
   for right in 0..side {
     invariant 0 <= count <= side * right and are_some_shifts(shifts[..count], tile, side * right)
 
     first_in_column = shifted(tile, right, 0)
-    prove first_in_column == moved_by(tile, side * right)
     if shifts[..count].has(first_in_column) {
       proof columns_repeat(shifts[..count], tile, right)
-      return count
+      break
     }
 
-    count = list_column(proof_only(tile), proof_only(right), first_in_column, count, edit shifts)
+    spec start = count
+    for down in 0..side {
+      invariant count == start + down
+        and are_some_shifts(shifts[..count], tile, side * right + down)
+
+      moved = shifted(first_in_column, 0, down)
+      proof moving_down(tile, right, down)
+      if down > 0 and moved == first_in_column {
+        proof rows_repeat(shifts[..count], tile, right, down)
+        break
+      }
+
+      shifts[count] = moved
+      count += 1
+    }
   }
 
   count
-}
-
-// Adds each different shift down of a tile that has been shifted right.
-inline fn list_column(
-  tile: ProofOnly<Tile>,
-  right: ProofOnly<Offset>,
-  first: Tile,
-  start: Size,
-  edit shifts: [Tile; dot_count],
-) -> Size {
-  proved require start <= side * right
-    and first == moved_by(tile, side * right)
-    and are_some_shifts(shifts[..start], tile, side * right)
-  claim result <= start + side and are_some_shifts(shifts[..result], tile, side * right + side)
-
-  for down in 0..side {
-    invariant are_some_shifts(shifts[..start + down], tile, side * right + down)
-
-    moved = shifted(first, 0, down)
-    proof moving_down(tile, right, down)
-    if down > 0 and moved == first {
-      proof rows_repeat(shifts[..start + down], tile, right, down)
-      return start + down
-    }
-
-    spec before = shifts[..start + down]
-    shifts[start + down] = moved
-    prove shifts[..start + down + 1] == before + [moved]
-  }
-
-  start + side
 }
 
 // The eye doesn't know where a tile starts, so this counts the dots that still disagree when one
@@ -355,8 +314,6 @@ inline fn overlap_gaps(shifts: [Tile], others: [Tile; block_size]) -> [u8; block
 
   var gaps = [u8(0); block_size]
   for r in 0..4 {
-    invariant every j in 0..8 * r { gaps[j] == least[j / 8][j % 8] }
-
     for k in 0..8 {
       invariant every j in 0..8 * r + k { gaps[j] == least[j / 8][j % 8] }
 

@@ -46,7 +46,6 @@ fn assign_with_gap(levels: [Darkness], orders: Orders, gap: Int) -> List<Int>? {
   }
 
   for index, level in levels {
-    invariant choices.size == unassigned_below.size == least_level.size == count
     invariant are_waiting(waiting, choices) and is_valid_so_far(choices, levels[..index], steps)
     invariant every each in 0..count {
       unassigned_below[each]
@@ -60,12 +59,7 @@ fn assign_with_gap(levels: [Darkness], orders: Orders, gap: Int) -> List<Int>? {
     at = waiting.find_where(each => unassigned_below[each] == 0 and least_level[each] <= level)
       else continue
     category = waiting.remove(at)
-    spec before = choices
     spec counts = unassigned_below
-    prove every step in steps {
-      step.darker != category or not is_waiting(choices, step.lighter)
-    }
-
     choices[category] = index
     for done, step in steps {
       invariant unassigned_below.size == least_level.size == count
@@ -84,16 +78,11 @@ fn assign_with_gap(levels: [Darkness], orders: Orders, gap: Int) -> List<Int>? {
       unassigned_below[step.darker] -= 1
       least_level[step.darker] = level + gap
     }
-
-    prove every each in 0..count {
-      unassigned_below[each]
-        == steps.count(step => step.darker == each and is_waiting(choices, step.lighter))
-    } by {
-      one_less_waiting(steps, before, category, index, each)
-    }
   }
 
   if not waiting.is_empty() { return none }
+
+  // So the panic can't happen.
   prove every category in 0..count { choices[category] is not none }
   choices.map(choice => choice else panic("nobody is waiting"))
 }
@@ -136,14 +125,4 @@ spec fn is_clear_of(choices: [Int?], category: Int, levels: [Int], level: Int) -
   } else {
     true
   }
-}
-
-proof fn one_less_waiting(steps: [Step], choices: [Int?], category: Int, index: Int, darker: Int) {
-  require 0 <= category < choices.size, choices[category] is none
-  claim steps.count(
-    step => step.darker == darker
-      and is_waiting(choices.with_item_at(category, index), step.lighter)
-  )
-    == steps.count(step => step.darker == darker and is_waiting(choices, step.lighter))
-      - steps.count(step => step.darker == darker and step.lighter == category)
 }

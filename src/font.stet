@@ -76,7 +76,6 @@ pub fn write(edit bitmap: Bitmap, x: Size, y: Size, text: Str) {
   claim has_text(bitmap, old bitmap, x, y, text, text.size)
 
   for i, byte in text.bytes {
-    invariant bitmap.width == old bitmap.width and bitmap.height == old bitmap.height
     invariant has_text(bitmap, old bitmap, x, y, text, i)
 
     left = x + i * advance

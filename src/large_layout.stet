@@ -92,6 +92,8 @@ pub LargeLayout is Layout {
   inline fn give(edit self, problem: Problem, category: Category, to: TileIndex, price: Int) {
     @now.cost += price
     @move(problem, category, to)
+
+    // A price was found only if the steps of both categories would hold.
     proof giving_keeps_it_valid(problem, old @now.choices, @now.choices, category, to)
   }
 
@@ -169,11 +171,6 @@ simd fn LargeLayout.add_everyone(edit self, problem: Problem) {
 
   zeros: Rough = [0; padded_count]
   for category in 0..@now.choices.size {
-    invariant @now.choices == old @now.choices
-    invariant if are_apart(@now.choices, problem.darknesses.size) and @now.choices.size < nobody {
-      are_owners(@owners, @now.choices[..category], problem.darknesses.size)
-    }
-
     index = @now.choices[category]
     @owners[index] = Category(category)
     add(edit @taken, index)
@@ -339,8 +336,6 @@ inline fn LargeLayout.try_sparse_trades(
   }
 
   each_bit(rivals, to => {
-    invariant @stays_allowed(problem, category, old best, best)
-
     other = @owners[to]
     bound = Int(borders[to]) + @pressure[other][from]
     if bound <= (held + @now.local_costs[other] + best.price) >> unit_shift(problem)
@@ -364,8 +359,6 @@ inline fn LargeLayout.try_dense_trades(
   (own, are_partners) = (problem.rough_row(from), problem.are_partners[category][..])
   held = @dense_borders(category)
   @each_rival(from, (other, to) => {
-    invariant @stays_allowed(problem, category, old best, best)
-
     between = min(own[to], dense_cap)
     theirs = @capped_crowding[from] -% between -% @pressure[other][from]
     bound = Int(borders[to]) + theirs + 2 * Int(not are_partners[other]) * between

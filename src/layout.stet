@@ -104,20 +104,12 @@ pub inline fn try_lowest<n>(
 
   var low = Int(least), width = 4 + (Int(least) >> 7)
   loop {
-    invariant best.to == old best.to
-      or (0 <= best.to < padded_count and price_of(best.to) is not none)
-
     high = min(min(low + width, highest_useful(best.price)), most)
     if low > high { return }
     (first, span) = (u16(low), u16(high - low))
     each_where<n>(
       at => bound_at(at) -% first <= span,
-      at => {
-        invariant best.to == old best.to
-          or (0 <= best.to < padded_count and price_of(best.to) is not none)
-
-        best.consider(first_tile + at, price_of(first_tile + at))
-      },
+      at => best.consider(first_tile + at, price_of(first_tile + at)),
     )
 
     (low, width) = (high + 1, 4 * width)

@@ -76,17 +76,6 @@ pub fn lay_out(
   var entries = List<Entry>(), left = x
   order = palette.legend_order()
   for first in 0..order.size by row_count {
-    invariant entries.size == min(first, order.size)
-    invariant every at, entry in entries { entry.names(labels, order[at], at + 1) }
-    invariant every entry in entries { entry.is_in_line() }
-    invariant every entry in entries {
-      entry.caption_area.x + entry.caption_area.width + gap <= left
-    }
-
-    invariant every j in 0..entries.size {
-      every i in 0..j { entries[i].is_before(entries[j]) }
-    }
-
     var right = left
     for row, category in order[first..].first_items(row_count) {
       invariant entries.size == first + row and left <= right

@@ -88,7 +88,6 @@ pub simd fn Painter.advance(edit self, picture: Picture) {
   }
 
   combine(edit @dots, chart_size, fill, @showing, outline)
-  prove is_showing(@showing, chart_size, @outline(y - 1), @outline(y), @outline(y + 1))
   prove every x in 0..picture.legend_left {
     has_dot(fill, x) == fill_is_dark(picture.tile_for(picture.cell_at(x, y)), x, y)
   } by {
@@ -116,11 +115,7 @@ inline fn combine(edit dots: [u8], size: Size, fill: [u8], showing: [u8], outlin
   claim every i in 0..size { dots[i] == (fill[i] & showing[i]) | outline[i] }
 
   for at in 0..size by block_size {
-    invariant every i in 0..min(at, size) { dots[i] == (fill[i] & showing[i]) | outline[i] }
-
     for k in 0..block_size {
-      invariant every i in 0..at + k { dots[i] == (fill[i] & showing[i]) | outline[i] }
-
       dots[at + k] = (fill[at + k] & showing[at + k]) | outline[at + k]
     }
   }
@@ -133,11 +128,7 @@ inline fn find_showing(edit showing: [u8], size: Size, above: [u8], outline: [u8
   claim is_showing(showing, size, above, outline, below)
 
   for at in 1..size by block_size {
-    invariant every i in 1..min(at, size) { showing[i] == clear_dots(above, outline, below, i) }
-
     for k in 0..block_size {
-      invariant every i in 1..at + k { showing[i] == clear_dots(above, outline, below, i) }
-
       i = at + k
       left = above[i - 1] | outline[i - 1] | below[i - 1]
       near = above[i] | outline[i] | below[i]
@@ -173,7 +164,6 @@ fn Painter.draw_outlines(edit self, picture: Picture, y: Int) {
   draw_uprights(edit @uprights, picture, cell_row)
   edit outline = @outlines[slot]
   add_dots(edit outline, @uprights)
-
   draw_level_outlines(edit outline, picture, cell_row)
 }
 
@@ -198,8 +188,6 @@ inline fn draw_level_outlines(edit outline: [u8], picture: Picture, cell_row: In
 
   var stretches = Stretches(upper, lower)
   while stretches.next() is some(stretch) {
-    invariant stretches.upper == upper and stretches.lower == lower
-
     spec done = edge(picture.cell_size, stretches.column)
 
     invariant every x in 0..8 * outline.size {
@@ -211,10 +199,6 @@ inline fn draw_level_outlines(edit outline: [u8], picture: Picture, cell_row: In
 
     (left, right) = (left_of(picture, stretch.start), left_of(picture, stretch.end))
     proof between_edges(picture.cell_size, stretch.start, stretch.end)
-    prove every x in left..right {
-      differs_from_above(picture, cell_row, x) == (stretch.above != stretch.below)
-    }
-
     if stretch.above != stretch.below { darken(edit outline, left, right) }
   }
 }
@@ -235,7 +219,6 @@ inline fn darken(edit row: [u8], first: Size, last: Size) {
 
   var at = first / 8, from_first = u64.max_value() >> (first % 8)
   while last >= 8 * at + 64 {
-    invariant first / 8 <= at and 8 * at <= last
     invariant every k in 0..64 { word_has_dot(from_first, k) == (first <= 8 * at + k) }
     invariant every x in 0..8 * row.size {
       has_dot(row, x) == (has_dot(old row, x) or first <= x < 8 * at)
@@ -246,10 +229,6 @@ inline fn darken(edit row: [u8], first: Size, last: Size) {
   }
 
   up_to_last = u64.max_value() <<% (63 - (last - 8 * at))
-  prove every k in 0..64 {
-    word_has_dot(from_first & up_to_last, k) == (word_has_dot(from_first, k) and k <= last - 8 * at)
-  }
-
   darken_word(edit row, at, from_first & up_to_last)
 }
 
@@ -259,7 +238,7 @@ inline fn darken_word(edit row: [u8], at: Size, dots: u64) {
   }
 
   row.store_be64(at, row.load_be64(at) | dots)
-  prove every k in 0..8 { row[at + k] == (old row)[at + k] | rows_of(dots)[k] } by { cases k }
+  prove every k in 0..8 { row[at + k] == (old row)[at + k] | rows_of(dots)[k] }
   prove every i in 0..row.size { at <= i < at + 8 or row[i] == (old row)[i] }
   prove every x in 8 * at..8 * at + 64 {
     has_dot(row, x) == (has_dot(old row, x) or word_has_dot(dots, x - 8 * at))
@@ -275,11 +254,7 @@ fn draw_uprights(edit uprights: [u8], picture: Picture, cell_row: Int) {
 
   uprights.fill(0)
   row = picture.chart.rows.get(cell_row) else return
-  proof {
-    clear_of_margins(picture, cell_row)
-    run_is_along(picture, cell_row, 0)
-  }
-
+  proof clear_of_margins(picture, cell_row)
   if row[0].cell != background { darken_dot(edit uprights, margin) }
   count = row.size - Int(row[row.size - 1].cell == background)
   for at in 0..count {
@@ -325,7 +300,6 @@ inline fn draw_fills(edit fills: [u8], stride: Size, picture: Picture, cell_row:
 
     right = left_of(picture, run.end)
     proof run_is_along(picture, cell_row, at)
-    prove if run.cell < picture.tiles.size { picture.tiles[run.cell] == picture.tile_for(run.cell) }
     lay_tile(edit fills, stride, left, right, picture.tiles[run.cell])
     left = right
   }

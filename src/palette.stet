@@ -55,18 +55,8 @@ pub fn Palette.legend_order(self) -> List<Category> {
   }
 
   var listed = Set<Category>()
-  for step in @steps {
-    invariant every category in listed { category < @patterns.size }
-
-    listed.extend([step.lighter, step.darker])
-  }
-
-  for category in 0..@patterns.size {
-    invariant every each in listed { each < @patterns.size }
-    invariant every earlier in 0..category { listed.has(Category(earlier)) }
-
-    listed.add(Category(category))
-  }
+  for step in @steps { listed.extend([step.lighter, step.darker]) }
+  for category in 0..@patterns.size { listed.add(Category(category)) }
 
   proof pigeonhole_in_range(listed.keys(), category => category, 0, @patterns.size)
   proof pigeonhole(

@@ -160,7 +160,7 @@ pub fn Picture.new(chart: Chart, palette: Palette, cell_size: Scale, max_side: S
 
   var bitmap = Bitmap(legend_width, legend_height)
   for at, entry in entries {
-    invariant bitmap.width == legend_width and bitmap.height == legend_height
+    // No entry draws over an earlier one.
     invariant every i in 0..at { shows_entry(bitmap, entries[i], palette) }
 
     spec before = bitmap

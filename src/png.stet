@@ -76,8 +76,6 @@ pub fn Image.new(picture: Picture, zoom: Scale) -> Image {
       prove every earlier in 0..dots { are_pixels(widened, earlier * zoom, u8(earlier), zoom) } by {
         copied_pixels(before, earlier * zoom, widened, earlier * zoom, u8(earlier), zoom)
       }
-
-      proof copied_pixels(pixels(u8(dots), zoom), 0, widened, dots * zoom, u8(dots), zoom)
     }
   }
 
@@ -90,7 +88,6 @@ fn pixels(dots: u8, zoom: Scale) -> List<u8> {
 
   var bytes = List.filled(zoom, u8(0))
   for x in 0..8 * zoom {
-    invariant bytes.size == zoom
     invariant every k in 0..8 * zoom {
       has_dot(bytes, k) == (k < x and not has_bit(dots, k / zoom))
     }
@@ -132,6 +129,7 @@ pub fn Image.compress(self, band: Band) -> Compressed {
 
   var buffer = List.filled(@line_size + @zoom + 2 * painter.block_size, u8(0))
   for y in first..@picture.height {
+    // The painter is at this row, and the line's first byte stays 0.
     invariant rows.is_ready(@picture) and rows.y == y and buffer.get(0) == 0
 
     if y >= band.bottom and deflater.is_done() { break }
@@ -177,12 +175,7 @@ simd fn Image.widen(self, dots: [u8], edit out: [u8]) {
     else => for i in 0..size {
       invariant i <= dots.size and every j in 0..i { are_pixels(out, j * @zoom, dots[j], @zoom) }
 
-      spec before = out
       out.chunk(i, @zoom).copy_from(@widened.chunk(dots[i], @zoom))
-      prove every j in 0..i { are_pixels(out, j * @zoom, dots[j], @zoom) } by {
-        copied_pixels(before, j * @zoom, out, j * @zoom, dots[j], @zoom)
-      }
-
       proof copied_pixels(@widened, dots[i] * @zoom, out, i * @zoom, dots[i], @zoom)
     }
   }

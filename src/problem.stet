@@ -177,10 +177,7 @@ pub fn Problem.new(
 
   var just_lighter = List.filled(count, List<Category>())
   var just_darker = List.filled(count, List<Category>())
-  for done, step in steps {
-    invariant just_lighter.size == just_darker.size == count
-    invariant every i in 0..done { is_listed(steps[i], just_lighter, just_darker) }
-
+  for step in steps {
     just_lighter[step.darker].push(step.lighter)
     just_darker[step.lighter].push(step.darker)
   }

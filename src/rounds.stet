@@ -115,8 +115,6 @@ fn run_job<L: Layout + Owned>(
 
   var layout = take job.layout else L.start(problem, choices)
   for round in job.first..job.end {
-    invariant if is_sound { layout.is_sound(problem) }
-
     layout.restore(problem, job.start.snapshot)
     start_cost = layout.cost()
     play(problem, edit layout, job.start.snapshot, round)

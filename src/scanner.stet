@@ -84,8 +84,6 @@ inline fn Scanner.add_row(edit self, line: [u8]) {
   while at <= line.size {
     invariant chart.end_of(@row) == width
       and if at == 0 { @row.is_empty() } else { is_rising(@row) }
-    invariant (old @numbers).keys().is_prefix_of(@numbers.keys()) and @rows == old @rows
-    invariant every run in @row { run.cell < @numbers.size }
     invariant 0 <= at <= line.size + 1 and written(@row, @numbers.keys()) == (line + [','])[..at]
 
     rest = line[at..]
@@ -98,14 +96,8 @@ inline fn Scanner.add_row(edit self, line: [u8]) {
     period = size + 1
     count = 1 + repeat_length(rest, period) / period
     proof whole_periods_repeat(rest, size, repeat_length(rest, period), count)
-    spec earlier = @row
     width += count
     @row.push(Run { end: u32(width), cell: number })
-    prove written(@row, @numbers.keys())
-        == written(earlier, @numbers.keys()) + repeated(rest[..size] + [','], count) by {
-      prove @row[..@row.size - 1] == earlier
-    }
-
     at += count * period
   }
 
@@ -136,8 +128,6 @@ inline fn repeat_length(text: [u8], period: Size) -> Size {
 
   var length: Size = 0
   while length + period + 2 * block_size <= text.size {
-    invariant repeats(text, period, length)
-
     near = unequal_bytes(text, length, period)
     far = unequal_bytes(text, length + block_size, period)
     if near | far != 0 {
@@ -156,12 +146,7 @@ inline fn repeat_length(text: [u8], period: Size) -> Size {
     length += 8
   }
 
-  while length + period < text.size and text[length] == text[length + period] {
-    invariant repeats(text, period, length)
-
-    length += 1
-  }
-
+  while length + period < text.size and text[length] == text[length + period] { length += 1 }
   length
 }
 

@@ -125,8 +125,6 @@ fn play<L: Layout>(problem: Problem, edit layout: L, home: L.Snapshot, shake: Sh
   claim if (old layout).is_sound(problem) { layout.is_sound(problem) }
 
   for (category, to) in shake.changes[..shake.count] {
-    invariant if (old layout).is_sound(problem) { layout.is_sound(problem) }
-
     if layout.price(problem, category, to) is some(price) {
       layout.give(problem, category, to, price)
     }
@@ -159,8 +157,6 @@ simd fn settle<L: Layout>(problem: Problem, edit layout: L, home: read L.Snapsho
   count = problem.partners.size
   var category = 0, unchanged = 0
   while unchanged < count {
-    invariant if (old layout).is_sound(problem) { layout.is_sound(problem) }
-
     if home is some(settled) and layout.is_at(settled) { return }
     if layout.best_change(problem, Category(category)) is some(change) {
       layout.give(problem, Category(category), change.to, change.price)

@@ -142,13 +142,7 @@ inline fn mark(edit taken: Rough, tiles: [u16], value: u16) {
     taken[index] == if tiles.has(u16(index)) { value } else { (old taken)[index] }
   }
 
-  for done, each in tiles {
-    invariant every index in 0..padded_count {
-      taken[index] == if tiles[..done].has(u16(index)) { value } else { (old taken)[index] }
-    }
-
-    taken[each] = value
-  }
+  for each in tiles { taken[each] = value }
 }
 
 fn SmallLayout.new(problem: Problem, choices: [TileIndex]) -> SmallLayout {

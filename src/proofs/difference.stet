@@ -99,18 +99,11 @@ proof fn lane_has_score(
   require first.describes(one), second.describes(other), block.holds(k, second)
   claim lane_score(first, block, k) == score(one, other)
 
-  prove lane_gaps(first, block, k, 4) == direction_gap(one.tile, other.tile) <= 128 by {
-    unfold lane_gaps(first, block, k, 4) 5
-  }
+  prove lane_gaps(first, block, k, 4) == direction_gap(one.tile, other.tile) <= 128
 
   prove every move in 0..dot_count {
     0 <= disagreement(one.tile, move / 8, move % 8, other.tile) <= 64
-  } by {
-    bits_are_disagreement(one.tile, move / 8, move % 8, other.tile)
   }
-
-  prove 0 <= least_disagreement(one.tile, other.tile, dot_count) <= 64
-  prove (Int(one.family) == Int(other.family)) == (one.family == other.family)
 }
 
 // The 64 moves are numbered down each column in turn.
@@ -141,8 +134,6 @@ proof fn shifts_add_up(
 
 proof fn moving_down(fill: Tile, right: Offset, down: Offset) {
   claim shifted(moved_by(fill, side * right), 0, down) == moved_by(fill, side * right + down)
-
-  shifts_add_up(fill, right, 0, 0, down)
 }
 
 // If two moves make the same tile, they still do when both go further.
@@ -164,10 +155,6 @@ proof fn rows_repeat(shifts: [Tile], fill: Tile, right: Offset, down: Offset) {
 
   prove every later in 0..side { shifts.has(moved_by(fill, side * right + later)) } by {
     row_is_listed(shifts, fill, right, down, later)
-  }
-
-  prove every move in side * right..side * right + side { shifts.has(moved_by(fill, move)) } by {
-    row_is_listed(shifts, fill, right, down, move - side * right)
   }
 }
 
@@ -232,7 +219,6 @@ proof fn least_is_of_all_moves(shifts: [Tile], first: Tile, second: Tile, least:
   require are_shifts(shifts, first), least == least_unequal(shifts, second)
   claim least == least_disagreement(first, second, dot_count)
 
-  prove shifts.has(moved_by(first, 0))
   prove every move in 0..dot_count {
     disagreement(first, move / 8, move % 8, second) == (second ^ moved_by(first, move)).count_ones()
   } by {

@@ -105,9 +105,7 @@ spec fn is_beside(row: [u8], x: Int) -> Bool {
 proof fn clear_dot(above: [u8], outline: [u8], below: [u8], x: Int) {
   require 8 <= x < 8 * (outline.size - 1), above.size == outline.size == below.size
   claim has_bit(clear_dots(above, outline, below, x / 8), x % 8)
-      == not (is_beside(above, x) or is_beside(outline, x) or is_beside(below, x)) by {
-    cases x % 8
-  }
+    == not (is_beside(above, x) or is_beside(outline, x) or is_beside(below, x))
 }
 
 proof fn combined_row(
@@ -148,18 +146,11 @@ proof fn next_dot(cell_size: Scale, dot: Int) {
       + if (dot - margin).floor_mod(cell_size) == 0 { 1 } else { 0 }
 }
 
-proof fn dot_or_cell(cell_size: Scale, dot: Int, number: Int) {
-  claim (dot < edge(cell_size, number)) == (cell_number(cell_size, dot) < number)
-}
-
 proof fn between_edges(cell_size: Scale, first: Int, end: Int) {
   require 0 <= first < end
   claim margin <= edge(cell_size, first) < edge(cell_size, end)
   claim every x in edge(cell_size, first)..edge(cell_size, end) {
     first <= cell_number(cell_size, x) < end
-  } by {
-    dot_or_cell(cell_size, x, first)
-    dot_or_cell(cell_size, x, end)
   }
 }
 
@@ -171,10 +162,6 @@ proof fn run_is_along(picture: Picture, cell_row: Int, at: Int) {
   spec right = edge(picture.cell_size, row[at].end)
   claim margin <= left < right <= edge(picture.cell_size, end_of(row))
   claim every x in left..right { picture.cell_along(cell_row, x) == row[at].cell }
-
-  chart.run_has_its_cell(row, at)
-  between_edges(picture.cell_size, start_of(row, at), row[at].end)
-  if at + 1 < row.size { between_edges(picture.cell_size, row[at].end, end_of(row)) }
 }
 
 proof fn clear_of_margins(picture: Picture, cell_row: Int) {
@@ -182,13 +169,6 @@ proof fn clear_of_margins(picture: Picture, cell_row: Int) {
   claim edge(picture.cell_size, 0) == margin
   claim every x: Int {
     margin <= x < edge(picture.cell_size, width) or picture.cell_along(cell_row, x) == background
-  } by {
-    dot_or_cell(picture.cell_size, x, 0)
-    dot_or_cell(picture.cell_size, x, width)
-    if 0 <= cell_row < picture.chart.rows.size
-        and not margin <= x < edge(picture.cell_size, width) {
-      chart.outside_is_background(picture.chart.rows[cell_row], cell_number(picture.cell_size, x))
-    }
   }
 }
 

@@ -14,14 +14,10 @@ proof fn doubled_pixels(bytes: [u8], at: Int, dots: u8) {
 
   prove every x in 0..8 {
     has_bit(u8(doubled_nibbles[dots >> 4]), x) != has_bit(dots, x / 2)
-  } by {
-    cases dots >> 4
   }
 
   prove every x in 0..8 {
     has_bit(u8(doubled_nibbles[dots & 15]), x) != has_bit(dots, 4 + x / 2)
-  } by {
-    cases dots & 15
   }
 }
 
@@ -30,10 +26,6 @@ proof fn copied_pixels(from: [u8], from_at: Int, to: [u8], to_at: Int, dots: u8,
   require are_pixels(from, from_at, dots, zoom),
     every k in 0..zoom { to[to_at + k] == from[from_at + k] }
   claim are_pixels(to, to_at, dots, zoom)
-
-  prove every x in 0..8 * zoom { has_dot(to, 8 * to_at + x) == has_dot(from, 8 * from_at + x) } by {
-    prove to[to_at + x / 8] == from[from_at + x / 8]
-  }
 }
 
 // Pixel x comes from this byte of dots, and is this far into that byte's pixels.
@@ -60,10 +52,7 @@ proof fn dots_make_line(image: Image, y: Int, dots: [u8], buffer: [u8]) {
   } by {
     place_of_pixel(x, zoom)
     byte = x / zoom / 8
-    prove 0 <= x / zoom < width
-    prove are_pixels(buffer[1..], byte * zoom, dots[byte], zoom)
     within = x - 8 * (byte * zoom)
     prove has_dot(buffer[1..], 8 * (byte * zoom) + within) != has_bit(dots[byte], within / zoom)
-    prove has_dot(buffer[1..], x) != has_dot(dots, x / zoom)
   }
 }

@@ -54,8 +54,6 @@ proof fn low_zeros_are_equal_bytes(text: [u8], one: Size, other: Size) {
   prove every k in 0..8 {
     k >= (first ^ second).trailing_zeros() / 8 or byte_of(first, k) == byte_of(second, k)
   } by bits
-
-  prove every k in 0..count { text[one + k] == text[other + k] }
 }
 
 // The text starts with a cell of this size, which ends at a comma or at the end.
@@ -70,13 +68,7 @@ proof fn whole_periods_repeat(text: [u8], size: Int, length: Int, count: Int) {
   claim (text + [','])[..count * period] == repeated(text[..size] + [','], count)
   claim (text + [','])[(count - 1) * period..count * period] == text[..size] + [',']
 
-  if count > 1 {
-    whole_periods_repeat(text, size, length, count - 1)
-    start = (count - 1) * period
-    prove period <= start <= length
-    prove every k in 0..period { text[start + k] == text[start - period + k] }
-    prove text[start..start + period] == text[start - period..start]
-  }
+  if count > 1 { whole_periods_repeat(text, size, length, count - 1) }
 }
 
 proof fn more_spellings_write_the_same(row: [Run], few: [List<u8>], many: [List<u8>]) {
