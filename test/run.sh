@@ -64,6 +64,12 @@ expect_text err 'line 99003 has 2 cells'
 expect_exit 2 "$PROGRAM" missing -o out.png
 expect_text err 'no such file or folder'
 
+# The picture is saved whole even if the legend can't be printed.
+if [ -w /dev/full ]; then
+  expect_exit 2 sh -c '"$PROGRAM" grid.csv -o unprinted.png > /dev/full'
+  cmp unprinted.png out.png
+fi
+
 expect_exit 0 "$PROGRAM" --help
 expect_text out usage
 
