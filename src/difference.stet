@@ -1,7 +1,6 @@
 // Scores how different two tiles look, by counting bits.
 part proofs/difference
 
-import arrays
 import parallel
 import ./catalog { Family, Pattern }
 import ./tile {
@@ -86,15 +85,15 @@ fn Profile.new(pattern: Pattern) -> Profile {
   claim result.describes(pattern)
 
   Pattern { tile, family } = pattern
-  steps = [shifted(tile, 1, 0), shifted(tile, 0, 1), shifted(tile, 1, 1), shifted(tile, 7, 1)]
-  edges = arrays.map(steps, moved => (tile ^ moved).count_ones())
+  edges = [
+    edge_count(tile, 1, 0),
+    edge_count(tile, 0, 1),
+    edge_count(tile, 1, 1),
+    edge_count(tile, 7, 1),
+  ]
   total = edges[0] + edges[1] + edges[2] + edges[3]
   proof {
     bits_are_dark_count(tile)
-    bits_are_disagreement(tile, 1, 0, tile)
-    bits_are_disagreement(tile, 0, 1, tile)
-    bits_are_disagreement(tile, 1, 1, tile)
-    bits_are_disagreement(tile, 7, 1, tile)
     if total > 0 { shares_fit(edges[0], edges[1], edges[2], edges[3]) }
   }
 
@@ -104,6 +103,13 @@ fn Profile.new(pattern: Pattern) -> Profile {
   }
 
   Profile { tile, darkness: darkness(tile), direction, family }
+}
+
+fn edge_count(tile: Tile, right: Offset, down: Offset) -> Size {
+  claim result == disagreement(tile, right, down, tile)
+
+  proof bits_are_disagreement(tile, right, down, tile)
+  (tile ^ shifted(tile, right, down)).count_ones()
 }
 
 // The profiles of a block of patterns, with a column for each field.
