@@ -1,7 +1,8 @@
 // These tests run the real main on a simulated machine.
+import sim
 import server/scenarios {
   CommandResult, check_all_or_nothing, check_concurrent, read_file, read_file_bytes, run_command,
-  start_command,
+  start_command, write_file,
 }
 
 const grid = "low,mid,high\n.,.,.\nisland,.,.\n"
@@ -102,4 +103,20 @@ test "two runs that save to one file at once leave one of their pictures" with s
       check_concurrent("one.csv -o out.png", "other.csv -o out.png")
     },
   )
+}
+
+// At 100 bytes a row, 700 rows are enough to be read a buffer at a time.
+fn rows_of(label: Str, count: Size) -> Text { "{label.pad_end(99)}\n".repeat(count) }
+
+test "a grid that's exported again during a run isn't mixed with the old one" with scenarios {
+  scenarios.run(quick_main, autostart: false, files: [("grid.csv", rows_of("old", 700))], () => {
+    (result, _) = sim.pause_at_file_operation(
+      each(1..=14),
+      1m,
+      () => run_command("grid.csv -o out.png --cell 1"),
+      _ => write_file("grid.csv", rows_of("new", 800)),
+    )
+
+    expect result.stdout.contains("new") != result.stdout.contains("old")
+  })
 }
