@@ -2,7 +2,7 @@
 import sim
 import server/scenarios {
   CommandResult, check_all_or_nothing, check_concurrent, read_file, read_file_bytes, run_command,
-  start_command, write_file,
+  start_command, write_file, main_host,
 }
 
 const grid = "low,mid,high\n.,.,.\nisland,.,.\n"
@@ -108,15 +108,48 @@ test "two runs that save to one file at once leave one of their pictures" with s
 // At 100 bytes a row, 700 rows are enough to be read a buffer at a time.
 fn rows_of(label: Str, count: Size) -> Text { "{label.pad_end(99)}\n".repeat(count) }
 
-test "a grid that's exported again during a run isn't mixed with the old one" with scenarios {
-  scenarios.run(quick_main, autostart: false, files: [("grid.csv", rows_of("old", 700))], () => {
-    (result, _) = sim.pause_at_file_operation(
-      each(1..=14),
-      1m,
-      () => run_command("grid.csv -o out.png --cell 1"),
-      _ => write_file("grid.csv", rows_of("new", 800)),
-    )
+// The picture that a run makes, and what it prints.
+fn outputs() -> (CommandResult, List<u8>?) {
+  result = run_command("grid.csv -o out.png --cell 1 --zoom 1")
+  (result, read_file_bytes("out.png"))
+}
 
-    expect result.stdout.contains("new") != result.stdout.contains("old")
+type Export = in_place | as_new_file
+
+fn export(how: Export, text: Str) {
+  match how {
+    :in_place => write_file("grid.csv", text)
+    :as_new_file => {
+      write_file("new.csv", text)
+      main_host().edit_disk(disk => {
+        with Fs = edit disk {
+          expect Fs.rename(:path("new.csv"), :path("grid.csv")) is :done
+        }
+      })
+    }
+  }
+}
+
+test "whenever a grid is exported again, a run draws all of the old one or all of the new"
+    with scenarios {
+  (old_count, new_count) = each((700, 700), (700, 800), (800, 700), (700, 2), (2, 700), (2, 3))
+  (old_grid, new_grid) = (rows_of("old", old_count), rows_of("new", new_count))
+  how = each(Export.all)
+  scenarios.run(quick_main, autostart: false, () => {
+    allowed = [old_grid, new_grid].map(text => {
+      write_file("grid.csv", text)
+      outputs()
+    })
+
+    expect allowed.all(((result, _)) => result.exit_code == 0)
+    var operation = 1
+    loop {
+      write_file("grid.csv", old_grid)
+      (found, exported) =
+        sim.pause_at_file_operation(operation, 1m, outputs, _ => export(how, new_grid))
+      expect allowed.has(found)
+      if exported is none { break }
+      operation += 1
+    }
   })
 }
