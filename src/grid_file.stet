@@ -18,12 +18,7 @@ pub fn read_chart(grid: Path?, out: Path) -> Chart {
 
   if grid is some(path) {
     if io.is_same_file(path, out) { fail WouldOverwriteGrid {} }
-    reader = io.reader(path)
-    if reader.size() is some(size) and size > buffer_size {
-      if scan_file(io.open(path), size) is some(chart) { return chart }
-    }
-
-    return Chart.parse(reader.read_all())
+    return read_file(io.open(path))
   }
 
   file = io.open_stdin() else return Chart.parse(io.read_stdin())
@@ -31,10 +26,15 @@ pub fn read_chart(grid: Path?, out: Path) -> Chart {
     fail WouldOverwriteGrid {}
   }
 
-  size = file.stat().size
-  if size > buffer_size {
+  read_file(file)
+}
+
+// Another program may be saving the grid. So the size that's scanned is found while the file is
+// being watched, and `read_all` starts again if it changes.
+fn read_file(file: io.File) -> Chart {
+  if file.stat().size > buffer_size {
     scanned = file.fail_if_changed(
-      () => scan_file(file, size)
+      () => scan_file(file, file.size())
     ) catch io.Error { reason: :changed, .. } {
       none
     }
