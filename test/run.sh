@@ -28,6 +28,9 @@ expect_exit 2 "$PROGRAM" - -o grid.csv < grid.csv
 expect_text err 'would overwrite the grid'
 expect_text grid.csv low,high
 
+tail -n +1 grid.csv | expect_exit 2 "$PROGRAM" - -o grid.csv
+expect_text grid.csv low,high
+
 # The grid is safe under any of its names.
 ln grid.csv hard.csv
 ln -s grid.csv soft.csv
