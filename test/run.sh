@@ -24,23 +24,35 @@ expect_text out 'most alike neighbor'
 
 expect_exit 0 "$PROGRAM" - -o out.png < grid.csv
 expect_text out high
-expect_exit 2 "$PROGRAM" - -o grid.csv < grid.csv
-expect_text err 'would overwrite the grid'
-expect_text grid.csv low,high
 
-tail -n +1 grid.csv | expect_exit 2 "$PROGRAM" - -o grid.csv
-expect_text grid.csv low,high
+# However the grid is given, it's safe under any of its names, and a picture can still be saved to
+# a new file, an empty one or an earlier picture.
+printf 'low,high\nhigh,low\n' > original.csv
+cp original.csv mine.csv
+ln mine.csv hard.csv
+ln -s mine.csv soft.csv
+for way in \
+  '"$PROGRAM" mine.csv -o $0' \
+  '"$PROGRAM" - -o $0 < mine.csv' \
+  '"$PROGRAM" /dev/stdin -o $0 < mine.csv' \
+  '"$PROGRAM" - -o $0 <> mine.csv' \
+  '{ read header; "$PROGRAM" - -o $0; } < mine.csv' \
+  'tail -n +2 mine.csv | "$PROGRAM" - -o $0' \
+  'cut -d, -f1 mine.csv | "$PROGRAM" /dev/stdin -o $0'
+do
+  for name in mine.csv hard.csv soft.csv; do
+    expect_exit 2 sh -c "$way" $name
+    expect_text err 'overwrite the grid'
+    cmp mine.csv original.csv
+  done
 
-# The grid is safe under any of its names.
-ln grid.csv hard.csv
-ln -s grid.csv soft.csv
-for name in hard.csv soft.csv; do
-  expect_exit 2 "$PROGRAM" grid.csv -o $name
-  expect_text err 'would overwrite the grid'
-  expect_exit 2 "$PROGRAM" - -o $name < grid.csv
-  expect_text err 'would overwrite the grid'
+  rm -f new.png
+  : > empty.png
+  for name in new.png empty.png new.png /dev/null /dev/stdout; do
+    expect_exit 0 sh -c "$way" $name
+  done
+  cmp new.png empty.png
 done
-expect_text grid.csv low,high
 
 # A large file is read in parts, whether it's named or redirected, and a pipe is read whole.
 expect_same_each_way() {
