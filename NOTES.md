@@ -35,8 +35,9 @@
   character, and is followed by its number in the printed legend, as in `Zurich (#3)`.
 - An outline is a black line between two white ones, and takes three dots from a cell. With
   `--cell` below 11, a region that's one cell wide doesn't show a whole tile.
-- The picture replaces an existing file, but never the grid. It's saved before the legend is
-  printed, so `-o /dev/stdout` gives the PNG and then the text, and a run that can't print the
-  legend fails with the new picture in place.
+- The picture replaces an existing file, but never the grid. A grid that comes through a pipe, or
+  any other stream, could be from any file, so then it replaces only a PNG or an empty file.
+- The picture is saved before the legend is printed, so `-o /dev/stdout` gives the PNG and then the
+  text, and a run that can't print the legend fails with the new picture in place.
 - A picture that a PNG can't hold is refused, and one whose pixels memory couldn't hold all at once
   ends the run with 102, although they're made a band at a time.

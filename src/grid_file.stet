@@ -3,30 +3,41 @@
 import cores
 import io
 import ./chart { Chart, byte_order_mark }
+import ./png
 import ./scanner { Scan, Scanner }
 
 const buffer_size = 1 << 16
 const part_size = 1 << 21
 
-pub type WouldOverwriteGrid {}
+pub table OverwriteError | message: Str {
+  is_grid                | "the picture would overwrite the grid"
+  may_be_grid            | "-o names a file that isn't a PNG, so the picture might overwrite the grid"
+}
 
 // With no path, the grid is standard input. That may be redirected from a file, which can only be
 // read through the handle once it's been opened.
 pub fn read_chart(grid: Path?, out: Path) -> Chart {
-  // This leaves out standard input, whose check is only tested.
   claim if succeeds and grid is some(path) { io.is_same_file(path, out) returned false }
+  claim if succeeds { check_output(out, _) returned _ }
 
-  if grid is some(path) {
-    if io.is_same_file(path, out) { fail WouldOverwriteGrid {} }
-    return read_file(io.open(path))
+  if grid is some(path) and io.is_same_file(path, out) { fail OverwriteError.is_grid }
+  opened = if grid is some(path) { io.open(path) } else { io.open_stdin() }
+  check_output(out, opened?.stat())
+  if opened is some(file) { read_file(file) } else { Chart.parse(io.read_stdin()) }
+}
+
+// A stream may have come from any file, so its picture replaces only one that can't be a grid.
+fn check_output(out: Path, source: io.Stat?) {
+  existing = io.stat(out) else return
+  if source is some(grid) and grid.kind is :file {
+    if existing.is_same_file(grid) { fail OverwriteError.is_grid }
+  } else if existing.kind is :file and existing.size > 0 and not is_png(out) {
+    fail OverwriteError.may_be_grid
   }
+}
 
-  file = io.open_stdin() else return Chart.parse(io.read_stdin())
-  if io.stat(out) is some(existing) and existing.is_same_file(file.stat()) {
-    fail WouldOverwriteGrid {}
-  }
-
-  read_file(file)
+fn is_png(path: Path) -> Bool {
+  io.open(path).read_exact(0, png.signature.size) == png.signature[..]
 }
 
 // Another program may be saving the grid. So the size that's scanned is found while the file is

@@ -120,7 +120,7 @@ fn main_with(patterns: [Pattern]) -> u8 {
       search.SearchError(error) => report_error(1, error.message())
       picture.TooLarge(_) =>
         report_error(2, "the picture is too large for a PNG, so lower --cell or --zoom")
-      grid_file.WouldOverwriteGrid(_) => report_error(2, "the picture would overwrite the grid")
+      grid_file.OverwriteError(error) => report_error(2, error.message)
       io.Error(error) => report_error(2, "{error}")
     }
   }

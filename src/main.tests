@@ -74,6 +74,8 @@ test "a run that's refused leaves the grid and the earlier picture alone" with s
     expect earlier is some(file) and file[1..4] == "PNG".bytes
     expect run_command("grid.csv -o ./grid.csv")
       == refusal(2, "the picture would overwrite the grid")
+    expect run_command("- -o grid.csv", input: grid)
+      == refusal(2, "-o names a file that isn't a PNG, so the picture might overwrite the grid")
     expect run_command("grid.csv -o out.png --order low,low").exit_code == 1
     expect run_command("grid.csv -o out.png --cell 0").exit_code == 2
     expect run_command("grid.csv -o out.png --zoom 2000000000")

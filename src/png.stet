@@ -16,7 +16,7 @@ pub const max_side = (1 << 31) - 1
 
 pub type Scale = Int where 1 <= it <= max_side
 
-const signature: [u8; 8] = [0x89, 'P', 'N', 'G', '\r', '\n', 0x1a, '\n']
+pub const signature: [u8; 8] = [0x89, 'P', 'N', 'G', '\r', '\n', 0x1a, '\n']
 const default_chunk_size = 1 << 20
 
 // These are in bytes of pixels. Each band paints a few rows of its neighbors too.
