@@ -55,3 +55,13 @@ test "so it is if the power fails between two bands" with scenarios {
     scenarios.check_all_or_nothing("")
   })
 }
+
+// Trying again in the other way would put the whole picture in memory.
+test "a large picture whose file can't be started fails there and then"
+    with Fs, Disk, FileInfo, FileControl = FakeDisk.new() {
+  with_small_image(image => {
+    Fs.failing_changes = [0]
+    expect save_in_bands(image) fails io.Error { .. }
+    expect Fs.files.is_empty()
+  })
+}
