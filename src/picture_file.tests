@@ -57,11 +57,22 @@ test "so it is if the power fails between two bands" with scenarios {
 }
 
 // Trying again in the other way would put the whole picture in memory.
-test "a large picture whose file can't be started fails there and then"
+test "a large picture whose file can't be started fails there and then, whatever the reason"
     with Fs, Disk, FileInfo, FileControl = FakeDisk.new() {
+  // This is how a device is refused, and the next test has that.
+  reason = each(system.FsError.all.filter(other => other is not :invalid))
   with_small_image(image => {
-    Fs.failing_changes = [0]
+    Disk.draft.answer_next(:failed(reason))
     expect save_in_bands(image) fails io.Error { .. }
     expect Fs.files.is_empty()
+  })
+}
+
+test "a large picture goes to a device whole"
+    with Fs, Disk, FileInfo, FileControl = FakeDisk.new() {
+  with_small_image(image => {
+    Fs.files["/dev/printer"] = []
+    save("/dev/printer", image, max_whole: 0)
+    expect Fs.files.get("/dev/printer") == png.encode(image, image.bands())
   })
 }
