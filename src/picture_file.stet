@@ -31,7 +31,7 @@ pub fn save(
       out = write_bands(out.take(), image, bands, sync_every)
     }) catch error {
       // A path such as /dev/stdout can only be saved whole.
-      if has_started { fail error }
+      if has_started or error.reason is not :invalid { fail error }
     }
 
     if has_started { return }
