@@ -26,3 +26,7 @@ test "each label has one entry, and nothing overlaps" (labels: List<Text>, chart
     }
   }
 }
+
+test "a caption doesn't say the opposite of its label" {
+  expect entries_for(["=0", "≠0"], [], 100).map(entry => entry.caption) == ["=0", "?0 (#2)"]
+}
