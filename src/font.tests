@@ -34,3 +34,26 @@ test "any text's spelling can be drawn" (text: Text) {
   var bitmap = Bitmap(spelled.size * advance, height)
   write(edit bitmap, 0, 0, spelled)
 }
+
+test "only a letter loses a mark without a sign of it" {
+  for base in 0x20..0x7f {
+    for mark in 0x300..0x370 {
+      spelled = spelling("{char(base)}{char(mark)}")
+      expect if u8(base).is_letter() { spelled == "{char(base)}" } else { spelled.ends_with("?") }
+    }
+  }
+}
+
+test "each character is drawn as itself, a plain letter or dash for one of those, or a question mark" {
+  // No character after these has parts.
+  for code in 0..0x30000 {
+    c = Char.of(u32(code)) else continue
+    spelled = spelling("{c}")
+    expect spelled == unicode.nfc("{c}")
+      or (unicode.is_letter(c) and spelled.size == 1 and unicode.nfd("{c}").starts_with(spelled))
+      or ("‐‑‒–—―−".contains("{c}") and spelled == "-")
+      or (spelled.size > 0 and spelled.bytes.all(byte => byte == '?'))
+  }
+}
+
+fn char(code: Int) -> Char { Char.of(u32(code)) else panic("it isn't a surrogate") }
