@@ -31,8 +31,9 @@
   use up the tiles may be refused although some set would fit.
 - The legend lists ordered labels first, as they were declared, and then the rest as they first
   appear in the grid.
-- The picture's font has only ASCII. Another label loses its accents, gets a `?` for any other
-  character, and is followed by its number in the printed legend, as in `Zurich (#3)`.
+- The picture's font has only ASCII. Another label loses the accents on its letters, gets a `-` for
+  a dash and a `?` for any other character, and is followed by its number in the printed legend, as
+  in `Zurich (#3)`.
 - An outline is a black line between two white ones, and takes three dots from a cell. With
   `--cell` below 11, a region that's one cell wide doesn't show a whole tile.
 - The picture replaces an existing file, but never the grid. A grid that comes through a pipe, or

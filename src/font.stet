@@ -26,16 +26,20 @@ fn read_sheet(text: [u8]) -> List<Tile> {
   })
 }
 
-// Returns the nearest text that the font can draw. It has no accents, and a question mark for each
-// other character that the font lacks.
+// Returns the nearest text that the font can draw. Its letters have no accents, and it has a
+// question mark for each other character that the font lacks.
 pub fn spelling(text: Str) -> Text {
   var spelled = ""
-  for c in unicode.nfd(text).chars {
+  for c in unicode.nfc(text).chars {
     match c {
       ' '..='~' => spelled.push_char(c)
-      '\u{300}'..='\u{36f}' => {}
+      '\u{300}'..='\u{36f}' if spelled.bytes.last() is some(last) and last.is_letter() => {}
       '\u{2010}'..='\u{2015}' | '\u{2212}' => spelled.push('-')
-      else => spelled.push('?')
+      else => {
+        // A mark on anything but a letter changes its meaning, as the stroke in ≠ does.
+        base = unicode.nfd("{c}")[0]
+        spelled.push(if base.is_letter() { base } else { '?' })
+      }
     }
   }
 
