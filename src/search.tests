@@ -77,6 +77,11 @@ test "a short order darkens in steps that can be seen" {
   expect [0, 1, 2, 3].all(i => levels[i] >= levels[i + 1] + 8)
 }
 
+test "an order of 32 isn't bunched at the light end" {
+  levels = patterns_for(numbers(32), [numbers(32)]).map(each => plain.darkness(each.tile))
+  expect levels[16] >= 28
+}
+
 test "the longest order uses every darkness" {
   levels = patterns_for(numbers(63), [numbers(63)]).map(each => plain.darkness(each.tile))
   expect levels == List.filled_by(63, i => i + 1)
