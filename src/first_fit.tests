@@ -18,6 +18,16 @@ fn fits(levels: [Darkness], orders: Orders) -> Bool {
 
 fn catalog_levels() -> List<Darkness> { catalog.patterns.map(each => tile.darkness(each.tile)) }
 
+test "given enough tiles, each order starts out in even steps from the lightest to the darkest" {
+  levels = List.filled_by(2 * 63, i => Darkness(1 + i / 2))
+  (first, second) = (each(2..=63), each(2, 20, 63))
+  choices = assign(levels, chains([first, second])) else panic("it fits")
+  for chain in [choices[..first], choices[first..]] {
+    steps = List.filled_by(chain.size - 1, i => levels[chain[i + 1]] - levels[chain[i]]).sorted()
+    expect steps.sum() == 62 and steps[steps.size - 1] - steps[0] <= 1
+  }
+}
+
 test "an order starts out spread from light to dark" {
   levels = catalog_levels()
   choices = assign(levels, chains([4])) else panic("it fits")

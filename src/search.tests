@@ -82,6 +82,14 @@ test "an order of 32 isn't bunched at the light end" {
   expect levels[16] >= 28
 }
 
+// One more is allowed, since the search may give up a dot to reach a more distinct tile.
+test "an order of any length has hardly more steps of one dot than it must" {
+  count = each(2..=63)
+  levels = patterns_for(numbers(count), [numbers(count)]).map(each => plain.darkness(each.tile))
+  steps = List.filled_by(count - 1, i => levels[i + 1] - levels[i])
+  expect steps.count(dots => dots == 1) <= max(2 * steps.size - 62, 0) + 1
+}
+
 test "the longest order uses every darkness" {
   levels = patterns_for(numbers(63), [numbers(63)]).map(each => plain.darkness(each.tile))
   expect levels == List.filled_by(63, i => i + 1)
