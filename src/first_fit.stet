@@ -13,18 +13,18 @@ pub fn assign(levels: [Darkness], orders: Orders) -> List<Int>? {
   }
 
   // The search is slow to spread out a long order that starts bunched up, so try wide gaps first.
-  longest = orders.headroom.max() else 0
-  for gap in reverse 1..=max(1, catalog.darkest / (longest + 1)) {
-    if assign_with_gap(levels, orders, gap) is some(choices) { return choices }
+  for max_gap in reverse 1..=catalog.darkest {
+    if assign_with_gap(levels, orders, max_gap) is some(choices) { return choices }
   }
 
   none
 }
 
 // Hands out the tiles from lightest to darkest. Of the categories that can take a tile, it goes to
-// the one with the longest run still to come above it.
-fn assign_with_gap(levels: [Darkness], orders: Orders, gap: Int) -> List<Int>? {
-  proved require levels.is_sorted() and gap > 0
+// the one with the longest run still to come above it. A step gets an even share of the darkness
+// that's left for its run, up to `max_gap` dots.
+fn assign_with_gap(levels: [Darkness], orders: Orders, max_gap: Int) -> List<Int>? {
+  proved require levels.is_sorted() and max_gap > 0
   claim if result is some(choices) {
     choices.size == orders.headroom.size and is_valid(choices, levels, orders.steps)
   }
@@ -76,7 +76,8 @@ fn assign_with_gap(levels: [Darkness], orders: Orders, gap: Int) -> List<Int>? {
 
       if step.lighter != category { continue }
       unassigned_below[step.darker] -= 1
-      least_level[step.darker] = level + gap
+      even_gap = (catalog.darkest - level) / (orders.headroom[step.darker] + 1)
+      least_level[step.darker] = level + even_gap.clamp(1, max_gap)
     }
   }
 

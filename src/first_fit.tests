@@ -31,7 +31,7 @@ test "given enough tiles, each order starts out in even steps from the lightest 
 test "an order starts out spread from light to dark" {
   levels = catalog_levels()
   choices = assign(levels, chains([4])) else panic("it fits")
-  expect choices.map(index => levels[index]) == [1, 16, 31, 46]
+  expect choices.map(index => levels[index]) == [1, 21, 42, 63]
 }
 
 test "the catalog can be used up, but no more than that" {

@@ -18,10 +18,10 @@ fn refusal(exit_code: Int, message: Str) -> CommandResult {
 test "it prints a legend, for a file or standard input" with scenarios {
   legend = """
     #  label   tile              dark  family   most alike neighbor
-    1  low     c000000000000000     2  dots     mid (122)
+    1  low     0101000000000000     2  dots     mid (122)
     2  mid     aa55aa55aa55aa55    32  weave    low (122)
-    3  high    3fffffffffffffff    62  dots     mid (122)
-    4  island  5555555555555555    32  stripes  -
+    3  high    fefeffffffffffff    62  dots     mid (122)
+    4  island  ff00ff00ff00ff00    32  stripes  -
 
     """
   with_tool(() => {
