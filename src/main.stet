@@ -42,6 +42,14 @@ type Plan { palette: Palette, legend: Text, scoring_time: Duration, search_time:
 fn plan_fills(chart: Chart, options: Options, patterns: [Pattern]) -> Plan {
   proved require has_no_copies(patterns)
 
+  // The search is given this chart's borders, these patterns' scores and the user's seed.
+  claim before search.choose(from, scores, neighbors, _, seed) {
+    from == patterns
+      and seed == options.seed
+      and (any Chart.neighbors(of) returned found { of == chart and found == neighbors })
+      and any Scores.new(of) returned found { of == patterns and found == scores }
+  }
+
   orders = Orders.parse(chart, options.orders.map(list => list.text()))
   search.check_count(chart.labels.size, patterns.size)
   neighbors = chart.neighbors()
