@@ -18,8 +18,14 @@ pub fn save(
   sync_every: Size = sync_size,
   min_band: Size = png.min_band_size,
 ) {
-  // Both of these replace a file whole or not at all.
-  claim never uses files except [io.save, file_changes.save_by_writer, write_bands]
+  // Both saves replace a file whole or not at all, and a Writer changes only its save's draft.
+  claim never uses files except [
+    io.save,
+    file_changes.save_by_writer,
+    file_changes.Writer.add,
+    file_changes.Writer.rewrite,
+    file_changes.Writer.sync,
+  ]
   claim before io.save(to, _, durable) { to == path and durable }
   claim before file_changes.save_by_writer(to, durable, _) { to == path and durable }
 
