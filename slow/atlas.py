@@ -1,4 +1,4 @@
-# Writes the 60 charts of TICKET.md into a folder, each as NAME.csv with its options in NAME.args.
+# Writes 60 charts for timing into a folder, each as NAME.csv with its options in NAME.args.
 #
 #     python3 slow/atlas.py FOLDER
 import os
