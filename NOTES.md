@@ -1,50 +1,48 @@
 # Notes
 
 ## Open questions about the spec
-- **What is a grid?** Taken to be a CSV file with one label in each cell, as a spreadsheet exports.
-- **Do regions that meet only at a corner touch?** Taken to be no: they have to share a side. A
-  short border counts as much as a long one.
-- **Is a rotated tile a "shifted copy"?** Taken to be no, since level and upright stripes are easy
-  to tell apart. A shift wraps around the tile's edges, as the repeated fill does.
-- **Does "the most different tiles" ask for the best set there is?** Taken to be no. That can't be
-  found in a reasonable time, so the search returns the best set that it meets.
-- **May the scores be worked out when the program is built?** Taken to be no, since the spec has the
-  command compare the pairs, though that takes a millisecond of each run. The list of patterns is
-  generated when it's built.
-- **Must orders that share labels be met whenever some set would fit?** Taken to be no. Tiles are
-  handed out in one pass, so orders that need nearly every tile of some darknesses may be refused,
-  even with only 73 labels. Trying every way could take very long.
-- **Is a blank line in a grid of one column an empty cell?** Taken to be no, so the labels above and
-  below it touch. Otherwise a stray blank line would add a row. A `.` leaves a gap.
-- **Should a run that can't print its legend keep the earlier picture?** Taken to be no: it fails
-  with the whole new picture in place. Printing first would give a legend with no picture whenever
-  the save failed.
-- **How large may a picture be?** Taken to be whatever a PNG can hold, and memory could if its
-  pixels were all there at once. Beyond that memory the run ends with 102, so the limit depends on
-  the machine. A fixed one would allow a plain refusal.
-- **Should labels that only look alike be refused, or marked?** Taken to be no. Two that differ by a
-  tab, a line break or an invisible character print alike, and a label that's spelled `Zurich (#3)`
-  can have the same caption as `Zürich`. Each still has its own tile and its own row.
+- **May a save tidy the key's old rows?** Taken to be yes. They keep their places, labels and tiles,
+  but each tile gets its `0x`, lines end in LF, and blank lines and spaces around a cell go.
+- **Should a label such as `=A1` or `007` be guarded from a spreadsheet?** Taken to be no. It's
+  saved as the grid spells it, since a mark in front would make it another label.
+- **How is a piped grid told from the key?** Its file can't be known, so it's taken to be the key if
+  the key's file holds the same grid. Any other file is saved to only if it's empty or a valid key.
+- **Do runs that share a key take turns at one `-o` too?** Taken to be no. The picture is that of
+  the last to finish, which may not be the last to have saved the key. It still agrees with the key.
 
 ## Rules that must always hold
-1. No two of my categories get patterns that are merely shifted copies of each other.
-2. Categories that I declare as ordered get strictly more dark dots at each step.
+1. No two of my categories, and no two labels in a key, get patterns that are merely shifted copies
+   of each other.
+2. Each order that I give gets strictly more dark dots at each step, drawn or not.
 3. The legend shows exactly the tiles that the picture uses, each beside its own label.
-4. Where two of my regions touch, their fills are as different as the search could make them.
-5. The same grid and options always give me the same picture.
-6. A run that fails never damages my grid or an earlier picture.
+4. Where two of my regions touch, in the main grid or a `--with` grid, their fills are as different
+   as the search could make them around the key's tiles.
+5. The same grids, key and options always give me the same picture, and so does repeating a run.
+6. A run that fails never damages an earlier picture, and no run damages my key or any of my grids.
+7. Once a label has a tile in my key, no run changes or loses it, and every chart drawn with that
+   key shows that tile for that label and no other.
 
 ## Other rules
 - Labels are compared with their case. Spaces around a label don't count, and nor does the way that
   an accent was typed. Separate regions with one label are one category.
-- The grid has no header, its rows have to be the same length, and blank lines are skipped.
+- The grid has no header, its rows have to be the same length, and blank lines are skipped. That's
+  so in a grid of one column too, where it takes a `.` to leave a gap.
+- Regions touch if they share a side, and not just a corner. A short border counts as much as a long
+  one.
+- A shift wraps around the tile's edges. A rotated tile isn't a shifted copy.
+- The pairs of tiles are scored on each run, and not when the program is built.
 - A grid file that changes while it's being read is read again.
-- An order is written as a row of CSV. It needs two or more labels, all in the grid. Orders may
-  share labels, but not form a loop.
+- An order is written as a row of CSV. It needs two or more labels, each in a grid or the key.
+  Orders may share labels, but not form a loop. They aren't saved.
 - No tile is blank or solid, and some darknesses have few tiles, so several very long orders may not
-  fit. Separate orders are refused only if nothing could fit.
-- The legend lists ordered labels first, as they were declared, and then the rest as they first
-  appear in the grid.
+  fit. A single order is refused only if nothing could fit, and so are separate ones if no tile is
+  kept. Others may be refused though a set would fit.
+- An order's new labels are spread over the darkness between its kept ones. If kept tiles contradict
+  it or leave it no room, the run exits with 1 and names the stretch of labels that's at fault.
+- The legend lists the main grid's ordered labels first, as they were declared, and then its others
+  in the key's order, or with no key as they first appear. A most alike neighbor is one that the
+  label touches in the main grid, and of two that tie, the first to appear there.
+- Labels that only look alike aren't refused or marked. Each has its own tile and its own row.
 - The picture's font has only ASCII. Another label loses the accents on its letters, gets a `-` for
   a dash and a `?` for any other character, and is followed by its number in the printed legend, as
   in `Zurich (#3)`.
@@ -55,3 +53,15 @@
 - The picture is saved before the legend is printed, so `-o /dev/stdout` gives the PNG and then the
   text. A named pipe is refused as the picture's file.
 - A run that's killed as it saves may leave a hidden file beside the picture, until the next save.
+- A run that can't print its legend fails with the whole new picture in place.
+- A picture may be as large as a PNG can hold, and memory could if its pixels were all there at once.
+- A key's header is `label,tile`, in lowercase. Spaces around any of its cells don't count, and a
+  file of only blank lines is a new key.
+- Every label of the key and the grids gets a tile of its own, and counts toward the limit of 590.
+  The search also keeps new tiles unlike those of labels that no grid has.
+- A key's new rows follow the old: ordered labels as declared, and then the rest as they first appear
+  in the main grid and then in each `--with` grid. A key that gains nothing isn't written.
+- A refusal saves nothing. The key is saved before the picture, so it keeps what it gained if the
+  picture then can't be saved. If the key can't be saved, the picture is left alone.
+- A run that has something to save exits with 2, and saves nothing, if the key has changed since the
+  run read it.
