@@ -173,11 +173,13 @@ fn parse_row(texts: [Text], edit categories: Map<Text, Category>) -> List<Run> {
 fn cell_for(text: Str, edit categories: Map<Text, Category>) -> Cell {
   label = label_of(text)
   unused = Category(categories.size)
-  if label == "" or label == "." { background } else { categories.get_or_insert(label, unused) + 1 }
+  if is_background(label) { background } else { categories.get_or_insert(label, unused) + 1 }
 }
 
 // Spaces around a label don't count, and nor does the way that its accents were typed.
-fn label_of(text: Str) -> Text { unicode.nfc(unicode.trim(text)) }
+pub fn label_of(text: Str) -> Text { unicode.nfc(unicode.trim(text)) }
+
+pub fn is_background(label: Str) -> Bool { label == "" or label == "." }
 
 pub fn Chart.find(self, text: Str) -> Category? {
   claim (result is not none) == @labels.has(label_of(text))
