@@ -17,6 +17,13 @@ pub spec fn are_apart(choices: [Int], tile_count: Int) -> Bool {
   }
 }
 
+// Each category that has a tile to keep has that one.
+pub spec fn keeps(choices: [Int], kept: [Int?]) -> Bool {
+  choices.size == kept.size and every category in 0..kept.size {
+    kept[category] is none or kept[category] == choices[category]
+  }
+}
+
 // The choices after a category takes a tile. If another had it, the two trade.
 pub spec fn is_after_giving(after: [Int], before: [Int], category: Int, to: Int) -> Bool {
   0 <= category < before.size and after.size == before.size and every each in 0..before.size {

@@ -1,37 +1,90 @@
 // Gives each category its own tile in a way that obeys the orders, for the search to start from.
-import ./assignment { is_valid }
+import ./assignment { is_valid, keeps }
 import ./catalog
 import ./order { Orders, Step }
 import ./tile { Darkness }
 
-// Takes the darkness of each tile, in rising order, and returns the index of each category's tile.
-// It returns none if the tiles run out.
-pub fn assign(levels: [Darkness], orders: Orders) -> List<Int>? {
-  require levels.is_sorted()
-  claim if result is some(choices) {
-    choices.size == orders.headroom.size and is_valid(choices, levels, orders.steps)
+// Some categories of the orders, each a step darker than the last, that it found no tiles for.
+pub data NoRoom { stretch: List<Int> }
+
+// Takes the darkness of each tile, in rising order, and the index of any tile that a category has
+// to keep. Returns the index of each category's tile.
+pub fn assign(levels: [Darkness], orders: Orders, kept: [Int?]) -> List<Int> {
+  require levels.is_sorted(), kept.size == orders.headroom.size
+  claim if succeeds {
+    keeps(result, kept) and is_valid(result, levels, orders.steps)
   }
+
+  var keepers = List<Int?>.filled(levels.size, none)
+  for category, choice in kept {
+    if choice is some(index) { keepers[index] = category }
+  }
+
+  rooms = rooms_for(levels, orders, keepers)
 
   // The search is slow to spread out a long order that starts bunched up, so try wide gaps first.
-  for max_gap in reverse 1..=catalog.darkest {
-    if assign_with_gap(levels, orders, max_gap) is some(choices) { return choices }
+  for max_gap in reverse 2..=catalog.darkest {
+    return assign_with_gap(levels, orders.steps, kept, keepers, rooms, max_gap) catch _ { continue }
   }
 
-  none
+  assign_with_gap(levels, orders.steps, kept, keepers, rooms, 1)
 }
 
-// Hands out the tiles from lightest to darkest. Of the categories that can take a tile, it goes to
-// the one with the longest run still to come above it. A step gets an even share of the darkness
-// that's left for its run, up to `max_gap` dots.
-fn assign_with_gap(levels: [Darkness], orders: Orders, max_gap: Int) -> List<Int>? {
-  proved require levels.is_sorted() and max_gap > 0
-  claim if result is some(choices) {
-    choices.size == orders.headroom.size and is_valid(choices, levels, orders.steps)
+// The darkest level at which a category leaves tiles for those above it. The run that limits it has
+// `step_count` more steps, and ends at the darkness `top`, which is a kept tile's or the darkest.
+type Room { limit: Int, top: Int, step_count: Int }
+
+fn rooms_for(levels: [Darkness], orders: Orders, keepers: [Int?]) -> List<Room> {
+  claim result.size == orders.headroom.size
+
+  var rooms = List<Room?>.filled(orders.headroom.size, none), free_levels = List<Int>()
+  for index, level in levels {
+    if keepers[index] is some(category) {
+      rooms[category] = Room { limit: level, top: level, step_count: 0 }
+    } else {
+      free_levels.push(level)
+    }
   }
 
-  (count, steps) = (orders.headroom.size, orders.steps[..])
+  var just_darker = List.filled(rooms.size, List<Int>())
+  for step in orders.steps { just_darker[step.lighter].push(step.darker) }
+
+  darkest_first = List.filled_by(rooms.size, i => i).sorted_by(each => orders.headroom[each])
+  for category in darkest_first.filter(each => rooms[each] is none) {
+    above = just_darker[category].map(darker => rooms[darker] else panic("darker ones come first"))
+    next = above.min_by(room => room.limit) else beyond_the_darkest
+
+    // If no tile is light enough, the limit is below them all.
+    lighter = free_levels[..free_levels.partition_point(level => level < next.limit)]
+    rooms[category] = Room {
+      limit: lighter.last() else -1,
+      top: next.top,
+      step_count: next.step_count + 1,
+    }
+  }
+
+  rooms.map(room => room else panic("each category was kept or visited"))
+}
+
+const beyond_the_darkest = Room { limit: catalog.darkest + 1, top: catalog.darkest, step_count: -1 }
+
+// Hands out the tiles from lightest to darkest. A kept tile goes to its keeper. Of the categories
+// that can take any other, it goes to the one with the least room above it. A step gets an even
+// share of the darkness that's left for its run, up to `max_gap` dots.
+fn assign_with_gap(
+  levels: [Darkness],
+  steps: [Step],
+  kept: [Int?],
+  keepers: [Int?],
+  rooms: [Room],
+  max_gap: Int,
+) -> List<Int> {
+  proved require levels.is_sorted() and max_gap > 0
+  claim if succeeds { keeps(result, kept) and is_valid(result, levels, steps) }
+
+  count = kept.size
   var waiting = List.filled_by(count, category => category)
-  waiting.sort_by(category => -orders.headroom[category])
+  waiting.sort_by(category => rooms[category].limit)
 
   var choices = List<Int?>.filled(count, none)
   var unassigned_below = List.filled(count, 0), least_level = List.filled(count, 0)
@@ -56,8 +109,16 @@ fn assign_with_gap(levels: [Darkness], orders: Orders, max_gap: Int) -> List<Int
       is_clear_of(choices, step.lighter, levels, least_level.get(step.darker) else 0)
     }
 
-    at = waiting.find_where(each => unassigned_below[each] == 0 and least_level[each] <= level)
-      else continue
+    keeper = keepers[index]
+    at = waiting.find_where(each => {
+      unassigned_below[each] == 0
+        and least_level[each] <= level
+        and if kept[each] is some(own) { own == index } else { keeper is none }
+    }) else {
+      if keeper is some(stuck) { fail no_room_for(stuck, steps, kept, choices) }
+      continue
+    }
+
     category = waiting.remove(at)
     spec counts = unassigned_below
     choices[category] = index
@@ -76,16 +137,30 @@ fn assign_with_gap(levels: [Darkness], orders: Orders, max_gap: Int) -> List<Int
 
       if step.lighter != category { continue }
       unassigned_below[step.darker] -= 1
-      even_gap = (catalog.darkest - level) / (orders.headroom[step.darker] + 1)
+      room = rooms[step.darker]
+      even_gap = min((room.top - level) / (room.step_count + 1), room.limit - level)
       least_level[step.darker] = level + even_gap.clamp(1, max_gap)
     }
   }
 
-  if not waiting.is_empty() { return none }
+  if waiting.last() is some(stuck) { fail no_room_for(stuck, steps, kept, choices) }
 
   // So the panic can't happen.
   prove every category in 0..count { choices[category] is not none }
   choices.map(choice => choice else panic("nobody is waiting"))
+}
+
+// Follows the steps that held a category back, down to a kept tile or the start of an order.
+fn no_room_for(stuck: Int, steps: [Step], kept: [Int?], choices: [Int?]) -> NoRoom {
+  var stretch: List<Int> = [stuck]
+  loop {
+    into = steps.filter(step => step.darker == stretch[0])
+    latest = into.max_by(step => choices[step.lighter] else Int.max_value()) else break
+    stretch.insert(0, latest.lighter)
+    if kept[latest.lighter] is not none { break }
+  }
+
+  NoRoom { stretch }
 }
 
 spec fn is_waiting(choices: [Int?], category: Int) -> Bool {

@@ -1,3 +1,4 @@
+import random
 import ./chart { Chart }
 
 // Makes separate orders of these lengths. One of length 1 is a category that isn't ordered.
@@ -9,8 +10,17 @@ fn chains(lengths: [Int]) -> Orders {
   Orders.parse(Chart.parse(lists.join(",")), lists.filter(list => list.has(',')))
 }
 
+fn assign_all(levels: [Darkness], orders: Orders) -> List<Int> {
+  assign(levels, orders, List<Int?>.filled(orders.headroom.size, none))
+}
+
 fn fits(levels: [Darkness], orders: Orders) -> Bool {
-  choices = assign(levels, orders) else return false
+  fits_around(levels, orders, List<Int?>.filled(orders.headroom.size, none))
+}
+
+fn fits_around(levels: [Darkness], orders: Orders, kept: [Int?]) -> Bool {
+  choices = assign(levels, orders, kept) catch _ { return false }
+  expect every category, choice in kept { choice is none or choice == choices[category] }
   expect choices.size == orders.headroom.size and Set.of(choices).size == choices.size
   expect orders.steps.all(step => levels[choices[step.lighter]] < levels[choices[step.darker]])
   true
@@ -21,7 +31,7 @@ fn catalog_levels() -> List<Darkness> { catalog.patterns.map(each => tile.darkne
 test "given enough tiles, each order starts out in even steps from the lightest to the darkest" {
   levels = List.filled_by(2 * 63, i => Darkness(1 + i / 2))
   (first, second) = (each(2..=63), each(2, 20, 63))
-  choices = assign(levels, chains([first, second])) else panic("it fits")
+  choices = assign_all(levels, chains([first, second]))
   for chain in [choices[..first], choices[first..]] {
     steps = List.filled_by(chain.size - 1, i => levels[chain[i + 1]] - levels[chain[i]]).sorted()
     expect steps.sum() == 62 and steps[steps.size - 1] - steps[0] <= 1
@@ -30,7 +40,7 @@ test "given enough tiles, each order starts out in even steps from the lightest 
 
 test "an order starts out spread from light to dark" {
   levels = catalog_levels()
-  choices = assign(levels, chains([4])) else panic("it fits")
+  choices = assign_all(levels, chains([4]))
   expect choices.map(index => levels[index]) == [1, 21, 42, 63]
 }
 
@@ -50,4 +60,51 @@ test "separate orders are refused only if nothing could fit" (supply: [Few; 5], 
   lengths = extra.map(n => n + 1)
   can_fit = [1, 2, 3].all(k => lengths.sorted().last_items(k).sum() <= supply.sum(n => min(n, k)))
   expect fits(levels, chains(lengths)) == can_fit
+}
+
+// There's one tile of each darkness. The kept ones are given by their darkness, with 0 for none.
+fn darknesses_around(lengths: [Int], kept: [Int]) -> List<Int> {
+  levels = List.filled_by(63, i => Darkness(i + 1))
+  indexes: List<Int?> = kept.map(level => if level == 0 { none } else { level - 1 })
+  assign(levels, chains(lengths), indexes).map(index => index + 1)
+}
+
+test "new labels start out spread over the darkness between kept ones" {
+  expect darknesses_around([9], [0, 0, 11, 0, 0, 0, 51, 0, 0]) == [1, 6, 11, 21, 31, 41, 51, 57, 63]
+}
+
+test "a tight stretch doesn't bunch up the rest of its order" {
+  expect darknesses_around([6, 1, 1, 1], [1, 0, 0, 7, 0, 0, 4, 5, 6])
+    == [1, 2, 3, 7, 35, 63, 4, 5, 6]
+}
+
+test "a refusal has just the stretch of the order that's at fault" {
+  expect darknesses_around([4], [5, 40, 30, 50]) fails NoRoom { stretch: [1, 2] }
+  expect darknesses_around([6], [0, 10, 0, 0, 12, 0]) fails NoRoom { stretch: [1, 2, 3, 4] }
+  expect darknesses_around([3], [0, 63, 0]) fails NoRoom { stretch: [1, 2] }
+  expect darknesses_around([3], [0, 1, 0]) fails NoRoom { stretch: [0, 1] }
+  expect darknesses_around([3, 1], [10, 0, 12, 11]) fails NoRoom { stretch: [0, 1, 2] }
+}
+
+// Tries every tile for each label of the order in turn.
+fn can_finish(levels: [Darkness], kept: [Int?], order: [Int], below: Int) -> Bool {
+  category = order.first() else return true
+  List.filled_by(levels.size, index => index).any(index => {
+    is_open = if kept[category] is some(own) { own == index } else { not kept.has(index) }
+    is_open and levels[index] > below and can_finish(levels, kept, order[1..], levels[index])
+  })
+}
+
+test "around kept tiles, a single order is refused only if nothing could fit" (seed: u16) {
+  var rng = random.new(seed)
+  for _ in 0..30 {
+    levels = List.filled_by(rng.between(2, 12), _ => Darkness(7 * rng.between(1, 9))).sorted()
+    labels = List.filled_by(rng.between(2, levels.size), i => i)
+    order = rng.sample(labels, rng.between(2, min(labels.size, 6)))
+    tiles = rng.sample(List.filled_by(levels.size, i => i), labels.size)
+    kept: List<Int?> = tiles.map(index => if rng.chance(0.3) { index } else { none })
+    [grid, list] = [labels, order].map(row => row.map(label => "{label}").join(",")) else return
+    expect fits_around(levels, Orders.parse(Chart.parse(grid), [list]), kept)
+      == can_finish(levels, kept, order, 0)
+  }
 }

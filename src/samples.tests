@@ -60,7 +60,14 @@ pub fn Sample.plain_problem(self) -> plain_search.Problem {
 }
 
 pub fn Sample.start(self) -> List<TileIndex> {
-  choices = first_fit.assign(@levels(), @orders) else panic("there are plenty of tiles")
+  choices = first_fit.assign(
+    @levels(),
+    @orders,
+    List<Int?>.filled(@chart.labels.size, none),
+  ) catch _ {
+    panic("there are plenty of tiles")
+  }
+
   choices.map(index => TileIndex(index))
 }
 

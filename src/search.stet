@@ -60,7 +60,10 @@ pub fn choose(
 
   check_count(neighbors.size, patterns.size)
   levels = patterns.map(pattern => tile.darkness(pattern.tile))
-  start = first_fit.assign(levels, orders) else fail SearchError.orders_too_long
+  start = first_fit.assign(levels, orders, List<Int?>.filled(neighbors.size, none)) catch _ {
+    fail SearchError.orders_too_long
+  }
+
   problem = Problem(levels, scores, neighbors, orders.steps)
   choices = improve(problem, start.map(index => TileIndex(index)), seed, round_count(start.size))
 
