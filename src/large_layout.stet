@@ -225,7 +225,7 @@ inline fn LargeLayout.local_cost_at(
   to: TileIndex,
 ) -> Int? {
   claim if result is not none {
-    to < problem.darknesses.size and problem.keeps_steps(@now.choices, category, to)
+    to < problem.darknesses.size and problem.can_move(@now.choices, category, to)
   }
 
   cost = try problem.steps_cost(category, to, other => @now.choices[other])

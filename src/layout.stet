@@ -20,7 +20,7 @@ pub trait Layout {
   spec is_sound(self, problem: Problem) -> Bool
   spec is_sound_snapshot(snapshot: Self.Snapshot, problem: Problem) -> Bool
 
-  // The choices are each category's tile. They have to be different, and to obey the orders.
+  // The choices are each category's tile. They have to be ones that the problem allows.
   start(problem: Problem, choices: [TileIndex]) -> Self
     claim if problem.allows(choices) { result.is_sound(problem) }
 
@@ -32,7 +32,8 @@ pub trait Layout {
   // This is less what it cost at the start.
   cost(self) -> Int
 
-  // Returns what `give` would add to the cost, or none if it would break an order.
+  // Returns what `give` would add to the cost, or none if it would break an order or move a kept
+  // tile.
   price(self, problem: Problem, category: Category, to: TileIndex) -> Int?
     claim if @is_sound(problem)
         and category < problem.partners.size

@@ -35,10 +35,12 @@ test "each price and running cost agrees with adding up every pair" (
   cells: Cells,
   ordered_count: Few,
   changes: List<(u8, u8)>,
+  seed: u8,
 ) {
-  sample = Sample(cells, ordered_count)
-  expect_plain_prices<SmallLayout>(sample, sample.problem(), changes)
-  expect_plain_prices<LargeLayout>(sample, sample.problem(may_be_small: false), changes)
+  for sample in [Sample(cells, ordered_count), Sample(cells, ordered_count).keeping(50, seed)] {
+    expect_plain_prices<SmallLayout>(sample, sample.problem(), changes)
+    expect_plain_prices<LargeLayout>(sample, sample.problem(may_be_small: false), changes)
+  }
 }
 
 // The layouts start with the most alike tiles that there are, so totals are cut off and wrap.

@@ -8,6 +8,7 @@ import system
 import ./catalog { Pattern }
 import ./chart { Chart }
 import ./difference { Scores }
+import ./first_fit
 import ./grid_file
 import ./order { Orders }
 import ./palette { Palette, catalog_has_no_copies, has_no_copies }
@@ -43,7 +44,7 @@ fn plan_fills(chart: Chart, options: Options, patterns: [Pattern]) -> Plan {
   proved require has_no_copies(patterns)
 
   // The search is given this chart's borders, these patterns' scores and the user's seed.
-  claim before search.choose(from, scores, neighbors, _, seed) {
+  claim before search.choose(from, scores, neighbors, _, _, seed) {
     from == patterns
       and seed == options.seed
       and (any Chart.neighbors(of) returned found { of == chart and found == neighbors })
@@ -57,7 +58,13 @@ fn plan_fills(chart: Chart, options: Options, patterns: [Pattern]) -> Plan {
   started = Clock.monotonic()
   scores = Scores(patterns)
   scored = Clock.monotonic()
-  palette = search.choose(patterns, scores, neighbors, orders, options.seed)
+  kept = List<u64?>.filled(chart.labels.size, none)
+  palette = search.choose(
+    patterns, scores, neighbors, orders, kept, options.seed,
+  ) catch first_fit.NoRoom(_) {
+    panic("no tile is kept")
+  }
+
   searched = Clock.monotonic()
 
   legend = report.legend(chart.labels, neighbors, palette, scores)

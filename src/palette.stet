@@ -45,6 +45,13 @@ pub fn Palette.checked(patterns: [Pattern], steps: [Step]) -> Palette? {
 
 pub fn Palette.tile(self, category: Category) -> Tile { @patterns[category].tile }
 
+// Whether each category that had a tile to keep has that one.
+pub fn Palette.keeps(self, kept: [Tile?]) -> Bool {
+  kept.size == @patterns.size and every category in 0..kept.size {
+    kept[category] is none or kept[category] == @patterns[category].tile
+  }
+}
+
 // The ordered categories come first, as they were declared, and then the rest.
 pub fn Palette.legend_order(self) -> List<Category> {
   // Each category is listed just once.

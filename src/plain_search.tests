@@ -23,6 +23,7 @@ pub type Problem {
   touches: List<List<Bool>>,
   just_lighter: List<List<Category>>,
   just_darker: List<List<Category>>,
+  is_kept: List<Bool>,
 }
 
 pub fn Problem.new(
@@ -30,6 +31,7 @@ pub fn Problem.new(
   scores: Scores,
   take neighbors: List<List<Category>>,
   steps: [Step],
+  take is_kept: List<Bool>,
 ) -> Problem {
   require scores.tile_count() == levels.size
 
@@ -50,7 +52,7 @@ pub fn Problem.new(
 
   step_costs =
     List.filled_by(tile.dot_count + 1, dots => touching_weight * penalty(score_per_dot * dots))
-  Problem { levels, penalties, step_costs, neighbors, touches, just_lighter, just_darker }
+  Problem { levels, penalties, step_costs, neighbors, touches, just_lighter, just_darker, is_kept }
 }
 
 pub type Layout {
@@ -78,7 +80,8 @@ pub fn Layout.new(problem: Problem, choices: [Int]) -> Layout {
   Layout { problem, choices, cost: 0, owners, crowding, pressure }
 }
 
-// Returns what `give` would add to the cost, or none if it would break an order.
+// Returns what `give` would add to the cost, or none if it would break an order or move a kept
+// tile.
 pub fn Layout.price(self, category: Category, to: Int) -> Int? {
   from = @choices[category]
   between = @problem.penalties[from][to]
@@ -93,6 +96,7 @@ pub fn Layout.price(self, category: Category, to: Int) -> Int? {
 
 // The change in a category's borders and steps, if it alone moves from one tile to another.
 fn Layout.own_price(self, category: Category, from: Int, to: Int) -> Int? {
+  if @problem.is_kept[category] and to != from { return none }
   (old_level, new_level) = (@problem.levels[from], @problem.levels[to])
   var price = touching_weight * (@pressure[category][to] - @pressure[category][from])
   for lighter in @problem.just_lighter[category] {
@@ -166,9 +170,10 @@ pub fn improve(problem: Problem, start: [Int], seed: Int, rounds: Int) -> List<I
   var rng = random.new(seed), layout = Layout(problem, start)
   settle(edit layout)
   var best = layout.snapshot()
+  rest = List.filled_by(start.size, i => Category(i)).filter(each => not problem.is_kept[each])
   for _ in 0..rounds {
     for _ in 0..rng.between(1, 4) {
-      (category, to) = (Category(rng.below(start.size)), rng.below(problem.levels.size))
+      (category, to) = (rest[rng.below(rest.size)], rng.below(problem.levels.size))
       if layout.price(category, to) is not none { layout.give(category, to) }
     }
 

@@ -6,7 +6,7 @@
 import masks
 import parallel
 import cpu/simd512
-import ./assignment { is_after_giving, is_valid }
+import ./assignment { is_after_giving, is_valid, keeps }
 import ./chart { Category }
 import ./difference { ScoreRow, Scores, TileIndex, block_count, block_size, padded_count }
 import ./order { Step }
@@ -81,6 +81,9 @@ pub type Problem {
   pub readonly just_lighter: List<List<Category>>,
   pub readonly just_darker: List<List<Category>>,
 
+  pub readonly kept: List<Int?>,         // for each category, any tile that it has to keep
+  pub readonly movable: List<Category>,  // the ones that have none
+
   pub readonly shift: Shift,
   rough_pairs: List<Box<Rough>>,  // for each tile, its penalty with every other
 
@@ -90,7 +93,8 @@ pub type Problem {
 }
   claim @darknesses.size == @scores.tile_count() <= padded_count
   claim every index, darkness in @darknesses { @levels[index] == darkness }
-  claim @just_lighter.size == @just_darker.size == @partners.size
+  claim @just_lighter.size == @just_darker.size == @partners.size == @kept.size
+  claim every category in @movable { category < @partners.size }
   claim every step in @steps { is_listed(step, @just_lighter, @just_darker) }
 
 spec fn is_listed(
@@ -105,28 +109,35 @@ spec fn is_listed(
 }
 
 pub spec fn Problem.allows(self, choices: [Int]) -> Bool {
-  choices.size == @partners.size and is_valid(choices, @darknesses, @steps)
+  choices.size == @partners.size
+    and keeps(choices, @kept)
+    and is_valid(choices, @darknesses, @steps)
 }
 
 pub spec fn Problem.is_lighter(self, one: Int, other: Int) -> Bool {
   0 <= one < padded_count and 0 <= other < padded_count and @levels[one] < @levels[other]
 }
 
-// Whether a category's steps would hold if it alone moved to this tile.
-pub spec fn Problem.keeps_steps(self, choices: [Int], category: Int, to: Int) -> Bool {
-  every step in @steps {
+// Whether the category has no other tile to keep.
+pub spec fn Problem.may_have(self, category: Int, index: Int) -> Bool {
+  0 <= category < @kept.size and (@kept[category] is none or @kept[category] == index)
+}
+
+// Whether a category may have this tile, and its steps would hold if it alone moved there.
+pub spec fn Problem.can_move(self, choices: [Int], category: Int, to: Int) -> Bool {
+  @may_have(category, to) and every step in @steps {
     (step.darker != category or @is_lighter(choices.get(step.lighter) else -1, to))
       and (step.lighter != category or @is_lighter(to, choices.get(step.darker) else -1))
   }
 }
 
-// The same, and so would those of a category that it traded with.
+// The same, for it and for any category that it would trade with.
 pub spec fn Problem.can_give(self, choices: [Int], category: Int, to: Int) -> Bool {
   0 <= category < choices.size
     and 0 <= to < @darknesses.size
-    and @keeps_steps(choices, category, to)
+    and @can_move(choices, category, to)
     and every other in 0..choices.size {
-      choices[other] != to or @keeps_steps(choices, other, choices[category])
+      choices[other] != to or @can_move(choices, other, choices[category])
     }
 }
 
@@ -149,13 +160,16 @@ pub fn Problem.new(
   scores: Scores,
   neighbors: [List<Category>],
   steps: [Step],
+  kept: [Int?],
   may_be_small: Bool = true,
 ) -> Problem {
   require scores.tile_count() == levels.size,
+    kept.size == neighbors.size,
     levels.is_sorted(),
     levels.all(level => level < level_count)
   claim result.darknesses == levels
     and result.steps == steps
+    and result.kept == kept
     and result.partners.size == neighbors.size
 
   count = neighbors.size
@@ -207,6 +221,8 @@ pub fn Problem.new(
     are_partners,
     just_lighter,
     just_darker,
+    kept,
+    movable: everyone.filter(category => kept[category] is none),
     shift,
     rough_pairs,
     darknesses: proof_only(levels),
@@ -271,7 +287,7 @@ pub fn Problem.is_ordered(self, category: Category) -> Bool {
 }
 
 // What a category's steps would cost if it alone moved to this tile, or none if that would break
-// one.
+// one or give up a kept tile.
 pub inline fn Problem.steps_cost(
   self,
   category: Category,
@@ -279,11 +295,13 @@ pub inline fn Problem.steps_cost(
   tile_of: fn(Category) -> Int,
 ) -> Int? {
   claim if result is not none {
-    every step in @steps {
+    @may_have(category, to) and every step in @steps {
       (step.darker != category or @is_lighter(tile_of(step.lighter), to))
         and (step.lighter != category or @is_lighter(to, tile_of(step.darker)))
     }
   }
+
+  if @kept[category] is some(own) and own != to { return none }
 
   var cost = 0
   for lighter in @just_lighter[category] {

@@ -13,18 +13,33 @@ import ./tile { Tile }
 pub type Label = a | b | c | d
 pub type Cells = [[Label; 3]; 2]
 
-pub data Sample { tiles: List<Tile>, scores: Scores, chart: Chart, orders: Orders }
+pub data Sample {
+  tiles: List<Tile>,
+  scores: Scores,
+  chart: Chart,
+  orders: Orders,
+  kept: List<Int?>,
+}
+
+fn Sample.of(patterns: [catalog.Pattern], take chart: Chart, lists: [Text]) -> Sample {
+  Sample {
+    tiles: patterns.map(pattern => pattern.tile),
+    scores: Scores(patterns),
+    orders: Orders.parse(chart, lists),
+    kept: List<Int?>.filled(chart.labels.size, none),
+    chart,
+  }
+}
 
 // It has 11 of the catalog's tiles, so that categories often want the same one. The first
 // `ordered_count` labels to appear are an order, from the last of them to the first.
 pub fn Sample.new(cells: Cells, ordered_count: Int) -> Sample {
   all_patterns = catalog.patterns
   patterns = List.filled_by(11, i => all_patterns[55 * i + 20])
-  tiles = patterns.map(pattern => pattern.tile)
   chart = Chart.parse(cells.map(row => row.map(label => label.name).join(",")).join("\n"))
   ordered = chart.labels.first_items(ordered_count).reversed()
   lists: List<Text> = if ordered.size < 2 { [] } else { [ordered.join(",")] }
-  Sample { tiles, scores: Scores(patterns), orders: Orders.parse(chart, lists), chart }
+  Sample.of(patterns, chart, lists)
 }
 
 // A chart of up to `count` labels, of which about `percent` in 100 pairs touch. It has up to three
@@ -45,26 +60,35 @@ pub fn Sample.scattered(count: Int, percent: Int, stride: Int, seed: Int) -> Sam
 
   chart = Chart.parse(grid)
   patterns = List.filled_by(catalog.patterns.size / stride, i => catalog.patterns[stride * i])
-  tiles = patterns.map(pattern => pattern.tile)
-  Sample { tiles, scores: Scores(patterns), orders: Orders.parse(chart, lists), chart }
+  Sample.of(patterns, chart, lists)
+}
+
+// The same chart, with a tile to keep for about `percent` in 100 labels, but never for all.
+pub fn Sample.keeping(take self, percent: Int, seed: Int) -> Sample {
+  var rng = random.new(seed)
+  @kept = @shuffled(seed).map(index => if rng.below(100) < percent { Int(index) } else { none })
+  @kept[rng.below(@kept.size)] = none
+  self
 }
 
 fn Sample.levels(self) -> List<tile.Darkness> { @tiles.map(each => tile.darkness(each)) }
 
 pub fn Sample.problem(self, may_be_small: Bool = true) -> Problem {
-  Problem(@levels(), @scores, @chart.neighbors(), @orders.steps, may_be_small)
+  Problem(@levels(), @scores, @chart.neighbors(), @orders.steps, @kept, may_be_small)
 }
 
 pub fn Sample.plain_problem(self) -> plain_search.Problem {
-  plain_search.Problem(@levels(), @scores, @chart.neighbors(), @orders.steps)
+  plain_search.Problem(
+    @levels(),
+    @scores,
+    @chart.neighbors(),
+    @orders.steps,
+    @kept.map(own => own is not none),
+  )
 }
 
 pub fn Sample.start(self) -> List<TileIndex> {
-  choices = first_fit.assign(
-    @levels(),
-    @orders,
-    List<Int?>.filled(@chart.labels.size, none),
-  ) catch _ {
+  choices = first_fit.assign(@levels(), @orders, @kept) catch _ {
     panic("there are plenty of tiles")
   }
 
@@ -80,7 +104,8 @@ pub fn Sample.shuffled(self, seed: Int) -> List<TileIndex> {
     (category, to) = (rng.below(choices.size), rng.below(levels.size))
     if choices.find(to) is some(other) { changed[other] = choices[category] }
     changed[category] = to
-    if steps.all(step => levels[changed[step.lighter]] < levels[changed[step.darker]]) {
+    if @keeps(changed)
+        and steps.all(step => levels[changed[step.lighter]] < levels[changed[step.darker]]) {
       choices = changed
     }
   }
@@ -88,9 +113,14 @@ pub fn Sample.shuffled(self, seed: Int) -> List<TileIndex> {
   choices
 }
 
-// Adds up the cost a pair at a time. It's none if the choices share a tile or break an order.
+fn Sample.keeps(self, choices: [TileIndex]) -> Bool {
+  every category, own in @kept { own is none or own == choices[category] }
+}
+
+// Adds up the cost a pair at a time. It's none if the choices share a tile, break an order or move
+// a kept tile.
 pub fn Sample.plain_cost(self, choices: [TileIndex]) -> Int? {
-  if Set.of(choices).size < choices.size { return none }
+  if Set.of(choices).size < choices.size or not @keeps(choices) { return none }
   neighbors = @chart.neighbors()
   var cost = 0
   for i, first in choices {

@@ -12,12 +12,12 @@ import ./palette { Palette }
 import ./problem { Problem }
 import ./rounds
 import ./small_layout { SmallLayout }
-import ./tile
+import ./tile { Tile }
 
 // A small chart needs few rounds, and a large one's rounds are slow. A limit on time in place of
 // this would make the picture depend on the machine.
-fn round_count(category_count: Int) -> Int {
-  min(100 * category_count.pow(2), 20_000 / category_count)
+fn round_count(movable_count: Int) -> Int {
+  if movable_count == 0 { 0 } else { min(100 * movable_count.pow(2), 20_000 / movable_count) }
 }
 
 // Up to this many categories get a random tile at the start of each round.
@@ -43,16 +43,19 @@ pub fn check_count(category_count: Int, pattern_count: Int) {
   }
 }
 
-// The patterns have to run from light to dark, and the scores have to be theirs.
+// The patterns have to run from light to dark, and the scores have to be theirs. A category may
+// have one of their tiles to keep, and if any does, orders that don't fit fail with
+// `first_fit.NoRoom`.
 pub fn choose(
   patterns: [Pattern],
   scores: Scores,
   neighbors: [List<Category>],
   orders: Orders,
+  kept: [Tile?],
   seed: Int,
 ) -> Palette {
   proved require palette.has_no_copies(patterns) and orders.headroom.size == neighbors.size
-  claim if succeeds { result.steps == orders.steps }
+  claim if succeeds { result.steps == orders.steps and result.keeps(kept) }
 
   // A limit on time, or a fresh seed, would give another picture each time.
   claim never uses Clock
@@ -60,16 +63,25 @@ pub fn choose(
 
   check_count(neighbors.size, patterns.size)
   levels = patterns.map(pattern => tile.darkness(pattern.tile))
-  start = first_fit.assign(levels, orders, List<Int?>.filled(neighbors.size, none)) catch _ {
-    fail SearchError.orders_too_long
+  kept_indexes = kept.map(own => own.map(wanted => index_of(wanted, patterns)))
+  start = first_fit.assign(levels, orders, kept_indexes) catch no_room {
+    if kept.all(own => own is none) { fail SearchError.orders_too_long }
+    fail no_room
   }
 
-  problem = Problem(levels, scores, neighbors, orders.steps)
-  choices = improve(problem, start.map(index => TileIndex(index)), seed, round_count(start.size))
+  problem = Problem(levels, scores, neighbors, orders.steps, kept_indexes)
+  choices =
+    improve(problem, start.map(index => TileIndex(index)), seed, round_count(problem.movable.size))
 
   // Each part of the search is proved to keep its choices valid, but see `rounds.is_sound_agenda`.
-  palette_for(choices, patterns, orders.steps)
+  chosen = palette_for(choices, patterns, orders.steps)
     else panic("the search keeps tiles apart and in order")
+  if not chosen.keeps(kept) { panic("the search leaves kept tiles alone") }
+  chosen
+}
+
+fn index_of(wanted: Tile, patterns: [Pattern]) -> Int {
+  patterns.find_where(pattern => pattern.tile == wanted) else panic("a kept tile is a pattern's")
 }
 
 fn palette_for(choices: [TileIndex], patterns: [Pattern], steps: [Step]) -> Palette? {
@@ -95,7 +107,7 @@ fn palette_for(choices: [TileIndex], patterns: [Pattern], steps: [Step]) -> Pale
 fn improve(problem: Problem, start: [TileIndex], seed: Int, count: Int) -> List<TileIndex> {
   proved require problem.allows(start)
 
-  shakes = draw_shakes(start.size, problem.scores.tile_count(), seed, count)
+  shakes = draw_shakes(problem.movable, problem.scores.tile_count(), seed, count)
   if problem.is_small {
     improve_by<SmallLayout>(problem, start, shakes)
   } else {
@@ -140,34 +152,35 @@ fn play<L: Layout>(problem: Problem, edit layout: L, home: L.Snapshot, shake: Sh
 type Shake { count: u8, changes: [(u16, u16); max_shaken] }
 
 // They don't depend on the layout, so they can all be drawn before the search.
-fn draw_shakes(category_count: Int, tile_count: Int, seed: Int, count: Int) -> List<Shake> {
+fn draw_shakes(movable: [Category], tile_count: Int, seed: Int, count: Int) -> List<Shake> {
   var rng = random.new(seed)
   List.filled_by(count, _ => {
     var shake = Shake { count: u8(rng.between(1, max_shaken)), changes: [(0, 0); max_shaken] }
     for i in 0..shake.count {
-      shake.changes[i] = (u16(rng.below(category_count)), u16(rng.below(tile_count)))
+      shake.changes[i] = (u16(movable[rng.below(movable.size)]), u16(rng.below(tile_count)))
     }
 
     shake
   })
 }
 
-// Gives each category its best tile in turn, until none has a better one. That's known to be so for
-// the layout at `home`, where a round often ends up.
+// Gives each movable category its best tile in turn, until none has a better one. That's known to
+// be so for the layout at `home`, where a round often ends up.
 simd fn settle<L: Layout>(problem: Problem, edit layout: L, home: read L.Snapshot?) {
   claim if (old layout).is_sound(problem) { layout.is_sound(problem) }
 
-  count = problem.partners.size
-  var category = 0, unchanged = 0
+  count = problem.movable.size
+  var turn = 0, unchanged = 0
   while unchanged < count {
     if home is some(settled) and layout.is_at(settled) { return }
-    if layout.best_change(problem, Category(category)) is some(change) {
-      layout.give(problem, Category(category), change.to, change.price)
+    category = problem.movable[turn]
+    if layout.best_change(problem, category) is some(change) {
+      layout.give(problem, category, change.to, change.price)
       unchanged = 0
     } else {
       unchanged += 1
     }
 
-    category = if category + 1 == count { 0 } else { category + 1 }
+    turn = if turn + 1 == count { 0 } else { turn + 1 }
   }
 }

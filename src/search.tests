@@ -3,26 +3,36 @@ import ./plain
 import ./plain_search
 import ./samples { Cells, Sample }
 
-fn patterns_for(grid: Str, lists: [Text], seed: Int = 0) -> List<Pattern> {
+// The first labels may have tiles to keep.
+fn patterns_for(grid: Str, lists: [Text], seed: Int = 0, first: [Tile?] = []) -> List<Pattern> {
   chart = Chart.parse(grid)
+  kept = first + List<Tile?>.filled(chart.labels.size - first.size, none)
   patterns = catalog.patterns
   scores = Scores(patterns)
-  choose(patterns, scores, chart.neighbors(), Orders.parse(chart, lists), seed).patterns
+  choose(patterns, scores, chart.neighbors(), Orders.parse(chart, lists), kept, seed).patterns
 }
 
 fn numbers(count: Int) -> Text { List.filled_by(count, i => "{i}").join(",") }
 
 type Few = Int where 0 <= it <= 4
 
-test "on a small chart it finds the best of all assignments" (cells: Cells, ordered_count: Few) {
-  sample = Sample(cells, ordered_count)
+fn expect_best_choices(sample: Sample) {
   count = sample.chart.labels.size
   all_costs = List.filled_by(11.pow(count), code => code).filter_map(code => {
     sample.plain_cost(List.filled_by(count, i => TileIndex(code / 11.pow(i) % 11)))
   })
 
-  choices = improve(sample.problem(), sample.start(), 0, round_count(count))
+  problem = sample.problem()
+  choices = improve(problem, sample.start(), 0, round_count(problem.movable.size))
   expect sample.plain_cost(choices) == all_costs.min()
+}
+
+test "on a small chart it finds the best of all assignments" (cells: Cells, ordered_count: Few) {
+  expect_best_choices(Sample(cells, ordered_count))
+}
+
+test "and the best of all that keep some tiles" (cells: Cells, ordered_count: Few, seed: u8) {
+  expect_best_choices(Sample(cells, ordered_count).keeping(60, seed))
 }
 
 fn expect_plain_choices(sample: Sample, seed: Int, rounds: Int) {
@@ -36,6 +46,22 @@ type Percent = Int where 0 <= it <= 100
 
 test "it chooses what the plain search does" (count: Count, percent: Percent, seed: u8) {
   expect_plain_choices(Sample.scattered(count, percent, 1 + seed % 8, seed), seed, 400 / count)
+}
+
+test "it chooses what the plain search does around kept tiles" (
+  count: Count,
+  percent: Percent,
+  kept: Percent,
+  seed: u8,
+) {
+  sample = Sample.scattered(count, percent, 1 + seed % 8, seed).keeping(kept, seed)
+  expect_plain_choices(sample, seed, 400 / count)
+}
+
+test "it chooses what the plain search does around a large key" {
+  set_time_limit(120s)
+  (count, percent, kept) = each((150, 4, 50), (80, 85, 50), (590, 1, 95), (300, 60, 90))
+  expect_plain_choices(Sample.scattered(count, percent, 1, 1).keeping(kept, 1), 1, 5)
 }
 
 test "it chooses what the plain search does on a large chart" {
@@ -98,6 +124,26 @@ test "the longest order uses every darkness" {
 test "a chart that needs more patterns than there are is refused" {
   expect patterns_for(numbers(591), []) fails SearchError.too_many_categories(591, 590)
   expect patterns_for(numbers(64), [numbers(64)]) fails SearchError.orders_too_long
+}
+
+test "a chart whose tiles are all kept gets just those, whatever the seed" {
+  patterns = catalog.patterns[..each(1, 16, 17, 590)].reversed()
+  kept: List<Tile?> = patterns.map(pattern => pattern.tile)
+  expect patterns_for(numbers(kept.size), [], each(0, 7), kept) == patterns
+}
+
+test "an order's new labels end up spread between its kept ones" {
+  count = each(1..=39)
+  ends: List<Tile?> = [12, 52].map(level => {
+    catalog.patterns.first_where(pattern => plain.darkness(pattern.tile) == level)?.tile
+  })
+
+  between = numbers(count)
+  patterns = patterns_for("low,high,{between}", ["low,{between},high"], first: ends)
+  levels = [12] + patterns[2..].map(each => plain.darkness(each.tile)) + [52]
+  steps = List.filled_by(count + 1, i => levels[i + 1] - levels[i])
+  expect steps.all(dots => 2 * dots >= 40 / steps.size)
+  expect steps.count(dots => dots == 1) <= max(2 * steps.size - 40, 0) + 1
 }
 
 test "a seed repeats its answer" {

@@ -33,7 +33,7 @@ pub type SmallLayout {
   // These stay the same.
   weights: [Lanes; max_few],         // what each pair's penalty is multiplied by
   others: [[u8; max_few]; max_few],  // for each category, its neighbors and then all the rest
-  ordered: u16,                      // a bit for each category that's in an order
+  restricted: u16,                   // a bit for each category that's in an order or is kept
 
   // For a trade between c and o, `signs[c][k][o]` is 1 if k touches only c, and -1 if only o.
   signs: List<[Lanes; max_few]>,
@@ -48,18 +48,20 @@ spec fn are_taken(taken: Rough, choices: [Int], tile_count: Int) -> Bool {
   }
 }
 
-// Whether each of the first few categories has its bit if it's in a step.
-spec fn are_ordered(ordered: u16, count: Int, problem: Problem) -> Bool {
+// Whether each of the first few categories has its bit if it's in a step or is kept.
+spec fn are_restricted(restricted: u16, count: Int, problem: Problem) -> Bool {
   count <= max_few and every category in 0..count {
-    (ordered >> category) & 1 == 1
-      or every step in problem.steps { step.lighter != category and step.darker != category }
+    (restricted >> category) & 1 == 1
+      or (category < problem.kept.size
+        and problem.kept[category] is none
+        and every step in problem.steps { step.lighter != category and step.darker != category })
   }
 }
 
 spec fn SmallLayout.is_valid(self, problem: Problem) -> Bool {
   problem.allows(@chosen())
     and are_taken(@taken, @chosen(), problem.darknesses.size)
-    and are_ordered(@ordered, @count, problem)
+    and are_restricted(@restricted, @count, problem)
 }
 
 spec fn SmallLayout.stays_allowed(
@@ -114,11 +116,11 @@ pub SmallLayout is Layout {
 
   inline fn best_change(edit self, problem: Problem, category: Category) -> Change? {
     var best = Change {}
-    if @is_ordered(category) {
+    if @is_restricted(category) {
       @try_in_order(problem, category, edit best)
     } else {
       @try_free_tiles<block_count>(problem, category, 0, @held(problem, category), none, edit best)
-      @try_trades(problem, category, @promising_trades(category, best) | @ordered, edit best)
+      @try_trades(problem, category, @promising_trades(category, best) | @restricted, edit best)
     }
 
     best.if_any()
@@ -156,7 +158,7 @@ fn SmallLayout.new(problem: Problem, choices: [TileIndex]) -> SmallLayout {
     taken: [0; padded_count],
     weights: blank,
     others: [[0; max_few]; max_few],
-    ordered: 0,
+    restricted: 0,
     signs: List.filled(count, blank),
   }
 
@@ -166,11 +168,13 @@ fn SmallLayout.new(problem: Problem, choices: [TileIndex]) -> SmallLayout {
     invariant layout.count == count
       and every i in 0..category { layout.now.choices[i] == choices[i] }
     invariant are_taken(layout.taken, choices[..category], problem.darknesses.size)
-    invariant are_ordered(layout.ordered, category, problem)
+    invariant are_restricted(layout.restricted, category, problem)
 
     layout.taken[index] = most
     layout.retile(problem, Category(category), u16(index))
-    if problem.is_ordered(Category(category)) { layout.ordered |= u16(1) << category }
+    if problem.is_ordered(Category(category)) or problem.kept[category] is not none {
+      layout.restricted |= u16(1) << category
+    }
 
     others = List.filled_by(count, other => other).filter(other => other != category)
     for at, other in others.sorted_by(other => not touches[category][other]) {
@@ -191,8 +195,8 @@ fn SmallLayout.new(problem: Problem, choices: [TileIndex]) -> SmallLayout {
   layout
 }
 
-inline fn SmallLayout.is_ordered(self, category: Category) -> Bool {
-  (@ordered >> category) & 1 == 1
+inline fn SmallLayout.is_restricted(self, category: Category) -> Bool {
+  (@restricted >> category) & 1 == 1
 }
 
 inline fn SmallLayout.everyone(self) -> u16 { u16((1 << @count) - 1) }
@@ -223,10 +227,10 @@ inline fn SmallLayout.retile(edit self, problem: Problem, category: Category, to
 
 inline fn SmallLayout.steps_at(self, problem: Problem, category: Category, to: Int) -> Int? {
   claim if @is_valid(problem) and category < @count and result is not none {
-    problem.keeps_steps(@chosen(), category, to)
+    problem.can_move(@chosen(), category, to)
   }
 
-  if not @is_ordered(category) { return 0 }
+  if not @is_restricted(category) { return 0 }
   problem.steps_cost(category, to, other => @now.choices[other])
 }
 

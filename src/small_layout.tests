@@ -17,13 +17,13 @@ fn expect_bounds_let_through(
   var asked = copy layout
   asked.taken.fill(most)
   asked.taken[to] = layout.taken[to]
-  if layout.is_ordered(category) {
+  if layout.is_restricted(category) {
     // It looks only at the darknesses that could lower the cost.
     if price >= 0 { return }
     asked.try_in_order(problem, category, edit best)
     expect best.if_any() is not none
   } else if other is some(rival) {
-    expect (u32(asked.promising_trades(category, best) | layout.ordered) >> rival) & 1 == 1
+    expect (u32(asked.promising_trades(category, best) | layout.restricted) >> rival) & 1 == 1
   } else {
     asked.try_free_tiles<block_count>(
       problem,
