@@ -181,11 +181,11 @@ pub fn label_of(text: Str) -> Text { unicode.nfc(unicode.trim(text)) }
 
 pub fn is_background(label: Str) -> Bool { label == "" or label == "." }
 
-pub fn Chart.find(self, text: Str) -> Category? {
-  claim (result is not none) == @labels.has(label_of(text))
-  claim if result is some(category) { @labels.get(category) == label_of(text) }
+pub fn find_label(labels: [Text], text: Str) -> Category? {
+  claim (result is not none) == labels.has(label_of(text))
+  claim if result is some(category) { labels.get(category) == label_of(text) }
 
-  @labels.find(label_of(text)).map(at => Category(at))
+  labels.find(label_of(text)).map(at => Category(at))
 }
 
 pub fn Chart.width(self) -> Size {

@@ -17,7 +17,7 @@ test "it reads what a spreadsheet exports" {
 test "an accent is the same however it's typed" {
   chart = Chart.parse("caf\u{e9},cafe\u{301},cafe")
   expect chart.labels == ["caf\u{e9}", "cafe"]
-  expect chart.find(" cafe\u{301}") == 0 and chart.find("tea") is none
+  expect find_label(chart.labels, " cafe\u{301}") == 0 and find_label(chart.labels, "tea") is none
 }
 
 test "a bad grid is refused" {

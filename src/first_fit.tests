@@ -7,7 +7,7 @@ fn chains(lengths: [Int]) -> Orders {
     List.filled_by(lengths[chain], i => "{chain}-{i}").join(",")
   })
 
-  Orders.parse(Chart.parse(lists.join(",")), lists.filter(list => list.has(',')))
+  Orders.parse(Chart.parse(lists.join(",")).labels, lists.filter(list => list.has(',')))
 }
 
 fn assign_all(levels: [Darkness], orders: Orders) -> List<Int> {
@@ -104,7 +104,7 @@ test "around kept tiles, a single order is refused only if nothing could fit" (s
     tiles = rng.sample(List.filled_by(levels.size, i => i), labels.size)
     kept: List<Int?> = tiles.map(index => if rng.chance(0.3) { index } else { none })
     [grid, list] = [labels, order].map(row => row.map(label => "{label}").join(",")) else return
-    expect fits_around(levels, Orders.parse(Chart.parse(grid), [list]), kept)
+    expect fits_around(levels, Orders.parse(Chart.parse(grid).labels, [list]), kept)
       == can_finish(levels, kept, order, 0)
   }
 }

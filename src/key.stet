@@ -4,6 +4,7 @@ import csv
 import unicode
 import ./catalog { Pattern }
 import ./chart { is_background, label_of }
+import ./palette { Palette }
 import ./tile { Tile }
 
 const header: List<Text> = ["label", "tile"]
@@ -95,6 +96,26 @@ fn parse_row(cells: [Text], earlier: Map<Text, Tile?>, patterns: [Pattern]) -> R
 fn parse_tile(spelling: Str) -> Tile? {
   digits = spelling.lower_ascii().trim_prefix("0x")
   if digits.size == digit_count { (try codec.from_hex(digits)).be64(0) } else { none }
+}
+
+pub fn Key.tile_of(self, label: Str) -> Tile? {
+  (try @rows.first_where(row => row.label == label)).tile
+}
+
+// Gives each label with no tile the one that it has in the palette. A label with no row gets one at
+// the end, in the order of the palette's legend.
+pub fn Key.filled(self, labels: [Text], palette: Palette) -> Key {
+  var rows = copy @rows
+  for category in palette.legend_order() {
+    (label, tile) = (labels[category], palette.tile(category))
+    if rows.find_where(row => row.label == label) is some(at) {
+      rows[at].tile = rows[at].tile else tile
+    } else {
+      rows.push(Row { label, tile })
+    }
+  }
+
+  Key { rows }
 }
 
 // Without its 0x, a spreadsheet would take a tile such as 0101010101010101 for a number.

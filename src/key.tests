@@ -1,4 +1,5 @@
 import ./chart { Chart }
+import ./order { Step }
 import ./samples
 
 fn parse(bytes: [u8]) -> Key { Key.parse(bytes, catalog.patterns) }
@@ -60,6 +61,16 @@ test "a file that isn't a key is refused with its line" {
   expect parse("label,tile\na,\nb\"c,") fails KeyError { line: 3, mistake: :not_csv(_) }
   expect refusal(concat(["label,tile\na,\nb", [u8(0xff)], ",\n"]))
     == "line 3 of the key: it isn't UTF-8 text"
+}
+
+test "old rows keep their places, and new ones follow with the ordered first" {
+  tiles: List<Tile> = [0x01, 0x03, 0x07, 0x0f, 0x1f]
+  steps = [Step { lighter: 2, darker: 3 }, Step { lighter: 3, darker: 4 }]
+  fills = Palette.checked(tiles.map(tile => Pattern { tile, family: :dots }), steps)
+    else panic("they get darker")
+  key = Key { rows: [Row { label: "d", tile: none }, Row { label: "b", tile: 0x03 }] }
+  expect key.filled(["a", "b", "c", "d", "e"], fills).rows.map(row => (row.label, row.tile else 0))
+    == [("d", 0x0f), ("b", 0x03), ("c", 0x07), ("e", 0x1f), ("a", 0x01)]
 }
 
 test "every pattern reads back" {

@@ -51,7 +51,7 @@ fn plan_fills(chart: Chart, options: Options, patterns: [Pattern]) -> Plan {
       and any Scores.new(of) returned found { of == patterns and found == scores }
   }
 
-  orders = Orders.parse(chart, options.orders.map(list => list.text()))
+  orders = Orders.parse(chart.labels, options.orders.map(list => list.text()))
   search.check_count(chart.labels.size, patterns.size)
   neighbors = chart.neighbors()
 
@@ -84,7 +84,7 @@ fn run(options: Options, patterns: [Pattern]) {
   // Its palette, which can't break a step, has each step of each order.
   claim before picture_file.save(_, image) {
     every list in options.orders {
-      order.has_order(image.picture.palette.steps, image.picture.chart, list.text())
+      order.has_order(image.picture.palette.steps, image.picture.chart.labels, list.text())
     }
   }
 

@@ -1,6 +1,6 @@
 // The orders that the user declares, such as "low,middle,high", from lightest to darkest.
 import csv
-import ./chart { Category, Chart }
+import ./chart { Category, find_label }
 
 // Two categories that are next to each other in an order.
 pub data Step { lighter: Category, darker: Category }
@@ -23,78 +23,79 @@ pub fn OrderError.message(self) -> Text {
 }
 
 // Whether the step leads from one of these labels to the next.
-spec fn joins(step: Step, chart: Chart, lighter: Str, darker: Str) -> Bool {
-  chart.find(lighter) == step.lighter and chart.find(darker) == step.darker
+spec fn joins(step: Step, labels: [Text], lighter: Str, darker: Str) -> Bool {
+  find_label(labels, lighter) == step.lighter and find_label(labels, darker) == step.darker
 }
 
 // Whether the list is one row of labels, with a step from each to the next.
-pub spec fn has_order(steps: [Step], chart: Chart, list: Str) -> Bool {
+pub spec fn has_order(steps: [Step], labels: [Text], list: Str) -> Bool {
   opaque
   csv.rows(list, ',') returns rows and rows.size == 1 and every i in 1..rows[0].size {
-    any step in steps { joins(step, chart, rows[0][i - 1], rows[0][i]) }
+    any step in steps { joins(step, labels, rows[0][i - 1], rows[0][i]) }
   }
 }
 
-spec fn is_in_order(step: Step, chart: Chart, list: Str) -> Bool {
+spec fn is_in_order(step: Step, labels: [Text], list: Str) -> Bool {
   opaque
   csv.rows(list, ',') returns rows
     and rows.size == 1
-    and any i in 1..rows[0].size { joins(step, chart, rows[0][i - 1], rows[0][i]) }
+    and any i in 1..rows[0].size { joins(step, labels, rows[0][i - 1], rows[0][i]) }
 }
 
 // Each list is a row of CSV, so a label is written just as it is in the grid.
-pub fn Orders.parse(chart: Chart, lists: [Text]) -> Orders {
+pub fn Orders.parse(labels: [Text], lists: [Text]) -> Orders {
   // No step is lost, and none is made up.
   claim if succeeds {
-    every list in lists { has_order(result.steps, chart, list) }
+    every list in lists { has_order(result.steps, labels, list) }
   }
 
   claim if succeeds {
     every step in result.steps {
-      any list in lists { is_in_order(step, chart, list) }
+      any list in lists { is_in_order(step, labels, list) }
     }
   }
 
-  claim if succeeds { result.headroom.size == chart.labels.size }
+  claim if succeeds { result.headroom.size == labels.size }
 
   var steps = Set<Step>()
   for at, list in lists {
-    invariant every i in 0..at { has_order(steps.keys(), chart, lists[i]) }
+    invariant every i in 0..at { has_order(steps.keys(), labels, lists[i]) }
     invariant every step in steps.keys() {
-      any i in 0..at { is_in_order(step, chart, lists[i]) }
+      any i in 0..at { is_in_order(step, labels, lists[i]) }
     }
 
     spec before = steps.keys()
-    more = steps_of(chart, list)
+    more = steps_of(labels, list)
     steps.extend(more)
-    prove every i in 0..at { has_order(steps.keys(), chart, lists[i]) } by {
-      more_steps_keep_order(before, steps.keys(), chart, lists[i])
+    prove every i in 0..at { has_order(steps.keys(), labels, lists[i]) } by {
+      more_steps_keep_order(before, steps.keys(), labels, lists[i])
     }
 
-    proof more_steps_keep_order(more, steps.keys(), chart, list)
+    proof more_steps_keep_order(more, steps.keys(), labels, list)
   }
 
-  Orders { steps: steps.keys(), headroom: headroom(chart.labels, steps.keys()) }
+  Orders { steps: steps.keys(), headroom: headroom(labels, steps.keys()) }
 }
 
-fn steps_of(chart: Chart, list: Str) -> List<Step> {
-  claim if succeeds { has_order(result, chart, list) }
+fn steps_of(labels: [Text], list: Str) -> List<Step> {
+  claim if succeeds { has_order(result, labels, list) }
   claim if succeeds {
-    every step in result { is_in_order(step, chart, list) }
+    every step in result { is_in_order(step, labels, list) }
   }
 
   rows = csv.rows(list, ',') catch _ { fail OrderError.not_a_list(list) }
   if rows.size != 1 or rows[0].size < 2 { fail OrderError.not_a_list(list) }
-  categories = rows[0].map(label => chart.find(label) else fail OrderError.unknown_label(label))
+  categories =
+    rows[0].map(label => find_label(labels, label) else fail OrderError.unknown_label(label))
   List.filled_by(categories.size - 1, i => Step {
     lighter: categories[i],
     darker: categories[i + 1],
   })
 }
 
-proof fn more_steps_keep_order(few: [Step], many: [Step], chart: Chart, list: Str) {
-  require has_order(few, chart, list), every step in few { many.has(step) }
-  claim has_order(many, chart, list)
+proof fn more_steps_keep_order(few: [Step], many: [Step], labels: [Text], list: Str) {
+  require has_order(few, labels, list), every step in few { many.has(step) }
+  claim has_order(many, labels, list)
 }
 
 // Works down from the darkest categories, and settles each once all those above it are settled.

@@ -1,4 +1,4 @@
-fn parse(lists: [Text]) -> Orders { Orders.parse(Chart.parse("a,b,c,d,\"e, f\""), lists) }
+fn parse(lists: [Text]) -> Orders { Orders.parse(["a", "b", "c", "d", "e, f"], lists) }
 
 test "an order is a step between each two labels" {
   orders = parse(["c, a,\"e, f\""])

@@ -5,7 +5,12 @@ import ./chart { Category }
 import ./order { Step }
 import ./tile { Tile, darkness, is_shifted_copy }
 
-pub type Palette { pub readonly patterns: List<Pattern>, pub readonly steps: List<Step> }
+pub type Palette {
+  pub readonly patterns: List<Pattern>,
+  pub readonly steps: List<Step>,
+  listed_first: List<Category>,  // in the legend, which leaves out any repeats
+}
+  claim every category in @listed_first { category < @patterns.size }
   claim has_no_copies(@patterns)
   claim gets_darker(@patterns, @steps)
 
@@ -40,7 +45,20 @@ pub fn Palette.checked(patterns: [Pattern], steps: [Step]) -> Palette? {
     if darkness(lighter.tile) >= darkness(darker.tile) { return none }
   }
 
-  Palette { patterns, steps }
+  Palette { patterns, steps, listed_first: steps.flat_map(step => [step.lighter, step.darker]) }
+}
+
+// The part of a series' palette that's drawn, which is its first `count` categories. One that's
+// ordered keeps its place in the legend even if the rest of its order isn't drawn.
+pub fn Palette.for_chart(self, count: Size, key_order: [Category]) -> Palette {
+  require count <= @patterns.size
+  claim result.patterns == @patterns[..count]
+
+  Palette {
+    patterns: @patterns[..count],
+    steps: @steps.filter(step => step.lighter < count and step.darker < count),
+    listed_first: (@listed_first + key_order).filter(category => category < count),
+  }
 }
 
 pub fn Palette.tile(self, category: Category) -> Tile { @patterns[category].tile }
@@ -52,7 +70,8 @@ pub fn Palette.keeps(self, kept: [Tile?]) -> Bool {
   }
 }
 
-// The ordered categories come first, as they were declared, and then the rest.
+// The ordered categories come first, as they were declared, then any in the key's order, and then
+// the rest.
 pub fn Palette.legend_order(self) -> List<Category> {
   // Each category is listed just once.
   claim result.size == @patterns.size and result.all_distinct(category => category)
@@ -61,8 +80,7 @@ pub fn Palette.legend_order(self) -> List<Category> {
     any listed in result { listed == category }
   }
 
-  var listed = Set<Category>()
-  for step in @steps { listed.extend([step.lighter, step.darker]) }
+  var listed = Set.of(@listed_first)
   for category in 0..@patterns.size { listed.add(Category(category)) }
 
   proof pigeonhole_in_range(listed.keys(), category => category, 0, @patterns.size)

@@ -17,3 +17,10 @@ test "a step has to add dark dots, and a tie isn't enough" {
   expect not is_accepted(tiles, [Step { lighter: 2, darker: 0 }])
   expect not is_accepted(tiles, [Step { lighter: 0, darker: 3 }])
 }
+
+test "a chart's legend has its ordered labels first, even alone, and then follows the key" {
+  patterns = [0, 100, 200, 300, 400, 500].map(index => catalog.patterns[index])
+  whole = Palette.checked(patterns, [Step { lighter: 2, darker: 5 }]) else panic("it gets darker")
+  drawn = whole.for_chart(4, [4, 3, 2, 0])
+  expect drawn.patterns == patterns[..4] and drawn.legend_order() == [2, 3, 0, 1]
+}

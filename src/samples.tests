@@ -25,7 +25,7 @@ fn Sample.of(patterns: [catalog.Pattern], take chart: Chart, lists: [Text]) -> S
   Sample {
     tiles: patterns.map(pattern => pattern.tile),
     scores: Scores(patterns),
-    orders: Orders.parse(chart, lists),
+    orders: Orders.parse(chart.labels, lists),
     kept: List<Int?>.filled(chart.labels.size, none),
     chart,
   }

@@ -9,7 +9,14 @@ fn patterns_for(grid: Str, lists: [Text], seed: Int = 0, first: [Tile?] = []) ->
   kept = first + List<Tile?>.filled(chart.labels.size - first.size, none)
   patterns = catalog.patterns
   scores = Scores(patterns)
-  choose(patterns, scores, chart.neighbors(), Orders.parse(chart, lists), kept, seed).patterns
+  choose(
+    patterns,
+    scores,
+    chart.neighbors(),
+    Orders.parse(chart.labels, lists),
+    kept,
+    seed,
+  ).patterns
 }
 
 fn numbers(count: Int) -> Text { List.filled_by(count, i => "{i}").join(",") }

@@ -1,0 +1,63 @@
+// All the labels that one run chooses tiles for. The chart's own come first, so each has the same
+// category here as it has there.
+import ./catalog { Pattern }
+import ./chart { Category, Chart }
+import ./key { Key }
+import ./tile { Tile, darkness }
+
+pub type Series {
+  pub readonly chart: read Chart,
+  pub readonly key: read Key,
+  pub readonly labels: List<Text>,
+}
+  claim @labels.all_distinct(label => label) and @labels.starts_with(@chart.labels)
+  claim every row in @key.rows { @labels.has(row.label) }
+
+pub fn Series.new(chart: Chart, key: Key) -> Series {
+  claim result.chart == chart and result.key == key
+
+  var labels = Set.of(chart.labels)
+  for row in key.rows { labels.add(row.label) }
+  Series { chart, key, labels: labels.keys() }
+}
+
+// For each category, any tile that it has in the key.
+pub fn Series.kept(self) -> List<Tile?> { @labels.map(label => @key.tile_of(label)) }
+
+// The category of each of the key's rows.
+pub fn Series.key_order(self) -> List<Category> { @key.rows.map(row => @category_of(row.label)) }
+
+fn Series.category_of(self, label: Text) -> Category {
+  Category(@labels.find(label) else panic("the series has every label"))
+}
+
+// For each category, the others that it touches. `drawn` is the chart's own neighbors.
+pub fn Series.neighbors(self, drawn: [List<Category>]) -> List<List<Category>> {
+  claim result.size == @labels.size
+
+  List.filled_by(@labels.size, category => drawn.get(category) else [])
+}
+
+// A stretch of an order that the key leaves no room for. `holder` has a tile of some darkness that
+// the stretch could have used, but which the key has all of.
+pub data Conflict { stretch: List<Text>, holder: Text? }
+
+pub fn Conflict.message(self) -> Text {
+  stretch = @stretch.map(label => "\"{label}\"").join(", ")
+  reason = @holder.map(label => ", since \"{label}\" has the last tile of its darkness") else ""
+  "with the key's tiles, can't find room for --order to get darker through {stretch}{reason}"
+}
+
+pub fn Series.conflict(self, stretch: [Int], patterns: [Pattern]) -> Conflict {
+  levels = @kept().map(own => own.map(kept => Int(darkness(kept))))
+  low = levels[stretch[0]] else catalog.lightest - 1
+  high = levels[stretch[stretch.size - 1]] else catalog.darkest + 1
+  holder = levels.find_last_where(own => {
+    own is some(level)
+      and low < level < high
+      and levels.count(other => other == level)
+        == patterns.count(each => darkness(each.tile) == level)
+  })
+
+  Conflict { stretch: stretch.map(at => @labels[at]), holder: holder.map(at => @labels[at]) }
+}

@@ -1,0 +1,19 @@
+fn key_of(rows: Str) -> Key { Key.parse("label,tile\n{rows}", catalog.patterns) }
+
+test "the chart's labels come first, and then the key's others, with or without a tile" {
+  (chart, key) = (Chart.parse("a,b,c"), key_of("x,8000000000000000\nc,0101010101010101\ny,\na,"))
+  series = Series(chart, key)
+  expect series.labels == ["a", "b", "c", "x", "y"] and series.key_order() == [3, 2, 4, 0]
+  expect series.kept() == [none, none, 0x0101_0101_0101_0101, 0x8000_0000_0000_0000, none]
+  expect series.neighbors(chart.neighbors()) == [[1], [0, 2], [1], [], []]
+}
+
+test "a conflict names its stretch, and a label that has used up a darkness within it" {
+  chart = Chart.parse("a,b,c")
+  key = key_of("a,0101010101010101\nx,7fffffffffffffff\ny,aa55aa55aa55aa55")
+  series = Series(chart, key)
+  start = "with the key's tiles, can't find room for --order to get darker through"
+  expect series.conflict([1, 2, 0], catalog.patterns).message() == "{start} \"b\", \"c\", \"a\""
+  expect series.conflict([0, 1], catalog.patterns).message()
+    == "{start} \"a\", \"b\", since \"x\" has the last tile of its darkness"
+}
