@@ -12,18 +12,41 @@ const part_size = 1 << 21
 pub table OverwriteError | message: Str {
   is_grid                | "the picture would overwrite the grid"
   may_be_grid            | "-o names a file that isn't a PNG, so the picture might overwrite the grid"
+  is_key                 | "the key is the same file as the grid"
+  may_be_key             | "the key's file holds this grid, so saving the key might overwrite the grid"
 }
 
 // With no path, the grid is standard input. That may be redirected from a file, which can only be
 // read through the handle once it's been opened.
-pub fn read_chart(grid: Path?, out: Path) -> Chart {
+pub fn read_chart(grid: Path?, out: Path, key: Path?) -> Chart {
   claim if succeeds and grid is some(path) { io.is_same_file(path, out) returned false }
   claim if succeeds { check_output(out, _) returned _ }
 
   if grid is some(path) and io.is_same_file(path, out) { fail OverwriteError.is_grid }
   opened = if grid is some(path) { io.open(path) } else { io.open_stdin() }
-  check_output(out, opened?.stat())
-  if opened is some(file) { read_file(file) } else { Chart.parse(io.read_stdin()) }
+  source = opened?.stat()
+  check_output(out, source)
+  if key is some(path) { check_key(path, source) }
+  chart = if opened is some(file) { read_file(file) } else { Chart.parse(io.read_stdin()) }
+  if key is some(path) and source?.kind != :file and holds(path, chart) {
+    fail OverwriteError.may_be_key
+  }
+
+  chart
+}
+
+fn check_key(key: Path, source: io.Stat?) {
+  if source is some(grid) and io.stat(key) is some(existing) and existing.is_same_file(grid) {
+    fail OverwriteError.is_key
+  }
+}
+
+// All that shows which file a stream came from is what's in it.
+fn holds(path: Path, chart: Chart) -> Bool {
+  if io.stat(path)?.kind != :file { return false }
+  bytes = io.read(path)
+  found = Chart.parse(bytes) catch _ { return false }
+  found == chart
 }
 
 // A stream may have come from any file, so its picture replaces only one that can't be a grid.

@@ -1,7 +1,7 @@
-// fills GRID -o PICTURE [--order LABELS]...
+// fills GRID -o PICTURE [--order LABELS]... [--key FILE]
 //
-// Reads a grid of region labels, chooses a fill pattern for each label, saves the picture and
-// prints the legend.
+// Reads a grid of region labels, chooses a fill pattern for each label, saves any key and then
+// the picture, and prints the legend.
 import cli
 import io
 import system
@@ -10,6 +10,8 @@ import ./chart { Chart }
 import ./difference { Scores }
 import ./first_fit
 import ./grid_file
+import ./key { Key }
+import ./key_file
 import ./order { Orders }
 import ./palette { Palette, catalog_has_no_copies, has_no_copies }
 import ./picture { Picture }
@@ -17,16 +19,19 @@ import ./picture_file
 import ./png
 import ./report
 import ./search
+import ./series { Series }
 
 // Only `run` changes a file, so its claims cover all that's saved.
 claim never uses picture_file.save except [run]
-claim never uses files except [files.read, picture_file.save]
+claim never uses key_file.KeyFile.save except [run]
+claim never uses files except [files.read, picture_file.save, key_file.KeyFile.save]
 
 // Fills a chart's regions with black-and-white patterns that stay distinct where they touch.
 data Options {
   grid: cli.FileOrDash,       // a CSV file with a label in each cell, or - for standard input
   out: cli.File,              // the PNG file to write
   orders: List<cli.AnyText>,  // labels from lightest to darkest, such as low,middle,high
+  key: cli.File?,             // a CSV file that keeps each label's tile for a series of charts
   cell: png.Scale?,           // dots on a cell's side (the default suits the grid)
   zoom: png.Scale = 2,        // pixels on a dot's side
   seed: Int = 0,              // try another search
@@ -34,41 +39,53 @@ data Options {
 }
 
 Options is cli.Cli {
-  grid as "GRID", out as "-o --out PICTURE", orders as "--order LABELS"
+  grid as "GRID", out as "-o --out PICTURE", orders as "--order LABELS", key as "--key FILE"
 }
 
-type Plan { palette: Palette, legend: Text, scoring_time: Duration, search_time: Duration }
+type Plan {
+  whole: Palette,    // for every label of the series
+  palette: Palette,  // for the ones that are drawn
+  legend: Text,
+  scoring_time: Duration,
+  search_time: Duration,
+}
 
 // The tables that this needs are freed before the picture is drawn.
-fn plan_fills(chart: Chart, options: Options, patterns: [Pattern]) -> Plan {
+fn plan_fills(series: Series, options: Options, patterns: [Pattern]) -> Plan {
   proved require has_no_copies(patterns)
 
   // The search is given this chart's borders, these patterns' scores and the user's seed.
   claim before search.choose(from, scores, neighbors, _, _, seed) {
     from == patterns
       and seed == options.seed
-      and (any Chart.neighbors(of) returned found { of == chart and found == neighbors })
+      and (any Chart.neighbors(of) returned found { of == series.chart and found == neighbors })
       and any Scores.new(of) returned found { of == patterns and found == scores }
   }
 
-  orders = Orders.parse(chart.labels, options.orders.map(list => list.text()))
-  search.check_count(chart.labels.size, patterns.size)
-  neighbors = chart.neighbors()
+  orders = Orders.parse(series.labels, options.orders.map(list => list.text()))
+  search.check_count(series.labels.size, patterns.size)
+  drawn_neighbors = series.chart.neighbors()
+  neighbors = series.neighbors(drawn_neighbors)
 
   started = Clock.monotonic()
   scores = Scores(patterns)
   scored = Clock.monotonic()
-  kept = List<u64?>.filled(chart.labels.size, none)
-  palette = search.choose(
-    patterns, scores, neighbors, orders, kept, options.seed,
-  ) catch first_fit.NoRoom(_) {
-    panic("no tile is kept")
+  whole = search.choose(
+    patterns,
+    scores,
+    neighbors,
+    orders,
+    series.kept(),
+    options.seed,
+  ) catch first_fit.NoRoom(no_room) {
+    fail series.conflict(no_room.stretch, patterns)
   }
 
   searched = Clock.monotonic()
 
-  legend = report.legend(chart.labels, neighbors, palette, scores)
-  Plan { palette, legend, scoring_time: scored - started, search_time: searched - scored }
+  palette = whole.for_chart(series.chart.labels.size, series.key_order())
+  legend = report.legend(series.chart.labels, drawn_neighbors, palette, scores)
+  Plan { whole, palette, legend, scoring_time: scored - started, search_time: searched - scored }
 }
 
 fn run(options: Options, patterns: [Pattern]) {
@@ -76,7 +93,7 @@ fn run(options: Options, patterns: [Pattern]) {
 
   // The picture is of the chart that was read, and goes where that was checked not to be the grid.
   claim before picture_file.save(path, image) {
-    path == options.out.path() and any grid_file.read_chart(grid, out) returned chart {
+    path == options.out.path() and any grid_file.read_chart(grid, out, _) returned chart {
       grid == options.grid.path() and out == path and chart == image.picture.chart
     }
   }
@@ -101,11 +118,26 @@ fn run(options: Options, patterns: [Pattern]) {
       and any report.legend(_, _, _, _) returned text { io.printed() == text.bytes }
   }
 
-  chart = grid_file.read_chart(options.grid.path(), options.out.path())
-  plan = plan_fills(chart, options, patterns)
+  (out, key_path) = (options.out.path(), options.key?.path())
+  if key_path is some(path) { key_file.check_output(path, out) }
+  chart = grid_file.read_chart(options.grid.path(), out, key_path)
+  stored = key_path.map(path => key_file.read(path, patterns))
+  key = stored?.key else Key()
+  series = Series(chart, key)
+  plan = plan_fills(series, options, patterns)
   cell_size = options.cell else picture.default_cell_size(chart)
   picture = Picture(chart, plan.palette, cell_size, png.max_side / options.zoom)
-  picture_file.save(options.out.path(), png.Image(picture, options.zoom))
+  image = png.Image(picture, options.zoom)
+
+  // The key comes after every refusal, and before a picture that would rely on it.
+  if stored is some(file) {
+    file.save(key.filled(series.labels, plan.whole))
+
+    // On a disk that ignores case, two names may turn out to be one only now that the key is there.
+    key_file.check_output(file.path, out)
+  }
+
+  picture_file.save(out, image)
   io.with_stdout(add => add(plan.legend))
   if options.stats {
     pairs = patterns.size.pow(2)
@@ -128,14 +160,18 @@ fn main_with(patterns: [Pattern]) -> u8 {
   proved require has_no_copies(patterns)
 
   options = cli.read<Options>("fills") catch error { return cli.report(error) }
+  has_key = options.key is not none
   run(options, patterns) catch failure {
     return match failure {
       chart.GridError(error) => report_error(1, error.message())
-      order.OrderError(error) => report_error(1, error.message())
-      search.SearchError(error) => report_error(1, error.message())
+      order.OrderError(error) => report_error(1, error.message(has_key))
+      search.SearchError(error) => report_error(1, error.message(has_key))
+      key.KeyError(error) => report_error(1, error.message())
+      series.Conflict(error) => report_error(1, error.message())
       picture.TooLarge(_) =>
         report_error(2, "the picture is too large for a PNG, so lower --cell or --zoom")
       grid_file.OverwriteError(error) => report_error(2, error.message)
+      key_file.KeyFileError(error) => report_error(2, error.message)
       io.Error(error) => report_error(2, "{error}")
     }
   }

@@ -155,3 +155,152 @@ test "whenever a grid is exported again, a run draws all of the old one or all o
     }
   })
 }
+
+fn table_of(rows: [Text]) -> CommandResult {
+  heading = "#  label  tile              dark  family   most alike neighbor"
+  CommandResult { stdout: "{heading}\n{rows.join("\n")}\n" }
+}
+
+test "a later chart keeps its labels' tiles, whatever the seed" with scenarios {
+  with_tool(() => {
+    write_file("2025.csv", "coal,gas,wind,solar\n")
+    write_file("2026.csv", "solar,solar\nwind,coal\n")
+    expect run_command("2025.csv -o 2025.png --key fuels.csv") == table_of([
+      "1  coal   be7dfaf5ebd7af5f    48  stripes  gas (131)",
+      "2  gas    f101010100000000     8  weave    coal (131)",
+      "3  wind   fefeffffffffffff    62  dots     solar (136)",
+      "4  solar  81c06030180c0603    16  stripes  wind (136)",
+    ])
+    expect run_command("2026.csv -o 2026.png --key fuels.csv --seed 7") == table_of([
+      "1  coal   be7dfaf5ebd7af5f    48  stripes  wind (77)",
+      "2  wind   fefeffffffffffff    62  dots     coal (77)",
+      "3  solar  81c06030180c0603    16  stripes  coal (103)",
+    ])
+    expect read_file("fuels.csv") == """
+      label,tile
+      coal,0xbe7dfaf5ebd7af5f
+      gas,0xf101010100000000
+      wind,0xfefeffffffffffff
+      solar,0x81c06030180c0603
+
+      """
+  })
+}
+
+test "a new key gives the picture and legend that no key does, and so does a repeat"
+    with scenarios {
+  (orders, is_empty_file) = (each("", " --order mid,island,low"), each(false, true))
+  with_tool(() => {
+    if is_empty_file { write_file("k.csv", "") }
+    plain = (run_command("grid.csv -o out.png{orders}"), read_file_bytes("out.png"))
+    for out in ["first.png", "second.png"] {
+      expect (run_command("grid.csv -o {out} --key k.csv{orders}"), read_file_bytes(out)) == plain
+    }
+  })
+}
+
+fn saved_key(path: Str) -> Key {
+  Key.parse(read_file(path) else "", catalog.patterns) catch error { panic("{error.message()}") }
+}
+
+test "an empty tile is chosen though no grid has its label, and an order holds through it"
+    with scenarios {
+  with_tool(() => {
+    write_file("k.csv", "label,tile\nhigh,\nspare,\nhidden,\npeat,AA55AA55AA55AA55\n")
+    legend = run_command("grid.csv -o out.png --key k.csv --order island,hidden,peat,mid").stdout
+    expect legend.lines()[1..].map(line => Text(line.words().get(1) else ""))
+      == ["island", "mid", "high", "low"]
+    key = saved_key("k.csv")
+    expect key.rows.map(row => row.label)
+      == ["high", "spare", "hidden", "peat", "island", "mid", "low"]
+    expect key.rows.all(row => row.tile is not none)
+      and key.tile_of("peat") == 0xaa55_aa55_aa55_aa55
+    dots =
+      ["island", "hidden", "peat", "mid"].map(label => (key.tile_of(label) else 0).count_ones())
+    expect [0, 1, 2].all(i => dots[i + 1] - dots[i] >= 8)
+  })
+}
+
+test "a key that gains nothing isn't written" with scenarios {
+  with_tool(() => {
+    untidy = "label,tile\r\n\r\n a ,AA55AA55AA55AA55"
+    write_file("k.csv", untidy)
+    expect run_command("- -o out.png --key k.csv", input: "a").exit_code == 0
+    expect read_file("k.csv") == untidy
+  })
+}
+
+// The key is k.csv, and is missing if it has no rows.
+fn expect_refused(cells: Str, rows: Str?, options: Str, expected: CommandResult) {
+  key = rows.map(text => "label,tile\n{text}\n")
+  scenarios.run(main, autostart: false, files: [("g.csv", cells)], () => {
+    if key is some(text) { write_file("k.csv", text) }
+    expect run_command("g.csv {options}") == expected
+    expect read_file("g.csv") == cells and read_file("k.csv") == key
+    expect read_file_bytes("g.png") is none
+  })
+}
+
+const keyed = "-o g.png --key k.csv"
+
+test "a bad key is refused, and nothing is saved" with scenarios {
+  expect_refused(
+    "coal,wind\n",
+    "coal,0xaa55aa55aa55aa55\npeat,AA55AA55AA55AA55",
+    keyed,
+    refusal(1, "line 3 of the key: \"peat\" has the same tile as \"coal\""),
+  )
+}
+
+test "a shifted copy of a pattern is refused" with scenarios {
+  expect_refused(
+    "coal,wind\n",
+    "wind,0x4000000000000000",
+    keyed,
+    refusal(1, "line 2 of the key: the tile for \"wind\" isn't one of this program's patterns"),
+  )
+}
+
+test "an order that the key contradicts, or leaves no room, is refused by its labels"
+    with scenarios {
+  (rows, stretch) = each(
+    ("damp,0x7fffffffffffffff", "\"damp\", \"wet\""),
+    ("dry,0xaa55aa55aa55aa55\ndamp,0x0101010101010101", "\"dry\", \"damp\""),
+    ("dry,0xaa55aa55aa55aa55\ndamp,\nwet,0xff00ff00ff00ff00", "\"dry\", \"damp\", \"wet\""),
+  )
+  expect_refused(
+    "dry,wet\n",
+    rows,
+    "{keyed} --order dry,damp,wet",
+    refusal(1, "with the key's tiles, can't find room for --order to get darker through {stretch}"),
+  )
+}
+
+test "each other refusal of a run with a key saves nothing" with scenarios {
+  many = List.filled_by(589, i => "{i},").join("\n")
+  (rows, options, exit_code, message): (Text?, Text, Int, Text) = each(
+    (none, "-o ./k.csv --key k.csv", 2, "the picture would overwrite the key"),
+    ("gas,", "-o ./k.csv --key k.csv", 2, "the picture would overwrite the key"),
+    (none, "-o g.png --key ./g.csv", 2, "the key is the same file as the grid"),
+    (none, "-o g.png --key no/k.csv", 2, "\"no/k.csv\": no such file or folder"),
+    (
+      none,
+      "{keyed} --zoom 2000000000",
+      2,
+      "the picture is too large for a PNG, so lower --cell or --zoom",
+    ),
+    (
+      "gas,",
+      "{keyed} --order gas,oil",
+      1,
+      "--order names \"oil\", which isn't in the key or any grid",
+    ),
+    (
+      many,
+      keyed,
+      1,
+      "the key and the grids have 591 labels in all, but there are only 590 patterns",
+    ),
+  )
+  expect_refused("coal,wind\n", rows, options, refusal(exit_code, message))
+}

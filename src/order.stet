@@ -14,9 +14,11 @@ pub type Orders {
 
 pub type OrderError = not_a_list(Text) | unknown_label(Text) | loops_through(Text)
 
-pub fn OrderError.message(self) -> Text {
+pub fn OrderError.message(self, has_key: Bool) -> Text {
   match self {
     :not_a_list(text) => "--order needs two or more labels with commas between them, not \"{text}\""
+    :unknown_label(label) if has_key =>
+      "--order names \"{label}\", which isn't in the key or any grid"
     :unknown_label(label) => "--order names \"{label}\", which isn't in the grid"
     :loops_through(label) => "--order asks for \"{label}\" to be darker than itself"
   }

@@ -28,8 +28,10 @@ const job_count = 128
 
 pub type SearchError = too_many_categories(count: Int, limit: Int) | orders_too_long
 
-pub fn SearchError.message(self) -> Text {
+pub fn SearchError.message(self, has_key: Bool) -> Text {
   match self {
+    :too_many_categories(count, limit) if has_key =>
+      "the key and the grids have {count} labels in all, but there are only {limit} patterns"
     :too_many_categories(count, limit) =>
       "the grid has {count} labels, but there are only {limit} patterns"
     :orders_too_long =>
