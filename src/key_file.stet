@@ -21,20 +21,30 @@ pub fn read(path: Path, patterns: [Pattern]) -> KeyFile {
 // Saves the key, unless the file already has it. If another run has saved since this one read, its
 // tiles would be lost, so this one gives way.
 pub fn KeyFile.save(self, key: Key) {
-  if key == @key { return }
+  if key == @key {
+    // The run that saved it may have been stopped before the new file's name reached the disk.
+    if io.stat(@path)?.kind == :file { io.sync_parent(file_details.resolve_link(@path)) }
+    return
+  }
+
   @snapshot.replace_if_unchanged(@path, key.text()) catch io.Error { reason: :changed, .. } {
     fail KeyFileError.has_changed
   }
 }
 
 pub fn check_output(key: Path, out: Path) {
-  is_same = if io.exists(key) { io.is_same_file(key, out) } else { would_be_one_file(key, out) }
+  is_same = if io.stat(key) is not none {
+    io.is_same_file(key, out)
+  } else {
+    would_be_one_file(key, out)
+  }
+
   if is_same { fail KeyFileError.is_picture }
 }
 
 // A save follows a link even to a file that's missing. The paths that links give are only compared.
 fn would_be_one_file(key: Path, out: Path) -> Bool {
-  if io.exists(out) { return false }
+  if io.stat(out) is not none { return false }
   (first, second) = (file_details.resolve_link(key), file_details.resolve_link(out))
   io.is_within(first, second) and io.is_within(second, first)
 }

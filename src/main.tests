@@ -1,5 +1,6 @@
 // These tests run the real main on a simulated machine.
 import sim
+import tasks
 import server/scenarios {
   CommandResult, check_all_or_nothing, check_concurrent, read_file, read_file_bytes, run_command,
   start_command, write_file, main_host,
@@ -303,4 +304,66 @@ test "each other refusal of a run with a key saves nothing" with scenarios {
     ),
   )
   expect_refused("coal,wind\n", rows, options, refusal(exit_code, message))
+}
+
+// The first of the quick patterns is kept, so a run has some to choose.
+const old_key = "label,tile\nkept,8000000000000000\n"
+
+fn with_quick_series(key: Str?, scene: fn()) {
+  scenarios.run(
+    quick_main,
+    autostart: false,
+    files: [("one.csv", "a,b"), ("other.csv", "c,b")],
+    () => {
+      if key is some(text) { write_file("k.csv", text) }
+      scene()
+    },
+  )
+}
+
+test "after a kill, a power loss or a disk fault, the key is the old one or the whole new one"
+    with scenarios {
+  key: Text? = each(none, old_key)
+  with_quick_series(key, () => { check_all_or_nothing("one.csv -o /dev/null --key k.csv") })
+}
+
+test "two runs that share a key take turns, or one gives way" with scenarios {
+  key: Text? = each(none, old_key)
+  with_quick_series(key, () => {
+    check_concurrent("one.csv -o one.png --key k.csv", "other.csv -o other.png --key k.csv", busy: [
+      "run it again",
+    ])
+  })
+}
+
+// Whether the key gives each of these labels the tile that's in the printed legend.
+fn agrees_with_key(legend: Str) -> Bool {
+  key = saved_key("k.csv")
+  legend.lines()[1..].all(line => {
+    key.tile_of(line.words().get(1) else "").map(tile => tile.hex(16))
+      == line.words().get(2).map(word => Text(word))
+  })
+}
+
+test "whatever fails among three runs at once, a picture is saved only with its tiles in the key"
+    with scenarios {
+  with_quick_series(old_key, () => {
+    write_file("third.csv", "b,kept")
+    names: List<Text> = ["one", "other", "third"]
+    results =
+      simulate(() => tasks.map(names, name => run_command("{name}.csv -o {name}.png --key k.csv")))
+    main_host().edit_disk(disk => {
+      with Disk = edit disk { Disk.restart(0) }
+    })
+
+    key = saved_key("k.csv")
+    expect key.rows[0].label == "kept" and key.tile_of("kept") == 1 << 63
+    for i, name in names {
+      if results[i].exit_code == 0 { expect agrees_with_key(results[i].stdout) }
+      if read_file_bytes("{name}.png") is some(picture) {
+        expect run_command("{name}.csv -o again.png --key k.csv").exit_code == 0
+        expect read_file_bytes("again.png") == picture and saved_key("k.csv") == key
+      }
+    }
+  })
 }

@@ -99,3 +99,46 @@ expect_text err 'no such file or folder'
 cp large.png earlier.png
 expect_exit 102 "$PROGRAM" grid.csv -o large.png --zoom 1000000
 cmp large.png earlier.png
+
+# A key is never the picture, under any name, even before it has been saved.
+ln -s key.csv key-link.csv
+ln -s . here
+expect_key_is_safe() {
+  for key in key.csv key-link.csv; do
+    for name in ./key.csv key-link.csv here/key.csv "$@"; do
+      expect_exit 2 "$PROGRAM" mine.csv -o $name --key $key
+      expect_text err 'overwrite the key'
+    done
+  done
+}
+
+expect_key_is_safe
+test ! -e key.csv
+expect_exit 0 "$PROGRAM" grid.csv -o out.png --key key-link.csv
+cp key.csv original-key.csv
+ln key.csv hard-key.csv
+expect_key_is_safe hard-key.csv
+
+# Nor is it a grid, although a key can be read as one.
+for way in \
+  '"$PROGRAM" key.csv -o out.png --key $0' \
+  '"$PROGRAM" - -o out.png --key $0 < key.csv' \
+  '"$PROGRAM" - -o out.png --key $0 <> key.csv' \
+  'cat key.csv | "$PROGRAM" - -o out.png --key $0'
+do
+  for name in key.csv key-link.csv hard-key.csv; do
+    expect_exit 2 sh -c "$way" $name
+    expect_text err 'the key'
+    cmp $name original-key.csv
+  done
+done
+
+# A key that can't be read or saved leaves the picture alone, and one that's saved stays so.
+cp out.png earlier.png
+printf 'sea,low\n' > coast.csv
+for key in here missing/key.csv /dev/null; do
+  expect_exit 2 "$PROGRAM" coast.csv -o out.png --key $key
+  cmp out.png earlier.png
+done
+expect_exit 2 "$PROGRAM" coast.csv -o missing/out.png --key key.csv
+expect_text key.csv 'sea,0x'
