@@ -2,7 +2,7 @@
 // is never in memory all at once.
 import cores
 import io
-import ./chart { Chart, byte_order_mark }
+import ./chart { Chart, GridError, byte_order_mark }
 import ./png
 import ./scanner { Scan, Scanner }
 
@@ -33,6 +33,22 @@ pub fn read_chart(grid: Path?, out: Path, key: Path?) -> Chart {
   }
 
   chart
+}
+
+// A refusal of a grid that isn't the main one, which has to say which it is.
+pub data OtherGridError { name: Text, reason: Reason }
+pub type Reason = bad_grid(GridError) | overwrite(OverwriteError)
+
+pub fn read_other(grid: Path, out: Path, key: Path?) -> Chart {
+  read_chart(grid, out, key) catch failure {
+    reason: Reason = match failure {
+      GridError(error) => :bad_grid(error)
+      OverwriteError(error) => :overwrite(error)
+      io.Error(error) => fail error
+    }
+
+    fail OtherGridError { name: grid.display(), reason }
+  }
 }
 
 fn check_key(key: Path, source: io.Stat?) {

@@ -1,4 +1,4 @@
-// fills GRID -o PICTURE [--order LABELS]... [--key FILE]
+// fills GRID -o PICTURE [--order LABELS]... [--key FILE [--with GRID]...]
 //
 // Reads a grid of region labels, chooses a fill pattern for each label, saves any key and then
 // the picture, and prints the legend.
@@ -32,14 +32,19 @@ data Options {
   out: cli.File,              // the PNG file to write
   orders: List<cli.AnyText>,  // labels from lightest to darkest, such as low,middle,high
   key: cli.File?,             // a CSV file that keeps each label's tile for a series of charts
+  others: List<cli.File>,     // another grid of the series, which counts but isn't drawn
   cell: png.Scale?,           // dots on a cell's side (the default suits the grid)
   zoom: png.Scale = 2,        // pixels on a dot's side
   seed: Int = 0,              // try another search
   stats: Bool,                // say how long the work took
-}
+} where others.is_empty() or key is not none, "--with needs --key"
 
 Options is cli.Cli {
-  grid as "GRID", out as "-o --out PICTURE", orders as "--order LABELS", key as "--key FILE"
+  grid as "GRID",
+  out as "-o --out PICTURE",
+  orders as "--order LABELS",
+  key as "--key FILE",
+  others as "--with GRID"
 }
 
 type Plan {
@@ -121,9 +126,10 @@ fn run(options: Options, patterns: [Pattern]) {
   (out, key_path) = (options.out.path(), options.key?.path())
   if key_path is some(path) { key_file.check_output(path, out) }
   chart = grid_file.read_chart(options.grid.path(), out, key_path)
+  others = options.others.map(grid => grid_file.read_other(grid.path(), out, key_path))
   stored = key_path.map(path => key_file.read(path, patterns))
   key = stored?.key else Key()
-  series = Series(chart, key)
+  series = Series(chart, others, key)
   plan = plan_fills(series, options, patterns)
   cell_size = options.cell else picture.default_cell_size(chart)
   picture = Picture(chart, plan.palette, cell_size, png.max_side / options.zoom)
@@ -171,6 +177,10 @@ fn main_with(patterns: [Pattern]) -> u8 {
       picture.TooLarge(_) =>
         report_error(2, "the picture is too large for a PNG, so lower --cell or --zoom")
       grid_file.OverwriteError(error) => report_error(2, error.message)
+      grid_file.OtherGridError(other) => match other.reason {
+        :bad_grid(error) => report_error(1, "\"{other.name}\": {error.message()}")
+        :overwrite(error) => report_error(2, "\"{other.name}\": {error.message}")
+      }
       key_file.KeyFileError(error) => report_error(2, error.message)
       io.Error(error) => report_error(2, "{error}")
     }

@@ -306,6 +306,80 @@ test "each other refusal of a run with a key saves nothing" with scenarios {
   expect_refused("coal,wind\n", rows, options, refusal(exit_code, message))
 }
 
+test "another grid's labels join the key, and an order holds through ones that aren't drawn"
+    with scenarios {
+  with_tool(() => {
+    write_file("may.csv", "lake,dry,city\n")
+    write_file("june.csv", "wet,dry,.,lake\nwet,dry,lake,lake\n")
+    write_file(
+      "rain.csv",
+      """
+        label,tile
+        city,0101010101010101
+         lake ,0xEEAAEE00EEAAEE00
+
+        dry,0x8000000000000000
+        damp,0xfefeffffffffffff
+
+        """,
+    )
+    expect run_command("may.csv -o may.png --key rain.csv --with june.csv --order dry,damp,wet")
+      == table_of([
+        "1  dry    8000000000000000     1  dots     city (53)",
+        "2  city   0101010101010101     8  stripes  dry (53)",
+        "3  lake   eeaaee00eeaaee00    32  dots     dry (69)",
+      ])
+    expect read_file("rain.csv") == """
+      label,tile
+      city,0x0101010101010101
+      lake,0xeeaaee00eeaaee00
+      dry,0x8000000000000000
+      damp,0xfefeffffffffffff
+      wet,0x7fffffffffffffff
+
+      """
+  })
+}
+
+test "another grid's borders count as the main grid's do, but not in its legend" with scenarios {
+  with_tool(() => {
+    write_file("one.csv", "d,a")
+    write_file("two.csv", "b\nc\ne")
+    legend = run_command(
+      "- -o out.png --key k.csv --with one.csv --with two.csv",
+      input: "a,.,b,.,c",
+    ).stdout
+    expect legend.lines().size == 4 and legend.lines()[1..].all(line => line.ends_with("  -"))
+    expect run_command("- -o out.png --key all.csv", input: "a,.,b,.,c,.,d,a,.,b,c,e").exit_code
+      == 0
+    expect saved_key("k.csv") == saved_key("all.csv")
+  })
+}
+
+test "another grid is refused by its name, and nothing is saved" with scenarios {
+  (options, exit_code, message) = each(
+    ("{keyed} --with bad.csv", 1, "\"bad.csv\": line 2 has 1 cell, but the first row has 2"),
+    ("{keyed} --with no.csv", 2, "\"no.csv\": no such file or folder"),
+    (
+      "{keyed} --with many.csv",
+      1,
+      "the key and the grids have 591 labels in all, but there are only 590 patterns",
+    ),
+    ("-o ./w.csv --key k.csv --with w.csv", 2, "\"w.csv\": the picture would overwrite the grid"),
+    ("-o g.png --key ./w.csv --with w.csv", 2, "\"w.csv\": the key is the same file as the grid"),
+    ("-o g.png --with w.csv", 2, "--with needs --key (see --help)"),
+  )
+  with_tool(() => {
+    write_file("w.csv", "label,tile\n")
+    write_file("bad.csv", "a,b\nc")
+    write_file("many.csv", List.filled_by(587, i => "{i}").join(","))
+    expect run_command("grid.csv --with grid.csv {options}") == refusal(exit_code, message)
+    expect read_file("w.csv") == "label,tile\n"
+      and read_file("k.csv") is none
+      and read_file_bytes("g.png") is none
+  })
+}
+
 // The first of the quick patterns is kept, so a run has some to choose.
 const old_key = "label,tile\nkept,8000000000000000\n"
 

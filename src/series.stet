@@ -7,18 +7,20 @@ import ./tile { Tile, darkness }
 
 pub type Series {
   pub readonly chart: read Chart,
+  pub readonly others: [Chart],  // the grids that aren't drawn
   pub readonly key: read Key,
   pub readonly labels: List<Text>,
 }
   claim @labels.all_distinct(label => label) and @labels.starts_with(@chart.labels)
   claim every row in @key.rows { @labels.has(row.label) }
 
-pub fn Series.new(chart: Chart, key: Key) -> Series {
-  claim result.chart == chart and result.key == key
+pub fn Series.new(chart: Chart, others: [Chart], key: Key) -> Series {
+  claim result.chart == chart and result.others == others and result.key == key
 
   var labels = Set.of(chart.labels)
+  for other in others { labels.extend(other.labels) }
   for row in key.rows { labels.add(row.label) }
-  Series { chart, key, labels: labels.keys() }
+  Series { chart, others, key, labels: labels.keys() }
 }
 
 // For each category, any tile that it has in the key.
@@ -31,11 +33,24 @@ fn Series.category_of(self, label: Text) -> Category {
   Category(@labels.find(label) else panic("the series has every label"))
 }
 
-// For each category, the others that it touches. `drawn` is the chart's own neighbors.
+// For each category, the others that it touches in any grid, in rising order. `drawn` is the
+// chart's own neighbors.
 pub fn Series.neighbors(self, drawn: [List<Category>]) -> List<List<Category>> {
   claim result.size == @labels.size
 
-  List.filled_by(@labels.size, category => drawn.get(category) else [])
+  var joined = drawn.list()
+  joined.grow_to(@labels.size, [])
+  for other in @others {
+    categories = other.labels.map(label => @category_of(label))
+    for at, touched in other.neighbors() {
+      edit own = joined[categories[at]]
+      own.extend(touched.map(neighbor => categories[neighbor]))
+      own.sort()
+      own.dedup()
+    }
+  }
+
+  joined
 }
 
 // A stretch of an order that the key leaves no room for. `holder` has a tile of some darkness that

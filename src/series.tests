@@ -2,16 +2,35 @@ fn key_of(rows: Str) -> Key { Key.parse("label,tile\n{rows}", catalog.patterns) 
 
 test "the chart's labels come first, and then the key's others, with or without a tile" {
   (chart, key) = (Chart.parse("a,b,c"), key_of("x,8000000000000000\nc,0101010101010101\ny,\na,"))
-  series = Series(chart, key)
+  series = Series(chart, [], key)
   expect series.labels == ["a", "b", "c", "x", "y"] and series.key_order() == [3, 2, 4, 0]
   expect series.kept() == [none, none, 0x0101_0101_0101_0101, 0x8000_0000_0000_0000, none]
   expect series.neighbors(chart.neighbors()) == [[1], [0, 2], [1], [], []]
 }
 
+test "another grid's labels come after the chart's, and before the key's" {
+  (chart, others, key) =
+    (Chart.parse("a"), [Chart.parse("c,a\nb,x"), Chart.parse("d,b")], key_of("y,\nx,"))
+  expect Series(chart, others, key).labels == ["a", "c", "b", "x", "d", "y"]
+}
+
+type Label = a | b | c | d | e | f
+
+test "the borders are those of one grid that has them all, with gaps between" (
+  grids: [[[Label; 2]; 2]; 3],
+) {
+  texts = grids.map(cells => cells.map(row => row.map(label => label.name).join(",")).join("\n"))
+  (charts, key) = (texts.map(text => Chart.parse(text)), Key())
+  series = Series(charts[0], charts[1..], key)
+  stacked = Chart.parse(texts.join("\n.,.\n"))
+  expect series.labels == stacked.labels
+  expect series.neighbors(charts[0].neighbors()) == stacked.neighbors()
+}
+
 test "a conflict names its stretch, and a label that has used up a darkness within it" {
   chart = Chart.parse("a,b,c")
   key = key_of("a,0101010101010101\nx,7fffffffffffffff\ny,aa55aa55aa55aa55")
-  series = Series(chart, key)
+  series = Series(chart, [], key)
   start = "with the key's tiles, can't find room for --order to get darker through"
   expect series.conflict([1, 2, 0], catalog.patterns).message() == "{start} \"b\", \"c\", \"a\""
   expect series.conflict([0, 1], catalog.patterns).message()

@@ -33,6 +33,8 @@ ln mine.csv hard.csv
 ln -s mine.csv soft.csv
 for way in \
   '"$PROGRAM" mine.csv -o $0' \
+  '"$PROGRAM" grid.csv -o $0 --key series.csv --with mine.csv' \
+  'cat mine.csv | "$PROGRAM" grid.csv -o $0 --key series.csv --with /dev/stdin' \
   '"$PROGRAM" - -o $0 < mine.csv' \
   '"$PROGRAM" /dev/stdin -o $0 < mine.csv' \
   '"$PROGRAM" - -o $0 <> mine.csv' \
@@ -122,6 +124,7 @@ expect_key_is_safe hard-key.csv
 # Nor is it a grid, although a key can be read as one.
 for way in \
   '"$PROGRAM" key.csv -o out.png --key $0' \
+  '"$PROGRAM" grid.csv -o out.png --key $0 --with mine.csv --with key.csv' \
   '"$PROGRAM" - -o out.png --key $0 < key.csv' \
   '"$PROGRAM" - -o out.png --key $0 <> key.csv' \
   'cat key.csv | "$PROGRAM" - -o out.png --key $0'
