@@ -1,6 +1,9 @@
 # Notes
 
 ## Open questions about the spec
+- **Is the legend's `family` column meant to be as wide as the key's widest family?** Taken to be
+  yes. The ticket's case for june.csv leaves room for "stripes", which only a label that isn't drawn
+  has. Its words don't ask for that, so the extra space may be a slip. No other column does this.
 - **May a save tidy the key's old rows?** Taken to be yes. They keep their places, labels and tiles,
   but each tile gets its `0x`, lines end in LF, and blank lines and spaces around a cell go.
 - **Should a label such as `=A1` or `007` be guarded from a spreadsheet?** Taken to be no. It's
