@@ -101,6 +101,10 @@ fn assign_with_gap(
   for index, level in levels {
     invariant are_waiting(waiting, choices) and is_valid_so_far(choices, levels[..index], steps)
     invariant every each in 0..count {
+      kept[each] is none or choices[each] is none or choices[each] == kept[each]
+    }
+
+    invariant every each in 0..count {
       unassigned_below[each]
         == steps.count(step => step.darker == each and is_waiting(choices, step.lighter))
     }

@@ -21,6 +21,7 @@ pub table OverwriteError | message: Str {
 pub fn read_chart(grid: Path?, out: Path, key: Path?) -> Chart {
   claim if succeeds and grid is some(path) { io.is_same_file(path, out) returned false }
   claim if succeeds { check_output(out, _) returned _ }
+  claim if succeeds and key is some(path) { check_key(path, _) returned _ }
 
   if grid is some(path) and io.is_same_file(path, out) { fail OverwriteError.is_grid }
   opened = if grid is some(path) { io.open(path) } else { io.open_stdin() }
@@ -40,6 +41,12 @@ pub data OtherGridError { name: Text, reason: Reason }
 pub type Reason = bad_grid(GridError) | overwrite(OverwriteError)
 
 pub fn read_other(grid: Path, out: Path, key: Path?) -> Chart {
+  claim if succeeds {
+    any read_chart(from, to, with_key) returned chart {
+      from == grid and to == out and with_key == key and chart == result
+    }
+  }
+
   read_chart(grid, out, key) catch failure {
     reason: Reason = match failure {
       GridError(error) => :bad_grid(error)

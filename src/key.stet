@@ -5,7 +5,7 @@ import unicode
 import ./catalog { Pattern }
 import ./chart { is_background, label_of }
 import ./palette { Palette }
-import ./tile { Tile }
+import ./tile { Tile, is_shifted_copy }
 
 const header: List<Text> = ["label", "tile"]
 const digit_count = 16
@@ -98,15 +98,62 @@ fn parse_tile(spelling: Str) -> Tile? {
   if digits.size == digit_count { (try codec.from_hex(digits)).be64(0) } else { none }
 }
 
+// Each earlier row is in its place, with its label and any tile that it had.
+pub spec fn keeps_rows(rows: [Row], earlier: [Row]) -> Bool {
+  earlier.size <= rows.size and every at, row in earlier {
+    rows[at].label == row.label and (row.tile is none or rows[at].tile == row.tile)
+  }
+}
+
+// Each row has a tile, and no two of those are the same fill.
+pub spec fn are_distinct_fills(rows: [Row]) -> Bool {
+  (every row in rows { row.tile is not none }) and every i in 0..rows.size {
+    every j in 0..rows.size {
+      if i != j and rows[i].tile is some(one) and rows[j].tile is some(other) {
+        not is_shifted_copy(one, other)
+      }
+    }
+  }
+}
+
+// Whether each of these labels has a row, with the tile of its pattern.
+pub spec fn has_tiles(rows: [Row], labels: [Text], patterns: [Pattern]) -> Bool {
+  labels.size == patterns.size and every category, label in labels {
+    any row in rows { row.label == label and row.tile == patterns[category].tile }
+  }
+}
+
+// Whether each row is for one of these labels, and any tile that it has is its pattern's.
+pub spec fn agrees(rows: [Row], labels: [Text], patterns: [Pattern]) -> Bool {
+  labels.size == patterns.size and every row in rows {
+    labels.has(row.label) and every category, label in labels {
+      row.label != label or row.tile is none or row.tile == patterns[category].tile
+    }
+  }
+}
+
 pub fn Key.tile_of(self, label: Str) -> Tile? {
+  claim every row in @rows { row.label != label or result == row.tile }
+
   (try @rows.first_where(row => row.label == label)).tile
 }
 
 // Gives each label with no tile the one that it has in the palette. A label with no row gets one at
 // the end, in the order of the palette's legend.
 pub fn Key.filled(self, labels: [Text], palette: Palette) -> Key {
+  proved require labels.all_distinct(label => label) and agrees(@rows, labels, palette.patterns)
+  claim keeps_rows(result.rows, @rows) and has_tiles(result.rows, labels, palette.patterns)
+  claim are_distinct_fills(result.rows)
+
   var rows = copy @rows
-  for category in palette.legend_order() {
+  order = palette.legend_order()
+  for done, category in order {
+    invariant rows.all_distinct(row => row.label) and keeps_rows(rows, @rows)
+    invariant agrees(rows, labels, palette.patterns)
+    invariant every i in 0..done {
+      any row in rows { row.label == labels[order[i]] and row.tile is not none }
+    }
+
     (label, tile) = (labels[category], palette.tile(category))
     if rows.find_where(row => row.label == label) is some(at) {
       rows[at].tile = rows[at].tile else tile
@@ -115,7 +162,25 @@ pub fn Key.filled(self, labels: [Text], palette: Palette) -> Key {
     }
   }
 
+  proof tiles_of_a_palette_differ(rows, labels, palette)
   Key { rows }
+}
+
+proof fn tiles_of_a_palette_differ(rows: [Row], labels: [Text], palette: Palette) {
+  require rows.all_distinct(row => row.label),
+    agrees(rows, labels, palette.patterns),
+    has_tiles(rows, labels, palette.patterns)
+  claim are_distinct_fills(rows)
+
+  prove every j in 0..palette.patterns.size {
+    every i in 0..j {
+      not is_shifted_copy(palette.patterns[j].tile, palette.patterns[i].tile)
+    }
+  } by {
+    if is_shifted_copy(palette.patterns[j].tile, palette.patterns[i].tile) {
+      tile.being_a_copy_is_mutual(palette.patterns[j].tile, palette.patterns[i].tile)
+    }
+  }
 }
 
 // Without its 0x, a spreadsheet would take a tile such as 0101010101010101 for a number.

@@ -10,7 +10,7 @@ import ./chart { Chart }
 import ./difference { Scores }
 import ./first_fit
 import ./grid_file
-import ./key { Key }
+import ./key { Key, has_tiles }
 import ./key_file
 import ./order { Orders }
 import ./palette { Palette, catalog_has_no_copies, has_no_copies }
@@ -59,12 +59,21 @@ type Plan {
 fn plan_fills(series: Series, options: Options, patterns: [Pattern]) -> Plan {
   proved require has_no_copies(patterns)
 
-  // The search is given this chart's borders, these patterns' scores and the user's seed.
+  // The search is given this series' borders, these patterns' scores and the user's seed.
   claim before search.choose(from, scores, neighbors, _, _, seed) {
     from == patterns
       and seed == options.seed
-      and (any Chart.neighbors(of) returned found { of == series.chart and found == neighbors })
+      and (any Series.neighbors(of, _) returned found { of == series and found == neighbors })
       and any Scores.new(of) returned found { of == patterns and found == scores }
+  }
+
+  claim before Series.neighbors(_, drawn) {
+    any Chart.neighbors(of) returned found { of == series.chart and found == drawn }
+  }
+
+  claim if succeeds {
+    key.agrees(series.key.rows, series.labels, result.whole.patterns)
+      and result.palette.patterns == result.whole.patterns[..series.chart.labels.size]
   }
 
   orders = Orders.parse(series.labels, options.orders.map(list => list.text()))
@@ -104,10 +113,56 @@ fn run(options: Options, patterns: [Pattern]) {
     }
   }
 
-  // Its palette, which can't break a step, has each step of each order.
+  // Its patterns are from the series' palette, which can't break a step and has each step of each
+  // order.
+  claim plan_fills.calls.size <= 1
   claim before picture_file.save(_, image) {
-    every list in options.orders {
-      order.has_order(image.picture.palette.steps, image.picture.chart.labels, list.text())
+    any plan_fills(series, _, _) returned plan {
+      series.chart == image.picture.chart
+        and plan.whole.patterns.starts_with(image.picture.palette.patterns)
+        and every list in options.orders {
+          order.has_order(plan.whole.steps, series.labels, list.text())
+        }
+    }
+  }
+
+  // With a key, that has been saved first, with the picture's tile for each of its labels.
+  claim before picture_file.save(_, image) {
+    options.key is none or any key_file.KeyFile.save(_, saved) returned _ {
+      has_tiles(saved.rows, image.picture.chart.labels, image.picture.palette.patterns)
+    }
+  }
+
+  // The key has the series' palette too, and is saved where it was read from.
+  claim key_file.KeyFile.save.calls.size <= 1
+  claim before key_file.KeyFile.save(_, saved) {
+    any plan_fills(series, _, _) returned plan {
+      has_tiles(saved.rows, series.labels, plan.whole.patterns)
+    }
+  }
+
+  claim before key_file.KeyFile.save(file, _) {
+    any key_file.read(path, _) returned found {
+      path == options.key?.path() and identical(found, file)
+    }
+  }
+
+  // By then, the key, the picture and the grids have been checked not to overwrite each other.
+  claim before key_file.KeyFile.save(file, _) {
+    key_file.check_output(file.path, options.out.path()) returned _
+  }
+
+  claim before key_file.KeyFile.save(_, _) {
+    any grid_file.read_chart(grid, out, key_path) returned _ {
+      grid == options.grid.path() and out == options.out.path() and key_path == options.key?.path()
+    }
+  }
+
+  claim before key_file.KeyFile.save(_, _) {
+    every other in options.others {
+      any grid_file.read_other(grid, out, key_path) returned _ {
+        grid == other.path() and out == options.out.path() and key_path == options.key?.path()
+      }
     }
   }
 
@@ -127,7 +182,11 @@ fn run(options: Options, patterns: [Pattern]) {
   (out, key_path) = (options.out.path(), options.key?.path())
   if key_path is some(path) { key_file.check_output(path, out) }
   chart = grid_file.read_chart(options.grid.path(), out, key_path)
-  others = options.others.map(grid => grid_file.read_other(grid.path(), out, key_path))
+  var others = List<Chart>()
+  for grid in options.others {
+    others.push(grid_file.read_other(grid.path(), out, key_path))
+  }
+
   stored = key_path.map(path => key_file.read(path, patterns))
   key = stored?.key else Key()
   series = Series(chart, others, key)

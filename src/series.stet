@@ -18,13 +18,24 @@ pub fn Series.new(chart: Chart, others: [Chart], key: Key) -> Series {
   claim result.chart == chart and result.others == others and result.key == key
 
   var labels = Set.of(chart.labels)
-  for other in others { labels.extend(other.labels) }
-  for row in key.rows { labels.add(row.label) }
+  for label in others.flat_map(other => other.labels) + key.rows.map(row => row.label) {
+    invariant labels.keys().starts_with(chart.labels)
+
+    labels.add(label)
+  }
+
   Series { chart, others, key, labels: labels.keys() }
 }
 
 // For each category, any tile that it has in the key.
-pub fn Series.kept(self) -> List<Tile?> { @labels.map(label => @key.tile_of(label)) }
+pub fn Series.kept(self) -> List<Tile?> {
+  claim result.size == @labels.size
+  claim every category, label in @labels {
+    every row in @key.rows { row.label != label or result[category] == row.tile }
+  }
+
+  @labels.map(label => @key.tile_of(label))
+}
 
 // The category of each of the key's rows.
 pub fn Series.key_order(self) -> List<Category> { @key.rows.map(row => @category_of(row.label)) }
@@ -36,7 +47,17 @@ fn Series.category_of(self, label: Text) -> Category {
 // For each category, the others that it touches in any grid, in rising order. `drawn` is the
 // chart's own neighbors.
 pub fn Series.neighbors(self, drawn: [List<Category>]) -> List<List<Category>> {
+  require drawn.size == @chart.labels.size
   claim result.size == @labels.size
+
+  // The chart's own borders are all there, and only another grid can add to them.
+  claim every category, touched in drawn {
+    every other in touched { result[category].has(other) }
+  }
+
+  claim if @others.is_empty() {
+    every category, touched in result { touched == (drawn.get(category) else []) }
+  }
 
   var joined = drawn.list()
   joined.grow_to(@labels.size, [])
