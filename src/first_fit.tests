@@ -108,3 +108,39 @@ test "around kept tiles, a single order is refused only if nothing could fit" (s
       == can_finish(levels, kept, order, 0)
   }
 }
+
+// With a tile of each darkness for each order, none has to compete. Then they can fit just when
+// each can alone, once each label is as light as the labels below it allow.
+test "several orders that have tiles enough are refused only if nothing could fit" (seed: u16) {
+  var rng = random.new(seed)
+  labels = List.filled_by(7, i => i)
+  for _ in 0..30 {
+    wanted: List<Int?> = labels.map(i => if rng.chance(0.3) { rng.between(1, i + 1) } else { none })
+    levels = (List.filled_by(18, i => 1 + i / 3) + wanted.filter_map(own => own)).sorted()
+      .map(level => Darkness(level))
+    var kept = List<Int?>()
+    for own in wanted {
+      kept.push(
+        own.map(
+          level => levels.partition_point(other => other < level)
+            + wanted[..kept.size].count(other => other == level)
+        )
+      )
+    }
+
+    lists = List.filled_by(
+      3,
+      _ => rng.sample(labels, rng.between(2, 5)).sorted().map(i => "{i}").join(","),
+    )
+    orders = Orders.parse(labels.map(i => "{i}"), lists)
+    var lightest = List<Int>(), can_fit = true
+    for label, own in wanted {
+      below = orders.steps.filter(step => step.darker == label).map(step => lightest[step.lighter])
+      least = (below.max() else 0) + 1
+      if least > (own else 6) { can_fit = false }
+      lightest.push(own else least)
+    }
+
+    expect fits_around(levels, orders, kept) == can_fit
+  }
+}
