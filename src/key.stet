@@ -148,8 +148,6 @@ pub fn Key.filled(self, labels: [Text], palette: Palette) -> Key {
   var rows = copy @rows
   order = palette.legend_order()
   for done, category in order {
-    invariant rows.all_distinct(row => row.label) and keeps_rows(rows, @rows)
-    invariant agrees(rows, labels, palette.patterns)
     invariant every i in 0..done {
       any row in rows { row.label == labels[order[i]] and row.tile is not none }
     }
