@@ -1,17 +1,12 @@
 # Notes
 
 ## Open questions about the spec
-- **Is the legend's `family` column meant to be as wide as the key's widest family?** Taken to be
-  yes. The ticket's case for june.csv leaves room for "stripes", which only a label that isn't drawn
-  has. Its words don't ask for that, so the extra space may be a slip. No other column does this.
-- **May a save tidy the key's old rows?** Taken to be yes. They keep their places, labels and tiles,
-  but each tile gets its `0x`, lines end in LF, and blank lines and spaces around a cell go.
-- **Should a label such as `=A1` or `007` be guarded from a spreadsheet?** Taken to be no. It's
-  saved as the grid spells it, since a mark in front would make it another label.
-- **How is a piped grid told from the key?** Its file can't be known, so it's taken to be the key if
-  the key's file holds the same grid. Any other file is saved to only if it's empty or a valid key.
-- **Do runs that share a key take turns at one `-o` too?** Taken to be no. The picture is that of
-  the last to finish, which may not be the last to have saved the key. It still agrees with the key.
+- **What if the key has a tile that's darker than `--max-dark`?** If its label is drawn, the run is
+  taken to exit with 1 and name it, since no picture could keep both rules 7 and 8. If it's only in
+  the key or a `--with` grid, the run goes on. The tile stays, and counts in the search and in orders.
+- **Does `--max-dark` cover new tiles for labels that aren't drawn?** Taken to be yes, so that the
+  series' later charts can be drawn with the same limit. So they count among the patterns that are
+  needed, and a run may be refused though its own grid would fit.
 
 ## Rules that must always hold
 1. No two of my categories, and no two labels in a key, get patterns that are merely shifted copies
@@ -24,6 +19,8 @@
 6. A run that fails never damages an earlier picture, and no run damages my key or any of my grids.
 7. Once a label has a tile in my key, no run changes or loses it, and every chart drawn with that
    key shows that tile for that label and no other.
+8. No picture drawn with `--max-dark N` has a fill with more than N dark dots, in the chart or in
+   its legend.
 
 ## Other rules
 - Labels are compared with their case. Spaces around a label don't count, and nor does the way that
@@ -42,9 +39,13 @@
   kept. Others may be refused though a set would fit.
 - An order's new labels are spread over the darkness between its kept ones. If kept tiles contradict
   it or leave it no room, the run exits with 1 and names the stretch of labels that's at fault.
+- `--max-dark` isn't saved in the key. With 63 it rules nothing out, so no refusal mentions it.
+- The patterns that are needed under `--max-dark` are one for each label of the key and the grids,
+  apart from those that keep a darker tile.
 - The legend lists the main grid's ordered labels first, as they were declared, and then its others
   in the key's order, or with no key as they first appear. A most alike neighbor is one that the
   label touches in the main grid, and of two that tie, the first to appear there.
+- Each column of the printed legend is only as wide as its heading and its own rows need.
 - Labels that only look alike aren't refused or marked. Each has its own tile and its own row.
 - The picture's font has only ASCII. Another label loses the accents on its letters, gets a `-` for
   a dash and a `?` for any other character, and is followed by its number in the printed legend, as
@@ -60,6 +61,11 @@
 - A picture may be as large as a PNG can hold, and memory could if its pixels were all there at once.
 - A key's header is `label,tile`, in lowercase. Spaces around any of its cells don't count, and a
   file of only blank lines is a new key.
+- A save keeps the places, labels and tiles of a key's old rows, but each tile gets its `0x`, lines
+  end in LF, and blank lines and spaces around a cell go.
+- A label such as `=A1` or `007` is saved as the grid spells it, with no guard from a spreadsheet.
+- A piped grid counts as the key if the key's file holds the same grid. Any other file is saved to
+  only if it's empty or a valid key.
 - Every label of the key and the grids gets a tile of its own, and counts toward the limit of 590.
   The search also keeps new tiles unlike those of labels that no grid has.
 - A key's new rows follow the old: ordered labels as declared, and then the rest as they first appear
@@ -68,3 +74,5 @@
   picture then can't be saved. If the key can't be saved, the picture is left alone.
 - A run that has something to save exits with 2, and saves nothing, if the key has changed since the
   run read it.
+- Runs that share a key don't take turns at one `-o`. The picture is that of the last to finish,
+  which may not be the last to have saved the key. It still agrees with the key.
