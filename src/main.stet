@@ -98,8 +98,7 @@ fn plan_fills(series: Series, options: Options, patterns: [Pattern]) -> Plan {
   searched = Clock.monotonic()
 
   palette = whole.for_chart(series.chart.labels.size, series.key_order())
-  legend =
-    report.legend(series.chart.labels, drawn_neighbors, palette, scores, report.family_width(whole))
+  legend = report.legend(series.chart.labels, drawn_neighbors, palette, scores)
   Plan { whole, palette, legend, scoring_time: scored - started, search_time: searched - scored }
 }
 
@@ -169,14 +168,14 @@ fn run(options: Options, patterns: [Pattern]) {
   // One picture is saved, and what's printed is the legend of its labels and its palette.
   claim picture_file.save.calls.size <= 1 and report.legend.calls.size <= 1
   claim before picture_file.save(_, image) {
-    any report.legend(labels, _, palette, _, _) returned _ {
+    any report.legend(labels, _, palette, _) returned _ {
       labels == image.picture.chart.labels and palette == image.picture.palette
     }
   }
 
   claim if succeeds {
     picture_file.save returned _
-      and any report.legend(_, _, _, _, _) returned text { io.printed() == text.bytes }
+      and any report.legend(_, _, _, _) returned text { io.printed() == text.bytes }
   }
 
   (out, key_path) = (options.out.path(), options.key?.path())

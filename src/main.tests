@@ -329,11 +329,14 @@ test "another grid's labels join the key, and an order holds through ones that a
         "2  city   0101010101010101     8  stripes  dry (53)",
         "3  lake   eeaaee00eeaaee00    32  dots     dry (69)",
       ])
-    expect run_command("june.csv -o june.png --key rain.csv") == table_of([
-      "1  lake   eeaaee00eeaaee00    32  dots     dry (69)",
-      "2  dry    8000000000000000     1  dots     lake (69)",
-      "3  wet    7fffffffffffffff    63  dots     dry (124)",
-    ])
+    legend = """
+      #  label  tile              dark  family  most alike neighbor
+      1  lake   eeaaee00eeaaee00    32  dots    dry (69)
+      2  dry    8000000000000000     1  dots    lake (69)
+      3  wet    7fffffffffffffff    63  dots    dry (124)
+
+      """
+    expect run_command("june.csv -o june.png --key rain.csv") == CommandResult { stdout: legend }
     expect read_file("rain.csv") == """
       label,tile
       city,0x0101010101010101

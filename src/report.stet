@@ -9,29 +9,17 @@ import ./tile
 
 const alignments: List<unicode.Align> = [:right, :left, :left, :right, :left, :left]
 
-// The family column is as wide in every legend of a series, even if its widest name isn't drawn.
-pub fn family_width(whole: Palette) -> Size {
-  whole.patterns.map(pattern => pattern.family.name.size).max() else 0
-}
-
 // The scores have to be the catalog's.
 pub fn legend(
   labels: [Text],
   neighbors: [List<Category>],
   palette: Palette,
   scores: Scores,
-  min_family_width: Size,
 ) -> Text {
   // This ties the text to the rows, which have claims of their own.
-  claim result == unicode.format_table(
-    legend_rows(labels, neighbors, palette, scores, min_family_width),
-    alignments,
-  )
+  claim result == unicode.format_table(legend_rows(labels, neighbors, palette, scores), alignments)
 
-  unicode.format_table(
-    legend_rows(labels, neighbors, palette, scores, min_family_width),
-    alignments,
-  )
+  unicode.format_table(legend_rows(labels, neighbors, palette, scores), alignments)
 }
 
 spec fn describes(row: [Text], number: Int, label: Str, pattern: Pattern) -> Bool {
@@ -47,7 +35,6 @@ fn legend_rows(
   neighbors: [List<Category>],
   palette: Palette,
   scores: Scores,
-  min_family_width: Size,
 ) -> List<List<Text>> {
   require labels.size == palette.patterns.size
 
@@ -61,9 +48,7 @@ fn legend_rows(
     catalog.patterns.find(pattern) else panic("each pattern is from the catalog")
   })
 
-  var rows: List<List<Text>> = [
-    ["#", "label", "tile", "dark", "family".pad_end(min_family_width), "most alike neighbor"],
-  ]
+  var rows: List<List<Text>> = [["#", "label", "tile", "dark", "family", "most alike neighbor"]]
   for position, category in palette.legend_order() {
     pattern = palette.patterns[category]
     row = scores.row(indexes[category])

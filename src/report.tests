@@ -12,7 +12,7 @@ test "each row has its tile's family, and the neighbor that scores least against
   sample = Sample.scattered(count, percent, 1, seed)
   (labels, neighbors) = (sample.chart.labels, sample.chart.neighbors())
   fills = samples.any_palette(sample.chart, seed)
-  for category, row in legend_rows(labels, neighbors, fills, sample.scores, 0)[1..] {
+  for category, row in legend_rows(labels, neighbors, fills, sample.scores)[1..] {
     pattern = fills.patterns[category]
     expect row[4] == pattern.family.name
     scores = neighbors[category].map(other => plain.score(pattern, fills.patterns[other]))
