@@ -8,8 +8,9 @@ import ./tile { Darkness }
 pub data NoRoom { stretch: List<Int> }
 
 // Takes the darkness of each tile, in rising order, and the index of any tile that a category has
-// to keep. Returns the index of each category's tile.
-pub fn assign(levels: [Darkness], orders: Orders, kept: [Int?]) -> List<Int> {
+// to keep. Only a kept tile may be darker than `max_dark`, which orders are spread up to. Returns
+// the index of each category's tile.
+pub fn assign(levels: [Darkness], orders: Orders, kept: [Int?], max_dark: Darkness) -> List<Int> {
   require levels.is_sorted(), kept.size == orders.headroom.size
   claim if succeeds {
     keeps(result, kept) and is_valid(result, levels, orders.steps)
@@ -20,21 +21,36 @@ pub fn assign(levels: [Darkness], orders: Orders, kept: [Int?]) -> List<Int> {
     if choice is some(index) { keepers[index] = category }
   }
 
-  rooms = rooms_for(levels, orders, keepers)
+  rooms = rooms_for(levels, orders, keepers, max_dark)
 
   // The search is slow to spread out a long order that starts bunched up, so try wide gaps first.
   for max_gap in reverse 2..=catalog.darkest {
-    return assign_with_gap(levels, orders.steps, kept, keepers, rooms, max_gap) catch _ { continue }
+    return assign_with_gap(levels, orders.steps, kept, keepers, rooms, max_dark, max_gap) catch _ {
+      continue
+    }
   }
 
-  assign_with_gap(levels, orders.steps, kept, keepers, rooms, 1)
+  assign_with_gap(levels, orders.steps, kept, keepers, rooms, max_dark, 1)
 }
 
 // The darkest level at which a category leaves tiles for those above it. The run that limits it has
-// `step_count` more steps, and ends at the darkness `top`, which is a kept tile's or the darkest.
+// `step_count` more steps, and ends at the darkness `top`, which is a kept tile's or `max_dark`.
 type Room { limit: Int, top: Int, step_count: Int }
 
-fn rooms_for(levels: [Darkness], orders: Orders, keepers: [Int?]) -> List<Room> {
+// The even share of what's left for its run that a step from this level to the category gets.
+fn Room.even_gap(self, level: Darkness, max_dark: Darkness) -> Int {
+  gap = min((@top - level) / (@step_count + 1), @limit - level)
+
+  // A run may end at a kept tile that's beyond `max_dark`, but only its last step can go there.
+  if @top > max_dark and @step_count > 0 { min(gap, (max_dark - level) / @step_count) } else { gap }
+}
+
+fn rooms_for(
+  levels: [Darkness],
+  orders: Orders,
+  keepers: [Int?],
+  max_dark: Darkness,
+) -> List<Room> {
   claim result.size == orders.headroom.size
 
   var rooms = List<Room?>.filled(orders.headroom.size, none), free_levels = List<Int>()
@@ -49,6 +65,7 @@ fn rooms_for(levels: [Darkness], orders: Orders, keepers: [Int?]) -> List<Room> 
   var just_darker = List.filled(rooms.size, List<Int>())
   for step in orders.steps { just_darker[step.lighter].push(step.darker) }
 
+  beyond_the_darkest = Room { limit: max_dark + 1, top: max_dark, step_count: -1 }
   darkest_first = List.filled_by(rooms.size, i => i).sorted_by(each => orders.headroom[each])
   for category in darkest_first.filter(each => rooms[each] is none) {
     above = just_darker[category].map(darker => rooms[darker] else panic("darker ones come first"))
@@ -66,8 +83,6 @@ fn rooms_for(levels: [Darkness], orders: Orders, keepers: [Int?]) -> List<Room> 
   rooms.map(room => room else panic("each category was kept or visited"))
 }
 
-const beyond_the_darkest = Room { limit: catalog.darkest + 1, top: catalog.darkest, step_count: -1 }
-
 // Hands out the tiles from lightest to darkest. A kept tile goes to its keeper. Of the categories
 // that can take any other, it goes to the one with the least room above it. A step gets an even
 // share of the darkness that's left for its run, up to `max_gap` dots.
@@ -77,6 +92,7 @@ fn assign_with_gap(
   kept: [Int?],
   keepers: [Int?],
   rooms: [Room],
+  max_dark: Darkness,
   max_gap: Int,
 ) -> List<Int> {
   proved require levels.is_sorted() and max_gap > 0
@@ -141,8 +157,7 @@ fn assign_with_gap(
 
       if step.lighter != category { continue }
       unassigned_below[step.darker] -= 1
-      room = rooms[step.darker]
-      even_gap = min((room.top - level) / (room.step_count + 1), room.limit - level)
+      even_gap = rooms[step.darker].even_gap(level, max_dark)
       least_level[step.darker] = level + even_gap.clamp(1, max_gap)
     }
   }

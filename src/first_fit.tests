@@ -11,15 +11,15 @@ fn chains(lengths: [Int]) -> Orders {
 }
 
 fn assign_all(levels: [Darkness], orders: Orders) -> List<Int> {
-  assign(levels, orders, List<Int?>.filled(orders.headroom.size, none))
+  assign(levels, orders, List<Int?>.filled(orders.headroom.size, none), 63)
 }
 
 fn fits(levels: [Darkness], orders: Orders) -> Bool {
   fits_around(levels, orders, List<Int?>.filled(orders.headroom.size, none))
 }
 
-fn fits_around(levels: [Darkness], orders: Orders, kept: [Int?]) -> Bool {
-  choices = assign(levels, orders, kept) catch _ { return false }
+fn fits_around(levels: [Darkness], orders: Orders, kept: [Int?], max_dark: Darkness = 63) -> Bool {
+  choices = assign(levels, orders, kept, max_dark) catch _ { return false }
   expect every category, choice in kept { choice is none or choice == choices[category] }
   expect choices.size == orders.headroom.size and Set.of(choices).size == choices.size
   expect orders.steps.all(step => levels[choices[step.lighter]] < levels[choices[step.darker]])
@@ -62,15 +62,24 @@ test "separate orders are refused only if nothing could fit" (supply: [Few; 5], 
   expect fits(levels, chains(lengths)) == can_fit
 }
 
-// There's one tile of each darkness. The kept ones are given by their darkness, with 0 for none.
-fn darknesses_around(lengths: [Int], kept: [Int]) -> List<Int> {
-  levels = List.filled_by(63, i => Darkness(i + 1))
-  indexes: List<Int?> = kept.map(level => if level == 0 { none } else { level - 1 })
-  assign(levels, chains(lengths), indexes).map(index => index + 1)
+// There's one tile of each darkness that's light enough or kept. The kept ones are given by their
+// darkness, with 0 for none.
+fn darknesses_around(lengths: [Int], kept: [Int], max_dark: Darkness = 63) -> List<Int> {
+  levels =
+    List.filled_by(63, i => Darkness(i + 1)).filter(each => each <= max_dark or kept.has(each))
+  indexes: List<Int?> = kept.map(level => levels.find_where(each => each == level))
+  assign(levels, chains(lengths), indexes, max_dark).map(index => Int(levels[index]))
 }
 
 test "new labels start out spread over the darkness between kept ones" {
   expect darknesses_around([9], [0, 0, 11, 0, 0, 0, 51, 0, 0]) == [1, 6, 11, 21, 31, 41, 51, 57, 63]
+}
+
+test "an order starts out spread up to the limit, even if it ends at a kept tile beyond that" {
+  expect darknesses_around([4], [0, 0, 0, 0], max_dark: 31) == [1, 11, 21, 31]
+  expect darknesses_around([4], [0, 19, 0, 0], max_dark: 31) == [1, 19, 25, 31]
+  expect darknesses_around([6], [0, 0, 0, 0, 61, 63], max_dark: 31) == [1, 11, 21, 31, 61, 63]
+  expect darknesses_around([5], [0, 0, 0, 0, 33], max_dark: 31) == [1, 9, 17, 25, 33]
 }
 
 test "a tight stretch doesn't bunch up the rest of its order" {
@@ -106,6 +115,24 @@ test "around kept tiles, a single order is refused only if nothing could fit" (s
     [grid, list] = [labels, order].map(row => row.map(label => "{label}").join(",")) else return
     expect fits_around(levels, Orders.parse(Chart.parse(grid).labels, [list]), kept)
       == can_finish(levels, kept, order, 0)
+  }
+}
+
+test "and likewise under a limit, which some kept tiles are beyond" (seed: u16) {
+  var rng = random.new(seed)
+  for _ in 0..30 {
+    max_dark = Darkness(rng.between(1, 6))
+    light = List.filled_by(rng.between(2, 8), _ => Darkness(rng.between(1, max_dark)))
+    dark = List.filled_by(rng.below(3), _ => Darkness(max_dark + rng.between(1, 3)))
+    levels = (light + dark).sorted()
+    tiles = rng.sample(List.filled_by(light.size, i => i), rng.between(2, light.size))
+      + List.filled_by(dark.size, i => light.size + i)
+    kept: List<Int?> =
+      tiles.map(index => if index >= light.size or rng.chance(0.3) { index } else { none })
+    labels = List.filled_by(kept.size, i => i)
+    order = rng.sample(labels, rng.between(2, min(labels.size, 5))).sorted()
+    orders = Orders.parse(labels.map(i => "{i}"), [order.map(i => "{i}").join(",")])
+    expect fits_around(levels, orders, kept, max_dark) == can_finish(levels, kept, order, 0)
   }
 }
 

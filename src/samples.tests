@@ -88,7 +88,7 @@ pub fn Sample.plain_problem(self) -> plain_search.Problem {
 }
 
 pub fn Sample.start(self) -> List<TileIndex> {
-  choices = first_fit.assign(@levels(), @orders, @kept) catch _ {
+  choices = first_fit.assign(@levels(), @orders, @kept, catalog.darkest) catch _ {
     panic("there are plenty of tiles")
   }
 

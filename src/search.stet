@@ -66,7 +66,7 @@ pub fn choose(
   check_count(neighbors.size, patterns.size)
   levels = patterns.map(pattern => tile.darkness(pattern.tile))
   kept_indexes = kept.map(own => own.map(wanted => index_of(wanted, patterns)))
-  start = first_fit.assign(levels, orders, kept_indexes) catch no_room {
+  start = first_fit.assign(levels, orders, kept_indexes, catalog.darkest) catch no_room {
     if kept.all(own => own is none) { fail SearchError.orders_too_long }
     fail no_room
   }
