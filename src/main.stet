@@ -1,4 +1,4 @@
-// fills GRID -o PICTURE [--order LABELS]... [--key FILE [--with GRID]...]
+// fills GRID -o PICTURE [--order LABELS]... [--key FILE [--with GRID]...] [--max-dark N]
 //
 // Reads a grid of region labels, chooses a fill pattern for each label, saves any key and then
 // the picture, and prints the legend.
@@ -7,6 +7,7 @@ import io
 import system
 import ./catalog { Pattern }
 import ./chart { Chart }
+import ./dark_limit { MaxDark }
 import ./difference { Scores }
 import ./first_fit
 import ./grid_file
@@ -28,15 +29,16 @@ claim never uses files except [files.read, picture_file.save, key_file.KeyFile.s
 
 // Fills a chart's regions with black-and-white patterns that stay distinct where they touch.
 data Options {
-  grid: cli.FileOrDash,       // a CSV file with a label in each cell, or - for standard input
-  out: cli.File,              // the PNG file to write
+  grid: cli.FileOrDash,  // a CSV file with a label in each cell, or - for standard input
+  out: cli.File,  // the PNG file to write
   orders: List<cli.AnyText>,  // labels from lightest to darkest, such as low,middle,high
-  key: cli.File?,             // a CSV file that keeps each label's tile for a series of charts
-  others: List<cli.File>,     // another grid of the series, which counts but isn't drawn
-  cell: png.Scale?,           // dots on a cell's side (the default suits the grid)
-  zoom: png.Scale = 2,        // pixels on a dot's side
-  seed: Int = 0,              // try another search
-  stats: Bool,                // say how long the work took
+  key: cli.File?,  // a CSV file that keeps each label's tile for a series of charts
+  others: List<cli.File>,  // another grid of the series, which counts but isn't drawn
+  max_dark: MaxDark = catalog.darkest,  // the most dark dots that a fill may have, of its 64
+  cell: png.Scale?,  // dots on a cell's side (the default suits the grid)
+  zoom: png.Scale = 2,  // pixels on a dot's side
+  seed: Int = 0,  // try another search
+  stats: Bool,  // say how long the work took
 } where others.is_empty() or key is not none, "--with needs --key"
 
 Options is cli.Cli {
@@ -51,6 +53,7 @@ type Plan {
   whole: Palette,    // for every label of the series
   palette: Palette,  // for the ones that are drawn
   legend: Text,
+  pair_count: Int,
   scoring_time: Duration,
   search_time: Duration,
 }
@@ -59,12 +62,16 @@ type Plan {
 fn plan_fills(series: Series, options: Options, patterns: [Pattern]) -> Plan {
   proved require has_no_copies(patterns)
 
-  // The search is given this series' borders, these patterns' scores and the user's seed.
-  claim before search.choose(from, scores, neighbors, _, _, seed) {
-    from == patterns
+  // The search is given the patterns that the user's limit leaves, their scores, this series'
+  // borders and the user's seed.
+  claim before search.choose(from, scores, neighbors, _, kept, max_dark, seed) {
+    max_dark == options.max_dark
       and seed == options.seed
+      and (any dark_limit.usable(of, _, around, limit) returned found {
+        of == patterns and around == kept and limit == max_dark and found == from
+      })
       and (any Series.neighbors(of, _) returned found { of == series and found == neighbors })
-      and any Scores.new(of) returned found { of == patterns and found == scores }
+      and any Scores.new(of) returned found { of == from and found == scores }
   }
 
   claim before Series.neighbors(_, drawn) {
@@ -77,29 +84,33 @@ fn plan_fills(series: Series, options: Options, patterns: [Pattern]) -> Plan {
   }
 
   orders = Orders.parse(series.labels, options.orders.map(list => list.text()))
-  search.check_count(series.labels.size, patterns.size)
+  kept = series.kept()
+  usable = dark_limit.usable(patterns, series.chart.labels, kept, options.max_dark)
+  search.check_count(series.labels.size, usable.size)
   drawn_neighbors = series.chart.neighbors()
   neighbors = series.neighbors(drawn_neighbors)
 
   started = Clock.monotonic()
-  scores = Scores(patterns)
+  scores = Scores(usable)
   scored = Clock.monotonic()
   whole = search.choose(
-    patterns,
-    scores,
-    neighbors,
-    orders,
-    series.kept(),
-    options.seed,
+    usable, scores, neighbors, orders, kept, options.max_dark, options.seed,
   ) catch first_fit.NoRoom(no_room) {
-    fail series.conflict(no_room.stretch, patterns)
+    fail series.conflict(no_room.stretch, patterns, options.max_dark)
   }
 
   searched = Clock.monotonic()
 
   palette = whole.for_chart(series.chart.labels.size, series.key_order())
-  legend = report.legend(series.chart.labels, drawn_neighbors, palette, scores)
-  Plan { whole, palette, legend, scoring_time: scored - started, search_time: searched - scored }
+  legend = report.legend(series.chart.labels, drawn_neighbors, palette, usable, scores)
+  Plan {
+    whole,
+    palette,
+    legend,
+    pair_count: usable.size.pow(2),
+    scoring_time: scored - started,
+    search_time: searched - scored,
+  }
 }
 
 fn run(options: Options, patterns: [Pattern]) {
@@ -168,14 +179,14 @@ fn run(options: Options, patterns: [Pattern]) {
   // One picture is saved, and what's printed is the legend of its labels and its palette.
   claim picture_file.save.calls.size <= 1 and report.legend.calls.size <= 1
   claim before picture_file.save(_, image) {
-    any report.legend(labels, _, palette, _) returned _ {
+    any report.legend(labels, _, palette, _, _) returned _ {
       labels == image.picture.chart.labels and palette == image.picture.palette
     }
   }
 
   claim if succeeds {
     picture_file.save returned _
-      and any report.legend(_, _, _, _) returned text { io.printed() == text.bytes }
+      and any report.legend(_, _, _, _, _) returned text { io.printed() == text.bytes }
   }
 
   (out, key_path) = (options.out.path(), options.key?.path())
@@ -205,8 +216,7 @@ fn run(options: Options, patterns: [Pattern]) {
   picture_file.save(out, image)
   io.with_stdout(add => add(plan.legend))
   if options.stats {
-    pairs = patterns.size.pow(2)
-    Log.line("compared {pairs} pairs of tiles in {plan.scoring_time.micros()} us")
+    Log.line("compared {plan.pair_count} pairs of tiles in {plan.scoring_time.micros()} us")
     Log.line("searched for {plan.search_time.ms()} ms")
   }
 }
@@ -230,9 +240,10 @@ fn main_with(patterns: [Pattern]) -> u8 {
     return match failure {
       chart.GridError(error) => report_error(1, error.message())
       order.OrderError(error) => report_error(1, error.message(has_key))
-      search.SearchError(error) => report_error(1, error.message(has_key))
+      dark_limit.LimitError(error) => report_error(1, error.message(options.max_dark, has_key))
+      search.SearchError(error) => report_error(1, error.message(options.max_dark, has_key))
       key.KeyError(error) => report_error(1, error.message())
-      series.Conflict(error) => report_error(1, error.message())
+      series.Conflict(error) => report_error(1, error.message(options.max_dark))
       picture.TooLarge(_) =>
         report_error(2, "the picture is too large for a PNG, so lower --cell or --zoom")
       grid_file.OverwriteError(error) => report_error(2, error.message)

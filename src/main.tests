@@ -388,6 +388,118 @@ test "another grid is refused by its name, and nothing is saved" with scenarios 
   })
 }
 
+// The family column is narrower if no row has stripes.
+fn narrow_table_of(rows: [Text]) -> CommandResult {
+  heading = "#  label  tile              dark  family  most alike neighbor"
+  CommandResult { stdout: "{heading}\n{rows.join("\n")}\n" }
+}
+
+test "--max-dark 1 leaves one pattern, which is all that's scored" with scenarios {
+  with_tool(() => {
+    write_file("g.csv", "coal,.,coal\n")
+    expect run_command("g.csv -o g.png --max-dark 1")
+      == narrow_table_of(["1  coal   8000000000000000     1  dots    -"])
+    expect run_command("g.csv -o g.png --max-dark 1 --stats").stderr.starts_with("compared 1 pair")
+  })
+}
+
+test "--max-dark 63 changes nothing" with scenarios {
+  with_tool(() => {
+    write_file("g.csv", "coal,gas,wind,solar\n")
+    expect run_command("g.csv -o g.png --max-dark 63") == table_of([
+      "1  coal   be7dfaf5ebd7af5f    48  stripes  gas (131)",
+      "2  gas    f101010100000000     8  weave    coal (131)",
+      "3  wind   fefeffffffffffff    62  dots     solar (136)",
+      "4  solar  81c06030180c0603    16  stripes  wind (136)",
+    ])
+    command = "g.csv -o g.png --order coal,gas,wind"
+    plain = (run_command(command), read_file_bytes("g.png"))
+    expect (run_command("{command} --max-dark 63"), read_file_bytes("g.png")) == plain
+  })
+}
+
+test "--max-dark is in the help, and takes only a whole number from 1 to 63" with scenarios {
+  with_tool(() => {
+    expect run_command("--help").stdout.contains("--max-dark N")
+    for bad in [" 0", " 64", " -1", " 3.5", " half", " 99999999999999999999", "=", ""] {
+      result = run_command("grid.csv -o g.png --max-dark{bad}")
+      expect result.exit_code == 2 and result.stdout == "" and result.stderr.contains("--max-dark")
+    }
+
+    expect read_file_bytes("g.png") is none
+  })
+}
+
+test "a new label gets the last light pattern that the key has left" with scenarios {
+  with_tool(() => {
+    key = "label,tile\ncoal,0x8000000000000000\nwind,0x0101000000000000\nsolar,0xc000000000000000\n"
+    write_file("g.csv", "coal,gas\n")
+    write_file("k.csv", key)
+    expect run_command("g.csv {keyed} --max-dark 2") == narrow_table_of([
+      "1  coal   8000000000000000     1  dots    gas (2)",
+      "2  gas    8000000008000000     2  dots    coal (2)",
+    ])
+    expect read_file("k.csv") == "{key}gas,0x8000000008000000\n"
+  })
+}
+
+const dark_rows = "peat,0xaa55aa55aa55aa55\noil,0x7fffffffffffffff"
+
+test "labels that aren't drawn keep darker tiles, but get no new ones over the limit"
+    with scenarios {
+  with_tool(() => {
+    write_file("w.csv", "oil,low,later\n")
+    write_file("k.csv", "label,tile\n{dark_rows}\nspare,\n")
+    result =
+      run_command("grid.csv {keyed} --with w.csv --order low,mid,high,peat,oil --max-dark 20")
+    expect result.exit_code == 0 and agrees_with_key(result.stdout)
+    expect read_file("k.csv") is some(text) and text.starts_with("label,tile\n{dark_rows}\n")
+    added = saved_key("k.csv").rows[2..]
+    expect added.map(row => row.label) == ["spare", "low", "mid", "high", "island", "later"]
+    dots = added.filter_map(row => row.tile?.count_ones())
+    expect dots.size == 6 and dots.all(count => count <= 20) and dots[1] < dots[2] < dots[3]
+  })
+}
+
+test "a chart that doesn't fit --max-dark is refused, and nothing is saved" with scenarios {
+  no_room = "can't find room for these orders to get darker at each step, within --max-dark 2"
+  (cells, rows, options, message): (Text, Text?, Text, Text) = each(
+    (
+      "coal,gas,wind,solar,hydro\n",
+      none,
+      "--max-dark 2",
+      "the grid needs 5 patterns, but only 4 are light enough for --max-dark 2",
+    ),
+    ("low,mid,high\n", none, "--order low,mid,high --max-dark 2", no_room),
+    ("a,b,c,d\n", none, "--key k.csv --order a,b --order c,d --max-dark 2", no_room),
+    (
+      "coal\n",
+      "{dark_rows}\nspare,",
+      "--key k.csv --max-dark 1",
+      "the key and the grids need 2 patterns, but only 1 is light enough for --max-dark 1",
+    ),
+    (
+      "oil,coal,peat\n",
+      dark_rows,
+      "--key k.csv --max-dark 31",
+      "--max-dark 31 rules out the key's tile for \"oil\", \"peat\": empty a tile to have it chosen again",
+    ),
+  )
+  expect_refused(cells, rows, "-o g.png {options}", refusal(1, message))
+}
+
+test "an order that has no room between the key's tiles and the limit is refused by its labels"
+    with scenarios {
+  (max_dark, stretch) = (each(31, 32, 33), "\"peat\", \"a\", \"b\"")
+  cause = "with the key's tiles and --max-dark {max_dark}"
+  expect_refused(
+    "a,b\n",
+    dark_rows,
+    "{keyed} --order peat,a,b --max-dark {max_dark}",
+    refusal(1, "{cause}, can't find room for --order to get darker through {stretch}"),
+  )
+}
+
 // The first of the quick patterns is kept, so a run has some to choose.
 const old_key = "label,tile\nkept,8000000000000000\n"
 

@@ -9,17 +9,19 @@ import ./tile
 
 const alignments: List<unicode.Align> = [:right, :left, :left, :right, :left, :left]
 
-// The scores have to be the catalog's.
+// The scores have to be those of `scored`, which has each of the palette's patterns.
 pub fn legend(
   labels: [Text],
   neighbors: [List<Category>],
   palette: Palette,
+  scored: [Pattern],
   scores: Scores,
 ) -> Text {
   // This ties the text to the rows, which have claims of their own.
-  claim result == unicode.format_table(legend_rows(labels, neighbors, palette, scores), alignments)
+  claim result
+    == unicode.format_table(legend_rows(labels, neighbors, palette, scored, scores), alignments)
 
-  unicode.format_table(legend_rows(labels, neighbors, palette, scores), alignments)
+  unicode.format_table(legend_rows(labels, neighbors, palette, scored, scores), alignments)
 }
 
 spec fn describes(row: [Text], number: Int, label: Str, pattern: Pattern) -> Bool {
@@ -34,6 +36,7 @@ fn legend_rows(
   labels: [Text],
   neighbors: [List<Category>],
   palette: Palette,
+  scored: [Pattern],
   scores: Scores,
 ) -> List<List<Text>> {
   require labels.size == palette.patterns.size
@@ -45,7 +48,7 @@ fn legend_rows(
   }
 
   indexes = palette.patterns.map(pattern => {
-    catalog.patterns.find(pattern) else panic("each pattern is from the catalog")
+    scored.find(pattern) else panic("each pattern has been scored")
   })
 
   var rows: List<List<Text>> = [["#", "label", "tile", "dark", "family", "most alike neighbor"]]

@@ -8,11 +8,13 @@ test "each row has its tile's family, and the neighbor that scores least against
   count: Count,
   percent: Percent,
   seed: u8,
+  is_whole_catalog: Bool,
 ) {
   sample = Sample.scattered(count, percent, 1, seed)
   (labels, neighbors) = (sample.chart.labels, sample.chart.neighbors())
   fills = samples.any_palette(sample.chart, seed)
-  for category, row in legend_rows(labels, neighbors, fills, sample.scores)[1..] {
+  scored = if is_whole_catalog { catalog.patterns } else { fills.patterns.reversed() }
+  for category, row in legend_rows(labels, neighbors, fills, scored, Scores(scored))[1..] {
     pattern = fills.patterns[category]
     expect row[4] == pattern.family.name
     scores = neighbors[category].map(other => plain.score(pattern, fills.patterns[other]))

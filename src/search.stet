@@ -3,6 +3,7 @@ import random
 import ./assignment { is_valid }
 import ./catalog { Pattern }
 import ./chart { Category }
+import ./dark_limit { MaxDark }
 import ./difference { Scores, TileIndex }
 import ./first_fit
 import ./large_layout { LargeLayout }
@@ -28,12 +29,14 @@ const job_count = 128
 
 pub type SearchError = too_many_categories(count: Int, limit: Int) | orders_too_long
 
-pub fn SearchError.message(self, has_key: Bool) -> Text {
+pub fn SearchError.message(self, max_dark: MaxDark, has_key: Bool) -> Text {
   match self {
     :too_many_categories(count, limit) if has_key =>
       "the key and the grids have {count} labels in all, but there are only {limit} patterns"
     :too_many_categories(count, limit) =>
       "the grid has {count} labels, but there are only {limit} patterns"
+    :orders_too_long if max_dark < catalog.darkest =>
+      "can't find room for these orders to get darker at each step, within --max-dark {max_dark}"
     :orders_too_long =>
       "can't find enough patterns for these orders, with {catalog.darkest} levels of darkness"
   }
@@ -47,13 +50,14 @@ pub fn check_count(category_count: Int, pattern_count: Int) {
 
 // The patterns have to run from light to dark, and the scores have to be theirs. A category may
 // have one of their tiles to keep, and if any does, orders that don't fit fail with
-// `first_fit.NoRoom`.
+// `first_fit.NoRoom`. Only a pattern that's kept may be darker than `max_dark`.
 pub fn choose(
   patterns: [Pattern],
   scores: Scores,
   neighbors: [List<Category>],
   orders: Orders,
   kept: [Tile?],
+  max_dark: MaxDark,
   seed: Int,
 ) -> Palette {
   proved require palette.has_no_copies(patterns) and orders.headroom.size == neighbors.size
@@ -66,7 +70,7 @@ pub fn choose(
   check_count(neighbors.size, patterns.size)
   levels = patterns.map(pattern => tile.darkness(pattern.tile))
   kept_indexes = kept.map(own => own.map(wanted => index_of(wanted, patterns)))
-  start = first_fit.assign(levels, orders, kept_indexes, catalog.darkest) catch no_room {
+  start = first_fit.assign(levels, orders, kept_indexes, max_dark) catch no_room {
     if kept.all(own => own is none) { fail SearchError.orders_too_long }
     fail no_room
   }

@@ -4,10 +4,16 @@ import ./plain_search
 import ./samples { Cells, Sample }
 
 // The first labels may have tiles to keep.
-fn patterns_for(grid: Str, lists: [Text], seed: Int = 0, first: [Tile?] = []) -> List<Pattern> {
+fn patterns_for(
+  grid: Str,
+  lists: [Text],
+  seed: Int = 0,
+  first: [Tile?] = [],
+  max_dark: MaxDark = 63,
+) -> List<Pattern> {
   chart = Chart.parse(grid)
   kept = first + List<Tile?>.filled(chart.labels.size - first.size, none)
-  patterns = catalog.patterns
+  patterns = dark_limit.usable(catalog.patterns, [], kept, max_dark)
   scores = Scores(patterns)
   choose(
     patterns,
@@ -15,6 +21,7 @@ fn patterns_for(grid: Str, lists: [Text], seed: Int = 0, first: [Tile?] = []) ->
     chart.neighbors(),
     Orders.parse(chart.labels, lists),
     kept,
+    max_dark,
     seed,
   ).patterns
 }

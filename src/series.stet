@@ -2,6 +2,7 @@
 // category here as it has there.
 import ./catalog { Pattern }
 import ./chart { Category, Chart }
+import ./dark_limit { MaxDark }
 import ./key { Key }
 import ./tile { Tile, darkness }
 
@@ -78,19 +79,21 @@ pub fn Series.neighbors(self, drawn: [List<Category>]) -> List<List<Category>> {
 // the stretch could have used, but which the key has all of.
 pub data Conflict { stretch: List<Text>, holder: Text? }
 
-pub fn Conflict.message(self) -> Text {
+pub fn Conflict.message(self, max_dark: MaxDark) -> Text {
   stretch = @stretch.map(label => "\"{label}\"").join(", ")
   reason = @holder.map(label => ", since \"{label}\" has the last tile of its darkness") else ""
-  "with the key's tiles, can't find room for --order to get darker through {stretch}{reason}"
+  limit: Text = if max_dark < catalog.darkest { " and --max-dark {max_dark}" } else { "" }
+  "with the key's tiles{limit}, can't find room for --order to get darker through {stretch}{reason}"
 }
 
-pub fn Series.conflict(self, stretch: [Int], patterns: [Pattern]) -> Conflict {
+pub fn Series.conflict(self, stretch: [Int], patterns: [Pattern], max_dark: MaxDark) -> Conflict {
   levels = @kept().map(own => own.map(kept => Int(darkness(kept))))
   low = levels[stretch[0]] else catalog.lightest - 1
   high = levels[stretch[stretch.size - 1]] else catalog.darkest + 1
   holder = levels.find_last_where(own => {
     own is some(level)
       and low < level < high
+      and level <= max_dark
       and levels.count(other => other == level)
         == patterns.count(each => darkness(each.tile) == level)
   })

@@ -32,7 +32,8 @@ test "a conflict names its stretch, and a label that has used up a darkness with
   key = key_of("a,0101010101010101\nx,7fffffffffffffff\ny,aa55aa55aa55aa55")
   series = Series(chart, [], key)
   start = "with the key's tiles, can't find room for --order to get darker through"
-  expect series.conflict([1, 2, 0], catalog.patterns).message() == "{start} \"b\", \"c\", \"a\""
-  expect series.conflict([0, 1], catalog.patterns).message()
+  expect series.conflict([1, 2, 0], catalog.patterns, 63).message(63)
+    == "{start} \"b\", \"c\", \"a\""
+  expect series.conflict([0, 1], catalog.patterns, 63).message(63)
     == "{start} \"a\", \"b\", since \"x\" has the last tile of its darkness"
 }
