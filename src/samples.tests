@@ -71,6 +71,21 @@ pub fn Sample.keeping(take self, percent: Int, seed: Int) -> Sample {
   self
 }
 
+// The same chart, with the catalog's tiles that are light enough. Up to `dark_count` labels that
+// have nothing above them in an order keep darker ones, as those that aren't drawn may.
+pub fn Sample.within(take self, max_dark: Int, dark_count: Size) -> Sample {
+  var patterns = catalog.patterns.filter(pattern => pattern.tile.count_ones() <= max_dark)
+  tops = List.filled_by(@kept.size, i => i).filter(category => @orders.headroom[category] == 0)
+  for i, dark in catalog.patterns.last_items(min(dark_count, tops.size)) {
+    @kept[tops[i]] = patterns.size
+    patterns.push(dark)
+  }
+
+  @tiles = patterns.map(pattern => pattern.tile)
+  @scores = Scores(patterns)
+  self
+}
+
 fn Sample.levels(self) -> List<tile.Darkness> { @tiles.map(each => tile.darkness(each)) }
 
 pub fn Sample.problem(self, may_be_small: Bool = true) -> Problem {

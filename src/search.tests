@@ -89,6 +89,13 @@ test "it chooses what the plain search does when the catalog is used up, or near
   expect_plain_choices(Sample.scattered(count, percent, 1, 1), 1, 5)
 }
 
+// Light tiles are so alike that many of the bounds are cut off.
+test "it chooses what the plain search does among light patterns, up to all of them" {
+  (max_dark, count) = each((8, 6), (8, 16), (8, 57), (16, 12), (16, 40), (32, 30))
+  (percent, dark_count) = each((10, 0), (40, 3), (90, 0), (100, 2))
+  expect_plain_choices(Sample.scattered(count, percent, 1, 1).within(max_dark, dark_count), 1, 10)
+}
+
 test "two regions get the most different pair in the catalog" {
   scores = Scores(catalog.patterns)
   greatest =
@@ -128,6 +135,25 @@ test "an order of any length has hardly more steps of one dot than it must" {
   levels = patterns_for(numbers(count), [numbers(count)]).map(each => plain.darkness(each.tile))
   steps = List.filled_by(count - 1, i => levels[i + 1] - levels[i])
   expect steps.count(dots => dots == 1) <= max(2 * steps.size - 62, 0) + 1
+}
+
+test "an order is spread over the darkness up to the limit" {
+  max_dark = MaxDark(each(5, 12, 25, 32, 47))
+  count = each(3..=max_dark)
+  levels = patterns_for(numbers(count), [numbers(count)], max_dark: max_dark)
+    .map(each => plain.darkness(each.tile))
+  steps = List.filled_by(count - 1, i => levels[i + 1] - levels[i])
+  expect levels[count - 1] <= max_dark
+    and steps.all(dots => 2 * dots >= (max_dark - 1) / steps.size)
+  expect steps.count(dots => dots == 1) <= max(2 * steps.size - (max_dark - 1), 0) + 1
+}
+
+test "an order may be as long as the limit, but no longer" {
+  max_dark = MaxDark(each(2..=62))
+  (longest, longer) = (numbers(max_dark), numbers(max_dark + 1))
+  expect patterns_for(longest, [longest], max_dark: max_dark).map(each => plain.darkness(each.tile))
+    == List.filled_by(max_dark, i => i + 1)
+  expect patterns_for(longer, [longer], max_dark: max_dark) fails SearchError.orders_too_long
 }
 
 test "the longest order uses every darkness" {

@@ -18,10 +18,12 @@ def run(arguments, **settings):
 
 
 # Returns how many million pairs of tiles the program compared in a second.
-def check(grid, orders, cell, zoom):
+def check(grid, orders, cell, zoom, max_dark=None):
     with open("grid.csv", "w") as file:
         file.writelines(",".join(row) + "\n" for row in grid)
     arguments = [f"--cell={cell}", f"--zoom={zoom}"] + ["--order=" + ",".join(o) for o in orders]
+    if max_dark:
+        arguments.append(f"--max-dark={max_dark}")
     printed, file, speed = run(arguments)
     assert run(arguments)[:2] == (printed, file), "a second run gives the same picture"
     assert run(arguments, STET_CORES="1")[:2] == (printed, file), "and so does one core alone"
@@ -32,6 +34,9 @@ def check(grid, orders, cell, zoom):
     for order in orders:
         dots = [bin(tiles[label]).count("1") for label in order]
         assert dots == sorted(set(dots)), "each step is darker"
+
+    if max_dark:
+        assert all(bin(tile).count("1") <= max_dark for tile in tiles.values()), "none is too dark"
 
     check_pixels(file, grid, tiles, cell, zoom)
     return speed
@@ -47,6 +52,9 @@ speeds = [
     check(scattered(labels, 700), [labels[:63]], cell=12, zoom=1),
     # Half of the pairs touch, which is the most work for the search.
     check(scattered(labels, 245), [], cell=12, zoom=1),
+    check(scattered(labels[:9], 5), [labels[:4]], cell=21, zoom=3, max_dark=12),
+    # Every pattern that's light enough is used, and so is every darkness by the order.
+    check(scattered(labels[:341], 141), [labels[:32]], cell=12, zoom=1, max_dark=32),
     # This is read in parts, and written as it's compressed.
     check(patches(labels[:120], 2000), [labels[:7]], cell=12, zoom=2),
 ]

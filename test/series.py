@@ -29,11 +29,13 @@ def printed_tiles(legend):
     return {row[1]: int(row[2], 16) for row in map(str.split, legend.splitlines()[1:])}
 
 
-def check(key, grid, others=(), orders=()):
+def check(key, grid, others=(), orders=(), max_dark=None):
     drawn = write_grid("grid.csv", grid)
     labels = list(drawn)
     arguments = command("grid.csv", key) + [f"--seed={random.randrange(100)}"]
     arguments += ["--order=" + ",".join(order) for order in orders]
+    if max_dark:
+        arguments.append(f"--max-dark={max_dark}")
     for i, other in enumerate(others):
         labels += write_grid(f"other{i}.csv", other)
         arguments.append(f"--with=other{i}.csv")
@@ -56,6 +58,10 @@ def check(key, grid, others=(), orders=()):
         dots = [bin(after[label]).count("1") for label in order]
         assert dots == sorted(set(dots)), "each step is darker"
 
+    if max_dark:
+        darker = {label for label, tile in after.items() if bin(tile).count("1") > max_dark}
+        assert darker <= set(before) - set(drawn), "no tile that's new or drawn is too dark"
+
     tiles = {label: after[label] for label in [*ordered, *after] if label in drawn}
     assert list(printed_tiles(legend).items()) == list(tiles.items())
     check_pixels(file, grid, tiles, cell=12, zoom=1)
@@ -74,6 +80,14 @@ check("key.csv", [[labels[8], labels[0]]], [], [labels[0:9:2]])
 # The longest order is drawn a part at a time.
 check("long.csv", [labels[:63:9]], [[labels[:63]]], [labels[:63]])
 check("long.csv", [labels[30:70]], [], [labels[:63]])
+
+# A key that began with no limit is used with one, until it has every pattern that's light enough.
+check("light.csv", scattered(labels[:40], 9))
+light = [label for label, tile in read_key("light.csv").items() if bin(tile).count("1") <= 32]
+assert 0 < len(light) < 40
+new = labels[40 : 40 + 341 - len(light)]
+check("light.csv", scattered(light + new[:9], 9), [scattered(labels[:60], 20)], [new[:7]], max_dark=32)
+check("light.csv", scattered(light + new, 40), max_dark=32)
 
 # Of many runs at once, each has its tiles in the key or else has saved nothing.
 for i in range(12):
