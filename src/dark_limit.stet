@@ -1,5 +1,6 @@
 // Which patterns a run may use, when no fill in its picture may have more than so many dark dots.
 import ./catalog { Pattern }
+import ./palette { Palette, has_no_copies }
 import ./tile { Tile, darkness }
 
 pub type MaxDark = Int where catalog.lightest <= it <= catalog.darkest
@@ -30,6 +31,27 @@ pub fn usable(
   max_dark: MaxDark,
 ) -> List<Pattern> {
   require drawn.size <= kept.size
+  claim if succeeds and has_no_copies(patterns) { has_no_copies(result) }
+
+  // Just the patterns that are too dark and aren't kept are left out.
+  claim if succeeds {
+    every pattern in result {
+      patterns.has(pattern) and is_allowed(pattern, kept, max_dark)
+    }
+  }
+
+  claim if succeeds {
+    every pattern in patterns {
+      result.has(pattern) or not is_allowed(pattern, kept, max_dark)
+    }
+  }
+
+  // No drawn label keeps a tile that's too dark.
+  claim if succeeds {
+    every category in 0..drawn.size {
+      if kept[category] is some(tile) { tile.count_ones() <= max_dark }
+    }
+  }
 
   var too_dark = List<Text>()
   for category, label in drawn {
@@ -46,6 +68,23 @@ pub fn usable(
   }
 
   patterns.filter(pattern => not is_too_dark(pattern.tile, max_dark) or kept.has(pattern.tile))
+}
+
+spec fn is_allowed(pattern: Pattern, kept: [Tile?], max_dark: Int) -> Bool {
+  pattern.tile.count_ones() <= max_dark or kept.has(pattern.tile)
+}
+
+// A darker tile is some label's to keep, and no two labels have one tile.
+pub proof fn only_its_keeper_has_a_darker_tile(palette: Palette, kept: [Tile?], max_dark: Int) {
+  require palette.keeps(kept),
+    every pattern in palette.patterns { is_allowed(pattern, kept, max_dark) }
+  claim every category, pattern in palette.patterns {
+    pattern.tile.count_ones() <= max_dark or kept[category] == pattern.tile
+  }
+
+  prove every pattern in palette.patterns { tile.is_shifted_copy(pattern.tile, pattern.tile) } by {
+    prove tile.shifted(pattern.tile, 0, 0) == pattern.tile by bits
+  }
 }
 
 fn is_too_dark(own: Tile?, max_dark: MaxDark) -> Bool {

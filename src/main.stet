@@ -83,6 +83,15 @@ fn plan_fills(series: Series, options: Options, patterns: [Pattern]) -> Plan {
       and result.palette.patterns == result.whole.patterns[..series.chart.labels.size]
   }
 
+  // A tile is over the limit only if its label isn't drawn, and already had it in the key.
+  claim if succeeds {
+    every category, pattern in result.whole.patterns {
+      pattern.tile.count_ones() <= options.max_dark
+        or (category >= series.chart.labels.size
+          and series.key.tile_of(series.labels[category]) == pattern.tile)
+    }
+  }
+
   orders = Orders.parse(series.labels, options.orders.map(list => list.text()))
   kept = series.kept()
   usable = dark_limit.usable(patterns, series.chart.labels, kept, options.max_dark)
@@ -100,6 +109,7 @@ fn plan_fills(series: Series, options: Options, patterns: [Pattern]) -> Plan {
   }
 
   searched = Clock.monotonic()
+  proof dark_limit.only_its_keeper_has_a_darker_tile(whole, kept, options.max_dark)
 
   palette = whole.for_chart(series.chart.labels.size, series.key_order())
   legend = report.legend(series.chart.labels, drawn_neighbors, palette, usable, scores)
@@ -133,6 +143,13 @@ fn run(options: Options, patterns: [Pattern]) {
         and every list in options.orders {
           order.has_order(plan.whole.steps, series.labels, list.text())
         }
+    }
+  }
+
+  // No fill of its regions or its swatches is darker than the user's limit.
+  claim before picture_file.save(_, image) {
+    every pattern in image.picture.palette.patterns {
+      pattern.tile.count_ones() <= options.max_dark
     }
   }
 

@@ -62,6 +62,9 @@ pub fn choose(
 ) -> Palette {
   proved require palette.has_no_copies(patterns) and orders.headroom.size == neighbors.size
   claim if succeeds { result.steps == orders.steps and result.keeps(kept) }
+  claim if succeeds {
+    every pattern in result.patterns { patterns.has(pattern) }
+  }
 
   // A limit on time, or a fresh seed, would give another picture each time.
   claim never uses Clock
@@ -97,6 +100,9 @@ fn palette_for(choices: [TileIndex], patterns: [Pattern], steps: [Step]) -> Pale
   }
 
   claim if result is some(made) { made.steps == steps and made.patterns.size == choices.size }
+  claim if result is some(made) {
+    every pattern in made.patterns { patterns.has(pattern) }
+  }
 
   prove every j in 0..patterns.size {
     every i in 0..j { not tile.is_shifted_copy(patterns[j].tile, patterns[i].tile) }
