@@ -306,6 +306,14 @@ test "each other refusal of a run with a key saves nothing" with scenarios {
   expect_refused("coal,wind\n", rows, options, refusal(exit_code, message))
 }
 
+const not_a_png =
+  "-o names a file that isn't a PNG, so the picture might overwrite the grid, a key or other work"
+
+test "the picture doesn't replace a key that the run isn't given" with scenarios {
+  rows = "coal,0x0101010101010101\ngas,0xaa55aa55aa55aa55"
+  expect_refused("coal,gas\n", rows, "-o k.csv", refusal(2, not_a_png))
+}
+
 test "another grid's labels join the key, and an order holds through ones that aren't drawn"
     with scenarios {
   with_tool(() => {

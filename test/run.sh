@@ -121,6 +121,16 @@ cp key.csv original-key.csv
 ln key.csv hard-key.csv
 expect_key_is_safe hard-key.csv
 
+# That's so even if it comes through a pipe, or the run doesn't read it.
+for way in 'cat key.csv | "$PROGRAM" grid.csv -o $0 --key /dev/stdin' '"$PROGRAM" grid.csv -o $0'; do
+  for name in key.csv key-link.csv hard-key.csv; do
+    expect_exit 2 sh -c "$way" $name
+    expect_text err "isn't a PNG"
+    test ! -s out
+    cmp $name original-key.csv
+  done
+done
+
 # Nor is it a grid, although a key can be read as one.
 for way in \
   '"$PROGRAM" key.csv -o out.png --key $0' \
