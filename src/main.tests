@@ -314,6 +314,28 @@ test "the picture doesn't replace a key that the run isn't given" with scenarios
   expect_refused("coal,gas\n", rows, "-o k.csv", refusal(2, not_a_png))
 }
 
+type SignatureSize = Int where 0 <= it <= 8
+
+test "whatever a run reads, it replaces just an empty file or a PNG, and else saves nothing" (
+  size: SignatureSize,
+  rest: List<u8>,
+) with scenarios {
+  signature = concat([[0x89], "PNG\r\n\u{1a}\n"])
+  held = concat([signature[..size], rest])
+  inputs = each("one.csv", "-", "one.csv --key k.csv", "- --key new.csv --with other.csv")
+  with_quick_series(old_key, () => {
+    write_file("out.png", held)
+    result = run_command("{inputs} -o out.png", input: "a,b")
+    if held.is_empty() or held.starts_with(signature) {
+      expect result.exit_code == 0 and run_command("{inputs} -o new.png", input: "a,b") == result
+      expect read_file_bytes("out.png") == read_file_bytes("new.png")
+    } else {
+      expect result == refusal(2, not_a_png) and read_file_bytes("out.png") == held
+      expect read_file("k.csv") == old_key and read_file("new.csv") is none
+    }
+  })
+}
+
 test "another grid's labels join the key, and an order holds through ones that aren't drawn"
     with scenarios {
   with_tool(() => {

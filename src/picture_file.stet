@@ -11,6 +11,21 @@ const max_whole_size = 1 << 25
 // little for the last sync to wait for.
 const sync_size = 1 << 21
 
+// A save adds to these, and doesn't replace a file that they're redirected to.
+const output_streams: List<Text> = ["/dev/stdout", "/dev/stderr", "/dev/fd/1", "/dev/fd/2"]
+
+// Whether the path is a stream, or was last seen to be no regular file, an empty one or a PNG.
+spec fn has_nothing_to_lose(path: Path) -> Bool {
+  output_streams.has(path.display())
+    or (last io.stat(of) returned found
+      and of == path
+      and (found?.kind != :file or found?.size == 0))
+    or (last io.File.read_exact(file, at, _) returned start
+      and file.name == path.display()
+      and at == 0
+      and start == png.signature[..])
+}
+
 pub fn save(
   path: Path,
   image: Image,
@@ -28,6 +43,10 @@ pub fn save(
   ]
   claim before io.save(to, _, durable) { to == path and durable }
   claim before file_changes.save_by_writer(to, durable, _) { to == path and durable }
+
+  // No file is replaced unless it was seen to be empty or a PNG.
+  claim before io.save(to, _, _) { has_nothing_to_lose(to) }
+  claim before file_changes.save_by_writer(to, _, _) { has_nothing_to_lose(to) }
 
   bands = image.bands(min_band)
   if image.byte_count() > max_whole {
