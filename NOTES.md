@@ -1,12 +1,9 @@
 # Notes
 
 ## Open questions about the spec
-- **What if the key has a tile that's darker than `--max-dark`?** If its label is drawn, the run is
-  taken to exit with 1 and name it, since no picture could keep both rules 7 and 8. If it's only in
-  the key or a `--with` grid, the run goes on. The tile stays, and counts in the search and in orders.
-- **Does `--max-dark` cover new tiles for labels that aren't drawn?** Taken to be yes, so that the
-  series' later charts can be drawn with the same limit. So they count among the patterns that are
-  needed, and a run may be refused though its own grid would fit.
+- **Does `-o /dev/stdout >> log` work if log is neither empty nor a PNG?** Taken to be yes, since the
+  picture is added to the stream, as the legend is, and replaces no file. So it is for /dev/stderr,
+  /dev/fd/1 and /dev/fd/2. With `1<> log`, the shell has all that's printed written over log's start.
 
 ## Rules that must always hold
 1. No two of my categories, and no two labels in a key, get patterns that are merely shifted copies
@@ -21,6 +18,8 @@
    key shows that tile for that label and no other.
 8. No picture drawn with `--max-dark N` has a fill with more than N dark dots, in the chart or in
    its legend.
+9. The picture never replaces a file of mine that's neither empty nor a PNG.
+10. A refused run leaves all my files as they were.
 
 ## Other rules
 - Labels are compared with their case. Spaces around a label don't count, and nor does the way that
@@ -41,7 +40,7 @@
   it or leave it no room, the run exits with 1 and names the stretch of labels that's at fault.
 - `--max-dark` isn't saved in the key. With 63 it rules nothing out, so no refusal mentions it.
 - The patterns that are needed under `--max-dark` are one for each label of the key and the grids,
-  apart from those that keep a darker tile.
+  apart from those that keep a darker tile. Such a tile still counts in the search and in orders.
 - The legend lists the main grid's ordered labels first, as they were declared, and then its others
   in the key's order, or with no key as they first appear. A most alike neighbor is one that the
   label touches in the main grid, and of two that tie, the first to appear there.
@@ -52,8 +51,8 @@
   in `Zurich (#3)`.
 - An outline is a black line between two white ones, and takes three dots from a cell. With
   `--cell` below 11, a region that's one cell wide doesn't show a whole tile.
-- The picture replaces an existing file, but never the grid. A grid that comes through a pipe, or
-  any other stream, could be from any file, so then it replaces only a PNG or an empty file.
+- The picture's file is looked at before the key is saved, and again as the picture is. If another
+  program puts a file there in between, the run is refused, but the key keeps what it gained.
 - The picture is saved before the legend is printed, so `-o /dev/stdout` gives the PNG and then the
   text. A named pipe is refused as the picture's file.
 - A run that's killed as it saves may leave a hidden file beside the picture, until the next save.
@@ -70,8 +69,8 @@
   The search also keeps new tiles unlike those of labels that no grid has.
 - A key's new rows follow the old: ordered labels as declared, and then the rest as they first appear
   in the main grid and then in each `--with` grid. A key that gains nothing isn't written.
-- A refusal saves nothing. The key is saved before the picture, so it keeps what it gained if the
-  picture then can't be saved. If the key can't be saved, the picture is left alone.
+- The key is saved before the picture, so it keeps what it gained if the picture then can't be
+  saved. If the key can't be saved, the picture is left alone.
 - A run that has something to save exits with 2, and saves nothing, if the key has changed since the
   run read it.
 - Runs that share a key don't take turns at one `-o`. The picture is that of the last to finish,

@@ -3,15 +3,13 @@
 import cores
 import io
 import ./chart { Chart, GridError, byte_order_mark }
-import ./png
 import ./scanner { Scan, Scanner }
 
 const buffer_size = 1 << 16
 const part_size = 1 << 21
 
 pub table OverwriteError | message: Str {
-  is_grid                | "the picture would overwrite the grid"
-  may_be_grid            | "-o names a file that isn't a PNG, so the picture might overwrite the grid"
+  is_grid                | "the picture would overwrite the grid, which isn't a PNG"
   is_key                 | "the key is the same file as the grid"
   may_be_key             | "the key's file holds this grid, so saving the key might overwrite the grid"
 }
@@ -72,18 +70,11 @@ fn holds(path: Path, chart: Chart) -> Bool {
   found == chart
 }
 
-// A stream may have come from any file, so its picture replaces only one that can't be a grid.
 fn check_output(out: Path, source: io.Stat?) {
-  existing = io.stat(out) else return
-  if source is some(grid) and grid.kind is :file {
-    if existing.is_same_file(grid) { fail OverwriteError.is_grid }
-  } else if existing.kind is :file and existing.size > 0 and not is_png(out) {
-    fail OverwriteError.may_be_grid
+  grid = source else return
+  if grid.kind is :file and io.stat(out) is some(existing) and existing.is_same_file(grid) {
+    fail OverwriteError.is_grid
   }
-}
-
-fn is_png(path: Path) -> Bool {
-  io.open(path).read_exact(0, png.signature.size) == png.signature[..]
 }
 
 // Another program may be saving the grid. So the size that's scanned is found while the file is

@@ -6,7 +6,7 @@ import ./catalog { Pattern }
 import ./key { Key, are_distinct_fills, keeps_rows }
 
 pub table KeyFileError | message: Str {
-  is_picture           | "the picture would overwrite the key"
+  is_picture           | "the picture would overwrite the key, which isn't a PNG"
   has_changed          | "the key changed during this run, so nothing was saved: run it again"
 }
 

@@ -193,6 +193,11 @@ fn run(options: Options, patterns: [Pattern]) {
     }
   }
 
+  // Nor is the key saved for a picture whose file would be refused.
+  claim before key_file.KeyFile.save(_, _) {
+    picture_file.check_replaceable(options.out.path()) returned _
+  }
+
   // One picture is saved, and what's printed is the legend of its labels and its palette.
   claim picture_file.save.calls.size <= 1 and report.legend.calls.size <= 1
   claim before picture_file.save(_, image) {
@@ -221,6 +226,7 @@ fn run(options: Options, patterns: [Pattern]) {
   cell_size = options.cell else picture.default_cell_size(chart)
   picture = Picture(chart, plan.palette, cell_size, png.max_side / options.zoom)
   image = png.Image(picture, options.zoom)
+  picture_file.check_replaceable(out)
 
   // The key comes after every refusal, and before a picture that would rely on it.
   if stored is some(file) {
@@ -263,6 +269,7 @@ fn main_with(patterns: [Pattern]) -> u8 {
       series.Conflict(error) => report_error(1, error.message(options.max_dark))
       picture.TooLarge(_) =>
         report_error(2, "the picture is too large for a PNG, so lower --cell or --zoom")
+      picture_file.NotAPng(error) => report_error(2, error.message())
       grid_file.OverwriteError(error) => report_error(2, error.message)
       grid_file.OtherGridError(other) => match other.reason {
         :bad_grid(error) => report_error(1, "\"{other.name}\": {error.message()}")

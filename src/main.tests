@@ -74,9 +74,8 @@ test "a run that's refused leaves the grid and the earlier picture alone" with s
     earlier = read_file_bytes("out.png")
     expect earlier is some(file) and file[1..4] == "PNG".bytes
     expect run_command("grid.csv -o ./grid.csv")
-      == refusal(2, "the picture would overwrite the grid")
-    expect run_command("- -o grid.csv", input: grid)
-      == refusal(2, "-o names a file that isn't a PNG, so the picture might overwrite the grid")
+      == refusal(2, "the picture would overwrite the grid, which isn't a PNG")
+    expect run_command("- -o grid.csv", input: grid) == refusal(2, not_a_png)
     expect run_command("grid.csv -o out.png --order low,low").exit_code == 1
     expect run_command("grid.csv -o out.png --cell 0").exit_code == 2
     expect run_command("grid.csv -o out.png --zoom 2000000000")
@@ -280,8 +279,8 @@ test "an order that the key contradicts, or leaves no room, is refused by its la
 test "each other refusal of a run with a key saves nothing" with scenarios {
   many = List.filled_by(589, i => "{i},").join("\n")
   (rows, options, exit_code, message): (Text?, Text, Int, Text) = each(
-    (none, "-o ./k.csv --key k.csv", 2, "the picture would overwrite the key"),
-    ("gas,", "-o ./k.csv --key k.csv", 2, "the picture would overwrite the key"),
+    (none, "-o ./k.csv --key k.csv", 2, "the picture would overwrite the key, which isn't a PNG"),
+    ("gas,", "-o ./k.csv --key k.csv", 2, "the picture would overwrite the key, which isn't a PNG"),
     (none, "-o g.png --key ./g.csv", 2, "the key is the same file as the grid"),
     (none, "-o g.png --key no/k.csv", 2, "\"no/k.csv\": no such file or folder"),
     (
@@ -403,7 +402,11 @@ test "another grid is refused by its name, and nothing is saved" with scenarios 
       1,
       "the key and the grids have 591 labels in all, but there are only 590 patterns",
     ),
-    ("-o ./w.csv --key k.csv --with w.csv", 2, "\"w.csv\": the picture would overwrite the grid"),
+    (
+      "-o ./w.csv --key k.csv --with w.csv",
+      2,
+      "\"w.csv\": the picture would overwrite the grid, which isn't a PNG",
+    ),
     ("-o g.png --key ./w.csv --with w.csv", 2, "\"w.csv\": the key is the same file as the grid"),
     ("-o g.png --with w.csv", 2, "--with needs --key (see --help)"),
   )

@@ -26,6 +26,22 @@ spec fn has_nothing_to_lose(path: Path) -> Bool {
       and start == png.signature[..])
 }
 
+pub data NotAPng {}
+
+pub fn NotAPng.message(self) -> Text {
+  "-o names a file that isn't a PNG, so the picture might overwrite the grid, a key or other work"
+}
+
+pub fn check_replaceable(path: Path) {
+  if output_streams.has(path.display()) { return }
+  existing = io.stat(path) else return
+  if existing.kind is :file and existing.size != 0 and not is_png(path) { fail NotAPng {} }
+}
+
+fn is_png(path: Path) -> Bool {
+  io.open(path).read_exact(0, png.signature.size) == png.signature[..]
+}
+
 pub fn save(
   path: Path,
   image: Image,
@@ -35,6 +51,7 @@ pub fn save(
 ) {
   // Both saves replace a file whole or not at all, and a Writer changes only its save's draft.
   claim never uses files except [
+    files.read,
     io.save,
     file_changes.save_by_writer,
     file_changes.Writer.add,
@@ -48,13 +65,17 @@ pub fn save(
   claim before io.save(to, _, _) { has_nothing_to_lose(to) }
   claim before file_changes.save_by_writer(to, _, _) { has_nothing_to_lose(to) }
 
+  check_replaceable(path)
   bands = image.bands(min_band)
   if image.byte_count() > max_whole {
     var has_started = false
     file_changes.save_by_writer(path, (edit out) => {
       has_started = true
       out = write_bands(out.take(), image, bands, sync_every)
-    }) catch error {
+
+      // That can take long enough for another file to have been given the name.
+      check_replaceable(path)
+    }) catch io.Error(error) {
       // A path such as /dev/stdout can only be saved whole.
       if has_started or error.reason is not :invalid { fail error }
     }

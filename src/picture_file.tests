@@ -22,6 +22,7 @@ fn with_small_image<E>(use: fn(Image) fails E) {
 }
 
 const small_band = 600
+const old_picture: List<u8> = concat([png.signature[..], "old"])
 
 fn save_in_bands(image: Image) {
   save("out.png", image, max_whole: 0, sync_every: 50, min_band: small_band)
@@ -32,7 +33,7 @@ test "whatever fails as it's written, the picture is the old one or the new"
   with_small_image(image => {
     expect image.bands(small_band).size == 3
     new = png.encode(image, image.bands())
-    io.save("out.png", "old")
+    io.save("out.png", old_picture)
     simulate(() => sim.with_crashes(() => {
       save_in_bands(image) catch _ { return }
       Disk.restart(Sim.below(9))
@@ -41,7 +42,7 @@ test "whatever fails as it's written, the picture is the old one or the new"
 
     Disk.restart(Sim.below(9))
     found = io.read("out.png")
-    expect found == new or found == "old".bytes
+    expect found == new or found == old_picture
   })
 }
 
@@ -51,8 +52,37 @@ fn saving_main() -> u8 {
 }
 
 test "so it is if the power fails between two bands" with scenarios {
-  scenarios.run(saving_main, autostart: false, files: [("out.png", "old")], () => {
+  scenarios.run(saving_main, autostart: false, () => {
+    scenarios.write_file("out.png", old_picture)
     scenarios.check_all_or_nothing("")
+  })
+}
+
+test "a file that takes the name while a large picture is being written is left alone"
+    with scenarios {
+  scenarios.run(saving_main, autostart: false, () => {
+    var operation = 1
+    loop {
+      scenarios.write_file("out.png", old_picture)
+      (result, has_started) = sim.pause_at_file_operation(
+        operation,
+        1m,
+        () => scenarios.run_command(""),
+        _ => {
+          has_draft = scenarios.main_host().edit_disk(disk => disk.files.size > 1)
+          if has_draft { scenarios.write_file("out.png", "notes") }
+          has_draft
+        },
+      )
+
+      expect has_started is not none
+      if has_started == true {
+        expect result.exit_code == 2 and scenarios.read_file("out.png") == "notes"
+        break
+      }
+
+      operation += 1
+    }
   })
 }
 

@@ -98,6 +98,18 @@ expect_exit 0 "$PROGRAM" grid.csv -o /dev/null --cell 8000
 expect_exit 2 "$PROGRAM" grid.csv -o missing/large.png --cell 8000
 expect_text err 'no such file or folder'
 
+# Standard output is added to, so it may go to a file that isn't a PNG.
+for name in /dev/stdout /dev/fd/1; do
+  echo earlier > log
+  "$PROGRAM" grid.csv -o $name --cell 8000 >> log
+  echo earlier | cat - expected | cmp - log
+done
+
+# Another descriptor's file would be replaced.
+cp log earlier.log
+expect_exit 2 "$PROGRAM" grid.csv -o /dev/fd/3 3>> log
+cmp log earlier.log
+
 cp large.png earlier.png
 expect_exit 102 "$PROGRAM" grid.csv -o large.png --zoom 1000000
 cmp large.png earlier.png
