@@ -421,6 +421,34 @@ test "another grid is refused by its name, and nothing is saved" with scenarios 
   })
 }
 
+const needs_commas =
+  "cells have to be separated by commas, but the grid is one column with semicolons or tabs in it"
+
+test "a grid of semicolons or tabs is refused, whether or not it's drawn" with scenarios {
+  cells = each("coal;gas\nwind;gas\n", "coal\tgas\nwind\tgas\n")
+  with_tool(() => {
+    write_file("next.csv", cells)
+    expect run_command("next.csv -o g.png") == refusal(1, needs_commas)
+    expect run_command("grid.csv {keyed} --with next.csv")
+      == refusal(1, "\"next.csv\": {needs_commas}")
+    expect read_file("k.csv") is none and read_file_bytes("g.png") is none
+  })
+}
+
+test "a column of background lets a label with a semicolon through" with scenarios {
+  with_tool(() => {
+    write_file("g.csv", "wind; onshore,.\ngas,.\n")
+    write_file("k.csv", "label,tile\nwind; onshore,0x0101010101010101\ngas,0xaa55aa55aa55aa55\n")
+    legend = """
+      #  label          tile              dark  family   most alike neighbor
+      1  wind; onshore  0101010101010101     8  stripes  gas (122)
+      2  gas            aa55aa55aa55aa55    32  weave    wind; onshore (122)
+
+      """
+    expect run_command("g.csv {keyed}") == CommandResult { stdout: legend }
+  })
+}
+
 // The family column is narrower if no row has stripes.
 fn narrow_table_of(rows: [Text]) -> CommandResult {
   heading = "#  label  tile              dark  family  most alike neighbor"
