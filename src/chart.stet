@@ -22,6 +22,11 @@ pub type Chart {
   claim @labels.all_distinct(label => label)
   claim @rows.size > 0 and every row in @rows { is_row(row) and end_of(row) == end_of(@rows[0]) }
 
+  // No label is really a whole row whose cells weren't separated by commas.
+  claim if end_of(@rows[0]) == 1 {
+    every label in @labels { not label.has(';') and not label.has('\t') }
+  }
+
 // There's at least one run, and each has at least one cell.
 pub spec fn is_rising(row: [Run]) -> Bool {
   row.size > 0 and row[0].end > 0 and every j in 0..row.size {

@@ -28,6 +28,32 @@ test "a bad grid is refused" {
   expect Chart.parse(".,\n,.") fails :no_labels
 }
 
+// A cell, and whether its label has a semicolon or a tab.
+table Spelling     | text: Str     | has_separator: Bool {
+  plain            | "a"           | false
+  period           | "."           | false
+  padded           | "\ta \t"      | false
+  quoted_padded    | "\"\ta,b\t\"" | false
+  semicolon        | "a;b"         | true
+  only_semicolon   | " ;"          | true
+  tab              | "a\tb"        | true
+  quoted_semicolon | "\"a,b;\""    | true
+  quoted_tab       | "\"a\n\tb\""  | true
+}
+
+type Width = Int where 1 <= it <= 3
+
+test "a semicolon or a tab in a label is refused just if the grid has one column" (
+  rows: List<[Spelling; 3]>,
+  width: Width,
+) {
+  lines = rows.map(row => row[..width].map(cell => cell.text).join(","))
+  grid = "first{",.".repeat(width - 1)}\n{lines.join("\n")}"
+  is_refused = outcome(() => Chart.parse(grid)).contains("separated by commas")
+  expect is_refused == (width == 1 and rows.any(row => row[0].has_separator))
+  expect_plain_outcome(grid)
+}
+
 test "regions don't touch at a corner, across background or around the grid's edge" {
   expect Chart.parse("a,.,c\n.,b,.\nd,.,e").neighbors().all(list => list.is_empty())
 }
