@@ -50,6 +50,7 @@ pub type GridError =
   | not_csv(csv.ParseError)
   | ragged(line: Int, size: Int, expected: Int)
   | no_labels
+  | wrong_separator
 
 pub fn GridError.message(self) -> Text {
   match self {
@@ -58,6 +59,7 @@ pub fn GridError.message(self) -> Text {
     :ragged(line, size, expected) =>
       "line {line} has {size.with_noun("cell", "cells")}, but the first row has {expected}"
     :no_labels => "the grid has no labels"
+    :wrong_separator => "cells have to be separated by commas, but the grid is one column with semicolons or tabs in it"
   }
 }
 
@@ -106,7 +108,14 @@ pub fn Chart.of_scans(take scans: List<Scan>) -> Chart? {
     return none
   }
 
-  Chart { labels: categories.keys(), rows }
+  labels = categories.keys()
+  if has_wrong_separator(labels, width_of(rows[0])) { return none }
+  Chart { labels, rows }
+}
+
+// Some spreadsheets separate cells by semicolons or tabs, and each row then reads as one label.
+fn has_wrong_separator(labels: [Text], width: Size) -> Bool {
+  width == 1 and labels.any(label => label.has(';') or label.has('\t'))
 }
 
 // Returns none unless the spelling is one valid cell of CSV.
@@ -157,7 +166,9 @@ pub fn Chart.parse_plainly(bytes: [u8]) -> Chart {
   }
 
   if categories.is_empty() { fail GridError.no_labels }
-  Chart { labels: categories.keys(), rows }
+  labels = categories.keys()
+  if has_wrong_separator(labels, width_of(rows[0])) { fail GridError.wrong_separator }
+  Chart { labels, rows }
 }
 
 fn parse_row(texts: [Text], edit categories: Map<Text, Category>) -> List<Run> {
