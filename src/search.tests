@@ -148,6 +148,29 @@ test "an order is spread over the darkness up to the limit" {
   expect steps.count(dots => dots == 1) <= max(2 * steps.size - (max_dark - 1), 0) + 1
 }
 
+fn lettered(letter: Str, count: Int) -> Text {
+  List.filled_by(count, i => "{letter}{i + 1}").join(",")
+}
+
+fn single_dot_steps(order: [Pattern]) -> Int {
+  levels = order.map(each => plain.darkness(each.tile))
+  List.filled_by(levels.size - 1, i => levels[i + 1] - levels[i]).count(dots => dots == 1)
+}
+
+test "several long orders aren't bunched at the light end" {
+  (letters, count, max_dark, most) = each(("a b", 32, 63, 10), ("a b c", 19, 37, 12))
+  lists = letters.words().map(letter => lettered(letter, count))
+  patterns = patterns_for(lists.join(",.,"), lists, each(0..3), max_dark: max_dark)
+  expect patterns.chunks(count).map(order => single_dot_steps(order)).sum() <= most
+}
+
+test "nor is a long one beside short ones that have little room" {
+  long = lettered("a", 24)
+  kept = List<Tile?>.filled_by(26, i => if i == 25 { 0xfeff_ffff_ffff_ff7e } else { none })
+  patterns = patterns_for("{long},.,x,hi,y", [long, "hi,x", "hi,y"], each(0..3), kept)
+  expect single_dot_steps(patterns[..24]) <= 3
+}
+
 test "an order may be as long as the limit, but no longer" {
   max_dark = MaxDark(each(2..=62))
   (longest, longer) = (numbers(max_dark), numbers(max_dark + 1))
