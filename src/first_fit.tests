@@ -87,6 +87,70 @@ test "a tight stretch doesn't bunch up the rest of its order" {
     == [1, 2, 3, 7, 35, 63, 4, 5, 6]
 }
 
+fn step_sizes(levels: [Darkness], steps: [Step], choices: [Int]) -> List<Int> {
+  steps.map(step => levels[choices[step.darker]] - levels[choices[step.lighter]])
+}
+
+// Adds separate orders to a key one at a time, so that each is alone among the tiles that are left.
+fn one_at_a_time(levels: [Darkness], key: [Int], lengths: [Int], max_dark: Darkness) -> List<Int> {
+  var choices = key.list()
+  for length in lengths {
+    kept = List<Int?>.filled_by(choices.size + length, category => choices.get(category))
+    choices = assign(levels, chains(List.filled(choices.size, 1) + [length]), kept, max_dark)
+  }
+
+  choices
+}
+
+// Counts the steps that add a single dot, or less than an even share of their order's range.
+fn narrow_steps(sizes: [Int], lengths: [Int], max_dark: Darkness) -> Int {
+  shares = lengths.flat_map(length => List.filled(length - 1, (max_dark - 1) / (length - 1)))
+  List.filled_by(sizes.size, i => i).count(i => sizes[i] < max(shares[i], 2))
+}
+
+test "orders start out about as well spread together as one at a time" {
+  (max_dark, order_count) = (Darkness(each(16..=63)), each(2..=4))
+  levels = catalog_levels().filter(level => level <= max_dark)
+  var rng = random.new(8 * max_dark + order_count)
+  for dots in [2, 2, 3, 5] {
+    key = rng.sample(List.filled_by(levels.size, i => i), rng.below(levels.size / 10))
+    lengths = List.filled_by(order_count, _ => max_dark / dots + rng.between(-1, 3))
+
+    // The earlier orders may leave a later one no room, and then there's nothing to compare with.
+    apart = one_at_a_time(levels, key, lengths, max_dark) catch _ { continue }
+    orders = chains(List.filled(key.size, 1) + lengths + List.filled(rng.below(20), 1))
+    kept = List<Int?>.filled_by(orders.headroom.size, category => key.get(category))
+    together = assign(levels, orders, kept, max_dark)
+    expect narrow_steps(step_sizes(levels, orders.steps, together), lengths, max_dark)
+      <= narrow_steps(step_sizes(levels, orders.steps, apart), lengths, max_dark) + 2 * order_count
+  }
+}
+
+test "short orders that compete for the darkest tiles don't narrow another order's steps" {
+  (count, rival_count) = (each(2..=58), each(2..=4))
+  levels = catalog_levels()
+  labels = List.filled_by(count + 1 + rival_count, i => "{i}")
+  rivals = labels[count + 1..].map(label => "{count},{label}")
+  orders = Orders.parse(labels, [labels[..count].join(",")] + rivals)
+  var kept = List<Int?>.filled(labels.size, none)
+  kept[count] = levels.find(61)
+  sizes = step_sizes(levels, orders.steps[..count - 1], assign(levels, orders, kept, 63)).sorted()
+  expect sizes.sum() >= 60 and sizes[sizes.size - 1] - sizes[0] <= 1
+}
+
+// They aim for the same darknesses, and some of those have only two tiles.
+test "orders that share a label start out spread too" {
+  (count, order_count) = (each(5, 16, 24, 31, 32), each(2, 3))
+  joint = each(0, count / 3, count / 2, count - 1)
+  lists = List.filled_by(order_count, chain => {
+    List.filled_by(count, i => if i == joint { "joint" } else { "{chain}-{i}" }).join(",")
+  })
+
+  (levels, orders) = (catalog_levels(), Orders.parse(Chart.parse(lists.join(",")).labels, lists))
+  sizes = step_sizes(levels, orders.steps, assign_all(levels, orders))
+  expect sizes.count(dots => dots < 60 / (count - 1) or dots == 1) <= 4 * order_count
+}
+
 test "a refusal has just the stretch of the order that's at fault" {
   expect darknesses_around([4], [5, 40, 30, 50]) fails NoRoom { stretch: [1, 2] }
   expect darknesses_around([6], [0, 10, 0, 0, 12, 0]) fails NoRoom { stretch: [1, 2, 3, 4] }
