@@ -22,19 +22,42 @@ pub fn assign(levels: [Darkness], orders: Orders, kept: [Int?], max_dark: Darkne
   }
 
   rooms = rooms_for(levels, orders, keepers, max_dark)
+  fitted = assign_widely(levels, orders.steps, kept, keepers, rooms, max_dark)
+  if not orders.are_several() { return fitted }
 
-  // The search is slow to spread out a long order that starts bunched up, so try wide gaps first.
+  // Several orders may have counted on the same dark tiles, and fitted only with narrow gaps.
+  own_rooms = share_out(rooms, levels, orders, kept, fitted)
+  assign_with_gap(
+    levels, orders.steps, kept, keepers, own_rooms, max_dark, catalog.darkest,
+  ) catch _ {
+    panic("each category has a tile at its limit to fall back on")
+  }
+}
+
+// The search is slow to spread out a long order that starts bunched up, so try wide gaps first.
+fn assign_widely(
+  levels: [Darkness],
+  steps: [Step],
+  kept: [Int?],
+  keepers: [Int?],
+  rooms: [Room],
+  max_dark: Darkness,
+) -> List<Int> {
+  proved require levels.is_sorted()
+  claim if succeeds { keeps(result, kept) and is_valid(result, levels, steps) }
+
   for max_gap in reverse 2..=catalog.darkest {
-    return assign_with_gap(levels, orders.steps, kept, keepers, rooms, max_dark, max_gap) catch _ {
+    return assign_with_gap(levels, steps, kept, keepers, rooms, max_dark, max_gap) catch _ {
       continue
     }
   }
 
-  assign_with_gap(levels, orders.steps, kept, keepers, rooms, max_dark, 1)
+  assign_with_gap(levels, steps, kept, keepers, rooms, max_dark, 1)
 }
 
 // The darkest level at which a category leaves tiles for those above it. The run that limits it has
-// `step_count` more steps, and ends at the darkness `top`, which is a kept tile's or `max_dark`.
+// `step_count` more steps, and ends at the darkness `top`. That's a kept tile's, or else the most
+// that the run's last category may have.
 type Room { limit: Int, top: Int, step_count: Int }
 
 // The even share of what's left for its run that a step from this level to the category gets.
@@ -62,9 +85,7 @@ fn rooms_for(
     }
   }
 
-  var just_darker = List.filled(rooms.size, List<Int>())
-  for step in orders.steps { just_darker[step.lighter].push(step.darker) }
-
+  just_darker = orders.just_darker()
   beyond_the_darkest = Room { limit: max_dark + 1, top: max_dark, step_count: -1 }
   darkest_first = List.filled_by(rooms.size, i => i).sorted_by(each => orders.headroom[each])
   for category in darkest_first.filter(each => rooms[each] is none) {
@@ -81,6 +102,40 @@ fn rooms_for(
   }
 
   rooms.map(room => room else panic("each category was kept or visited"))
+}
+
+// Lowers the ordered categories' limits until each has a tile of its own at its limit. From the
+// darkest down, each trades its tile in `fitted` for the darkest free one that its steps allow.
+fn share_out(
+  take rooms: List<Room>,
+  levels: [Darkness],
+  orders: Orders,
+  kept: [Int?],
+  fitted: [Int],
+) -> List<Room> {
+  ordered = Set.of(orders.steps.flat_map(step => [Int(step.lighter), Int(step.darker)]))
+  var is_free = List.filled(levels.size, true)
+  for category, index in fitted {
+    is_free[index] = kept[category] is none and not ordered.has(category)
+  }
+
+  just_darker = orders.just_darker()
+  darkest_first = ordered.keys().sorted_by(each => (orders.headroom[each], -fitted[each]))
+  for category in darkest_first.filter(each => kept[each] is none) {
+    next = just_darker[category].map(darker => rooms[darker]).min_by(room => room.limit)
+    end = levels.partition_point(level => level < (next?.limit else catalog.darkest + 1))
+    is_free[fitted[category]] = true
+    index = is_free[..end].find_last_where(free => free) else panic("its own tile is light enough")
+    is_free[index] = false
+    limit = Int(levels[index])
+    rooms[category] = if next is some(above) {
+      Room { limit, top: above.top, step_count: above.step_count + 1 }
+    } else {
+      Room { limit, top: limit, step_count: 0 }
+    }
+  }
+
+  rooms
 }
 
 // Hands out the tiles from lightest to darkest. A kept tile goes to its keeper. Of the categories

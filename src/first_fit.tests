@@ -235,3 +235,21 @@ test "several orders that have tiles enough are refused only if nothing could fi
     expect fits_around(levels, orders, kept) == can_fit
   }
 }
+
+// Spreading them again would panic if it lost the fit.
+test "orders that fit among scarce tiles still do once they're spread" (seed: u16) {
+  var rng = random.new(seed), fit_count = 0
+  for _ in 0..100 {
+    levels = List.filled_by(rng.between(4, 16), _ => Darkness(7 * rng.between(1, 9))).sorted()
+    labels = List.filled_by(rng.between(4, levels.size), i => i)
+    tiles = rng.sample(List.filled_by(levels.size, i => i), labels.size).sorted()
+    kept: List<Int?> = tiles.map(index => if rng.chance(0.2) { index } else { none })
+    lists = List.filled_by(
+      rng.between(2, 4),
+      _ => rng.sample(labels, rng.between(2, 4)).sorted().map(i => "{i}").join(","),
+    )
+    fit_count += Int(fits_around(levels, Orders.parse(labels.map(i => "{i}"), lists), kept))
+  }
+
+  expect fit_count > 0
+}

@@ -79,6 +79,16 @@ pub fn Orders.parse(labels: [Text], lists: [Text]) -> Orders {
   Orders { steps: steps.keys(), headroom: headroom(labels, steps.keys()) }
 }
 
+// Orders that only join end to end count as one.
+pub fn Orders.are_several(self) -> Bool { @steps.size > (@headroom.max() else 0) }
+
+// For each category, those that are one step darker.
+pub fn Orders.just_darker(self) -> List<List<Category>> {
+  var above = List.filled(@headroom.size, List<Category>())
+  for step in @steps { above[step.lighter].push(step.darker) }
+  above
+}
+
 fn steps_of(labels: [Text], list: Str) -> List<Step> {
   claim if succeeds { has_order(result, labels, list) }
   claim if succeeds {
