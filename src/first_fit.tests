@@ -151,6 +151,21 @@ test "orders that share a label start out spread too" {
   expect sizes.count(dots => dots < 60 / (count - 1) or dots == 1) <= 4 * order_count
 }
 
+test "an order that leads off to a kept tile doesn't crowd the rest of a long one" {
+  (joint, level) = (each(0..24), each(2..=63))
+  levels = catalog_levels()
+  labels = List.filled_by(25, i => "{i}")
+  orders = Orders.parse(labels, [labels[..24].join(","), "{joint},24"])
+  var kept = List<Int?>.filled(labels.size, none)
+  kept[24] = levels.find(level)
+
+  // The kept tile leaves room for two dots at each step below it.
+  if level > 2 * (joint + 1) {
+    sizes = step_sizes(levels, orders.steps, assign(levels, orders, kept, 63))
+    expect sizes.all(dots => dots > 1)
+  }
+}
+
 test "a refusal has just the stretch of the order that's at fault" {
   expect darknesses_around([4], [5, 40, 30, 50]) fails NoRoom { stretch: [1, 2] }
   expect darknesses_around([6], [0, 10, 0, 0, 12, 0]) fails NoRoom { stretch: [1, 2, 3, 4] }
