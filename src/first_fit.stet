@@ -55,19 +55,32 @@ fn assign_widely(
   assign_with_gap(levels, steps, kept, keepers, rooms, max_dark, 1)
 }
 
-// The darkest level at which a category leaves tiles for those above it. The run that limits it has
-// `step_count` more steps, and ends at the darkness `top`. That's a kept tile's, or else the most
-// that the run's last category may have.
-type Room { limit: Int, top: Int, step_count: Int }
+// The darkest level at which a category leaves tiles for those above it, and the runs above it that
+// it's spread toward.
+type Room { limit: Int, runs: List<Run> }
 
-// The even share of what's left for its run that a step from this level to the category gets.
+// It has `step_count` more steps, and ends no darker than `top`.
+type Run { top: Int, step_count: Int }
+
+fn Run.extended(self) -> Run { Run { ..self, step_count: @step_count + 1 } }
+
+// The even share of what's left for its tightest run that a step from this level to the category
+// gets.
 fn Room.even_gap(self, level: Darkness, max_dark: Darkness) -> Int {
-  gap = min((@top - level) / (@step_count + 1), @limit - level)
+  var gap = @limit - level
+  for run in @runs {
+    gap = min(gap, (run.top - level) / (run.step_count + 1))
 
-  // A run may end at a kept tile that's beyond `max_dark`, but only its last step can go there.
-  if @top > max_dark and @step_count > 0 { min(gap, (max_dark - level) / @step_count) } else { gap }
+    // A run may end at a kept tile that's beyond `max_dark`, but only its last step can go there.
+    if run.top > max_dark and run.step_count > 0 {
+      gap = min(gap, (max_dark - level) / run.step_count)
+    }
+  }
+
+  gap
 }
 
+// Each category is taken to have the free tiles to itself, and gets just the run that limits it.
 fn rooms_for(
   levels: [Darkness],
   orders: Orders,
@@ -79,14 +92,14 @@ fn rooms_for(
   var rooms = List<Room?>.filled(orders.headroom.size, none), free_levels = List<Int>()
   for index, level in levels {
     if keepers[index] is some(category) {
-      rooms[category] = Room { limit: level, top: level, step_count: 0 }
+      rooms[category] = Room { limit: level, runs: [Run { top: level, step_count: 0 }] }
     } else {
       free_levels.push(level)
     }
   }
 
   just_darker = orders.just_darker()
-  beyond_the_darkest = Room { limit: max_dark + 1, top: max_dark, step_count: -1 }
+  beyond_the_darkest = Room { limit: max_dark + 1, runs: [Run { top: max_dark, step_count: -1 }] }
   darkest_first = List.filled_by(rooms.size, i => i).sorted_by(each => orders.headroom[each])
   for category in darkest_first.filter(each => rooms[each] is none) {
     above = just_darker[category].map(darker => rooms[darker] else panic("darker ones come first"))
@@ -96,8 +109,7 @@ fn rooms_for(
     lighter = free_levels[..free_levels.partition_point(level => level < next.limit)]
     rooms[category] = Room {
       limit: lighter.last() else -1,
-      top: next.top,
-      step_count: next.step_count + 1,
+      runs: next.runs.map(run => run.extended()),
     }
   }
 
@@ -106,6 +118,7 @@ fn rooms_for(
 
 // Lowers the ordered categories' limits until each has a tile of its own at its limit. From the
 // darkest down, each trades its tile in `fitted` for the darkest free one that its steps allow.
+// Orders may branch, so it gets a run to every category above it.
 fn share_out(
   take rooms: List<Room>,
   levels: [Darkness],
@@ -122,17 +135,19 @@ fn share_out(
   just_darker = orders.just_darker()
   darkest_first = ordered.keys().sorted_by(each => (orders.headroom[each], -fitted[each]))
   for category in darkest_first.filter(each => kept[each] is none) {
-    next = just_darker[category].map(darker => rooms[darker]).min_by(room => room.limit)
-    end = levels.partition_point(level => level < (next?.limit else catalog.darkest + 1))
+    above = just_darker[category]
+    ceiling = above.map(darker => rooms[darker].limit).min() else catalog.darkest + 1
+    end = levels.partition_point(level => level < ceiling)
     is_free[fitted[category]] = true
     index = is_free[..end].find_last_where(free => free) else panic("its own tile is light enough")
     is_free[index] = false
-    limit = Int(levels[index])
-    rooms[category] = if next is some(above) {
-      Room { limit, top: above.top, step_count: above.step_count + 1 }
-    } else {
-      Room { limit, top: limit, step_count: 0 }
-    }
+
+    // Of the runs of one length, only the one that ends lightest matters.
+    var runs: List<Run> = [Run { top: levels[index], step_count: 0 }]
+    for darker in above { runs.extend(rooms[darker].runs.map(run => run.extended())) }
+    runs.sort_by(run => (run.step_count, run.top))
+    runs.dedup_by(run => run.step_count)
+    rooms[category] = Room { limit: levels[index], runs }
   }
 
   rooms
