@@ -14,6 +14,10 @@ test "it reads what a spreadsheet exports" {
   expect chart.rows.size == 2
 }
 
+test "it reads two exports that were joined" {
+  expect Chart.parse("\u{feff}a,b\r\n\u{feff}a,b\r\n").labels == ["a", "b"]
+}
+
 test "an accent is the same however it's typed" {
   chart = Chart.parse("caf\u{e9},cafe\u{301},cafe")
   expect chart.labels == ["caf\u{e9}", "cafe"]

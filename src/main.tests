@@ -449,6 +449,17 @@ test "a column of background lets a label with a semicolon through" with scenari
   })
 }
 
+test "a label has one fill in exports that were joined with their byte order marks" with scenarios {
+  with_tool(() => {
+    write_file("g.csv", "\u{feff}a,b\r\n\u{feff}a,b\r\n\u{feff}\"b\",\"a\"\r\n")
+    write_file("k.csv", "label,tile\na,0x0101010101010101\nb,0xaa55aa55aa55aa55\n")
+    expect run_command("g.csv {keyed}") == table_of([
+      "1  a      0101010101010101     8  stripes  b (122)",
+      "2  b      aa55aa55aa55aa55    32  weave    a (122)",
+    ])
+  })
+}
+
 // The family column is narrower if no row has stripes.
 fn narrow_table_of(rows: [Text]) -> CommandResult {
   heading = "#  label  tile              dark  family  most alike neighbor"
