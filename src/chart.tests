@@ -146,3 +146,46 @@ test "every short text gets the plain reader's answer" {
     expect_plain_outcome(text)
   }
 }
+
+// The last few have to be read plainly, and some of those are mistakes.
+table Row       | text: Str {
+  plain         | "a,b"
+  padded        | " b,a"
+  quoted        | "\"a\",\"\"\"b\""
+  background    | ",."
+  blank         | ""
+  marked_within | " \u{feff}a,\u{feff}b"
+  three_lines   | "\"a\n\u{feff}\"\"\n\u{feff}b\",a"
+  short         | "a"
+  stray_quote   | "a\"b,c"
+}
+
+type MarkCount = Int where 0 <= it <= 2
+data MarkedRow { mark_count: MarkCount, row: Row, has_return: Bool }
+
+test "marks at the starts of rows never change a chart or a refusal" (rows: List<MarkedRow>) {
+  var marked = "", unmarked = ""
+  for each in rows {
+    line = "{each.row.text}{if each.has_return { "\r\n" } else { "\n" }}"
+    marked.add("{byte_order_mark.repeat(each.mark_count)}{line}")
+    unmarked.add(line)
+    expected = outcome(() => Chart.parse(unmarked))
+    for grid in [marked, "{marked}{byte_order_mark}"] {
+      expect outcome(() => Chart.parse(grid)) == expected
+      expect outcome(() => Chart.parse_plainly(grid)) == expected
+    }
+  }
+}
+
+test "a mark anywhere else stays in its label" {
+  (row, label) = each(
+    (".,\u{feff}a", "\u{feff}a"),
+    (" \u{feff}a,.", "\u{feff}a"),
+    ("\"\u{feff}a\",.", "\u{feff}a"),
+    ("a\u{feff},.", "a\u{feff}"),
+    ("\"a\n\u{feff}\"\"\r\n\u{feff}b\",.", "a\n\u{feff}\"\r\n\u{feff}b"),
+  )
+  grid = "{row}\n\u{feff}{row}"
+  expect Chart.parse(grid).labels == [label]
+  expect_plain_outcome(grid)
+}

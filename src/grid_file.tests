@@ -18,6 +18,19 @@ test "a part may start at any byte" {
     == Chart.parse_plainly(grid)
 }
 
+test "a mark before each row changes nothing, wherever a part starts" (
+  seed: u16,
+  part: u8,
+  buffer: u8,
+) {
+  grid = samples.any_grid(seed)
+  marked = concat([chart.byte_order_mark, grid.replace("\n", "\n{chart.byte_order_mark}")])
+  Fs.files["grid.csv"] = marked
+  part_bytes = 1 + grid.size / 40 + Int(part)
+  expect scan_file(io.open("grid.csv"), marked.size, part_bytes, 1 + Int(buffer))
+    == Chart.parse_plainly(grid)
+}
+
 test "a file that has shrunk isn't taken for a smaller grid" {
   Fs.files["grid.csv"] = copy "a,b\n".bytes
   expect scan_file(io.open("grid.csv"), 8) is none

@@ -460,6 +460,15 @@ test "a label has one fill in exports that were joined with their byte order mar
   })
 }
 
+test "a key's label keeps a byte order mark, and its own tile" with scenarios {
+  with_tool(() => {
+    write_file("k.csv", "label,tile\na,0x0101010101010101\n\u{feff}a,0xaa55aa55aa55aa55\n")
+    expect run_command("- {keyed}", input: "a,b").exit_code == 0
+    expect saved_key("k.csv").rows.map(row => row.label) == ["a", "\u{feff}a", "b"]
+    expect saved_key("k.csv").tile_of("\u{feff}a") == 0xaa55_aa55_aa55_aa55
+  })
+}
+
 // The family column is narrower if no row has stripes.
 fn narrow_table_of(rows: [Text]) -> CommandResult {
   heading = "#  label  tile              dark  family  most alike neighbor"
