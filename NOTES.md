@@ -4,6 +4,8 @@
 - **Does `-o /dev/stdout >> log` work if log is neither empty nor a PNG?** Taken to be yes, since the
   picture is added to the stream, as the legend is, and replaces no file. So it is for /dev/stderr,
   /dev/fd/1 and /dev/fd/2. With `1<> log`, the shell has all that's printed written over log's start.
+- **What if a row starts with several byte order marks?** All are taken to be ignored, even on the
+  first row, since otherwise adding one there would break rule 11. A line of only marks is blank.
 
 ## Rules that must always hold
 1. No two of my categories, and no two labels in a key, get patterns that are merely shifted copies
@@ -20,6 +22,7 @@
    its legend.
 9. The picture never replaces a file of mine that's neither empty nor a PNG.
 10. A refused run leaves all my files as they were.
+11. A byte order mark at the start of a grid's row never changes the picture or the legend.
 
 ## Other rules
 - Labels are compared with their case. Spaces around a label don't count, and nor does the way that

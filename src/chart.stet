@@ -45,6 +45,13 @@ pub spec fn end_of(row: [Run]) -> Int {
 
 pub const byte_order_mark = "\u{feff}"
 
+// Exports that were joined leave a mark at the start of a row, and an empty one leaves another.
+pub inline fn without_marks(row: [u8]) -> [u8] {
+  var at: Size = 0
+  while row[at..].starts_with(byte_order_mark) { at += byte_order_mark.size }
+  row[at..]
+}
+
 pub type GridError =
   | not_utf8
   | not_csv(csv.ParseError)
@@ -64,8 +71,7 @@ pub fn GridError.message(self) -> Text {
 }
 
 pub fn Chart.parse(bytes: [u8]) -> Chart {
-  lines = bytes.strip_prefix(byte_order_mark) else bytes
-  Chart.of_scans([scanner.scan(lines)]) else Chart.parse_plainly(bytes)
+  Chart.of_scans([scanner.scan(bytes)]) else Chart.parse_plainly(bytes)
 }
 
 // Joins the scans of a grid's parts. It returns none if the grid has a mistake or a label of
@@ -152,7 +158,10 @@ fn renumber(edit row: List<Run>, cells: [Cell]) {
 
 // Reads any grid a cell at a time, and says what's wrong with a bad one.
 pub fn Chart.parse_plainly(bytes: [u8]) -> Chart {
-  text = bytes.utf8() else fail GridError.not_utf8
+  lines = without_marks(bytes)
+  unmarked = with_unmarked_rows(lines)
+  grid = if unmarked is some(changed) { changed[..] } else { lines }
+  text = grid.utf8() else fail GridError.not_utf8
   var reader = csv.reader(text, ',')
   var categories = Map<Text, Category>(), rows = List<List<Run>>()
   while reader.next() catch error { fail GridError.not_csv(error) } {
@@ -169,6 +178,19 @@ pub fn Chart.parse_plainly(bytes: [u8]) -> Chart {
   labels = categories.keys()
   if has_wrong_separator(labels, width_of(rows[0])) { fail GridError.wrong_separator }
   Chart { labels, rows }
+}
+
+// Returns none if the grid has no mark, so that it needn't be copied. A line that starts inside
+// quotes is part of a label, and not a row.
+fn with_unmarked_rows(grid: [u8]) -> List<u8>? {
+  if not grid.contains(byte_order_mark) { return none }
+  var lines = List<[u8]>(), is_quoted = false
+  for line in grid.split('\n') {
+    lines.push(if is_quoted { line } else { without_marks(line) })
+    if line.count(byte => byte == '"') % 2 == 1 { is_quoted = not is_quoted }
+  }
+
+  lines.join("\n")
 }
 
 fn parse_row(texts: [Text], edit categories: Map<Text, Category>) -> List<Run> {

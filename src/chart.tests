@@ -128,8 +128,7 @@ fn expect_plain_outcome(bytes: [u8]) {
 test "the scanner reads a grid as the plain reader does, and needs no help" (seed: u16) {
   grid = samples.any_grid(seed)
   expect_plain_outcome(grid)
-  lines = grid.strip_prefix(byte_order_mark) else grid
-  expect Chart.of_scans([scanner.scan(lines)]) is not none
+  expect Chart.of_scans([scanner.scan(grid)]) is not none
 }
 
 test "a damaged grid gets the plain reader's answer" (seed: u16, at: u16, damage: u8) {

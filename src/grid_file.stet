@@ -2,7 +2,7 @@
 // is never in memory all at once.
 import cores
 import io
-import ./chart { Chart, GridError, byte_order_mark }
+import ./chart { Chart, GridError }
 import ./scanner { Scan, Scanner }
 
 const buffer_size = 1 << 16
@@ -137,8 +137,7 @@ fn scan_part(file: io.File, size: Size, from: Size, to: Size, buffer_bytes: Size
         (text.find_last('\n') else -1) + 1
       }
 
-      lines = text[..used]
-      scanner.add(if at == 0 { lines.strip_prefix(byte_order_mark) else lines } else { lines })
+      scanner.add(text[..used])
     }
 
     // What's left is the start of a line. If that's much of the buffer, the buffer is too small.

@@ -5,7 +5,7 @@
 part proofs/scanner
 
 import masks
-import ./chart { Run, is_rising }
+import ./chart { Run, is_rising, without_marks }
 
 const cache_bits = 9
 const block_size = 64
@@ -67,7 +67,7 @@ pub simd fn Scanner.add(edit self, lines: [u8]) {
   while at < lines.size {
     ending = at + lines[at..].find_or_end('\n')
     has_return = at < ending < lines.size and lines[ending - 1] == '\r'
-    line = lines[at..ending - Int(has_return)]
+    line = without_marks(lines[at..ending - Int(has_return)])
     if not line.is_empty() { @add_row(line) }
     at = ending + 1
   }
