@@ -111,8 +111,11 @@ expect_exit 2 "$PROGRAM" grid.csv -o /dev/fd/3 3>> log
 cmp log earlier.log
 
 cp large.png earlier.png
-expect_exit 102 "$PROGRAM" grid.csv -o large.png --zoom 1000000
-cmp large.png earlier.png
+for option in --zoom --cell; do
+  expect_exit 2 "$PROGRAM" grid.csv -o large.png $option 1000000
+  expect_text err 'lower --cell or --zoom'
+  cmp large.png earlier.png
+done
 
 # A key is never the picture, under any name, even before it has been saved.
 ln -s key.csv key-link.csv
