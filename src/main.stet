@@ -27,6 +27,9 @@ claim never uses picture_file.save except [run]
 claim never uses key_file.KeyFile.save except [run]
 claim never uses files except [files.read, picture_file.save, key_file.KeyFile.save]
 
+// A mistyped size can't fill the disk.
+claim before picture_file.save(_, image) { image.pixel_count() <= 100_000_000_000 }
+
 // Fills a chart's regions with black-and-white patterns that stay distinct where they touch.
 data Options {
   grid: cli.FileOrDash,  // a CSV file with a label in each cell, or - for standard input

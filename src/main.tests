@@ -469,6 +469,28 @@ test "a key's label keeps a byte order mark, and its own tile" with scenarios {
   })
 }
 
+const too_large =
+  "the picture is too large, at over 100,000,000,000 pixels, so lower --cell or --zoom"
+
+// At the default cell size, this chart is 248 by 96 dots.
+test "a picture that's over the limit is refused, and nothing is saved" with scenarios {
+  size =
+    each("--zoom 2050", "--zoom 1000000", "--cell 1000000", "--cell 2147483647 --zoom 2147483647")
+  expect_refused("coal,gas\n", none, "{keyed} {size}", refusal(2, too_large))
+}
+
+// Two cells of this many pixels on a side are over the limit by themselves.
+const huge_cell = 223_607
+
+test "so it is for any mix of --cell and --zoom" (one: png.Scale, is_zoom: Bool) with scenarios {
+  other = huge_cell.ceil_div(one)
+  (cell, zoom): (Int, Int) = if is_zoom { (other, one) } else { (one, other) }
+  with_quick_series(none, () => {
+    expect run_command("one.csv {keyed} --cell {cell} --zoom {zoom}") == refusal(2, too_large)
+    expect read_file("k.csv") is none and read_file_bytes("g.png") is none
+  })
+}
+
 // The family column is narrower if no row has stripes.
 fn narrow_table_of(rows: [Text]) -> CommandResult {
   heading = "#  label  tile              dark  family  most alike neighbor"

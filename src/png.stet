@@ -33,6 +33,8 @@ pub type Image {
   claim @line_size == 1 + (@picture.width * @zoom).ceil_div(8)
   claim @zoom <= 2 or has_widened(@widened, @zoom, 256)
 
+pub spec fn Image.pixel_count(self) -> Int { @picture.width * @picture.height * @zoom * @zoom }
+
 // Whether some pixels are eight dots, widened and flipped.
 spec fn are_pixels(bytes: [u8], at: Int, dots: u8, zoom: Scale) -> Bool {
   0 <= at <= bytes.size - zoom
