@@ -60,7 +60,6 @@
   text. A named pipe is refused as the picture's file.
 - A run that's killed as it saves may leave a hidden file beside the picture, until the next save.
 - A run that can't print its legend fails with the whole new picture in place.
-- A picture may be as large as a PNG can hold, and memory could if its pixels were all there at once.
 - A key's header is `label,tile`, in lowercase. Spaces around any of its cells don't count, and a
   file of only blank lines is a new key.
 - A save keeps the places, labels and tiles of a key's old rows, but each tile gets its `0x`, lines

@@ -27,9 +27,6 @@ claim never uses picture_file.save except [run]
 claim never uses key_file.KeyFile.save except [run]
 claim never uses files except [files.read, picture_file.save, key_file.KeyFile.save]
 
-// A mistyped size can't fill the disk.
-claim before picture_file.save(_, image) { image.pixel_count() <= 100_000_000_000 }
-
 // Fills a chart's regions with black-and-white patterns that stay distinct where they touch.
 data Options {
   grid: cli.FileOrDash,  // a CSV file with a label in each cell, or - for standard input
@@ -227,7 +224,7 @@ fn run(options: Options, patterns: [Pattern]) {
   series = Series(chart, others, key)
   plan = plan_fills(series, options, patterns)
   cell_size = options.cell else picture.default_cell_size(chart)
-  picture = Picture(chart, plan.palette, cell_size, png.max_side / options.zoom)
+  picture = Picture(chart, plan.palette, cell_size, png.max_dots(options.zoom))
   image = png.Image(picture, options.zoom)
   picture_file.check_replaceable(out)
 
@@ -270,8 +267,7 @@ fn main_with(patterns: [Pattern]) -> u8 {
       search.SearchError(error) => report_error(1, error.message(options.max_dark, has_key))
       key.KeyError(error) => report_error(1, error.message())
       series.Conflict(error) => report_error(1, error.message(options.max_dark))
-      picture.TooLarge(_) =>
-        report_error(2, "the picture is too large for a PNG, so lower --cell or --zoom")
+      picture.TooLarge(error) => report_error(2, error.message())
       picture_file.NotAPng(error) => report_error(2, error.message())
       grid_file.OverwriteError(error) => report_error(2, error.message)
       grid_file.OtherGridError(other) => match other.reason {

@@ -78,8 +78,7 @@ test "a run that's refused leaves the grid and the earlier picture alone" with s
     expect run_command("- -o grid.csv", input: grid) == refusal(2, not_a_png)
     expect run_command("grid.csv -o out.png --order low,low").exit_code == 1
     expect run_command("grid.csv -o out.png --cell 0").exit_code == 2
-    expect run_command("grid.csv -o out.png --zoom 2000000000")
-      == refusal(2, "the picture is too large for a PNG, so lower --cell or --zoom")
+    expect run_command("grid.csv -o out.png --zoom 2000000000") == refusal(2, too_large)
     expect read_file("grid.csv") == grid and read_file_bytes("out.png") == earlier
   })
 }
@@ -283,12 +282,7 @@ test "each other refusal of a run with a key saves nothing" with scenarios {
     ("gas,", "-o ./k.csv --key k.csv", 2, "the picture would overwrite the key, which isn't a PNG"),
     (none, "-o g.png --key ./g.csv", 2, "the key is the same file as the grid"),
     (none, "-o g.png --key no/k.csv", 2, "\"no/k.csv\": no such file or folder"),
-    (
-      none,
-      "{keyed} --zoom 2000000000",
-      2,
-      "the picture is too large for a PNG, so lower --cell or --zoom",
-    ),
+    (none, "{keyed} --zoom 2000000000", 2, too_large),
     (
       "gas,",
       "{keyed} --order gas,oil",

@@ -20,6 +20,11 @@ const default_chart_side = 384
 
 pub data TooLarge {}
 
+pub fn TooLarge.message(self) -> Text {
+  limit = png.max_pixels.with_commas()
+  "the picture is too large, at over {limit} pixels, so lower --cell or --zoom"
+}
+
 pub fn default_cell_size(chart: Chart) -> Scale {
   (default_chart_side / max(chart.width(), chart.rows.size)).clamp(
     min_default_cell, max_default_cell,
@@ -136,14 +141,17 @@ pub spec fn shows_entry(bitmap: Bitmap, entry: Entry, palette: Palette) -> Bool 
     }
 }
 
-// Fails if the picture would have more than `max_side` dots on a side.
-pub fn Picture.new(chart: Chart, palette: Palette, cell_size: Scale, max_side: Size) -> Picture {
+// Fails if the picture would have more than `max_dots` dots, counting its legend and margins.
+pub fn Picture.new(chart: Chart, palette: Palette, cell_size: Scale, max_dots: Size) -> Picture {
   require palette.patterns.size == chart.labels.size
   claim if succeeds {
     result.chart == chart and result.palette == palette and result.cell_size == cell_size
   }
 
-  if max(chart.width(), chart.rows.size) > max_side / cell_size { fail TooLarge {} }
+  claim if succeeds { result.width * result.height <= max_dots }
+
+  // This keeps the sizes below from overflowing.
+  if max(chart.width(), chart.rows.size) > max_dots / cell_size { fail TooLarge {} }
 
   // The legend starts one tile before its swatches, to have room for their outlines.
   legend_left = (chart.width() * cell_size + 2 * margin).round_up(tile.side) - tile.side
@@ -156,7 +164,7 @@ pub fn Picture.new(chart: Chart, palette: Palette, cell_size: Scale, max_side: S
   }
 
   (width, height) = (legend_left + legend_width, max(legend_height, chart_height + 2 * margin))
-  if max(width, height) > max_side { fail TooLarge {} }
+  if width > max_dots / height { fail TooLarge {} }
 
   var bitmap = Bitmap(legend_width, legend_height)
   for at, entry in entries {

@@ -8,7 +8,7 @@ import ./samples
 test "a picture that's written as it's compressed is the same file" (seed: u16)
     with Fs, Disk, FileInfo, FileControl = FakeDisk.new() {
   chart = Chart.parse(samples.any_grid(seed))
-  picture = Picture(chart, samples.any_palette(chart, seed), 12, png.max_side)
+  picture = Picture(chart, samples.any_palette(chart, seed), 12, png.max_pixels)
   image = Image(picture, 2)
   save("out.png", image, max_whole: 0, sync_every: 500)
   expect io.read("out.png") == png.encode(image, image.bands())
@@ -17,7 +17,7 @@ test "a picture that's written as it's compressed is the same file" (seed: u16)
 // A simulation gets only so many steps, so this is a small picture that's cut into small bands.
 fn with_small_image<E>(use: fn(Image) fails E) {
   chart = Chart.parse("a,b")
-  picture = Picture(chart, samples.any_palette(chart, 0), 8, png.max_side)
+  picture = Picture(chart, samples.any_palette(chart, 0), 8, png.max_pixels)
   use(Image(picture, 1))
 }
 

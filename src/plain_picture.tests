@@ -12,9 +12,8 @@ import ./tile
 const margin = 16
 const halo = 1
 
-// Fails if the picture would have more than `max_side` dots on a side.
-pub fn draw(chart: Chart, palette: Palette, cell_size: Scale, max_side: Size) -> Bitmap {
-  if max(chart.width(), chart.rows.size) > max_side / cell_size { fail TooLarge {} }
+// Fails if the picture would have more than `max_dots` dots, counting its legend and margins.
+pub fn draw(chart: Chart, palette: Palette, cell_size: Scale, max_dots: Size) -> Bitmap {
   legend_left = (chart.width() * cell_size + 2 * margin).round_up(tile.side)
   chart_height = chart.rows.size * cell_size
   entries = legend.lay_out(chart.labels, palette, legend_left, margin, chart_height)
@@ -24,7 +23,7 @@ pub fn draw(chart: Chart, palette: Palette, cell_size: Scale, max_side: Size) ->
     height = max(height, entry.swatch.bottom() + margin)
   }
 
-  if max(width, height) > max_side { fail TooLarge {} }
+  if width * height > max_dots { fail TooLarge {} }
 
   var bitmap = Bitmap(width, height)
   fill_regions(edit bitmap, chart, palette, cell_size)

@@ -14,6 +14,9 @@ import ./picture { Picture }
 // The format allows this many pixels on a side.
 pub const max_side = (1 << 31) - 1
 
+// The most pixels in a picture. None has a side of under 56, so its other side fits the format.
+pub const max_pixels = 100_000_000_000
+
 pub type Scale = Int where 1 <= it <= max_side
 
 pub const signature: [u8; 8] = [0x89, 'P', 'N', 'G', '\r', '\n', 0x1a, '\n']
@@ -33,7 +36,8 @@ pub type Image {
   claim @line_size == 1 + (@picture.width * @zoom).ceil_div(8)
   claim @zoom <= 2 or has_widened(@widened, @zoom, 256)
 
-pub spec fn Image.pixel_count(self) -> Int { @picture.width * @picture.height * @zoom * @zoom }
+  // No picture of a mistyped size can be saved.
+  claim @picture.width * @picture.height * @zoom * @zoom <= 100_000_000_000
 
 // Whether some pixels are eight dots, widened and flipped.
 spec fn are_pixels(bytes: [u8], at: Int, dots: u8, zoom: Scale) -> Bool {
@@ -56,18 +60,14 @@ spec fn Image.is_line(self, line: [u8], y: Int) -> Bool {
   }
 }
 
+pub fn max_dots(zoom: Scale) -> Size { max_pixels / (zoom * zoom) }
+
 pub fn Image.new(picture: Picture, zoom: Scale) -> Image {
   require 1 <= picture.width <= max_side / zoom, 1 <= picture.height <= max_side / zoom
+  proved require picture.width * picture.height <= max_dots(zoom)
   claim result.picture == picture
 
-  // The pixels are never all in memory. But asking for that much makes an absurd zoom fail at once,
-  // instead of filling the disk.
   line_size = 1 + (picture.width * zoom).ceil_div(8)
-  var all_lines = List<u8>()
-  if line_size * picture.height * zoom > 1 << 30 {
-    all_lines.reserve(line_size * picture.height * zoom)
-  }
-
   var widened = List<u8>()
   if zoom > 2 {
     for dots in 0..256 {

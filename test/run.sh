@@ -117,6 +117,10 @@ for option in --zoom --cell; do
   cmp large.png earlier.png
 done
 
+# This is 447,240 by 223,592 pixels, which is just within the limit.
+expect_exit 0 "$PROGRAM" grid.csv -o /dev/null --cell 223560 --zoom 1
+expect_exit 2 "$PROGRAM" grid.csv -o /dev/null --cell 223561 --zoom 1
+
 # A key is never the picture, under any name, even before it has been saved.
 ln -s key.csv key-link.csv
 ln -s . here
