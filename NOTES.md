@@ -6,6 +6,9 @@
   /dev/fd/1 and /dev/fd/2. With `1<> log`, the shell has all that's printed written over log's start.
 - **What if a row starts with several byte order marks?** All are taken to be ignored, even on the
   first row, since otherwise adding one there would break rule 11. A line of only marks is blank.
+- **Is a run "refused", for rule 10, if its picture can't be saved?** Taken to be no, since the owner
+  let that stand. So if `-o` is a folder, a named pipe or in a missing folder, the key keeps what it
+  gained.
 
 ## Rules that must always hold
 1. No two of my categories, and no two labels in a key, get patterns that are merely shifted copies
@@ -55,9 +58,9 @@
 - An outline is a black line between two white ones, and takes three dots from a cell. With
   `--cell` below 11, a region that's one cell wide doesn't show a whole tile.
 - The picture's file is looked at before the key is saved, and again as the picture is. If another
-  program puts a file there in between, the run is refused, but the key keeps what it gained.
+  program puts a file that isn't a PNG there in between, the picture can't be saved.
 - The picture is saved before the legend is printed, so `-o /dev/stdout` gives the PNG and then the
-  text. A named pipe is refused as the picture's file.
+  text. It can't be saved to a named pipe.
 - A run that's killed as it saves may leave a hidden file beside the picture, until the next save.
 - A run that can't print its legend fails with the whole new picture in place.
 - A key's header is `label,tile`, in lowercase. Spaces around any of its cells don't count, and a

@@ -1,4 +1,6 @@
 # Reviews
+Both bugs below have been mended. So have item 1, and item 7's semicolons, tabs and byte order marks.
+The owner has let the other items stand.
 
 ## 2027-01-07, at e681c84
 One bug. No run broke the spec's three rules or went over `--max-dark`.
