@@ -658,3 +658,100 @@ test "whatever fails among three runs at once, a picture is saved only with its 
     }
   })
 }
+
+test "an order may branch off another" with scenarios {
+  with_tool(() => {
+    expect run_command(
+      "- -o g.png --order low,mid,high --order mid,peak",
+      input: "low,mid,high\n.,peak,.\n",
+    )
+      == table_of([
+        "1  low    c000000000000000     2  dots     mid (122)",
+        "2  mid    aa55aa55aa55aa55    32  weave    low (122)",
+        "3  high   00ffffffffffffff    56  stripes  mid (122)",
+        "4  peak   fefefefeffffffff    60  dots     mid (123)",
+      ])
+  })
+}
+
+test "two orders are both spread up to --max-dark, around a kept tile" with scenarios {
+  with_tool(() => {
+    write_file("g.csv", "a1,a2,a3,a4,.,b1,b2,b3,b4\n")
+    write_file("k.csv", "label,tile\nb2,0x0101010101010101\n")
+    expect run_command("g.csv {keyed} --order a1,a2,a3,a4 --order b1,b2,b3,b4 --max-dark 20")
+      == table_of([
+        "1  a1     8040200000000000     3  dots     a2 (57)",
+        "2  a2     0102040810204080     8  stripes  a1 (57)",
+        "3  a3     fe01010101010101    14  weave    a4 (56)",
+        "4  a4     f8f800008f8f0000    20  dots     a3 (56)",
+        "5  b1     8000000000000000     1  dots     b2 (53)",
+        "6  b2     0101010101010101     8  stripes  b1 (53)",
+        "7  b3     00003c3c3c180000    14  dots     b4 (37)",
+        "8  b4     44ee440044ee4400    20  dots     b3 (37)",
+      ])
+  })
+}
+
+test "a label finds its row in the key through quotes, spaces and accents" with scenarios {
+  with_tool(() => {
+    write_file(
+      "g.csv",
+      "caf\u{e9},.,.\r\n\r\n\u{feff}\u{feff}.,\"tea, iced\", cafe\u{301} \r\n.,.,.\r\nTea,.,.\r\n",
+    )
+    write_file(
+      "k.csv",
+      """
+        label,tile
+        Tea,0x8000000000000000
+        "tea, iced",0xaa55aa55aa55aa55
+        caf\u{e9},0x0101010101010101
+
+        """,
+    )
+    legend = """
+      #  label      tile              dark  family   most alike neighbor
+      1  Tea        8000000000000000     1  dots     -
+      2  tea, iced  aa55aa55aa55aa55    32  weave    caf\u{e9} (122)
+      3  caf\u{e9}       0101010101010101     8  stripes  tea, iced (122)
+
+      """
+    expect run_command("g.csv {keyed}") == CommandResult { stdout: legend }
+  })
+}
+
+test "the key keeps what it gained if the picture then can't be saved" with scenarios {
+  with_tool(() => {
+    write_file("g.csv", "coal,gas\n")
+    write_file("gas.csv", "gas,.,coal\n")
+    expect run_command("g.csv -o missing/g.png --key k.csv")
+      == refusal(2, "\"missing/g.png\": no such file or folder")
+    expect run_command("gas.csv {keyed}") == table_of([
+      "1  coal   7fbfdfeff7fbfdfe    56  stripes  -",
+      "2  gas    0000001810000000     3  dots     -",
+    ])
+  })
+}
+
+test "a picture that would overwrite another grid is refused, and no key is made" with scenarios {
+  with_tool(() => {
+    write_file("g.csv", "coal,gas\n")
+    write_file("w.csv", "wind,gas\n")
+    expect run_command("g.csv -o ./w.csv --key k.csv --with w.csv")
+      == refusal(2, "\"w.csv\": the picture would overwrite the grid, which isn't a PNG")
+    expect read_file("w.csv") == "wind,gas\n" and read_file("k.csv") is none
+  })
+}
+
+test "a short row is refused by its line, counting blank ones" with scenarios {
+  message = "line 3 has 1 cell, but the first row has 2"
+  expect_refused("a,b\n\nc\n", none, "-o g.png", refusal(1, message))
+}
+
+test "orders that form a loop are refused" with scenarios {
+  expect_refused(
+    "low,mid,high\n",
+    none,
+    "-o g.png --order low,mid,high --order high,low",
+    refusal(1, "--order asks for \"low\" to be darker than itself"),
+  )
+}
