@@ -2,79 +2,21 @@
 // is never in memory all at once.
 import cores
 import io
-import ./chart { Chart, GridError }
+import ./chart { Chart }
 import ./scanner { Scan, Scanner }
 
 const buffer_size = 1 << 16
 const part_size = 1 << 21
 
-pub table OverwriteError | message: Str {
-  is_grid                | "the picture would overwrite the grid, which isn't a PNG"
-  is_key                 | "the key is the same file as the grid"
-  may_be_key             | "the key's file holds this grid, so saving the key might overwrite the grid"
+// With no path, the grid is standard input. That's a file too if it's redirected from one, and is
+// otherwise none, for a stream that has to be read in order.
+pub fn open(grid: Path?) -> io.File? {
+  if grid is some(path) { io.open(path) } else { io.open_stdin() }
 }
 
-// With no path, the grid is standard input. That may be redirected from a file, which can only be
-// read through the handle once it's been opened.
-pub fn read_chart(grid: Path?, out: Path, key: Path?) -> Chart {
-  claim if succeeds and grid is some(path) { io.is_same_file(path, out) returned false }
-  claim if succeeds { check_output(out, _) returned _ }
-  claim if succeeds and key is some(path) { check_key(path, _) returned _ }
-
-  if grid is some(path) and io.is_same_file(path, out) { fail OverwriteError.is_grid }
-  opened = if grid is some(path) { io.open(path) } else { io.open_stdin() }
-  source = opened?.stat()
-  check_output(out, source)
-  if key is some(path) { check_key(path, source) }
-  chart = if opened is some(file) { read_file(file) } else { Chart.parse(io.read_stdin()) }
-  if key is some(path) and source?.kind != :file and holds(path, chart) {
-    fail OverwriteError.may_be_key
-  }
-
-  chart
-}
-
-// A refusal of a grid that isn't the main one, which has to say which it is.
-pub data OtherGridError { name: Text, reason: Reason }
-pub type Reason = bad_grid(GridError) | overwrite(OverwriteError)
-
-pub fn read_other(grid: Path, out: Path, key: Path?) -> Chart {
-  claim if succeeds {
-    any read_chart(from, to, with_key) returned chart {
-      from == grid and to == out and with_key == key and chart == result
-    }
-  }
-
-  read_chart(grid, out, key) catch failure {
-    reason: Reason = match failure {
-      GridError(error) => :bad_grid(error)
-      OverwriteError(error) => :overwrite(error)
-      io.Error(error) => fail error
-    }
-
-    fail OtherGridError { name: grid.display(), reason }
-  }
-}
-
-fn check_key(key: Path, source: io.Stat?) {
-  if source is some(grid) and io.stat(key) is some(existing) and existing.is_same_file(grid) {
-    fail OverwriteError.is_key
-  }
-}
-
-// All that shows which file a stream came from is what's in it.
-fn holds(path: Path, chart: Chart) -> Bool {
-  if io.stat(path)?.kind != :file { return false }
-  bytes = io.read(path)
-  found = Chart.parse(bytes) catch _ { return false }
-  found == chart
-}
-
-fn check_output(out: Path, source: io.Stat?) {
-  grid = source else return
-  if grid.kind is :file and io.stat(out) is some(existing) and existing.is_same_file(grid) {
-    fail OverwriteError.is_grid
-  }
+// Takes what `open` returned.
+pub fn read(opened: io.File?) -> Chart {
+  if opened is some(file) { read_file(file) } else { Chart.parse(io.read_stdin()) }
 }
 
 // Another program may be saving the grid. So the size that's scanned is found while the file is

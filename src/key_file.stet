@@ -5,9 +5,10 @@ import io
 import ./catalog { Pattern }
 import ./key { Key, are_distinct_fills, keeps_rows }
 
-pub table KeyFileError | message: Str {
-  is_picture           | "the picture would overwrite the key, which isn't a PNG"
-  has_changed          | "the key changed during this run, so nothing was saved: run it again"
+pub data KeyChanged {}
+
+pub fn KeyChanged.message(self) -> Text {
+  "the key changed during this run, so nothing was saved: run it again"
 }
 
 pub type KeyFile { pub readonly path: Path, pub readonly key: Key, snapshot: file_changes.Snapshot }
@@ -56,23 +57,6 @@ pub fn KeyFile.save(self, key: Key) {
   }
 
   @snapshot.replace_if_unchanged(@path, key.text()) catch io.Error { reason: :changed, .. } {
-    fail KeyFileError.has_changed
+    fail KeyChanged {}
   }
-}
-
-pub fn check_output(key: Path, out: Path) {
-  is_same = if io.stat(key) is not none {
-    io.is_same_file(key, out)
-  } else {
-    would_be_one_file(key, out)
-  }
-
-  if is_same { fail KeyFileError.is_picture }
-}
-
-// A save follows a link even to a file that's missing. The paths that links give are only compared.
-fn would_be_one_file(key: Path, out: Path) -> Bool {
-  if io.stat(out) is not none { return false }
-  (first, second) = (file_details.resolve_link(key), file_details.resolve_link(out))
-  io.is_within(first, second) and io.is_within(second, first)
 }

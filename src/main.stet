@@ -10,10 +10,11 @@ import ./chart { Chart }
 import ./dark_limit { MaxDark }
 import ./difference { Scores }
 import ./first_fit
-import ./grid_file
+import ./inputs
 import ./key { Key, has_tiles }
 import ./key_file
 import ./order { Orders }
+import ./overwrite { Outputs }
 import ./palette { Palette, catalog_has_no_copies, has_no_copies }
 import ./picture { Picture }
 import ./picture_file
@@ -48,6 +49,8 @@ Options is cli.Cli {
   key as "--key FILE",
   others as "--with GRID"
 }
+
+fn Options.outputs(self) -> Outputs { Outputs { picture: @out.path(), key: @key?.path() } }
 
 type Plan {
   whole: Palette,    // for every label of the series
@@ -128,8 +131,8 @@ fn run(options: Options, patterns: [Pattern]) {
 
   // The picture is of the chart that was read, and goes where that was checked not to be the grid.
   claim before picture_file.save(path, image) {
-    path == options.out.path() and any grid_file.read_chart(grid, out, _) returned chart {
-      grid == options.grid.path() and out == path and chart == image.picture.chart
+    path == options.out.path() and any overwrite.read_grid(grid, outputs) returned chart {
+      grid == options.grid.path() and outputs.picture == path and chart == image.picture.chart
     }
   }
 
@@ -176,26 +179,30 @@ fn run(options: Options, patterns: [Pattern]) {
 
   // By then, the key, the picture and the grids have been checked not to overwrite each other.
   claim before key_file.KeyFile.save(file, _) {
-    key_file.check_output(file.path, options.out.path()) returned _
+    overwrite.check_key_is_not_picture(file.path, options.out.path()) returned _
   }
 
   claim before key_file.KeyFile.save(_, _) {
-    any grid_file.read_chart(grid, out, key_path) returned _ {
-      grid == options.grid.path() and out == options.out.path() and key_path == options.key?.path()
+    any overwrite.read_grid(grid, outputs) returned _ {
+      grid == options.grid.path()
+        and outputs.picture == options.out.path()
+        and outputs.key == options.key?.path()
     }
   }
 
   claim before key_file.KeyFile.save(_, _) {
     every other in options.others {
-      any grid_file.read_other(grid, out, key_path) returned _ {
-        grid == other.path() and out == options.out.path() and key_path == options.key?.path()
+      any inputs.read_other(grid, outputs) returned _ {
+        grid == other.path()
+          and outputs.picture == options.out.path()
+          and outputs.key == options.key?.path()
       }
     }
   }
 
   // Nor is the key saved for a picture whose file would be refused.
   claim before key_file.KeyFile.save(_, _) {
-    picture_file.check_replaceable(options.out.path()) returned _
+    overwrite.check_replaceable(options.out.path()) returned _
   }
 
   // One picture is saved, and what's printed is the legend of its labels and its palette.
@@ -211,29 +218,24 @@ fn run(options: Options, patterns: [Pattern]) {
       and any report.legend(_, _, _, _, _) returned text { io.printed() == text.bytes }
   }
 
-  (out, key_path) = (options.out.path(), options.key?.path())
-  if key_path is some(path) { key_file.check_output(path, out) }
-  chart = grid_file.read_chart(options.grid.path(), out, key_path)
-  var others = List<Chart>()
-  for grid in options.others {
-    others.push(grid_file.read_other(grid.path(), out, key_path))
-  }
-
-  stored = key_path.map(path => key_file.read(path, patterns))
+  outputs = options.outputs()
+  given =
+    inputs.read(options.grid.path(), options.others.map(grid => grid.path()), outputs, patterns)
+  (chart, others, stored, out) = (given.chart, given.others, given.key_file, outputs.picture)
   key = stored?.key else Key()
   series = Series(chart, others, key)
   plan = plan_fills(series, options, patterns)
   cell_size = options.cell else picture.default_cell_size(chart)
   picture = Picture(chart, plan.palette, cell_size, png.max_dots(options.zoom))
   image = png.Image(picture, options.zoom)
-  picture_file.check_replaceable(out)
+  overwrite.check_replaceable(out)
 
   // The key comes after every refusal, and before a picture that would rely on it.
   if stored is some(file) {
     file.save(key.filled(series.labels, plan.whole))
 
     // On a disk that ignores case, two names may turn out to be one only now that the key is there.
-    key_file.check_output(file.path, out)
+    overwrite.check_key_is_not_picture(file.path, out)
   }
 
   picture_file.save(out, image)
@@ -268,13 +270,12 @@ fn main_with(patterns: [Pattern]) -> u8 {
       key.KeyError(error) => report_error(1, error.message())
       series.Conflict(error) => report_error(1, error.message(options.max_dark))
       picture.TooLarge(error) => report_error(2, error.message())
-      picture_file.NotAPng(error) => report_error(2, error.message())
-      grid_file.OverwriteError(error) => report_error(2, error.message)
-      grid_file.OtherGridError(other) => match other.reason {
+      overwrite.OverwriteError(error) => report_error(2, error.message)
+      inputs.OtherGridError(other) => match other.reason {
         :bad_grid(error) => report_error(1, "\"{other.name}\": {error.message()}")
         :overwrite(error) => report_error(2, "\"{other.name}\": {error.message}")
       }
-      key_file.KeyFileError(error) => report_error(2, error.message)
+      key_file.KeyChanged(error) => report_error(2, error.message())
       io.Error(error) => report_error(2, "{error}")
     }
   }

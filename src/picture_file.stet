@@ -2,6 +2,7 @@
 import cores
 import file_changes
 import io
+import ./overwrite { check_replaceable, has_nothing_to_lose }
 import ./png { Band, Compressed, Image }
 
 // An image with more bytes of pixels than this is written as it's compressed.
@@ -10,37 +11,6 @@ const max_whole_size = 1 << 25
 // The disk is given this much to store at a time, while the other cores carry on. That leaves
 // little for the last sync to wait for.
 const sync_size = 1 << 21
-
-// A save adds to these, and doesn't replace a file that they're redirected to.
-const output_streams: List<Text> = ["/dev/stdout", "/dev/stderr", "/dev/fd/1", "/dev/fd/2"]
-
-// Whether the path is a stream, or was last seen to be no regular file, an empty one or a PNG.
-spec fn has_nothing_to_lose(path: Path) -> Bool {
-  output_streams.has(path.display())
-    or (last io.stat(of) returned found
-      and of == path
-      and (found?.kind != :file or found?.size == 0))
-    or (last io.File.read_exact(file, at, _) returned start
-      and file.name == path.display()
-      and at == 0
-      and start == png.signature[..])
-}
-
-pub data NotAPng {}
-
-pub fn NotAPng.message(self) -> Text {
-  "-o names a file that isn't a PNG, so the picture might overwrite the grid, a key or other work"
-}
-
-pub fn check_replaceable(path: Path) {
-  if output_streams.has(path.display()) { return }
-  existing = io.stat(path) else return
-  if existing.kind is :file and existing.size != 0 and not is_png(path) { fail NotAPng {} }
-}
-
-fn is_png(path: Path) -> Bool {
-  io.open(path).read_exact(0, png.signature.size) == png.signature[..]
-}
 
 pub fn save(
   path: Path,

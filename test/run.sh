@@ -56,6 +56,11 @@ do
   cmp new.png empty.png
 done
 
+# A named pipe that's both the grid and the picture is refused without waiting for a writer.
+mkfifo pipe
+expect_exit 2 timeout 60 "$PROGRAM" pipe -o pipe
+expect_text err 'overwrite the grid'
+
 # A large file is read in parts, whether it's named or redirected, and a pipe is read whole.
 expect_same_each_way() {
   cat long.csv | expect_exit "$1" "$PROGRAM" - -o piped.png --cell 4
