@@ -2,6 +2,8 @@
 //
 // Reads a grid of region labels, chooses a fill pattern for each label, saves any key and then
 // the picture, and prints the legend.
+part run_rules
+
 import cli
 import io
 import system
@@ -12,7 +14,7 @@ import ./difference { Scores }
 import ./first_fit
 import ./inputs
 import ./key { Key, has_tiles }
-import ./key_file
+import ./key_file { KeyFile }
 import ./order { Orders }
 import ./overwrite { Outputs }
 import ./palette { Palette, catalog_has_no_copies, has_no_copies }
@@ -25,8 +27,8 @@ import ./series { Series }
 
 // Only `run` changes a file, so its claims cover all that's saved.
 claim never uses picture_file.save except [run]
-claim never uses key_file.KeyFile.save except [run]
-claim never uses files except [files.read, picture_file.save, key_file.KeyFile.save]
+claim never uses KeyFile.save except [run]
+claim never uses files except [files.read, picture_file.save, KeyFile.save]
 
 // Fills a chart's regions with black-and-white patterns that stay distinct where they touch.
 data Options {
@@ -50,7 +52,42 @@ Options is cli.Cli {
   others as "--with GRID"
 }
 
-fn Options.outputs(self) -> Outputs { Outputs { picture: @out.path(), key: @key?.path() } }
+fn run(options: Options, patterns: [Pattern]) {
+  proved require has_no_copies(patterns)
+
+  // The terms in these claims are defined in run_rules.stet.
+  claim plan_fills.calls.size <= 1 and report.legend.calls.size <= 1
+  claim KeyFile.save.calls.size <= 1 and picture_file.save.calls.size <= 1
+
+  claim before KeyFile.save(_, _) { has_checked_every_grid(options) }
+  claim before KeyFile.save(file, _) { has_checked_the_picture(options.out.path(), file) }
+  claim before KeyFile.save(file, _) { was_read_from_key_option(file, options) }
+  claim before KeyFile.save(_, key) { has_planned_tiles(key) }
+
+  claim before picture_file.save(path, _) { path == options.out.path() }
+  claim before picture_file.save(_, image) { shows_the_grid(image.picture, options) }
+  claim before picture_file.save(_, image) { obeys_every_order(image.picture, options) }
+  claim before picture_file.save(_, image) { is_light_enough(image.picture, options.max_dark) }
+  claim before picture_file.save(_, image) { has_made_legend_for(image.picture) }
+  claim before picture_file.save(_, image) {
+    options.key is none or has_saved_key_for(image.picture)
+  }
+
+  claim if succeeds {
+    picture_file.save returned _ and has_printed_just_the_legend()
+  }
+
+  outputs = Outputs { picture: options.out.path(), key: options.key?.path() }
+  other_grids = options.others.map(grid => grid.path())
+  given = inputs.read(options.grid.path(), other_grids, outputs, patterns)
+  key = given.key_file?.key else Key()
+  series = Series(given.chart, given.others, key)
+  plan = plan_fills(series, options, patterns)
+  picture = draw(given.chart, plan.palette, options)
+  image = png.Image(picture, options.zoom)
+  save(outputs.picture, image, given.key_file, series.labels, plan.whole)
+  print(plan, options.stats)
+}
 
 type Plan {
   whole: Palette,    // for every label of the series
@@ -126,121 +163,30 @@ fn plan_fills(series: Series, options: Options, patterns: [Pattern]) -> Plan {
   }
 }
 
-fn run(options: Options, patterns: [Pattern]) {
-  proved require has_no_copies(patterns)
-
-  // The picture is of the chart that was read, and goes where that was checked not to be the grid.
-  claim before picture_file.save(path, image) {
-    path == options.out.path() and any overwrite.read_grid(grid, outputs) returned chart {
-      grid == options.grid.path() and outputs.picture == path and chart == image.picture.chart
-    }
-  }
-
-  // Its patterns are from the series' palette, which can't break a step and has each step of each
-  // order.
-  claim plan_fills.calls.size <= 1
-  claim before picture_file.save(_, image) {
-    any plan_fills(series, _, _) returned plan {
-      series.chart == image.picture.chart
-        and plan.whole.patterns.starts_with(image.picture.palette.patterns)
-        and every list in options.orders {
-          order.has_order(plan.whole.steps, series.labels, list.text())
-        }
-    }
-  }
-
-  // No fill of its regions or its swatches is darker than the user's limit.
-  claim before picture_file.save(_, image) {
-    every pattern in image.picture.palette.patterns {
-      pattern.tile.count_ones() <= options.max_dark
-    }
-  }
-
-  // With a key, that has been saved first, with the picture's tile for each of its labels.
-  claim before picture_file.save(_, image) {
-    options.key is none or any key_file.KeyFile.save(_, saved) returned _ {
-      has_tiles(saved.rows, image.picture.chart.labels, image.picture.palette.patterns)
-    }
-  }
-
-  // The key has the series' palette too, and is saved where it was read from.
-  claim key_file.KeyFile.save.calls.size <= 1
-  claim before key_file.KeyFile.save(_, saved) {
-    any plan_fills(series, _, _) returned plan {
-      has_tiles(saved.rows, series.labels, plan.whole.patterns)
-    }
-  }
-
-  claim before key_file.KeyFile.save(file, _) {
-    any key_file.read(path, _) returned found {
-      path == options.key?.path() and identical(found, file)
-    }
-  }
-
-  // By then, the key, the picture and the grids have been checked not to overwrite each other.
-  claim before key_file.KeyFile.save(file, _) {
-    overwrite.check_key_is_not_picture(file.path, options.out.path()) returned _
-  }
-
-  claim before key_file.KeyFile.save(_, _) {
-    any overwrite.read_grid(grid, outputs) returned _ {
-      grid == options.grid.path()
-        and outputs.picture == options.out.path()
-        and outputs.key == options.key?.path()
-    }
-  }
-
-  claim before key_file.KeyFile.save(_, _) {
-    every other in options.others {
-      any inputs.read_other(grid, outputs) returned _ {
-        grid == other.path()
-          and outputs.picture == options.out.path()
-          and outputs.key == options.key?.path()
-      }
-    }
-  }
-
-  // Nor is the key saved for a picture whose file would be refused.
-  claim before key_file.KeyFile.save(_, _) {
-    overwrite.check_replaceable(options.out.path()) returned _
-  }
-
-  // One picture is saved, and what's printed is the legend of its labels and its palette.
-  claim picture_file.save.calls.size <= 1 and report.legend.calls.size <= 1
-  claim before picture_file.save(_, image) {
-    any report.legend(labels, _, palette, _, _) returned _ {
-      labels == image.picture.chart.labels and palette == image.picture.palette
-    }
-  }
-
-  claim if succeeds {
-    picture_file.save returned _
-      and any report.legend(_, _, _, _, _) returned text { io.printed() == text.bytes }
-  }
-
-  outputs = options.outputs()
-  given =
-    inputs.read(options.grid.path(), options.others.map(grid => grid.path()), outputs, patterns)
-  (chart, others, stored, out) = (given.chart, given.others, given.key_file, outputs.picture)
-  key = stored?.key else Key()
-  series = Series(chart, others, key)
-  plan = plan_fills(series, options, patterns)
+fn draw(chart: Chart, palette: Palette, options: Options) -> Picture {
   cell_size = options.cell else picture.default_cell_size(chart)
-  picture = Picture(chart, plan.palette, cell_size, png.max_dots(options.zoom))
-  image = png.Image(picture, options.zoom)
-  overwrite.check_replaceable(out)
+  Picture(chart, palette, cell_size, png.max_dots(options.zoom))
+}
 
-  // The key comes after every refusal, and before a picture that would rely on it.
+// The key comes after the last refusal, and before a picture that would rely on it.
+fn save(out: Path, image: png.Image, stored: read KeyFile?, labels: [Text], whole: Palette) {
+  proved require labels.all_distinct(label => label)
+  proved require if stored is some(file) { key.agrees(file.key.rows, labels, whole.patterns) }
+
+  overwrite.check_replaceable(out)
   if stored is some(file) {
-    file.save(key.filled(series.labels, plan.whole))
+    file.save(file.key.filled(labels, whole))
 
     // On a disk that ignores case, two names may turn out to be one only now that the key is there.
     overwrite.check_key_is_not_picture(file.path, out)
   }
 
   picture_file.save(out, image)
+}
+
+fn print(plan: Plan, has_stats: Bool) {
   io.with_stdout(add => add(plan.legend))
-  if options.stats {
+  if has_stats {
     Log.line("compared {plan.pair_count} pairs of tiles in {plan.scoring_time.micros()} us")
     Log.line("searched for {plan.search_time.ms()} ms")
   }
