@@ -98,11 +98,11 @@ fn rooms_for(
     }
   }
 
-  just_darker = orders.just_darker()
   beyond_the_darkest = Room { limit: max_dark + 1, runs: [Run { top: max_dark, step_count: -1 }] }
   darkest_first = List.filled_by(rooms.size, i => i).sorted_by(each => orders.headroom[each])
   for category in darkest_first.filter(each => rooms[each] is none) {
-    above = just_darker[category].map(darker => rooms[darker] else panic("darker ones come first"))
+    above =
+      orders.just_darker[category].map(darker => rooms[darker] else panic("darker ones come first"))
     next = above.min_by(room => room.limit) else beyond_the_darkest
 
     // If no tile is light enough, the limit is below them all.
@@ -132,10 +132,9 @@ fn share_out(
     is_free[index] = kept[category] is none and not ordered.has(category)
   }
 
-  just_darker = orders.just_darker()
   darkest_first = ordered.keys().sorted_by(each => (orders.headroom[each], -fitted[each]))
   for category in darkest_first.filter(each => kept[each] is none) {
-    above = just_darker[category]
+    above = orders.just_darker[category]
     ceiling = above.map(darker => rooms[darker].limit).min() else catalog.darkest + 1
     end = levels.partition_point(level => level < ceiling)
     is_free[fitted[category]] = true

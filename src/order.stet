@@ -8,8 +8,26 @@ pub data Step { lighter: Category, darker: Category }
 // All of a chart's orders together. They may share categories, but they have no loop.
 pub type Orders {
   pub readonly steps: List<Step>,
-  // For each category, the number of steps in the longest run that leads darker from it.
+
+  // For each category, those that are one step lighter, and those that are one step darker.
+  pub readonly just_lighter: List<List<Category>>,
+  pub readonly just_darker: List<List<Category>>,
+
+  // For each category, the most steps that lead darker from it, one after another.
   pub readonly headroom: List<Int>,
+}
+  claim @just_lighter.size == @just_darker.size == @headroom.size
+  claim every step in @steps { is_listed(step, @just_lighter, @just_darker) }
+
+pub spec fn is_listed(
+  step: Step,
+  just_lighter: [List<Category>],
+  just_darker: [List<Category>],
+) -> Bool {
+  step.darker < just_lighter.size
+    and just_lighter[step.darker].has(step.lighter)
+    and step.lighter < just_darker.size
+    and just_darker[step.lighter].has(step.darker)
 }
 
 pub type OrderError = not_a_list(Text) | unknown_label(Text) | loops_through(Text)
@@ -76,18 +94,27 @@ pub fn Orders.parse(labels: [Text], lists: [Text]) -> Orders {
     proof more_steps_keep_order(more, steps.keys(), labels, list)
   }
 
-  Orders { steps: steps.keys(), headroom: headroom(labels, steps.keys()) }
+  Orders.of_steps(labels, steps.keys())
+}
+
+// Fails if the steps have a loop.
+fn Orders.of_steps(labels: [Text], steps: [Step]) -> Orders {
+  claim if succeeds {
+    result.steps == steps and result.headroom.size == labels.size
+  }
+
+  var just_lighter = List.filled(labels.size, List<Category>())
+  var just_darker = List.filled(labels.size, List<Category>())
+  for step in steps {
+    just_lighter[step.darker].push(step.lighter)
+    just_darker[step.lighter].push(step.darker)
+  }
+
+  Orders { steps, headroom: headroom(labels, steps, just_lighter), just_lighter, just_darker }
 }
 
 // Orders that only join end to end count as one.
 pub fn Orders.are_several(self) -> Bool { @steps.size > (@headroom.max() else 0) }
-
-// For each category, those that are one step darker.
-pub fn Orders.just_darker(self) -> List<List<Category>> {
-  var above = List.filled(@headroom.size, List<Category>())
-  for step in @steps { above[step.lighter].push(step.darker) }
-  above
-}
 
 fn steps_of(labels: [Text], list: Str) -> List<Step> {
   claim if succeeds { has_order(result, labels, list) }
@@ -111,18 +138,14 @@ proof fn more_steps_keep_order(few: [Step], many: [Step], labels: [Text], list: 
 }
 
 // Works down from the darkest categories, and settles each once all those above it are settled.
-fn headroom(labels: [Text], steps: [Step]) -> List<Int> {
-  var below = List.filled_by(labels.size, _ => List<Category>())
+fn headroom(labels: [Text], steps: [Step], just_lighter: [List<Category>]) -> List<Int> {
   var unsettled_above = List.filled(labels.size, 0), room = List.filled(labels.size, 0)
-  for step in steps {
-    below[step.darker].push(step.lighter)
-    unsettled_above[step.lighter] += 1
-  }
+  for step in steps { unsettled_above[step.lighter] += 1 }
 
   var ready =
     List.filled_by(labels.size, i => Category(i)).filter(each => unsettled_above[each] == 0)
   while ready.pop() is some(darker) {
-    for lighter in below[darker] {
+    for lighter in just_lighter[darker] {
       room[lighter] = max(room[lighter], room[darker] + 1)
       unsettled_above[lighter] -= 1
       if unsettled_above[lighter] == 0 { ready.push(lighter) }

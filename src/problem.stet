@@ -9,7 +9,7 @@ import cpu/simd512
 import ./assignment { is_after_giving, is_valid, keeps }
 import ./chart { Category }
 import ./difference { ScoreRow, Scores, TileIndex, block_count, block_size, padded_count }
-import ./order { Step }
+import ./order { Orders, Step, is_listed }
 import ./tile { Darkness, dot_count }
 
 // At this weight, touching tiles need about twice the score of others to cost as little.
@@ -97,17 +97,6 @@ pub type Problem {
   claim every category in @movable { category < @partners.size }
   claim every step in @steps { is_listed(step, @just_lighter, @just_darker) }
 
-spec fn is_listed(
-  step: Step,
-  just_lighter: [List<Category>],
-  just_darker: [List<Category>],
-) -> Bool {
-  step.darker < just_lighter.size
-    and just_lighter[step.darker].has(step.lighter)
-    and step.lighter < just_darker.size
-    and just_darker[step.lighter].has(step.darker)
-}
-
 pub spec fn Problem.allows(self, choices: [Int]) -> Bool {
   choices.size == @partners.size
     and keeps(choices, @kept)
@@ -159,16 +148,16 @@ pub fn Problem.new(
   levels: [Darkness],
   scores: Scores,
   neighbors: [List<Category>],
-  steps: [Step],
+  orders: Orders,
   kept: [Int?],
   may_be_small: Bool = true,
 ) -> Problem {
   require scores.tile_count() == levels.size,
-    kept.size == neighbors.size,
+    kept.size == neighbors.size == orders.headroom.size,
     levels.is_sorted(),
     levels.all(level => level < level_count)
   claim result.darknesses == levels
-    and result.steps == steps
+    and result.steps == orders.steps
     and result.kept == kept
     and result.partners.size == neighbors.size
 
@@ -189,17 +178,10 @@ pub fn Problem.new(
     neighbors.list()
   }
 
-  var just_lighter = List.filled(count, List<Category>())
-  var just_darker = List.filled(count, List<Category>())
-  for step in steps {
-    just_lighter[step.darker].push(step.lighter)
-    just_darker[step.lighter].push(step.darker)
-  }
-
   var padded_levels = [u16(0); padded_count]
   for index, level in levels { padded_levels[index] = u16(level) }
 
-  shift = choose_shift(is_small, count, touch_count, steps.size)
+  shift = choose_shift(is_small, count, touch_count, orders.steps.size)
   var rough_by_score = [u16(0); 256]
   for score, exact in penalties { rough_by_score[score] = roughly(exact, shift) }
   rough_pairs = parallel.filled_by(levels.size, index => {
@@ -219,14 +201,14 @@ pub fn Problem.new(
     is_dense,
     partners,
     are_partners,
-    just_lighter,
-    just_darker,
+    just_lighter: orders.just_lighter,
+    just_darker: orders.just_darker,
     kept,
     movable: everyone.filter(category => kept[category] is none),
     shift,
     rough_pairs,
     darknesses: proof_only(levels),
-    steps: proof_only(steps),
+    steps: proof_only(orders.steps),
   }
 }
 

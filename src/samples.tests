@@ -89,7 +89,7 @@ pub fn Sample.within(take self, max_dark: Int, dark_count: Size) -> Sample {
 fn Sample.levels(self) -> List<tile.Darkness> { @tiles.map(each => tile.darkness(each)) }
 
 pub fn Sample.problem(self, may_be_small: Bool = true) -> Problem {
-  Problem(@levels(), @scores, @chart.neighbors(), @orders.steps, @kept, may_be_small)
+  Problem(@levels(), @scores, @chart.neighbors(), @orders, @kept, may_be_small)
 }
 
 pub fn Sample.plain_problem(self) -> plain_search.Problem {

@@ -78,7 +78,7 @@ pub fn choose(
     fail no_room
   }
 
-  problem = Problem(levels, scores, neighbors, orders.steps, kept_indexes)
+  problem = Problem(levels, scores, neighbors, orders, kept_indexes)
   choices =
     improve(problem, start.map(index => TileIndex(index)), seed, round_count(problem.movable.size))
 
