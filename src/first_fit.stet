@@ -1,4 +1,8 @@
 // Gives each category its own tile in a way that obeys the orders, for the search to start from.
+//
+// `hand_out` gives the tiles away from light to dark, and spreads each step by the Room above it.
+// The first pass finds whether the orders fit, and measures each Room as if no other order wanted
+// the dark tiles. For several orders, a second pass shares those tiles out, and measures again.
 import ./assignment { is_valid, keeps }
 import ./catalog
 import ./order { Orders, Step }
@@ -16,157 +20,176 @@ pub fn assign(levels: [Darkness], orders: Orders, kept: [Int?], max_dark: Darkne
     keeps(result, kept) and is_valid(result, levels, orders.steps)
   }
 
-  var keepers = List<Int?>.filled(levels.size, none)
-  for category, choice in kept {
-    if choice is some(index) { keepers[index] = category }
-  }
+  request = Request { levels, orders, kept, max_dark }
+  fitted = request.fit()
+  if orders.are_several() { request.spread_again(fitted) } else { fitted }
+}
 
-  rooms = rooms_for(levels, orders, keepers, max_dark)
-  fitted = assign_widely(levels, orders.steps, kept, keepers, rooms, max_dark)
-  if not orders.are_several() { return fitted }
+// What `assign` was given.
+type Request { levels: [Darkness], orders: read Orders, kept: [Int?], max_dark: Darkness }
+  claim @levels.is_sorted()
 
-  // Several orders may have counted on the same dark tiles, and fitted only with narrow gaps.
-  own_rooms = share_out(rooms, levels, orders, kept, fitted)
-  assign_with_gap(
-    levels, orders.steps, kept, keepers, own_rooms, max_dark, catalog.darkest,
-  ) catch _ {
-    panic("each category has a tile at its limit to fall back on")
-  }
+spec fn Request.is_met_by(self, choices: [Int]) -> Bool {
+  keeps(choices, @kept) and is_valid(choices, @levels, @orders.steps)
 }
 
 // The search is slow to spread out a long order that starts bunched up, so try wide gaps first.
-fn assign_widely(
-  levels: [Darkness],
-  steps: [Step],
-  kept: [Int?],
-  keepers: [Int?],
-  rooms: [Room],
-  max_dark: Darkness,
-) -> List<Int> {
-  proved require levels.is_sorted()
-  claim if succeeds { keeps(result, kept) and is_valid(result, levels, steps) }
+fn Request.fit(self) -> List<Int> {
+  claim if succeeds { @is_met_by(result) }
 
-  for max_gap in reverse 2..=catalog.darkest {
-    return assign_with_gap(levels, steps, kept, keepers, rooms, max_dark, max_gap) catch _ {
-      continue
-    }
+  rooms = @rooms_if_alone()
+  for max_gap in reverse 2..=catalog.darkest - catalog.lightest {
+    return @hand_out(rooms, max_gap) catch _ { continue }
   }
 
-  assign_with_gap(levels, steps, kept, keepers, rooms, max_dark, 1)
+  @hand_out(rooms, max_gap: 1)
 }
 
-// The darkest level at which a category leaves tiles for those above it, and the runs above it that
-// it's spread toward.
-type Room { limit: Int, runs: List<Run> }
+// Several orders may have counted on the same dark tiles, and so fitted only with narrow gaps.
+fn Request.spread_again(self, fitted: [Int]) -> List<Int> {
+  claim @is_met_by(result)
 
-// It has `step_count` more steps, and ends no darker than `top`.
-type Run { top: Int, step_count: Int }
+  rooms = @rooms_up_to(@reserve_dark_tiles(fitted))
+  @hand_out(rooms, max_gap: none) catch _ {
+    panic("each category has its reserved tile to fall back on")
+  }
+}
 
-fn Run.extended(self) -> Run { Run { ..self, step_count: @step_count + 1 } }
+// How dark a category may get. It counts on a tile at the level `limit`, which leaves a darker one
+// for each category above it. A step to it is spread evenly along the tightest of its climbs.
+type Room { limit: Int, climbs: List<Climb> }
 
-// The even share of what's left for its tightest run that a step from this level to the category
-// gets.
+// A way up an order, which has `step_count` more steps and ends no darker than `top`.
+type Climb { top: Int, step_count: Size }
+
+// The same climbs, for a category that's one step lighter.
+fn Room.climbs_from_below(self) -> List<Climb> {
+  @climbs.map(climb => Climb { ..climb, step_count: climb.step_count + 1 })
+}
+
+// The dots that a step from this level to the room's category should add.
 fn Room.even_gap(self, level: Darkness, max_dark: Darkness) -> Int {
   var gap = @limit - level
-  for run in @runs {
-    gap = min(gap, (run.top - level) / (run.step_count + 1))
+  for climb in @climbs {
+    gap = min(gap, (climb.top - level) / (climb.step_count + 1))
 
-    // A run may end at a kept tile that's beyond `max_dark`, but only its last step can go there.
-    if run.top > max_dark and run.step_count > 0 {
-      gap = min(gap, (max_dark - level) / run.step_count)
+    // A climb may end at a kept tile that's beyond `max_dark`, but only its last step can go there.
+    if climb.top > max_dark and climb.step_count > 0 {
+      gap = min(gap, (max_dark - level) / climb.step_count)
     }
   }
 
   gap
 }
 
-// Each category is taken to have the free tiles to itself, and gets just the run that limits it.
-fn rooms_for(
-  levels: [Darkness],
-  orders: Orders,
-  keepers: [Int?],
-  max_dark: Darkness,
-) -> List<Room> {
-  claim result.size == orders.headroom.size
-
-  var rooms = List<Room?>.filled(orders.headroom.size, none), free_levels = List<Int>()
-  for index, level in levels {
-    if keepers[index] is some(category) {
-      rooms[category] = Room { limit: level, runs: [Run { top: level, step_count: 0 }] }
-    } else {
-      free_levels.push(level)
+// The room that each category would have with nothing above it. A kept one never has any other.
+fn Request.rooms_without_orders(self) -> List<Room> {
+  limit = darkest_below(@max_dark + 1, @free_levels())
+  @kept.map(own => match own {
+    some(index) => Room {
+      limit: @levels[index],
+      climbs: [Climb { top: @levels[index], step_count: 0 }],
     }
-  }
-
-  beyond_the_darkest = Room { limit: max_dark + 1, runs: [Run { top: max_dark, step_count: -1 }] }
-  darkest_first = List.filled_by(rooms.size, i => i).sorted_by(each => orders.headroom[each])
-  for category in darkest_first.filter(each => rooms[each] is none) {
-    above =
-      orders.just_darker[category].map(darker => rooms[darker] else panic("darker ones come first"))
-    next = above.min_by(room => room.limit) else beyond_the_darkest
-
-    // If no tile is light enough, the limit is below them all.
-    lighter = free_levels[..free_levels.partition_point(level => level < next.limit)]
-    rooms[category] = Room {
-      limit: lighter.last() else -1,
-      runs: next.runs.map(run => run.extended()),
-    }
-  }
-
-  rooms.map(room => room else panic("each category was kept or visited"))
+    none => Room { limit, climbs: [Climb { top: @max_dark, step_count: 0 }] }
+  })
 }
 
-// Lowers the ordered categories' limits until each has a tile of its own at its limit. From the
-// darkest down, each trades its tile in `fitted` for the darkest free one that its steps allow.
-// Orders may branch, so it gets a run to every category above it.
-fn share_out(
-  take rooms: List<Room>,
-  levels: [Darkness],
-  orders: Orders,
-  kept: [Int?],
-  fitted: [Int],
-) -> List<Room> {
-  ordered = Set.of(orders.steps.flat_map(step => [Int(step.lighter), Int(step.darker)]))
-  var is_free = List.filled(levels.size, true)
-  for category, index in fitted {
-    is_free[index] = kept[category] is none and not ordered.has(category)
-  }
-
-  darkest_first = ordered.keys().sorted_by(each => (orders.headroom[each], -fitted[each]))
-  for category in darkest_first.filter(each => kept[each] is none) {
-    above = orders.just_darker[category]
-    ceiling = above.map(darker => rooms[darker].limit).min() else catalog.darkest + 1
-    end = levels.partition_point(level => level < ceiling)
-    is_free[fitted[category]] = true
-    index = is_free[..end].find_last_where(free => free) else panic("its own tile is light enough")
-    is_free[index] = false
-
-    // Of the runs of one length, only the one that ends lightest matters.
-    var runs: List<Run> = [Run { top: levels[index], step_count: 0 }]
-    for darker in above { runs.extend(rooms[darker].runs.map(run => run.extended())) }
-    runs.sort_by(run => (run.step_count, run.top))
-    runs.dedup_by(run => run.step_count)
-    rooms[category] = Room { limit: levels[index], runs }
+// Each category counts on the darkest free tile that its steps allow, whoever else does too. It
+// climbs only by way of the category above it that has the lowest limit.
+fn Request.rooms_if_alone(self) -> List<Room> {
+  var rooms = @rooms_without_orders()
+  free_levels = @free_levels()
+  for category in @to_place_darkest_first() {
+    next = @orders.just_darker[category].min_by(darker => rooms[darker].limit) else continue
+    rooms[category] = Room {
+      limit: darkest_below(rooms[next].limit, free_levels),
+      climbs: rooms[next].climbs_from_below(),
+    }
   }
 
   rooms
 }
 
-// Hands out the tiles from lightest to darkest. A kept tile goes to its keeper. Of the categories
-// that can take any other, it goes to the one with the least room above it. A step gets an even
-// share of the darkness that's left for its run, up to `max_gap` dots.
-fn assign_with_gap(
-  levels: [Darkness],
-  steps: [Step],
-  kept: [Int?],
-  keepers: [Int?],
-  rooms: [Room],
-  max_dark: Darkness,
-  max_gap: Int,
-) -> List<Int> {
-  proved require levels.is_sorted() and max_gap > 0
-  claim if succeeds { keeps(result, kept) and is_valid(result, levels, steps) }
+// Each ordered category counts on its reserved tile. Orders may branch, so it has a climb to the
+// reserved tile of every category above it.
+fn Request.rooms_up_to(self, reserved: [Int]) -> List<Room> {
+  var rooms = @rooms_without_orders()
+  for category in @to_place_darkest_first() {
+    limit = @levels[reserved[category]]
+    var climbs: List<Climb> = [Climb { top: limit, step_count: 0 }]
+    for darker in @orders.just_darker[category] { climbs.append(rooms[darker].climbs_from_below()) }
 
+    // Of the climbs of one length, only the one that ends lightest matters.
+    climbs.sort_by(climb => (climb.step_count, climb.top))
+    climbs.dedup_by(climb => climb.step_count)
+    rooms[category] = Room { limit, climbs }
+  }
+
+  rooms
+}
+
+// From the darkest down, each ordered category trades its tile in `fitted` for the darkest that its
+// steps allow, and that no other has kept or reserved. One that isn't ordered reserves nothing.
+fn Request.reserve_dark_tiles(self, fitted: [Int]) -> List<Int> {
+  var reserved = fitted.list(), is_free = List.filled(@levels.size, true)
+  for category, index in fitted {
+    is_free[index] = @kept[category] is none and not @orders.has(category)
+  }
+
+  in_turn = @to_place_darkest_first().sorted_by(each => (@orders.headroom[each], -fitted[each]))
+  for category in in_turn {
+    ceiling = @orders.just_darker[category].map(darker => @levels[reserved[darker]]).min()
+    end = ceiling.map(above => @levels.partition_point(level => level < above)) else @levels.size
+    is_free[fitted[category]] = true
+    index = is_free[..end].find_last_where(free => free) else panic("its own tile is light enough")
+    is_free[index] = false
+    reserved[category] = index
+  }
+
+  reserved
+}
+
+// The ordered categories that have no tile to keep. Each comes after all those above it.
+fn Request.to_place_darkest_first(self) -> List<Int> {
+  List
+    .filled_by(@kept.size, category => category)
+    .filter(category => @kept[category] is none and @orders.has(category))
+    .sorted_by(category => @orders.headroom[category])
+}
+
+// For each tile, any category that keeps it.
+fn Request.keepers(self) -> List<Int?> {
+  var keepers = List<Int?>.filled(@levels.size, none)
+  for category, own in @kept {
+    if own is some(index) { keepers[index] = category }
+  }
+
+  keepers
+}
+
+// The darkness of each tile that nobody keeps, in rising order.
+fn Request.free_levels(self) -> List<Int> {
+  var free = List<Int>()
+  for index, keeper in @keepers() {
+    if keeper is none { free.push(@levels[index]) }
+  }
+
+  free
+}
+
+// If no level is light enough, the answer is below them all.
+fn darkest_below(ceiling: Int, levels: [Int]) -> Int {
+  levels[..levels.partition_point(level => level < ceiling)].last() else -1
+}
+
+// Hands out the tiles from lightest to darkest. A kept tile goes to its keeper. Of the categories
+// that can take any other, it goes to the one with the lowest limit. A step gets its room's even
+// gap, but at least one dot, and no more than `max_gap` if there is one.
+fn Request.hand_out(self, rooms: [Room], max_gap: Int?) -> List<Int> {
+  claim if succeeds { @is_met_by(result) }
+
+  (levels, steps, kept) = (@levels, @orders.steps[..], @kept)
+  keepers = @keepers()
   count = kept.size
   var waiting = List.filled_by(count, category => category)
   waiting.sort_by(category => rooms[category].limit)
@@ -226,8 +249,9 @@ fn assign_with_gap(
 
       if step.lighter != category { continue }
       unassigned_below[step.darker] -= 1
-      even_gap = rooms[step.darker].even_gap(level, max_dark)
-      least_level[step.darker] = level + even_gap.clamp(1, max_gap)
+      even_gap = rooms[step.darker].even_gap(level, @max_dark)
+      gap = if max_gap is some(widest) { min(even_gap, widest) } else { even_gap }
+      least_level[step.darker] = level + max(gap, 1)
     }
   }
 

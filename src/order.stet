@@ -116,6 +116,11 @@ fn Orders.of_steps(labels: [Text], steps: [Step]) -> Orders {
 // Orders that only join end to end count as one.
 pub fn Orders.are_several(self) -> Bool { @steps.size > (@headroom.max() else 0) }
 
+// Whether the category is in any order.
+pub fn Orders.has(self, category: Int) -> Bool {
+  not (@just_lighter[category].is_empty() and @just_darker[category].is_empty())
+}
+
 fn steps_of(labels: [Text], list: Str) -> List<Step> {
   claim if succeeds { has_order(result, labels, list) }
   claim if succeeds {
