@@ -83,7 +83,7 @@ type Count = Int where 2 <= it <= 60
 type Percent = Int where 0 <= it <= 100
 
 test "no bound is above its tile's price" (count: Count, percent: Percent, seed: u8) {
-  expect_low_bounds(Sample.scattered(count, percent, 1 + seed % 8, seed), seed, 32, 30)
+  expect_low_bounds(Sample.with_any_stride(count, percent, seed), seed, 32, 30)
 }
 
 test "no bound is above its tile's price, up to the most labels there can be" {

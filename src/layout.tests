@@ -71,7 +71,7 @@ test "a small layout's best change is the one that pricing every tile finds" (
   percent: Percent,
   seed: u8,
 ) {
-  sample = Sample.scattered(count, percent, 1 + seed % 8, seed)
+  sample = Sample.with_any_stride(count, percent, seed)
   expect_plain_changes<SmallLayout>(sample, sample.problem(), seed)
 }
 
@@ -80,7 +80,7 @@ test "a large layout's best change is the one that pricing every tile finds" (
   percent: Percent,
   seed: u8,
 ) {
-  sample = Sample.scattered(count, percent, 1 + seed % 8, seed)
+  sample = Sample.with_any_stride(count, percent, seed)
   expect_plain_changes<LargeLayout>(sample, sample.problem(may_be_small: false), seed)
 }
 

@@ -63,6 +63,12 @@ pub fn Sample.scattered(count: Int, percent: Int, stride: Int, seed: Int) -> Sam
   Sample.of(patterns, chart, lists)
 }
 
+// The seed also chooses a stride of 1 to 8, which leaves from 590 tiles down to 73. With fewer
+// tiles, labels more often want the same one, so the search has to trade as well as take free ones.
+pub fn Sample.with_any_stride(count: Int, percent: Int, seed: u8) -> Sample {
+  Sample.scattered(count, percent, 1 + seed % 8, seed)
+}
+
 // The same chart, with a tile to keep for about `percent` in 100 labels, but never for all.
 pub fn Sample.keeping(take self, percent: Int, seed: Int) -> Sample {
   var rng = random.new(seed)

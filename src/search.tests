@@ -28,6 +28,32 @@ fn patterns_for(
 
 fn numbers(count: Int) -> Text { List.filled_by(count, i => "{i}").join(",") }
 
+fn lettered(letter: Str, count: Int) -> Text {
+  List.filled_by(count, i => "{letter}{i + 1}").join(",")
+}
+
+fn darknesses(patterns: [Pattern]) -> List<Int> { patterns.map(each => plain.darkness(each.tile)) }
+
+// The darknesses of a row of labels that are all one order.
+fn order_of(count: Int, max_dark: MaxDark = 63) -> List<Int> {
+  darknesses(patterns_for(numbers(count), [numbers(count)], max_dark: max_dark))
+}
+
+fn step_sizes(levels: [Int]) -> List<Int> {
+  List.filled_by(levels.size - 1, i => levels[i + 1] - levels[i])
+}
+
+fn single_dot_steps(levels: [Int]) -> Int { step_sizes(levels).count(dots => dots == 1) }
+
+// The order has `range` dots to share among its steps. Each gets at least half of an even share,
+// and only as many get one dot as must. One more is allowed, since the search may give up a dot to
+// reach a more distinct tile.
+fn expect_spread(levels: [Int], range: Int) {
+  steps = step_sizes(levels)
+  expect steps.all(dots => 2 * dots >= range / steps.size)
+  expect single_dot_steps(levels) <= max(2 * steps.size - range, 0) + 1
+}
+
 type Few = Int where 0 <= it <= 4
 
 fn expect_best_choices(sample: Sample) {
@@ -59,7 +85,7 @@ type Count = Int where 1 <= it <= 40
 type Percent = Int where 0 <= it <= 100
 
 test "it chooses what the plain search does" (count: Count, percent: Percent, seed: u8) {
-  expect_plain_choices(Sample.scattered(count, percent, 1 + seed % 8, seed), seed, 400 / count)
+  expect_plain_choices(Sample.with_any_stride(count, percent, seed), seed, 400 / count)
 }
 
 test "it chooses what the plain search does around kept tiles" (
@@ -68,7 +94,7 @@ test "it chooses what the plain search does around kept tiles" (
   kept: Percent,
   seed: u8,
 ) {
-  sample = Sample.scattered(count, percent, 1 + seed % 8, seed).keeping(kept, seed)
+  sample = Sample.with_any_stride(count, percent, seed).keeping(kept, seed)
   expect_plain_choices(sample, seed, 400 / count)
 }
 
@@ -120,68 +146,45 @@ test "in a row of regions, the most alike tiles go to ones that don't touch" {
 }
 
 test "a short order darkens in steps that can be seen" {
-  levels = patterns_for("a,b,c,d,e,other", ["e,d,c,b,a"]).map(each => plain.darkness(each.tile))
-  expect [0, 1, 2, 3].all(i => levels[i] >= levels[i + 1] + 8)
+  levels = darknesses(patterns_for("a,b,c,d,e,other", ["e,d,c,b,a"]))
+  expect step_sizes(levels[..5].reversed()).all(dots => dots >= 8)
 }
 
-test "an order of 32 isn't bunched at the light end" {
-  levels = patterns_for(numbers(32), [numbers(32)]).map(each => plain.darkness(each.tile))
-  expect levels[16] >= 28
-}
+test "an order of 32 isn't bunched at the light end" { expect order_of(32)[16] >= 28 }
 
-// One more is allowed, since the search may give up a dot to reach a more distinct tile.
 test "an order of any length has hardly more steps of one dot than it must" {
-  count = each(2..=63)
-  levels = patterns_for(numbers(count), [numbers(count)]).map(each => plain.darkness(each.tile))
-  steps = List.filled_by(count - 1, i => levels[i + 1] - levels[i])
-  expect steps.count(dots => dots == 1) <= max(2 * steps.size - 62, 0) + 1
+  expect_spread(order_of(each(2..=63)), 62)
 }
 
 test "an order is spread over the darkness up to the limit" {
   max_dark = MaxDark(each(5, 12, 25, 32, 47))
-  count = each(3..=max_dark)
-  levels = patterns_for(numbers(count), [numbers(count)], max_dark: max_dark)
-    .map(each => plain.darkness(each.tile))
-  steps = List.filled_by(count - 1, i => levels[i + 1] - levels[i])
-  expect levels[count - 1] <= max_dark
-    and steps.all(dots => 2 * dots >= (max_dark - 1) / steps.size)
-  expect steps.count(dots => dots == 1) <= max(2 * steps.size - (max_dark - 1), 0) + 1
-}
-
-fn lettered(letter: Str, count: Int) -> Text {
-  List.filled_by(count, i => "{letter}{i + 1}").join(",")
-}
-
-fn single_dot_steps(order: [Pattern]) -> Int {
-  levels = order.map(each => plain.darkness(each.tile))
-  List.filled_by(levels.size - 1, i => levels[i + 1] - levels[i]).count(dots => dots == 1)
+  levels = order_of(each(3..=max_dark), max_dark)
+  expect levels[levels.size - 1] <= max_dark
+  expect_spread(levels, max_dark - 1)
 }
 
 test "several long orders aren't bunched at the light end" {
   (letters, count, max_dark, most) = each(("a b", 32, 63, 10), ("a b c", 19, 37, 12))
   lists = letters.words().map(letter => lettered(letter, count))
   patterns = patterns_for(lists.join(",.,"), lists, each(0..3), max_dark: max_dark)
-  expect patterns.chunks(count).map(order => single_dot_steps(order)).sum() <= most
+  expect darknesses(patterns).chunks(count).map(levels => single_dot_steps(levels)).sum() <= most
 }
 
 test "nor is a long one beside short ones that have little room" {
   long = lettered("a", 24)
   kept = List<Tile?>.filled_by(26, i => if i == 25 { 0xfeff_ffff_ffff_ff7e } else { none })
   patterns = patterns_for("{long},.,x,hi,y", [long, "hi,x", "hi,y"], each(0..3), kept)
-  expect single_dot_steps(patterns[..24]) <= 3
+  expect single_dot_steps(darknesses(patterns[..24])) <= 3
 }
 
 test "an order may be as long as the limit, but no longer" {
   max_dark = MaxDark(each(2..=62))
-  (longest, longer) = (numbers(max_dark), numbers(max_dark + 1))
-  expect patterns_for(longest, [longest], max_dark: max_dark).map(each => plain.darkness(each.tile))
-    == List.filled_by(max_dark, i => i + 1)
-  expect patterns_for(longer, [longer], max_dark: max_dark) fails SearchError.orders_too_long
+  expect order_of(max_dark, max_dark) == List.filled_by(max_dark, i => i + 1)
+  expect order_of(max_dark + 1, max_dark) fails SearchError.orders_too_long
 }
 
 test "the longest order uses every darkness" {
-  levels = patterns_for(numbers(63), [numbers(63)]).map(each => plain.darkness(each.tile))
-  expect levels == List.filled_by(63, i => i + 1)
+  expect order_of(63) == List.filled_by(63, i => i + 1)
 }
 
 test "a chart that needs more patterns than there are is refused" {
@@ -203,10 +206,7 @@ test "an order's new labels end up spread between its kept ones" {
 
   between = numbers(count)
   patterns = patterns_for("low,high,{between}", ["low,{between},high"], first: ends)
-  levels = [12] + patterns[2..].map(each => plain.darkness(each.tile)) + [52]
-  steps = List.filled_by(count + 1, i => levels[i + 1] - levels[i])
-  expect steps.all(dots => 2 * dots >= 40 / steps.size)
-  expect steps.count(dots => dots == 1) <= max(2 * steps.size - 40, 0) + 1
+  expect_spread([12] + darknesses(patterns[2..]) + [52], 40)
 }
 
 test "a seed repeats its answer" {

@@ -41,7 +41,7 @@ type Count = Int where 2 <= it <= max_few
 type Percent = Int where 0 <= it <= 100
 
 test "no bound is above its tile's price" (count: Count, percent: Percent, seed: u8) {
-  sample = Sample.scattered(count, percent, 1 + seed % 8, seed)
+  sample = Sample.with_any_stride(count, percent, seed)
   problem = sample.problem()
   var layout = SmallLayout(problem, sample.shuffled(seed))
   for turn in 0..2 * count {
