@@ -1,4 +1,5 @@
-# Makes grids, and reads tiles back from a picture, for the scripts in this folder.
+# Makes grids, reads tiles back from a legend or a picture, and checks the rules on them, for the
+# scripts in this folder.
 import random
 import re
 import struct
@@ -53,6 +54,32 @@ def shifts(tile):
             yield int("".join(moved[down:] + moved[:down]), 2)
 
 
+def dark_dots(tile):
+    return bin(tile).count("1")
+
+
+# Returns each label's tile, in the order of the legend.
+def printed_tiles(legend):
+    return {row[1]: int(row[2], 16) for row in map(str.split, legend.splitlines()[1:])}
+
+
+def rule_options(orders, max_dark):
+    limit = [f"--max-dark={max_dark}"] if max_dark else []
+    return ["--order=" + ",".join(order) for order in orders] + limit
+
+
+# The tiles are by label. Only a label in `may_be_darker` is let off the limit, if there is one.
+def check_rules(tiles, orders, max_dark, may_be_darker=frozenset()):
+    assert len({min(shifts(tile)) for tile in tiles.values()}) == len(tiles), "no shifted copies"
+    for order in orders:
+        dots = [dark_dots(tiles[label]) for label in order]
+        assert dots == sorted(set(dots)), "each step is darker"
+
+    if max_dark:
+        darker = {label for label, tile in tiles.items() if dark_dots(tile) > max_dark}
+        assert darker <= may_be_darker, "no tile that's new or drawn is too dark"
+
+
 # The tiles are by label, in the order of the legend.
 def check_pixels(file, grid, tiles, cell, zoom):
     picture = Picture(file, zoom)
@@ -62,6 +89,13 @@ def check_pixels(file, grid, tiles, cell, zoom):
         x, y = random.randrange(len(grid[0])), random.randrange(len(grid))
         drawn = picture.tile_at(MARGIN + x * cell + 2, MARGIN + y * cell + 2)
         assert drawn == tiles.get(grid[y][x], 0), "a cell has its label's tile"
+
+
+# Returns the grid's labels, in the order that they first appear.
+def write_grid(name, grid):
+    with open(name, "w") as file:
+        file.writelines(",".join(row) + "\n" for row in grid)
+    return list(dict.fromkeys(label for row in grid for label in row if label != "."))
 
 
 def scattered(labels, side):

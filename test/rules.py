@@ -5,7 +5,10 @@ import random
 import re
 import subprocess
 
-from charts import PATTERN_COUNT, check_pixels, patches, scattered, shifts
+from charts import (
+    PATTERN_COUNT, check_pixels, check_rules, patches, printed_tiles, rule_options,
+    scattered, write_grid,
+)
 
 
 def run(arguments, **settings):
@@ -19,25 +22,15 @@ def run(arguments, **settings):
 
 # Returns how many million pairs of tiles the program compared in a second.
 def check(grid, orders, cell, zoom, max_dark=None):
-    with open("grid.csv", "w") as file:
-        file.writelines(",".join(row) + "\n" for row in grid)
-    arguments = [f"--cell={cell}", f"--zoom={zoom}"] + ["--order=" + ",".join(o) for o in orders]
-    if max_dark:
-        arguments.append(f"--max-dark={max_dark}")
+    drawn = write_grid("grid.csv", grid)
+    arguments = [f"--cell={cell}", f"--zoom={zoom}"] + rule_options(orders, max_dark)
     printed, file, speed = run(arguments)
     assert run(arguments)[:2] == (printed, file), "a second run gives the same picture"
     assert run(arguments, STET_CORES="1")[:2] == (printed, file), "and so does one core alone"
 
-    tiles = {row[1]: int(row[2], 16) for row in map(str.split, printed.splitlines()[1:])}
-    assert set(tiles) == {label for row in grid for label in row} - {"."}
-    assert len({min(shifts(tile)) for tile in tiles.values()}) == len(tiles), "no shifted copies"
-    for order in orders:
-        dots = [bin(tiles[label]).count("1") for label in order]
-        assert dots == sorted(set(dots)), "each step is darker"
-
-    if max_dark:
-        assert all(bin(tile).count("1") <= max_dark for tile in tiles.values()), "none is too dark"
-
+    tiles = printed_tiles(printed)
+    assert set(tiles) == set(drawn)
+    check_rules(tiles, orders, max_dark)
     check_pixels(file, grid, tiles, cell, zoom)
     return speed
 

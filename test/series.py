@@ -5,13 +5,10 @@ import os
 import random
 import subprocess
 
-from charts import PATTERN_COUNT, check_pixels, patches, scattered, shifts
-
-
-def write_grid(name, grid):
-    with open(name, "w") as file:
-        file.writelines(",".join(row) + "\n" for row in grid)
-    return list(dict.fromkeys(label for row in grid for label in row if label != "."))
+from charts import (
+    PATTERN_COUNT, check_pixels, check_rules, dark_dots, patches, printed_tiles, rule_options,
+    scattered, write_grid,
+)
 
 
 def read_key(name):
@@ -25,17 +22,11 @@ def command(grid, key):
     return [os.environ["PROGRAM"], grid, "-o", f"{grid}.png", "--key", key, "--cell=12", "--zoom=1"]
 
 
-def printed_tiles(legend):
-    return {row[1]: int(row[2], 16) for row in map(str.split, legend.splitlines()[1:])}
-
-
 def check(key, grid, others=(), orders=(), max_dark=None):
     drawn = write_grid("grid.csv", grid)
     labels = list(drawn)
     arguments = command("grid.csv", key) + [f"--seed={random.randrange(100)}"]
-    arguments += ["--order=" + ",".join(order) for order in orders]
-    if max_dark:
-        arguments.append(f"--max-dark={max_dark}")
+    arguments += rule_options(orders, max_dark)
     for i, other in enumerate(others):
         labels += write_grid(f"other{i}.csv", other)
         arguments.append(f"--with=other{i}.csv")
@@ -53,14 +44,7 @@ def check(key, grid, others=(), orders=(), max_dark=None):
     ordered = [label for order in orders for label in order]
     assert list(after.items())[: len(before)] == list(before.items()), "old rows stay as they were"
     assert list(after) == list(dict.fromkeys([*before, *ordered, *labels]))
-    assert len({min(shifts(tile)) for tile in after.values()}) == len(after), "no shifted copies"
-    for order in orders:
-        dots = [bin(after[label]).count("1") for label in order]
-        assert dots == sorted(set(dots)), "each step is darker"
-
-    if max_dark:
-        darker = {label for label, tile in after.items() if bin(tile).count("1") > max_dark}
-        assert darker <= set(before) - set(drawn), "no tile that's new or drawn is too dark"
+    check_rules(after, orders, max_dark, may_be_darker=set(before) - set(drawn))
 
     tiles = {label: after[label] for label in [*ordered, *after] if label in drawn}
     assert list(printed_tiles(legend).items()) == list(tiles.items())
@@ -83,7 +67,7 @@ check("long.csv", [labels[30:70]], [], [labels[:63]])
 
 # A key that began with no limit is used with one, until it has every pattern that's light enough.
 check("light.csv", scattered(labels[:40], 9))
-light = [label for label, tile in read_key("light.csv").items() if bin(tile).count("1") <= 32]
+light = [label for label, tile in read_key("light.csv").items() if dark_dots(tile) <= 32]
 assert 0 < len(light) < 40
 new = labels[40 : 40 + 341 - len(light)]
 check("light.csv", scattered(light + new[:9], 9), [scattered(labels[:60], 20)], [new[:7]], max_dark=32)
