@@ -84,7 +84,7 @@ test "neighbors are the labels in cells that are one step apart" (cells: [[Label
   expect found == expected
 }
 
-test "so they are in a grid with so many runs that it's searched in parts" {
+test "neighbors are found in a grid with so many runs that it's searched in parts" {
   var rng = random.new(1)
   cells = List.filled_by(400, _ => List.filled_by(260, _ => rng.below(590)))
   chart = Chart.parse(cells.map(row => row.map(cell => "{cell}").join(",")).join("\n"))

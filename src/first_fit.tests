@@ -197,7 +197,9 @@ test "around kept tiles, a single order is refused only if nothing could fit" (s
   }
 }
 
-test "and likewise under a limit, which some kept tiles are beyond" (seed: u16) {
+test "with kept tiles beyond the limit, a single order is refused only if nothing could fit" (
+  seed: u16,
+) {
   var rng = random.new(seed)
   for _ in 0..30 {
     max_dark = Darkness(rng.between(1, 6))

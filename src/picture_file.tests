@@ -51,7 +51,7 @@ fn saving_main() -> u8 {
   0
 }
 
-test "so it is if the power fails between two bands" with scenarios {
+test "if the power fails between two bands, the picture is the old one or the new" with scenarios {
   scenarios.run(saving_main, autostart: false, () => {
     scenarios.write_file("out.png", old_picture)
     scenarios.check_all_or_nothing("")

@@ -71,7 +71,11 @@ test "on a small chart it finds the best of all assignments" (cells: Cells, orde
   expect_best_choices(Sample(cells, ordered_count))
 }
 
-test "and the best of all that keep some tiles" (cells: Cells, ordered_count: Few, seed: u8) {
+test "on a small chart with kept tiles, it finds the best assignment that keeps them" (
+  cells: Cells,
+  ordered_count: Few,
+  seed: u8,
+) {
   expect_best_choices(Sample(cells, ordered_count).keeping(60, seed))
 }
 
@@ -170,7 +174,7 @@ test "several long orders aren't bunched at the light end" {
   expect darknesses(patterns).chunks(count).map(levels => single_dot_steps(levels)).sum() <= most
 }
 
-test "nor is a long one beside short ones that have little room" {
+test "a long order isn't bunched at the light end beside short ones that have little room" {
   long = lettered("a", 24)
   kept = List<Tile?>.filled_by(26, i => if i == 25 { 0xfeff_ffff_ffff_ff7e } else { none })
   patterns = patterns_for("{long},.,x,hi,y", [long, "hi,x", "hi,y"], each(0..3), kept)

@@ -242,7 +242,8 @@ test "a picture that's over the limit is refused, and nothing is saved" with sce
 // Two cells of this many pixels on a side are over the limit by themselves.
 const huge_cell = 223_607
 
-test "so it is for any mix of --cell and --zoom" (one: png.Scale, is_zoom: Bool) with scenarios {
+test "any mix of --cell and --zoom that's over the limit is refused" (one: png.Scale, is_zoom: Bool)
+    with scenarios {
   other = huge_cell.ceil_div(one)
   (cell, zoom): (Int, Int) = if is_zoom { (other, one) } else { (one, other) }
   with_quick_series(none, () => {
