@@ -1,18 +1,11 @@
-// Reads a grid of region labels, and finds which categories touch.
+// Reads a grid of region labels.
 import csv
-import parallel
 import unicode
+import ./runs { Cell, Run, background, end_of, is_rising, is_row, width_of }
 import ./scanner { Scan }
 
 // A position in a chart's list of labels.
 pub type Category = u32
-
-// One more than the cell's category, or else the background.
-pub type Cell = u32
-pub const background: Cell = 0
-
-// Cells side by side that are all the same. The next run starts at column `end`.
-pub data Run { end: u32, cell: Cell }
 
 pub type Chart {
   pub readonly labels: List<Text>,  // in the order that they first appear
@@ -26,22 +19,6 @@ pub type Chart {
   claim if end_of(@rows[0]) == 1 {
     every label in @labels { not label.has(';') and not label.has('\t') }
   }
-
-// There's at least one run, and each has at least one cell.
-pub spec fn is_rising(row: [Run]) -> Bool {
-  row.size > 0 and row[0].end > 0 and every j in 0..row.size {
-    every i in 0..j { row[i].end < row[j].end }
-  }
-}
-
-// The same, and no run is like the next.
-pub spec fn is_row(row: [Run]) -> Bool {
-  is_rising(row) and every i in 1..row.size { row[i - 1].cell != row[i].cell }
-}
-
-pub spec fn end_of(row: [Run]) -> Int {
-  if row.size == 0 { 0 } else { row[row.size - 1].end }
-}
 
 pub const byte_order_mark = "\u{feff}"
 
@@ -230,96 +207,4 @@ pub fn Chart.width(self) -> Size {
   claim result == end_of(@rows[0])
 
   width_of(@rows[0])
-}
-
-fn width_of(row: [Run]) -> Size { row[row.size - 1].end }
-
-// Returns, for each category, the others that share a side of a cell with it, in rising order. Its
-// memory grows with the square of the number of labels.
-pub fn Chart.neighbors(self) -> List<List<Category>> {
-  claim result.size == @labels.size
-
-  side = @labels.size + 1
-  part_count = (@rows.sum(row => row.size) >> 15).clamp(1, 8)
-  meets = parallel.fold(
-    @rows.size,
-    part_count,
-    List.filled(side * side, false),
-    (edit meets, y) => {
-      row = @rows[y]
-      for x in 1..row.size { meets[side * row[x - 1].cell + row[x].cell] = true }
-      if y > 0 {
-        var stretches = Stretches(@rows[y - 1], row)
-        while stretches.next() is some(each) { meets[side * each.above + each.below] = true }
-      }
-    },
-    (edit meets, take more) => {
-      for i, does_meet in more { meets[i] = meets[i] | does_meet }
-    },
-  )
-
-  everyone = List.filled_by(@labels.size, category => Category(category))
-  everyone.map(one => everyone.filter(other => {
-    (meets[side * (one + 1) + other + 1] | meets[side * (other + 1) + one + 1]) and one != other
-  }))
-}
-
-// The cell in a column of a row. All that's outside the grid is background.
-pub spec fn cell_in(row: [Run], column: Int) -> Cell {
-  opaque
-
-  if column >= 0 and row.find_where(run => column < run.end) is some(at) {
-    row[at].cell
-  } else {
-    background
-  }
-}
-
-pub spec fn start_of(row: [Run], at: Int) -> Int {
-  require 0 <= at <= row.size
-
-  if at == 0 { 0 } else { row[at - 1].end }
-}
-
-// Some columns in which neither of two rows changes.
-pub data Stretch { start: u32, end: u32, above: Cell, below: Cell }
-
-// Cuts two rows of one width wherever either has a new run.
-pub type Stretches {
-  pub readonly upper: [Run],
-  pub readonly lower: [Run],
-  pub readonly column: u32,
-  i: Size,
-  j: Size,
-}
-  claim is_rising(@upper) and is_rising(@lower) and end_of(@upper) == end_of(@lower)
-  claim is_in_run(@upper, @i, @column) and is_in_run(@lower, @j, @column)
-
-spec fn is_in_run(row: [Run], at: Int, column: Int) -> Bool {
-  if 0 <= at < row.size { start_of(row, at) <= column < row[at].end } else { column == end_of(row) }
-}
-
-pub inline fn Stretches.new(upper: [Run], lower: [Run]) -> Stretches {
-  proved require is_rising(upper) and is_rising(lower) and end_of(upper) == end_of(lower)
-
-  Stretches { upper, lower, column: 0, i: 0, j: 0 }
-}
-
-pub inline fn Stretches.next(edit self) -> Stretch? {
-  claim @upper == old @upper and @lower == old @lower
-  claim if result is some(stretch) {
-    old @column == stretch.start < stretch.end == @column
-      and every column in stretch.start..stretch.end {
-        cell_in(@upper, column) == stretch.above and cell_in(@lower, column) == stretch.below
-      }
-  } else {
-    @column == old @column == end_of(@upper)
-  }
-
-  if @i >= @upper.size or @j >= @lower.size { return none }
-  (above, below, start) = (@upper[@i], @lower[@j], @column)
-  @column = min(above.end, below.end)
-  @i += Int(above.end <= below.end)
-  @j += Int(below.end <= above.end)
-  Stretch { start, end: @column, above: above.cell, below: below.cell }
 }

@@ -7,6 +7,7 @@ part run_rules
 import cli
 import io
 import system
+import ./borders
 import ./catalog { Pattern }
 import ./chart { Chart }
 import ./dark_limit { MaxDark }
@@ -115,7 +116,7 @@ fn plan_fills(series: Series, options: Options, patterns: [Pattern]) -> Plan {
   }
 
   claim before Series.neighbors(_, drawn) {
-    any Chart.neighbors(of) returned found { of == series.chart and found == drawn }
+    any borders.neighbors(of) returned found { of == series.chart and found == drawn }
   }
 
   claim if succeeds {
@@ -136,7 +137,7 @@ fn plan_fills(series: Series, options: Options, patterns: [Pattern]) -> Plan {
   kept = series.kept()
   usable = dark_limit.usable(patterns, series.chart.labels, kept, options.max_dark)
   search.check_count(series.labels.size, usable.size)
-  drawn_neighbors = series.chart.neighbors()
+  drawn_neighbors = borders.neighbors(series.chart)
   neighbors = series.neighbors(drawn_neighbors)
 
   started = Clock.monotonic()

@@ -4,9 +4,10 @@ part proofs/painter
 
 import cpu/simd512
 import ./bitmap { has_bit, has_dot, rows_of }
-import ./chart { Run, Stretches, background, cell_in, end_of, is_rising, start_of }
 import ./picture { Picture, cell_number, edge, margin }
 import ./png { Scale }
+import ./runs { Run, background, cell_in, end_of, is_rising, start_of }
+import ./stretches { Stretches }
 import ./tile { Tile, fill_is_dark, side }
 
 // Rows are worked on in blocks of this many bytes, so each has room for a block past its end.

@@ -1,11 +1,12 @@
 // The chart with each region filled and outlined, and its legend on the right. The chart may be
 // huge, so only the legend is drawn here, and a Painter makes the picture a row at a time.
 import ./bitmap { Bitmap, black, white }
-import ./chart { Cell, Chart, background, cell_in, end_of }
+import ./chart { Chart }
 import ./font
 import ./legend { Entry }
 import ./palette { Palette }
 import ./png { Scale }
+import ./runs { Cell, background, cell_in, end_of }
 import ./tile { Tile, fill_is_dark }
 
 pub const margin = 16

@@ -1,6 +1,5 @@
-import ./catalog { Pattern }
-import ./chart { background }
 import ./bitmap { Rectangle }
+import ./catalog { Pattern }
 import ./painter { Painter }
 import ./plain
 import ./plain_picture { cell_at }

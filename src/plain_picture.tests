@@ -1,12 +1,13 @@
 // The picture in its plain form, for tests to compare the real one with. It's drawn whole, a
 // rectangle at a time.
 import ./bitmap { Bitmap, Rectangle, black, white }
-import ./chart { Cell, Chart, background }
+import ./chart { Chart }
 import ./font
 import ./legend
 import ./palette { Palette }
 import ./picture { TooLarge }
 import ./png { Scale }
+import ./runs { Cell, background }
 import ./tile
 
 const margin = 16

@@ -1,3 +1,4 @@
+import ./borders
 import ./plain
 import ./samples { Sample }
 
@@ -11,7 +12,7 @@ test "each row has its tile's family, and the neighbor that scores least against
   is_whole_catalog: Bool,
 ) {
   sample = Sample.scattered(count, percent, 1, seed)
-  (labels, neighbors) = (sample.chart.labels, sample.chart.neighbors())
+  (labels, neighbors) = (sample.chart.labels, borders.neighbors(sample.chart))
   fills = samples.any_palette(sample.chart, seed)
   scored = if is_whole_catalog { catalog.patterns } else { fills.patterns.reversed() }
   for category, row in legend_rows(labels, neighbors, fills, scored, Scores(scored))[1..] {

@@ -1,13 +1,14 @@
 // Small generated charts, for the tests of the layout and the search.
 import random
+import ./borders
 import ./catalog
 import ./chart { Category, Chart }
 import ./difference { Scores, TileIndex }
 import ./first_fit
-import ./palette { Palette }
-import ./problem { Problem }
-import ./plain_search
 import ./order { Orders }
+import ./palette { Palette }
+import ./plain_search
+import ./problem { Problem }
 import ./tile { Tile }
 
 pub type Label = a | b | c | d
@@ -95,14 +96,14 @@ pub fn Sample.within(take self, max_dark: Int, dark_count: Size) -> Sample {
 fn Sample.levels(self) -> List<tile.Darkness> { @tiles.map(each => tile.darkness(each)) }
 
 pub fn Sample.problem(self, may_be_small: Bool = true) -> Problem {
-  Problem(@levels(), @scores, @chart.neighbors(), @orders, @kept, may_be_small)
+  Problem(@levels(), @scores, borders.neighbors(@chart), @orders, @kept, may_be_small)
 }
 
 pub fn Sample.plain_problem(self) -> plain_search.Problem {
   plain_search.Problem(
     @levels(),
     @scores,
-    @chart.neighbors(),
+    borders.neighbors(@chart),
     @orders.steps,
     @kept.map(own => own is not none),
   )
@@ -142,7 +143,7 @@ fn Sample.keeps(self, choices: [TileIndex]) -> Bool {
 // a kept tile.
 pub fn Sample.plain_cost(self, choices: [TileIndex]) -> Int? {
   if Set.of(choices).size < choices.size or not @keeps(choices) { return none }
-  neighbors = @chart.neighbors()
+  neighbors = borders.neighbors(@chart)
   var cost = 0
   for i, first in choices {
     for j, second in choices[..i] {

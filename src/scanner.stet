@@ -5,7 +5,8 @@
 part proofs/scanner
 
 import masks
-import ./chart { Run, is_rising, without_marks }
+import ./chart { without_marks }
+import ./runs { Run, end_of, is_rising }
 
 const cache_bits = 9
 const block_size = 64
@@ -36,7 +37,7 @@ spec fn written(row: [Run], spellings: [List<u8>]) -> [u8] {
   last = row.last() else return []
   earlier = row[..row.size - 1]
   written(earlier, spellings)
-    + repeated(spelling_at(spellings, last.cell) + [','], last.end - chart.end_of(earlier))
+    + repeated(spelling_at(spellings, last.cell) + [','], last.end - end_of(earlier))
 }
 
 spec fn spelling_at(spellings: [List<u8>], number: Int) -> [u8] {
@@ -82,8 +83,7 @@ inline fn Scanner.add_row(edit self, line: [u8]) {
   @row.clear()
   var at = 0, width = 0
   while at <= line.size {
-    invariant chart.end_of(@row) == width
-      and if at == 0 { @row.is_empty() } else { is_rising(@row) }
+    invariant end_of(@row) == width and if at == 0 { @row.is_empty() } else { is_rising(@row) }
     invariant 0 <= at <= line.size + 1 and written(@row, @numbers.keys()) == (line + [','])[..at]
 
     rest = line[at..]

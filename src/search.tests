@@ -1,3 +1,4 @@
+import ./borders
 import ./chart { Chart }
 import ./plain
 import ./plain_search
@@ -18,7 +19,7 @@ fn patterns_for(
   choose(
     patterns,
     scores,
-    chart.neighbors(),
+    borders.neighbors(chart),
     Orders.parse(chart.labels, lists),
     kept,
     max_dark,

@@ -1,5 +1,6 @@
 // All the labels that one run chooses tiles for. The chart's own come first, so each has the same
 // category here as it has there.
+import ./borders
 import ./catalog { Pattern }
 import ./chart { Category, Chart }
 import ./dark_limit { MaxDark }
@@ -64,7 +65,7 @@ pub fn Series.neighbors(self, drawn: [List<Category>]) -> List<List<Category>> {
   joined.grow_to(@labels.size, [])
   for other in @others {
     categories = other.labels.map(label => @category_of(label))
-    for at, touched in other.neighbors() {
+    for at, touched in borders.neighbors(other) {
       edit own = joined[categories[at]]
       own.extend(touched.map(neighbor => categories[neighbor]))
       own.sort()

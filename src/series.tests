@@ -5,7 +5,7 @@ test "the chart's labels come first, and then the key's others, with or without 
   series = Series(chart, [], key)
   expect series.labels == ["a", "b", "c", "x", "y"] and series.key_order() == [3, 2, 4, 0]
   expect series.kept() == [none, none, 0x0101_0101_0101_0101, 0x8000_0000_0000_0000, none]
-  expect series.neighbors(chart.neighbors()) == [[1], [0, 2], [1], [], []]
+  expect series.neighbors(borders.neighbors(chart)) == [[1], [0, 2], [1], [], []]
 }
 
 test "another grid's labels come after the chart's, and before the key's" {
@@ -24,7 +24,7 @@ test "the borders are those of one grid that has them all, with gaps between" (
   series = Series(charts[0], charts[1..], key)
   stacked = Chart.parse(texts.join("\n.,.\n"))
   expect series.labels == stacked.labels
-  expect series.neighbors(charts[0].neighbors()) == stacked.neighbors()
+  expect series.neighbors(borders.neighbors(charts[0])) == borders.neighbors(stacked)
 }
 
 test "a conflict names its stretch, and a label that has used up a darkness within it" {
