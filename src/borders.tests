@@ -1,14 +1,16 @@
 import random
+import ./grid_text
 
 test "regions don't touch at a corner, across background or around the grid's edge" {
-  expect neighbors(Chart.parse("a,.,c\n.,b,.\nd,.,e")).all(list => list.is_empty())
+  expect neighbors(grid_text.parse("a,.,c\n.,b,.\nd,.,e")).all(list => list.is_empty())
 }
 
 type Label = a | b | c | d | e
 
 test "neighbors are the labels in cells that are one step apart" (cells: [[Label?; 4]; 3]) {
   if cells.all(row => row.all(cell => cell is none)) { return }
-  chart = Chart.parse(cells.map(row => row.map(cell => cell?.name else ".").join(",")).join("\n"))
+  chart =
+    grid_text.parse(cells.map(row => row.map(cell => cell?.name else ".").join(",")).join("\n"))
   var expected = Set<(Text, Text)>(), found = Set<(Text, Text)>()
   for i in 0..12 {
     for j in 0..12 {
@@ -29,7 +31,7 @@ test "neighbors are the labels in cells that are one step apart" (cells: [[Label
 test "neighbors are found in a grid with so many runs that it's searched in parts" {
   var rng = random.new(1)
   cells = List.filled_by(400, _ => List.filled_by(260, _ => rng.below(590)))
-  chart = Chart.parse(cells.map(row => row.map(cell => "{cell}").join(",")).join("\n"))
+  chart = grid_text.parse(cells.map(row => row.map(cell => "{cell}").join(",")).join("\n"))
   expect chart.rows.sum(row => row.size) >> 15 == 3
 
   var expected = Set<(Int, Int)>(), found = Set<(Int, Int)>()

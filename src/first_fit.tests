@@ -1,5 +1,5 @@
 import random
-import ./chart { Chart }
+import ./grid_text
 
 // Makes separate orders of these lengths. One of length 1 is a category that isn't ordered.
 fn chains(lengths: [Int]) -> Orders {
@@ -7,7 +7,7 @@ fn chains(lengths: [Int]) -> Orders {
     List.filled_by(lengths[chain], i => "{chain}-{i}").join(",")
   })
 
-  Orders.parse(Chart.parse(lists.join(",")).labels, lists.filter(list => list.has(',')))
+  Orders.parse(grid_text.parse(lists.join(",")).labels, lists.filter(list => list.has(',')))
 }
 
 fn assign_all(levels: [Darkness], orders: Orders) -> List<Int> {
@@ -146,7 +146,8 @@ test "orders that share a label start out spread too" {
     List.filled_by(count, i => if i == joint { "joint" } else { "{chain}-{i}" }).join(",")
   })
 
-  (levels, orders) = (catalog_levels(), Orders.parse(Chart.parse(lists.join(",")).labels, lists))
+  (levels, orders) =
+    (catalog_levels(), Orders.parse(grid_text.parse(lists.join(",")).labels, lists))
   sizes = step_sizes(levels, orders.steps, assign_all(levels, orders))
   expect sizes.count(dots => dots < 60 / (count - 1) or dots == 1) <= 4 * order_count
 }
@@ -192,7 +193,7 @@ test "around kept tiles, a single order is refused only if nothing could fit" (s
     tiles = rng.sample(List.filled_by(levels.size, i => i), labels.size)
     kept: List<Int?> = tiles.map(index => if rng.chance(0.3) { index } else { none })
     [grid, list] = [labels, order].map(row => row.map(label => "{label}").join(",")) else return
-    expect fits_around(levels, Orders.parse(Chart.parse(grid).labels, [list]), kept)
+    expect fits_around(levels, Orders.parse(grid_text.parse(grid).labels, [list]), kept)
       == can_finish(levels, kept, order, 0)
   }
 }

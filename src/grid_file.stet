@@ -3,6 +3,7 @@
 import cores
 import io
 import ./chart { Chart }
+import ./grid_text
 import ./scanner { Scan, Scanner }
 
 const buffer_size = 1 << 16
@@ -16,7 +17,7 @@ pub fn open(grid: Path?) -> io.File? {
 
 // Takes what `open` returned.
 pub fn read(opened: io.File?) -> Chart {
-  if opened is some(file) { read_file(file) } else { Chart.parse(io.read_stdin()) }
+  if opened is some(file) { read_file(file) } else { grid_text.parse(io.read_stdin()) }
 }
 
 // Another program may be saving the grid. So the size that's scanned is found while the file is
@@ -32,7 +33,7 @@ fn read_file(file: io.File) -> Chart {
     if scanned is some(chart) { return chart }
   }
 
-  Chart.parse(file.read_all())
+  grid_text.parse(file.read_all())
 }
 
 // Returns none if the file has to be read whole, as it does to find what's wrong with it.
@@ -49,7 +50,7 @@ fn scan_file(
 
   var scans = List<Scan>()
   for part in take parts { scans.push(try part) }
-  Chart.of_scans(scans)
+  grid_text.join_scans(scans)
 }
 
 // Scans the lines that start from one offset up to the other. It returns none if the file has

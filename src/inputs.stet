@@ -1,9 +1,10 @@
 // Reads all of a run's grids, and its key.
 import io
 import ./catalog { Pattern }
-import ./chart { Chart, GridError }
+import ./chart { Chart }
 import ./key_file { KeyFile }
 import ./overwrite { Outputs, OverwriteError }
+import ./plain_reader { GridError }
 
 pub data Inputs {
   chart: Chart,

@@ -3,8 +3,8 @@ import codec
 import csv
 import unicode
 import ./catalog { Pattern }
-import ./chart { is_background, label_of }
 import ./palette { Palette }
+import ./spelling { is_background, label_of }
 import ./tile { Tile, is_shifted_copy }
 
 const header: List<Text> = ["label", "tile"]

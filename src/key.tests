@@ -1,4 +1,4 @@
-import ./chart { Chart }
+import ./grid_text
 import ./order { Step }
 import ./samples
 
@@ -84,8 +84,8 @@ fn expect_reads_back(labels: [Text]) {
 }
 
 test "any label that a grid can have reads back" (texts: List<Text>, seed: u16) {
-  expect_reads_back(Chart.parse(samples.any_grid(seed)).labels)
+  expect_reads_back(grid_text.parse(samples.any_grid(seed)).labels)
   odd: List<Text> = ["a\r\nb", "a\rb", "\"", "=1+1", "'=1", "\u{feff}", "label", " \u{301}"]
   cells = (odd + texts).map(text => "\"{text.replace("\"", "\"\"")}\"")
-  expect_reads_back(Chart.parse(cells.join(",")).labels)
+  expect_reads_back(grid_text.parse(cells.join(",")).labels)
 }

@@ -21,6 +21,7 @@ import ./overwrite { Outputs }
 import ./palette { Palette, catalog_has_no_copies, has_no_copies }
 import ./picture { Picture }
 import ./picture_file
+import ./plain_reader
 import ./png
 import ./report
 import ./search
@@ -210,7 +211,7 @@ fn main_with(patterns: [Pattern]) -> u8 {
   has_key = options.key is not none
   run(options, patterns) catch failure {
     return match failure {
-      chart.GridError(error) => report_error(1, error.message())
+      plain_reader.GridError(error) => report_error(1, error.message())
       order.OrderError(error) => report_error(1, error.message(has_key))
       dark_limit.LimitError(error) => report_error(1, error.message(options.max_dark, has_key))
       search.SearchError(error) => report_error(1, error.message(options.max_dark, has_key))

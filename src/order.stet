@@ -1,6 +1,7 @@
 // The orders that the user declares, such as "low,middle,high", from lightest to darkest.
 import csv
-import ./chart { Category, find_label }
+import ./chart { Category }
+import ./spelling { find_label }
 
 // Two categories that are next to each other in an order.
 pub data Step { lighter: Category, darker: Category }

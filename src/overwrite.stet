@@ -15,6 +15,7 @@ import file_details
 import io
 import ./chart { Chart }
 import ./grid_file
+import ./grid_text
 import ./png
 
 // Where a run saves.
@@ -89,7 +90,7 @@ fn leads_to(path: Path, file: io.Stat) -> Bool {
 fn file_has_same_grid(path: Path, chart: Chart) -> Bool {
   if io.stat(path)?.kind != :file { return false }
   bytes = io.read(path)
-  found = Chart.parse(bytes) catch _ { return false }
+  found = grid_text.parse(bytes) catch _ { return false }
   found == chart
 }
 

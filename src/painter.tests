@@ -1,11 +1,11 @@
-import ./chart { Chart }
+import ./grid_text
 import ./plain_picture
 import ./samples
 
 type CellSize = Int where 1 <= it <= 40
 
 test "from any row down, it's the plain picture" (seed: u16, cell_size: CellSize, first: u8) {
-  chart = Chart.parse(samples.any_grid(seed))
+  chart = grid_text.parse(samples.any_grid(seed))
   palette = samples.any_palette(chart, seed)
   picture = Picture(chart, palette, cell_size, png.max_pixels)
   expected = plain_picture.draw(chart, palette, cell_size, png.max_pixels)

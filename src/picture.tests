@@ -1,5 +1,6 @@
 import ./bitmap { Rectangle }
 import ./catalog { Pattern }
+import ./grid_text
 import ./painter { Painter }
 import ./plain
 import ./plain_picture { cell_at }
@@ -45,7 +46,7 @@ test "each dot is an outline, the white beside one, or its region's fill" (
   cell_size: CellSize,
 ) {
   grid = cells.map(row => row.map(cell => cell?.name else ".").join(",")).join("\n")
-  chart = Chart.parse(grid) catch :no_labels { return }
+  chart = grid_text.parse(grid) catch :no_labels { return }
   palette = palette_of(tiles[..chart.labels.size]) else return
   bitmap = draw(chart, palette, cell_size)
   for y in 0..bitmap.height {
@@ -64,7 +65,7 @@ test "each dot is an outline, the white beside one, or its region's fill" (
 }
 
 test "a picture that's too large is refused before it's drawn" {
-  chart = Chart.parse("a,a")
+  chart = grid_text.parse("a,a")
   palette = palette_of([1]) else panic("one tile breaks no rule")
   whole = draw(chart, palette, 50)
   expect draw(chart, palette, 50, whole.width * whole.height) == whole
@@ -76,7 +77,7 @@ test "a picture is refused just if the plain one has too many dots" (
   seed: u16,
   cell_size: CellSize,
 ) {
-  chart = Chart.parse(samples.any_grid(seed))
+  chart = grid_text.parse(samples.any_grid(seed))
   palette = samples.any_palette(chart, seed)
   whole = plain_picture.draw(chart, palette, cell_size, png.max_pixels)
   expect Picture(chart, palette, cell_size, whole.width * whole.height) succeeds
@@ -84,7 +85,7 @@ test "a picture is refused just if the plain one has too many dots" (
 }
 
 test "a chart of 248 by 96 dots may have a zoom of up to 2049" {
-  chart = Chart.parse("coal,gas")
+  chart = grid_text.parse("coal,gas")
   (palette, cell_size) = (samples.any_palette(chart, 0), default_cell_size(chart))
   picture = Picture(chart, palette, cell_size, png.max_dots(2049))
   expect picture.width == 248 and picture.height == 96
@@ -92,7 +93,7 @@ test "a chart of 248 by 96 dots may have a zoom of up to 2049" {
 }
 
 test "no picture is so thin that it could have few enough pixels, and be too long for a PNG" {
-  chart = Chart.parse("a")
+  chart = grid_text.parse("a")
   smallest = draw(chart, samples.any_palette(chart, 0), 1)
   expect min(smallest.width, smallest.height) * png.max_side > png.max_pixels
 }
@@ -103,7 +104,7 @@ fn tile_at(bitmap: Bitmap, x: Int, y: Int) -> u64 {
 }
 
 test "the swatch beside each caption has the very tile of that label's region" (tiles: [u64; 7]) {
-  chart = Chart.parse("a,b,c,d,e,f,g")
+  chart = grid_text.parse("a,b,c,d,e,f,g")
   palette = palette_of(tiles) else return
   bitmap = draw(chart, palette, 24)
   for at, label in chart.labels {

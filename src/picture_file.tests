@@ -1,13 +1,13 @@
 import sim
 import system { FakeDisk }
 import server/scenarios
-import ./chart { Chart }
+import ./grid_text
 import ./picture { Picture }
 import ./samples
 
 test "a picture that's written as it's compressed is the same file" (seed: u16)
     with Fs, Disk, FileInfo, FileControl = FakeDisk.new() {
-  chart = Chart.parse(samples.any_grid(seed))
+  chart = grid_text.parse(samples.any_grid(seed))
   picture = Picture(chart, samples.any_palette(chart, seed), 12, png.max_pixels)
   image = Image(picture, 2)
   save("out.png", image, max_whole: 0, sync_every: 500)
@@ -16,7 +16,7 @@ test "a picture that's written as it's compressed is the same file" (seed: u16)
 
 // A simulation gets only so many steps, so this is a small picture that's cut into small bands.
 fn with_small_image<E>(use: fn(Image) fails E) {
-  chart = Chart.parse("a,b")
+  chart = grid_text.parse("a,b")
   picture = Picture(chart, samples.any_palette(chart, 0), 8, png.max_pixels)
   use(Image(picture, 1))
 }

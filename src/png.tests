@@ -1,5 +1,6 @@
 import ./catalog { Pattern }
 import ./chart { Chart }
+import ./grid_text
 import ./inflate
 import ./palette { Palette }
 import ./plain
@@ -20,7 +21,7 @@ fn encode_chart(chart: Chart, palette: Palette, cell_size: Scale, zoom: Scale) -
 }
 
 test "each dot reads back as a square of pixels" (cell_size: Few, zoom: Few, tile: u64) {
-  (chart, palette) = (Chart.parse("a"), palette_of(tile))
+  (chart, palette) = (grid_text.parse("a"), palette_of(tile))
   bitmap = plain_picture.draw(chart, palette, cell_size, max_pixels)
   (width, height) = (bitmap.width, bitmap.height)
   file = encode_chart(chart, palette, cell_size, zoom)
@@ -42,7 +43,7 @@ test "each dot reads back as a square of pixels" (cell_size: Few, zoom: Few, til
 }
 
 test "a tiled picture is a small part of its size in memory" {
-  file = encode_chart(Chart.parse("a"), palette_of(0x8040_2010_1824_4281), 800, 2)
+  file = encode_chart(grid_text.parse("a"), palette_of(0x8040_2010_1824_4281), 800, 2)
   expect file.size < 1600 * 1600 / 8 / 50
 }
 
@@ -52,7 +53,7 @@ test "in bands and chunks of any size, it's the plain version's file" (
   rows: Few,
   chunk_size: u8,
 ) {
-  chart = Chart.parse(samples.any_grid(seed))
+  chart = grid_text.parse(samples.any_grid(seed))
   (palette, zoom) = (samples.any_palette(chart, seed), 1 + Int(seed) % 3)
   picture = Picture(chart, palette, cell_size, max_pixels)
   image = Image(picture, zoom)
@@ -64,7 +65,7 @@ test "in bands and chunks of any size, it's the plain version's file" (
 // A repeat can reach back 32,768 bytes. These put a tile's height, and then a line, on either side.
 test "it's the plain version's file when lines are long enough to lose a distance" {
   (cell_count, zoom) = each((2650, 1), (2750, 1), (650, 2), (700, 2), (21_800, 1), (21_900, 1))
-  chart = Chart.parse(List.filled_by(cell_count, x => "{x * x / 50 % 3}").join(","))
+  chart = grid_text.parse(List.filled_by(cell_count, x => "{x * x / 50 % 3}").join(","))
   palette = samples.any_palette(chart, 1)
   picture = Picture(chart, palette, 12, max_pixels)
   image = Image(picture, zoom)

@@ -5,6 +5,7 @@ import ./catalog
 import ./chart { Category, Chart }
 import ./difference { Scores, TileIndex }
 import ./first_fit
+import ./grid_text
 import ./order { Orders }
 import ./palette { Palette }
 import ./plain_search
@@ -37,7 +38,7 @@ fn Sample.of(patterns: [catalog.Pattern], take chart: Chart, lists: [Text]) -> S
 pub fn Sample.new(cells: Cells, ordered_count: Int) -> Sample {
   all_patterns = catalog.patterns
   patterns = List.filled_by(11, i => all_patterns[55 * i + 20])
-  chart = Chart.parse(cells.map(row => row.map(label => label.name).join(",")).join("\n"))
+  chart = grid_text.parse(cells.map(row => row.map(label => label.name).join(",")).join("\n"))
   ordered = chart.labels.first_items(ordered_count).reversed()
   lists: List<Text> = if ordered.size < 2 { [] } else { [ordered.join(",")] }
   Sample.of(patterns, chart, lists)
@@ -59,7 +60,7 @@ pub fn Sample.scattered(count: Int, percent: Int, stride: Int, seed: Int) -> Sam
     rng.sample(labels, rng.between(2, 6)).sorted().map(label => "{label}").join(",")
   })
 
-  chart = Chart.parse(grid)
+  chart = grid_text.parse(grid)
   patterns = List.filled_by(catalog.patterns.size / stride, i => catalog.patterns[stride * i])
   Sample.of(patterns, chart, lists)
 }

@@ -5,8 +5,8 @@
 part proofs/scanner
 
 import masks
-import ./chart { without_marks }
 import ./runs { Run, end_of, is_rising }
+import ./spelling { without_marks }
 
 const cache_bits = 9
 const block_size = 64

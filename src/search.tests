@@ -1,5 +1,5 @@
 import ./borders
-import ./chart { Chart }
+import ./grid_text
 import ./plain
 import ./plain_search
 import ./samples { Cells, Sample }
@@ -12,7 +12,7 @@ fn patterns_for(
   first: [Tile?] = [],
   max_dark: MaxDark = 63,
 ) -> List<Pattern> {
-  chart = Chart.parse(grid)
+  chart = grid_text.parse(grid)
   kept = first + List<Tile?>.filled(chart.labels.size - first.size, none)
   patterns = dark_limit.usable(catalog.patterns, [], kept, max_dark)
   scores = Scores(patterns)

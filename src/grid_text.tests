@@ -1,34 +1,37 @@
+import ./plain_reader { GridError }
+import ./runs { background }
 import ./samples
+import ./spelling { byte_order_mark, find_label }
 
 test "labels are numbered as they first appear, and an empty cell or a period is background" {
-  chart = Chart.parse("sea, sea , .\nland,,sea\n")
+  chart = parse("sea, sea , .\nland,,sea\n")
   expect chart.labels == ["sea", "land"]
   expect chart.rows.map(row => row.map(run => (run.end, run.cell)))
     == [[(2, 1), (3, background)], [(1, 2), (2, background), (3, 1)]]
 }
 
 test "it reads what a spreadsheet exports" {
-  chart = Chart.parse("\u{feff}a,\"b, c\"\r\n\r\nA,a\r\n")
+  chart = parse("\u{feff}a,\"b, c\"\r\n\r\nA,a\r\n")
   expect chart.labels == ["a", "b, c", "A"]
   expect chart.rows.size == 2
 }
 
 test "it reads two exports that were joined" {
-  expect Chart.parse("\u{feff}a,b\r\n\u{feff}a,b\r\n").labels == ["a", "b"]
+  expect parse("\u{feff}a,b\r\n\u{feff}a,b\r\n").labels == ["a", "b"]
 }
 
 test "an accent is the same however it's typed" {
-  chart = Chart.parse("caf\u{e9},cafe\u{301},cafe")
+  chart = parse("caf\u{e9},cafe\u{301},cafe")
   expect chart.labels == ["caf\u{e9}", "cafe"]
   expect find_label(chart.labels, " cafe\u{301}") == 0 and find_label(chart.labels, "tea") is none
 }
 
 test "a bad grid is refused" {
-  expect Chart.parse("a,b\n\nc\n") fails :ragged(3, 1, 2)
-  expect Chart.parse("a,\"b") fails :not_csv(_)
-  expect Chart.parse([0xff]) fails :not_utf8
-  expect Chart.parse("") fails :no_labels
-  expect Chart.parse(".,\n,.") fails :no_labels
+  expect parse("a,b\n\nc\n") fails :ragged(3, 1, 2)
+  expect parse("a,\"b") fails :not_csv(_)
+  expect parse([0xff]) fails :not_utf8
+  expect parse("") fails :no_labels
+  expect parse(".,\n,.") fails :no_labels
 }
 
 // A cell, and whether its label has a semicolon or a tab.
@@ -52,13 +55,13 @@ test "a semicolon or a tab in a label is refused just if the grid has one column
 ) {
   lines = rows.map(row => row[..width].map(cell => cell.text).join(","))
   grid = "first{",.".repeat(width - 1)}\n{lines.join("\n")}"
-  is_refused = outcome(() => Chart.parse(grid)).contains("separated by commas")
+  is_refused = outcome(() => parse(grid)).contains("separated by commas")
   expect is_refused == (width == 1 and rows.any(row => row[0].has_separator))
   expect_plain_outcome(grid)
 }
 
 test "any bytes are read or refused" (bytes: List<u8>) {
-  chart = Chart.parse(bytes) catch error {
+  chart = parse(bytes) catch error {
     expect not error.message().is_empty()
     return
   }
@@ -72,13 +75,13 @@ fn outcome(parse: fn() -> Chart fails GridError) -> Text {
 }
 
 fn expect_plain_outcome(bytes: [u8]) {
-  expect outcome(() => Chart.parse(bytes)) == outcome(() => Chart.parse_plainly(bytes))
+  expect outcome(() => parse(bytes)) == outcome(() => plain_reader.parse(bytes))
 }
 
 test "the scanner reads a grid as the plain reader does, and needs no help" (seed: u16) {
   grid = samples.any_grid(seed)
   expect_plain_outcome(grid)
-  expect Chart.of_scans([scanner.scan(grid)]) is not none
+  expect join_scans([scanner.scan(grid)]) is not none
 }
 
 test "a damaged grid gets the plain reader's answer" (seed: u16, at: u16, damage: u8) {
@@ -118,10 +121,10 @@ test "marks at the starts of rows never change a chart or a refusal" (rows: List
     line = "{each.row.text}{if each.has_return { "\r\n" } else { "\n" }}"
     marked.add("{byte_order_mark.repeat(each.mark_count)}{line}")
     unmarked.add(line)
-    expected = outcome(() => Chart.parse(unmarked))
+    expected = outcome(() => parse(unmarked))
     for grid in [marked, "{marked}{byte_order_mark}"] {
-      expect outcome(() => Chart.parse(grid)) == expected
-      expect outcome(() => Chart.parse_plainly(grid)) == expected
+      expect outcome(() => parse(grid)) == expected
+      expect outcome(() => plain_reader.parse(grid)) == expected
     }
   }
 }
@@ -135,6 +138,6 @@ test "a mark anywhere else stays in its label" {
     ("\"a\n\u{feff}\"\"\r\n\u{feff}b\",.", "a\n\u{feff}\"\r\n\u{feff}b"),
   )
   grid = "{row}\n\u{feff}{row}"
-  expect Chart.parse(grid).labels == [label]
+  expect parse(grid).labels == [label]
   expect_plain_outcome(grid)
 }
