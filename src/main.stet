@@ -26,6 +26,7 @@ import ./png
 import ./report
 import ./search
 import ./series { Series }
+import ./size_limit
 
 // Only `run` changes a file, so its claims cover all that's saved.
 claim never uses picture_file.save except [run]
@@ -167,7 +168,7 @@ fn plan_fills(series: Series, options: Options, patterns: [Pattern]) -> Plan {
 
 fn draw(chart: Chart, palette: Palette, options: Options) -> Picture {
   cell_size = options.cell else picture.default_cell_size(chart)
-  Picture(chart, palette, cell_size, png.max_dots(options.zoom))
+  Picture(size_limit.checked_frame(chart, palette, cell_size, options.zoom))
 }
 
 // The key comes after the last refusal, and before a picture that would rely on it.
@@ -217,7 +218,7 @@ fn main_with(patterns: [Pattern]) -> u8 {
       search.SearchError(error) => report_error(1, error.message(options.max_dark, has_key))
       key.KeyError(error) => report_error(1, error.message())
       series.Conflict(error) => report_error(1, error.message(options.max_dark))
-      picture.TooLarge(error) => report_error(2, error.message())
+      size_limit.TooLarge(error) => report_error(2, error.message())
       overwrite.OverwriteError(error) => report_error(2, error.message)
       inputs.OtherGridError(other) => match other.reason {
         :bad_grid(error) => report_error(1, "\"{other.name}\": {error.message()}")

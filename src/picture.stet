@@ -19,17 +19,56 @@ const min_default_cell = 12
 const max_default_cell = 64
 const default_chart_side = 384
 
-pub data TooLarge {}
-
-pub fn TooLarge.message(self) -> Text {
-  limit = png.max_pixels.with_commas()
-  "the picture is too large, at over {limit} pixels, so lower --cell or --zoom"
-}
-
 pub fn default_cell_size(chart: Chart) -> Scale {
   (default_chart_side / max(chart.width(), chart.rows.size)).clamp(
     min_default_cell, max_default_cell,
   )
+}
+
+// Where everything goes in a picture, and so how many dots it has, before any of it is drawn.
+pub type Frame {
+  pub readonly chart: read Chart,
+  pub readonly palette: read Palette,
+  pub readonly cell_size: Scale,
+  pub readonly width: Size,
+  pub readonly height: Size,
+  legend_left: Size,
+  legend_height: Size,
+  entries: List<Entry>,
+}
+  // These are what a Picture's claims rest on.
+  claim @palette.patterns.size == @chart.labels.size
+  claim legend.lists_labels(@entries, @chart.labels, @palette)
+  claim every category in 0..@chart.labels.size {
+    any entry in @entries { entry.category == category }
+  }
+  claim every entry in @entries {
+    entry.is_in_line() and @legend_left + entry.caption_area.x + entry.caption_area.width <= @width
+  }
+  claim every j in 0..@entries.size {
+    every i in 0..j { @entries[i].is_before(@entries[j]) }
+  }
+  claim edge(@cell_size, end_of(@chart.rows[0])) + 8
+    <= @legend_left
+    < edge(@cell_size, end_of(@chart.rows[0])) + 24
+  claim @legend_left % 8 == 0 and @legend_height <= @height
+
+pub fn Frame.new(chart: Chart, palette: Palette, cell_size: Scale) -> Frame {
+  require palette.patterns.size == chart.labels.size
+  claim result.chart == chart and result.palette == palette and result.cell_size == cell_size
+
+  // The legend starts one tile before its swatches, to have room for their outlines.
+  legend_left = (chart.width() * cell_size + 2 * margin).round_up(tile.side) - tile.side
+  chart_height = chart.rows.size * cell_size
+  entries = legend.lay_out(chart.labels, palette, tile.side, margin, chart_height)
+  var legend_width = tile.side, legend_height = 0
+  for entry in entries {
+    legend_width = max(legend_width, entry.caption_area.right() + margin)
+    legend_height = max(legend_height, entry.swatch.bottom() + margin)
+  }
+
+  (width, height) = (legend_left + legend_width, max(legend_height, chart_height + 2 * margin))
+  Frame { chart, palette, cell_size, width, height, legend_left, legend_height, entries }
 }
 
 pub type Picture {
@@ -142,32 +181,14 @@ pub spec fn shows_entry(bitmap: Bitmap, entry: Entry, palette: Palette) -> Bool 
     }
 }
 
-// Fails if the picture would have more than `max_dots` dots, counting its legend and margins.
-pub fn Picture.new(chart: Chart, palette: Palette, cell_size: Scale, max_dots: Size) -> Picture {
-  require palette.patterns.size == chart.labels.size
-  claim if succeeds {
-    result.chart == chart and result.palette == palette and result.cell_size == cell_size
-  }
+pub fn Picture.new(take frame: Frame) -> Picture {
+  claim result.chart == frame.chart
+    and result.palette == frame.palette
+    and result.cell_size == frame.cell_size
+  claim result.width == frame.width and result.height == frame.height
 
-  claim if succeeds { result.width * result.height <= max_dots }
-
-  // This keeps the sizes below from overflowing.
-  if max(chart.width(), chart.rows.size) > max_dots / cell_size { fail TooLarge {} }
-
-  // The legend starts one tile before its swatches, to have room for their outlines.
-  legend_left = (chart.width() * cell_size + 2 * margin).round_up(tile.side) - tile.side
-  chart_height = chart.rows.size * cell_size
-  entries = legend.lay_out(chart.labels, palette, tile.side, margin, chart_height)
-  var legend_width = tile.side, legend_height = 0
-  for entry in entries {
-    legend_width = max(legend_width, entry.caption_area.right() + margin)
-    legend_height = max(legend_height, entry.swatch.bottom() + margin)
-  }
-
-  (width, height) = (legend_left + legend_width, max(legend_height, chart_height + 2 * margin))
-  if width > max_dots / height { fail TooLarge {} }
-
-  var bitmap = Bitmap(legend_width, legend_height)
+  (entries, palette) = (frame.entries, frame.palette)
+  var bitmap = Bitmap(frame.width - frame.legend_left, frame.legend_height)
   for at, entry in entries {
     // No entry draws over an earlier one.
     invariant every i in 0..at { shows_entry(bitmap, entries[i], palette) }
@@ -182,14 +203,14 @@ pub fn Picture.new(chart: Chart, palette: Palette, cell_size: Scale, max_dots: S
   var tiles: List<Tile> = [white]
   for pattern in palette.patterns { tiles.push(pattern.tile) }
   Picture {
-    chart,
-    palette,
-    cell_size,
+    chart: frame.chart,
+    palette: frame.palette,
+    cell_size: frame.cell_size,
     tiles,
-    width,
-    height,
+    width: frame.width,
+    height: frame.height,
     legend: bitmap,
-    legend_left,
+    legend_left: frame.legend_left,
     entries: proof_only(entries),
   }
 }

@@ -4,18 +4,12 @@ import ./grid_text
 import ./painter { Painter }
 import ./plain
 import ./plain_picture { cell_at }
-import ./samples
 
 type Label = a | b | c
 type CellSize = Int where 4 <= it <= 20
 
-fn draw(
-  chart: Chart,
-  palette: Palette,
-  cell_size: Scale,
-  max_dots: Size = png.max_pixels,
-) -> Bitmap {
-  picture = Picture(chart, palette, cell_size, max_dots)
+fn draw(chart: Chart, palette: Palette, cell_size: Scale) -> Bitmap {
+  picture = Picture(Frame(chart, palette, cell_size))
   var painter = Painter(picture, 0), bitmap = Bitmap(picture.width, picture.height)
   for y in 0..picture.height {
     painter.advance(picture)
@@ -62,40 +56,6 @@ test "each dot is an outline, the white beside one, or its region's fill" (
         }
     }
   }
-}
-
-test "a picture that's too large is refused before it's drawn" {
-  chart = grid_text.parse("a,a")
-  palette = palette_of([1]) else panic("one tile breaks no rule")
-  whole = draw(chart, palette, 50)
-  expect draw(chart, palette, 50, whole.width * whole.height) == whole
-  expect draw(chart, palette, 50, whole.width * whole.height - 1) fails TooLarge {}
-  expect draw(chart, palette, png.max_side) fails TooLarge {}
-}
-
-test "a picture is refused just if the plain one has too many dots" (
-  seed: u16,
-  cell_size: CellSize,
-) {
-  chart = grid_text.parse(samples.any_grid(seed))
-  palette = samples.any_palette(chart, seed)
-  whole = plain_picture.draw(chart, palette, cell_size, png.max_pixels)
-  expect Picture(chart, palette, cell_size, whole.width * whole.height) succeeds
-  expect Picture(chart, palette, cell_size, whole.width * whole.height - 1) fails TooLarge {}
-}
-
-test "a chart of 248 by 96 dots may have a zoom of up to 2049" {
-  chart = grid_text.parse("coal,gas")
-  (palette, cell_size) = (samples.any_palette(chart, 0), default_cell_size(chart))
-  picture = Picture(chart, palette, cell_size, png.max_dots(2049))
-  expect picture.width == 248 and picture.height == 96
-  expect Picture(chart, palette, cell_size, png.max_dots(2050)) fails TooLarge {}
-}
-
-test "no picture is so thin that it could have few enough pixels, and be too long for a PNG" {
-  chart = grid_text.parse("a")
-  smallest = draw(chart, samples.any_palette(chart, 0), 1)
-  expect min(smallest.width, smallest.height) * png.max_side > png.max_pixels
 }
 
 // Reads the tile whose top left corner is at x and y.

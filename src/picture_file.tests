@@ -2,13 +2,13 @@ import sim
 import system { FakeDisk }
 import server/scenarios
 import ./grid_text
-import ./picture { Picture }
+import ./picture { Frame, Picture }
 import ./samples
 
 test "a picture that's written as it's compressed is the same file" (seed: u16)
     with Fs, Disk, FileInfo, FileControl = FakeDisk.new() {
   chart = grid_text.parse(samples.any_grid(seed))
-  picture = Picture(chart, samples.any_palette(chart, seed), 12, png.max_pixels)
+  picture = Picture(Frame(chart, samples.any_palette(chart, seed), 12))
   image = Image(picture, 2)
   save("out.png", image, max_whole: 0, sync_every: 500)
   expect io.read("out.png") == png.encode(image, image.bands())
@@ -17,7 +17,7 @@ test "a picture that's written as it's compressed is the same file" (seed: u16)
 // A simulation gets only so many steps, so this is a small picture that's cut into small bands.
 fn with_small_image<E>(use: fn(Image) fails E) {
   chart = grid_text.parse("a,b")
-  picture = Picture(chart, samples.any_palette(chart, 0), 8, png.max_pixels)
+  picture = Picture(Frame(chart, samples.any_palette(chart, 0), 8))
   use(Image(picture, 1))
 }
 

@@ -5,7 +5,6 @@ import ./chart { Chart }
 import ./font
 import ./legend
 import ./palette { Palette }
-import ./picture { TooLarge }
 import ./png { Scale }
 import ./runs { Cell, background }
 import ./tile
@@ -13,8 +12,7 @@ import ./tile
 const margin = 16
 const halo = 1
 
-// Fails if the picture would have more than `max_dots` dots, counting its legend and margins.
-pub fn draw(chart: Chart, palette: Palette, cell_size: Scale, max_dots: Size) -> Bitmap {
+pub fn draw(chart: Chart, palette: Palette, cell_size: Scale) -> Bitmap {
   legend_left = (chart.width() * cell_size + 2 * margin).round_up(tile.side)
   chart_height = chart.rows.size * cell_size
   entries = legend.lay_out(chart.labels, palette, legend_left, margin, chart_height)
@@ -23,8 +21,6 @@ pub fn draw(chart: Chart, palette: Palette, cell_size: Scale, max_dots: Size) ->
     width = max(width, entry.caption_area.right() + margin)
     height = max(height, entry.swatch.bottom() + margin)
   }
-
-  if width * height > max_dots { fail TooLarge {} }
 
   var bitmap = Bitmap(width, height)
   fill_regions(edit bitmap, chart, palette, cell_size)

@@ -10,12 +10,11 @@ import ./codes { Bits, Code }
 import ./deflate { Deflater }
 import ./painter { Painter }
 import ./picture { Picture }
+import ./size_limit
 
-// The format allows this many pixels on a side.
+// The format allows this many pixels on a side, and so --cell and --zoom can be no higher. Nothing
+// is refused for its sides, since no picture within size_limit.stet's limit is thin enough.
 pub const max_side = (1 << 31) - 1
-
-// The most pixels in a picture. None has a side of under 56, so its other side fits the format.
-pub const max_pixels = 100_000_000_000
 
 pub type Scale = Int where 1 <= it <= max_side
 
@@ -36,7 +35,8 @@ pub type Image {
   claim @line_size == 1 + (@picture.width * @zoom).ceil_div(8)
   claim @zoom <= 2 or has_widened(@widened, @zoom, 256)
 
-  // No picture of a mistyped size can be saved.
+  // No picture of a mistyped size can be saved. The number is the owner's, and is spelled out here
+  // so that a slip in `size_limit.max_pixels` would break this claim and not just change it.
   claim @picture.width * @picture.height * @zoom * @zoom <= 100_000_000_000
 
 // Whether some pixels are eight dots, widened and flipped.
@@ -60,11 +60,9 @@ spec fn Image.is_line(self, line: [u8], y: Int) -> Bool {
   }
 }
 
-pub fn max_dots(zoom: Scale) -> Size { max_pixels / (zoom * zoom) }
-
 pub fn Image.new(picture: Picture, zoom: Scale) -> Image {
   require 1 <= picture.width <= max_side / zoom, 1 <= picture.height <= max_side / zoom
-  proved require picture.width * picture.height <= max_dots(zoom)
+  proved require size_limit.allows(picture.width, picture.height, zoom)
   claim result.picture == picture
 
   line_size = 1 + (picture.width * zoom).ceil_div(8)

@@ -3,6 +3,7 @@ import ./chart { Chart }
 import ./grid_text
 import ./inflate
 import ./palette { Palette }
+import ./picture { Frame }
 import ./plain
 import ./plain_picture
 import ./plain_png
@@ -15,14 +16,14 @@ fn palette_of(tile: u64) -> Palette {
 }
 
 fn encode_chart(chart: Chart, palette: Palette, cell_size: Scale, zoom: Scale) -> List<u8> {
-  picture = Picture(chart, palette, cell_size, max_pixels)
+  picture = Picture(Frame(chart, palette, cell_size))
   image = Image(picture, zoom)
   encode(image, image.bands())
 }
 
 test "each dot reads back as a square of pixels" (cell_size: Few, zoom: Few, tile: u64) {
   (chart, palette) = (grid_text.parse("a"), palette_of(tile))
-  bitmap = plain_picture.draw(chart, palette, cell_size, max_pixels)
+  bitmap = plain_picture.draw(chart, palette, cell_size)
   (width, height) = (bitmap.width, bitmap.height)
   file = encode_chart(chart, palette, cell_size, zoom)
   expect file[..16] == concat([[0x89], "PNG\r\n\u{1a}\n", [0, 0, 0, 13], "IHDR"])
@@ -55,9 +56,9 @@ test "in bands and chunks of any size, it's the plain version's file" (
 ) {
   chart = grid_text.parse(samples.any_grid(seed))
   (palette, zoom) = (samples.any_palette(chart, seed), 1 + Int(seed) % 3)
-  picture = Picture(chart, palette, cell_size, max_pixels)
+  picture = Picture(Frame(chart, palette, cell_size))
   image = Image(picture, zoom)
-  bitmap = plain_picture.draw(chart, palette, cell_size, max_pixels)
+  bitmap = plain_picture.draw(chart, palette, cell_size)
   expect encode(image, image.bands_of(rows), 1 + Int(chunk_size))
     == plain_png.encode(bitmap, zoom, 1 + Int(chunk_size))
 }
@@ -67,11 +68,8 @@ test "it's the plain version's file when lines are long enough to lose a distanc
   (cell_count, zoom) = each((2650, 1), (2750, 1), (650, 2), (700, 2), (21_800, 1), (21_900, 1))
   chart = grid_text.parse(List.filled_by(cell_count, x => "{x * x / 50 % 3}").join(","))
   palette = samples.any_palette(chart, 1)
-  picture = Picture(chart, palette, 12, max_pixels)
+  picture = Picture(Frame(chart, palette, 12))
   image = Image(picture, zoom)
-  expect encode(image, image.bands()) == plain_png.encode(
-    plain_picture.draw(chart, palette, 12, max_pixels),
-    zoom,
-    default_chunk_size,
-  )
+  expect encode(image, image.bands())
+    == plain_png.encode(plain_picture.draw(chart, palette, 12), zoom, default_chunk_size)
 }
