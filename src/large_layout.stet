@@ -8,7 +8,7 @@ import ./chart { Category }
 import ./difference { TileIndex, block_count, block_size, padded_count }
 import ./layout { Change, Layout, each_bit, least_of, try_lowest }
 import ./problem {
-  Problem, Rough, most, giving_keeps_it_valid, penalties, touching_shift, touching_weight,
+  Problem, Rough, max_rough, giving_keeps_it_valid, penalties, touching_shift, touching_weight,
 }
 
 // A total of rough penalties wraps around if it's too large, which leaves it a lower bound, but a
@@ -45,7 +45,7 @@ pub type LargeLayout {
 
   // For each tile, its rough penalties with all of the chosen ones.
   rough_crowding: [u32; padded_count],
-  free_crowding: Rough,    // that over the touching weight, or the most for a tile that's taken
+  free_crowding: Rough,    // that over the touching weight, or `max_rough` for a tile that's taken
   capped_crowding: Rough,  // the same total of capped terms, kept only if the problem is dense
   pressure: List<Rough>,   // for each category, the capped total for just its partners' tiles
   bounds: Rough,           // scratch space for `best_change`
@@ -249,7 +249,7 @@ inline fn LargeLayout.bound_borders(edit self, problem: Problem, category: Categ
 
   if problem.is_ordered(category) {
     steps = problem.rough_steps(category, unit_shift(problem), other => @now.choices[other])
-    (extra, least) = (steps.extra, u16(min(steps.least >> unit_shift(problem), most)))
+    (extra, least) = (steps.extra, u16(min(steps.least >> unit_shift(problem), max_rough)))
     each_lane(i => {
       @bounds[i] = @bounds[i].saturating_add(least).saturating_add(extra[problem.level(i)])
     })
@@ -288,7 +288,7 @@ inline fn LargeLayout.try_free_tiles(
   claim @stays_allowed(problem, category, old best, best)
 
   own = problem.rough_row(@now.choices[category])
-  var least = [most; block_size]
+  var least = [max_rough; block_size]
   for block in 0..block_count {
     for k in 0..block_size {
       i = block_size * block + k
@@ -324,7 +324,7 @@ inline fn LargeLayout.try_sparse_trades(
   claim @stays_allowed(problem, category, old best, best)
 
   (from, held) = (@now.choices[category], @now.local_costs[category])
-  limit = u16(((held + best.price) >> unit_shift(problem)).clamp(0, most))
+  limit = u16(((held + best.price) >> unit_shift(problem)).clamp(0, max_rough))
   worth_trying = if has(@unsettled, from) { @taken[..] } else { @unsettled[..] }
   floors = @now.floors[from / (zone_blocks * block_size)]
   var rivals: TileSet = [0; block_count]
@@ -386,13 +386,13 @@ inline fn LargeLayout.unsettle(edit self, problem: Problem, category: Category) 
   index = @now.choices[category]
   add(edit @unsettled, index)
   ceiling = (@now.local_costs[category] >> unit_shift(problem)) + 1
-  @now.ceilings[index] = u16(ceiling.clamp(0, most))
+  @now.ceilings[index] = u16(ceiling.clamp(0, max_rough))
 }
 
 inline fn LargeLayout.find_floors(edit self, category: Category) {
   (pressure, index) = (@pressure[category], @now.choices[category])
   for zone in 0..zone_count {
-    var least = [most; block_size]
+    var least = [max_rough; block_size]
     for block in zone_blocks * zone..min(zone_blocks * (zone + 1), block_count) {
       for k in 0..block_size { least[k] = min(least[k], pressure[block_size * block + k]) }
     }
@@ -521,7 +521,7 @@ inline fn LargeLayout.move_crowding(edit self, problem: Problem, before: Rough, 
   each_lane(i => {
     total = @rough_crowding[i] +% u32(after[i]) -% u32(before[i])
     @rough_crowding[i] = total
-    shifted = if @owners[i] == nobody { min(total >> touching_shift, most) } else { most }
+    shifted = if @owners[i] == nobody { min(total >> touching_shift, max_rough) } else { max_rough }
     @free_crowding[i] = u16.wrap(shifted)
   })
 

@@ -13,7 +13,7 @@ fn expect_bounds_let_through(
   var asked = copy layout
   asked.unsettled = asked.taken  // A trade that gains nothing is otherwise skipped.
   asked.bound_borders(problem, category)
-  var borders = [most; padded_count]
+  var borders = [max_rough; padded_count]
   for to in tiles {
     price = asked.exact_price(problem, category, to) else continue
     if to == asked.now.choices[category] { continue }
@@ -28,7 +28,7 @@ fn expect_bounds_let_through(
       asked.try_sparse_trades(problem, category, borders, edit best)
     }
 
-    borders[to] = most
+    borders[to] = max_rough
     expect best.if_any() is not none
   }
 }
@@ -43,7 +43,8 @@ fn expect_fresh_totals(layout: LargeLayout, problem: Problem) {
   if problem.is_dense { return }
   for category, index in layout.now.choices {
     ceiling = layout.now.ceilings[index]
-    expect ceiling == most or layout.now.local_costs[category] < Int(ceiling) << unit_shift(problem)
+    expect ceiling == max_rough
+      or layout.now.local_costs[category] < Int(ceiling) << unit_shift(problem)
     expect every zone in 0..zone_count {
       layout.now.floors[zone][index] == fresh.now.floors[zone][index]
     }

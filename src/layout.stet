@@ -7,7 +7,7 @@
 import masks
 import ./chart { Category }
 import ./difference { TileIndex, block_size, padded_count }
-import ./problem { Problem, Rough, most }
+import ./problem { Problem, Rough, max_rough }
 
 pub trait Layout {
   // Enough to restore it.
@@ -105,7 +105,7 @@ pub inline fn try_lowest<n>(
 
   var low = Int(least), width = 4 + (Int(least) >> 7)
   loop {
-    high = min(min(low + width, highest_useful(best.price)), most)
+    high = min(min(low + width, highest_useful(best.price)), max_rough)
     if low > high { return }
     (first, span) = (u16(low), u16(high - low))
     each_where<n>(
@@ -142,7 +142,7 @@ pub inline fn each_bit<n>(set: [u32; n], visit: fn(Int)) {
 }
 
 pub inline fn least_of(lanes: [u16; block_size]) -> u16 {
-  var least = most
+  var least = max_rough
   for k in 0..block_size { least = min(least, lanes[k]) }
   least
 }

@@ -85,7 +85,7 @@ test "a large layout's best change is the one that pricing every tile finds" (
 }
 
 test "a tile is priced if its bound is just low enough, however far that is above the least" {
-  least = each(0, 1, 300, Int(most) - 700)
+  least = each(0, 1, 300, Int(max_rough) - 700)
   for bound in least..=least + 700 {
     var best = Change {}
     try_lowest<1>(

@@ -54,10 +54,11 @@ fn bound_for(dots: Int) -> u32 {
 }
 
 // A penalty for each tile, in units of `1 << Problem.shift`. Each is rounded down, and cut off at
-// the most that fits, so it's a lower bound.
+// `max_rough`, so it's a lower bound.
 pub type Rough = [u16; padded_count]
 
-pub const most = u16.max_value()
+// The highest rough penalty that fits.
+pub const max_rough = u16.max_value()
 
 // A problem with up to this many categories is for a SmallLayout, and any other for a LargeLayout.
 pub const max_few = 16
@@ -226,7 +227,7 @@ fn choose_shift(is_small: Bool, count: Int, touch_count: Int, step_count: Int) -
   Shift(min(usual_total.bit_width() - 13, 17))
 }
 
-fn roughly(exact: Int, shift: Shift) -> u16 { u16(min(exact >> shift, most)) }
+fn roughly(exact: Int, shift: Shift) -> u16 { u16(min(exact >> shift, max_rough)) }
 
 // A vector can look up 64 entries at once, so this tries each quarter of the table.
 simd fn look_up(scores: ScoreRow, by_score: [u16; 256], edit row: Rough) {
@@ -343,7 +344,7 @@ pub inline fn Problem.rough_steps(
   var least = broken, extra = [u16(0); level_count]
   for level in 0..level_count { least = min(least, totals[level]) }
   for level in 0..level_count {
-    extra[level] = u16.wrap(min((totals[level] -% least) >> (shift - touching_shift), most))
+    extra[level] = u16.wrap(min((totals[level] -% least) >> (shift - touching_shift), max_rough))
   }
 
   RoughSteps { least: touching_weight * Int(least), extra }

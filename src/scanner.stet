@@ -12,8 +12,8 @@ const cache_bits = 9
 const block_size = 64
 
 // A spelling of up to 16 bytes, padded with zeros.
-type Key { head: u64 = 0, tail: u64 = 0, size: Int = -1 }
-type Cached { key: Key = Key {}, number: u32 = 0 }
+type Packed { head: u64 = 0, tail: u64 = 0, size: Int = -1 }
+type Cached { packed: Packed = Packed {}, number: u32 = 0 }
 
 // A run's cell is the number of its spelling.
 pub data Scan { spellings: List<List<u8>>, rows: List<List<Run>> }
@@ -163,16 +163,16 @@ inline fn Scanner.number_of(edit self, text: [u8], size: Size) -> u32 {
   claim (old @numbers).keys().is_prefix_of(@numbers.keys())
 
   if size > 16 or text.size < 16 { return @look_up(text[..size]) }
-  key = Key {
+  packed = Packed {
     head: text.load_le64(0) & low_bytes[min(size, 8)],
     tail: text.load_le64(8) & low_bytes[max(size - 8, 0)],
     size,
   }
 
-  proof key_has_bytes(text, size, key)
-  slot = ((key.head ^ key.tail.rotate_left(29)) *% 0x9e37_79b9_7f4a_7c15) >> (64 - cache_bits)
-  if @cache[slot].key != key {
-    @cache[slot] = Cached { key, number: @look_up(text[..size]) }
+  proof packed_has_bytes(text, size, packed)
+  slot = ((packed.head ^ packed.tail.rotate_left(29)) *% 0x9e37_79b9_7f4a_7c15) >> (64 - cache_bits)
+  if @cache[slot].packed != packed {
+    @cache[slot] = Cached { packed, number: @look_up(text[..size]) }
   }
 
   @cache[slot].number

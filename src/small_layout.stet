@@ -6,7 +6,7 @@ import ./chart { Category }
 import ./difference { TileIndex, block_count, block_size, padded_count }
 import ./layout { Change, Layout, least_of, try_lowest }
 import ./problem {
-  Problem, Rough, RoughSteps, giving_keeps_it_valid, max_few, most, penalties, touching_shift,
+  Problem, Rough, RoughSteps, giving_keeps_it_valid, max_few, max_rough, penalties, touching_shift,
   touching_weight,
 }
 
@@ -28,7 +28,7 @@ pub type Snapshot {
 pub type SmallLayout {
   count: Int where 1 <= it <= max_few,
   now: Snapshot,
-  taken: Rough,  // the most for a tile that's in use or is padding, and otherwise 0
+  taken: Rough,  // `max_rough` for a tile that's in use or is padding, and otherwise 0
 
   // These stay the same.
   weights: [Lanes; max_few],         // what each pair's penalty is multiplied by
@@ -103,7 +103,7 @@ pub SmallLayout is Layout {
     if @owner(to) is some(other) {
       @retile(problem, other, from)
     } else {
-      (@taken[from], @taken[to]) = (0, most)
+      (@taken[from], @taken[to]) = (0, max_rough)
     }
 
     @retile(problem, category, u16(to))
@@ -117,7 +117,7 @@ pub SmallLayout is Layout {
   inline fn best_change(edit self, problem: Problem, category: Category) -> Change? {
     var best = Change {}
     if @is_restricted(category) {
-      @try_in_order(problem, category, edit best)
+      @try_restricted(problem, category, edit best)
     } else {
       @try_free_tiles<block_count>(problem, category, 0, @held(problem, category), none, edit best)
       @try_trades(problem, category, @promising_trades(category, best) | @restricted, edit best)
@@ -134,7 +134,7 @@ pub SmallLayout is Layout {
 
   fn restore(edit self, _problem: Problem, snapshot: Snapshot) {
     mark(edit @taken, @now.choices[..@count], 0)
-    mark(edit @taken, snapshot.choices[..@count], most)
+    mark(edit @taken, snapshot.choices[..@count], max_rough)
     @now = snapshot
   }
 }
@@ -162,7 +162,7 @@ fn SmallLayout.new(problem: Problem, choices: [TileIndex]) -> SmallLayout {
     signs: List.filled(count, blank),
   }
 
-  layout.taken[problem.scores.tile_count()..].fill(most)
+  layout.taken[problem.scores.tile_count()..].fill(max_rough)
   touches = problem.are_partners
   for category, index in choices {
     invariant layout.count == count
@@ -170,7 +170,7 @@ fn SmallLayout.new(problem: Problem, choices: [TileIndex]) -> SmallLayout {
     invariant are_taken(layout.taken, choices[..category], problem.darknesses.size)
     invariant are_restricted(layout.restricted, category, problem)
 
-    layout.taken[index] = most
+    layout.taken[index] = max_rough
     layout.retile(problem, Category(category), u16(index))
     if problem.is_ordered(Category(category)) or problem.kept[category] is not none {
       layout.restricted |= u16(1) << category
@@ -301,7 +301,7 @@ inline fn SmallLayout.try_free_tiles<n>(
   }
 
   weight = u16(1 + touching_weight)
-  each_lane(edit totals, (total, _) => min(total, most / weight) *% weight)
+  each_lane(edit totals, (total, _) => min(total, max_rough / weight) *% weight)
   for other in others[neighbor_count..] {
     row = problem.rough_row(@now.choices[other])
     each_lane(edit totals, (total, at) => total.saturating_add(row[first + at]))
@@ -312,7 +312,7 @@ inline fn SmallLayout.try_free_tiles<n>(
     each_lane(edit totals, (total, at) => total.saturating_add(extra[problem.level(first + at)]))
   }
 
-  var least = [most; block_size], bounds = [u16(0); block_size * n]
+  var least = [max_rough; block_size], bounds = [u16(0); block_size * n]
   for block in 0..n {
     for k in 0..block_size { least[k] = min(least[k], totals[block][k]) }
     for k in 0..block_size { bounds[block_size * block + k] = totals[block][k] }
@@ -337,13 +337,20 @@ inline fn each_lane<n>(edit totals: [[u16; block_size]; n], update: fn(u16, Int)
   }
 }
 
-// Steps cost so much that an ordered category usually has just a few darknesses to choose from.
-inline fn SmallLayout.try_in_order(self, problem: Problem, category: Category, edit best: Change) {
+// For a category that's in an order or is kept. Steps cost so much that an ordered one usually has
+// just a few darknesses to choose from, and a kept one is offered no price for any other tile.
+inline fn SmallLayout.try_restricted(
+  self,
+  problem: Problem,
+  category: Category,
+  edit best: Change,
+) {
   claim @stays_allowed(problem, category, old best, best)
 
   held = @held(problem, category)
   steps = problem.rough_steps(category, problem.shift, other => @now.choices[other])
-  (from, to) = problem.tiles_within(steps, u16(min((held - steps.least) >> problem.shift, most)))
+  (from, to) =
+    problem.tiles_within(steps, u16(min((held - steps.least) >> problem.shift, max_rough)))
   first_block = min(from / block_size, block_count - few_blocks)
   if to <= block_size * (first_block + few_blocks) {
     @try_free_tiles<few_blocks>(problem, category, first_block, held, steps, edit best)

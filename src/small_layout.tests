@@ -15,12 +15,12 @@ fn expect_bounds_let_through(
 
   // No other tile is free.
   var asked = copy layout
-  asked.taken.fill(most)
+  asked.taken.fill(max_rough)
   asked.taken[to] = layout.taken[to]
   if layout.is_restricted(category) {
     // It looks only at the darknesses that could lower the cost.
     if price >= 0 { return }
-    asked.try_in_order(problem, category, edit best)
+    asked.try_restricted(problem, category, edit best)
     expect best.if_any() is not none
   } else if other is some(rival) {
     expect (u32(asked.promising_trades(category, best) | layout.restricted) >> rival) & 1 == 1

@@ -7,20 +7,20 @@ spec fn are_numbered(numbers: Map<List<u8>, u32>) -> Bool {
 }
 
 spec fn Cached.is_right(self, spellings: [List<u8>]) -> Bool {
-  @key.size < 0 or (@number < spellings.size and @key.spells(spellings[@number]))
+  @packed.size < 0 or (@number < spellings.size and @packed.spells(spellings[@number]))
 }
 
-spec fn Key.spells(self, bytes: [u8]) -> Bool {
+spec fn Packed.spells(self, bytes: [u8]) -> Bool {
   @size == bytes.size <= 16 and every at, byte in bytes {
     byte == if at < 8 { byte_of(@head, at) } else { byte_of(@tail, at - 8) }
   }
 }
 
-proof fn key_has_bytes(text: [u8], size: Size, key: Key) {
-  require size <= 16 <= text.size, key.size == size
-  require key.head == text.load_le64(0) & low_bytes[min(size, 8)]
-  require key.tail == text.load_le64(8) & low_bytes[max(size - 8, 0)]
-  claim key.spells(text[..size])
+proof fn packed_has_bytes(text: [u8], size: Size, packed: Packed) {
+  require size <= 16 <= text.size, packed.size == size
+  require packed.head == text.load_le64(0) & low_bytes[min(size, 8)]
+  require packed.tail == text.load_le64(8) & low_bytes[max(size - 8, 0)]
+  claim packed.spells(text[..size])
 
   loaded_word_has_bytes(text, 0)
   loaded_word_has_bytes(text, 8)
