@@ -42,6 +42,8 @@ pub fn SearchError.message(self, max_dark: MaxDark, has_key: Bool) -> Text {
   }
 }
 
+// This comes before `choose`, and before the neighbors are found, since the memory for that grows
+// with the square of the number of labels.
 pub fn check_count(category_count: Int, pattern_count: Int) {
   if category_count > pattern_count {
     fail SearchError.too_many_categories(category_count, pattern_count)
@@ -60,6 +62,7 @@ pub fn choose(
   max_dark: MaxDark,
   seed: Int,
 ) -> Palette {
+  require neighbors.size <= patterns.size
   proved require palette.has_no_copies(patterns) and orders.headroom.size == neighbors.size
   claim if succeeds { result.steps == orders.steps and result.keeps(kept) }
   claim if succeeds {
@@ -70,7 +73,6 @@ pub fn choose(
   claim never uses Clock
   claim never uses Random
 
-  check_count(neighbors.size, patterns.size)
   levels = patterns.map(pattern => tile.darkness(pattern.tile))
   kept_indexes = kept.map(own => own.map(wanted => index_of(wanted, patterns)))
   start = first_fit.assign(levels, orders, kept_indexes, max_dark) catch no_room {

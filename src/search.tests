@@ -15,6 +15,7 @@ fn patterns_for(
   chart = grid_text.parse(grid)
   kept = first + List<Tile?>.filled(chart.labels.size - first.size, none)
   patterns = dark_limit.usable(catalog.patterns, [], kept, max_dark)
+  check_count(chart.labels.size, patterns.size)
   scores = Scores(patterns)
   choose(
     patterns,
