@@ -50,9 +50,7 @@ fn Request.spread_again(self, fitted: [Int]) -> List<Int> {
   claim @is_met_by(result)
 
   rooms = @rooms_up_to(@reserve_dark_tiles(fitted))
-  @hand_out(rooms, max_gap: none) catch _ {
-    panic("each category has its reserved tile to fall back on")
-  }
+  @hand_out(rooms) catch _ { panic("each category has its reserved tile to fall back on") }
 }
 
 // How dark a category may get. It counts on a tile at the level `limit`, which leaves a darker one
@@ -184,8 +182,9 @@ fn darkest_below(ceiling: Int, levels: [Int]) -> Int {
 
 // Hands out the tiles from lightest to darkest. A kept tile goes to its keeper. Of the categories
 // that can take any other, it goes to the one with the lowest limit. A step gets its room's even
-// gap, but at least one dot, and no more than `max_gap` if there is one.
-fn Request.hand_out(self, rooms: [Room], max_gap: Int?) -> List<Int> {
+// gap, but at least one dot, and no more than any `max_gap` that's given.
+fn Request.hand_out(self, rooms: [Room], max_gap: Int = Int.max_value()) -> List<Int> {
+  proved require max_gap > 0
   claim if succeeds { @is_met_by(result) }
 
   (levels, steps, kept) = (@levels, @orders.steps[..], @kept)
@@ -250,8 +249,7 @@ fn Request.hand_out(self, rooms: [Room], max_gap: Int?) -> List<Int> {
       if step.lighter != category { continue }
       unassigned_below[step.darker] -= 1
       even_gap = rooms[step.darker].even_gap(level, @max_dark)
-      gap = if max_gap is some(widest) { min(even_gap, widest) } else { even_gap }
-      least_level[step.darker] = level + max(gap, 1)
+      least_level[step.darker] = level + even_gap.clamp(1, max_gap)
     }
   }
 
