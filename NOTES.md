@@ -24,7 +24,6 @@ There are no open questions about the spec.
 - Labels are compared with their case. Spaces around a label don't count, and nor does the way that
   an accent was typed. Any other difference makes two labels, even if they look alike. Separate
   regions with one label are one category.
-- The grid has no header, and its rows have to be the same length.
 - Blank lines are skipped, so it takes a `.` to leave a gap in a grid of one column. A line of only
   byte order marks is blank.
 - Regions touch if they share a side, and not just a corner. A short border counts as much as a long
@@ -41,9 +40,9 @@ There are no open questions about the spec.
 - If kept tiles contradict an order or leave it no room, the refusal names the stretch of labels
   that's at fault.
 - `--max-dark` isn't saved in the key. With 63 it rules nothing out, so no refusal mentions it.
-- Every label of the key and the grids counts toward the limit of 590. Under `--max-dark`, each needs
-  a pattern that's light enough, unless it keeps a darker tile. Such a tile still counts in the
-  search and in orders.
+- Every label of the key and the grids counts toward the limit of 590. Under `--max-dark`, each
+  needs a pattern that's light enough, unless it keeps a darker tile. Such a tile still counts in
+  the search and in orders.
 
 ### The picture and the legend
 - The legend lists the main grid's ordered labels first, as they were declared, and then its others
@@ -51,9 +50,9 @@ There are no open questions about the spec.
 - A most alike neighbor is one that the label touches in the main grid, and of two that tie, the
   first to appear there.
 - Each column of the printed legend is only as wide as its heading and its own rows need.
-- In the picture, a label that isn't ASCII loses the accents on its letters, gets a `-` for a dash
-  and a `?` for any other character, and is followed by its number in the printed legend, as in
-  `Zurich (#3)`.
+- The picture's font has only ASCII. Any other label loses the accents on its letters, gets a `-`
+  for a dash and a `?` for any other character, and is followed by its number in the printed legend,
+  as in `Zurich (#3)`.
 - An outline is a black line between two white ones, and takes three dots from a cell.
 
 ### The key
@@ -63,14 +62,12 @@ There are no open questions about the spec.
 - A save gives each tile its `0x`, ends lines in LF, and drops blank lines and spaces around a cell.
   New rows follow the old: ordered labels as declared, and then the rest as they first appear in the
   main grid and then in each `--with` grid. A key that gains nothing isn't written.
-- A label such as `=A1` or `007` is saved as the grid spells it, with no guard from a spreadsheet.
-- The search also keeps new tiles unlike those of labels that no grid has.
 
 ### Saving
-- Every refusal comes first. Then the key is saved, then the picture, and then the legend is printed.
-  If one of those three fails, the run stops there and keeps what it has saved, and that isn't a
-  refusal. So the key keeps what it gained if `-o` is a folder, a named pipe or in a missing folder,
-  or if another program has put a file that isn't a PNG there since the run first looked.
+- Every refusal comes first. Then the key is saved, then the picture, and then the legend is
+  printed. If one of those three fails, the run stops there and keeps what it has saved, and that
+  isn't a refusal. So the key keeps what it gained if `-o` is a folder, a named pipe or in a missing
+  folder, or if another program has put a file that isn't a PNG there since the run first looked.
 - A run that has something to add to the key exits with 2, and saves nothing, if the key has changed
   in any way since the run read it.
 - Of runs that share a key and one `-o`, the last to finish leaves its picture, which still agrees

@@ -1,0 +1,3 @@
+wind,wind,solar
+gas,wind,solar
+coal,gas,.

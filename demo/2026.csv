@@ -1,0 +1,3 @@
+solar,solar,hydro
+wind,wind,hydro
+gas,wind,.
