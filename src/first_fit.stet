@@ -95,6 +95,8 @@ fn Request.rooms_without_orders(self) -> List<Room> {
 // Each category counts on the darkest free tile that its steps allow, whoever else does too. It
 // climbs only by way of the category above it that has the lowest limit.
 fn Request.rooms_if_alone(self) -> List<Room> {
+  claim result.size == @kept.size
+
   var rooms = @rooms_without_orders()
   free_levels = @free_levels()
   for category in @to_place_darkest_first() {
